@@ -1,0 +1,43 @@
+# Notes
+
+## Open questions
+The brief is silent on these, so each has an answer for now.
+
+- **May the route touch the northern or southern boundary?** No. From there it could only turn back or run along the boundary, so it would be stuck.
+- **Who takes the first block?** Nobody. From the western edge the only way is east, so the parade marches that block by itself, and the first player has a real choice.
+- **What is an errand worth?** One point. Players who tie share the win.
+- **What if the current player has wandered off?** Once their time is up, another player may skip their turn. Nobody ever moves for them.
+
+## Rules that always hold
+
+### Who may see and do what
+- A **visitor** can only sign in, create an account or become a guest.
+- **Anyone who is signed in** can open a town, and is its host. With a town's link or code, they can see its name, its settings and who is in it, and take a free seat. They see nothing else of it.
+- A **player** has a seat. They see the town's parades, their own errands and the scores. They can take their turn, skip someone whose time is up, and leave.
+- The **host** is a player who can also start a parade, remove a player and close the town. They see no more than any other player.
+- Nobody is in charge of the site as a whole.
+
+### The route
+- It starts at the western edge, and grows by one block east, north or south at a time.
+- It never reuses a corner, and never runs along the town's boundary.
+- It can always go on until it reaches the eastern edge, and it ends there.
+- When it has ended, every house is on exactly one side.
+
+### Turns
+- Only the current player can extend the parade, and then the turn passes to the next.
+- Nobody loses their turn before their time is up.
+- A block is never taken back, and a parade that has ended never changes.
+- Only the host can start a parade, and a town has one under way at a time.
+
+### Errands
+- Everyone in a parade is dealt three errands, each naming two different houses.
+- Nobody can learn another player's errands until the parade ends. Then every player sees them all.
+- Errands never change once they're dealt.
+- A player scores a point for each errand that came true, and for nothing else.
+
+### Seats
+- Nobody is given a seat by someone else, and nobody has two.
+- Only a player or their host can give up that player's seat.
+- Only the host can close a town.
+
+## Other rules
