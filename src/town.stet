@@ -1,0 +1,18 @@
+// A town is where one group of friends plays.
+import ../share/grid { Grid }
+import ../share/seating { max_players }
+
+// A form shows the message that follows the `where`.
+pub type TownName = Text
+  where not it.is_blank() and it.char_count() <= 40, "Name your town, in up to 40 characters."
+
+// The players' ids, in the order that they sat down.
+pub type Seats = List<Text> where it.size <= max_players and has_no_repeats(it)
+
+pub data Town { name: TownName, grid: Grid, host: Text, players: Seats } where players.has(host)
+
+fn has_no_repeats(ids: [Text]) -> Bool {
+  every i in 0..ids.size {
+    every j in 0..i { ids[i] != ids[j] }
+  }
+}
