@@ -3,7 +3,6 @@
 import server/members
 import server/saved_state
 import server/store
-import ./roles { Role }
 import ./town { Town }
 
 // A form shows the message that follows each `where`.
@@ -30,19 +29,12 @@ pub const database = saved_state.Database<State>.new()
 
 // Users sign in with an email address that they've shown is theirs. Their session is in a cookie.
 pub const store_options: saved_state.Options = saved_state.Options {
-  members: members.Options {
-    token_transport: :cookie,
-    names: :confirmed_emails,
-    // So that an admin who leaves can be removed by another. Any admin can then demote or disable
-    // the rest, so say that in your README.
-    top_role: Role.admin.rank(),
-  },
+  members: members.Options { token_transport: :cookie, names: :confirmed_emails },
 }
 
 pub State is saved_state.Stored {
   keeps_members = true
   keeps_jobs = true
-  staff_role = Role.staff.rank()  // The lowest rank for an export that takes `Staff`.
 
   // This runs after every change, whichever mutation, job or sign-up made it. If a rule is broken,
   // nothing is saved. To add a rule, copy one of these, and test it in state.tests.
@@ -51,10 +43,7 @@ pub State is saved_state.Stored {
     State { names, towns } = after
 
     only_own_name = names.all_changes(before.names, (member_id, _, _) => member_id == tx.user_id)
-    tx.guard_rule(
-      "only staff can set someone else's name",
-      only_own_name or tx.role >= Role.staff.rank(),
-    )
+    tx.guard_rule("nobody sets someone else's name", only_own_name)
 
     is_host = towns.all_new_values(before.towns, town => town.host, id => id == tx.user_id)
     tx.guard_rule("nobody opens a town in someone else's name", is_host)

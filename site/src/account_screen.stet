@@ -1,16 +1,11 @@
 // A user's own account.
 import ../../src/account
-import ./layout { Field, FormLayout }
+import ./layout { Field, Shell }
 
-view AccountScreen() at "/account" in FormLayout {
-  live is_staff = await Server.account.is_staff()
+view AccountScreen() at "/account" in Shell {
   var is_changed = false
 
   <title>"Your account"</title>
-  <nav class="row">
-    <a href="/">"Back"</a>
-    if @is_staff { <a href="/people">"People"</a> }
-  </nav>
   <header>
     <h1>"Your account"</h1>
     <button on.click={Server.sign_out("/")}>"Sign out"</button>

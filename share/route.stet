@@ -1,0 +1,91 @@
+// The parade's route, and the two sides that it cuts a town into.
+import ./grid { Corner, Grid, House }
+
+pub type Direction = north | east | south
+pub type Side = north | south
+
+// Why a route can't go in some direction.
+pub table Obstacle | message: Str {
+  ended            | "The parade has already reached the eastern edge."
+  boundary         | "The parade has to stay off the town's boundary."
+  used_corner      | "The parade has already passed that corner."
+}
+
+// Every route obeys the rules, whether it was built here or read from a disk or a request.
+pub data Route { grid: Grid, corners: List<Corner> } where is_legal(grid, corners)
+
+fn is_legal(grid: Grid, corners: [Corner]) -> Bool {
+  corners.first() == grid.gate()
+    and corners.all(corner => 0 <= corner.x <= grid.columns and 0 < corner.y < grid.rows)
+    and every i in 1..corners.size { is_inner_block(grid, corners[i - 1], corners[i]) }
+    and every i in 0..corners.size {
+      every j in 0..i { corners[i] != corners[j] }
+    }
+}
+
+// Whether `to` is one block east of `from`, or one north or south on a street inside the town.
+fn is_inner_block(grid: Grid, from: Corner, to: Corner) -> Bool {
+  if from.y == to.y { return to.x == from.x + 1 }
+  to.x == from.x and 0 < to.x < grid.columns and (to.y - from.y).abs() == 1
+}
+
+// The only way in from the gate is east, so a new route has already gone that block.
+pub fn Route.new(grid: Grid) -> Route {
+  claim never panics
+
+  gate = grid.gate()
+  Route { grid, corners: [gate, Corner { x: 1, y: gate.y }] }
+}
+
+// The corner where the parade is now.
+pub fn Route.head(self) -> Corner { @corners[@corners.size - 1] }
+
+pub fn Route.has_ended(self) -> Bool { @head().x == @grid.columns }
+
+pub fn Route.corner_to(self, direction: Direction) -> Corner {
+  Corner { x, y } = @head()
+  match direction {
+    :north => Corner { x, y: y - 1 }
+    :east => Corner { x: x + 1, y }
+    :south => Corner { x, y: y + 1 }
+  }
+}
+
+pub fn Route.obstacle(self, direction: Direction) -> Obstacle? {
+  if @has_ended() { return :ended }
+  next = @corner_to(direction)
+  if next.x == 0 or next.y == 0 or next.y == @grid.rows { return :boundary }
+  if @corners.has(next) { return :used_corner }
+  none
+}
+
+pub fn Route.extended(self, direction: Direction) -> Route {
+  require @obstacle(direction) is none
+
+  // Building an illegal route would panic, so this says that `obstacle` misses nothing.
+  claim never panics
+
+  Route { grid: @grid, corners: @corners + [@corner_to(direction)] }
+}
+
+// Returns none for as long as the parade could still pass on either side of the house.
+pub fn Route.side_of(self, house: House) -> Side? {
+  (northmost, southmost) = @streets_through(house.column)
+  if house.row < northmost { return :north }
+  if house.row >= southmost { return :south }
+  none
+}
+
+// The range of east-west streets by which the parade may yet cross a column of houses. Once it has
+// crossed, that's just the street that it took.
+fn Route.streets_through(self, column: Int) -> (Int, Int) {
+  if @corners.first_where(corner => corner.x > column) is some(beyond) {
+    return (beyond.y, beyond.y)
+  }
+
+  head = @head()
+  is_here = head.x == column
+  northmost = if is_here and @obstacle(:north) is not none { head.y } else { 1 }
+  southmost = if is_here and @obstacle(:south) is not none { head.y } else { @grid.rows - 1 }
+  (northmost, southmost)
+}
