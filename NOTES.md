@@ -41,3 +41,5 @@ The brief is silent on these, so each has an answer for now.
 - Only the host can close a town.
 
 ## Other rules
+- A hand names six different houses, and has at least one errand of each kind. An errand's houses are at most three steps apart.
+- No errand is decided before the first turn, and some route makes all three of a hand come true. Different players' errands may agree or clash.
