@@ -59,13 +59,14 @@ pub fn Route.obstacle(self, direction: Direction) -> Obstacle? {
   none
 }
 
-pub fn Route.extended(self, direction: Direction) -> Route {
+pub fn Route.extended(take self, direction: Direction) -> Route {
   require @obstacle(direction) is none
 
   // Building an illegal route would panic, so this says that `obstacle` misses nothing.
   claim never panics
 
-  Route { grid: @grid, corners: @corners + [@corner_to(direction)] }
+  next = @corner_to(direction)
+  Route { grid: @grid, corners: @corners + [next] }
 }
 
 // Returns none for as long as the parade could still pass on either side of the house.

@@ -1,17 +1,27 @@
 import server/access_test { Customer }
 import server/scenarios
 import ./account { joined }
+import ./friends { open_village }
 import ./main { play }
+import ./seats
 
 // This fails if a user can see or change what's another's. It finds each export by itself.
 test "each route keeps users apart" with scenarios {
   set_time_limit(5m)
-  access_test.run(play, set_up_users, [:shared("/_calls/account/join"), :shared("/_calls/reset/*")])
+  access_test.run(play, set_up_users, [
+    :shared("/_calls/account/join"),
+    :shared("/_calls/reset/*"),
+    // A town's code is an invitation, which works for whoever has it.
+    :shared_input("/_calls/towns/show", "code"),
+    :shared_input("/_calls/seats/join", "code"),
+  ])
 }
 
 // This is called for each of two users, on one server.
 fn set_up_users(name: Str) -> Customer {
   (user, signed_out) = (joined(name), joined("old-{name}"))
   expect signed_out.post("/_calls/sign_out", "").status() == 204
-  Customer { people: [user], refused: [(signed_out, "/_calls/account/my_name")] }
+  (friend, code) = (joined("friend-{name}"), open_village(user, name))
+  friend.send(Server.seats.join(code))
+  Customer { people: [user, friend], refused: [(signed_out, "/_calls/account/my_name")] }
 }

@@ -4,6 +4,7 @@ import server/http
 import ./account
 import ./account_mail
 import ./reset
+import ./seats
 import ./state { database }
 import ./towns
 
@@ -12,6 +13,7 @@ pub fn config() -> http.Config { http.Config {} }
 // A file's add_routes serves its queries and mutations.
 pub fn add(edit router: backend.Router) {
   account.add_routes(edit router)
+  seats.add_routes(edit router)
   towns.add_routes(edit router)
   reset.add_routes(edit router)
   backend.add_sign_out(edit router, database)

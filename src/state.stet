@@ -3,6 +3,7 @@
 import server/members
 import server/saved_state
 import server/store
+import ./rules
 import ./town { Town }
 
 // A form shows the message that follows each `where`.
@@ -43,9 +44,26 @@ pub State is saved_state.Stored {
     State { names, towns } = after
 
     only_own_name = names.all_changes(before.names, (member_id, _, _) => member_id == tx.user_id)
-    tx.guard_rule("nobody sets someone else's name", only_own_name)
+    kept_only_own_name = tx.keeps_rule("nobody sets someone else's name", only_own_name)
+    proved require kept_only_own_name
 
-    is_host = towns.all_new_values(before.towns, town => town.host, id => id == tx.user_id)
-    tx.guard_rule("nobody opens a town in someone else's name", is_host)
+    host_decides =
+      towns.all_changes(before.towns, (_, was, now) => rules.host_decides(tx.user_id, was, now))
+    kept_host_decides =
+      tx.keeps_rule("only its host opens, hands over or closes a town", host_decides)
+    proved require kept_host_decides
+
+    seats_self =
+      towns.all_changes(before.towns, (_, was, now) => rules.seats_only(tx.user_id, was, now))
+    kept_seats_self = tx.keeps_rule("nobody is given a seat by someone else", seats_self)
+    proved require kept_seats_self
+
+    unseats_fairly = towns.all_changes(before.towns, (_, was, now) => {
+      was?.host == tx.user_id or rules.unseats_only(tx.user_id, was, now)
+    })
+
+    kept_unseats_fairly =
+      tx.keeps_rule("only a player or their host gives up their seat", unseats_fairly)
+    proved require kept_unseats_fairly
   }
 }

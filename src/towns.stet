@@ -1,27 +1,38 @@
-// Opening a town, and listing the ones that a user plays in.
+// Opening a town, looking at it and closing it.
 import clock
 import server/backend { User }
 import ../share/grid { Grid }
+import ./access
 import ./account
+import ./seats
 import ./state { State }
 import ./town { Town, TownName }
+import ./town_view { TownView }
 
 pub data ListedTown { key code: Text, name: Text, grid: Grid, players: List<Text> }
 
 export query mine(user: User, db: State) -> List<ListedTown> {
-  db.towns.all_with_key(it => it.player, user.id).map(row => {
-    town = row.value()
+  access.own_codes(db, user).map(code => {
+    town = access.own_town(db, user, code)
     players = town.players.map(id => account.name_of(db, id))
-    ListedTown { code: row.key(), name: town.name, grid: town.grid, players }
+    ListedTown { code, name: town.name, grid: town.grid, players }
   })
 }
 
+export query show(user: User, db: State, code: Text) -> TownView { TownView(db, user, code) }
+
 // Returns the new town's code.
 export mutation open(user: User, edit db: State, name: TownName, grid: Grid) -> Text {
+  seats.check_room_for_town(db, user)
   var code = random_code()
   while db.towns.has(code) { code = random_code() }
   db.towns.insert(code, Town { name, grid, host: user.id, players: [user.id] })
   code
+}
+
+export mutation close(user: User, edit db: State, code: Text) {
+  _ = access.hosted_town(db, user, code)
+  db.towns.remove(code)
 }
 
 // A code is read aloud and typed, so it has no characters that look alike.

@@ -1,0 +1,62 @@
+import tasks
+import server/scenarios
+import ./account { joined }
+import ./friends { Friends, gather, open_village, refusal, seen_by }
+import ./main { play }
+import ./towns
+
+with scenarios
+
+test "friends sit in the order that they joined, and only once" {
+  play(() => {
+    Friends { bo, code, .. } = gather()
+    bo.send(Server.seats.join(code))
+    expect seen_by(bo, code).players.map(player => player.name) == ["Ann", "Bo", "Cy"]
+  })
+}
+
+test "five people race for the last three seats, and three get one" {
+  play(() => {
+    Friends { ann, code, .. } = gather()
+    late = ["Di", "Ed", "Flo", "Gus", "Hal"].map(name => joined(name))
+    answers = simulate(only: [], () => {
+      tasks.map_index(late.size, i => refusal(late[i], Server.seats.join(code)))
+    })
+
+    expect answers.count(answer => answer == "Every seat in this town is taken.") == 2
+    expect seen_by(ann, code).players.size == 6
+  })
+}
+
+test "a player can leave, but only the host can remove someone" {
+  play(() => {
+    Friends { ann, bo, cy, code } = gather()
+    remove_cy = Server.seats.remove(code, seen_by(ann, code).players[2].id)
+    expect refusal(bo, remove_cy) == "Only the host can do that."
+    ann.send(remove_cy)
+    bo.send(Server.seats.leave(code))
+    expect seen_by(ann, code).players.map(player => player.name) == ["Ann"]
+    expect refusal(cy, Server.seats.leave(code)) == "You aren't playing in this town."
+    expect refusal(ann, Server.seats.leave(code)) == "The host can't leave, but can close the town."
+  })
+}
+
+test "only the host can close a town" {
+  play(() => {
+    Friends { ann, bo, code, .. } = gather()
+    expect refusal(bo, Server.towns.close(code)) == "Only the host can do that."
+    ann.send(Server.towns.close(code))
+    expect bo.send(Server.towns.mine()).is_empty()
+    expect refusal(bo, Server.seats.join(code)) == "No town has that code. It may have been closed."
+  })
+}
+
+test "nobody is in more than 50 towns" {
+  play(() => {
+    (ann, code) = (joined("Ann"), open_village(joined("Bo")))
+    for _ in 0..50 { _ = open_village(ann) }
+    too_many = "You're already in 50 towns. Leave or close one first."
+    expect open_village(ann) fails e and e.message == too_many
+    expect refusal(ann, Server.seats.join(code)) == too_many
+  })
+}

@@ -1,0 +1,33 @@
+// A town as one user is shown it.
+import server/backend { User }
+import ../share/grid { Grid }
+import ./access { Role }
+import ./account
+import ./state { State }
+
+pub data Player { key id: Text, name: Text, is_you: Bool }
+
+pub data TownView {
+  key code: Text,
+  name: Text,
+  grid: Grid,
+  role: Role,
+  host: Player,
+  players: List<Player>,
+}
+
+pub fn TownView.new(db: State, user: User, code: Str) -> TownView {
+  town = access.invited_town(db, code)
+  TownView {
+    code,
+    name: town.name,
+    grid: town.grid,
+    role: access.role_in(town, user),
+    host: Player(db, user, town.host),
+    players: town.players.map(id => Player(db, user, id)),
+  }
+}
+
+pub fn Player.new(db: State, user: User, id: Str) -> Player {
+  Player { id, name: account.name_of(db, id), is_you: id == user.id }
+}
