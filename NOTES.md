@@ -46,3 +46,5 @@ The brief is silent on these, so each has an answer for now.
 - A town seats up to six, and one person can be in up to 50 towns.
 - The host can't leave. Closing a town deletes it for everyone.
 - Removing a player frees their seat, and isn't a ban: the link still works for them.
+- A parade needs two players, and a town holds up to 20 parades. Turns follow the seats, and the first turn moves one seat on with each parade.
+- Someone who joins during a parade watches it, and is dealt into the next. Nobody who is in a parade can leave or be removed until it ends.

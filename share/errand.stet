@@ -1,4 +1,5 @@
 // Errands, and how they're scored.
+import json { Json }
 import ./grid { House }
 import ./route { Route }
 
@@ -6,6 +7,8 @@ pub type Wish = together | apart
 pub type Outcome = undecided | came_true | missed
 
 pub data Errand { first: House, second: House, wish: Wish } where first != second
+
+pub Errand is Json
 
 pub const errands_per_hand = 3
 

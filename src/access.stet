@@ -2,6 +2,9 @@
 // test the user themselves.
 import calls
 import server/backend { User }
+import server/private_rows
+import ../share/errand { Hand }
+import ./parade { Parade }
 import ./state { State }
 import ./town { Town }
 
@@ -32,4 +35,35 @@ pub fn hosted_town(db: State, user: User, code: Str) -> Town {
 
 pub fn own_codes(db: State, user: User) -> List<Text> {
   db.towns.all_with_key(it => it.player, user.id).keys()
+}
+
+// An outsider is shown no parades.
+pub fn parade_count(db: State, user: User, code: Str) -> Int {
+  if has_seat(db, user, code) { db.parades.count_under(code) } else { 0 }
+}
+
+pub fn parade(db: State, user: User, code: Str, number: Int) -> Parade {
+  _ = own_town(db, user, code)
+  db.parades.get((code, number)) else fail calls.not_found("That parade hasn't started.")
+}
+
+pub fn check_has_turn(parade: Parade, user: User) {
+  if parade.current_player() != user.id { fail calls.forbidden("It isn't your turn.") }
+}
+
+// Returns none while the hand is a secret from this user.
+pub fn hand(db: State, user: User, code: Str, number: Int, player_id: Str) -> Hand? {
+  claim if result is not none {
+    db.hands.row((code, number, player_id))?.owner == user.id
+      or db.parades.row((code, number))?.route.has_ended() == true
+  }
+
+  stored = try db.hands.get((code, number, player_id))
+  has_ended = (try db.parades.get((code, number))).route.has_ended()
+  may_see = stored.owner == user.id or (has_ended and has_seat(db, user, code))
+  if may_see { stored.read(private_rows.read_as(stored.owner)) } else { none }
+}
+
+fn has_seat(db: State, user: User, code: Str) -> Bool {
+  db.towns.get(code) is some(town) and role_in(town, user) is not :outsider
 }

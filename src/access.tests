@@ -1,8 +1,9 @@
 import server/access_test { Customer }
 import server/scenarios
 import ./account { joined }
-import ./friends { open_village }
+import ./friends { next_turn, open_village }
 import ./main { play }
+import ./parades
 import ./seats
 
 // This fails if a user can see or change what's another's. It finds each export by itself.
@@ -23,5 +24,9 @@ fn set_up_users(name: Str) -> Customer {
   expect signed_out.post("/_calls/sign_out", "").status() == 204
   (friend, code) = (joined("friend-{name}"), open_village(user, name))
   friend.send(Server.seats.join(code))
+  friend.send(Server.seats.leave(code))
+  friend.send(Server.seats.join(code))
+  user.send(Server.parades.start(code, 1))
+  user.send(Server.parades.march(next_turn(user, code), :east))
   Customer { people: [user, friend], refused: [(signed_out, "/_calls/account/my_name")] }
 }

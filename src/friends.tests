@@ -1,7 +1,10 @@
 // Sets up the scenes in which several people play.
 import calls { ExportCall }
 import server/scenarios { TestClient }
+import ../share/route { directions }
 import ./account { joined }
+import ./parade_view { ParadeView }
+import ./parades { TurnId }
 import ./seats
 import ./town_view { TownView }
 import ./towns
@@ -17,11 +20,38 @@ pub fn gather() -> Friends {
   Friends { ann, bo, cy, code }
 }
 
+// The same friends, at the start of their first parade.
+pub fn set_off() -> Friends {
+  friends = gather()
+  friends.ann.send(Server.parades.start(friends.code, 1))
+  friends
+}
+
+pub fn Friends.all(self) -> List<TestClient> { [@ann, @bo, @cy] }
+
+// Follows a string such as "nnee", with each step sent by whoever has the turn.
+pub fn Friends.steer(self, steps: Str) {
+  for direction in directions(steps) {
+    name = latest(@ann, @code).current_player?.name
+    player = if name == "Ann" { @ann } else if name == "Bo" { @bo } else { @cy }
+    player.send(Server.parades.march(next_turn(player, @code), direction))
+  }
+}
+
 pub fn open_village(host: TestClient, name: Str = "Ambridge") -> Text {
   host.send(Server.towns.open(name, :village))
 }
 
 pub fn seen_by(client: TestClient, code: Str) -> TownView { client.send(Server.towns.show(code)) }
+
+pub fn latest(player: TestClient, code: Str) -> ParadeView {
+  seen_by(player, code).parades.last() else panic("no parade has started")
+}
+
+pub fn next_turn(player: TestClient, code: Str) -> TurnId {
+  parade = latest(player, code)
+  TurnId { code, parade: parade.number, turn: parade.turns.size }
+}
 
 // Returns what the person is told, or "" if the call succeeds.
 pub fn refusal(client: TestClient, call: ExportCall<()>) -> Text {

@@ -3,6 +3,7 @@ import server/backend
 import server/http
 import ./account
 import ./account_mail
+import ./parades
 import ./reset
 import ./seats
 import ./state { database }
@@ -15,6 +16,7 @@ pub fn add(edit router: backend.Router) {
   account.add_routes(edit router)
   seats.add_routes(edit router)
   towns.add_routes(edit router)
+  parades.add_routes(edit router)
   reset.add_routes(edit router)
   backend.add_sign_out(edit router, database)
   router.background(() => account_mail.send_codes(database))

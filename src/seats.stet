@@ -1,7 +1,7 @@
 // Taking a seat in a town, and giving one up.
 import calls
 import server/backend { User }
-import ../share/seating { max_players }
+import ../share/limits { max_players }
 import ./access
 import ./state { State }
 import ./town { Town }
@@ -38,7 +38,16 @@ fn unseat(edit db: State, code: Str, town: Town, player_id: Text) {
     fail calls.invalid("The host can't leave, but can close the town.")
   }
 
+  if is_marching(db, code, player_id) {
+    fail calls.invalid("Nobody in a parade can leave until it has ended.")
+  }
+
   var players = copy town.players
   _ = players.remove(players.find(player_id) else return)
   db.towns.put(code, Town { ..town, players })
+}
+
+fn is_marching(db: State, code: Str, player_id: Text) -> Bool {
+  latest = db.parades.get((code, db.parades.count_under(code))) else return false
+  latest.players.has(player_id) and not latest.route.has_ended()
 }

@@ -1,8 +1,11 @@
 // What the server saves, and the rules that it follows. Rows are held in memory, and each change is
 // synced to a log on disk before the reply is sent.
 import server/members
+import server/private_rows { Private }
 import server/saved_state
 import server/store
+import ../share/errand { Hand }
+import ./parade { Parade }
 import ./rules
 import ./town { Town }
 
@@ -22,6 +25,12 @@ pub type State {
   // By user id. Show these to others, and not email addresses.
   pub names: store.Table<Text, UserName> = store.Table(),
   pub towns: store.Table<Text, Town, store.InMemory, TownIndexes> = store.Table(),  // by code
+
+  // By the town's code and the parade's number, which starts at 1.
+  pub parades: store.Table<(Text, Int), Parade> = store.Table(),
+
+  // By the parade's key and the player's id. Only `access.hand` can look inside one.
+  pub hands: store.Table<(Text, Int, Text), Private<Hand>> = store.Table(),
 }
 
 pub State is store.Tables
@@ -41,7 +50,7 @@ pub State is saved_state.Stored {
   // nothing is saved. To add a rule, copy one of these, and test it in state.tests.
   fn rules(before: State, after: State, edit tx: saved_state.Tx) {
     // A new table won't compile until it's listed here. Give it a rule, or write `name: _`.
-    State { names, towns } = after
+    State { names, towns, parades: _, hands: _ } = after
 
     only_own_name = names.all_changes(before.names, (member_id, _, _) => member_id == tx.user_id)
     kept_only_own_name = tx.keeps_rule("nobody sets someone else's name", only_own_name)

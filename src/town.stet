@@ -1,6 +1,6 @@
 // A town is where one group of friends plays.
 import ../share/grid { Grid }
-import ../share/seating { max_players }
+import ../share/limits { max_players }
 
 // A form shows the message that follows the `where`.
 pub type TownName = Text

@@ -3,6 +3,7 @@ import server/backend { User }
 import ../share/grid { Grid }
 import ./access { Role }
 import ./account
+import ./parade_view { ParadeView }
 import ./state { State }
 
 pub data Player { key id: Text, name: Text, is_you: Bool }
@@ -14,10 +15,12 @@ pub data TownView {
   role: Role,
   host: Player,
   players: List<Player>,
+  parades: List<ParadeView>,  // oldest first
 }
 
 pub fn TownView.new(db: State, user: User, code: Str) -> TownView {
   town = access.invited_town(db, code)
+  numbers = List.filled_by(access.parade_count(db, user, code), i => i + 1)
   TownView {
     code,
     name: town.name,
@@ -25,6 +28,7 @@ pub fn TownView.new(db: State, user: User, code: Str) -> TownView {
     role: access.role_in(town, user),
     host: Player(db, user, town.host),
     players: town.players.map(id => Player(db, user, id)),
+    parades: numbers.map(number => ParadeView(db, user, code, number)),
   }
 }
 

@@ -1,0 +1,23 @@
+// One parade through a town: who is in it, where it has gone, and whose turn it is.
+import ../share/route { Direction, Route }
+import ../share/limits { min_players }
+import ./town { Seats }
+
+// `players` is in the order of play, and `turns` has what was done on each turn so far.
+pub data Parade { players: Seats, route: Route, turns: List<Direction> = [], turn_began: Moment }
+  where players.size >= min_players
+
+// Turns are counted from 0.
+pub fn Parade.player_on(self, turn: Size) -> Text { @players[turn % @players.size] }
+
+pub fn Parade.current_player(self) -> Text? {
+  claim (result is none) == @route.has_ended()
+
+  if @route.has_ended() { none } else { @player_on(@turns.size) }
+}
+
+pub fn Parade.march(edit self, direction: Direction, now: Moment) {
+  @route = @route.extended(direction)
+  @turns.push(direction)
+  @turn_began = now
+}

@@ -1,0 +1,64 @@
+// Starting a parade, and taking turns in it.
+import calls
+import server/backend { Tx, User }
+import server/private_rows { Private }
+import ../share/route { Direction, Route }
+import ../share/limits { max_parades, min_players }
+import ./access
+import ./dealer
+import ./parade { Parade }
+import ./state { State }
+
+// `number` says which parade the host means, so that a stale screen can't start an extra one.
+export mutation start(user: User, edit db: State, edit tx: Tx, code: Text, number: Int) {
+  town = access.hosted_town(db, user, code)
+  check_is_next(db, code, number)
+  if town.players.size < min_players { fail calls.invalid("Invite at least one friend first.") }
+
+  // A different player goes first in each parade.
+  first = (number - 1) % town.players.size
+  players = town.players[first..] + town.players[..first]
+  db.parades.insert((code, number), Parade { players, route: Route(town.grid), turn_began: tx.now })
+
+  // Each hand has its own seed, so a player can't work out the others from theirs.
+  for id in town.players {
+    hand = dealer.deal(town.grid, Random.bytes(8).load_le64(0))
+    db.hands.insert((code, number, id), Private(id, hand))
+  }
+}
+
+fn check_is_next(db: State, code: Str, number: Int) {
+  if number != db.parades.count_under(code) + 1 {
+    fail calls.invalid("That isn't the next parade. It may have started already.")
+  }
+
+  if number > 1 and db.parades.get((code, number - 1))?.route.has_ended() != true {
+    fail calls.invalid("Let this parade finish first.")
+  }
+
+  if number > max_parades {
+    fail calls.invalid("This town has had all {max_parades} of its parades. Open a new one.")
+  }
+}
+
+// The turn that a player was looking at. A call for any other turn is refused, so a click that
+// arrives late never lands on a later one.
+pub data TurnId { code: Text, parade: Int, turn: Int }
+
+export mutation march(user: User, edit db: State, edit tx: Tx, seen: TurnId, direction: Direction) {
+  var parade = parade_at(db, user, seen)
+  access.check_has_turn(parade, user)
+  if parade.route.obstacle(direction) is some(obstacle) { fail calls.invalid(obstacle.message) }
+  parade.march(direction, tx.now)
+  db.parades.put((seen.code, seen.parade), parade)
+}
+
+fn parade_at(db: State, user: User, seen: TurnId) -> Parade {
+  parade = access.parade(db, user, seen.code, seen.parade)
+  if parade.route.has_ended() { fail calls.invalid("This parade has ended.") }
+  if parade.turns.size != seen.turn {
+    fail calls.invalid("The parade has moved on since then. Take another look.")
+  }
+
+  parade
+}

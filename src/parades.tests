@@ -1,0 +1,154 @@
+import tasks
+import server/scenarios { anonymous, kill }
+import ../share/errand { Hand }
+import ../share/route { route_of }
+import ./account { joined }
+import ./friends { Friends, gather, latest, next_turn, open_village, refusal, seen_by, set_off }
+import ./main { play }
+import ./seats
+
+with scenarios
+
+test "only the host starts a parade, with a friend, and one at a time" {
+  play(() => {
+    Friends { ann, bo, code, .. } = gather()
+    expect refusal(ann, Server.parades.start(open_village(ann), 1))
+      == "Invite at least one friend first."
+    expect refusal(bo, Server.parades.start(code, 1)) == "Only the host can do that."
+    ann.send(Server.parades.start(code, 1))
+    expect refusal(ann, Server.parades.start(code, 2)) == "Let this parade finish first."
+    for number in [1, 3, 0, Int.min_value(), Int.max_value()] {
+      expect refusal(ann, Server.parades.start(code, number)).starts_with("That isn't the next")
+    }
+  })
+}
+
+test "only the current player can extend the parade" {
+  play(() => {
+    Friends { ann, bo, cy, code } = set_off()
+    (players, stranger) = ([ann, bo, cy], joined("Mal"))
+    for current in [0, 1, 2, 0] {
+      east = Server.parades.march(next_turn(ann, code), :east)
+      expect refusal(players[(current + 1) % 3], east) == "It isn't your turn."
+      expect refusal(players[(current + 2) % 3], east) == "It isn't your turn."
+      expect refusal(stranger, east) == "You aren't playing in this town."
+      expect anonymous().send(east) fails e and e.kind is :signed_out
+      players[current].send(east)
+    }
+
+    expect refusal(bo, Server.parades.march(next_turn(bo, code), :north))
+      == "This parade has ended."
+  })
+}
+
+test "a move onto the boundary or a used corner is refused, and doesn't cost the turn" {
+  play(() => {
+    friends = set_off()
+    friends.steer("n")
+    (bo, turn) = (friends.bo, next_turn(friends.bo, friends.code))
+    expect refusal(bo, Server.parades.march(turn, :north))
+      == "The parade has to stay off the town's boundary."
+    expect refusal(bo, Server.parades.march(turn, :south))
+      == "The parade has already passed that corner."
+    bo.send(Server.parades.march(turn, :east))
+  })
+}
+
+test "a move from a stale screen is refused, even when the turn has come round again" {
+  play(() => {
+    friends = set_off()
+    stale = Server.parades.march(next_turn(friends.ann, friends.code), :east)
+    friends.steer("nes")
+    expect refusal(friends.ann, stale) == "The parade has moved on since then. Take another look."
+  })
+}
+
+test "of several moves that are sent at once, just one of the current player's is made" {
+  play(() => {
+    Friends { ann, bo, code, .. } = set_off()
+    (turn, senders) = (next_turn(ann, code), [ann, bo])
+    answers = simulate(only: [], () => {
+      tasks.map_index(
+        6,
+        i => refusal(senders[i / 3], Server.parades.march(turn, Direction.all[i % 3])),
+      )
+    })
+
+    expect answers.count(answer => answer == "") == 1
+    expect latest(ann, code).turns.size == 1 and answers[..3].has("")
+  })
+}
+
+test "a move is made once, even if the server crashes or its disk fails" {
+  play(() => {
+    Friends { ann, code, .. } = set_off()
+    (same_call, north) = (
+      ann.with_header("idempotency-key", "first-move"),
+      Server.parades.march(next_turn(ann, code), :north),
+    )
+    _ = simulate(() => same_call.post_call(north))
+    same_call.send(north)
+    expect latest(ann, code).route == route_of(:village, "n")
+  })
+}
+
+test "a parade and its errands outlast a restart" {
+  play(() => {
+    friends = set_off()
+    friends.steer("ne")
+    before = latest(friends.cy, friends.code)
+    kill()
+    scenarios.start([])
+    expect latest(friends.cy, friends.code) == before
+  })
+}
+
+test "each player sees only their own errands, until the end shows everyone's" {
+  play(() => {
+    friends = set_off()
+    friends.steer("eee")
+    var dealt = List<Hand?>()
+    for i, player in friends.all() {
+      marchers = latest(player, friends.code).marchers
+      for j, marcher in marchers {
+        expect (marcher.hand is not none) == (i == j) and marcher.points is none
+      }
+
+      dealt.push(marchers[i].hand)
+    }
+
+    friends.steer("e")
+    for player in friends.all() {
+      expect latest(player, friends.code).marchers.map(marcher => marcher.hand) == dealt
+    }
+
+    expect seen_by(joined("Mal"), friends.code).parades.is_empty()
+  })
+}
+
+test "someone who joins partway watches, and is in the next parade" {
+  play(() => {
+    friends = set_off()
+    (di, code) = (joined("Di"), friends.code)
+    di.send(Server.seats.join(code))
+    expect latest(di, code).marchers.all(marcher => marcher.hand is none)
+    expect refusal(di, Server.parades.march(next_turn(di, code), :east)) == "It isn't your turn."
+    friends.steer("eeee")
+    friends.ann.send(Server.parades.start(code, 2))
+    expect latest(di, code).marchers.map(marcher => marcher.player.name)
+      == ["Bo", "Cy", "Di", "Ann"]
+  })
+}
+
+test "nobody leaves or is removed while they're marching" {
+  play(() => {
+    friends = set_off()
+    Friends { ann, bo, code, .. } = friends
+    bo_id = seen_by(ann, code).players[1].id
+    too_soon = "Nobody in a parade can leave until it has ended."
+    expect refusal(bo, Server.seats.leave(code)) == too_soon
+    expect refusal(ann, Server.seats.remove(code, bo_id)) == too_soon
+    friends.steer("eeee")
+    bo.send(Server.seats.leave(code))
+  })
+}
