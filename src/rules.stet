@@ -1,6 +1,12 @@
 // The tests that `State.rules` applies to each row that changes. `actor` made the change. `was` is
 // none for a row that's being added, and `now` is none for one that's being removed.
+import server/private_rows { Private }
+import ../share/errand { Hand }
+import ./parade { Parade }
+import ./state { HandKey, ParadeKey, State }
 import ./town { Town }
+
+// ## Towns
 
 pub fn host_decides(actor: Str, was: Town?, now: Town?) -> Bool {
   town = was else return now?.host == actor
@@ -18,3 +24,51 @@ pub fn unseats_only(actor: Str, was: Town?, now: Town?) -> Bool {
 }
 
 fn has_seat(town: Town?, id: Text) -> Bool { town is some(found) and found.players.has(id) }
+
+// ## Parades
+
+pub fn starts_fairly(
+  actor: Str,
+  before: State,
+  key: ParadeKey,
+  was: Parade?,
+  now: Parade?,
+) -> Bool {
+  (none, some(parade)) = (was, now) else return true
+  (code, number) = key
+  town = before.towns.get(code) else return false
+  is_next = number == 1
+    or (number > 1 and before.parades.get((code, number - 1))?.route.has_ended() == true)
+  is_at_gate = parade.route.corners.size == 2 and parade.turns.is_empty()
+  town.host == actor and is_next and is_at_gate
+}
+
+pub fn extends_in_turn(actor: Str, was: Parade?, now: Parade?) -> Bool {
+  (some(earlier), some(later)) = (was, now) else return true
+  later.route == earlier.route or earlier.current_player() == actor
+}
+
+pub fn takes_one_turn(was: Parade?, now: Parade?) -> Bool {
+  (some(earlier), some(later)) = (was, now) else return true
+  if later == earlier { return true }
+  not earlier.route.has_ended()
+    and later.players == earlier.players
+    and later.route.grid == earlier.route.grid
+    and adds_one(earlier.turns, later.turns)
+    and adds_one(earlier.route.corners, later.route.corners)
+}
+
+fn adds_one<T: Equal>(earlier: [T], later: [T]) -> Bool {
+  later.size == earlier.size + 1 and later[..earlier.size] == earlier
+}
+
+// ## Hands
+
+pub fn deals_to_all(after: State, key: ParadeKey, was: Parade?, now: Parade?) -> Bool {
+  (none, some(parade)) = (was, now) else return true
+  parade.players.all(id => after.hands.get((key.0, key.1, id))?.owner == id)
+}
+
+pub fn keeps_hand(after: State, key: HandKey, was: Private<Hand>?, now: Private<Hand>?) -> Bool {
+  was is none or now == was or (now is none and not after.towns.has(key.0))
+}

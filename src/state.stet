@@ -21,16 +21,20 @@ pub TownIndexes is store.Indexes<Text, Town> {
   }
 }
 
+// The town's code, and the parade's number, which starts at 1.
+pub type ParadeKey = (Text, Int)
+
+// The parade's key, and then the player's id.
+pub type HandKey = (Text, Int, Text)
+
 pub type State {
   // By user id. Show these to others, and not email addresses.
   pub names: store.Table<Text, UserName> = store.Table(),
   pub towns: store.Table<Text, Town, store.InMemory, TownIndexes> = store.Table(),  // by code
+  pub parades: store.Table<ParadeKey, Parade> = store.Table(),
 
-  // By the town's code and the parade's number, which starts at 1.
-  pub parades: store.Table<(Text, Int), Parade> = store.Table(),
-
-  // By the parade's key and the player's id. Only `access.hand` can look inside one.
-  pub hands: store.Table<(Text, Int, Text), Private<Hand>> = store.Table(),
+  // Only `access.hand` can look inside one of these.
+  pub hands: store.Table<HandKey, Private<Hand>> = store.Table(),
 }
 
 pub State is store.Tables
@@ -47,10 +51,9 @@ pub State is saved_state.Stored {
   keeps_jobs = true
 
   // This runs after every change, whichever mutation, job or sign-up made it. If a rule is broken,
-  // nothing is saved. To add a rule, copy one of these, and test it in state.tests.
+  // nothing is saved. `stet prove` also shows that no mutation breaks one.
   fn rules(before: State, after: State, edit tx: saved_state.Tx) {
-    // A new table won't compile until it's listed here. Give it a rule, or write `name: _`.
-    State { names, towns, parades: _, hands: _ } = after
+    State { names, towns, parades, hands } = after
 
     only_own_name = names.all_changes(before.names, (member_id, _, _) => member_id == tx.user_id)
     kept_only_own_name = tx.keeps_rule("nobody sets someone else's name", only_own_name)
@@ -74,5 +77,42 @@ pub State is saved_state.Stored {
     kept_unseats_fairly =
       tx.keeps_rule("only a player or their host gives up their seat", unseats_fairly)
     proved require kept_unseats_fairly
+
+    fair_start = parades.all_changes(before.parades, (key, was, now) => {
+      rules.starts_fairly(tx.user_id, before, key, was, now)
+    })
+
+    kept_fair_start =
+      tx.keeps_rule("only the host starts a parade, once the last has ended", fair_start)
+    proved require kept_fair_start
+
+    in_turn = parades.all_changes(before.parades, (_, was, now) => {
+      rules.extends_in_turn(tx.user_id, was, now)
+    })
+
+    kept_in_turn = tx.keeps_rule("only the current player extends the parade", in_turn)
+    proved require kept_in_turn
+
+    one_turn = parades.all_changes(before.parades, (_, was, now) => rules.takes_one_turn(was, now))
+    kept_one_turn =
+      tx.keeps_rule("a parade only goes forward, a turn at a time, until it ends", one_turn)
+    proved require kept_one_turn
+
+    lasting =
+      parades.all_changes(before.parades, (key, _, now) => now is not none or not towns.has(key.0))
+    kept_lasting = tx.keeps_rule("a parade lasts as long as its town", lasting)
+    proved require kept_lasting
+
+    all_dealt = parades.all_changes(before.parades, (key, was, now) => {
+      rules.deals_to_all(after, key, was, now)
+    })
+
+    kept_all_dealt = tx.keeps_rule("everyone in a parade is dealt a hand of their own", all_dealt)
+    proved require kept_all_dealt
+
+    fixed_hands =
+      hands.all_changes(before.hands, (key, was, now) => rules.keeps_hand(after, key, was, now))
+    kept_fixed_hands = tx.keeps_rule("errands never change once they're dealt", fixed_hands)
+    proved require kept_fixed_hands
   }
 }

@@ -1,5 +1,7 @@
 // These tests break each rule in `State.rules` on purpose. The mutations never do, so nothing else
 // would notice if a rule were weakened or removed.
+import ../share/errand { errand_of }
+import ../share/route { directions, route_of }
 
 fn town_of(players: List<Text>) -> Town {
   Town { name: "Ambridge", grid: :village, host: players[0], players }
@@ -9,6 +11,31 @@ fn town_of(players: List<Text>) -> Town {
 fn lobby() -> State {
   var db = State {}
   db.towns.put("A", town_of(["ann", "bo", "cy"]))
+  db
+}
+
+fn parade_after(steps: Str) -> Parade {
+  Parade {
+    players: ["ann", "bo", "cy"],
+    route: route_of(:village, steps),
+    turns: directions(steps),
+    turn_began: Moment.epoch(),
+  }
+}
+
+fn hand_for(owner: Str, row: Int = 1) -> Private<Hand> {
+  Private(owner, List.filled_by(3, i => errand_of(:apart, (i + 1, row), (i + 1, row + 1))))
+}
+
+fn put_parade(edit db: State, number: Int, steps: Str) {
+  db.parades.put(("A", number), parade_after(steps))
+  for id in ["ann", "bo", "cy"] { db.hands.put(("A", number, id), hand_for(id)) }
+}
+
+// The same town, partway through its first parade.
+fn marching(steps: Str) -> State {
+  var db = lobby()
+  put_parade(edit db, 1, steps)
   db
 }
 
@@ -47,4 +74,59 @@ test "only a player or their host gives up their seat" {
   expect broken_by(lobby(), each("ann", "cy"), db => db.towns.put("A", without_cy)) is none
   expect broken_by(lobby(), "bo", db => db.towns.put("A", without_cy))
     == "only a player or their host gives up their seat"
+}
+
+test "only the host starts a parade, once the last has ended" {
+  rule = "only the host starts a parade, once the last has ended"
+  expect broken_by(lobby(), "ann", db => put_parade(edit db, 1, "")) is none
+  expect broken_by(lobby(), "bo", db => put_parade(edit db, 1, "")) == rule
+  expect broken_by(lobby(), "ann", db => put_parade(edit db, 1, "ne")) == rule
+  expect broken_by(marching("eee"), "ann", db => put_parade(edit db, each(0, 2, 3), "")) == rule
+  expect broken_by(marching("eeee"), "ann", db => put_parade(edit db, 2, "")) is none
+}
+
+test "only the current player extends the parade" {
+  expect broken_by(marching("n"), "bo", db => put_parade(edit db, 1, "ne")) is none
+  expect broken_by(marching("n"), each("ann", "cy", "mal", ""), db => put_parade(edit db, 1, "ne"))
+    == "only the current player extends the parade"
+}
+
+test "a parade only goes forward, a turn at a time, until it ends" {
+  rule = "a parade only goes forward, a turn at a time, until it ends"
+  keeps_the_turn = Parade { ..parade_after("ne"), turns: parade_after("n").turns }
+  reordered = Parade { ..parade_after("ne"), players: ["ann", "cy", "bo"] }
+  for cheat in [
+    parade_after(""),
+    parade_after("se"),
+    parade_after("nee"),
+    keeps_the_turn,
+    reordered,
+  ] {
+    expect broken_by(marching("n"), "bo", db => db.parades.put(("A", 1), cheat)) == rule
+  }
+}
+
+test "a parade lasts as long as its town" {
+  expect broken_by(marching("n"), "ann", db => db.parades.remove(("A", 1)))
+    == "a parade lasts as long as its town"
+}
+
+test "everyone in a parade is dealt a hand of their own" {
+  broken = broken_by(lobby(), "ann", db => {
+    put_parade(edit db, 1, "")
+    if each(true, false) {
+      db.hands.remove(("A", 1, "bo"))
+    } else {
+      db.hands.put(("A", 1, "bo"), hand_for("ann"))
+    }
+  })
+
+  expect broken == "everyone in a parade is dealt a hand of their own"
+}
+
+test "errands never change once they're dealt" {
+  rule = "errands never change once they're dealt"
+  key: HandKey = ("A", 1, "ann")
+  expect broken_by(marching("n"), "ann", db => db.hands.put(key, hand_for("ann", row: 2))) == rule
+  expect broken_by(marching("n"), "ann", db => db.hands.remove(key)) == rule
 }

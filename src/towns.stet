@@ -33,8 +33,8 @@ export mutation open(user: User, edit db: State, name: TownName, grid: Grid) -> 
 export mutation close(user: User, edit db: State, code: Text) {
   _ = access.hosted_town(db, user, code)
   db.towns.remove(code)
-  for key in db.parades.all().under(code).keys() { db.parades.remove(key) }
-  for key in db.hands.all().under(code).keys() { db.hands.remove(key) }
+  _ = db.parades.remove_range(:under(code))
+  _ = db.hands.remove_range(:under(code))
 }
 
 // A code is read aloud and typed, so it has no characters that look alike.
