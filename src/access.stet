@@ -51,6 +51,11 @@ pub fn check_has_turn(parade: Parade, user: User) {
   if parade.current_player() != user.id { fail calls.forbidden("It isn't your turn.") }
 }
 
+pub fn check_may_skip(parade: Parade, user: User, now: Moment) {
+  if parade.current_player() == user.id { fail calls.forbidden("You can't skip your own turn.") }
+  if not parade.is_overdue(now) { fail calls.forbidden("Their time isn't up yet.") }
+}
+
 // Returns none while the hand is a secret from this user.
 pub fn hand(db: State, user: User, code: Str, number: Int, player_id: Str) -> Hand? {
   claim if result is not none {

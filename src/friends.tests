@@ -1,6 +1,7 @@
 // Sets up the scenes in which several people play.
 import calls { ExportCall }
 import server/scenarios { TestClient }
+import ../share/pace { Pace }
 import ../share/route { directions }
 import ./account { joined }
 import ./parade_view { ParadeView }
@@ -12,17 +13,17 @@ import ./towns
 pub data Friends { ann: TestClient, bo: TestClient, cy: TestClient, code: Text }
 
 // Ann opens a village, and then Bo and Cy take seats in it.
-pub fn gather() -> Friends {
+pub fn gather(pace: Pace = :brisk) -> Friends {
   (ann, bo, cy) = (joined("Ann"), joined("Bo"), joined("Cy"))
-  code = open_village(ann)
+  code = open_village(ann, pace: pace)
   bo.send(Server.seats.join(code))
   cy.send(Server.seats.join(code))
   Friends { ann, bo, cy, code }
 }
 
 // The same friends, at the start of their first parade.
-pub fn set_off() -> Friends {
-  friends = gather()
+pub fn set_off(pace: Pace = :brisk) -> Friends {
+  friends = gather(pace)
   friends.ann.send(Server.parades.start(friends.code, 1))
   friends
 }
@@ -38,8 +39,8 @@ pub fn Friends.steer(self, steps: Str) {
   }
 }
 
-pub fn open_village(host: TestClient, name: Str = "Ambridge") -> Text {
-  host.send(Server.towns.open(name, :village))
+pub fn open_village(host: TestClient, name: Str = "Ambridge", pace: Pace = :brisk) -> Text {
+  host.send(Server.towns.open(name, :village, pace))
 }
 
 pub fn seen_by(client: TestClient, code: Str) -> TownView { client.send(Server.towns.show(code)) }

@@ -1,15 +1,16 @@
 // A parade as one player is shown it.
 import server/backend { User }
 import ../share/errand { Hand, score }
-import ../share/route { Direction, Route }
+import ../share/route { Route }
 import ./access
+import ./parade { Turn }
 import ./state { State }
 import ./town_view { Player }
 
 // `hand` is none while it's a secret from the viewer, and `points` is none until the parade ends.
 pub data Marcher { player: Player, hand: Hand?, points: Int? }
 
-pub data TurnTaken { player: Player, direction: Direction }
+pub data TurnTaken { player: Player, turn: Turn }
 
 pub data ParadeView {
   key number: Int,
@@ -30,7 +31,7 @@ pub fn ParadeView.new(db: State, user: User, code: Str, number: Int) -> ParadeVi
   })
 
   turns = List.filled_by(parade.turns.size, i => {
-    TurnTaken { player: Player(db, user, parade.player_on(i)), direction: parade.turns[i] }
+    TurnTaken { player: Player(db, user, parade.player_on(i)), turn: parade.turns[i] }
   })
 
   current_player = parade.current_player().map(id => Player(db, user, id))

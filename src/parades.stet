@@ -1,6 +1,6 @@
 // Starting a parade, and taking turns in it.
 import calls
-import server/backend { Tx, User }
+import server/backend { Now, Tx, User }
 import server/private_rows { Private }
 import ../share/route { Direction, Route }
 import ../share/limits { max_parades, min_players }
@@ -18,7 +18,8 @@ export mutation start(user: User, edit db: State, edit tx: Tx, code: Text, numbe
   // A different player goes first in each parade.
   first = (number - 1) % town.players.size
   players = town.players[first..] + town.players[..first]
-  db.parades.insert((code, number), Parade { players, route: Route(town.grid), turn_began: tx.now })
+  parade = Parade { players, pace: town.pace, route: Route(town.grid), turn_began: tx.now }
+  db.parades.insert((code, number), parade)
 
   // Each hand has its own seed, so a player can't work out the others from theirs.
   for id in town.players {
@@ -50,6 +51,18 @@ export mutation march(user: User, edit db: State, edit tx: Tx, seen: TurnId, dir
   access.check_has_turn(parade, user)
   if parade.route.obstacle(direction) is some(obstacle) { fail calls.invalid(obstacle.message) }
   parade.march(direction, tx.now)
+  db.parades.put((seen.code, seen.parade), parade)
+}
+
+// The page asks this, since its own clock may be wrong.
+export query is_overdue(user: User, db: State, now: Now, code: Text, number: Int) -> Bool {
+  access.parade(db, user, code, number).is_overdue(now)
+}
+
+export mutation skip_turn(user: User, edit db: State, edit tx: Tx, seen: TurnId) {
+  var parade = parade_at(db, user, seen)
+  access.check_may_skip(parade, user, tx.now)
+  parade.skip_turn(tx.now)
   db.parades.put((seen.code, seen.parade), parade)
 }
 

@@ -1,6 +1,7 @@
 import tasks
 import server/scenarios { anonymous, kill }
 import ../share/errand { Hand }
+import ../share/pace { Pace }
 import ../share/route { route_of }
 import ./account { joined }
 import ./friends { Friends, gather, latest, next_turn, open_village, refusal, seen_by, set_off }
@@ -150,5 +151,36 @@ test "nobody leaves or is removed while they're marching" {
     expect refusal(ann, Server.seats.remove(code, bo_id)) == too_soon
     friends.steer("eeee")
     bo.send(Server.seats.leave(code))
+  })
+}
+
+test "a turn can be skipped by another player, once its time is up" {
+  (pace, time) = each((Pace.brisk, 1m), (Pace.leisurely, 24h))
+  play(() => {
+    Friends { ann, cy, code, .. } = set_off(pace)
+    skipping = Server.parades.skip_turn(next_turn(ann, code))
+    scenarios.wait(time - 2s)
+    expect refusal(cy, skipping) == "Their time isn't up yet."
+    scenarios.wait(2s)
+    expect refusal(ann, skipping) == "You can't skip your own turn."
+    expect refusal(joined("Mal"), skipping) == "You aren't playing in this town."
+    cy.send(skipping)
+
+    parade = latest(cy, code)
+    expect parade.route == Route(:village) and parade.current_player?.name == "Bo"
+    expect refusal(cy, Server.parades.skip_turn(next_turn(cy, code))) == "Their time isn't up yet."
+  })
+}
+
+test "when a late move and a skip are sent at once, only one of them counts" {
+  play(() => {
+    Friends { ann, cy, code, .. } = set_off()
+    turn = next_turn(ann, code)
+    scenarios.wait(5m)
+    attempts = [(copy ann, Server.parades.march(turn, :east)), (cy, Server.parades.skip_turn(turn))]
+    answers =
+      simulate(only: [], () => tasks.map_index(2, i => refusal(attempts[i].0, attempts[i].1)))
+    expect answers.sorted() == ["", "The parade has moved on since then. Take another look."]
+    expect latest(ann, code).current_player?.name == "Bo"
   })
 }

@@ -48,6 +48,15 @@ pub fn extends_in_turn(actor: Str, was: Parade?, now: Parade?) -> Bool {
   later.route == earlier.route or earlier.current_player() == actor
 }
 
+pub fn waits_for_player(time: Moment, was: Parade?, now: Parade?) -> Bool {
+  later = now else return true
+  earlier = was else return later.turn_began == time
+  if later == earlier { return true }
+  is_skipped = later.route == earlier.route
+  is_time_up = time >= earlier.turn_began + earlier.pace.turn_time
+  later.pace == earlier.pace and later.turn_began == time and (is_time_up or not is_skipped)
+}
+
 pub fn takes_one_turn(was: Parade?, now: Parade?) -> Bool {
   (some(earlier), some(later)) = (was, now) else return true
   if later == earlier { return true }
@@ -55,7 +64,7 @@ pub fn takes_one_turn(was: Parade?, now: Parade?) -> Bool {
     and later.players == earlier.players
     and later.route.grid == earlier.route.grid
     and adds_one(earlier.turns, later.turns)
-    and adds_one(earlier.route.corners, later.route.corners)
+    and (later.route == earlier.route or adds_one(earlier.route.corners, later.route.corners))
 }
 
 fn adds_one<T: Equal>(earlier: [T], later: [T]) -> Bool {

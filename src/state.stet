@@ -98,6 +98,11 @@ pub State is saved_state.Stored {
       tx.keeps_rule("a parade only goes forward, a turn at a time, until it ends", one_turn)
     proved require kept_one_turn
 
+    patient =
+      parades.all_changes(before.parades, (_, was, now) => rules.waits_for_player(tx.now, was, now))
+    kept_patient = tx.keeps_rule("nobody loses their turn before their time is up", patient)
+    proved require kept_patient
+
     lasting =
       parades.all_changes(before.parades, (key, _, now) => now is not none or not towns.has(key.0))
     kept_lasting = tx.keeps_rule("a parade lasts as long as its town", lasting)

@@ -2,9 +2,10 @@
 // would notice if a rule were weakened or removed.
 import ../share/errand { errand_of }
 import ../share/route { directions, route_of }
+import ./parade { Turn }
 
 fn town_of(players: List<Text>) -> Town {
-  Town { name: "Ambridge", grid: :village, host: players[0], players }
+  Town { name: "Ambridge", grid: :village, pace: :brisk, host: players[0], players }
 }
 
 // Ann is the host of town A, where Bo and Cy have seats.
@@ -17,8 +18,9 @@ fn lobby() -> State {
 fn parade_after(steps: Str) -> Parade {
   Parade {
     players: ["ann", "bo", "cy"],
+    pace: :brisk,
     route: route_of(:village, steps),
-    turns: directions(steps),
+    turns: directions(steps).map(direction => Turn.marched(direction)),
     turn_began: Moment.epoch(),
   }
 }
@@ -40,8 +42,13 @@ fn marching(steps: Str) -> State {
 }
 
 // Returns the name of the rule that stops `user_id` from making this edit, if one does.
-fn broken_by(before: State, user_id: Str, make_edit: fn(edit State)) -> Text? {
-  var after = copy before, tx = saved_state.fake_tx(user_id, Moment.epoch())
+fn broken_by(
+  before: State,
+  user_id: Str,
+  delay: Duration = 0s,
+  make_edit: fn(edit State),
+) -> Text? {
+  var after = copy before, tx = saved_state.fake_tx(user_id, Moment.epoch() + delay)
   make_edit(edit after)
   saved_state.run_rules(before, after, edit tx)
   tx.broken_rule.map(rule => "{rule}")
@@ -104,6 +111,21 @@ test "a parade only goes forward, a turn at a time, until it ends" {
   ] {
     expect broken_by(marching("n"), "bo", db => db.parades.put(("A", 1), cheat)) == rule
   }
+}
+
+fn skip_after(delay: Duration) -> Text? {
+  var skipped = parade_after("n")
+  skipped.skip_turn(Moment.epoch() + delay)
+  broken_by(marching("n"), "ann", delay, db => db.parades.put(("A", 1), skipped))
+}
+
+test "nobody loses their turn before their time is up" {
+  rule = "nobody loses their turn before their time is up"
+  expect skip_after(59s) == rule
+  expect skip_after(60s) is none
+
+  // This move leaves the clock running, which would shorten the next player's turn.
+  expect broken_by(marching("n"), "bo", 30s, db => put_parade(edit db, 1, "ne")) == rule
 }
 
 test "a parade lasts as long as its town" {

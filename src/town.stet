@@ -1,6 +1,7 @@
 // A town is where one group of friends plays.
 import ../share/grid { Grid }
 import ../share/limits { max_players }
+import ../share/pace { Pace }
 
 // A form shows the message that follows the `where`.
 pub type TownName = Text
@@ -9,7 +10,8 @@ pub type TownName = Text
 // The players' ids, in the order that they sat down.
 pub type Seats = List<Text> where it.size <= max_players and has_no_repeats(it)
 
-pub data Town { name: TownName, grid: Grid, host: Text, players: Seats } where players.has(host)
+pub data Town { name: TownName, grid: Grid, pace: Pace, host: Text, players: Seats }
+  where players.has(host)
 
 fn has_no_repeats(ids: [Text]) -> Bool {
   every i in 0..ids.size {

@@ -1,6 +1,7 @@
 // A town as one user is shown it.
 import server/backend { User }
 import ../share/grid { Grid }
+import ../share/pace { Pace }
 import ./access { Role }
 import ./account
 import ./parade_view { ParadeView }
@@ -12,6 +13,7 @@ pub data TownView {
   key code: Text,
   name: Text,
   grid: Grid,
+  pace: Pace,
   role: Role,
   host: Player,
   players: List<Player>,
@@ -25,6 +27,7 @@ pub fn TownView.new(db: State, user: User, code: Str) -> TownView {
     code,
     name: town.name,
     grid: town.grid,
+    pace: town.pace,
     role: access.role_in(town, user),
     host: Player(db, user, town.host),
     players: town.players.map(id => Player(db, user, id)),

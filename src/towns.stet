@@ -2,6 +2,7 @@
 import clock
 import server/backend { User }
 import ../share/grid { Grid }
+import ../share/pace { Pace }
 import ./access
 import ./account
 import ./seats
@@ -22,11 +23,11 @@ export query mine(user: User, db: State) -> List<ListedTown> {
 export query show(user: User, db: State, code: Text) -> TownView { TownView(db, user, code) }
 
 // Returns the new town's code.
-export mutation open(user: User, edit db: State, name: TownName, grid: Grid) -> Text {
+export mutation open(user: User, edit db: State, name: TownName, grid: Grid, pace: Pace) -> Text {
   seats.check_room_for_town(db, user)
   var code = random_code()
   while db.towns.has(code) { code = random_code() }
-  db.towns.insert(code, Town { name, grid, host: user.id, players: [user.id] })
+  db.towns.insert(code, Town { name, grid, pace, host: user.id, players: [user.id] })
   code
 }
 

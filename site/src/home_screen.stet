@@ -1,5 +1,6 @@
 // The first screen lists a player's towns, and lets them open another.
 import ../../share/grid { Grid }
+import ../../share/pace { Pace }
 import ../../src/towns { ListedTown }
 import ./layout { Field, Shell }
 
@@ -38,6 +39,15 @@ view OpenTownForm() {
           <option value={grid.name}>"{grid.label}, with {grid.columns * grid.rows} houses"</option>
         }
       </select>
+    </label>
+    <label>
+      "Pace"
+      <select name="pace" value="brisk">
+        for pace in Pace.all {
+          <option value={pace.name}>"{pace.label}, with {pace.turn_time_text} per turn"</option>
+        }
+      </select>
+      <small>"After that, the others may skip the turn."</small>
     </label>
     <button class="primary">"Open the town"</button>
   </form>
