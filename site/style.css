@@ -5,6 +5,7 @@
 :root {
   --radius: 0.75rem;
   --font-heading: "Iowan Old Style", "Palatino Linotype", Georgia, "DejaVu Serif", serif;
+  --parade: light-dark(#cf2e4e, #e8476a);
 }
 
 h1, h2, h3 { overflow-wrap: anywhere }
@@ -14,6 +15,27 @@ h1, h2, h3 { overflow-wrap: anywhere }
 
 @media (min-width: 56rem) {
   .with-sidebar { grid-template-columns: minmax(0, 1fr) 22rem; gap: 2rem }
+}
+
+@media (width < 56rem) {
+  .first-on-phone { order: -1 }
+}
+
+aside .card { padding: 1rem; --gap: 0.75rem }
+aside h2 { font-size: 1.1rem }
+aside h2 small { font: 400 0.85rem var(--font-sans) }
+
+.people { display: grid; gap: 0.5rem; margin: 0; padding: 0; list-style: none }
+.people li { display: flex; align-items: center; gap: 0.6rem; min-width: 0 }
+.player-name { flex: 1; min-width: 0; overflow: hidden; text-overflow: ellipsis; white-space: nowrap }
+.town-code { font: 700 1.3rem ui-monospace, monospace; letter-spacing: 0.06em }
+
+.waiting {
+  padding: 0.75rem 1rem;
+  border: 1px dashed var(--border);
+  border-radius: var(--radius);
+  color: var(--muted-foreground);
+  text-align: center;
 }
 
 .sign-in { width: 100%; max-width: 24rem; margin-inline: auto }

@@ -28,5 +28,7 @@ fn set_up_users(name: Str) -> Customer {
   friend.send(Server.seats.join(code))
   user.send(Server.parades.start(code, 1))
   user.send(Server.parades.march(next_turn(user, code), :east))
+  scenarios.wait(1m)
+  user.send(Server.parades.skip_turn(next_turn(user, code)))
   Customer { people: [user, friend], refused: [(signed_out, "/_calls/account/my_name")] }
 }

@@ -1,5 +1,6 @@
 // Sets up the scenes in which several people play.
 import calls { ExportCall }
+import test_tabs { BrowserTab }
 import server/scenarios { TestClient }
 import ../share/pace { Pace }
 import ../share/route { directions }
@@ -29,6 +30,12 @@ pub fn set_off(pace: Pace = :brisk) -> Friends {
 }
 
 pub fn Friends.all(self) -> List<TestClient> { [@ann, @bo, @cy] }
+
+pub fn Friends.address(self) -> Text { "/towns/{@code}" }
+
+pub fn Friends.open_tabs(self) -> (BrowserTab, BrowserTab, BrowserTab) {
+  (@ann.open_tab(@address()), @bo.open_tab(@address()), @cy.open_tab(@address()))
+}
 
 // Follows a string such as "nnee", with each step sent by whoever has the turn.
 pub fn Friends.steer(self, steps: Str) {

@@ -1,4 +1,5 @@
 // The first screen lists a player's towns, and lets them open another.
+import router
 import ../../share/grid { Grid }
 import ../../share/pace { Pace }
 import ../../src/towns { ListedTown }
@@ -23,13 +24,19 @@ view HomeScreen() at "/" in Shell {
 
 view TownCard(town: ListedTown) {
   <li class="card town-card">
-    <h3>{town.name}</h3>
+    <h3><a href="/towns/{town.code}">{town.name}</a></h3>
     <p class="muted">{town.players.join(", ")}</p>
   </li>
 }
 
 view OpenTownForm() {
-  <form class="card" on.submit={_ = await Server.towns.open(form)}>
+  <form
+    class="card"
+    on.submit={
+      code = await Server.towns.open(form)
+      router.push("/towns/{code}")
+    }
+  >
     <h2>"Open a town"</h2>
     <Field label="Town name" name="name" placeholder="Little Snoring" required autocomplete="off"/>
     <label>

@@ -1,0 +1,119 @@
+// Gathering players: inviting them, seating them and setting off.
+import avatar { Avatar }
+import browser { window }
+import icons { Icon }
+import router
+import widgets/dialog
+import widgets/toasts
+import ../../share/limits { max_parades, max_players, min_players }
+import ../../src/parades
+import ../../src/seats
+import ../../src/town_view { Player, TownView }
+import ../../src/towns
+
+pub view JoinCard(town: TownView) {
+  <section class="card stack">
+    <h2>"You're invited"</h2>
+    if town.players.size < max_players {
+      <p>"Take a seat, and you'll be dealt into {town.host.name}'s next parade."</p>
+      <button class="primary" on.click={await Server.seats.join(town.code)}>"Take a seat"</button>
+    } else {
+      <p>"All {max_players} seats are taken. You can join here if one comes free."</p>
+    }
+  </section>
+}
+
+pub view Invitation(code: Text) {
+  action copy_link() {
+    skip if running
+
+    if await Clipboard.write("{window.location.origin}/towns/{code}") {
+      toasts.show("The link is copied. Send it to your friends.", kind: :success)
+    } else {
+      toasts.show("The link couldn't be copied. Send this page's address instead.", kind: :warning)
+    }
+  }
+
+  <section class="card stack">
+    <h2>"Invite your friends"</h2>
+    <div class="row">
+      <span class="town-code">"{code[..4]} {code[4..]}"</span>
+      <button class="end" on.click={copy_link()}><Icon name={icons.link}/>"Copy link"</button>
+    </div>
+  </section>
+}
+
+pub view StartButton(town: TownView) {
+  number = town.parades.size + 1
+  what = if number == 1 { "the parade" } else { "the next parade" }
+
+  if number > max_parades {
+    <p class="waiting">"That was this town's last parade. Open a new town to play on."</p>
+  } else if town.role is not :host {
+    <p class="waiting">"Waiting for {town.host.name} to start {what}."</p>
+  } else if town.players.size < min_players {
+    <p class="waiting">"You can start once a friend has taken a seat."</p>
+  } else {
+    <button class="primary" on.click={await Server.parades.start(town.code, number)}>
+      <Icon name={icons.drum}/>"Start {what}"
+    </button>
+  }
+}
+
+pub view SeatList(town: TownView) {
+  <section class="card stack">
+    <h2>"Players " <small class="muted">"{town.players.size} of {max_players}"</small></h2>
+    <ul class="people seats" tabindex="-1">
+      for player in town.players { <Seat town={town} player={player}/> }
+    </ul>
+    if town.role is :host { <CloseButton town={town}/> }
+  </section>
+}
+
+view Seat(town: TownView, player: Player) {
+  <li>
+    <PlayerName player={player}/>
+    if player.id == town.host.id {
+      <span class="badge">"Host"</span>
+    } else if is_marching(town, player) {
+      <span class="badge">"Marching"</span>
+    } else if player.is_you {
+      <button class="ghost small" on.click={await Server.seats.leave(town.code)}>"Leave"</button>
+    } else if town.role is :host {
+      <button
+        class="ghost small"
+        aria-label="Remove {player.name}"
+        on.click={await Server.seats.remove(town.code, player.id)}
+      >
+        "Remove"
+      </button>
+    }
+  </li>
+}
+
+fn is_marching(town: TownView, player: Player) -> Bool {
+  parade = town.parades.last() else return false
+  not parade.route.has_ended() and parade.marchers.any(marcher => marcher.player.id == player.id)
+}
+
+pub view PlayerName(player: Player) {
+  <Avatar name={player.name}/>
+  <span class="player-name">
+    {player.name} if player.is_you { <span class="muted">" (you)"</span> }
+  </span>
+}
+
+view CloseButton(town: TownView) {
+  <button class="ghost small" on.click={close_town(town.code, town.name)}>"Close this town"</button>
+}
+
+// This is outside the view, which goes as soon as the town does.
+action close_town(code: Text, name: Text) {
+  skip if running
+
+  detail = "Its parades and scores will be deleted for everyone."
+  if await dialog.confirm("Close {name}?", detail, accept: "Close it", is_destructive: true) {
+    await Server.towns.close(code)
+    router.replace("/")
+  }
+}

@@ -1,0 +1,57 @@
+// Gathering players, through the page.
+import test_tabs { css }
+import server/scenarios { becomes_true, wait }
+import ./account { joined }
+import ./friends { Friends, gather }
+import ./main { play }
+import ./seats
+
+with scenarios, test_tabs
+
+test "a host opens a town, and a friend joins by its link" {
+  play(() => {
+    ann = joined("Ann").open_tab("/")
+    ann.type("Town name", "Ambridge")
+    ann.type("Size", "City, with 42 houses")
+    ann.type(css("[name=pace]"), "Leisurely, with a day per turn")
+    ann.click("Open the town")
+    expect ann.is_visible("City · hosted by Ann · a day per turn")
+    expect ann.count(css(".lot")) == 42
+    expect ann.is_visible("You can start once a friend has taken a seat.")
+    ann.click("Copy link")
+    expect (ann.copied() else "").ends_with(ann.address())
+
+    bo = joined("Bo").open_tab(ann.address())
+    bo.click("Take a seat")
+    expect bo.is_visible("Waiting for Ann to start the parade.")
+    expect becomes_true(2s, () => ann.is_visible("Start the parade"))
+    expect ann.texts(css(".seats .player-name")) == ["Ann (you)", "Bo"]
+    expect ann.is_visible("2 of 6")
+  })
+}
+
+test "a full town says so, until a seat comes free" {
+  play(() => {
+    friends = gather()
+    for name in ["Di", "Ed", "Flo"] { joined(name).send(Server.seats.join(friends.code)) }
+    gus = joined("Gus").open_tab(friends.address())
+    expect gus.is_visible("All 6 seats are taken. You can join here if one comes free.")
+    friends.bo.open_tab(friends.address()).click("Leave")
+    expect becomes_true(2s, () => gus.is_visible("Take a seat"))
+  })
+}
+
+test "the host removes a player, and then closes the town" {
+  play(() => {
+    (ann, bo, _) = gather().open_tabs()
+    expect not bo.is_visible("Remove Cy") and not bo.is_visible("Close this town")
+    ann.click("Remove Cy")
+    wait(1s)
+    expect bo.texts(css(".seats .player-name")) == ["Ann", "Bo (you)"]
+
+    ann.click("Close this town")
+    ann.click("Close it")
+    expect ann.address() == "/"
+    expect becomes_true(2s, () => bo.has_text(css("body"), "It may have been closed."))
+  })
+}
