@@ -6,7 +6,12 @@
   --radius: 0.75rem;
   --font-heading: "Iowan Old Style", "Palatino Linotype", Georgia, "DejaVu Serif", serif;
   --parade: light-dark(#cf2e4e, #e8476a);
+  --on-errand: light-dark(#fff, #1b1512);
 }
+
+.errand-0 { --errand: light-dark(#7440c9, #c3a4ff) }
+.errand-1 { --errand: light-dark(#08786f, #5fdccb) }
+.errand-2 { --errand: light-dark(#b8500b, #ffab6b) }
 
 h1, h2, h3 { overflow-wrap: anywhere }
 .account-link { color: inherit; text-decoration: none }
@@ -21,6 +26,18 @@ h1, h2, h3 { overflow-wrap: anywhere }
   .first-on-phone { order: -1 }
 }
 
+.board { --gap: 0.75rem }
+
+/* The card above the map keeps its height from turn to turn, so the map doesn't jump. */
+.headline { display: flex; flex-wrap: wrap; align-items: center; gap: 0.5rem 1rem; min-height: 4.75rem; padding: 0.6rem 1rem; outline: none }
+.headline hgroup { flex: 1 1 15rem; min-width: 0 }
+.headline h2 { font: 700 1.25rem var(--font-heading) }
+
+@media (width < 40rem) {
+  .headline { min-height: 8.25rem }
+}
+
+aside > .primary { width: 100%; min-height: 2.75rem; font-weight: 700 }
 aside .card { padding: 1rem; --gap: 0.75rem }
 aside h2 { font-size: 1.1rem }
 aside h2 small { font: 400 0.85rem var(--font-sans) }

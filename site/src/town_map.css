@@ -1,7 +1,7 @@
 /* The map is as wide as it can be while its whole height fits in the window. */
 .town-map {
   position: relative;
-  width: min(100%, max(22rem, (100dvh - 15rem) * var(--shape)));
+  width: min(100%, max(22rem, (100dvh - 17rem) * var(--shape)));
   margin-inline: auto;
   user-select: none;
 }
@@ -31,6 +31,15 @@
 .band { stroke: #ffe9a8; stroke-width: 6; stroke-dasharray: 0 20 }
 .drummer { color: #fff }
 .drummer circle { fill: var(--parade); stroke: #fff; stroke-width: 3 }
+
+.mark { color: var(--on-errand); fill: var(--errand) }
+.mark .ring { fill: none; stroke: var(--errand); stroke-width: 4 }
+.mark text { fill: currentColor; font-size: 15px; font-weight: 700; text-anchor: middle }
+
+.signpost { color: var(--parade); cursor: pointer }
+.signpost circle { fill: #fff; stroke: var(--parade); stroke-width: 3 }
+.signpost:hover { color: #fff }
+.signpost:hover circle { fill: var(--parade) }
 
 @media (max-width: 40rem) {
   .lot text { font-size: 16px }

@@ -1,8 +1,11 @@
 // Draws a town and its parade.
 import icons { Icon }
+import ../../share/errand { Errand }
 import ../../share/grid { Grid, House }
-import ../../share/route { Route }
+import ../../share/route { Direction, Route }
+import ./errand_list { icon_of, letter_of }
 import ./landmarks { Landmark }
+import ./turn_bar { arrow_of }
 
 // The length of a block, and the width of the margin around the town, in the drawing's units.
 const block = 100
@@ -11,7 +14,12 @@ const margin = 26
 fn width_of(grid: Grid) -> Int { grid.columns * block + 2 * margin }
 fn height_of(grid: Grid) -> Int { grid.rows * block + 2 * margin }
 
-pub view TownMap(route: Route) {
+pub view TownMap(
+  route: Route,
+  errands: List<Errand> = [],
+  may_steer: Bool = false,
+  on.steer: Direction,
+) {
   live grid = route.grid
 
   <div class="town-map" style.--shape={F64(width_of(@grid)) / F64(height_of(@grid))}>
@@ -22,7 +30,14 @@ pub view TownMap(route: Route) {
     >
       <Streets grid={@grid}/>
       for house in @grid.houses() key (house.column, house.row) { <Lot house={house}/> }
+      for i, errand in errands key i {
+        <ErrandMark position={i} errand={errand} house={errand.first}/>
+        <ErrandMark position={i} errand={errand} house={errand.second}/>
+      }
       <Procession route={route}/>
+      for direction in Direction.all if may_steer and route.obstacle(direction) is none {
+        <Signpost route={route} direction={direction} on.click={on.steer(direction)}/>
+      }
     </svg>
   </div>
 }
@@ -62,10 +77,20 @@ view Lot(house: House) {
         else => <path d="M27 38L32 26L50 19L68 26L73 38z"/>
       }
     </g>
-    <svg class="sign" x="39" y="44" width="22" height="22">
-      <Icon name={landmark.sign} width="22" height="22"/>
-    </svg>
-    <text x="50" y="84">{landmark.label}</text>
+    <g class="sign"><MapIcon drawing={landmark.sign} x={50} y={55} size={22}/></g>
+    <text x="50" y="82">{landmark.label}</text>
+  </g>
+}
+
+view ErrandMark(position: Int, errand: Errand, house: House) {
+  <g
+    class="mark errand-{position}"
+    transform="translate({house.column * block} {house.row * block})"
+  >
+    <rect class="ring" x="12" y="12" width="76" height="76" rx="9"/>
+    <rect x="31" y="8" width="38" height="21" rx="10"/>
+    <text x="42" y="24">{letter_of(position)}</text>
+    <MapIcon drawing={icon_of(errand.wish)} x={57} y={19} size={14}/>
   </g>
 }
 
@@ -77,8 +102,27 @@ view Procession(route: Route) {
   <polyline class="band" points={points}/>
   <g class="drummer" style.translate="{head.x * block}px {head.y * block}px">
     <circle r="20"/>
-    <svg x="-12" y="-12" width="24" height="24">
-      <Icon name={icons.drum} width="24" height="24"/>
-    </svg>
+    <MapIcon drawing={icons.drum}/>
   </g>
+}
+
+// This is only for a pointer. The turn bar has a real button for the same move.
+view Signpost(route: Route, direction: Direction, ...g) {
+  corner = route.corner_to(direction)
+  <g
+    class="signpost to-{direction.name}"
+    aria-hidden="true"
+    transform="translate({corner.x * block} {corner.y * block})"
+    ...
+  >
+    <circle r="18"/>
+    <MapIcon drawing={arrow_of(direction)}/>
+  </g>
+}
+
+// Draws an icon with its center at (x, y).
+view MapIcon(drawing: icons.Drawing, x: Int = 0, y: Int = 0, size: Int = 24) {
+  <svg x={x - size / 2} y={y - size / 2} width={size} height={size}>
+    <Icon name={drawing} width={size} height={size}/>
+  </svg>
 }

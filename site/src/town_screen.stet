@@ -1,32 +1,67 @@
 // One town. Its address is also its invitation.
-import ../../share/route { Route }
+import widgets/shortcuts
+import ../../share/route { Direction, Route }
+import ../../src/town_view { TownView }
 import ../../src/towns
 import ./layout { Shell }
 import ./lobby { Invitation, JoinCard, SeatList, StartButton }
+import ./marching { Marching }
 import ./town_map { TownMap }
+import ./turn_bar { is_your_turn }
+
+const steering_keys = [
+  shortcuts.Command { id: Direction.north, label: "March north", keys: "n" },
+  shortcuts.Command { id: Direction.east, label: "March east", keys: "e" },
+  shortcuts.Command { id: Direction.south, label: "March south", keys: "s" },
+]
 
 view TownScreen(code: Text) at "/towns/{code}" in Shell {
   live town = await Server.towns.show(code)
+  live parade = @town.parades.last()
+  live has_turn = @parade is some(parade) and is_your_turn(parade)
+  var keys = shortcuts.Listener()
 
-  <title>{@town.name}</title>
-  <header>
+  fn steer_by_key(press: KeyEvent) {
+    if @has_turn
+        and @parade is some(parade)
+        and @keys.press(press, steering_keys) is some(direction) {
+      turn_bar.march(code, parade, direction)
+    }
+  }
+
+  <div class="stack" on.keydown={steer_by_key(event)}>
+    <title>
+      {if @has_turn { "Your turn · {@town.name}" } else { @town.name }}
+    </title>
+    <Heading town={@town}/>
+    if @parade is some(parade) {
+      <Marching code={code} parade={parade}></Marching>
+    } else {
+      <Gathering town={@town}/>
+    }
+  </div>
+}
+
+view Heading(town: TownView) {
+  <header class="row">
     <hgroup>
-      <h1>{@town.name}</h1>
-      <p>
-        "{@town.grid.label} · hosted by {@town.host.name} · {@town.pace.turn_time_text} per turn"
-      </p>
+      <h1>{town.name}</h1>
+      <p>"{town.grid.label} · hosted by {town.host.name} · {town.pace.turn_time_text} per turn"</p>
     </hgroup>
   </header>
+}
+
+view Gathering(town: TownView) {
   <div class="with-sidebar">
-    <TownMap route={Route(@town.grid)}/>
+    <TownMap route={Route(town.grid)}/>
     <aside class="stack first-on-phone">
-      if @town.role is :outsider {
-        <JoinCard town={@town}/>
+      if town.role is :outsider {
+        <JoinCard town={town}/>
       } else {
-        <Invitation code={code}/>
-        <StartButton town={@town}/>
+        <Invitation code={town.code}/>
+        <StartButton town={town}/>
       }
-      <SeatList town={@town}/>
+      <SeatList town={town}/>
     </aside>
   </div>
 }

@@ -1,0 +1,91 @@
+// Taking turns, through the page.
+import test_tabs { css }
+import server/scenarios { becomes_true, wait }
+import ./account { joined }
+import ./friends { gather, latest, set_off }
+import ./main { play }
+
+with scenarios, test_tabs
+
+test "players steer by button, map and key, and everyone sees the route grow" {
+  play(() => {
+    (ann, bo, cy) = gather().open_tabs()
+    ann.click("Start the parade")
+    wait(1s)
+    expect ann.title() == "Your turn · Ambridge" and bo.title() == "Ambridge"
+    expect bo.is_visible("Ann's turn") and not bo.is_visible("March east")
+    expect bo.count(css(".signpost")) == 0
+    bo.press("e")
+    ann.click("March north")
+    wait(1s)
+
+    expect bo.is_disabled("March north") and bo.is_disabled("March south")
+    bo.click(css(".signpost"))
+    wait(1s)
+    cy.press("s")
+    wait(1s)
+    for tab in [ann, bo, cy] {
+      expect tab.attribute(css(".band"), "points") == "0,200 100,200 100,100 200,100 200,200"
+    }
+
+    expect bo.texts(css(".order [aria-current] .player-name")) == ["Ann"]
+    for i, direction in ["north", "east", "south"] {
+      expect bo.attribute(css(".order li:nth-child({i + 1}) .moves > span"), "aria-label")
+        == direction
+    }
+  })
+}
+
+test "a move is made once, whatever the network does" {
+  play(() => {
+    friends = set_off()
+    ann = friends.ann.open_tab(friends.address())
+    ann.set_network(each(:lost_request(1), :lost_reply(1), :repeat(5s)))
+    ann.click("March east")
+    wait(45s)
+    expect latest(friends.ann, friends.code).turns.size == 1 and ann.is_visible("Bo's turn")
+  })
+}
+
+test "a player whose move is overtaken by their other device is told so" {
+  play(() => {
+    friends = set_off()
+    ann = friends.ann.open_tab(friends.address())
+    ann.set_network(:late_request(2s))
+    ann.click("March south")
+    friends.steer("n")
+    expect becomes_true(5s, () => ann.has_text(css("body"), "The parade has moved on since then."))
+  })
+}
+
+test "after a minute, a slow player is warned and can be skipped" {
+  play(() => {
+    (ann, bo, cy) = set_off().open_tabs()
+    wait(50s)
+    expect not cy.is_visible("Skip their turn")
+    wait(15s)
+    expect ann.is_visible("Your time is up, so the others may skip you.")
+    cy.click("Skip their turn")
+    expect becomes_true(2s, () => bo.is_visible("Your turn"))
+    expect not cy.is_visible("Skip their turn")
+  })
+}
+
+test "a player can cover their errands, on the map too" {
+  play(() => {
+    (ann, _, _) = set_off().open_tabs()
+    ann.click("Hide")
+    expect ann.count(css(".errands li")) == 0 and ann.count(css(".mark")) == 0
+    ann.click("Show")
+    expect ann.count(css(".errands li")) == 3 and ann.count(css(".mark")) == 6
+  })
+}
+
+test "a latecomer watches without any errands" {
+  play(() => {
+    di = joined("Di").open_tab(set_off().address())
+    di.click("Take a seat")
+    expect di.is_visible("You're watching this parade, and will be dealt into the next.")
+    expect di.count(css(".mark")) == 0
+  })
+}
