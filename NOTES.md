@@ -5,7 +5,7 @@ The brief is silent on these, so each has an answer for now.
 
 - **May the route touch the northern or southern boundary?** No. From there it could only turn back or run along the boundary, so it would be stuck.
 - **Who takes the first block?** Nobody. From the western edge the only way is east, so the parade marches that block by itself, and the first player has a real choice.
-- **What is an errand worth?** One point. Players who tie share the win.
+- **What is an errand worth?** One point. Players who tie share the win, and nobody wins without a point.
 - **What if the current player has wandered off?** Once their time is up, another player may skip their turn. Nobody ever moves for them.
 
 ## Rules that always hold

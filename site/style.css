@@ -9,6 +9,8 @@
   --on-errand: light-dark(#fff, #1b1512);
 }
 
+.north { --half: light-dark(#a9d3fa, #1f4b78) }
+.south { --half: light-dark(#ffdc7a, #6d5210) }
 .errand-0 { --errand: light-dark(#7440c9, #c3a4ff) }
 .errand-1 { --errand: light-dark(#08786f, #5fdccb) }
 .errand-2 { --errand: light-dark(#b8500b, #ffab6b) }

@@ -19,6 +19,7 @@ pub data ParadeView {
   turns: List<TurnTaken>,
   current_player: Player?,
   turn_began: Moment,
+  winners: List<Player>,
 }
 
 pub fn ParadeView.new(db: State, user: User, code: Str, number: Int) -> ParadeView {
@@ -35,5 +36,20 @@ pub fn ParadeView.new(db: State, user: User, code: Str, number: Int) -> ParadeVi
   })
 
   current_player = parade.current_player().map(id => Player(db, user, id))
-  ParadeView { number, route, marchers, turns, current_player, turn_began: parade.turn_began }
+  winners = winners_among(marchers)
+  ParadeView {
+    number,
+    route,
+    marchers,
+    turns,
+    current_player,
+    turn_began: parade.turn_began,
+    winners,
+  }
+}
+
+// Nobody wins without a point, so there are no winners before the parade ends.
+fn winners_among(marchers: [Marcher]) -> List<Player> {
+  best = marchers.filter_map(marcher => marcher.points).max() else 0
+  marchers.filter(marcher => best > 0 and marcher.points == best).map(marcher => marcher.player)
 }

@@ -8,8 +8,7 @@ import ./lobby { PlayerName }
 import ./town_map { TownMap }
 import ./turn_bar { TurnBar, arrow_of, is_your_turn }
 
-// `children` go at the end of the sidebar.
-pub view Marching(code: Text, parade: ParadeView, children: view()) {
+pub view Marching(code: Text, parade: ParadeView) {
   var is_covered = false
   live hand = parade.marchers.first_where(marcher => marcher.player.is_you)?.hand
   live shown: List<Errand> = if @is_covered { [] } else { @hand else [] }
@@ -31,7 +30,6 @@ pub view Marching(code: Text, parade: ParadeView, children: view()) {
         <p class="waiting">"You're watching this parade, and will be dealt into the next."</p>
       }
       <OrderOfPlay parade={parade}/>
-      children()
     </aside>
   </div>
 }

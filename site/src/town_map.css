@@ -14,7 +14,7 @@
 .finish rect { fill: #fff }
 .finish path { fill: #3b3330; fill-rule: evenodd }
 
-.lawn { fill: light-dark(#dfeecb, #263828) }
+.lawn { fill: var(--half, light-dark(#dfeecb, #263828)) }
 .walls { fill: light-dark(#fffdf8, #f0e4cc); stroke: #0002 }
 .sign { color: #4b3f39 }
 .lot text { font-size: 13px; font-weight: 600; text-anchor: middle; fill: var(--foreground) }
@@ -46,6 +46,7 @@
 }
 
 @media (prefers-reduced-motion: no-preference) {
+  .lawn { transition: fill 0.6s calc(var(--column) * 0.15s) }
   .band { animation: march 1.2s linear infinite }
   .drummer { transition: translate 0.5s ease-out }
 }

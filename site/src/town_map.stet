@@ -2,7 +2,7 @@
 import icons { Icon }
 import ../../share/errand { Errand }
 import ../../share/grid { Grid, House }
-import ../../share/route { Direction, Route }
+import ../../share/route { Direction, Route, Side }
 import ./errand_list { icon_of, letter_of }
 import ./landmarks { Landmark }
 import ./turn_bar { arrow_of }
@@ -29,7 +29,9 @@ pub view TownMap(
       aria-label="Map of the town"
     >
       <Streets grid={@grid}/>
-      for house in @grid.houses() key (house.column, house.row) { <Lot house={house}/> }
+      for house in @grid.houses() key (house.column, house.row) {
+        <Lot house={house} side={if route.has_ended() { route.side_of(house) } else { none }}/>
+      }
       for i, errand in errands key i {
         <ErrandMark position={i} errand={errand} house={errand.first}/>
         <ErrandMark position={i} errand={errand} house={errand.second}/>
@@ -64,10 +66,16 @@ view Streets(grid: Grid) {
   }
 }
 
-view Lot(house: House) {
+view Lot(house: House, side: Side?) {
   landmark = Landmark.at(house)
 
-  <g class="lot" transform="translate({house.column * block} {house.row * block})">
+  <g
+    class="lot"
+    class.north={side == :north}
+    class.south={side == :south}
+    style.--column={house.column}
+    transform="translate({house.column * block} {house.row * block})"
+  >
     <rect class="lawn" x="10" y="10" width="80" height="80" rx="10"/>
     <rect class="walls" x="30" y="37" width="40" height="32" rx="2"/>
     <g class="roof roof-{(house.column + 2 * house.row) % 5}">

@@ -8,6 +8,7 @@ import ./lobby { Invitation, JoinCard, SeatList, StartButton }
 import ./marching { Marching }
 import ./town_map { TownMap }
 import ./turn_bar { is_your_turn }
+import ./finale { Finale }
 
 const steering_keys = [
   shortcuts.Command { id: Direction.north, label: "March north", keys: "n" },
@@ -34,8 +35,10 @@ view TownScreen(code: Text) at "/towns/{code}" in Shell {
       {if @has_turn { "Your turn · {@town.name}" } else { @town.name }}
     </title>
     <Heading town={@town}/>
-    if @parade is some(parade) {
-      <Marching code={code} parade={parade}></Marching>
+    if @parade is some(parade) and parade.route.has_ended() {
+      <Finale parade={parade} key={parade.number}><StartButton town={@town}/></Finale>
+    } else if @parade is some(parade) {
+      <Marching code={code} parade={parade}/>
     } else {
       <Gathering town={@town}/>
     }

@@ -1,0 +1,82 @@
+// Hands are dealt at random. So these tests read each errand's words from the page, and score it
+// against a map that was worked out by hand.
+import test_tabs { BrowserTab, css }
+import server/scenarios { wait }
+import ./friends { set_off }
+import ./main { play }
+
+with scenarios, test_tabs
+
+const village = """
+  Bakery Library Florist Barber   School
+  Bank   Clinic  Forge   Gallery  Theater
+  Chapel Mill    Garage  Tailor   Grocer
+  Vet    Museum  Post    Pizzeria Jeweler
+  """
+
+pub const winding_route = "nesseene"
+const north_of_it = "Bakery Library Florist Barber School Bank Forge Gallery Theater Garage Tailor"
+
+fn comes_true(errand: Str) -> Bool {
+  match errand.words().list() {
+    ["Keep", a, "and", b, "together"] => north_of_it.contains(a) == north_of_it.contains(b)
+    ["Cut", a, "and", b, "apart"] => north_of_it.contains(a) != north_of_it.contains(b)
+    else => panic("that isn't an errand")
+  }
+}
+
+// What the errands on a player's screen will score, if the parade takes the winding route.
+pub fn points_due(tab: BrowserTab) -> Int {
+  tab.texts(css(".errands p")).count(it => comes_true(it))
+}
+
+fn expect_marked(tab: BrowserTab, errands: [Text]) {
+  for i, errand in errands {
+    words = errand.words().list()
+    for name in [words[1], words[3]] {
+      at = village.words().list().find(name) else panic("that isn't in the village")
+      place = "translate({at % 5 * 100} {at / 5 * 100})"
+      expect tab.texts(css(".mark[transform='{place}']")) == ["ABC"[i..i + 1]]
+    }
+  }
+}
+
+test "the two halves are colored when the parade ends, and not before" {
+  play(() => {
+    friends = set_off()
+    (ann, _, _) = friends.open_tabs()
+    friends.steer("nesseen")
+    wait(1s)
+    expect ann.count(css(".lot.north, .lot.south, .result")) == 0
+    friends.steer("e")
+    wait(1s)
+    expect ann.texts(css(".lot.north")).join(" ") == north_of_it
+    expect ann.count(css(".lot.south")) == 9
+    expect ann.texts(css(".halves span")) == ["11 houses north", "9 houses south"]
+  })
+}
+
+test "the end reveals the errands that each player held, and scores them" {
+  play(() => {
+    friends = set_off()
+    (ann, bo, cy) = friends.open_tabs()
+    hands = [ann, bo, cy].map(tab => tab.texts(css(".errands p")))
+    points = [ann, bo, cy].map(points_due)
+    expect_marked(bo, hands[1])
+    friends.steer(winding_route)
+    wait(2s)
+
+    expect_marked(bo, hands[1])
+    expect bo.texts(css(".points"))
+      == points.sorted().reversed().map(it => it.with_noun("point", "points"))
+    for i, name in ["Ann", "Bo", "Cy"] {
+      bo.click("Map {name}'s errands")
+      outcomes = hands[i].map(it => Text(if comes_true(it) { "Came true" } else { "Missed" }))
+      expect bo.texts(css(".chosen .errands p")) == hands[i]
+      expect bo.texts(css(".chosen .outcome")) == outcomes
+      expect bo.has_text(css(".chosen .points"), "{points[i]} point")
+      expect bo.has_text(css(".headline h2"), name) == (points[i] > 0 and points.max() == points[i])
+      expect_marked(bo, hands[i])
+    }
+  })
+}
