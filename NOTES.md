@@ -49,3 +49,4 @@ The brief is silent on these, so each has an answer for now.
 - A parade needs two players, and a town holds up to 20 parades. Turns follow the seats, and the first turn moves one seat on with each parade.
 - Someone who joins during a parade watches it, and is dealt into the next. Nobody who is in a parade can leave or be removed until it ends.
 - A turn's time is a minute or a day, as the host chose. After that, anyone else with a seat may skip it, and until they do the player can still move. Nobody can skip their own turn.
+- Standings go by points, and then by wins. Someone who has left keeps their line.

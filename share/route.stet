@@ -77,6 +77,11 @@ pub fn Route.side_of(self, house: House) -> Side? {
   none
 }
 
+// The halves are only colored at the end, so this is none until then.
+pub fn Route.final_side_of(self, house: House) -> Side? {
+  if @has_ended() { @side_of(house) } else { none }
+}
+
 // The range of east-west streets by which the parade may yet cross a column of houses. Once it has
 // crossed, that's just the street that it took.
 fn Route.streets_through(self, column: Int) -> (Int, Int) {

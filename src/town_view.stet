@@ -5,6 +5,7 @@ import ../share/pace { Pace }
 import ./access { Role }
 import ./account
 import ./parade_view { ParadeView }
+import ./standings { Standing, standings_after }
 import ./state { State }
 
 pub data Player { key id: Text, name: Text, is_you: Bool }
@@ -18,11 +19,13 @@ pub data TownView {
   host: Player,
   players: List<Player>,
   parades: List<ParadeView>,  // oldest first
+  standings: List<Standing>,
 }
 
 pub fn TownView.new(db: State, user: User, code: Str) -> TownView {
   town = access.invited_town(db, code)
   numbers = List.filled_by(access.parade_count(db, user, code), i => i + 1)
+  parades = numbers.map(number => ParadeView(db, user, code, number))
   TownView {
     code,
     name: town.name,
@@ -31,7 +34,8 @@ pub fn TownView.new(db: State, user: User, code: Str) -> TownView {
     role: access.role_in(town, user),
     host: Player(db, user, town.host),
     players: town.players.map(id => Player(db, user, id)),
-    parades: numbers.map(number => ParadeView(db, user, code, number)),
+    standings: standings_after(parades),
+    parades,
   }
 }
 

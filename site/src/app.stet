@@ -5,6 +5,7 @@ import site
 import ./layout { Layout }
 import ./account_screen
 import ./home_screen
+import ./past_parade_screen
 import ./reset_screens
 import ./sign_in { SignInForm }
 import ./town_screen

@@ -8,8 +8,10 @@ import ./lobby { PlayerName }
 import ./town_map { TownMap }
 import ./turn_bar { TurnBar, arrow_of, is_your_turn }
 
+// Friends often play in one room, so errands can be covered up. They stay so from screen to screen.
+var is_covered = false
+
 pub view Marching(code: Text, parade: ParadeView) {
-  var is_covered = false
   live hand = parade.marchers.first_where(marcher => marcher.player.is_you)?.hand
   live shown: List<Errand> = if @is_covered { [] } else { @hand else [] }
 
@@ -25,7 +27,7 @@ pub view Marching(code: Text, parade: ParadeView) {
     </div>
     <aside class="stack">
       if @hand is some(errands) {
-        <SecretErrands errands={errands} route={parade.route} is_covered={edit @is_covered}/>
+        <SecretErrands errands={errands} route={parade.route}/>
       } else {
         <p class="waiting">"You're watching this parade, and will be dealt into the next."</p>
       }
@@ -34,8 +36,7 @@ pub view Marching(code: Text, parade: ParadeView) {
   </div>
 }
 
-// Friends often play in one room, so the errands can be covered up.
-view SecretErrands(errands: List<Errand>, route: Route, edit is_covered: Bool) {
+view SecretErrands(errands: List<Errand>, route: Route) {
   <section class="card stack">
     <div class="row">
       <h2>"Your secret errands"</h2>

@@ -30,7 +30,7 @@ pub view TownMap(
     >
       <Streets grid={@grid}/>
       for house in @grid.houses() key (house.column, house.row) {
-        <Lot house={house} side={if route.has_ended() { route.side_of(house) } else { none }}/>
+        <Lot house={house} side={route.final_side_of(house)}/>
       }
       for i, errand in errands key i {
         <ErrandMark position={i} errand={errand} house={errand.first}/>

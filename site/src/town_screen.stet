@@ -1,14 +1,23 @@
 // One town. Its address is also its invitation.
 import widgets/shortcuts
+import widgets/tabs
 import ../../share/route { Direction, Route }
+import ../../src/parade_view { ParadeView }
 import ../../src/town_view { TownView }
 import ../../src/towns
 import ./layout { Shell }
 import ./lobby { Invitation, JoinCard, SeatList, StartButton }
 import ./marching { Marching }
+import ./scores { Scores }
 import ./town_map { TownMap }
 import ./turn_bar { is_your_turn }
 import ./finale { Finale }
+
+table Section | label: Str {
+  parade      | "Parade"
+  scores      | "Scores"
+  players     | "Players"
+}
 
 const steering_keys = [
   shortcuts.Command { id: Direction.north, label: "March north", keys: "n" },
@@ -16,29 +25,41 @@ const steering_keys = [
   shortcuts.Command { id: Direction.south, label: "March south", keys: "s" },
 ]
 
-view TownScreen(code: Text) at "/towns/{code}" in Shell {
+view TownScreen(code: Text, edit section: Section = :parade) at "/towns/{code}" in Shell {
   live town = await Server.towns.show(code)
   live parade = @town.parades.last()
   live has_turn = @parade is some(parade) and is_your_turn(parade)
   var keys = shortcuts.Listener()
 
   fn steer_by_key(press: KeyEvent) {
-    if @has_turn
-        and @parade is some(parade)
-        and @keys.press(press, steering_keys) is some(direction) {
+    if not @has_turn or @section is not :parade { return }
+    if @parade is some(parade) and @keys.press(press, steering_keys) is some(direction) {
       turn_bar.march(code, parade, direction)
     }
   }
 
   <div class="stack" on.keydown={steer_by_key(event)}>
     <title>
-      {if @has_turn { "Your turn · {@town.name}" } else { @town.name }}
+      if @has_turn { "Your turn · {@town.name}" } else { {@town.name} }
     </title>
-    <Heading town={@town}/>
-    if @parade is some(parade) and parade.route.has_ended() {
-      <Finale parade={parade} key={parade.number}><StartButton town={@town}/></Finale>
-    } else if @parade is some(parade) {
-      <Marching code={code} parade={parade}/>
+    <header class="row town-heading">
+      <Heading town={@town}/>
+      if @parade is not none {
+        <tabs.Tabs
+          id="sections"
+          aria-label="Sections"
+          items={Section.all}
+          selected={@section}
+          on.select={@section = value}
+        >
+          view label(tab) { {tab.label} }
+        </tabs.Tabs>
+      }
+    </header>
+    if @parade is some(parade) {
+      <tabs.Panel id="sections">
+        <SectionBody section={@section} town={@town} parade={parade}/>
+      </tabs.Panel>
     } else {
       <Gathering town={@town}/>
     }
@@ -46,12 +67,23 @@ view TownScreen(code: Text) at "/towns/{code}" in Shell {
 }
 
 view Heading(town: TownView) {
-  <header class="row">
-    <hgroup>
-      <h1>{town.name}</h1>
-      <p>"{town.grid.label} · hosted by {town.host.name} · {town.pace.turn_time_text} per turn"</p>
-    </hgroup>
-  </header>
+  <hgroup>
+    <h1>{town.name}</h1>
+    <p>"{town.grid.label} · hosted by {town.host.name} · {town.pace.turn_time_text} per turn"</p>
+  </hgroup>
+}
+
+view SectionBody(section: Section, town: TownView, parade: ParadeView) {
+  match section {
+    :parade if parade.route.has_ended() => <Finale parade={parade} key={parade.number}>
+      <StartButton town={town}/>
+    </Finale>
+    :parade => <Marching code={town.code} parade={parade}/>
+    :scores => <Scores town={town}/>
+    :players => <div class="with-sidebar">
+      <SeatList town={town}/><Invitation code={town.code}/>
+    </div>
+  }
 }
 
 view Gathering(town: TownView) {

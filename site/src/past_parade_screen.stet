@@ -1,0 +1,21 @@
+// A look back at a parade that has ended.
+import icons { Icon }
+import ../../src/towns
+import ./finale { Finale }
+import ./layout { Shell }
+
+view PastParadeScreen(code: Text, number: Int) at "/towns/{code}/parades/{number}" in Shell {
+  live town = await Server.towns.show(code)
+  live parade = @town.parades.first_where(it => it.number == number and it.route.has_ended())
+
+  <title>"{@town.name}, parade {number}"</title>
+  <header>
+    <h1>"{@town.name}, parade {number}"</h1>
+    <a class="button" href="/towns/{code}"><Icon name={icons.arrow_left}/>"Back to town"</a>
+  </header>
+  if @parade is some(parade) {
+    <Finale parade={parade} key={number}></Finale>
+  } else {
+    <p class="empty">"Only this town's players can look back at a parade, once it has ended."</p>
+  }
+}

@@ -1,0 +1,56 @@
+// A town's standings, and the parades that led to them.
+import fields
+import extra/data_table
+import ../../src/parade_view { ParadeView }
+import ../../src/standings { Standing }
+import ../../src/town_view { TownView }
+import ./finale { verdict }
+import ./thumbnail { Thumbnail }
+
+pub view Scores(town: TownView) {
+  live ended = town.parades.filter(parade => parade.route.has_ended())
+
+  if @ended.is_empty() {
+    <p class="empty">"Scores will be here once a parade has reached the eastern edge."</p>
+  } else {
+    <div class="stack">
+      <StandingsTable standings={town.standings}/>
+      <h2>"Parades so far"</h2>
+      <ul class="tiles">
+        for parade in @ended { <PastParade code={town.code} parade={parade}/> }
+      </ul>
+    </div>
+  }
+}
+
+pub data StandingRow { id: Text, name: Text, parades: Int, wins: Int, points: Int }
+
+pub StandingRow is fields.Fields
+
+fn StandingRow.new(standing: Standing) -> StandingRow {
+  Standing { player, parades, wins, points } = standing
+  StandingRow { id: player.id, name: player.name, parades, wins, points }
+}
+
+view StandingsTable(standings: List<Standing>) {
+  live columns = [
+    data_table.column("name", "Player"),
+    data_table.column("parades", "Parades", numeric: true),
+    data_table.column("wins", "Wins", numeric: true),
+    data_table.column("points", "Points", numeric: true),
+  ]
+  live rows = standings.map(standing => StandingRow(standing))
+  live table = data_table.table(@rows, row => row.id, @columns)
+
+  <data_table.Table table={@table} label="Standings" cards={false} class="standings"/>
+}
+
+view PastParade(code: Text, parade: ParadeView) {
+  <li>
+    <a class="card tile" href="/towns/{code}/parades/{parade.number}">
+      <Thumbnail route={parade.route}/>
+      <h3>"Parade {parade.number}"</h3>
+      <p class="muted">{verdict(parade.winners.map(player => player.name))}</p>
+    </a>
+  </li>
+}

@@ -1,0 +1,22 @@
+// The running score across a town's parades.
+import ./parade_view { ParadeView }
+import ./town_view { Player }
+
+pub data Standing { player: Player, parades: Int = 0, wins: Int = 0, points: Int = 0 }
+
+// Lists everyone who has finished a parade, best first, even if they've since left.
+pub fn standings_after(parades: [ParadeView]) -> List<Standing> {
+  var by_player = Map<Text, Standing>()
+  for parade in parades {
+    for marcher in parade.marchers {
+      points = marcher.points else continue
+      player = marcher.player
+      edit standing = by_player.get_or_insert(player.id, Standing { player })
+      standing.parades += 1
+      standing.points += points
+      if parade.winners.has(player) { standing.wins += 1 }
+    }
+  }
+
+  by_player.values().sorted_by(standing => (-standing.points, -standing.wins))
+}

@@ -1,0 +1,55 @@
+import test_tabs { css }
+import server/scenarios { wait }
+import ./account { joined }
+import ./finale_page { points_due, winding_route }
+import ./friends { set_off }
+import ./main { play }
+import ./seats
+
+with scenarios, test_tabs
+
+test "the standings add up the parades that have ended, even for someone who has left" {
+  play(() => {
+    friends = set_off()
+    (ann, bo, cy) = friends.open_tabs()
+    var rounds = List<List<Int>>()
+    for number in 1..=3 {
+      rounds.push([ann, bo, cy].map(points_due))
+      friends.steer(winding_route)
+      if number == 3 { friends.cy.send(Server.seats.leave(friends.code)) }
+      wait(2s)
+      ann.click("Start the next parade")
+      wait(2s)
+    }
+
+    friends.steer("eee")
+    bo.click("Scores")
+    columns = List.filled_by(4, i => bo.texts(css(".standings tbody tr > :nth-child({i + 1})")))
+    expect columns[1] == ["3", "3", "3"] and columns[3] == columns[3].sorted().reversed()
+    for i, name in ["Ann", "Bo", "Cy"] {
+      row = columns[0].find(name) else panic("they aren't listed")
+      expect columns[2][row]
+        == "{rounds.count(points => points[i] > 0 and points.max() == points[i])}"
+      expect columns[3][row] == "{rounds.sum(points => points[i])}"
+    }
+
+    expect bo.texts(css(".tile h3")) == ["Parade 1", "Parade 2", "Parade 3"]
+  })
+}
+
+test "a player can look back at a parade once it has ended, and a stranger can't" {
+  play(() => {
+    friends = set_off()
+    (ann, _, _) = friends.open_tabs()
+    ann.click("Scores")
+    expect ann.is_visible("Scores will be here once a parade has reached the eastern edge.")
+    friends.steer("neeee")
+    wait(2s)
+    expect ann.attribute(css(".tile polyline"), "points")
+      == "0,20 10,20 10,10 20,10 30,10 40,10 50,10"
+    expect ann.count(css(".tile .north")) == 6
+    ann.click(css(".tile"))
+    expect ann.is_visible("6 houses north") and ann.count(css(".errands li")) == 9
+    expect joined("Mal").open_tab(ann.address()).count(css(".errands li")) == 0
+  })
+}
