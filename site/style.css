@@ -34,6 +34,7 @@ h1, h2, h3 { overflow-wrap: anywhere }
 
 .tiles { display: grid; gap: 1rem; grid-template-columns: repeat(auto-fill, minmax(min(13rem, 45%), 1fr)); margin: 0; padding: 0; list-style: none }
 .tile { display: grid; gap: 0.3rem; grid-template-columns: minmax(0, 1fr); align-content: start; height: 100%; padding: 0.75rem; color: inherit; text-decoration: none; overflow-wrap: anywhere }
+.tile .badge { justify-self: start }
 .tile:hover { border-color: var(--parade) }
 
 .board { --gap: 0.75rem }

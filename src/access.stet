@@ -47,6 +47,10 @@ pub fn parade(db: State, user: User, code: Str, number: Int) -> Parade {
   db.parades.get((code, number)) else fail calls.not_found("That parade hasn't started.")
 }
 
+pub fn latest_parade(db: State, user: User, code: Str) -> Parade? {
+  db.parades.get((code, parade_count(db, user, code)))
+}
+
 pub fn check_has_turn(parade: Parade, user: User) {
   if parade.current_player() != user.id { fail calls.forbidden("It isn't your turn.") }
 }

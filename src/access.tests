@@ -14,6 +14,7 @@ test "each route keeps users apart" with scenarios {
     :shared("/_calls/reset/*"),
     // A town's code is an invitation, which works for whoever has it.
     :shared_input("/_calls/towns/show", "code"),
+    :shared_input("/_calls/towns/find", "code"),
     :shared_input("/_calls/seats/join", "code"),
   ])
 }

@@ -24,6 +24,10 @@ pub fn Parade.current_player(self) -> Text? {
   if @route.has_ended() { none } else { @player_on(@turns.size) }
 }
 
+pub fn Parade.is_marching(self, player_id: Text) -> Bool {
+  @players.has(player_id) and not @route.has_ended()
+}
+
 pub fn Parade.is_overdue(self, now: Moment) -> Bool {
   not @route.has_ended() and now >= @turn_began + @pace.turn_time
 }

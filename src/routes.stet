@@ -7,6 +7,7 @@ import ./parades
 import ./reset
 import ./seats
 import ./state { database }
+import ./town_list
 import ./towns
 
 pub fn config() -> http.Config { http.Config {} }
@@ -15,6 +16,7 @@ pub fn config() -> http.Config { http.Config {} }
 pub fn add(edit router: backend.Router) {
   account.add_routes(edit router)
   seats.add_routes(edit router)
+  town_list.add_routes(edit router)
   towns.add_routes(edit router)
   parades.add_routes(edit router)
   reset.add_routes(edit router)

@@ -25,29 +25,24 @@ export mutation join(user: User, edit db: State, code: Text) {
 
 export mutation leave(user: User, edit db: State, code: Text) {
   town = access.own_town(db, user, code)
-  unseat(edit db, code, town, user.id)
+  unseat(edit db, user, code, town, user.id)
 }
 
 export mutation remove(user: User, edit db: State, code: Text, player_id: Text) {
   town = access.hosted_town(db, user, code)
-  unseat(edit db, code, town, player_id)
+  unseat(edit db, user, code, town, player_id)
 }
 
-fn unseat(edit db: State, code: Str, town: Town, player_id: Text) {
+fn unseat(edit db: State, user: User, code: Str, town: Town, player_id: Text) {
   if player_id == town.host {
     fail calls.invalid("The host can't leave, but can close the town.")
   }
 
-  if is_marching(db, code, player_id) {
+  if access.latest_parade(db, user, code)?.is_marching(player_id) == true {
     fail calls.invalid("Nobody in a parade can leave until it has ended.")
   }
 
   var players = copy town.players
   _ = players.remove(players.find(player_id) else return)
   db.towns.put(code, Town { ..town, players })
-}
-
-fn is_marching(db: State, code: Str, player_id: Text) -> Bool {
-  latest = db.parades.get((code, db.parades.count_under(code))) else return false
-  latest.players.has(player_id) and not latest.route.has_ended()
 }

@@ -3,6 +3,7 @@ import server/scenarios
 import ./account { joined }
 import ./friends { Friends, gather, open_village, refusal, seen_by }
 import ./main { play }
+import ./town_list
 import ./towns
 
 with scenarios
@@ -46,7 +47,7 @@ test "only the host can close a town" {
     Friends { ann, bo, code, .. } = gather()
     expect refusal(bo, Server.towns.close(code)) == "Only the host can do that."
     ann.send(Server.towns.close(code))
-    expect bo.send(Server.towns.mine()).is_empty()
+    expect bo.send(Server.town_list.mine()).is_empty()
     expect refusal(bo, Server.seats.join(code)) == "No town has that code. It may have been closed."
   })
 }

@@ -10,17 +10,14 @@ import ./state { State }
 import ./town { Town, TownName }
 import ./town_view { TownView }
 
-pub data ListedTown { key code: Text, name: Text, grid: Grid, players: List<Text> }
-
-export query mine(user: User, db: State) -> List<ListedTown> {
-  access.own_codes(db, user).map(code => {
-    town = access.own_town(db, user, code)
-    players = town.players.map(id => account.name_of(db, id))
-    ListedTown { code, name: town.name, grid: town.grid, players }
-  })
-}
-
 export query show(user: User, db: State, code: Text) -> TownView { TownView(db, user, code) }
+
+// Returns the code that someone has typed, as it's written in an address.
+export query find(_user: User, db: State, code: Text) -> Text {
+  tidied = code.replace(" ", "").upper_ascii()
+  _ = access.invited_town(db, tidied)
+  tidied
+}
 
 // Returns the new town's code.
 export mutation open(user: User, edit db: State, name: TownName, grid: Grid, pace: Pace) -> Text {

@@ -1,17 +1,19 @@
 import test_tabs { css }
 import server/scenarios { anonymous }
 import ./account { joined }
+import ./friends { open_village }
 import ./main { play }
 
-test "a town is listed for its host, and for nobody else" with scenarios, test_tabs {
+test "a friend finds a town by typing its code, in any case" with scenarios, test_tabs {
   play(() => {
-    tab = joined("ann").open_tab("/")
-    tab.type("Town name", "Ambridge")
-    tab.click("Open the town")
-    tab.visit("/")
-    expect tab.texts(css(".town-card h3")) == ["Ambridge"]
-    expect joined("bo").send(Server.towns.mine()).is_empty()
-    expect anonymous().send(Server.towns.mine()) fails e and e.kind is :signed_out
+    code = open_village(joined("Ann"))
+    tab = joined("Bo").open_tab("/")
+    tab.type("Town code", "nonsense")
+    tab.click("Find the town")
+    expect tab.is_visible("No town has that code. It may have been closed.")
+    tab.type("Town code", "{code[..4]} {code[4..]} ".lower_ascii())
+    tab.click("Find the town")
+    expect tab.address() == "/towns/{code}" and tab.is_visible("Take a seat")
   })
 }
 

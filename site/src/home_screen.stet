@@ -1,32 +1,59 @@
-// The first screen lists a player's towns, and lets them open another.
+// The first screen lists a player's towns, and lets them open or find another.
 import router
 import ../../share/grid { Grid }
 import ../../share/pace { Pace }
-import ../../src/towns { ListedTown }
+import ../../src/town_list { ListedTown }
+import ../../src/towns
+import ./how_to_play { Rules }
 import ./layout { Field, Shell }
+import ./thumbnail { Thumbnail }
 
 view HomeScreen() at "/" in Shell {
-  live my_towns = await Server.towns.mine()
+  live my_towns = await Server.town_list.mine()
 
   <div class="with-sidebar">
     <div class="stack">
       <h1>"Your towns"</h1>
       if @my_towns.is_empty() {
         <p class="empty">"You aren't in a town yet. Open one, or ask a friend for their link."</p>
+        <Rules/>
       }
-      <ul class="town-cards">
+      <ul class="tiles">
         for town in @my_towns { <TownCard town={town}/> }
       </ul>
     </div>
-    <aside class="stack"><OpenTownForm/></aside>
+    <aside class="stack"><OpenTownForm/><FindTownForm/></aside>
   </div>
 }
 
 view TownCard(town: ListedTown) {
-  <li class="card town-card">
-    <h3><a href="/towns/{town.code}">{town.name}</a></h3>
-    <p class="muted">{town.players.join(", ")}</p>
+  <li>
+    <a class="card tile" href="/towns/{town.code}">
+      <Thumbnail route={town.route}/>
+      <h3>{town.name}</h3>
+      <p class="muted">{town.players.join(", ")}</p>
+      match town.stage {
+        :your_turn => <span class="badge primary">"Your turn"</span>
+        :marching => <span class="badge success">"Marching"</span>
+        :gathering => <span class="badge">"Gathering"</span>
+        :resting => <span class="badge">"Parade over"</span>
+      }
+    </a>
   </li>
+}
+
+view FindTownForm() {
+  <form
+    class="card"
+    on.submit={
+      code = await Server.towns.find(form)
+      router.push("/towns/{code}")
+    }
+  >
+    <h2>"Join your friends"</h2>
+    <Field label="Town code" name="code" required autocomplete="off" autocapitalize="characters"/>
+    <button>"Find the town"</button>
+  </form>
 }
 
 view OpenTownForm() {

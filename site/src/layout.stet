@@ -4,6 +4,7 @@ import icons { Icon }
 import widgets/dialog
 import widgets/toasts
 import ../../src/account
+import ./how_to_play { HowToPlay }
 import ./sign_in { SignInAgain }
 
 // Goes around every screen.
@@ -27,10 +28,13 @@ pub view Shell(children: view()) in Layout {
   <div class="shell">
     <header>
       <a class="brand" href="/"><Icon name={icons.drum}/>"Where the Parade Goes"</a>
-      <a class="row end account-link" href="/account" aria-label="Your account">
-        <Avatar name={@name}/>
-        <span class="wide-only">{@name}</span>
-      </a>
+      <div class="row end">
+        <HowToPlay/>
+        <a class="row account-link" href="/account" aria-label="Your account">
+          <Avatar name={@name}/>
+          <span class="wide-only">{@name}</span>
+        </a>
+      </div>
     </header>
     <main class="flow">children()</main>
   </div>

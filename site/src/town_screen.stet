@@ -10,7 +10,7 @@ import ./lobby { Invitation, JoinCard, SeatList, StartButton }
 import ./marching { Marching }
 import ./scores { Scores }
 import ./town_map { TownMap }
-import ./turn_bar { is_your_turn }
+import ./turn_bar { is_your_turn, steering_keys }
 import ./finale { Finale }
 
 table Section | label: Str {
@@ -18,12 +18,6 @@ table Section | label: Str {
   scores      | "Scores"
   players     | "Players"
 }
-
-const steering_keys = [
-  shortcuts.Command { id: Direction.north, label: "March north", keys: "n" },
-  shortcuts.Command { id: Direction.east, label: "March east", keys: "e" },
-  shortcuts.Command { id: Direction.south, label: "March south", keys: "s" },
-]
 
 view TownScreen(code: Text, edit section: Section = :parade) at "/towns/{code}" in Shell {
   live town = await Server.towns.show(code)

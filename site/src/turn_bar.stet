@@ -1,12 +1,19 @@
 // Says whose turn it is, and has the buttons for taking or skipping it.
 import icons { Icon }
 import widgets/relative_time { RelativeTime }
+import widgets/shortcuts
 import ../../share/errand { Errand, Outcome }
 import ../../share/route { Direction, Route }
 import ../../src/parade_view { ParadeView }
 import ../../src/parades { TurnId }
 import ../../src/town_view { Player }
 import ./errand_list { letter_of }
+
+pub const steering_keys = [
+  shortcuts.Command { id: Direction.north, label: "March north", keys: "n" },
+  shortcuts.Command { id: Direction.east, label: "March east", keys: "e" },
+  shortcuts.Command { id: Direction.south, label: "March south", keys: "s" },
+]
 
 pub fn is_your_turn(parade: ParadeView) -> Bool { parade.current_player?.is_you == true }
 

@@ -1,0 +1,41 @@
+// The rules, for someone who is new.
+import icons { Icon }
+import widgets/dialog
+import widgets/shortcuts
+import ./turn_bar { steering_keys }
+
+pub view Rules() {
+  <ol class="how-to-play">
+    <li>
+      <b>"Get three secret errands."</b>
+      " Each names two houses, to keep together on one side of the parade or cut apart by it."
+    </li>
+    <li>
+      <b>"Take turns steering."</b>
+      " Go one block east, north or south, but never back to a corner or onto the boundary hedge."
+    </li>
+    <li>
+      <b>"Reach the eastern edge."</b>
+      " The route has cut the town in two. All errands are revealed, and each that came true scores a point."
+    </li>
+  </ol>
+}
+
+pub view HowToPlay() {
+  var is_open = false
+
+  <button class="ghost" aria-label="How to play" on.click={@is_open = true}>
+    <Icon name={icons.circle_question_mark}/>
+    <span class="wide-only">"How to play"</span>
+  </button>
+  if @is_open {
+    <dialog.Dialog aria-label="The rules" on.close={@is_open = false}>
+      <div class="stack">
+        <h2>"How to play"</h2>
+        <Rules/>
+        <shortcuts.Sheet commands={steering_keys} class="wide-only"/>
+        <button class="primary" on.click={@is_open = false}>"Got it"</button>
+      </div>
+    </dialog.Dialog>
+  }
+}
