@@ -50,3 +50,4 @@ The brief is silent on these, so each has an answer for now.
 - Someone who joins during a parade watches it, and is dealt into the next. Nobody who is in a parade can leave or be removed until it ends.
 - A turn's time is a minute or a day, as the host chose. After that, anyone else with a seat may skip it, and until they do the player can still move. Nobody can skip their own turn.
 - Standings go by points, and then by wins. Someone who has left keeps their line.
+- A guest can do all that an account can, but only from one browser. They can't sign in again or become an account.

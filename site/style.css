@@ -15,6 +15,18 @@
 .errand-1 { --errand: light-dark(#08786f, #5fdccb) }
 .errand-2 { --errand: light-dark(#b8500b, #ffab6b) }
 
+/* Bunting hangs from the top bar, or from the top of the page if there's no bar. */
+.shell > header::after, .welcome::before {
+  content: "";
+  position: absolute;
+  inset: 100% 0 auto;
+  height: 0.85rem;
+  background: url(/bunting.svg) center top / auto 100% repeat-x;
+  pointer-events: none;
+}
+
+.welcome::before { top: 0; height: 1.4rem }
+
 h1, h2, h3 { overflow-wrap: anywhere }
 .account-link { color: inherit; text-decoration: none }
 
@@ -66,7 +78,8 @@ aside h2 small { font: 400 0.85rem var(--font-sans) }
   text-align: center;
 }
 
-.sign-in { width: 100%; max-width: 24rem; margin-inline: auto }
+.account { width: 100%; max-width: 30rem; margin-inline: auto }
+.sign-in { width: 100% }
 .signed-out { visibility: hidden }
 .sign-in-again { width: 26rem; border: 0; background: none; box-shadow: none }
 .sign-in-again[open] { display: grid; gap: 1rem }

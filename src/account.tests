@@ -3,6 +3,7 @@ import test_tabs { BrowserTab, open_tab }
 import server/scenarios {
   Checkpoint, Reply, TestClient, anonymous, as_user, becomes_true, checkpoint, last_as_reply,
 }
+import ./friends { gather, refusal, seen_by }
 import ./main { play }
 
 // `Server.FILE.NAME(…)` makes the call that the page would. A client's `send` sends it and returns
@@ -63,5 +64,42 @@ test "nobody joins without the code that was mailed to their address" with scena
     _ = post_join("ann", none)
     expect post_join("bo", mailed_code("ann", since)).contains("That code is wrong")
     expect anonymous().send(Server.account.sign_in("bo@example.com", "a-password")) fails _
+  })
+}
+
+test "a visitor follows an invitation, and plays as a guest" with scenarios, test_tabs {
+  play(() => {
+    friends = gather()
+    tab = open_tab(friends.address())
+    tab.type("Your name", "Di")
+    tab.click("Play as a guest")
+    tab.click("Take a seat")
+    tab.click("Your account")
+    tab.type("Your name", "Diana")
+    tab.click("Save name")
+    expect seen_by(friends.ann, friends.code).players[3].name == "Diana"
+
+    expect not tab.is_visible("Change password")
+    tab.click("Sign out")
+    tab.click("Leave for good")
+    expect tab.is_visible("Play as a guest")
+  })
+}
+
+test "a guest has no password to change" with scenarios {
+  play(() => {
+    guest = as_user("Di").with_login(anonymous().post_call(Server.account.become_guest("Di")))
+    expect refusal(guest, Server.account.change_password("a-password", "another-password"))
+      == "That isn't your current password."
+  })
+}
+
+test "a new account starts with no towns, and signs out of every tab" with scenarios, test_tabs {
+  play(() => {
+    tab = open_tab("/")
+    join_by_form(tab, "ann")
+    expect tab.is_visible("You aren't in a town yet. Open one, or ask a friend for their link.")
+    open_tab("/account").click("Sign out")
+    expect tab.is_visible("Sign in")
   })
 }

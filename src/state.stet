@@ -11,7 +11,7 @@ import ./town { Town }
 
 // A form shows the message that follows each `where`.
 pub type UserName = Text
-  where not it.is_blank() and it.char_count() <= 100, "Enter a name of up to 100 characters."
+  where not it.is_blank() and it.char_count() <= 30, "Enter a name of up to 30 characters."
 
 pub data TownIndexes { player: store.Index<Text> }
 
@@ -41,9 +41,13 @@ pub State is store.Tables
 
 pub const database = saved_state.Database<State>.new()
 
-// Users sign in with an email address that they've shown is theirs. Their session is in a cookie.
+// A user is a guest, or signs in with an email address that they've shown is theirs.
 pub const store_options: saved_state.Options = saved_state.Options {
-  members: members.Options { token_transport: :cookie, names: :confirmed_emails },
+  members: members.Options {
+    token_transport: :cookie,
+    names: :confirmed_emails,
+    max_guests: 1_000_000,
+  },
 }
 
 pub State is saved_state.Stored {

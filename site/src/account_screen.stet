@@ -1,22 +1,68 @@
 // A user's own account.
-import ../../src/account
+import editing { Draft }
+import widgets/dialog
+import widgets/toasts
+import ../../src/account { UserName }
 import ./layout { Field, Shell }
 
 view AccountScreen() at "/account" in Shell {
-  var is_changed = false
+  live name = await Server.account.my_name()
+  live is_guest = await Server.account.is_guest()
 
   <title>"Your account"</title>
-  <header>
-    <h1>"Your account"</h1>
-    <button on.click={Server.sign_out("/")}>"Sign out"</button>
-  </header>
+  <div class="stack account">
+    <header class="row">
+      <h1>"Your account"</h1>
+      <button class="end" on.click={sign_out(@is_guest)}>"Sign out"</button>
+    </header>
+    <NameForm name={@name}/>
+    if @is_guest {
+      <p class="alert">"You're a guest, so you can only reach your towns from this browser."</p>
+    } else {
+      <PasswordForm/>
+    }
+  </div>
+}
+
+action sign_out(is_guest: Bool) {
+  skip if running
+
+  warning = "A guest can't sign in again, so you'll lose your seats and scores."
+  if not is_guest
+      or await dialog.confirm(
+        "Leave for good?",
+        warning,
+        accept: "Leave for good",
+        is_destructive: true,
+      ) {
+    Server.sign_out("/")
+  }
+}
+
+view NameForm(name: UserName) {
+  var draft = Draft.of(name)
+
+  <form
+    class="card"
+    edits={edit @draft}
+    key={1}
+    on.submit={
+      await Server.account.rename(form)
+      toasts.show("Your name is saved.", kind: :success)
+    }
+  >
+    <Field label="Your name" value={edit @draft} required autocomplete="nickname"/>
+    <button class="primary">"Save name"</button>
+  </form>
+}
+
+view PasswordForm() {
   <form
     class="card"
     on.submit={
-      @is_changed = false
       await Server.account.change_password(form)
       form.reset()
-      @is_changed = true
+      toasts.show("Your password has been changed.", kind: :success)
     }
   >
     <Field
@@ -33,9 +79,6 @@ view AccountScreen() at "/account" in Shell {
       required
       autocomplete="new-password"
     />
-    <button class="primary">"Change password"</button>
-    <p role="status">
-      if @is_changed { "Your password has been changed." }
-    </p>
+    <button>"Change password"</button>
   </form>
 }

@@ -7,7 +7,9 @@ pub view SignInForm() {
   var is_joining = false
 
   <div class="card stack sign-in">
-    <h1>"Welcome"</h1>
+    <h2>
+      if @is_joining { "Play from any device" } else { "Have an account?" }
+    </h2>
     if @is_joining {
       <JoinForm/>
     } else {
@@ -20,7 +22,7 @@ pub view SignInForm() {
           required
           autocomplete="current-password"
         />
-        <button class="primary">"Sign in"</button>
+        <button>"Sign in"</button>
         // This loads a new page, so that SignInAgain doesn't stay over it.
         <a href="/forgot-password" rel="external">"Forgot your password?"</a>
       </form>
