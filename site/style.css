@@ -46,6 +46,7 @@ h1, h2, h3 { overflow-wrap: anywhere }
 
 .tiles { display: grid; gap: 1rem; grid-template-columns: repeat(auto-fill, minmax(min(13rem, 45%), 1fr)); margin: 0; padding: 0; list-style: none }
 .tile { display: grid; gap: 0.3rem; grid-template-columns: minmax(0, 1fr); align-content: start; height: 100%; padding: 0.75rem; color: inherit; text-decoration: none; overflow-wrap: anywhere }
+.tile > * { margin: 0 }
 .tile .badge { justify-self: start }
 .tile:hover { border-color: var(--parade) }
 
@@ -57,7 +58,12 @@ h1, h2, h3 { overflow-wrap: anywhere }
 .headline h2 { font: 700 1.25rem var(--font-heading) }
 
 @media (width < 40rem) {
+  .shell > main { padding-top: 1.75rem }
   .headline { min-height: 8.25rem }
+
+  /* This leaves room for the map and the errands on one screen. */
+  .town-heading h1 { font-size: 1.2rem }
+  .town-heading:has([role=tablist]) p { display: none }
 }
 
 aside > .primary { width: 100%; min-height: 2.75rem; font-weight: 700 }

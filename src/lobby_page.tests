@@ -12,7 +12,7 @@ test "a host opens a town, and a friend joins by its link" {
   play(() => {
     ann = joined("Ann").open_tab("/")
     ann.type("Town name", "Ambridge")
-    ann.type("Size", "City, with 42 houses")
+    ann.type(css("[name=grid]"), "City, with 42 houses")
     ann.type(css("[name=pace]"), "Leisurely, with a day per turn")
     ann.click("Open the town")
     expect ann.is_visible("City · hosted by Ann · a day per turn")

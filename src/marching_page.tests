@@ -89,3 +89,16 @@ test "a latecomer watches without any errands" {
     expect di.count(css(".mark")) == 0
   })
 }
+
+test "a player who is reading the scores is told of their turn, and can't move blind" {
+  play(() => {
+    friends = set_off()
+    (_, bo, _) = friends.open_tabs()
+    bo.click("Scores")
+    expect not bo.is_visible("Your turn")
+    friends.steer("e")
+    expect becomes_true(2s, () => bo.is_visible("Your turn"))
+    bo.press("e")
+    expect latest(friends.bo, friends.code).turns.size == 1
+  })
+}

@@ -5,6 +5,8 @@
 .halves span { display: flex; align-items: center; gap: 0.35rem }
 .halves span::before { content: ""; width: 0.85rem; height: 0.85rem; border-radius: 0.25rem; background: var(--half) }
 
+.caption { text-align: center }
+
 aside { --gap: 0.75rem }
 .result .row { --gap: 0.5rem; flex-wrap: nowrap }
 .result.chosen { border-color: var(--foreground) }

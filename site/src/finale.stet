@@ -22,7 +22,10 @@ pub view Finale(parade: ParadeView, children: view()) {
           </p>
         </hgroup>
       </div>
-      <TownMap route={parade.route} errands={@ranked.get(@chosen)?.hand else []}/>
+      if @ranked.get(@chosen) is some(marcher) {
+        <TownMap route={parade.route} errands={marcher.hand else []}/>
+        <p class="muted caption">"The map shows {marcher.player.name}'s errands."</p>
+      }
     </div>
     <aside class="stack">
       children()

@@ -73,6 +73,7 @@ view OpenTownForm() {
           <option value={grid.name}>"{grid.label}, with {grid.columns * grid.rows} houses"</option>
         }
       </select>
+      <small>"For five or six players, a city gives everyone a say."</small>
     </label>
     <label>
       "Pace"

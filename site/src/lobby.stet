@@ -104,7 +104,7 @@ pub view PlayerName(player: Player) {
 }
 
 view CloseButton(town: TownView) {
-  <button class="ghost small" on.click={close_town(town.code, town.name)}>"Close this town"</button>
+  <button class="small" on.click={close_town(town.code, town.name)}>"Close this town"</button>
 }
 
 // This is outside the view, which goes as soon as the town does.

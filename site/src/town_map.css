@@ -1,7 +1,7 @@
 /* The map is as wide as it can be while its whole height fits in the window. */
 .town-map {
   position: relative;
-  width: min(100%, max(22rem, (100dvh - 17rem) * var(--shape)));
+  width: min(100%, max(22rem, (100dvh - 18rem) * var(--shape)));
   margin-inline: auto;
   user-select: none;
 }

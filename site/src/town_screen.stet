@@ -46,7 +46,12 @@ view TownScreen(code: Text, edit section: Section = :parade) at "/towns/{code}" 
           selected={@section}
           on.select={@section = value}
         >
-          view label(tab) { {tab.label} }
+          view label(tab) {
+            {tab.label}
+            if tab is :parade and @section != tab and @has_turn {
+              <span class="badge primary">"Your turn"</span>
+            }
+          }
         </tabs.Tabs>
       }
     </header>

@@ -14,7 +14,7 @@ pub view Welcome() {
       <p>"Everyone steers the same parade, and everyone has secret plans for it."</p>
     </hgroup>
     <div class="with-sidebar">
-      <div class="stack pitch">
+      <div class="stack">
         <TownMap route={sample_route()}/>
         <Rules/>
       </div>
