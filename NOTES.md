@@ -43,6 +43,8 @@ The brief is silent on these, so each has an answer for now.
 ## Other rules
 - A hand names six different houses, and has at least one errand of each kind. An errand's houses are at most three steps apart.
 - No errand is decided before the first turn, and some route makes all three of a hand come true. Different players' errands may agree or clash.
+- A hand's errands are decided in three different columns, at least one of them among the last two.
+- A short parade can end before everyone has had a turn. In a city it can't.
 - A town seats up to six, and one person can be in up to 50 towns.
 - The host can't leave. Closing a town deletes it for everyone.
 - Removing a player frees their seat, and isn't a ban: the link still works for them.

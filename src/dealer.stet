@@ -13,20 +13,33 @@ pub fn deal(grid: Grid, seed: u64) -> Hand {
   var deck = errands_granted_by(random_route(grid, edit rng))
   rng.shuffle(edit deck)
 
-  apart = draw(edit deck, errand => errand.wish is :apart)
-  together = draw(edit deck, errand => errand.wish is :together)
-  either = draw(edit deck, _ => true)
+  apart = draw(edit deck, grid, errand => errand.wish is :apart)
+  together = draw(edit deck, grid, errand => errand.wish is :together)
 
-  // This is the order in which the parade will decide them.
-  [apart, together, either].sorted_by(errand => max(errand.first.column, errand.second.column))
+  // One errand is decided near the end, so that everyone has something left to play for.
+  third = draw(edit deck, grid, errand => [apart, together, errand].any(it => is_late(it, grid)))
+  [apart, together, third].sorted_by(errand => deciding_column(errand, grid))
 }
 
-// Takes the first errand that suits, and discards all that share a house with it.
-fn draw(edit deck: List<Errand>, suits: fn(Errand) -> Bool) -> Errand {
+// Takes the first errand that suits, and discards all that overlap it.
+fn draw(edit deck: List<Errand>, grid: Grid, suits: fn(Errand) -> Bool) -> Errand {
   drawn = copy (deck.first_where(suits) else panic("every column offers both kinds of errand"))
-  deck.retain(errand => not errand.names(drawn.first) and not errand.names(drawn.second))
+  deck.retain(errand => not overlap(errand, drawn, grid))
   drawn
 }
+
+fn overlap(a: Errand, b: Errand, grid: Grid) -> Bool {
+  a.names(b.first) or a.names(b.second) or deciding_column(a, grid) == deciding_column(b, grid)
+}
+
+// An errand is decided by the time that the parade has crossed this column. A house in the first or
+// last row doesn't count, since its side is known from the start.
+fn deciding_column(errand: Errand, grid: Grid) -> Int {
+  inner = [errand.first, errand.second].filter(house => 0 < house.row < grid.rows - 1)
+  inner.map(house => house.column).max() else 0
+}
+
+fn is_late(errand: Errand, grid: Grid) -> Bool { deciding_column(errand, grid) >= grid.columns - 2 }
 
 fn random_route(grid: Grid, edit rng: Rng) -> Route {
   var route = Route(grid)
