@@ -52,6 +52,10 @@ pub fn Route.corner_to(self, direction: Direction) -> Corner {
 }
 
 pub fn Route.obstacle(self, direction: Direction) -> Obstacle? {
+  // The parade is never stuck, since it can always go east until it has ended.
+  claim if direction is :east { (result is none) == (@head().x < @grid.columns) }
+
+  proof never_goes_west(self, @corners.size)
   if @has_ended() { return :ended }
   next = @corner_to(direction)
   if next.x == 0 or next.y == 0 or next.y == @grid.rows { return :boundary }
@@ -94,4 +98,35 @@ fn Route.streets_through(self, column: Int) -> (Int, Int) {
   northmost = if is_here and @obstacle(:north) is not none { head.y } else { 1 }
   southmost = if is_here and @obstacle(:south) is not none { head.y } else { @grid.rows - 1 }
   (northmost, southmost)
+}
+
+// ## Proofs
+
+spec fn Route.crosses(self, column: Int, block: Int) -> Bool {
+  0 < block < @corners.size and @corners[block - 1].x == column and @corners[block].x == column + 1
+}
+
+// A route that has ended crosses a house's column just once, and the house is north or south as it
+// lies from that block.
+pub proof fn every_house_has_one_side(route: Route, house: House) {
+  require route.has_ended() and route.grid.has(house)
+  claim any block in 1..route.corners.size {
+    route.crosses(house.column, block)
+      and every other in 1..route.corners.size {
+        other == block or not route.crosses(house.column, other)
+      }
+      and route.side_of(house)
+        == if house.row < route.corners[block].y { Side.north } else { Side.south }
+  }
+
+  never_goes_west(route, route.corners.size)
+}
+
+proof fn never_goes_west(route: Route, count: Int) {
+  require 0 <= count <= route.corners.size
+  claim every later in 0..count {
+    every earlier in 0..later { route.corners[earlier].x <= route.corners[later].x }
+  }
+
+  if count > 0 { never_goes_west(route, count - 1) }
 }

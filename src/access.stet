@@ -5,7 +5,7 @@ import server/backend { User }
 import server/private_rows
 import ../share/errand { Hand }
 import ./parade { Parade }
-import ./state { State }
+import ./state { ParadeKey, State }
 import ./town { Town }
 
 // An outsider has the town's code, but no seat.
@@ -38,8 +38,8 @@ pub fn own_codes(db: State, user: User) -> List<Text> {
 }
 
 // An outsider is shown no parades.
-pub fn parade_count(db: State, user: User, code: Str) -> Int {
-  if has_seat(db, user, code) { db.parades.count_under(code) } else { 0 }
+pub fn parades(db: State, user: User, code: Str) -> List<(ParadeKey, Parade)> {
+  if has_seat(db, user, code) { db.parades.all().under(code).to_list() } else { [] }
 }
 
 pub fn parade(db: State, user: User, code: Str, number: Int) -> Parade {
@@ -48,7 +48,8 @@ pub fn parade(db: State, user: User, code: Str, number: Int) -> Parade {
 }
 
 pub fn latest_parade(db: State, user: User, code: Str) -> Parade? {
-  db.parades.get((code, parade_count(db, user, code)))
+  if not has_seat(db, user, code) { return none }
+  db.parades.get((code, db.parades.count_under(code)))
 }
 
 pub fn check_has_turn(parade: Parade, user: User) {
@@ -58,6 +59,12 @@ pub fn check_has_turn(parade: Parade, user: User) {
 pub fn check_may_skip(parade: Parade, user: User, now: Moment) {
   if parade.current_player() == user.id { fail calls.forbidden("You can't skip your own turn.") }
   if not parade.is_overdue(now) { fail calls.forbidden("Their time isn't up yet.") }
+}
+
+// The hands in each of `parades`, in its order of play.
+pub fn hands(db: State, user: User, code: Str) -> List<List<Hand?>> {
+  parades(db, user, code)
+    .map(((key, saved)) => saved.players.map(id => hand(db, user, code, key.1, id)))
 }
 
 // Returns none while the hand is a secret from this user.

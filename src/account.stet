@@ -3,20 +3,20 @@ import calls { Edit }
 import server/backend { Password, Session, User }
 import server/members
 import ./account_mail
-import ./state { database, State }
+import ./state { database, Names, State }
 
 pub type UserName = state.UserName
 
-pub fn name_of(db: State, user_id: Str) -> UserName {
-  db.names.get(user_id) else panic("every way of joining saves a name")
+pub fn name_of(names: Names, user_id: Str) -> UserName {
+  names.get(user_id) else panic("every way of joining saves a name")
 }
 
-export query my_name(user: User, db: State) -> UserName { name_of(db, user.id) }
+export query my_name(user: User, db: State) -> UserName { name_of(db.names, user.id) }
 
 export query is_guest(user: User) -> Bool { database.members().get(user.id)?.guest == true }
 
 export mutation rename(user: User, edit db: State, name: Edit<UserName>) -> UserName {
-  new_name = name.over(name_of(db, user.id))
+  new_name = name.over(name_of(db.names, user.id))
   db.names.put(user.id, new_name)
   new_name
 }

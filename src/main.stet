@@ -14,6 +14,7 @@ import server/private_rows
 import server/saved_state
 import ./access
 import ./routes
+import ./secrecy  // so that a release has to prove it
 import ./state { database }
 
 // Only `access.hand` can look inside a saved hand, and its own claim says for whom.

@@ -15,13 +15,14 @@ pub data Parade {
   turn_began: Moment,
 } where players.size >= min_players
 
-// Turns are counted from 0.
-pub fn Parade.player_on(self, turn: Size) -> Text { @players[turn % @players.size] }
+// The position in `players` of whoever has this turn. Both are counted from 0.
+pub fn Parade.seat_on(self, turn: Size) -> Int { turn % @players.size }
 
 pub fn Parade.current_player(self) -> Text? {
   claim (result is none) == @route.has_ended()
+  claim if result is some(id) { id == @players[@turns.size % @players.size] }
 
-  if @route.has_ended() { none } else { @player_on(@turns.size) }
+  if @route.has_ended() { none } else { @players[@seat_on(@turns.size)] }
 }
 
 pub fn Parade.is_marching(self, player_id: Text) -> Bool {

@@ -3,8 +3,8 @@ import server/backend { User }
 import ../share/errand { Hand, score }
 import ../share/route { Route }
 import ./access
-import ./parade { Turn }
-import ./state { State }
+import ./parade { Parade, Turn }
+import ./state { Names, ParadeKey, State }
 import ./town_view { Player }
 
 // `hand` is none while it's a secret from the viewer, and `points` is none until the parade ends.
@@ -22,29 +22,47 @@ pub data ParadeView {
   winners: List<Player>,
 }
 
-pub fn ParadeView.new(db: State, user: User, code: Str, number: Int) -> ParadeView {
-  parade = access.parade(db, user, code, number)
-  route = parade.route
-  marchers = parade.players.map(id => {
-    hand = access.hand(db, user, code, number, id)
-    points = if route.has_ended() { hand.map(errands => score(errands, route)) } else { none }
-    Marcher { player: Player(db, user, id), hand, points }
-  })
+// Lists a town's parades, oldest first.
+pub fn parades_in(db: State, user: User, code: Str) -> List<ParadeView> {
+  describe_all(db.names, user, access.parades(db, user, code), access.hands(db, user, code))
+}
 
+// This isn't given the State, so the proof in secrecy.stet needn't look inside it.
+fn describe_all(
+  names: Names,
+  user: User,
+  parades: [(ParadeKey, Parade)],
+  hands: [List<Hand?>],
+) -> List<ParadeView> {
+  List.filled_by(parades.size, i => {
+    ((_, number), parade) = parades[i]
+    marchers = List.filled_by(parade.players.size, seat => {
+      Marcher(Player(names, user, parade.players[seat]), hands[i][seat], parade.route)
+    })
+
+    ParadeView(number, parade, marchers)
+  })
+}
+
+fn Marcher.new(player: Player, hand: Hand?, route: Route) -> Marcher {
+  points = if route.has_ended() { hand.map(errands => score(errands, route)) } else { none }
+  Marcher { player, hand, points }
+}
+
+fn ParadeView.new(number: Int, parade: Parade, marchers: [Marcher]) -> ParadeView {
   turns = List.filled_by(parade.turns.size, i => {
-    TurnTaken { player: Player(db, user, parade.player_on(i)), turn: parade.turns[i] }
+    TurnTaken { player: marchers[parade.seat_on(i)].player, turn: parade.turns[i] }
   })
 
-  current_player = parade.current_player().map(id => Player(db, user, id))
-  winners = winners_among(marchers)
+  current = marchers.first_where(marcher => parade.current_player() == marcher.player.id)
   ParadeView {
     number,
-    route,
+    route: parade.route,
     marchers,
     turns,
-    current_player,
+    current_player: current?.player,
     turn_began: parade.turn_began,
-    winners,
+    winners: winners_among(marchers),
   }
 }
 

@@ -13,6 +13,9 @@ import ./town { Town }
 pub type UserName = Text
   where not it.is_blank() and it.char_count() <= 30, "Enter a name of up to 30 characters."
 
+// By user id. Players are shown these, and never each other's email addresses.
+pub type Names = store.Table<Text, UserName>
+
 pub data TownIndexes { player: store.Index<Text> }
 
 pub TownIndexes is store.Indexes<Text, Town> {
@@ -28,8 +31,7 @@ pub type ParadeKey = (Text, Int)
 pub type HandKey = (Text, Int, Text)
 
 pub type State {
-  // By user id. Show these to others, and not email addresses.
-  pub names: store.Table<Text, UserName> = store.Table(),
+  pub names: Names = store.Table(),
   pub towns: store.Table<Text, Town, store.InMemory, TownIndexes> = store.Table(),  // by code
   pub parades: store.Table<ParadeKey, Parade> = store.Table(),
 

@@ -4,9 +4,9 @@ import ../share/grid { Grid }
 import ../share/pace { Pace }
 import ./access { Role }
 import ./account
-import ./parade_view { ParadeView }
+import ./parade_view { ParadeView, parades_in }
 import ./standings { Standing, standings_after }
-import ./state { State }
+import ./state { Names, State }
 
 pub data Player { key id: Text, name: Text, is_you: Bool }
 
@@ -24,21 +24,20 @@ pub data TownView {
 
 pub fn TownView.new(db: State, user: User, code: Str) -> TownView {
   town = access.invited_town(db, code)
-  numbers = List.filled_by(access.parade_count(db, user, code), i => i + 1)
-  parades = numbers.map(number => ParadeView(db, user, code, number))
+  parades = parades_in(db, user, code)
   TownView {
     code,
     name: town.name,
     grid: town.grid,
     pace: town.pace,
     role: access.role_in(town, user),
-    host: Player(db, user, town.host),
-    players: town.players.map(id => Player(db, user, id)),
+    host: Player(db.names, user, town.host),
+    players: town.players.map(id => Player(db.names, user, id)),
     standings: standings_after(parades),
     parades,
   }
 }
 
-pub fn Player.new(db: State, user: User, id: Str) -> Player {
-  Player { id, name: account.name_of(db, id), is_you: id == user.id }
+pub fn Player.new(names: Names, user: User, id: Str) -> Player {
+  Player { id, name: account.name_of(names, id), is_you: id == user.id }
 }

@@ -119,7 +119,7 @@ view Signpost(route: Route, direction: Direction, ...g) {
   corner = route.corner_to(direction)
   <g
     class="signpost to-{direction.name}"
-    aria-hidden="true"
+    role="presentation"
     transform="translate({corner.x * block} {corner.y * block})"
     ...
   >
