@@ -102,3 +102,14 @@ test "a player who is reading the scores is told of their turn, and can't move b
     expect latest(friends.bo, friends.code).turns.size == 1
   })
 }
+
+test "a hidden tab's title says when the turn has come" {
+  play(() => {
+    friends = set_off()
+    (_, bo, _) = friends.open_tabs()
+    bo.hide()
+    wait(5m)
+    friends.steer("e")
+    expect becomes_true(15s, () => bo.title() == "Your turn · Ambridge")
+  })
+}

@@ -1,4 +1,5 @@
 // One town. Its address is also its invitation.
+import tab
 import widgets/shortcuts
 import widgets/tabs
 import ../../share/route { Direction, Route }
@@ -25,6 +26,16 @@ view TownScreen(code: Text, edit section: Section = :parade) at "/towns/{code}" 
   live has_turn = @parade is some(parade) and is_your_turn(parade)
   var keys = shortcuts.Listener()
 
+  // A hidden tab stops following changes, but its title should still announce the player's turn.
+  task refresh_while_hidden {
+    run while not tab.visible
+
+    loop {
+      await sleep(10s)
+      Server.refresh()
+    }
+  }
+
   fn steer_by_key(press: KeyEvent) {
     if not @has_turn or @section is not :parade { return }
     if @parade is some(parade) and @keys.press(press, steering_keys) is some(direction) {
@@ -46,9 +57,9 @@ view TownScreen(code: Text, edit section: Section = :parade) at "/towns/{code}" 
           selected={@section}
           on.select={@section = value}
         >
-          view label(tab) {
-            {tab.label}
-            if tab is :parade and @section != tab and @has_turn {
+          view label(item) {
+            {item.label}
+            if item is :parade and @section != item and @has_turn {
               <span class="badge primary">"Your turn"</span>
             }
           }
