@@ -1,7 +1,8 @@
 import server/access_test { Customer }
+import server/request_search
 import server/scenarios
 import ./account { joined }
-import ./friends { next_turn, open_village }
+import ./friends { next_turn, open_village, seen_by }
 import ./main { play }
 import ./parades
 import ./seats
@@ -19,13 +20,21 @@ test "each route keeps users apart" with scenarios {
   ])
 }
 
-// This is called for each of two users, on one server.
+test "no request breaks a rule or panics" (seed: request_search.Seed) with scenarios {
+  set_time_limit(15m)
+  request_search.run(play, seed, set_up_users, requests: 300)
+}
+
+// This is called for each of two users, on one server. It sends each call that the tests above
+// couldn't get to work by chance.
 fn set_up_users(name: Str) -> Customer {
   (user, signed_out) = (joined(name), joined("old-{name}"))
   expect signed_out.post("/_calls/sign_out", "").status() == 204
   (friend, code) = (joined("friend-{name}"), open_village(user, name))
   friend.send(Server.seats.join(code))
   friend.send(Server.seats.leave(code))
+  friend.send(Server.seats.join(code))
+  user.send(Server.seats.remove(code, seen_by(user, code).players[1].id))
   friend.send(Server.seats.join(code))
   user.send(Server.parades.start(code, 1))
   user.send(Server.parades.march(next_turn(user, code), :east))

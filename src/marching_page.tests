@@ -113,3 +113,11 @@ test "a hidden tab's title says when the turn has come" {
     expect becomes_true(15s, () => bo.title() == "Your turn · Ambridge")
   })
 }
+
+test "clicking and typing at random doesn't break the page" {
+  play(() => {
+    friends = set_off()
+    friends.steer(each("", "eeee"))
+    friends.ann.open_tab(friends.address()).run_random_steps(40)
+  })
+}

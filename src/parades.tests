@@ -184,3 +184,16 @@ test "when a late move and a skip are sent at once, only one of them counts" {
     expect latest(ann, code).current_player?.name == "Bo"
   })
 }
+
+test "a town has no more than 20 parades" {
+  play(() => {
+    friends = gather()
+    for number in 1..=20 {
+      friends.ann.send(Server.parades.start(friends.code, number))
+      friends.steer("eeee")
+    }
+
+    expect refusal(friends.ann, Server.parades.start(friends.code, 21))
+      == "This town has had all 20 of its parades. Open a new one."
+  })
+}

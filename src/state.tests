@@ -35,7 +35,7 @@ fn put_parade(edit db: State, number: Int, steps: Str) {
 }
 
 // The same town, partway through its first parade.
-fn marching(steps: Str) -> State {
+pub fn marching(steps: Str) -> State {
   var db = lobby()
   put_parade(edit db, 1, steps)
   db

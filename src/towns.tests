@@ -25,3 +25,10 @@ test "a town needs a name" with scenarios, test_tabs {
     expect tab.is_visible("Name your town, in up to 40 characters.")
   })
 }
+
+test "closing a town deletes its parades and hands, and no other town's" {
+  var db = state.marching("ne")
+  db.parades.put(("AB", 1), db.parades.get(("A", 1)) else never)
+  close(backend.fake_user("ann"), edit db, "A")
+  expect db.parades.all().keys() == [("AB", 1)] and db.hands.size() == 0
+}
