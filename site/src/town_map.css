@@ -47,7 +47,7 @@
 
 @media (prefers-reduced-motion: no-preference) {
   .lawn { transition: fill 0.6s calc(var(--column) * 0.15s) }
-  .band { animation: march 1.2s linear infinite }
+  .band { animation: march 0.6s linear 4 }
   .drummer { transition: translate 0.5s ease-out }
 }
 

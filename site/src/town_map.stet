@@ -107,7 +107,9 @@ view Procession(route: Route) {
   head = route.head()
 
   <polyline class="route" points="{-margin + 8},{route.grid.gate().y * block} {points}"/>
-  <polyline class="band" points={points}/>
+
+  // The key restarts the band's animation at each new block.
+  <polyline class="band" points={points} key={route.corners.size}/>
   <g class="drummer" style.translate="{head.x * block}px {head.y * block}px">
     <circle r="20"/>
     <MapIcon drawing={icons.drum}/>
