@@ -3,7 +3,7 @@ import server/scenarios
 import ./account { joined }           // so that stet eval has it
 import ./friends { gather, set_off }  // so that stet eval has them
 
-// Starts the server and runs a scene. Put any settings that the server needs here, as in "LIMIT=5".
+// Starts the server and runs a scene.
 pub fn play(scene: fn()) {
   settings: [Str] = [
     "SMTP={scenarios.mail_relay_address("smtp")}",
