@@ -34,7 +34,7 @@ The rules about saved data are proved for every mutation, and are also checked o
 - src/ is the server. state.stet and rules.stet have the saved data and its rules, and access.stet says who may see and do what.
 - site/ is the page, which starts in site/src/app.stet.
 
-The page uses Stet's look, data table, tabs, dialogs, toasts, shortcuts, avatars and icons. The map is drawn by hand in SVG, and always fits the screen whole.
+The page uses Stet's look, data table, tabs, dialogs, toasts, shortcuts, avatars and icons. The map is plain SVG and leaves out extra/zoomable, since a player needs to see the whole town at once.
 
 ## Putting it online
 Stet's pages are experimental, and `stet doc KNOWN.pages` lists their known bugs.

@@ -2,7 +2,7 @@
 // against a map that was worked out by hand.
 import test_tabs { BrowserTab, css }
 import server/scenarios { wait }
-import ./friends { set_off }
+import ./friends { Friends, set_off }
 import ./main { play }
 
 with scenarios, test_tabs
@@ -56,27 +56,36 @@ test "the two halves are colored when the parade ends, and not before" {
   })
 }
 
+// This plays several parades, since the players may all tie in any one of them.
 test "the end reveals the errands that each player held, and scores them" {
   play(() => {
     friends = set_off()
     (ann, bo, cy) = friends.open_tabs()
-    hands = [ann, bo, cy].map(tab => tab.texts(css(".errands p")))
-    points = [ann, bo, cy].map(points_due)
-    expect_marked(bo, hands[1])
-    friends.steer(winding_route)
-    wait(2s)
-
-    expect_marked(bo, hands[1])
-    expect bo.texts(css(".points"))
-      == points.sorted().reversed().map(it => it.with_noun("point", "points"))
-    for i, name in ["Ann", "Bo", "Cy"] {
-      bo.click("Map {name}'s errands")
-      outcomes = hands[i].map(it => Text(if comes_true(it) { "Came true" } else { "Missed" }))
-      expect bo.texts(css(".chosen .errands p")) == hands[i]
-      expect bo.texts(css(".chosen .outcome")) == outcomes
-      expect bo.has_text(css(".chosen .points"), "{points[i]} point")
-      expect bo.has_text(css(".headline h2"), name) == (points[i] > 0 and points.max() == points[i])
-      expect_marked(bo, hands[i])
+    for _ in 0..4 {
+      expect_fair_ending(friends, ann, bo, cy)
+      ann.click("Start the next parade")
+      wait(2s)
     }
   })
+}
+
+fn expect_fair_ending(friends: Friends, ann: BrowserTab, bo: BrowserTab, cy: BrowserTab) {
+  hands = [ann, bo, cy].map(tab => tab.texts(css(".errands p")))
+  points = [ann, bo, cy].map(points_due)
+  expect_marked(bo, hands[1])
+  friends.steer(winding_route)
+  wait(2s)
+
+  expect_marked(bo, hands[1])
+  expect bo.texts(css(".points"))
+    == points.sorted().reversed().map(it => it.with_noun("point", "points"))
+  for i, name in ["Ann", "Bo", "Cy"] {
+    bo.click("Map {name}'s errands")
+    outcomes = hands[i].map(it => Text(if comes_true(it) { "Came true" } else { "Missed" }))
+    expect bo.texts(css(".chosen .errands p")) == hands[i]
+    expect bo.texts(css(".chosen .outcome")) == outcomes
+    expect bo.has_text(css(".chosen .points"), "{points[i]} point")
+    expect bo.has_text(css(".headline h2"), name) == (points[i] > 0 and points.max() == points[i])
+    expect_marked(bo, hands[i])
+  }
 }

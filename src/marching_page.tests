@@ -1,6 +1,7 @@
 // Taking turns, through the page.
 import test_tabs { css }
 import server/scenarios { becomes_true, wait }
+import ../share/route { directions }
 import ./account { joined }
 import ./friends { gather, latest, set_off }
 import ./main { play }
@@ -32,6 +33,24 @@ test "players steer by button, map and key, and everyone sees the route grow" {
     for i, direction in ["north", "east", "south"] {
       expect bo.attribute(css(".order li:nth-child({i + 1}) .moves > span"), "aria-label")
         == direction
+    }
+  })
+}
+
+test "a move decides just the errands that its button said it would" {
+  play(() => {
+    (ann, bo, cy) = set_off().open_tabs()
+    for turn, direction in directions(each("nessennesse", "sennessenne")) {
+      tab = [ann, bo, cy][turn % 3]
+      (promised, before) = (tab.texts(css("#stakes-{direction.name}")), tab.texts(css(".outcome")))
+      tab.click("March {direction.name}")
+      wait(1s)
+      for i, outcome in tab.texts(css(".card:is(.chosen, :not(.result)) .outcome")) {
+        is_new = outcome != before[i]
+        letter = "ABC"[i..i + 1]
+        expect promised.has("wins {letter}") == (is_new and outcome == "Came true")
+        expect promised.has("loses {letter}") == (is_new and outcome == "Missed")
+      }
     }
   })
 }

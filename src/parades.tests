@@ -118,6 +118,7 @@ test "each player sees only their own errands, until the end shows everyone's" {
       dealt.push(marchers[i].hand)
     }
 
+    expect Set.of(dealt).size == 3
     friends.steer("e")
     for player in friends.all() {
       expect latest(player, friends.code).marchers.map(marcher => marcher.hand) == dealt

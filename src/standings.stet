@@ -18,5 +18,9 @@ pub fn standings_after(parades: [ParadeView]) -> List<Standing> {
     }
   }
 
-  by_player.values().sorted_by(standing => (-standing.points, -standing.wins))
+  best_first(by_player.values())
+}
+
+fn best_first(standings: [Standing]) -> List<Standing> {
+  standings.sorted_by(standing => (-standing.points, -standing.wins))
 }

@@ -53,3 +53,9 @@ test "a player can look back at a parade once it has ended, and a stranger can't
     expect joined("Mal").open_tab(ann.address()).count(css(".errands li")) == 0
   })
 }
+
+test "points come first, and wins break a tie" {
+  player = Player { id: "ann", name: "Ann", is_you: false }
+  standings = [(4, 3), (5, 1), (5, 2)].map(((points, wins)) => Standing { player, points, wins })
+  expect best_first(standings).map(it => (it.points, it.wins)) == [(5, 2), (5, 1), (4, 3)]
+}
