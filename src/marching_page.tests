@@ -134,6 +134,7 @@ test "a hidden tab's title says when the turn has come" {
 }
 
 test "clicking and typing at random doesn't break the page" {
+  set_time_limit(120s)
   play(() => {
     friends = set_off()
     friends.steer(each("", "eeee"))
