@@ -13,6 +13,12 @@ pub fn host_decides(actor: Str, was: Town?, now: Town?) -> Bool {
   town.host == actor or now?.host == town.host
 }
 
+pub fn host_sets_up(actor: Str, was: Town?, now: Town?) -> Bool {
+  (some(earlier), some(later)) = (was, now) else return true
+  earlier.host == actor
+    or (later.name == earlier.name and later.grid == earlier.grid and later.pace == earlier.pace)
+}
+
 pub fn seats_only(actor: Str, was: Town?, now: Town?) -> Bool {
   town = now else return true
   town.players.all(id => id == actor or has_seat(was, id))
@@ -21,6 +27,16 @@ pub fn seats_only(actor: Str, was: Town?, now: Town?) -> Bool {
 pub fn unseats_only(actor: Str, was: Town?, now: Town?) -> Bool {
   town = was else return true
   town.players.all(id => id == actor or has_seat(now, id))
+}
+
+// Closing a town is allowed at any time, since its parades go with it.
+pub fn keeps_marchers(after: State, code: Str, was: Town?, now: Town?) -> Bool {
+  (some(earlier), some(later)) = (was, now) else return true
+  parades = after.parades.all().under(code).to_list()
+  earlier.players.all(id => {
+    later.players.has(id)
+      or parades.all(((_, parade)) => parade.route.has_ended() or not parade.players.has(id))
+  })
 }
 
 fn has_seat(town: Town?, id: Text) -> Bool { town is some(found) and found.players.has(id) }

@@ -38,7 +38,7 @@ fn unseat(edit db: State, user: User, code: Str, town: Town, player_id: Text) {
     fail calls.invalid("The host can't leave, but can close the town.")
   }
 
-  if access.latest_parade(db, user, code)?.is_marching(player_id) == true {
+  if access.parades(db, user, code).any(((_, parade)) => parade.is_marching(player_id)) {
     fail calls.invalid("Nobody in a parade can leave until it has ended.")
   }
 

@@ -71,6 +71,12 @@ pub State is saved_state.Stored {
       tx.keeps_rule("only its host opens, hands over or closes a town", host_decides)
     proved require kept_host_decides
 
+    host_sets_up =
+      towns.all_changes(before.towns, (_, was, now) => rules.host_sets_up(tx.user_id, was, now))
+    kept_host_sets_up =
+      tx.keeps_rule("only its host changes a town's name, grid or pace", host_sets_up)
+    proved require kept_host_sets_up
+
     seats_self =
       towns.all_changes(before.towns, (_, was, now) => rules.seats_only(tx.user_id, was, now))
     kept_seats_self = tx.keeps_rule("nobody is given a seat by someone else", seats_self)
@@ -83,6 +89,13 @@ pub State is saved_state.Stored {
     kept_unseats_fairly =
       tx.keeps_rule("only a player or their host gives up their seat", unseats_fairly)
     proved require kept_unseats_fairly
+
+    marchers_stay = towns.all_changes(before.towns, (code, was, now) => {
+      rules.keeps_marchers(after, code, was, now)
+    })
+
+    kept_marchers_stay = tx.keeps_rule("nobody loses their seat while marching", marchers_stay)
+    proved require kept_marchers_stay
 
     fair_start = parades.all_changes(before.parades, (key, was, now) => {
       rules.starts_fairly(tx.user_id, before, key, was, now)

@@ -41,6 +41,13 @@ pub fn marching(steps: Str) -> State {
   db
 }
 
+// The same, where Di has taken a seat since the parade started.
+fn watched(steps: Str) -> State {
+  var db = marching(steps)
+  db.towns.put("A", town_of(["ann", "bo", "cy", "di"]))
+  db
+}
+
 // Returns the name of the rule that stops `user_id` from making this edit, if one does.
 fn broken_by(
   before: State,
@@ -69,6 +76,19 @@ test "only its host opens, hands over or closes a town" {
   expect broken_by(lobby(), "bo", db => db.towns.remove("A")) == rule
 }
 
+test "only its host changes a town's name, grid or pace" {
+  town = town_of(["ann", "bo", "cy"])
+  changed = each(
+    Town { ..town, name: "Botown" },
+    Town { ..town, grid: :city },
+    Town { ..town, pace: :leisurely },
+  )
+
+  expect broken_by(lobby(), "ann", db => db.towns.put("A", changed)) is none
+  expect broken_by(lobby(), each("bo", "mal", ""), db => db.towns.put("A", changed))
+    == "only its host changes a town's name, grid or pace"
+}
+
 test "nobody is given a seat by someone else" {
   with_di = town_of(["ann", "bo", "cy", "di"])
   expect broken_by(lobby(), "di", db => db.towns.put("A", with_di)) is none
@@ -81,6 +101,15 @@ test "only a player or their host gives up their seat" {
   expect broken_by(lobby(), each("ann", "cy"), db => db.towns.put("A", without_cy)) is none
   expect broken_by(lobby(), "bo", db => db.towns.put("A", without_cy))
     == "only a player or their host gives up their seat"
+}
+
+test "nobody loses their seat while marching" {
+  (actor, without_cy) = (each("ann", "cy"), town_of(["ann", "bo"]))
+  expect broken_by(marching("eee"), actor, db => db.towns.put("A", without_cy))
+    == "nobody loses their seat while marching"
+  expect broken_by(marching("eeee"), actor, db => db.towns.put("A", without_cy)) is none
+  expect broken_by(watched("eee"), "di", db => db.towns.put("A", town_of(["ann", "bo", "cy"])))
+    is none
 }
 
 test "only the host starts a parade, once the last has ended" {
