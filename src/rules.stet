@@ -59,6 +59,18 @@ pub fn starts_fairly(
   town.host == actor and is_next and is_at_gate
 }
 
+// The order of play follows the seats, and begins one seat further on with each parade.
+pub fn matches_town(after: State, key: ParadeKey, was: Parade?, now: Parade?) -> Bool {
+  (none, some(parade)) = (was, now) else return true
+  (code, number) = key
+  town = after.towns.get(code) else return false
+  seats = town.players
+  parade.route.grid == town.grid
+    and parade.pace == town.pace
+    and parade.players.size == seats.size
+    and every i in 0..seats.size { parade.players[i] == seats[(number - 1 + i).floor_mod(seats.size)] }
+}
+
 pub fn extends_in_turn(actor: Str, was: Parade?, now: Parade?) -> Bool {
   (some(earlier), some(later)) = (was, now) else return true
   later.route == earlier.route or earlier.current_player() == actor
@@ -92,6 +104,13 @@ fn adds_one<T: Equal>(earlier: [T], later: [T]) -> Bool {
 pub fn deals_to_all(after: State, key: ParadeKey, was: Parade?, now: Parade?) -> Bool {
   (none, some(parade)) = (was, now) else return true
   parade.players.all(id => after.hands.get((key.0, key.1, id))?.owner == id)
+}
+
+pub fn deals_at_start(before: State, after: State, key: HandKey, was: Private<Hand>?, now: Private<Hand>?) -> Bool {
+  (none, some(_)) = (was, now) else return true
+  (code, number, player_id) = key
+  parade = after.parades.get((code, number)) else return false
+  not before.parades.has((code, number)) and parade.players.has(player_id)
 }
 
 pub fn keeps_hand(after: State, key: HandKey, was: Private<Hand>?, now: Private<Hand>?) -> Bool {

@@ -105,6 +105,14 @@ pub State is saved_state.Stored {
       tx.keeps_rule("only the host starts a parade, once the last has ended", fair_start)
     proved require kept_fair_start
 
+    matches_town = parades.all_changes(before.parades, (key, was, now) => {
+      rules.matches_town(after, key, was, now)
+    })
+
+    kept_matches_town =
+      tx.keeps_rule("a parade starts with its town's players, grid and pace", matches_town)
+    proved require kept_matches_town
+
     in_turn = parades.all_changes(before.parades, (_, was, now) => {
       rules.extends_in_turn(tx.user_id, was, now)
     })
@@ -133,6 +141,14 @@ pub State is saved_state.Stored {
 
     kept_all_dealt = tx.keeps_rule("everyone in a parade is dealt a hand of their own", all_dealt)
     proved require kept_all_dealt
+
+    dealt_at_start = hands.all_changes(before.hands, (key, was, now) => {
+      rules.deals_at_start(before, after, key, was, now)
+    })
+
+    kept_dealt_at_start =
+      tx.keeps_rule("hands are only dealt as a parade starts, to those in it", dealt_at_start)
+    proved require kept_dealt_at_start
 
     fixed_hands =
       hands.all_changes(before.hands, (key, was, now) => rules.keeps_hand(after, key, was, now))

@@ -25,13 +25,19 @@ fn parade_after(steps: Str) -> Parade {
   }
 }
 
+fn parade_of(players: List<Text>) -> Parade { Parade { ..parade_after(""), players } }
+
 fn hand_for(owner: Str, row: Int = 1) -> Private<Hand> {
   Private(owner, List.filled_by(3, i => errand_of(:apart, (i + 1, row), (i + 1, row + 1))))
 }
 
 fn put_parade(edit db: State, number: Int, steps: Str) {
-  db.parades.put(("A", number), parade_after(steps))
-  for id in ["ann", "bo", "cy"] { db.hands.put(("A", number, id), hand_for(id)) }
+  put_dealt(edit db, number, parade_after(steps))
+}
+
+fn put_dealt(edit db: State, number: Int, parade: Parade) {
+  db.parades.put(("A", number), parade)
+  for id in parade.players { db.hands.put(("A", number, id), hand_for(id)) }
 }
 
 // The same town, partway through its first parade.
@@ -118,7 +124,26 @@ test "only the host starts a parade, once the last has ended" {
   expect broken_by(lobby(), "bo", db => put_parade(edit db, 1, "")) == rule
   expect broken_by(lobby(), "ann", db => put_parade(edit db, 1, "ne")) == rule
   expect broken_by(marching("eee"), "ann", db => put_parade(edit db, each(0, 2, 3), "")) == rule
-  expect broken_by(marching("eeee"), "ann", db => put_parade(edit db, 2, "")) is none
+  expect broken_by(marching("eeee"), "ann", db => put_dealt(edit db, 2, parade_of([
+    "bo", "cy", "ann",
+  ]))) is none
+}
+
+test "a parade starts with its town's players, grid and pace" {
+  fair = parade_of(["bo", "cy", "di", "ann"])
+  expect broken_by(watched("eeee"), "ann", db => put_dealt(edit db, 2, fair)) is none
+  for cheat in [
+    parade_of(["bo", "cy", "ann"]),
+    parade_of(["bo", "cy", "mal", "ann"]),
+    parade_of(["bo", "cy", "di", "ann", "mal"]),
+    parade_of(["bo", "di", "cy", "ann"]),
+    parade_of(["ann", "bo", "cy", "di"]),
+    Parade { ..fair, route: route_of(:borough, "") },
+    Parade { ..fair, pace: :leisurely },
+  ] {
+    expect broken_by(watched("eeee"), "ann", db => put_dealt(edit db, 2, cheat))
+      == "a parade starts with its town's players, grid and pace"
+  }
 }
 
 test "only the current player extends the parade" {
@@ -173,6 +198,23 @@ test "everyone in a parade is dealt a hand of their own" {
   })
 
   expect broken == "everyone in a parade is dealt a hand of their own"
+}
+
+test "hands are only dealt as a parade starts, to those in it" {
+  rule = "hands are only dealt as a parade starts, to those in it"
+  var undealt = watched("n")
+  undealt.hands.remove(("A", 1, "bo"))
+  strays: List<HandKey> = [("A", 1, "bo"), ("A", 1, "di"), ("A", 2, "ann"), ("B", 1, "ann")]
+  for key in strays {
+    expect broken_by(undealt, "ann", db => db.hands.put(key, hand_for(key.2))) == rule
+  }
+
+  one_too_many = broken_by(lobby(), "ann", db => {
+    put_parade(edit db, 1, "")
+    db.hands.put(("A", 1, "mal"), hand_for("mal"))
+  })
+
+  expect one_too_many == rule
 }
 
 test "errands never change once they're dealt" {
