@@ -2,7 +2,7 @@
 // none for a row that's being added, and `now` is none for one that's being removed.
 import server/private_rows { Private }
 import ../share/errand { Hand }
-import ./parade { Parade }
+import ./parade { Parade, Turn }
 import ./state { HandKey, ParadeKey, State }
 import ./town { Town }
 
@@ -76,6 +76,12 @@ pub fn extends_in_turn(actor: Str, was: Parade?, now: Parade?) -> Bool {
   later.route == earlier.route or earlier.current_player() == actor
 }
 
+pub fn skips_another(actor: Str, before: State, code: Str, was: Parade?, now: Parade?) -> Bool {
+  (some(earlier), some(later)) = (was, now) else return true
+  is_skipped = later != earlier and later.route == earlier.route
+  not is_skipped or (has_seat(before.towns.get(code), actor) and earlier.current_player() != actor)
+}
+
 pub fn waits_for_player(time: Moment, was: Parade?, now: Parade?) -> Bool {
   later = now else return true
   earlier = was else return later.turn_began == time
@@ -93,6 +99,21 @@ pub fn takes_one_turn(was: Parade?, now: Parade?) -> Bool {
     and later.route.grid == earlier.route.grid
     and adds_one(earlier.turns, later.turns)
     and (later.route == earlier.route or adds_one(earlier.route.corners, later.route.corners))
+}
+
+pub fn records_turn(was: Parade?, now: Parade?) -> Bool {
+  (some(earlier), some(later)) = (was, now) else return true
+  if later == earlier { return true }
+  (from, to) = (earlier.route.head(), later.route.head())
+  later.turns.last() is some(turn) and (to.x - from.x, to.y - from.y) == blocks_moved(turn)
+}
+
+// How far a turn takes the parade east, and how far south.
+table blocks_moved(turn: Turn) -> (Int, Int) {
+  :marched(:north) => (0, -1)
+  :marched(:east) => (1, 0)
+  :marched(:south) => (0, 1)
+  :skipped => (0, 0)
 }
 
 fn adds_one<T: Equal>(earlier: [T], later: [T]) -> Bool {

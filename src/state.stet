@@ -130,6 +130,17 @@ pub State is saved_state.Stored {
     kept_patient = tx.keeps_rule("nobody loses their turn before their time is up", patient)
     proved require kept_patient
 
+    fair_skip = parades.all_changes(before.parades, (key, was, now) => {
+      rules.skips_another(tx.user_id, before, key.0, was, now)
+    })
+
+    kept_fair_skip = tx.keeps_rule("only someone else with a seat skips a turn", fair_skip)
+    proved require kept_fair_skip
+
+    true_record = parades.all_changes(before.parades, (_, was, now) => rules.records_turn(was, now))
+    kept_true_record = tx.keeps_rule("a turn records the way that the parade went", true_record)
+    proved require kept_true_record
+
     lasting =
       parades.all_changes(before.parades, (key, _, now) => now is not none or not towns.has(key.0))
     kept_lasting = tx.keeps_rule("a parade lasts as long as its town", lasting)

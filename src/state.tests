@@ -167,10 +167,10 @@ test "a parade only goes forward, a turn at a time, until it ends" {
   }
 }
 
-fn skip_after(delay: Duration) -> Text? {
+fn skip_after(delay: Duration, actor: Str = "ann") -> Text? {
   var skipped = parade_after("n")
   skipped.skip_turn(Moment.epoch() + delay)
-  broken_by(marching("n"), "ann", delay, db => db.parades.put(("A", 1), skipped))
+  broken_by(watched("n"), actor, delay, db => db.parades.put(("A", 1), skipped))
 }
 
 test "nobody loses their turn before their time is up" {
@@ -180,6 +180,33 @@ test "nobody loses their turn before their time is up" {
 
   // This move leaves the clock running, which would shorten the next player's turn.
   expect broken_by(marching("n"), "bo", 30s, db => put_parade(edit db, 1, "ne")) == rule
+}
+
+test "only someone else with a seat skips a turn" {
+  expect skip_after(60s, each("ann", "cy", "di")) is none
+  expect skip_after(60s, each("bo", "mal", "")) == "only someone else with a seat skips a turn"
+}
+
+test "a turn records the way that the parade went" {
+  turns: List<Turn> = [:marched(:north), :marched(:east), :marched(:south), :skipped]
+  (went, recorded) = (each(0..4), each(0..4))
+  moved = Parade {
+    ..parade_after(["n", "e", "s", ""][went]),
+    turns: [turns[recorded]],
+    turn_began: Moment.epoch() + 1m,
+  }
+
+  broken = broken_by(
+    marching(""),
+    if went == 3 { "bo" } else { "ann" },
+    1m,
+    db => db.parades.put(("A", 1), moved),
+  )
+  if went == recorded {
+    expect broken is none
+  } else {
+    expect broken == "a turn records the way that the parade went"
+  }
 }
 
 test "a parade lasts as long as its town" {
