@@ -55,6 +55,9 @@ pub fn Route.obstacle(self, direction: Direction) -> Obstacle? {
   // The parade is never stuck, since it can always go east until it has ended.
   claim if direction is :east { (result is none) == (@head().x < @grid.columns) }
 
+  // A block is only refused if it breaks a rule. `extended` shows that none of the others does.
+  claim (result is none) == @may_go(direction)
+
   proof never_goes_west(self, @corners.size)
   if @has_ended() { return :ended }
   next = @corner_to(direction)
@@ -68,6 +71,8 @@ pub fn Route.extended(take self, direction: Direction) -> Route {
 
   // Building an illegal route would panic, so this says that `obstacle` misses nothing.
   claim never panics
+  claim result.grid == old @grid
+  claim result.corners == old @corners + [one_block_from(old @head(), direction)]
 
   next = @corner_to(direction)
   Route { grid: @grid, corners: @corners + [next] }
@@ -101,6 +106,21 @@ fn Route.streets_through(self, column: Int) -> (Int, Int) {
 }
 
 // ## Proofs
+
+pub spec fn one_block_from(corner: Corner, direction: Direction) -> Corner {
+  match direction {
+    :north => Corner { ..corner, y: corner.y - 1 }
+    :east => Corner { ..corner, x: corner.x + 1 }
+    :south => Corner { ..corner, y: corner.y + 1 }
+  }
+}
+
+// The parade hasn't reached the eastern edge, and the next corner is a new one inside the town or
+// on that edge.
+pub spec fn Route.may_go(self, direction: Direction) -> Bool {
+  next = one_block_from(@head(), direction)
+  @head().x < @grid.columns and next.x > 0 and 0 < next.y < @grid.rows and not @corners.has(next)
+}
 
 spec fn Route.crosses(self, column: Int, block: Int) -> Bool {
   0 < block < @corners.size and @corners[block - 1].x == column and @corners[block].x == column + 1

@@ -2,12 +2,12 @@
 import calls
 import server/backend { Now, Tx, User }
 import server/private_rows { Private }
-import ../share/route { Direction, Route }
+import ../share/route { Direction, one_block_from, Route }
 import ../share/limits { max_parades, min_players }
 import ./access
 import ./dealer
 import ./parade { Parade }
-import ./state { State }
+import ./state { ParadeKey, State }
 
 // `number` says which parade the host means, so that a stale screen can't start an extra one.
 export mutation start(user: User, edit db: State, edit tx: Tx, code: Text, number: Int) {
@@ -46,12 +46,30 @@ fn check_is_next(db: State, code: Str, number: Int) {
 // arrives late never lands on a later one.
 pub data TurnId { code: Text, parade: Int, turn: Int }
 
+fn TurnId.parade_key(self) -> ParadeKey { (@code, @parade) }
+
 export mutation march(user: User, edit db: State, edit tx: Tx, seen: TurnId, direction: Direction) {
+  // A legal move by the current player is accepted, and no other is.
+  claim succeeds
+    == (turn_open_to(old db, user, seen) is some(was)
+      and was.current_player() == user.id
+      and was.route.may_go(direction))
+
+  // It adds the block that they asked for, to the parade that they named.
+  claim if succeeds {
+    (old db).parades.row(seen.parade_key()) is some(was)
+      and db.parades.row(seen.parade_key()) is some(now)
+      and now.route.corners == was.route.corners + [one_block_from(was.route.head(), direction)]
+      and now.turns == was.turns + [:marched(direction)]
+  }
+
+  claim db.parades.differs_only_at(old db.parades, seen.parade_key())
+
   var parade = parade_at(db, user, seen)
   access.check_has_turn(parade, user)
   if parade.route.obstacle(direction) is some(obstacle) { fail calls.invalid(obstacle.message) }
   parade.march(direction, tx.now)
-  db.parades.put((seen.code, seen.parade), parade)
+  db.parades.put(seen.parade_key(), parade)
 }
 
 // The page asks this, since its own clock may be wrong.
@@ -60,10 +78,26 @@ export query is_overdue(user: User, db: State, now: Now, code: Text, number: Int
 }
 
 export mutation skip_turn(user: User, edit db: State, edit tx: Tx, seen: TurnId) {
+  // Once a player's time is up, anyone else with a seat can skip their turn.
+  claim succeeds
+    == (turn_open_to(old db, user, seen) is some(was)
+      and was.current_player() != user.id
+      and tx.now >= was.turn_began + was.pace.turn_time)
+
+  // Nobody moves for them.
+  claim if succeeds {
+    (old db).parades.row(seen.parade_key()) is some(was)
+      and db.parades.row(seen.parade_key()) is some(now)
+      and now.route == was.route
+      and now.turns == was.turns + [:skipped]
+  }
+
+  claim db.parades.differs_only_at(old db.parades, seen.parade_key())
+
   var parade = parade_at(db, user, seen)
   access.check_may_skip(parade, user, tx.now)
   parade.skip_turn(tx.now)
-  db.parades.put((seen.code, seen.parade), parade)
+  db.parades.put(seen.parade_key(), parade)
 }
 
 fn parade_at(db: State, user: User, seen: TurnId) -> Parade {
@@ -74,4 +108,12 @@ fn parade_at(db: State, user: User, seen: TurnId) -> Parade {
   }
 
   parade
+}
+
+// The parade that `seen` names, if it's on that turn and the user has a seat in its town.
+spec fn turn_open_to(db: State, user: User, seen: TurnId) -> Parade? {
+  town = try db.towns.row(seen.code)
+  parade = try db.parades.row((seen.code, seen.parade))
+  is_current = parade.turns.size == seen.turn and not parade.route.has_ended()
+  if town.players.has(user.id) and is_current { parade } else { none }
 }

@@ -68,7 +68,9 @@ pub fn matches_town(after: State, key: ParadeKey, was: Parade?, now: Parade?) ->
   parade.route.grid == town.grid
     and parade.pace == town.pace
     and parade.players.size == seats.size
-    and every i in 0..seats.size { parade.players[i] == seats[(number - 1 + i).floor_mod(seats.size)] }
+    and every i in 0..seats.size {
+      parade.players[i] == seats[(number - 1 + i).floor_mod(seats.size)]
+    }
 }
 
 pub fn extends_in_turn(actor: Str, was: Parade?, now: Parade?) -> Bool {
@@ -111,9 +113,9 @@ pub fn records_turn(was: Parade?, now: Parade?) -> Bool {
 // How far a turn takes the parade east, and how far south.
 table blocks_moved(turn: Turn) -> (Int, Int) {
   :marched(:north) => (0, -1)
-  :marched(:east) => (1, 0)
+  :marched(:east)  => (1, 0)
   :marched(:south) => (0, 1)
-  :skipped => (0, 0)
+  :skipped         => (0, 0)
 }
 
 fn adds_one<T: Equal>(earlier: [T], later: [T]) -> Bool {
@@ -127,7 +129,13 @@ pub fn deals_to_all(after: State, key: ParadeKey, was: Parade?, now: Parade?) ->
   parade.players.all(id => after.hands.get((key.0, key.1, id))?.owner == id)
 }
 
-pub fn deals_at_start(before: State, after: State, key: HandKey, was: Private<Hand>?, now: Private<Hand>?) -> Bool {
+pub fn deals_at_start(
+  before: State,
+  after: State,
+  key: HandKey,
+  was: Private<Hand>?,
+  now: Private<Hand>?,
+) -> Bool {
   (none, some(_)) = (was, now) else return true
   (code, number, player_id) = key
   parade = after.parades.get((code, number)) else return false
