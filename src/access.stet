@@ -39,6 +39,15 @@ pub fn own_codes(db: State, user: User) -> List<Text> {
 
 // An outsider is shown no parades.
 pub fn parades(db: State, user: User, code: Str) -> List<(ParadeKey, Parade)> {
+  claim every (key, saved) in result { identical(db.parades.row((code, key.1)), some(saved)) }
+  claim if db.is_seated(code, user.id) {
+    every number: Int {
+      db.parades.row((code, number)) is none or any (key, _) in result { key.1 == number }
+    }
+  } else {
+    result.is_empty()
+  }
+
   if has_seat(db, user, code) { db.parades.all().under(code).to_list() } else { [] }
 }
 

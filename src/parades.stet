@@ -11,6 +11,9 @@ import ./state { ParadeKey, State }
 
 // `number` says which parade the host means, so that a stale screen can't start an extra one.
 export mutation start(user: User, edit db: State, edit tx: Tx, code: Text, number: Int) {
+  claim succeeds == may_start(old db, user, code, number)
+  claim if succeeds { db.parades.row((code, number)) is not none }
+
   town = access.hosted_town(db, user, code)
   check_is_next(db, code, number)
   if town.players.size < min_players { fail calls.invalid("Invite at least one friend first.") }
@@ -108,6 +111,17 @@ fn parade_at(db: State, user: User, seen: TurnId) -> Parade {
   }
 
   parade
+}
+
+// ## What the claims mean
+
+spec fn may_start(db: State, user: User, code: Str, number: Int) -> Bool {
+  town = db.towns.row(code) else return false
+  town.host == user.id
+    and town.players.size >= 2
+    and number == db.parades.count_under(code) + 1
+    and number <= 20
+    and (number == 1 or db.parades.row((code, number - 1))?.route.has_ended() == true)
 }
 
 // The parade that `seen` names, if it's on that turn and the user has a seat in its town.

@@ -16,6 +16,8 @@ pub fn check_room_for_town(db: State, user: User) {
 }
 
 export mutation join(user: User, edit db: State, code: Text) {
+  claim if succeeds { db.is_seated(code, user.id) }
+
   town = access.invited_town(db, code)
   if access.role_in(town, user) is not :outsider { return }
   if town.players.size >= max_players { fail calls.invalid("Every seat in this town is taken.") }
@@ -24,11 +26,22 @@ export mutation join(user: User, edit db: State, code: Text) {
 }
 
 export mutation leave(user: User, edit db: State, code: Text) {
+  claim succeeds == ((old db).is_seated(code, user.id) and is_free_to_go(old db, code, user.id))
+  claim if succeeds { not db.is_seated(code, user.id) }
+
   town = access.own_town(db, user, code)
   unseat(edit db, user, code, town, user.id)
 }
 
 export mutation remove(user: User, edit db: State, code: Text, player_id: Text) {
+  claim succeeds
+    == ((old db).towns.row(code)?.host == user.id and is_free_to_go(old db, code, player_id))
+  claim if succeeds {
+    every id: Text {
+      db.is_seated(code, id) == (id != player_id and (old db).is_seated(code, id))
+    }
+  }
+
   town = access.hosted_town(db, user, code)
   unseat(edit db, user, code, town, player_id)
 }
@@ -45,4 +58,12 @@ fn unseat(edit db: State, user: User, code: Str, town: Town, player_id: Text) {
   var players = copy town.players
   _ = players.remove(players.find(player_id) else return)
   db.towns.put(code, Town { ..town, players })
+}
+
+spec fn is_free_to_go(db: State, code: Text, player_id: Text) -> Bool {
+  db.towns.row(code)?.host != player_id and every number: Int {
+    if db.parades.row((code, number)) is some(parade) {
+      parade.route.has_ended() or not parade.players.has(player_id)
+    }
+  }
 }

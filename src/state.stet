@@ -41,6 +41,10 @@ pub type State {
 
 pub State is store.Tables
 
+pub spec fn State.is_seated(self, code: Text, player_id: Text) -> Bool {
+  @towns.row(code) is some(town) and town.players.has(player_id)
+}
+
 pub const database = saved_state.Database<State>.new()
 
 // A user is a guest, or signs in with an email address that they've shown is theirs.
