@@ -2,12 +2,14 @@
 import calls
 import server/backend { Now, Tx, User }
 import server/private_rows { Private }
+import server/store
+import ../share/errand { Hand }
 import ../share/route { Direction, one_block_from, Route }
 import ../share/limits { max_parades, min_players }
 import ./access
 import ./dealer
 import ./parade { Parade }
-import ./state { ParadeKey, State }
+import ./state { HandKey, ParadeKey, State }
 
 // `number` says which parade the host means, so that a stale screen can't start an extra one.
 export mutation start(user: User, edit db: State, edit tx: Tx, code: Text, number: Int) {
@@ -23,11 +25,25 @@ export mutation start(user: User, edit db: State, edit tx: Tx, code: Text, numbe
   players = town.players[first..] + town.players[..first]
   parade = Parade { players, pace: town.pace, route: Route(town.grid), turn_began: tx.now }
   db.parades.insert((code, number), parade)
+  deal_hands(edit db.hands, code, number, parade)
+}
+
+type Hands = store.Table<HandKey, Private<Hand>>
+
+fn deal_hands(edit hands: Hands, code: Text, number: Int, parade: Parade) {
+  claim every id in parade.players { hands.row((code, number, id))?.owner == id }
+  claim only_adds_hands(old hands, hands, (code, number), parade.players)
 
   // Each hand has its own seed, so a player can't work out the others from theirs.
-  for id in town.players {
-    hand = dealer.deal(town.grid, Random.bytes(8).load_le64(0))
-    db.hands.insert((code, number, id), Private(id, hand))
+  for done, id in parade.players {
+    invariant every i in 0..done {
+      hands.row((code, number, parade.players[i]))?.owner == parade.players[i]
+    }
+
+    invariant only_adds_hands(old hands, hands, (code, number), parade.players)
+
+    hand = dealer.deal(parade.route.grid, Random.bytes(8).load_le64(0))
+    hands.insert((code, number, id), Private(id, hand))
   }
 }
 
@@ -119,9 +135,19 @@ spec fn may_start(db: State, user: User, code: Str, number: Int) -> Bool {
   town = db.towns.row(code) else return false
   town.host == user.id
     and town.players.size >= 2
-    and number == db.parades.count_under(code) + 1
+    and number == db.parades.count_in(:under(code)) + 1
     and number <= 20
     and (number == 1 or db.parades.row((code, number - 1))?.route.has_ended() == true)
+}
+
+spec fn only_adds_hands(before: Hands, after: Hands, parade: ParadeKey, players: [Text]) -> Bool {
+  every key: HandKey {
+    identical(after.row(key), before.row(key))
+      or (before.row(key) is none
+        and key.0 == parade.0
+        and key.1 == parade.1
+        and players.has(key.2))
+  }
 }
 
 // The parade that `seen` names, if it's on that turn and the user has a seat in its town.

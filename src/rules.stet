@@ -39,6 +39,11 @@ pub fn keeps_marchers(after: State, code: Str, was: Town?, now: Town?) -> Bool {
   })
 }
 
+pub fn leaves_nothing(after: State, code: Str, now: Town?) -> Bool {
+  if now is not none { return true }
+  after.parades.keys_in(:under(code)).is_empty() and after.hands.keys_in(:under(code)).is_empty()
+}
+
 fn has_seat(town: Town?, id: Text) -> Bool { town is some(found) and found.players.has(id) }
 
 // ## Parades

@@ -150,6 +150,12 @@ pub State is saved_state.Stored {
     kept_lasting = tx.keeps_rule("a parade lasts as long as its town", lasting)
     proved require kept_lasting
 
+    leaves_nothing =
+      towns.all_changes(before.towns, (code, _, now) => rules.leaves_nothing(after, code, now))
+    kept_leaves_nothing =
+      tx.keeps_rule("closing a town deletes its parades and hands", leaves_nothing)
+    proved require kept_leaves_nothing
+
     all_dealt = parades.all_changes(before.parades, (key, was, now) => {
       rules.deals_to_all(after, key, was, now)
     })
@@ -169,5 +175,25 @@ pub State is saved_state.Stored {
       hands.all_changes(before.hands, (key, was, now) => rules.keeps_hand(after, key, was, now))
     kept_fixed_hands = tx.keeps_rule("errands never change once they're dealt", fixed_hands)
     proved require kept_fixed_hands
+
+    // The rules above are each about one change. This says what they add up to.
+    if not tx.skips_proof {
+      proved require if before.is_sound() { after.is_sound() }
+    }
   }
 }
+
+// A town has one parade under way at most, and everyone in it has a seat to play from. Everyone in
+// any parade still has their hand.
+spec fn State.is_sound(self) -> Bool {
+  every code: Text, number: Int {
+    if @parades.row((code, number)) is some(parade) {
+      number >= 1
+        and every earlier in 1..number { @parades.row((code, earlier))?.route.has_ended() == true }
+        and every id in parade.players { parade.route.has_ended() or @is_seated(code, id) }
+        and every id in parade.players { @hands.row((code, number, id))?.owner == id }
+    }
+  }
+}
+
+pub proof fn new_state_is_sound() { claim State {}.is_sound() }

@@ -214,6 +214,21 @@ test "a parade lasts as long as its town" {
     == "a parade lasts as long as its town"
 }
 
+test "closing a town deletes its parades and hands" {
+  (deletes_parades, deletes_hands) = (each(true, false), each(true, false))
+  broken = broken_by(marching("n"), "ann", db => {
+    db.towns.remove("A")
+    if deletes_parades { db.parades.remove(("A", 1)) }
+    if deletes_hands { _ = db.hands.remove_range(:under("A")) }
+  })
+
+  if deletes_parades and deletes_hands {
+    expect broken is none
+  } else {
+    expect broken == "closing a town deletes its parades and hands"
+  }
+}
+
 test "everyone in a parade is dealt a hand of their own" {
   broken = broken_by(lobby(), "ann", db => {
     put_parade(edit db, 1, "")
