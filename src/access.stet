@@ -2,10 +2,10 @@
 // test the user themselves.
 import calls
 import server/backend { User }
-import server/private_rows
+import server/private_rows { Private }
 import ../share/errand { Hand }
 import ./parade { Parade }
-import ./state { ParadeKey, State }
+import ./state { HandKey, ParadeKey, State }
 import ./town { Town }
 
 // An outsider has the town's code, but no seat.
@@ -70,23 +70,47 @@ pub fn check_may_skip(parade: Parade, user: User, now: Moment) {
   if not parade.is_overdue(now) { fail calls.forbidden("Their time isn't up yet.") }
 }
 
-// The hands in each of `parades`, in its order of play.
-pub fn hands(db: State, user: User, code: Str) -> List<List<Hand?>> {
-  parades(db, user, code)
-    .map(((key, saved)) => saved.players.map(id => hand(db, user, code, key.1, id)))
+// The hands in each of the listed parades, in its order of play.
+pub fn hands(
+  db: State,
+  user: User,
+  code: Text,
+  listed: [(ParadeKey, Parade)],
+) -> List<List<Hand?>> {
+  claim result.size == listed.size
+  claim every i, (key, saved) in listed {
+    result[i].size == saved.players.size and every seat, id in saved.players {
+      is_hand_to_show(db, user, (code, key.1, id), result[i][seat])
+    }
+  }
+
+  listed.map(((key, saved)) => saved.players.map(id => hand(db, user, code, key.1, id)))
 }
 
 // Returns none while the hand is a secret from this user.
-pub fn hand(db: State, user: User, code: Str, number: Int, player_id: Str) -> Hand? {
+pub fn hand(db: State, user: User, code: Text, number: Int, player_id: Text) -> Hand? {
   claim if result is not none {
     db.hands.row((code, number, player_id))?.owner == user.id
       or db.parades.row((code, number))?.route.has_ended() == true
   }
 
+  claim is_hand_to_show(db, user, (code, number, player_id), result)
+
   stored = try db.hands.get((code, number, player_id))
   has_ended = (try db.parades.get((code, number))).route.has_ended()
   may_see = stored.owner == user.id or (has_ended and has_seat(db, user, code))
   if may_see { stored.read(private_rows.read_as(stored.owner)) } else { none }
+}
+
+// `shown` is the hand that's saved under `key` if the user may see that, and otherwise none.
+pub spec fn is_hand_to_show(db: State, user: User, key: HandKey, shown: Hand?) -> Bool {
+  opaque
+
+  stored = db.hands.row(key) else return shown is none
+  saved = db.parades.row((key.0, key.1)) else return shown is none
+  is_revealed = saved.route.has_ended() and db.is_seated(key.0, user.id)
+  if stored.owner != user.id and not is_revealed { return shown is none }
+  shown is some(errands) and identical(stored, Private(stored.owner, errands))
 }
 
 fn has_seat(db: State, user: User, code: Str) -> Bool {

@@ -23,9 +23,9 @@ pub fn keeps_errands_secret(
   if stored.owner == user.id or has_ended { return proof_only(true) }
 
   before = answer(() => towns.show(user, db, code))
-  spec hands_before = access.hands(db, user, code)
+  spec hands_before = access.hands(db, user, code, access.parades(db, user, code))
   db.hands.put(key, Private(stored.owner, other))
-  prove identical(access.hands(db, user, code), hands_before)
+  prove identical(access.hands(db, user, code, access.parades(db, user, code)), hands_before)
   after = answer(() => towns.show(user, db, code))
   proof_only(identical(before, after))
 }

@@ -22,7 +22,7 @@ pub data TownView {
   standings: List<Standing>,
 }
 
-pub fn TownView.new(db: State, user: User, code: Str) -> TownView {
+pub fn TownView.new(db: State, user: User, code: Text) -> TownView {
   town = access.invited_town(db, code)
   parades = parades_in(db, user, code)
   TownView {
@@ -39,5 +39,7 @@ pub fn TownView.new(db: State, user: User, code: Str) -> TownView {
 }
 
 pub fn Player.new(names: Names, user: User, id: Str) -> Player {
+  claim result.id == id and names.row(id) == result.name and result.is_you == (id == user.id)
+
   Player { id, name: account.name_of(names, id), is_you: id == user.id }
 }

@@ -5,12 +5,18 @@ import ../share/grid { Grid }
 import ../share/pace { Pace }
 import ./access
 import ./account
+import ./parade_view { are_parades_to_show }
 import ./seats
 import ./state { State }
 import ./town { Town, TownName }
 import ./town_view { TownView }
 
-export query show(user: User, db: State, code: Text) -> TownView { TownView(db, user, code) }
+export query show(user: User, db: State, code: Text) -> TownView {
+  claim succeeds == (db.towns.row(code) is not none)
+  claim if succeeds { are_parades_to_show(db, user, code, result.parades) }
+
+  TownView(db, user, code)
+}
 
 // Returns the code that someone has typed, as it's written in an address.
 export query find(_user: User, db: State, code: Text) -> Text {
