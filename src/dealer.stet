@@ -1,5 +1,6 @@
 // Deals hands that are worth playing for.
 import random { Rng }
+import server/private_rows { Private }
 import ../share/errand { Errand, Hand, Wish }
 import ../share/grid { Grid, House }
 import ../share/route { Direction, Route }
@@ -7,8 +8,16 @@ import ../share/route { Direction, Route }
 // An errand's houses are at most this many steps apart, so that it's easy to read on the map.
 const max_distance = 3
 
+// The hand is sealed before any other module gets it. Each has its own seed, so a player can't work
+// out the others from theirs.
+pub fn deal_to(owner: Str, grid: Grid) -> Private<Hand> fails nothing {
+  claim result.owner == owner
+
+  Private(owner, deal(grid, Random.bytes(8).load_le64(0)))
+}
+
 // All three errands are taken from one imagined route, so they can always come true together.
-pub fn deal(grid: Grid, seed: u64) -> Hand {
+fn deal(grid: Grid, seed: u64) -> Hand {
   var rng = random.new(seed)
   var deck = errands_granted_by(random_route(grid, edit rng))
   rng.shuffle(edit deck)

@@ -13,12 +13,22 @@ import server/http
 import server/private_rows
 import server/saved_state
 import ./access
+import ./dealer
 import ./routes
 import ./secrecy  // so that a release has to prove it
 import ./state { database }
+import ./towns
 
 // Only `access.hand` can look inside a saved hand, and its own claim says for whom.
 claim never uses private_rows.read_as except [access.hand]
+claim never uses private_rows.Private.read_for_index
+
+// Just one query reads hands, so no other can show one and no mutation can copy one.
+claim never uses access.hand except [towns.show]
+
+// A new hand is sealed at once. Nothing else can seal one, to compare a guess with a saved hand.
+claim never uses dealer.deal except [dealer.deal_to]
+claim never uses private_rows.Private.new except [dealer.deal_to]
 
 fn main() {
   system.private_file_modes()  // so that this machine's other users can't read what it saves

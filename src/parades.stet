@@ -34,7 +34,6 @@ fn deal_hands(edit hands: Hands, code: Text, number: Int, parade: Parade) {
   claim every id in parade.players { hands.row((code, number, id))?.owner == id }
   claim only_adds_hands(old hands, hands, (code, number), parade.players)
 
-  // Each hand has its own seed, so a player can't work out the others from theirs.
   for done, id in parade.players {
     invariant every i in 0..done {
       hands.row((code, number, parade.players[i]))?.owner == parade.players[i]
@@ -42,8 +41,7 @@ fn deal_hands(edit hands: Hands, code: Text, number: Int, parade: Parade) {
 
     invariant only_adds_hands(old hands, hands, (code, number), parade.players)
 
-    hand = dealer.deal(parade.route.grid, Random.bytes(8).load_le64(0))
-    hands.insert((code, number, id), Private(id, hand))
+    hands.insert((code, number, id), dealer.deal_to(id, parade.route.grid))
   }
 }
 
