@@ -19,6 +19,8 @@ pub fn Grid.has(self, house: House) -> Bool {
 
 // Lists the houses row by row.
 pub fn Grid.houses(self) -> List<House> {
+  claim every house in result { @has(house) }
+
   List.filled_by(@columns * @rows, i => House { column: i % @columns, row: i / @columns })
 }
 

@@ -80,6 +80,8 @@ pub fn Route.extended(take self, direction: Direction) -> Route {
 
 // Returns none for as long as the parade could still pass on either side of the house.
 pub fn Route.side_of(self, house: House) -> Side? {
+  claim if @has_ended() and @grid.has(house) { result is not none }
+
   (northmost, southmost) = @streets_through(house.column)
   if house.row < northmost { return :north }
   if house.row >= southmost { return :south }

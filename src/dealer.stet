@@ -12,22 +12,53 @@ const max_distance = 3
 // out the others from theirs.
 pub fn deal_to(owner: Str, grid: Grid) -> Private<Hand> fails nothing {
   claim result.owner == owner
+  claim any hand: Hand {
+    is_fair(hand, grid) and identical(result, Private(owner, hand))
+  }
 
   Private(owner, deal(grid, Random.bytes(8).load_le64(0)))
 }
 
 // All three errands are taken from one imagined route, so they can always come true together.
 fn deal(grid: Grid, seed: u64) -> Hand {
+  claim is_fair(result, grid)
+
   var rng = random.new(seed)
-  var deck = errands_granted_by(random_route(grid, edit rng))
+  route = random_route(grid, edit rng)
+  var deck = errands_granted_by(route)
   rng.shuffle(edit deck)
+  hand = draw_hand(deck, grid)
+  prove is_won_by(hand, route)
+  hand
+}
+
+fn draw_hand(take deck: List<Errand>, grid: Grid) -> Hand {
+  claim every errand in result { (old deck).has(errand) }
+  claim is_varied(result)
 
   apart = draw(edit deck, grid, errand => errand.wish is :apart)
   together = draw(edit deck, grid, errand => errand.wish is :together)
 
   // One errand is decided near the end, so that everyone has something left to play for.
   third = draw(edit deck, grid, errand => [apart, together, errand].any(it => is_late(it, grid)))
-  [apart, together, third].sorted_by(errand => deciding_column(errand, grid))
+  west_to_east([apart, together, third], grid)
+}
+
+fn west_to_east(hand: Hand, grid: Grid) -> Hand {
+  proved require is_varied(hand)
+  claim is_varied(result)
+  claim every errand in result { hand.has(errand) }
+
+  sorted = hand.sorted_by(errand => deciding_column(errand, grid))
+  prove is_permutation(sorted, hand)
+  prove hand.all_distinct(errand => errand)
+  prove sorted.all_distinct(errand => errand)
+  prove every errand in sorted { hand.has(errand) }
+  prove every a in hand {
+    every b in hand { a == b or share_no_house(a, b) }
+  }
+
+  sorted
 }
 
 // Takes the first errand that suits, and discards all that overlap it.
@@ -51,8 +82,12 @@ fn deciding_column(errand: Errand, grid: Grid) -> Int {
 fn is_late(errand: Errand, grid: Grid) -> Bool { deciding_column(errand, grid) >= grid.columns - 2 }
 
 fn random_route(grid: Grid, edit rng: Rng) -> Route {
+  claim result.grid == grid and result.has_ended()
+
   var route = Route(grid)
   while rng.choice(Direction.all.filter(it => route.obstacle(it) is none)) is some(direction) {
+    invariant route.grid == grid
+
     route = route.extended(direction)
   }
 
@@ -61,10 +96,17 @@ fn random_route(grid: Grid, edit rng: Rng) -> Route {
 
 // Leaves out any errand that's decided before the first turn, since nobody could affect it.
 fn errands_granted_by(route: Route) -> List<Errand> {
+  proved require route.has_ended()
+  claim every errand in result { is_in_deck(errand, route) }
+
   (start, houses) = (Route(route.grid), route.grid.houses())
   var errands = List<Errand>()
   for i, first in houses {
+    invariant every errand in errands { is_in_deck(errand, route) }
+
     for second in houses[i + 1..] {
+      invariant every earlier in errands { is_in_deck(earlier, route) }
+
       if distance(first, second) > max_distance { continue }
       wish: Wish = if route.side_of(first) == route.side_of(second) { :together } else { :apart }
       errand = Errand { first, second, wish }
@@ -76,3 +118,42 @@ fn errands_granted_by(route: Route) -> List<Errand> {
 }
 
 fn distance(a: House, b: House) -> Int { (a.column - b.column).abs() + (a.row - b.row).abs() }
+
+// ## What the claims mean
+
+spec fn is_fair(hand: Hand, grid: Grid) -> Bool {
+  every errand in hand { is_playable(errand, grid) }
+    and is_varied(hand)
+    and any route: Route { route.grid == grid and is_won_by(hand, route) }
+}
+
+// Its houses are in the town and at most three steps apart, and it's undecided before the first
+// turn.
+spec fn is_playable(errand: Errand, grid: Grid) -> Bool {
+  Errand { first, second, .. } = errand
+  grid.has(first)
+    and grid.has(second)
+    and (first.column - second.column).abs() + (first.row - second.row).abs() <= 3
+    and errand.outcome(Route(grid)) is :undecided
+}
+
+// It has both kinds of errand, and names six different houses.
+spec fn is_varied(hand: [Errand]) -> Bool {
+  hand.any(errand => errand.wish is :apart)
+    and hand.any(errand => errand.wish is :together)
+    and every i in 0..hand.size {
+      every j in 0..i { share_no_house(hand[i], hand[j]) }
+    }
+}
+
+spec fn share_no_house(a: Errand, b: Errand) -> Bool {
+  a.first != b.first and a.first != b.second and a.second != b.first and a.second != b.second
+}
+
+spec fn is_won_by(hand: Hand, route: Route) -> Bool {
+  route.has_ended() and every errand in hand { errand.outcome(route) is :came_true }
+}
+
+spec fn is_in_deck(errand: Errand, route: Route) -> Bool {
+  is_playable(errand, route.grid) and errand.outcome(route) is :came_true
+}
