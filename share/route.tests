@@ -37,6 +37,7 @@ test "a route can't turn back, touch the boundary or go on past the eastern edge
 test "each column after the first can be crossed by any inner street" {
   expect endings(Route(:village)).size == 3.pow(4)
   expect endings(Route(:borough)).size == 4.pow(5)
+  expect endings(Route(:city)).size == 5.pow(6)
 }
 
 fn is_legal_in_village(points: [(Int, Int)]) -> Bool {
@@ -81,7 +82,8 @@ fn corners_of(house: House) -> List<Corner> {
 }
 
 test "a house's side is the edge of town that it can reach without crossing the parade" {
-  grid = each(Grid.village, Grid.borough)
+  set_time_limit(5m)
+  grid = each(Grid.all)
   for route in endings(Route(grid)) {
     north = reachable(route, House { column: 0, row: 0 })
     south = reachable(route, House { column: 0, row: grid.rows - 1 })
@@ -93,7 +95,8 @@ test "a house's side is the edge of town that it can reach without crossing the 
 }
 
 test "partway through, a house has a side just when every ending agrees on it" {
-  grid = each(Grid.village, Grid.borough)
+  set_time_limit(5m)
+  grid = each(Grid.all)
   for route in continuations(Route(grid)) {
     possible = endings(route)
     for house in grid.houses() {

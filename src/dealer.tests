@@ -8,7 +8,8 @@ test "a hand names six of the town's houses, and has both kinds of errand" (grid
 }
 
 test "all of a hand can come true at once, and each errand can be missed" {
-  grid = each(Grid.village, Grid.borough)
+  set_time_limit(2m)
+  grid = each(Grid.all)
   routes = endings(Route(grid))
   for seed in 0..200 {
     hand = deal(grid, u64(seed))
@@ -21,13 +22,65 @@ test "hands seldom repeat, even in the smallest town" {
   expect Set.of(List.filled_by(100, seed => deal(:village, u64(seed)))).size >= 98
 }
 
-// The village is where the dealer comes closest to running out of errands.
+// The village gets the most seeds, since that's where the dealer has the least choice.
 test "a hand is spread along the route, with an errand still open near the end" {
-  routes = ["", "e", "ee", "eee", "eeee"].map(steps => route_of(:village, steps))
-  for seed in 0..5_000 {
-    hand = deal(:village, u64(seed))
+  set_time_limit(2m)
+  grid = each(Grid.all)
+  routes = List.filled_by(grid.columns, blocks => route_of(grid, "e".repeat(blocks)))
+  seeds = if grid is :village { 5_000 } else { 1_000 }
+  for seed in 0..seeds {
+    hand = deal(grid, u64(seed))
     open = routes.map(route => hand.count(errand => errand.outcome(route) is :undecided))
-    expect open[0] == 3 and open[2] > 0
+    expect open[0] == 3 and open[open.size - 3] > 0
     for i in 1..open.size { expect open[i - 1] - open[i] <= 1 }
   }
+}
+
+// ## Every deal that could happen
+// These try every route that the dealer could imagine and every errand that a shuffle could put
+// first, so no seed can make `draw` run out. They follow the three draws in `draw_hand`.
+
+test "every route's deck has an errand to cut apart, and each leaves one to keep together" {
+  set_time_limit(5m)
+  grid = each(Grid.all)
+  usual = straight_deck(grid)
+  for route in endings(Route(grid)) {
+    deck = errands_granted_by(route)
+
+    // Only the wishes depend on the route, so the tests below need just one deck.
+    expect deck.map(it => (it.first, it.second)) == usual.map(it => (it.first, it.second))
+
+    (aparts, togethers) =
+      (deck.filter(it => it.wish is :apart), deck.filter(it => it.wish is :together))
+    expect not aparts.is_empty()
+    expect aparts.all(apart => togethers.any(together => not overlap(together, apart, grid)))
+  }
+}
+
+test "any two errands leave a third, which is late if neither of them is" {
+  set_time_limit(2m)
+  grid = each(Grid.all)
+  deck = straight_deck(grid)
+  for first in deck {
+    rest = deck.filter(errand => not overlap(errand, first, grid))
+    for second in rest {
+      expect rest.any(third => {
+        not overlap(third, second, grid) and [first, second, third].any(it => is_late(it, grid))
+      })
+    }
+  }
+}
+
+test "any two houses in the deck can end up together, and can end up apart" {
+  set_time_limit(2m)
+  grid = each(Grid.all)
+  routes = endings(Route(grid))
+  for errand in straight_deck(grid) {
+    expect routes.any(route => errand.outcome(route) is :came_true)
+    expect routes.any(route => errand.outcome(route) is :missed)
+  }
+}
+
+fn straight_deck(grid: Grid) -> List<Errand> {
+  errands_granted_by(route_of(grid, "e".repeat(grid.columns - 1)))
 }
