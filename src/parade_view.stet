@@ -25,6 +25,7 @@ pub data ParadeView {
 // Lists a town's parades, oldest first.
 pub fn parades_in(db: State, user: User, code: Text) -> List<ParadeView> {
   claim are_parades_to_show(db, user, code, result)
+  claim every shown in result { names_its_players(shown, db.names, user) }
 
   parades = access.parades(db, user, code)
   describe_all(db.names, user, parades, access.hands(db, user, code, parades))
@@ -38,6 +39,7 @@ fn describe_all(
   hands: [List<Hand?>],
 ) -> List<ParadeView> {
   claim result.size == parades.size
+  claim every shown in result { names_its_players(shown, names, user) }
   claim every i in 0..result.size {
     result[i].number == parades[i].0.1 and describes(result[i], parades[i].1, hands[i])
   }
@@ -61,6 +63,7 @@ fn ParadeView.new(
   hands: [Hand?],
 ) -> ParadeView {
   claim result.number == number and describes(result, parade, hands)
+  claim names_its_players(result, names, user)
 
   marchers = List.filled_by(parade.players.size, seat => {
     Marcher(Player(names, user, parade.players[seat]), hands[seat], parade.route)
@@ -120,9 +123,20 @@ spec fn is_view_of(shown: ParadeView, parade: Parade) -> Bool {
   shown.route == parade.route
     and shown.current_player?.id == parade.current_player()
     and marchers.size == parade.players.size
+    and shown.turns.size == parade.turns.size
+    and every i, taken in shown.turns {
+      taken.turn == parade.turns[i] and taken.player.id == parade.players[i % parade.players.size]
+    }
     and every seat in 0..marchers.size { marchers[seat].player.id == parade.players[seat] }
     and every marcher in marchers { is_scored(marcher, parade.route) }
     and shown.winners == marchers.filter(marcher => has_won(marcher, marchers)).map(it => it.player)
+}
+
+pub spec fn names_its_players(shown: ParadeView, names: Names, user: User) -> Bool {
+  every marcher in shown.marchers {
+    Player { id, name, is_you } = marcher.player
+    names.row(id) == name and is_you == (id == user.id)
+  }
 }
 
 spec fn is_scored(marcher: Marcher, route: Route) -> Bool {

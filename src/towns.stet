@@ -5,7 +5,7 @@ import ../share/grid { Grid }
 import ../share/pace { Pace }
 import ./access
 import ./account
-import ./parade_view { are_parades_to_show }
+import ./parade_view { are_parades_to_show, names_its_players }
 import ./seats
 import ./state { State }
 import ./town { Town, TownName }
@@ -14,6 +14,9 @@ import ./town_view { TownView }
 export query show(user: User, db: State, code: Text) -> TownView {
   claim succeeds == (db.towns.row(code) is not none)
   claim if succeeds { are_parades_to_show(db, user, code, result.parades) }
+  claim if succeeds {
+    every shown in result.parades { names_its_players(shown, db.names, user) }
+  }
 
   TownView(db, user, code)
 }
