@@ -1,9 +1,11 @@
 import test_tabs { css }
 import server/scenarios { wait }
+import ../share/route { route_of }
 import ./account { joined }
 import ./finale_page { points_due, winding_route }
 import ./friends { set_off }
 import ./main { play }
+import ./parade_view { Marcher }
 import ./seats
 
 with scenarios, test_tabs
@@ -58,4 +60,51 @@ test "points come first, and wins break a tie" {
   player = Player { id: "ann", name: "Ann", is_you: false }
   standings = [(4, 3), (5, 1), (5, 2)].map(((points, wins)) => Standing { player, points, wins })
   expect best_first(standings).map(it => (it.points, it.wins)) == [(5, 2), (5, 1), (4, 3)]
+}
+
+type Friend = ann | bo | cy | di
+type Points = Int where 0 <= it <= 3
+data Played { points: Map<Friend, Points>, has_ended: Bool }
+
+// They all go by one name, so only their ids tell them apart.
+fn Friend.player(self) -> Player { Player { id: @name, name: "Sam", is_you: false } }
+
+fn Played.is_won_by(self, friend: Friend) -> Bool {
+  own = @points.get(friend) else return false
+  @has_ended and own > 0 and @points.all((_, points) => points <= own)
+}
+
+fn Played.shown(self) -> ParadeView {
+  ParadeView {
+    number: 1,
+    route: route_of(:village, if @has_ended { "eeee" } else { "e" }),
+    marchers: @points.keys().map(friend => Marcher {
+      player: friend.player(),
+      hand: none,
+      points: if @has_ended { @points.get(friend) else 0 } else { none },
+    }),
+    turns: [],
+    current_player: none,
+    turn_began: Moment.epoch(),
+    winners: Friend.all.filter(friend => @is_won_by(friend)).map(friend => friend.player()),
+  }
+}
+
+test "the standings agree with adding up each friend's results" (history: List<Played>) {
+  standings = standings_after(history.map(played => played.shown()))
+  for friend in Friend.all {
+    finished = history.filter(played => played.has_ended and played.points.has(friend))
+    lines = standings.filter(standing => standing.player == friend.player())
+    expect lines.size == min(finished.size, 1)
+    for line in lines {
+      expect line.parades == finished.size
+      expect line.points == finished.sum(played => played.points.get(friend) else 0)
+      expect line.wins == finished.count(played => played.is_won_by(friend))
+    }
+  }
+
+  for i in 1..standings.size {
+    (above, below) = (standings[i - 1], standings[i])
+    expect (above.points, above.wins) >= (below.points, below.wins)
+  }
 }
