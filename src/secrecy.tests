@@ -1,0 +1,34 @@
+// The proofs name each export, but this finds them by itself, so it covers one that's added later.
+import server/scenarios { anonymous }
+import server/two_worlds
+import ./account { joined }
+import ./friends { Friends, gather, open_village }
+import ./main { play }
+
+test "a watcher, a stranger and a visitor can't tell which errands were dealt" with scenarios {
+  set_time_limit(10m)
+  two_worlds.run(play, worlds => {
+    Friends { ann, code, .. } = gather()
+    (di, mal) = (joined("Di"), joined("Mal"))
+
+    // Opening a town uses up some random numbers, so the hands depend on which comes first.
+    start = Server.parades.start(code, 1)
+    _ = worlds.secretly_either(
+      owner: ann,
+      outsiders: [di, mal, anonymous()],
+      () => {
+        reply = ann.post_call(start)
+        ann.send(Server.towns.close(open_village(ann)))
+        reply
+      },
+      () => {
+        ann.send(Server.towns.close(open_village(ann)))
+        ann.post_call(start)
+      },
+    )
+
+    di.send(Server.seats.join(code))
+    scenarios.wait(2m)
+    di.send(Server.parades.skip_turn(TurnId { code, parade: 1, turn: 0 }))
+  })
+}
