@@ -23,7 +23,7 @@ import ./towns
 claim never uses private_rows.read_as except [access.hand]
 claim never uses private_rows.Private.read_for_index
 
-// Just one query reads hands, so no other can show one and no mutation can copy one.
+// The only way to that is `towns.show`, whose reply is proved to keep the secret.
 claim never uses access.hand except [towns.show]
 
 // A new hand is sealed at once. Nothing else can seal one, to compare a guess with a saved hand.

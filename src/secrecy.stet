@@ -73,7 +73,7 @@ fn agree<T, E>(db: State, other: State, ask: fn(State) -> T fails E) -> ProofOnl
 
 // No hand makes any difference to a mutation's reply or refusal, or to what it saves in the other
 // tables. Add a proof for each new mutation. `towns.open` has none, since its reply is drawn at
-// random, so it rests on the claims in main.stet.
+// random, so it just claims that it never opens a hand.
 pub fn close_ignores_hands(edit trial: Trial, user: User, code: Text) -> ProofOnly<Bool>
     fails nothing {
   claim result

@@ -30,6 +30,8 @@ export query find(_user: User, db: State, code: Text) -> Text {
 
 // Returns the new town's code.
 export mutation open(user: User, edit db: State, name: TownName, grid: Grid, pace: Pace) -> Text {
+  claim never uses access.hand
+
   seats.check_room_for_town(db, user)
   var code = random_code()
   while db.towns.has(code) { code = random_code() }
