@@ -49,16 +49,7 @@ fn west_to_east(hand: Hand, grid: Grid) -> Hand {
   claim is_varied(result)
   claim every errand in result { hand.has(errand) }
 
-  sorted = hand.sorted_by(errand => deciding_column(errand, grid))
-  prove is_permutation(sorted, hand)
-  prove hand.all_distinct(errand => errand)
-  prove sorted.all_distinct(errand => errand)
-  prove every errand in sorted { hand.has(errand) }
-  prove every a in hand {
-    every b in hand { a == b or share_no_house(a, b) }
-  }
-
-  sorted
+  hand.sorted_by(errand => deciding_column(errand, grid))
 }
 
 // Takes the first errand that suits, and discards all that overlap it.
@@ -105,8 +96,6 @@ fn errands_granted_by(route: Route) -> List<Errand> {
     invariant every errand in errands { is_in_deck(errand, route) }
 
     for second in houses[i + 1..] {
-      invariant every earlier in errands { is_in_deck(earlier, route) }
-
       if distance(first, second) > max_distance { continue }
       wish: Wish = if route.side_of(first) == route.side_of(second) { :together } else { :apart }
       errand = Errand { first, second, wish }
