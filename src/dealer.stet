@@ -11,10 +11,7 @@ const max_distance = 3
 // The hand is sealed before any other module gets it. Each has its own seed, so a player can't work
 // out the others from theirs.
 pub fn deal_to(owner: Str, grid: Grid) -> Private<Hand> fails nothing {
-  claim result.owner == owner
-  claim any hand: Hand {
-    is_fair(hand, grid) and identical(result, Private(owner, hand))
-  }
+  claim result.owner == owner and holds_fair_hand(result, grid)
 
   Private(owner, deal(grid, Random.bytes(8).load_le64(0)))
 }
@@ -109,6 +106,14 @@ fn errands_granted_by(route: Route) -> List<Errand> {
 fn distance(a: House, b: House) -> Int { (a.column - b.column).abs() + (a.row - b.row).abs() }
 
 // ## What the claims mean
+
+pub spec fn holds_fair_hand(sealed: Private<Hand>, grid: Grid) -> Bool {
+  opaque
+
+  any hand: Hand {
+    is_fair(hand, grid) and identical(sealed, Private(sealed.owner, hand))
+  }
+}
 
 spec fn is_fair(hand: Hand, grid: Grid) -> Bool {
   every errand in hand { is_playable(errand, grid) }

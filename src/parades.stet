@@ -14,7 +14,10 @@ import ./state { HandKey, ParadeKey, State }
 // `number` says which parade the host means, so that a stale screen can't start an extra one.
 export mutation start(user: User, edit db: State, edit tx: Tx, code: Text, number: Int) {
   claim succeeds == may_start(old db, user, code, number)
-  claim if succeeds { db.parades.row((code, number)) is not none }
+  claim if succeeds {
+    db.parades.row((code, number)) is some(started)
+      and every id in started.players { is_dealt(db.hands, (code, number, id), started) }
+  }
 
   town = access.hosted_town(db, user, code)
   check_is_next(db, code, number)
@@ -31,14 +34,11 @@ export mutation start(user: User, edit db: State, edit tx: Tx, code: Text, numbe
 type Hands = store.Table<HandKey, Private<Hand>>
 
 fn deal_hands(edit hands: Hands, code: Text, number: Int, parade: Parade) {
-  claim every id in parade.players { hands.row((code, number, id))?.owner == id }
+  claim every id in parade.players { is_dealt(hands, (code, number, id), parade) }
   claim only_adds_hands(old hands, hands, (code, number), parade.players)
 
   for done, id in parade.players {
-    invariant every i in 0..done {
-      hands.row((code, number, parade.players[i]))?.owner == parade.players[i]
-    }
-
+    invariant every i in 0..done { is_dealt(hands, (code, number, parade.players[i]), parade) }
     invariant only_adds_hands(old hands, hands, (code, number), parade.players)
 
     hands.insert((code, number, id), dealer.deal_to(id, parade.route.grid))
@@ -136,6 +136,11 @@ spec fn may_start(db: State, user: User, code: Str, number: Int) -> Bool {
     and number == db.parades.count_in(:under(code)) + 1
     and number <= 20
     and (number == 1 or db.parades.row((code, number - 1))?.route.has_ended() == true)
+}
+
+spec fn is_dealt(hands: Hands, key: HandKey, parade: Parade) -> Bool {
+  sealed = hands.row(key) else return false
+  sealed.owner == key.2 and dealer.holds_fair_hand(sealed, parade.route.grid)
 }
 
 spec fn only_adds_hands(before: Hands, after: Hands, parade: ParadeKey, players: [Text]) -> Bool {

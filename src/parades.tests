@@ -7,6 +7,7 @@ import ./account { joined }
 import ./friends { Friends, gather, latest, next_turn, open_village, refusal, seen_by, set_off }
 import ./main { play }
 import ./seats
+import ./towns
 
 with scenarios
 
@@ -39,6 +40,23 @@ test "only the current player can extend the parade" {
 
     expect refusal(bo, Server.parades.march(next_turn(bo, code), :north))
       == "This parade has ended."
+  })
+}
+
+test "in a city, even the shortest parade gives each of six players a turn" {
+  play(() => {
+    names: List<Text> = ["Ann", "Bo", "Cy", "Di", "Ed", "Flo"]
+    players = names.map(name => joined(name))
+    code = players[0].send(Server.towns.open("Borchester", :city, :brisk))
+    for player in players[1..] { player.send(Server.seats.join(code)) }
+    players[0].send(Server.parades.start(code, 1))
+    for player in players {
+      player.send(Server.parades.march(next_turn(player, code), :east))
+    }
+
+    parade = latest(players[5], code)
+    expect parade.route == route_of(:city, "eeeeee") and parade.current_player is none
+    expect parade.turns.map(turn => turn.player.name) == names
   })
 }
 
