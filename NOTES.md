@@ -7,6 +7,7 @@ The brief is silent on these, so each has an answer for now.
 - **Who takes the first block?** Nobody. From the western edge the only way is east, so the parade marches that block by itself, and the first player has a real choice.
 - **What is an errand worth?** One point. Players who tie share the win, and nobody wins without a point.
 - **What if the current player has wandered off?** Once their time is up, another player may skip their turn. Nobody ever moves for them.
+- **May someone who is only watching skip a turn?** Yes, since they have a seat. So anyone with the link can join a town that has room, and skip a turn whose time is up.
 
 ## Rules that always hold
 
@@ -25,12 +26,14 @@ The brief is silent on these, so each has an answer for now.
 
 ### Turns
 - Only the current player can extend the parade, and then the turn passes to the next.
-- Nobody loses their turn before their time is up.
+- A legal move by the current player is accepted. The block goes the way that they asked, and the turn is recorded as that.
+- Nobody loses their turn before their time is up, and then only someone else with a seat can skip it.
 - A block is never taken back, and a parade that has ended never changes.
 - Only the host can start a parade, and a town has one under way at a time.
+- A parade starts with its town's grid and pace, and with just those who have seats. Turns follow the seats, and the first turn moves one seat on with each parade.
 
 ### Errands
-- Everyone in a parade is dealt three errands, each naming two different houses.
+- Everyone in a parade is dealt three errands, each naming two different houses. Hands are dealt as it starts, and to nobody else.
 - Nobody can learn another player's errands until the parade ends. Then every player sees them all.
 - Errands never change once they're dealt.
 - A player scores a point for each errand that came true, and for nothing else.
@@ -38,7 +41,9 @@ The brief is silent on these, so each has an answer for now.
 ### Seats
 - Nobody is given a seat by someone else, and nobody has two.
 - Only a player or their host can give up that player's seat.
-- Only the host can close a town.
+- Nobody who is in a parade can leave or be removed until it ends.
+- Only the host can change a town's name, grid or pace, though the page has no way to yet.
+- Only the host can close a town, even mid-parade, and its parades and hands go with it.
 
 ## Other rules
 - A hand names six different houses, and has at least one errand of each kind. An errand's houses are at most three steps apart.
@@ -48,8 +53,8 @@ The brief is silent on these, so each has an answer for now.
 - A town seats up to six, and one person can be in up to 50 towns.
 - The host can't leave. Closing a town deletes it for everyone.
 - Removing a player frees their seat, and isn't a ban: the link still works for them.
-- A parade needs two players, and a town holds up to 20 parades. Turns follow the seats, and the first turn moves one seat on with each parade.
-- Someone who joins during a parade watches it, and is dealt into the next. Nobody who is in a parade can leave or be removed until it ends.
-- A turn's time is a minute or a day, as the host chose. After that, anyone else with a seat may skip it, and until they do the player can still move. Nobody can skip their own turn.
+- A parade needs two players, and a town holds up to 20 parades.
+- Someone who joins during a parade watches it, and is dealt into the next.
+- A turn's time is a minute or a day, as the host chose. After that, the player can still move until someone skips them.
 - Standings go by points, and then by wins. Someone who has left keeps their line.
 - A guest can do all that an account can, but only from one browser. They can't sign in again or become an account.

@@ -11,27 +11,55 @@ It needs no settings. Open a town and send its link to your friends, who can pla
 NOTES.md has the rules in full, and the choices made where the brief is silent.
 
 ## What's proved
-- A route only goes a block east, north or south, and never reuses a corner or runs along the boundary. It can always go east until it has ended.
-- A route that has ended crosses each column once, and every house is north or south of that crossing.
-- Only the current player can extend a parade, by one block. No block is taken back, a parade that has ended doesn't change, and nobody's turn is skipped before its time is up.
-- Only the host starts a parade, and only once the one before has ended. Everyone in it is dealt three errands, which never change.
-- Until a parade ends, another player's errands make no difference to what the server shows you of a town. Only one function can read a saved hand, and until then it gives it only to its owner.
-- A hand's score is the number of its errands that came true. Matching that score to its player is only tested.
-- Nobody is seated by someone else. Only you or your host can give up your seat, and only the host can close a town.
+**The route**
+- It only goes a block east, north or south, and never reuses a corner or runs along the boundary. It can always go east until it has ended.
+- Once it has ended, it crosses each column once, and every house is north or south of that crossing.
 
-The rules about saved data are proved for every mutation, and are also checked on each one as it runs. The proofs trust Stet's store and its sign-in.
+**Starting a parade**
+- Only the host starts one, and only once the one before has ended. A town never has two under way.
+- It has the town's grid and pace, and just the town's players. They play in seat order, beginning one seat further on with each parade.
+- Everyone in it is dealt three errands, which never change. No hand is dealt at any other time, or to anyone else.
+- A hand names six of the town's houses and has both kinds of errand, and some route makes all three come true. An errand's houses are at most three steps apart.
+
+**Turns**
+- Only the current player can extend a parade, by one block. No block is taken back, and a parade that has ended doesn't change.
+- Their move isn't refused if it's legal and is for this turn. The block goes the way that they asked, and the turn is recorded as that.
+- A turn can be skipped just when its time is up, by anyone else with a seat and nobody without one. A skip adds no block.
+
+**Secrets**
+- Until a parade ends, another player's errands make no difference to what the server shows you of a town, and nothing else that it does opens a hand. A new hand is sealed before the code that starts a parade gets it.
+- Nobody's errands make a difference to any other query that reads the game's data. Nor do they to the reply or refusal of a mutation that edits it, or to the names, towns and parades that it saves. That leaves out opening a town, whose reply is random, and signing up and in. Those are only proved never to open a hand.
+- Someone with no seat in a town is shown none of its parades when they look at it.
+
+**The end**
+- Everyone with a seat is then sent every hand, each with the name of the player who held it and its score.
+- A score is the number of that hand's errands that came true. The winners are just those who have a point, and whom nobody beat. Before the end there are no scores or winners.
+
+**Towns and seats**
+- Nobody is seated by someone else. Only you or your host can give up your seat, and not while you're marching. At any other time, anyone but the host can leave or be removed.
+- Only the host can change a town's name, grid or pace, or close it. Closing it deletes its parades and hands.
+
+### Where the proofs stop
+- They end at the server's replies, and say nothing of the page, or of how long a reply takes. They trust Stet's store and its sign-in.
+- Apart from starting and extending a route, they don't rule out a panic, which would fail the call and save nothing.
+- The rules on who may change what are proved for every mutation, even one that's added later. They say nothing of rows that another release saved. The proofs that a reply doesn't depend on a hand name each export, so a new one needs its own.
+
+## What's checked as it runs
+- Each named rule in `State.rules`, on every change, as well as being proved.
+- That a town has at most six seats, that nobody has two, and that its host has one. A value that breaks those can't be made.
 
 ## What's only tested
-- That the server accepts a fair call, such as a legal move, and the words with which it refuses the rest.
-- Who may skip a turn, that nobody leaves mid-parade, that outsiders see no parades, and that every hand is revealed at the end.
-- That a hand can be won, and that an errand is only called decided when no route could change it.
-- Winners and standings.
-- Stale screens, calls that race, lost replies, crashes and restarts.
-- Accounts, guests and everything on the page.
+- That the dealer never runs out of errands, and that each errand could come true or be missed. These try every case in all three grids.
+- That a house is only given a side partway when no route could change it, for every route in all three grids.
+- That a hand is spread along the route, and that hands seldom repeat, on sampled seeds.
+- Standings, the order in which parades are listed, and the list of your towns.
+- That a town can be opened, joined and closed, the limit of 50 towns, and the words of each refusal.
+- Calls that race, lost replies, crashes and restarts.
+- Accounts, guests and everything on the page, including how it draws the end.
 
 ## Where things are
 - share/ has the game itself: the grid, the route and the errands. Start at share/route.stet.
-- src/ is the server. state.stet and rules.stet have the saved data and its rules, and access.stet says who may see and do what.
+- src/ is the server. state.stet and rules.stet have the saved data and its rules, access.stet says who may see and do what, and secrecy.stet proves that errands stay private.
 - site/ is the page, which starts in site/src/app.stet.
 
 The page uses Stet's look, data table, tabs, dialogs, toasts, shortcuts, avatars and icons. The map is plain SVG and leaves out extra/zoomable, since a player needs to see the whole town at once.
