@@ -27,8 +27,8 @@ NOTES.md has the rules in full, and the choices made where the brief is silent.
 - A turn can be skipped just when its time is up, by anyone else with a seat and nobody without one. A skip adds no block.
 
 **Secrets**
-- Until a parade ends, another player's errands make no difference to what the server shows you of a town, and nothing else that it does opens a hand. A new hand is sealed before the code that starts a parade gets it.
-- Nobody's errands make a difference to any other query that reads the game's data. Nor do they to the reply or refusal of a mutation that edits it, or to the names, towns and parades that it saves. That leaves out opening a town, whose reply is random, and signing up and in. Those are only proved never to open a hand.
+- Until a parade ends, another player's errands make no difference to what the server shows you of a town. Showing a town is the only way that any of its code can open a hand. A new hand is sealed before the code that starts a parade gets it.
+- Nobody's errands make a difference to any other query that reads the game's data. Nor do they to the reply or refusal of a mutation that edits it, or to the names, towns and parades that it saves. That leaves out opening a town, whose reply is random, and the calls for signing up, signing in and passwords.
 - Someone with no seat in a town is shown none of its parades when they look at it.
 
 **The end**
@@ -52,6 +52,7 @@ NOTES.md has the rules in full, and the choices made where the brief is silent.
 - That the dealer never runs out of errands, and that each errand could come true or be missed. These try every case in all three grids.
 - That a house is only given a side partway when no route could change it, for every route in all three grids.
 - That a hand is spread along the route, and that hands seldom repeat, on sampled seeds.
+- That no reply, even from an export that's added later, tells a watcher, a stranger or a visitor what was dealt. This doesn't reach the call that sets a forgotten password.
 - Standings, the order in which parades are listed, and the list of your towns.
 - That a town can be opened, joined and closed, the limit of 50 towns, and the words of each refusal.
 - Calls that race, lost replies, crashes and restarts.
