@@ -160,6 +160,23 @@ test "someone who joins partway watches, and is in the next parade" {
   })
 }
 
+test "the first turn still moves one seat on after someone has joined" {
+  play(() => {
+    friends = gather()
+    Friends { ann, cy, code, .. } = friends
+    cy.send(Server.seats.leave(code))
+    var leaders = List<Text>()
+    for number in 1..=5 {
+      if number == 4 { cy.send(Server.seats.join(code)) }
+      ann.send(Server.parades.start(code, number))
+      leaders.push(latest(ann, code).marchers[0].player.name)
+      friends.steer("eeee")
+    }
+
+    expect leaders == ["Ann", "Bo", "Ann", "Bo", "Cy"]
+  })
+}
+
 test "nobody leaves or is removed while they're marching" {
   play(() => {
     friends = set_off()
