@@ -19,6 +19,11 @@ export mutation start(user: User, edit db: State, edit tx: Tx, code: Text, numbe
       and every id in started.players { is_dealt(db.hands, (code, number, id), started) }
   }
 
+  // Nobody goes first twice running.
+  claim if succeeds and db.parades.row((code, number - 1)) is some(previous) {
+    db.parades.row((code, number)) is some(started) and started.players[0] != previous.players[0]
+  }
+
   town = access.hosted_town(db, user, code)
   check_is_next(db, code, number)
   if town.players.size < min_players { fail calls.invalid("Invite at least one friend first.") }

@@ -64,18 +64,28 @@ pub fn starts_fairly(
   town.host == actor and is_next and is_at_gate
 }
 
-// The order of play follows the seats, and begins one seat further on with each parade.
+// The order of play goes round the seats. `passes_the_lead` says where it begins.
 pub fn matches_town(after: State, key: ParadeKey, was: Parade?, now: Parade?) -> Bool {
   (none, some(parade)) = (was, now) else return true
-  (code, number) = key
-  town = after.towns.get(code) else return false
+  town = after.towns.get(key.0) else return false
   seats = town.players
+  first = seats.find(parade.players[0]) else return false
   parade.route.grid == town.grid
     and parade.pace == town.pace
-    and parade.players.size == seats.size
-    and every i in 0..seats.size {
-      parade.players[i] == seats[(number - 1 + i).floor_mod(seats.size)]
-    }
+    and parade.players == seats[first..] + seats[..first]
+}
+
+// Whoever went first in the parade before now goes last. If they've left, the first turn goes to the
+// next of its players who hasn't.
+pub fn passes_the_lead(before: State, key: ParadeKey, was: Parade?, now: Parade?) -> Bool {
+  (none, some(parade)) = (was, now) else return true
+  (code, number) = key
+  order = parade.players
+  previous = before.parades.get((code, number - 1)) else return before.towns.get(code)?.players == order
+  leader = previous.players[0]
+  if order.has(leader) { return order.last() == leader }
+  successor = previous.players.first_where(id => order.has(id)) else return true
+  order[0] == successor
 }
 
 pub fn extends_in_turn(actor: Str, was: Parade?, now: Parade?) -> Bool {

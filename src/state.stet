@@ -117,6 +117,13 @@ pub State is saved_state.Stored {
       tx.keeps_rule("a parade starts with its town's players, grid and pace", matches_town)
     proved require kept_matches_town
 
+    lead_passes = parades.all_changes(before.parades, (key, was, now) => {
+      rules.passes_the_lead(before, key, was, now)
+    })
+
+    kept_lead_passes = tx.keeps_rule("the first turn moves one seat on", lead_passes)
+    proved require kept_lead_passes
+
     in_turn = parades.all_changes(before.parades, (_, was, now) => {
       rules.extends_in_turn(tx.user_id, was, now)
     })

@@ -137,7 +137,6 @@ test "a parade starts with its town's players, grid and pace" {
     parade_of(["bo", "cy", "mal", "ann"]),
     parade_of(["bo", "cy", "di", "ann", "mal"]),
     parade_of(["bo", "di", "cy", "ann"]),
-    parade_of(["ann", "bo", "cy", "di"]),
     Parade { ..fair, route: route_of(:borough, "") },
     Parade { ..fair, pace: :leisurely },
   ] {
@@ -145,6 +144,35 @@ test "a parade starts with its town's players, grid and pace" {
       == "a parade starts with its town's players, grid and pace"
   }
 }
+
+test "the first turn moves one seat on" {
+  // Each case has the order of the parade before, the seats now, and who should go first.
+  (last_order, seated, due) = each(
+    ("", "ann bo cy", "ann"),
+    ("ann bo cy", "ann bo cy di", "bo"),
+    ("cy ann bo", "ann bo cy", "ann"),
+    ("cy ann bo", "ann bo cy di", "di"),
+    ("ann bo cy", "ann cy", "cy"),
+    ("bo cy ann", "ann cy di", "cy"),
+    ("bo cy di ann", "ann di", "di"),
+  )
+
+  var db = State {}
+  seats = ids_in(seated)
+  db.towns.put("A", town_of(seats))
+  if last_order != "" {
+    put_dealt(edit db, 1, Parade { ..parade_after("eeee"), players: ids_in(last_order) })
+  }
+
+  number = db.parades.size() + 1
+  for first, id in seats {
+    parade = parade_of(seats[first..] + seats[..first])
+    broken = broken_by(db, "ann", after => put_dealt(edit after, number, parade))
+    expect broken == if id == due { none } else { "the first turn moves one seat on" }
+  }
+}
+
+fn ids_in(text: Str) -> List<Text> { text.words().list().map(id => Text(id)) }
 
 test "only the current player extends the parade" {
   expect broken_by(marching("n"), "bo", db => put_parade(edit db, 1, "ne")) is none
