@@ -30,7 +30,7 @@ The brief is silent on these, so each has an answer for now.
 - Nobody loses their turn before their time is up, and then only someone else with a seat can skip it.
 - A block is never taken back, and a parade that has ended never changes.
 - Only the host can start a parade, and a town has one under way at a time.
-- A parade starts with its town's grid and pace, and with just those who have seats. Turns follow the seats, and the first turn moves one seat on with each parade.
+- A parade starts with its town's grid and pace, and with just those who have seats. Turns follow the seats, and the first turn moves one seat on with each parade, so nobody has it twice running. If whoever had it has left, it goes to the next of that parade's players who hasn't.
 
 ### Errands
 - Everyone in a parade is dealt three errands, each naming two different houses. Hands are dealt as it starts, and to nobody else.

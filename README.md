@@ -17,7 +17,7 @@ NOTES.md has the rules in full, and the choices made where the brief is silent.
 
 **Starting a parade**
 - Only the host starts one, and only once the one before has ended. A town never has two under way.
-- It has the town's grid and pace, and just the town's players. They play in seat order, beginning one seat further on with each parade.
+- It has the town's grid and pace, and just the town's players. They play in seat order, beginning after whoever went first last time. Nobody goes first twice running, whoever has joined or left.
 - Everyone in it is dealt three errands, which never change. No hand is dealt at any other time, or to anyone else.
 - A hand names six of the town's houses and has both kinds of errand, and some route makes all three come true. An errand's houses are at most three steps apart.
 

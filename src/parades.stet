@@ -28,12 +28,19 @@ export mutation start(user: User, edit db: State, edit tx: Tx, code: Text, numbe
   check_is_next(db, code, number)
   if town.players.size < min_players { fail calls.invalid("Invite at least one friend first.") }
 
-  // A different player goes first in each parade.
-  first = (number - 1) % town.players.size
+  first = first_seat(town.players, db.parades.get((code, number - 1)))
   players = town.players[first..] + town.players[..first]
   parade = Parade { players, pace: town.pace, route: Route(town.grid), turn_began: tx.now }
   db.parades.insert((code, number), parade)
   deal_hands(edit db.hands, code, number, parade)
+}
+
+// Seats may have changed since the previous parade, so this goes by its players and not its number.
+fn first_seat(seats: [Text], previous: Parade?) -> Int {
+  order = previous?.players else return 0
+  if seats.find(order[0]) is some(seat) { return (seat + 1) % seats.size }
+  successor = order.first_where(id => seats.has(id)) else panic("the host is in every parade")
+  seats.find(successor) else never
 }
 
 type Hands = store.Table<HandKey, Private<Hand>>

@@ -160,20 +160,21 @@ test "someone who joins partway watches, and is in the next parade" {
   })
 }
 
-test "the first turn still moves one seat on after someone has joined" {
+test "the first turn still moves one seat on after someone has joined or left" {
   play(() => {
     friends = gather()
     Friends { ann, cy, code, .. } = friends
     cy.send(Server.seats.leave(code))
     var leaders = List<Text>()
-    for number in 1..=5 {
+    for number in 1..=6 {
       if number == 4 { cy.send(Server.seats.join(code)) }
+      if number == 6 { cy.send(Server.seats.leave(code)) }
       ann.send(Server.parades.start(code, number))
       leaders.push(latest(ann, code).marchers[0].player.name)
       friends.steer("eeee")
     }
 
-    expect leaders == ["Ann", "Bo", "Ann", "Bo", "Cy"]
+    expect leaders == ["Ann", "Bo", "Ann", "Bo", "Cy", "Ann"]
   })
 }
 
