@@ -1,0 +1,48 @@
+// A guest's session is their only way in, so nothing may end it without asking them.
+import test_tabs { BrowserTab, open_tab }
+import server/scenarios { anonymous, checkpoint, wait }
+import ./account { joined, mailed_code, sign_in_by_form }
+import ./main { play }
+import ./reset
+
+with scenarios, test_tabs
+
+fn host_as_guest() -> BrowserTab {
+  tab = open_tab("/")
+  tab.type("Your name", "Di")
+  tab.click("Play as a guest")
+  tab.type("Town name", "Ambridge")
+  tab.click("Open the town")
+  wait(1s)
+  tab
+}
+
+fn is_still_host(tab: BrowserTab) -> Bool {
+  tab.reload()
+  tab.is_visible("Close this town")
+}
+
+fn set_password_by_link(name: Str) -> BrowserTab {
+  since = checkpoint()
+  anonymous().send(Server.reset.send_link("{name}@example.com"))
+  tab = open_tab("/reset#{mailed_code(name, since)}")
+  tab.type("Password", "another-password")
+  tab.click("Set password")
+  tab
+}
+
+test "a guest who sets a forgotten password is asked before they're signed out" {
+  play(() => {
+    (_, game) = (joined("ann"), host_as_guest())
+    tab = set_password_by_link("ann")
+    tab.click("Sign in with it")
+    expect is_still_host(game)
+    tab.click("Cancel")
+    expect is_still_host(game)
+
+    tab.click("Sign in with it")
+    tab.click("Leave for good")
+    sign_in_by_form(tab, "ann", "another-password")
+    expect tab.is_visible("Your towns")
+  })
+}
