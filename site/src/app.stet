@@ -10,6 +10,9 @@ import ./reset_screens
 import ./town_screen
 import ./welcome { Welcome }
 
+// A guest can't come back, so every way of signing out has to go through the one that warns them.
+claim never uses Server.sign_out except [account_screen.sign_out]
+
 // The page's settings, which an ordinary app leaves as they are.
 const config = site.Config {}
 
