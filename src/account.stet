@@ -13,7 +13,9 @@ pub fn name_of(names: Names, user_id: Str) -> UserName {
 
 export query my_name(user: User, db: State) -> UserName { name_of(db.names, user.id) }
 
-export query is_guest(user: User) -> Bool { database.members().get(user.id)?.guest == true }
+export query is_guest(user: User?) -> Bool by anyone {
+  user is some(caller) and database.members().get(caller.id)?.guest == true
+}
 
 export mutation rename(user: User, edit db: State, name: Edit<UserName>) -> UserName {
   new_name = name.over(name_of(db.names, user.id))

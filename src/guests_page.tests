@@ -46,3 +46,14 @@ test "a guest who sets a forgotten password is asked before they're signed out" 
     expect tab.is_visible("Your towns")
   })
 }
+
+test "someone with an account is signed out without being asked" {
+  play(() => {
+    (_, _, home) = (joined("ann"), joined("bo"), open_tab("/"))
+    sign_in_by_form(home, each("ann", "bo"), "a-password")
+    tab = set_password_by_link("ann")
+    tab.click("Sign in with it")
+    sign_in_by_form(tab, "ann", "another-password")
+    expect tab.is_visible("Your towns")
+  })
+}

@@ -75,13 +75,14 @@ pub fn matches_town(after: State, key: ParadeKey, was: Parade?, now: Parade?) ->
     and parade.players == seats[first..] + seats[..first]
 }
 
-// Whoever went first in the parade before now goes last. If they've left, the first turn goes to the
-// next of its players who hasn't.
+// Whoever went first in the parade before now goes last. If they've left, the first turn goes to
+// the next of its players who hasn't.
 pub fn passes_the_lead(before: State, key: ParadeKey, was: Parade?, now: Parade?) -> Bool {
   (none, some(parade)) = (was, now) else return true
   (code, number) = key
   order = parade.players
-  previous = before.parades.get((code, number - 1)) else return before.towns.get(code)?.players == order
+  previous =
+    before.parades.get((code, number - 1)) else return before.towns.get(code)?.players == order
   leader = previous.players[0]
   if order.has(leader) { return order.last() == leader }
   successor = previous.players.first_where(id => order.has(id)) else return true

@@ -1,6 +1,8 @@
 // A form that asks for a link by email, and the form that a reset link opens.
 import router
+import ../../src/account
 import ../../src/reset
+import ./account_screen
 import ./layout { Field, FormLayout }
 
 view ForgotPassword() at "/forgot-password" in FormLayout {
@@ -29,6 +31,7 @@ view ForgotPassword() at "/forgot-password" in FormLayout {
 
 // The mailed link is /reset#CODE. Opening a second one in the same tab changes only the code.
 view ChoosePassword() at "/reset" in FormLayout {
+  live is_guest = await Server.account.is_guest()
   var is_set = false
 
   <title>"Choose a password"</title>
@@ -36,7 +39,9 @@ view ChoosePassword() at "/reset" in FormLayout {
   if @is_set and router.fragment().is_empty() {
     <p role="status">"Your password has been set."</p>
     // Someone else may be signed in on this browser.
-    <button class="primary" autofocus on.click={Server.sign_out("/")}>"Sign in with it"</button>
+    <button class="primary" autofocus on.click={account_screen.sign_out(@is_guest)}>
+      "Sign in with it"
+    </button>
   } else {
     <form
       class="card"
