@@ -57,3 +57,12 @@ test "someone with an account is signed out without being asked" {
     expect tab.is_visible("Your towns")
   })
 }
+
+test "signing in from a tab that was left open doesn't replace a guest" {
+  play(() => {
+    (_, older) = (joined("ann"), open_tab("/"))
+    game = host_as_guest()
+    if older.is_visible("Sign in") { sign_in_by_form(older, "ann", "a-password") }
+    expect is_still_host(game)
+  })
+}
