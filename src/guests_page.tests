@@ -1,6 +1,6 @@
 // A guest's session is their only way in, so nothing may end it without asking them.
 import test_tabs { BrowserTab, open_tab }
-import server/scenarios { anonymous, checkpoint, wait }
+import server/scenarios { anonymous, becomes_true, checkpoint, wait }
 import ./account { joined, mailed_code, sign_in_by_form }
 import ./main { play }
 import ./reset
@@ -64,5 +64,29 @@ test "signing in from a tab that was left open doesn't replace a guest" {
     game = host_as_guest()
     if older.is_visible("Sign in") { sign_in_by_form(older, "ann", "a-password") }
     expect is_still_host(game)
+  })
+}
+
+type Waiting = at_welcome | joining | asking_for_link | after_session_ended
+
+test "wherever a tab was left, it takes up the guest that another tab has made" {
+  play(() => {
+    (_, older, waiting) = (joined("ann"), open_tab("/"), each(Waiting.all))
+    match waiting {
+      :at_welcome => {}
+      :joining => older.click("Create an account")
+      :asking_for_link => older.click("Forgot your password?")
+      :after_session_ended => {
+        sign_in_by_form(older, "ann", "a-password")
+        set_password_by_link("ann").close()
+        expect becomes_true(1m, () => older.is_visible("Your session has ended."))
+      }
+    }
+
+    if each(true, false) { older.hide() }
+    _ = host_as_guest()
+    older.show()
+    if waiting is :asking_for_link { older.click("Back") }
+    expect becomes_true(2s, () => older.is_visible("Ambridge") and not older.is_visible("Email"))
   })
 }
