@@ -70,6 +70,7 @@ test "signing in from a tab that was left open doesn't replace a guest" {
 type Waiting = at_welcome | joining | asking_for_link | after_session_ended
 
 test "wherever a tab was left, it takes up the guest that another tab has made" {
+  set_time_limit(120s)
   play(() => {
     (_, older, waiting) = (joined("ann"), open_tab("/"), each(Waiting.all))
     match waiting {

@@ -1,10 +1,25 @@
 // Signing in and joining. Either one loads the page afresh, at the same address.
 import calls
+import storage
 import ../../src/account
 import ./layout { Field }
 
+// Stet doesn't tell a visitor's other tabs when one of them becomes a guest, so this does.
+live guests_made =
+  storage.slot("guests_made", 0, area: :device, on.outside_change: @is_behind = true)
+var is_behind = false
+
+pub fn announce_guest() { @guests_made.change(count => count += 1) }
+
 pub view SignInForm() {
   var is_joining = false
+
+  // Signing in here would end the session of the guest in the other tab.
+  task catch_up {
+    run while @is_behind
+
+    Nav.reload()
+  }
 
   <div class="card stack sign-in">
     <h2>

@@ -4,7 +4,7 @@ import ../../share/route { Direction, Route }
 import ../../src/account
 import ./how_to_play { Rules }
 import ./layout { Field }
-import ./sign_in { SignInForm }
+import ./sign_in { SignInForm, announce_guest }
 import ./town_map { TownMap }
 
 pub view Welcome() {
@@ -34,7 +34,7 @@ fn sample_route() -> Route {
 }
 
 view GuestForm() {
-  <form class="card" on.submit={await Server.account.become_guest(form)}>
+  <form class="card" on.submit={await Server.account.become_guest(form); announce_guest()}>
     <h2>
       if router.segments().first() == "towns" {
         "You're invited to a parade"
