@@ -209,6 +209,20 @@ test "a turn can be skipped by another player, once its time is up" {
   })
 }
 
+test "someone whom the host has removed can't come back and skip a turn" {
+  play(() => {
+    Friends { ann, code, .. } = set_off()
+    mal = joined("Mal")
+    mal.send(Server.seats.join(code))
+    ann.send(Server.seats.remove(code, seen_by(ann, code).players[3].id))
+    scenarios.wait(1m)
+    mal.send(Server.seats.join(code))
+    expect refusal(mal, Server.parades.skip_turn(next_turn(mal, code)))
+      == "Only those in this parade can skip a turn."
+    expect latest(ann, code).current_player?.name == "Ann"
+  })
+}
+
 test "when a late move and a skip are sent at once, only one of them counts" {
   play(() => {
     Friends { ann, cy, code, .. } = set_off()
