@@ -94,10 +94,15 @@ pub fn extends_in_turn(actor: Str, was: Parade?, now: Parade?) -> Bool {
   later.route == earlier.route or earlier.current_player() == actor
 }
 
-pub fn skips_another(actor: Str, before: State, code: Str, was: Parade?, now: Parade?) -> Bool {
+pub fn is_left_to_its_players(actor: Text, was: Parade?, now: Parade?) -> Bool {
+  (some(earlier), some(later)) = (was, now) else return true
+  later == earlier or earlier.players.has(actor)
+}
+
+pub fn skips_another(actor: Str, was: Parade?, now: Parade?) -> Bool {
   (some(earlier), some(later)) = (was, now) else return true
   is_skipped = later != earlier and later.route == earlier.route
-  not is_skipped or (has_seat(before.towns.get(code), actor) and earlier.current_player() != actor)
+  not is_skipped or earlier.current_player() != actor
 }
 
 pub fn waits_for_player(time: Moment, was: Parade?, now: Parade?) -> Bool {

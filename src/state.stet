@@ -124,6 +124,13 @@ pub State is saved_state.Stored {
     kept_lead_passes = tx.keeps_rule("the first turn moves one seat on", lead_passes)
     proved require kept_lead_passes
 
+    own_parade = parades.all_changes(before.parades, (_, was, now) => {
+      rules.is_left_to_its_players(tx.user_id, was, now)
+    })
+
+    kept_own_parade = tx.keeps_rule("only its own players change a parade", own_parade)
+    proved require kept_own_parade
+
     in_turn = parades.all_changes(before.parades, (_, was, now) => {
       rules.extends_in_turn(tx.user_id, was, now)
     })
@@ -141,11 +148,11 @@ pub State is saved_state.Stored {
     kept_patient = tx.keeps_rule("nobody loses their turn before their time is up", patient)
     proved require kept_patient
 
-    fair_skip = parades.all_changes(before.parades, (key, was, now) => {
-      rules.skips_another(tx.user_id, before, key.0, was, now)
-    })
-
-    kept_fair_skip = tx.keeps_rule("only someone else with a seat skips a turn", fair_skip)
+    fair_skip = parades.all_changes(
+      before.parades,
+      (_, was, now) => rules.skips_another(tx.user_id, was, now),
+    )
+    kept_fair_skip = tx.keeps_rule("nobody skips their own turn", fair_skip)
     proved require kept_fair_skip
 
     true_record = parades.all_changes(before.parades, (_, was, now) => rules.records_turn(was, now))

@@ -176,7 +176,7 @@ fn ids_in(text: Str) -> List<Text> { text.words().list().map(id => Text(id)) }
 
 test "only the current player extends the parade" {
   expect broken_by(marching("n"), "bo", db => put_parade(edit db, 1, "ne")) is none
-  expect broken_by(marching("n"), each("ann", "cy", "mal", ""), db => put_parade(edit db, 1, "ne"))
+  expect broken_by(marching("n"), each("ann", "cy"), db => put_parade(edit db, 1, "ne"))
     == "only the current player extends the parade"
 }
 
@@ -210,9 +210,15 @@ test "nobody loses their turn before their time is up" {
   expect broken_by(marching("n"), "bo", 30s, db => put_parade(edit db, 1, "ne")) == rule
 }
 
-test "only someone else with a seat skips a turn" {
-  expect skip_after(60s, each("ann", "cy", "di")) is none
-  expect skip_after(60s, each("bo", "mal", "")) == "only someone else with a seat skips a turn"
+test "nobody skips their own turn" {
+  expect skip_after(60s, each("ann", "cy")) is none
+  expect skip_after(60s, "bo") == "nobody skips their own turn"
+}
+
+test "only its own players change a parade" {
+  (rule, outsider) = ("only its own players change a parade", each("di", "mal", ""))
+  expect skip_after(60s, outsider) == rule
+  expect broken_by(watched("n"), outsider, db => put_parade(edit db, 1, "ne")) == rule
 }
 
 test "a turn records the way that the parade went" {
