@@ -7,14 +7,14 @@ The brief is silent on these, so each has an answer for now.
 - **Who takes the first block?** Nobody. From the western edge the only way is east, so the parade marches that block by itself, and the first player has a real choice.
 - **What is an errand worth?** One point. Players who tie share the win, and nobody wins without a point.
 - **What if the current player has wandered off?** Once their time is up, another player may skip their turn. Nobody ever moves for them.
-- **May someone who is only watching skip a turn?** Yes, since they have a seat. So anyone with the link can join a town that has room, and skip a turn whose time is up.
+- **May someone who is only watching skip a turn?** No. Anyone with the link can become a watcher, even after the host has removed them.
 
 ## Rules that always hold
 
 ### Who may see and do what
 - A **visitor** can only sign in, create an account or become a guest.
 - **Anyone who is signed in** can open a town, and is its host. With a town's link or code, they can see its name, its settings and who is in it, and take a free seat. They see nothing else of it.
-- A **player** has a seat. They see the town's parades, their own errands and the scores. They can take their turn, skip someone whose time is up, and leave.
+- A **player** has a seat. They see the town's parades, their own errands and the scores. They can leave, and in a parade they can take their turn and skip someone whose time is up.
 - The **host** is a player who can also start a parade, remove a player and close the town. They see no more than any other player.
 - Nobody is in charge of the site as a whole.
 
@@ -27,7 +27,7 @@ The brief is silent on these, so each has an answer for now.
 ### Turns
 - Only the current player can extend the parade, and then the turn passes to the next.
 - A legal move by the current player is accepted. The block goes the way that they asked, and the turn is recorded as that.
-- Nobody loses their turn before their time is up, and then only someone else with a seat can skip it.
+- Nobody loses their turn before their time is up, and then only someone else in that parade can skip it.
 - A block is never taken back, and a parade that has ended never changes.
 - Only the host can start a parade, and a town has one under way at a time.
 - A parade starts with its town's grid and pace, and with just those who have seats. Turns follow the seats, and the first turn moves one seat on with each parade, so nobody has it twice running. If whoever had it has left, it goes to the next of that parade's players who hasn't.

@@ -24,7 +24,7 @@ NOTES.md has the rules in full, and the choices made where the brief is silent.
 **Turns**
 - Only the current player can extend a parade, by one block. No block is taken back, and a parade that has ended doesn't change.
 - Their move isn't refused if it's legal and is for this turn. The block goes the way that they asked, and the turn is recorded as that.
-- A turn can be skipped just when its time is up, by anyone else with a seat and nobody without one. A skip adds no block.
+- A turn can be skipped just when its time is up, by anyone else in that parade and nobody outside it. A skip adds no block.
 
 **Secrets**
 - Until a parade ends, another player's errands make no difference to what the server shows you of a town. Showing a town is the only way that any of its code can open a hand. A new hand is sealed before the code that starts a parade gets it.

@@ -66,6 +66,10 @@ pub fn check_has_turn(parade: Parade, user: User) {
 }
 
 pub fn check_may_skip(parade: Parade, user: User, now: Moment) {
+  if not parade.players.has(user.id) {
+    fail calls.forbidden("Only those in this parade can skip a turn.")
+  }
+
   if parade.current_player() == user.id { fail calls.forbidden("You can't skip your own turn.") }
   if not parade.is_overdue(now) { fail calls.forbidden("Their time isn't up yet.") }
 }

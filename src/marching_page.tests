@@ -100,12 +100,14 @@ test "a player can cover their errands, on the map too" {
   })
 }
 
-test "a latecomer watches without any errands" {
+test "a latecomer watches without any errands, and can't skip anyone" {
   play(() => {
     di = joined("Di").open_tab(set_off().address())
     di.click("Take a seat")
     expect di.is_visible("You're watching this parade, and will be dealt into the next.")
     expect di.count(css(".mark")) == 0
+    wait(70s)
+    expect di.has_text(css(".headline"), "It began") and not di.is_visible("Skip their turn")
   })
 }
 

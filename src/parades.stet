@@ -107,9 +107,10 @@ export query is_overdue(user: User, db: State, now: Now, code: Text, number: Int
 }
 
 export mutation skip_turn(user: User, edit db: State, edit tx: Tx, seen: TurnId) {
-  // Once a player's time is up, anyone else with a seat can skip their turn.
+  // Once a player's time is up, anyone else in the parade can skip their turn.
   claim succeeds
     == (turn_open_to(old db, user, seen) is some(was)
+      and was.players.has(user.id)
       and was.current_player() != user.id
       and tx.now >= was.turn_began + was.pace.turn_time)
 

@@ -2,13 +2,13 @@
 import server/scenarios { anonymous }
 import server/two_worlds
 import ./account { joined }
-import ./friends { Friends, gather, open_village }
+import ./friends { Friends, gather, open_village, refusal }
 import ./main { play }
 
 test "a watcher, a stranger and a visitor can't tell which errands were dealt" with scenarios {
   set_time_limit(10m)
   two_worlds.run(play, worlds => {
-    Friends { ann, code, .. } = gather()
+    Friends { ann, bo, code, .. } = gather()
     (di, mal) = (joined("Di"), joined("Mal"))
 
     // Opening a town uses up some random numbers, so the hands depend on which comes first.
@@ -29,6 +29,10 @@ test "a watcher, a stranger and a visitor can't tell which errands were dealt" w
 
     di.send(Server.seats.join(code))
     scenarios.wait(2m)
-    di.send(Server.parades.skip_turn(TurnId { code, parade: 1, turn: 0 }))
+    skipping = Server.parades.skip_turn(TurnId { code, parade: 1, turn: 0 })
+    expect refusal(di, skipping) == "Only those in this parade can skip a turn."
+
+    // The worlds' parades began a moment apart, which is no secret. A new turn evens that out.
+    bo.send(skipping)
   })
 }

@@ -56,7 +56,7 @@ pub view TurnBar(code: Text, parade: ParadeView, errands: List<Errand>) {
           />
         }
       </div>
-    } else if @is_overdue == true {
+    } else if @is_overdue == true and parade.marchers.any(marcher => marcher.player.is_you) {
       <button on.click={await Server.parades.skip_turn(turn_id(code, parade))}>
         "Skip their turn"
       </button>
