@@ -27,8 +27,6 @@ view AccountScreen() at "/account" in Shell {
 pub action sign_out(is_guest: Bool) {
   skip if running
 
-  claim before Server.sign_out(_) { not is_guest or dialog.confirm returned true }
-
   warning = "A guest can't sign in again, so you'll lose your seats and scores."
   if not is_guest
       or await dialog.confirm(

@@ -7,6 +7,7 @@ import ./layout { Field }
 // Stet doesn't tell a visitor's other tabs when one of them becomes a guest, so this does.
 live guests_made =
   storage.slot("guests_made", 0, area: :device, on.outside_change: @is_behind = true)
+
 var is_behind = false
 
 pub fn announce_guest() { @guests_made.change(count => count += 1) }

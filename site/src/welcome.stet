@@ -34,7 +34,13 @@ fn sample_route() -> Route {
 }
 
 view GuestForm() {
-  <form class="card" on.submit={await Server.account.become_guest(form); announce_guest()}>
+  <form
+    class="card"
+    on.submit={
+      await Server.account.become_guest(form)
+      announce_guest()
+    }
+  >
     <h2>
       if router.segments().first() == "towns" {
         "You're invited to a parade"
