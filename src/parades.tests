@@ -236,6 +236,26 @@ test "when a late move and a skip are sent at once, only one of them counts" {
   })
 }
 
+test "skipping turn after turn doesn't make a town's screen ever larger" {
+  set_time_limit(120s)
+  play(() => {
+    friends = set_off()
+    var sizes = List<Int>()
+    for turn in 0..600 {
+      scenarios.wait(1m)
+      skipper = friends.all()[(turn + 1) % 3]
+      skipper.send(Server.parades.skip_turn(TurnId { code: friends.code, parade: 1, turn }))
+      if turn is 299 | 599 {
+        sizes.push(friends.ann.post_call(Server.towns.show(friends.code)).body.size)
+      }
+    }
+
+    expect sizes[1] == sizes[0]
+    friends.steer("eeee")
+    expect latest(friends.ann, friends.code).route.has_ended()
+  })
+}
+
 test "a town has no more than 20 parades" {
   play(() => {
     friends = gather()
