@@ -1,6 +1,7 @@
 // A parade as one player is shown it.
 import server/backend { User }
 import ../share/errand { Hand, score }
+import ../share/limits { max_turns_shown }
 import ../share/route { Route }
 import ./access
 import ./parade { Parade, Turn }
@@ -120,12 +121,14 @@ spec fn describes(shown: ParadeView, parade: Parade, hands: [Hand?]) -> Bool {
 
 spec fn is_view_of(shown: ParadeView, parade: Parade) -> Bool {
   marchers = shown.marchers
+  left_out = parade.turns.size - shown.turns.size
   shown.route == parade.route
     and shown.current_player?.id == parade.current_player()
     and marchers.size == parade.players.size
-    and shown.turns.size == parade.turns.size
+    and shown.turns.size == min(parade.turns.size, max_turns_shown)
     and every i, taken in shown.turns {
-      taken.turn == parade.turns[i] and taken.player.id == parade.players[i % parade.players.size]
+      taken.turn == parade.turns[left_out + i]
+        and taken.player.id == parade.players[(left_out + i) % parade.players.size]
     }
     and every seat in 0..marchers.size { marchers[seat].player.id == parade.players[seat] }
     and every marcher in marchers { is_scored(marcher, parade.route) }
