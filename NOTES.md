@@ -56,5 +56,6 @@ The brief is silent on these, so each has an answer for now.
 - A parade needs two players, and a town holds up to 20 parades.
 - Someone who joins during a parade watches it, and is dealt into the next.
 - A turn's time is a minute or a day, as the host chose. After that, the player can still move until someone skips them.
+- Turns can be skipped any number of times, but the order of play shows only the latest 200.
 - Standings go by points, and then by wins. Someone who has left keeps their line.
 - A guest can do all that an account can, but only from one browser. They can't sign in again or become an account, so they're asked before they're signed out.

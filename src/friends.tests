@@ -46,6 +46,16 @@ pub fn Friends.steer(self, steps: Str) {
   }
 }
 
+// Lets each player's time run out in a brisk town, and has the next one skip them.
+pub fn Friends.skip_turns(self, count: Int) {
+  var seen = next_turn(@ann, @code)
+  for _ in 0..count {
+    scenarios.wait(1m)
+    @all()[(seen.turn + seen.parade) % 3].send(Server.parades.skip_turn(seen))
+    seen.turn += 1
+  }
+}
+
 pub fn open_village(host: TestClient, name: Str = "Ambridge", pace: Pace = :brisk) -> Text {
   host.send(Server.towns.open(name, :village, pace))
 }
@@ -58,7 +68,7 @@ pub fn latest(player: TestClient, code: Str) -> ParadeView {
 
 pub fn next_turn(player: TestClient, code: Str) -> TurnId {
   parade = latest(player, code)
-  TurnId { code, parade: parade.number, turn: parade.turns.size }
+  TurnId { code, parade: parade.number, turn: parade.turn_count }
 }
 
 // Returns what the person is told, or "" if the call succeeds.

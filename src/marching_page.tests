@@ -90,6 +90,18 @@ test "after a minute, a slow player is warned and can be skipped" {
   })
 }
 
+test "a player can still move after more turns than the screen is sent" {
+  set_time_limit(120s)
+  play(() => {
+    friends = set_off()
+    friends.skip_turns(201)
+    ann = friends.ann.open_tab(friends.address())
+    ann.click("March east")
+    expect ann.is_visible("Bo's turn") and ann.count(css(".moves > span")) == 200
+    expect ann.attribute(css(".order li:first-child .moves > :last-child"), "aria-label") == "east"
+  })
+}
+
 test "a player can cover their errands, on the map too" {
   play(() => {
     (ann, _, _) = set_off().open_tabs()

@@ -17,7 +17,8 @@ pub data ParadeView {
   key number: Int,
   route: Route,
   marchers: List<Marcher>,
-  turns: List<TurnTaken>,
+  turn_count: Int,
+  turns: List<TurnTaken>,  // only the latest, if there are very many
   current_player: Player?,
   turn_began: Moment,
   winners: List<Player>,
@@ -70,8 +71,10 @@ fn ParadeView.new(
     Marcher(Player(names, user, parade.players[seat]), hands[seat], parade.route)
   })
 
-  turns = List.filled_by(parade.turns.size, i => {
-    TurnTaken { player: marchers[parade.seat_on(i)].player, turn: parade.turns[i] }
+  left_out = max(parade.turns.size - max_turns_shown, 0)
+  turns = List.filled_by(parade.turns.size - left_out, i => {
+    at = left_out + i
+    TurnTaken { player: marchers[parade.seat_on(at)].player, turn: parade.turns[at] }
   })
 
   current: read Marcher? =
@@ -80,6 +83,7 @@ fn ParadeView.new(
     number,
     route: parade.route,
     marchers,
+    turn_count: parade.turns.size,
     turns,
     current_player: current?.player,
     turn_began: parade.turn_began,
@@ -125,6 +129,7 @@ spec fn is_view_of(shown: ParadeView, parade: Parade) -> Bool {
   shown.route == parade.route
     and shown.current_player?.id == parade.current_player()
     and marchers.size == parade.players.size
+    and shown.turn_count == parade.turns.size
     and shown.turns.size == min(parade.turns.size, max_turns_shown)
     and every i, taken in shown.turns {
       taken.turn == parade.turns[left_out + i]

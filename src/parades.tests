@@ -241,13 +241,9 @@ test "skipping turn after turn doesn't make a town's screen ever larger" {
   play(() => {
     friends = set_off()
     var sizes = List<Int>()
-    for turn in 0..600 {
-      scenarios.wait(1m)
-      skipper = friends.all()[(turn + 1) % 3]
-      skipper.send(Server.parades.skip_turn(TurnId { code: friends.code, parade: 1, turn }))
-      if turn is 299 | 599 {
-        sizes.push(friends.ann.post_call(Server.towns.show(friends.code)).body.size)
-      }
+    for _ in 0..2 {
+      friends.skip_turns(300)
+      sizes.push(friends.ann.post_call(Server.towns.show(friends.code)).body.size)
     }
 
     expect sizes[1] == sizes[0]

@@ -83,6 +83,7 @@ fn Played.shown(self) -> ParadeView {
       hand: none,
       points: if @has_ended { @points.get(friend) else 0 } else { none },
     }),
+    turn_count: 0,
     turns: [],
     current_player: none,
     turn_began: Moment.epoch(),

@@ -18,7 +18,7 @@ pub const steering_keys = [
 pub fn is_your_turn(parade: ParadeView) -> Bool { parade.current_player?.is_you == true }
 
 fn turn_id(code: Str, parade: ParadeView) -> TurnId {
-  TurnId { code, parade: parade.number, turn: parade.turns.size }
+  TurnId { code, parade: parade.number, turn: parade.turn_count }
 }
 
 pub action march(code: Text, parade: ParadeView, direction: Direction) {
