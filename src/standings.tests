@@ -1,11 +1,12 @@
 import test_tabs { css }
-import server/scenarios { wait }
+import server/scenarios { anonymous, as_user, wait }
 import ../share/route { route_of }
 import ./account { joined }
 import ./finale_page { points_due, winding_route }
-import ./friends { set_off }
+import ./friends { next_turn, open_village, refusal, set_off }
 import ./main { play }
 import ./parade_view { Marcher }
+import ./parades
 import ./seats
 
 with scenarios, test_tabs
@@ -36,6 +37,39 @@ test "the standings add up the parades that have ended, even for someone who has
     }
 
     expect bo.texts(css(".tile h3")) == ["Parade 1", "Parade 2", "Parade 3"]
+  })
+}
+
+test "everyone's standing can be read, in a town that many have passed through" {
+  set_time_limit(120s)
+  play(() => {
+    ann = joined("Ann")
+    code = open_village(ann)
+    for number in 1..=5 {
+      guests = List.filled_by(5, i => {
+        name: Text = "Guest{number}{i}"
+        as_user(name).with_login(anonymous().post_call(Server.account.become_guest(name)))
+      })
+
+      for guest in guests { guest.send(Server.seats.join(code)) }
+      ann.send(Server.parades.start(code, number))
+      for _ in 0..4 {
+        east = Server.parades.march(next_turn(ann, code), :east)
+        expect (guests + [ann]).any(player => refusal(player, east) == "")
+      }
+
+      for guest in guests { guest.send(Server.seats.leave(code)) }
+    }
+
+    tab = ann.open_tab("/towns/{code}?section=scores")
+    name_cells = css(".standings tbody tr > :first-child")
+    var names = tab.texts(name_cells)
+    if tab.is_visible("Next page") {
+      tab.click("Next page")
+      names += tab.texts(name_cells)
+    }
+
+    expect Set.of(names).size == 26
   })
 }
 
