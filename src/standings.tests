@@ -64,11 +64,8 @@ test "everyone's standing can be read, in a town that many have passed through" 
     tab = ann.open_tab("/towns/{code}?section=scores")
     name_cells = css(".standings tbody tr > :first-child")
     var names = tab.texts(name_cells)
-    if tab.is_visible("Next page") {
-      tab.click("Next page")
-      names += tab.texts(name_cells)
-    }
-
+    tab.click("Next page")
+    names += tab.texts(name_cells)
     expect Set.of(names).size == 26
   })
 }

@@ -43,6 +43,7 @@ view StandingsTable(standings: List<Standing>) {
   live table = data_table.table(@rows, row => row.id, @columns)
 
   <data_table.Table table={@table} label="Standings" cards={false} class="standings"/>
+  if @table.page_count > 1 { <data_table.Footer table={@table} class="standings"/> }
 }
 
 view PastParade(code: Text, parade: ParadeView) {
