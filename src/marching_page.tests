@@ -37,6 +37,18 @@ test "players steer by button, map and key, and everyone sees the route grow" {
   })
 }
 
+test "a key that's still held when the turn comes round doesn't take it" {
+  play(() => {
+    friends = set_off()
+    ann = friends.ann.open_tab(friends.address())
+    ann.key_down("e")
+    friends.steer("ee")
+    expect becomes_true(2s, () => ann.is_visible("Your turn"))
+    ann.key_repeat("e")
+    expect latest(friends.ann, friends.code).turn_count == 3
+  })
+}
+
 test "a move decides just the errands that its button said it would" {
   play(() => {
     (ann, bo, cy) = set_off().open_tabs()
