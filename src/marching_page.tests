@@ -1,7 +1,7 @@
 // Taking turns, through the page.
 import test_tabs { css }
 import server/scenarios { becomes_true, wait }
-import ../share/route { directions }
+import ../share/route { directions, route_of }
 import ./account { joined }
 import ./friends { gather, latest, set_off }
 import ./main { play }
@@ -46,6 +46,23 @@ test "a key that's still held when the turn comes round doesn't take it" {
     expect becomes_true(2s, () => ann.is_visible("Your turn"))
     ann.key_repeat("e")
     expect latest(friends.ann, friends.code).turn_count == 3
+  })
+}
+
+test "only a fresh, plain press of a key steers, and it goes that key's way" {
+  set_time_limit(120s)
+  play(() => {
+    (friends, key) = (set_off(), each("n", "e", "s"))
+    ann = friends.ann.open_tab(friends.address())
+    for modifier in ["ctrl", "alt", "meta"] { ann.press("{modifier}+{key}") }
+    ann.click("Scores")
+    ann.key_down(key)
+    ann.click(css("[role=tab]:first-child"))
+    ann.key_repeat(key)
+    ann.key_up(key)
+    expect latest(friends.ann, friends.code).turn_count == 0
+    ann.press(key)
+    expect latest(friends.ann, friends.code).route == route_of(:village, key)
   })
 }
 
