@@ -37,7 +37,7 @@ view TownScreen(code: Text, edit section: Section = :parade) at "/towns/{code}" 
   }
 
   fn steer_by_key(press: KeyEvent) {
-    if not @has_turn or @section is not :parade { return }
+    if press.repeat or not @has_turn or @section is not :parade { return }
     if @parade is some(parade) and @keys.press(press, steering_keys) is some(direction) {
       turn_bar.march(code, parade, direction)
     }
