@@ -28,6 +28,7 @@ NOTES.md has the rules in full, and the choices made where the brief is silent.
 
 **Secrets**
 - Until a parade ends, another player's errands make no difference to what the server shows you of a town. Showing a town is the only way that any of its code can open a hand. A new hand is sealed before the code that starts a parade gets it.
+- Each hand is dealt from a seed of its own, which is eight of the system's random bytes.
 - Nobody's errands make a difference to any other query that reads the game's data. Nor do they to the reply or refusal of a mutation that edits it, or to the names, towns and parades that it saves. That leaves out opening a town, whose reply is random, and the calls for signing up, signing in and passwords.
 - Someone with no seat in a town is shown none of its parades when they look at it.
 

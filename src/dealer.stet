@@ -13,6 +13,11 @@ const max_distance = 3
 pub fn deal_to(owner: Str, grid: Grid) -> Private<Hand> fails nothing {
   claim result.owner == owner and holds_fair_hand(result, grid)
 
+  // Whoever could guess the seed would know the hand, without ever opening it.
+  claim before deal(_, seed) {
+    last Random.bytes(8) returned drawn and seed == drawn.load_le64(0)
+  }
+
   Private(owner, deal(grid, Random.bytes(8).load_le64(0)))
 }
 
