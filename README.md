@@ -53,7 +53,8 @@ NOTES.md has the rules in full, and the choices made where the brief is silent.
 - That the dealer never runs out of errands, and that each errand could come true or be missed. These try every case in all three grids.
 - That a house is only given a side partway when no route could change it, for every route in all three grids.
 - That a hand is spread along the route, and that hands seldom repeat, on sampled seeds.
-- That no reply, even from an export that's added later, tells a watcher, a stranger or a visitor what was dealt. This doesn't reach the call that sets a forgotten password.
+- That no reply, even from an export that's added later, tells a watcher, a stranger or a visitor what was dealt.
+- That no generated request panics. Those can't repeat a mailed code, so they never set a forgotten password.
 - Standings, the order in which parades are listed, and the list of your towns.
 - That a town can be opened, joined and closed, the limit of 50 towns, and the words of each refusal.
 - Calls that race, lost replies, crashes and restarts.

@@ -5,6 +5,7 @@ import ./account { joined }
 import ./friends { next_turn, open_village, seen_by }
 import ./main { play }
 import ./parades
+import ./reset { link_code }
 import ./seats
 
 // This fails if a user can see or change what's another's. It finds each export by itself.
@@ -30,6 +31,7 @@ test "no request breaks a rule or panics" (seed: request_search.Seed) with scena
 fn set_up_users(name: Str) -> Customer {
   (user, signed_out) = (joined(name), joined("old-{name}"))
   expect signed_out.post("/_calls/sign_out", "").status() == 204
+  user.send(Server.reset.set_password(link_code("old-{name}"), "another-password"))
   (friend, code) = (joined("friend-{name}"), open_village(user, name))
   friend.send(Server.seats.join(code))
   friend.send(Server.seats.leave(code))

@@ -1,9 +1,9 @@
 // A guest's session is their only way in, so nothing may end it without asking them.
 import test_tabs { BrowserTab, open_tab }
-import server/scenarios { anonymous, becomes_true, checkpoint, wait }
-import ./account { joined, mailed_code, sign_in_by_form }
+import server/scenarios { becomes_true, wait }
+import ./account { joined, sign_in_by_form }
 import ./main { play }
-import ./reset
+import ./reset { link_code }
 
 with scenarios, test_tabs
 
@@ -23,9 +23,7 @@ fn is_still_host(tab: BrowserTab) -> Bool {
 }
 
 fn set_password_by_link(name: Str) -> BrowserTab {
-  since = checkpoint()
-  anonymous().send(Server.reset.send_link("{name}@example.com"))
-  tab = open_tab("/reset#{mailed_code(name, since)}")
+  tab = open_tab("/reset#{link_code(name)}")
   tab.type("Password", "another-password")
   tab.click("Set password")
   tab

@@ -3,6 +3,13 @@ import server/scenarios { anonymous, checkpoint }
 import ./account { joined, mailed_code, sign_in_by_form }
 import ./main { play }
 
+// Asks for a link, and returns the code in it.
+pub fn link_code(name: Str) -> Text {
+  since = checkpoint()
+  anonymous().send(Server.reset.send_link("{name}@example.com"))
+  mailed_code(name, since)
+}
+
 test "a mailed link replaces a forgotten password, and works once" with scenarios, test_tabs {
   play(() => {
     (old_session, tab, since) = (joined("ann"), open_tab("/"), checkpoint())

@@ -4,12 +4,13 @@ import server/two_worlds
 import ./account { joined }
 import ./friends { Friends, gather, open_village, refusal }
 import ./main { play }
+import ./reset { link_code }
 
 test "a watcher, a stranger and a visitor can't tell which errands were dealt" with scenarios {
   set_time_limit(10m)
   two_worlds.run(play, worlds => {
     Friends { ann, bo, code, .. } = gather()
-    (di, mal) = (joined("Di"), joined("Mal"))
+    (di, mal, _) = (joined("Di"), joined("Mal"), joined("flo"))
 
     // Opening a town uses up some random numbers, so the hands depend on which comes first.
     start = Server.parades.start(code, 1)
@@ -27,6 +28,7 @@ test "a watcher, a stranger and a visitor can't tell which errands were dealt" w
       },
     )
 
+    anonymous().send(Server.reset.set_password(link_code("flo"), "another-password"))
     di.send(Server.seats.join(code))
     scenarios.wait(2m)
     skipping = Server.parades.skip_turn(TurnId { code, parade: 1, turn: 0 })
