@@ -3,11 +3,17 @@
 ## Open questions
 The brief is silent on these, so each has an answer for now.
 
+- **How much may one stranger store?** Settle this before the site is public. Nothing removes an old town or guest, and anyone can make more guests, so one script can grow the server's memory by about 1 MB a second. Deleting idle towns would lose their scores, and a cap on the whole site would turn real players away.
 - **May the route touch the northern or southern boundary?** No. From there it could only turn back or run along the boundary, so it would be stuck.
 - **Who takes the first block?** Nobody. From the western edge the only way is east, so the parade marches that block by itself, and the first player has a real choice.
 - **What is an errand worth?** One point. Players who tie share the win, and nobody wins without a point.
 - **What if the current player has wandered off?** Once their time is up, another player may skip their turn. Nobody ever moves for them.
 - **May someone who is only watching skip a turn?** No. Anyone with the link can become a watcher, even after the host has removed them.
+- **Can the host keep someone out?** No. Someone who is removed can sit down again, and if the host starts a parade just then, they're in it to the end. A ban wouldn't stop a new guest, so it would take a way to lock the town or change its code.
+- **May a host who is losing close the town?** Yes, and then no errand is revealed and all its scores go. Otherwise a parade that its players have abandoned would have to be skipped to its end.
+- **What if the host never comes back?** The others can finish the parade and leave, but nobody can start another or close the town. The next seat could become host instead.
+- **Must players' names differ?** No, so someone can take another's name, or one that's invisible. A town could refuse those, or number them.
+- **May someone sit down once a town's last parade has started?** Yes, and the page still says that they'll be dealt into the next. Refusing them would also keep them from watching it and reading the scores.
 
 ## Rules that always hold
 
@@ -59,3 +65,5 @@ The brief is silent on these, so each has an answer for now.
 - Turns can be skipped any number of times, but the order of play shows only the latest 200.
 - Standings go by points, and then by wins. Someone who has left keeps their line.
 - A guest can do all that an account can, but only from one browser. They can't sign in again or become an account, so they're asked before they're signed out.
+- Errands that a player has hidden are shown again if the page is reloaded.
+- The keys N, E and S steer, unless the focus is in the top bar or a dialog. A key that's held counts once.
