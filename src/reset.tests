@@ -28,3 +28,19 @@ test "a mailed link replaces a forgotten password, and works once" with scenario
     expect anonymous().send(Server.reset.set_password(code, "a-third-password")) fails _
   })
 }
+
+test "a link works in a browser whose session has ended" with scenarios, test_tabs {
+  play(() => {
+    (elsewhere, earlier) = (joined("ann"), open_tab("/"))
+    sign_in_by_form(earlier, "ann", "a-password")
+    earlier.close()
+    elsewhere.send(Server.account.change_password("a-password", "a-forgotten-one"))
+
+    tab = open_tab("/reset#{link_code("ann")}")
+    tab.type("Password", "another-password")
+    tab.click("Set password")
+    tab.click("Sign in with it")
+    sign_in_by_form(tab, "ann", "another-password")
+    expect tab.is_visible("Your towns")
+  })
+}
