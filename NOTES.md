@@ -46,6 +46,7 @@ The brief is silent on these, so each has an answer for now.
 
 ### Seats
 - Nobody is given a seat by someone else, and nobody has two.
+- Seats stay in the order that people sat down.
 - Only a player or their host can give up that player's seat.
 - Nobody who is in a parade can leave or be removed until it ends.
 - Only the host can change a town's name, grid or pace, though the page has no way to yet.

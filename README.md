@@ -38,6 +38,7 @@ NOTES.md has the rules in full, and the choices made where the brief is silent.
 
 **Towns and seats**
 - Nobody is seated by someone else. Only you or your host can give up your seat, and not while you're marching. At any other time, anyone but the host can leave or be removed.
+- Seats stay in the order that people sat down, and a town is sent with its players in that order.
 - Only the host can change a town's name, grid or pace, or close it. Closing it deletes its parades and hands.
 
 ### Where the proofs stop
@@ -55,7 +56,7 @@ NOTES.md has the rules in full, and the choices made where the brief is silent.
 - That a hand is spread along the route, and that hands seldom repeat, on sampled seeds.
 - That no reply, even from an export that's added later, tells a watcher, a stranger or a visitor what was dealt.
 - That no generated request panics. Those can't repeat a mailed code, so they never set a forgotten password.
-- Standings, the order of the seats, the order in which parades are listed, and the list of your towns.
+- Standings, the order in which parades are listed, and the list of your towns.
 - That a town can be opened, joined and closed, the limit of 50 towns, and the words of each refusal.
 - Calls that race, lost replies, crashes and restarts.
 - Accounts, guests and everything on the page, including how it draws the end. The compiler checks that it has just one way to sign out, and that this warns a guest is tested.

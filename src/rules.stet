@@ -29,6 +29,18 @@ pub fn unseats_only(actor: Str, was: Town?, now: Town?) -> Bool {
   town.players.all(id => id == actor or has_seat(now, id))
 }
 
+pub fn keeps_seat_order(was: Town?, now: Town?) -> Bool {
+  (some(earlier), some(later)) = (was, now) else return true
+  every seat, id in later.players {
+    every ahead in 0..seat { not sat_before(earlier.players, id, later.players[ahead]) }
+  }
+}
+
+// Anyone who isn't in `seats` is a newcomer, and comes after all who are.
+fn sat_before(seats: [Text], first: Text, second: Text) -> Bool {
+  (seats.find(first) else seats.size) < (seats.find(second) else seats.size)
+}
+
 // Closing a town is allowed at any time, since its parades go with it.
 pub fn keeps_marchers(after: State, code: Str, was: Town?, now: Town?) -> Bool {
   (some(earlier), some(later)) = (was, now) else return true

@@ -1,8 +1,9 @@
 import tasks
 import server/scenarios
 import ./account { joined }
-import ./friends { Friends, gather, open_village, refusal, seen_by }
+import ./friends { Friends, gather, latest, open_village, refusal, seen_by }
 import ./main { play }
+import ./parades
 import ./town_list
 import ./towns
 
@@ -13,6 +14,17 @@ test "friends sit in the order that they joined, and only once" {
     Friends { bo, code, .. } = gather()
     bo.send(Server.seats.join(code))
     expect seen_by(bo, code).players.map(player => player.name) == ["Ann", "Bo", "Cy"]
+  })
+}
+
+test "the seats keep their order when someone leaves, and the parade follows it" {
+  play(() => {
+    Friends { ann, bo, code, .. } = gather()
+    joined("Di").send(Server.seats.join(code))
+    bo.send(Server.seats.leave(code))
+    expect seen_by(ann, code).players.map(player => player.name) == ["Ann", "Cy", "Di"]
+    ann.send(Server.parades.start(code, 1))
+    expect latest(ann, code).marchers.map(marcher => marcher.player.name) == ["Ann", "Cy", "Di"]
   })
 }
 

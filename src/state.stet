@@ -94,6 +94,10 @@ pub State is saved_state.Stored {
       tx.keeps_rule("only a player or their host gives up their seat", unseats_fairly)
     proved require kept_unseats_fairly
 
+    in_order = towns.all_changes(before.towns, (_, was, now) => rules.keeps_seat_order(was, now))
+    kept_in_order = tx.keeps_rule("seats stay in the order that people sat down", in_order)
+    proved require kept_in_order
+
     marchers_stay = towns.all_changes(before.towns, (code, was, now) => {
       rules.keeps_marchers(after, code, was, now)
     })

@@ -109,6 +109,19 @@ test "only a player or their host gives up their seat" {
     == "only a player or their host gives up their seat"
 }
 
+test "seats stay in the order that people sat down" {
+  rule = "seats stay in the order that people sat down"
+  expect reseated_by("bo", "ann cy di") is none
+  expect reseated_by("ed", "ann bo cy di ed") is none
+  expect reseated_by("bo", "ann di cy") == rule
+  expect reseated_by("ann", "ann cy bo di") == rule
+  expect reseated_by("ed", "ann bo cy ed di") == rule
+}
+
+fn reseated_by(actor: Str, seats: Str) -> Text? {
+  broken_by(watched("eeee"), actor, db => db.towns.put("A", town_of(ids_in(seats))))
+}
+
 test "nobody loses their seat while marching" {
   (actor, without_cy) = (each("ann", "cy"), town_of(["ann", "bo"]))
   expect broken_by(marching("eee"), actor, db => db.towns.put("A", without_cy))

@@ -13,6 +13,7 @@ import ./town_view { TownView }
 
 export query show(user: User, db: State, code: Text) -> TownView {
   claim succeeds == (db.towns.row(code) is not none)
+  claim if succeeds { db.towns.row(code)?.players == result.players.map(player => player.id) }
   claim if succeeds { are_parades_to_show(db, user, code, result.parades) }
   claim if succeeds {
     every shown in result.parades { names_its_players(shown, db.names, user) }
