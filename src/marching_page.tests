@@ -66,6 +66,19 @@ test "only a fresh, plain press of a key steers, and it goes that key's way" {
   })
 }
 
+test "the keys wait while the rules are open, and steer again once they're closed" {
+  play(() => {
+    friends = set_off()
+    ann = friends.ann.open_tab(friends.address())
+    ann.click("How to play")
+    ann.press("e")
+    expect latest(friends.ann, friends.code).turn_count == 0
+    ann.click("Got it")
+    ann.press("e")
+    expect latest(friends.ann, friends.code).route == route_of(:village, "e")
+  })
+}
+
 test "a move decides just the errands that its button said it would" {
   play(() => {
     (ann, bo, cy) = set_off().open_tabs()
