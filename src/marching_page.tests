@@ -79,6 +79,40 @@ test "the keys wait while the rules are open, and steer again once they're close
   })
 }
 
+test "the keys steer from every control on the screen, and from nowhere behind a dialog" {
+  set_time_limit(120s)
+  play(() => {
+    friends = set_off()
+    ann = friends.ann.open_tab(friends.address())
+    (control, key) = each(
+      ("Hide", "n"),
+      ("Parade", "s"),
+      ("Where the Parade Goes", "n"),
+      ("How to play", "e"),
+      ("Your account", "s"),
+    )
+
+    ann.click("How to play")
+    ann.press_in("Got it", key)
+    ann.click(css("dialog h2"))
+    ann.press(key)
+    ann.press("escape")
+    expect latest(friends.ann, friends.code).turn_count == 0
+    ann.press_in(control, key)
+    expect latest(friends.ann, friends.code).route == route_of(:village, key)
+  })
+}
+
+test "a key in the top bar doesn't steer a parade that's out of sight" {
+  play(() => {
+    friends = set_off()
+    ann = friends.ann.open_tab(friends.address())
+    ann.click(each("Scores", "Your account", "Where the Parade Goes"))
+    ann.press_in("How to play", "e")
+    expect latest(friends.ann, friends.code).turn_count == 0
+  })
+}
+
 test "a move decides just the errands that its button said it would" {
   play(() => {
     (ann, bo, cy) = set_off().open_tabs()
