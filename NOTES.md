@@ -67,4 +67,4 @@ The brief is silent on these, so each has an answer for now.
 - Standings go by points, and then by wins. Someone who has left keeps their line.
 - A guest can do all that an account can, but only from one browser. They can't sign in again or become an account, so they're asked before they're signed out.
 - Errands that a player has hidden are shown again if the page is reloaded.
-- The keys N, E and S steer, unless the focus is in the top bar or a dialog. A key that's held counts once.
+- The keys N, E and S steer while the parade is on the screen, even with the focus in the top bar, but never while a dialog is open. A key that's held counts once.

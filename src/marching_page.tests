@@ -1,4 +1,5 @@
 // Taking turns, through the page.
+import calls
 import test_tabs { css }
 import server/scenarios { becomes_true, wait }
 import ../share/route { directions, route_of }
@@ -100,6 +101,17 @@ test "the keys steer from every control on the screen, and from nowhere behind a
     expect latest(friends.ann, friends.code).turn_count == 0
     ann.press_in(control, key)
     expect latest(friends.ann, friends.code).route == route_of(:village, key)
+  })
+}
+
+test "the keys still steer after the screen has changed in mid-turn" {
+  play(() => {
+    friends = set_off()
+    ann = friends.ann.open_tab(friends.address())
+    _ = friends.bo.send(Server.account.rename(calls.Edit.of("Bo", "Bob")))
+    expect becomes_true(2s, () => ann.is_visible("Bob"))
+    ann.press("e")
+    expect latest(friends.ann, friends.code).turn_count == 1
   })
 }
 

@@ -6,6 +6,7 @@ import widgets/toasts
 import ../../src/account
 import ./how_to_play { HowToPlay }
 import ./sign_in { SignInAgain }
+import ./turn_bar { steer_by_key }
 
 // Goes around every screen.
 pub view Layout(children: view()) {
@@ -27,7 +28,7 @@ pub view Shell(children: view()) in Layout {
   task live { await Server.follow_changes() }
 
   <div class="shell">
-    <header>
+    <header on.keydown={steer_by_key(event)}>
       <a class="brand" href="/"><Icon name={icons.drum}/>"Where the Parade Goes"</a>
       <div class="row end">
         <HowToPlay/>

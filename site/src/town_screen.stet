@@ -1,8 +1,7 @@
 // One town. Its address is also its invitation.
 import tab
-import widgets/shortcuts
 import widgets/tabs
-import ../../share/route { Direction, Route }
+import ../../share/route { Route }
 import ../../src/parade_view { ParadeView }
 import ../../src/town_view { TownView }
 import ../../src/towns
@@ -11,7 +10,7 @@ import ./lobby { Invitation, JoinCard, SeatList, StartButton }
 import ./marching { Marching }
 import ./scores { Scores }
 import ./town_map { TownMap }
-import ./turn_bar { is_your_turn, steering_keys }
+import ./turn_bar { is_your_turn, steer_by_key }
 import ./finale { Finale }
 
 table Section | label: Str {
@@ -24,7 +23,6 @@ view TownScreen(code: Text, edit section: Section = :parade) at "/towns/{code}" 
   live town = await Server.towns.show(code)
   live parade = @town.parades.last()
   live has_turn = @parade is some(parade) and is_your_turn(parade)
-  var keys = shortcuts.Listener()
 
   // A hidden tab stops following changes, but its title should still announce the player's turn.
   task refresh_while_hidden {
@@ -33,13 +31,6 @@ view TownScreen(code: Text, edit section: Section = :parade) at "/towns/{code}" 
     loop {
       await sleep(10s)
       Server.refresh()
-    }
-  }
-
-  fn steer_by_key(press: KeyEvent) {
-    if press.repeat or not @has_turn or @section is not :parade { return }
-    if @parade is some(parade) and @keys.press(press, steering_keys) is some(direction) {
-      turn_bar.march(code, parade, direction)
     }
   }
 

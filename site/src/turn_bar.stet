@@ -27,6 +27,17 @@ pub action march(code: Text, parade: ParadeView, direction: Direction) {
   await Server.parades.march(turn_id(code, parade), direction)
 }
 
+// The town and the parade that the keys steer, while a TurnBar shows that it's the player's turn.
+// The top bar hears keys too, and is outside the town's screen.
+var steered: (Text, ParadeView)? = none
+var keys = shortcuts.Listener()
+
+pub fn steer_by_key(press: KeyEvent) {
+  if press.repeat { return }
+  (code, parade) = @steered else return
+  if @keys.press(press, steering_keys) is some(direction) { march(code, parade, direction) }
+}
+
 pub table arrow_of(direction: Direction) -> icons.Drawing {
   :north => icons.arrow_up
   :east  => icons.arrow_right
@@ -35,6 +46,15 @@ pub table arrow_of(direction: Direction) -> icons.Drawing {
 
 pub view TurnBar(code: Text, parade: ParadeView, errands: List<Errand>) {
   live is_overdue = Server.parades.is_overdue(code, parade.number)
+
+  task offer_keys {
+    run while is_your_turn(parade)
+    restart on code, parade
+
+    @steered = (code, parade)
+    _offer = on_exit(() => @steered = none)
+    await sleep(forever)
+  }
 
   player = parade.current_player else return
 
