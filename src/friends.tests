@@ -46,6 +46,14 @@ pub fn Friends.steer(self, steps: Str) {
   }
 }
 
+// Plays parades straight across the village, up to the start of the one with this number.
+pub fn Friends.play_until(self, number: Int) {
+  for next in seen_by(@ann, @code).parades.size + 1..=number {
+    if next > 1 { @steer("eeee") }
+    @ann.send(Server.parades.start(@code, next))
+  }
+}
+
 // Lets each player's time run out in a brisk town, and has the next one skip them.
 pub fn Friends.skip_turns(self, count: Int) {
   var seen = next_turn(@ann, @code)

@@ -55,3 +55,19 @@ test "the host removes a player, and then closes the town" {
     expect becomes_true(2s, () => bo.has_text(css("body"), "It may have been closed."))
   })
 }
+
+test "a newcomer to the twentieth parade is told that it's the last, and can watch it" {
+  set_time_limit(120s)
+  play(() => {
+    friends = gather()
+    friends.play_until(20)
+    di = joined("Di").open_tab(friends.address())
+    expect di.is_visible("Parade 20 is this town's last.")
+    di.click("Take a seat")
+    expect di.is_visible("You're watching this parade, which is the town's last.")
+    friends.steer("eeee")
+    expect becomes_true(2s, () => di.has_text(css("main"), "That was this town's last parade."))
+    di.click("Scores")
+    expect di.count(css(".tile")) == 20
+  })
+}
