@@ -2,8 +2,9 @@
 import test_tabs { css }
 import server/scenarios { becomes_true, wait }
 import ./account { joined }
-import ./friends { Friends, gather }
+import ./friends { Friends, gather, refusal }
 import ./main { play }
+import ./parades
 import ./seats
 
 with scenarios, test_tabs
@@ -69,5 +70,26 @@ test "a newcomer to the twentieth parade is told that it's the last, and can wat
     expect becomes_true(2s, () => di.has_text(css("main"), "That was this town's last parade."))
     di.click("Scores")
     expect di.count(css(".tile")) == 20
+  })
+}
+
+test "a newcomer is promised a parade just when the host will be able to start one" {
+  set_time_limit(120s)
+  play(() => {
+    (friends, di) = (gather(), joined("Di"))
+    (number, has_ended) = (each(1, 19, 20), each(false, true))
+    friends.play_until(number)
+    if has_ended { friends.steer("eeee") }
+    tab = di.open_tab(friends.address())
+    invitation = tab.screen()
+    tab.click("Take a seat")
+    screens = [invitation, tab.screen()]
+
+    if not has_ended { friends.steer("eeee") }
+    has_next = refusal(friends.ann, Server.parades.start(friends.code, number + 1)) == ""
+    for screen in screens {
+      expect (screen.contains("dealt") or screen.contains("next")) == has_next
+      expect screen.contains("town's last") == not has_next
+    }
   })
 }
