@@ -13,13 +13,12 @@ The brief is silent on these, so each has an answer for now.
 - **May a host who is losing close the town?** Yes, and then no errand is revealed and all its scores go. Otherwise a parade that its players have abandoned would have to be skipped to its end.
 - **What if the host never comes back?** The others can finish the parade and leave, but nobody can start another or close the town. The next seat could become host instead.
 - **Must players' names differ?** No, so someone can take another's name, or one that's invisible. A town could refuse those, or number them.
-- **May someone sit down once a town's last parade has started?** Yes, and the page still says that they'll be dealt into the next. Refusing them would also keep them from watching it and reading the scores.
 
 ## Rules that always hold
 
 ### Who may see and do what
 - A **visitor** can only sign in, create an account or become a guest.
-- **Anyone who is signed in** can open a town, and is its host. With a town's link or code, they can see its name, its settings and who is in it, and take a free seat. They see nothing else of it.
+- **Anyone who is signed in** can open a town, and is its host. With a town's link or code, they can see its name, its settings, who is in it and whether its last parade has started, and take a free seat. They see nothing else of it.
 - A **player** has a seat. They see the town's parades, their own errands and the scores. They can leave, and in a parade they can take their turn and skip someone whose time is up.
 - The **host** is a player who can also start a parade, remove a player and close the town. They see no more than any other player.
 - Nobody is in charge of the site as a whole.
@@ -61,7 +60,7 @@ The brief is silent on these, so each has an answer for now.
 - The host can't leave. Closing a town deletes it for everyone.
 - Removing a player frees their seat, and isn't a ban: the link still works for them.
 - A parade needs two players, and a town holds up to 20 parades.
-- Someone who joins during a parade watches it, and is dealt into the next.
+- Someone who joins during a parade watches it, and is dealt into the next. Once the twentieth has started, the invitation and a watcher's page say that it's the town's last, and people may still sit down to watch it and read the scores.
 - A turn's time is a minute or a day, as the host chose. After that, the player can still move until someone skips them.
 - Turns can be skipped any number of times, but the order of play shows only the latest 200.
 - Standings go by points, and then by wins. Someone who has left keeps their line.

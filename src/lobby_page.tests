@@ -88,7 +88,7 @@ test "a newcomer is promised a parade just when the host will be able to start o
     if not has_ended { friends.steer("eeee") }
     has_next = refusal(friends.ann, Server.parades.start(friends.code, number + 1)) == ""
     for screen in screens {
-      expect (screen.contains("dealt") or screen.contains("next")) == has_next
+      expect (screen.contains("dealt") or screen.contains("next parade")) == has_next
       expect screen.contains("town's last") == not has_next
     }
   })

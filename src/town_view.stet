@@ -1,6 +1,7 @@
 // A town as one user is shown it.
 import server/backend { User }
 import ../share/grid { Grid }
+import ../share/limits { max_parades }
 import ../share/pace { Pace }
 import ./access { Role }
 import ./account
@@ -18,6 +19,7 @@ pub data TownView {
   role: Role,
   host: Player,
   players: List<Player>,
+  has_parades_left: Bool,  // An outsider is told this, though they're shown no parades.
   parades: List<ParadeView>,  // oldest first
   standings: List<Standing>,
 }
@@ -33,6 +35,7 @@ pub fn TownView.new(db: State, user: User, code: Text) -> TownView {
     role: access.role_in(town, user),
     host: Player(db.names, user, town.host),
     players: town.players.map(id => Player(db.names, user, id)),
+    has_parades_left: db.parades.count_under(code) < max_parades,
     standings: standings_after(parades),
     parades,
   }

@@ -14,8 +14,13 @@ import ../../src/towns
 pub view JoinCard(town: TownView) {
   <section class="card stack">
     <h2>"You're invited"</h2>
+    if not town.has_parades_left { <p>"Parade {max_parades} is this town's last."</p> }
     if town.players.size < max_players {
-      <p>"Take a seat, and you'll be dealt into {town.host.name}'s next parade."</p>
+      if town.has_parades_left {
+        <p>"Take a seat, and you'll be dealt into {town.host.name}'s next parade."</p>
+      } else {
+        <p>"You can still take a seat, to watch it and read the scores."</p>
+      }
       <button class="primary" on.click={await Server.seats.join(town.code)}>"Take a seat"</button>
     } else {
       <p>"All {max_players} seats are taken. You can join here if one comes free."</p>
@@ -47,7 +52,7 @@ pub view StartButton(town: TownView) {
   number = town.parades.size + 1
   what = if number == 1 { "the parade" } else { "the next parade" }
 
-  if number > max_parades {
+  if not town.has_parades_left {
     <p class="waiting">"That was this town's last parade. Open a new town to play on."</p>
   } else if town.role is not :host {
     <p class="waiting">"Waiting for {town.host.name} to start {what}."</p>

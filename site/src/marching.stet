@@ -11,7 +11,7 @@ import ./turn_bar { TurnBar, arrow_of, is_your_turn }
 // Friends often play in one room, so errands can be covered up. They stay so from screen to screen.
 var is_covered = false
 
-pub view Marching(code: Text, parade: ParadeView) {
+pub view Marching(code: Text, parade: ParadeView, has_parades_left: Bool) {
   live hand = parade.marchers.first_where(marcher => marcher.player.is_you)?.hand
   live shown: List<Errand> = if @is_covered { [] } else { @hand else [] }
 
@@ -28,8 +28,10 @@ pub view Marching(code: Text, parade: ParadeView) {
     <aside class="stack">
       if @hand is some(errands) {
         <SecretErrands errands={errands} route={parade.route}/>
-      } else {
+      } else if has_parades_left {
         <p class="waiting">"You're watching this parade, and will be dealt into the next."</p>
+      } else {
+        <p class="waiting">"You're watching this parade, which is the town's last."</p>
       }
       <OrderOfPlay parade={parade}/>
     </aside>

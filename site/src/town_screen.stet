@@ -79,7 +79,7 @@ view SectionBody(section: Section, town: TownView, parade: ParadeView) {
     :parade if parade.route.has_ended() => <Finale parade={parade} key={parade.number}>
       <StartButton town={town}/>
     </Finale>
-    :parade => <Marching code={town.code} parade={parade}/>
+    :parade => <Marching code={town.code} parade={parade} has_parades_left={town.has_parades_left}/>
     :scores => <Scores town={town}/>
     :players => <div class="with-sidebar">
       <SeatList town={town}/><Invitation code={town.code}/>
