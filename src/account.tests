@@ -1,4 +1,4 @@
-// Scenes get their users from `joined` and `join_by_form`.
+// Scenes get their users from `joined`, `guest` and `join_by_form`.
 import test_tabs { BrowserTab, open_tab }
 import server/scenarios {
   Checkpoint, Reply, TestClient, anonymous, as_user, becomes_true, checkpoint, last_as_reply,
@@ -12,6 +12,10 @@ pub fn joined(name: Str) -> TestClient {
   since = checkpoint()
   _ = post_join(name, none)
   as_user(name).with_login(post_join(name, mailed_code(name, since)))
+}
+
+pub fn guest(name: Str) -> TestClient {
+  as_user(name).with_login(anonymous().post_call(Server.account.become_guest(name)))
 }
 
 fn post_join(name: Str, code: Text?) -> Reply {
@@ -88,8 +92,7 @@ test "a visitor follows an invitation, and plays as a guest" with scenarios, tes
 
 test "a guest has no password to change" with scenarios {
   play(() => {
-    guest = as_user("Di").with_login(anonymous().post_call(Server.account.become_guest("Di")))
-    expect refusal(guest, Server.account.change_password("a-password", "another-password"))
+    expect refusal(guest("Di"), Server.account.change_password("a-password", "another-password"))
       == "That isn't your current password."
   })
 }

@@ -1,7 +1,7 @@
 // Gathering players, through the page.
 import test_tabs { css }
 import server/scenarios { becomes_true, wait }
-import ./account { joined }
+import ./account { guest, joined }
 import ./friends { Friends, gather, refusal }
 import ./main { play }
 import ./parades
@@ -91,5 +91,34 @@ test "a newcomer is promised a parade just when the host will be able to start o
       expect (screen.contains("dealt") or screen.contains("next parade")) == has_next
       expect screen.contains("town's last") == not has_next
     }
+  })
+}
+
+test "the host locks the seats, and someone who was removed stays out until they're unlocked" {
+  play(() => {
+    friends = gather()
+    (ann, bo, cy) = friends.open_tabs()
+    joining = Server.seats.join(friends.code)
+    expect not bo.is_visible("Lock the seats") and not bo.is_visible("Seats locked")
+    ann.click("Remove Cy")
+    ann.click("Lock the seats")
+    wait(1s)
+    expect cy.is_visible("The host has locked the seats.") and not cy.is_visible("Take a seat")
+    for outsider in [friends.cy, guest("Di")] {
+      expect refusal(outsider, joining) == "The host has locked the seats."
+    }
+
+    expect bo.is_visible("Seats locked") and not bo.is_visible("Unlock the seats")
+    ann.click("Start the parade")
+    wait(1s)
+    expect bo.texts(css(".order .player-name")) == ["Ann", "Bo (you)"]
+    expect bo.is_visible("Seats locked")
+
+    ann.click("Players")
+    ann.click("Unlock the seats")
+    wait(1s)
+    cy.click("Take a seat")
+    expect cy.is_visible("You're watching this parade, and will be dealt into the next.")
+    expect not bo.is_visible("Seats locked")
   })
 }
