@@ -24,6 +24,17 @@ pub fn seats_only(actor: Str, was: Town?, now: Town?) -> Bool {
   town.players.all(id => id == actor or has_seat(was, id))
 }
 
+pub fn host_locks(actor: Str, was: Town?, now: Town?) -> Bool {
+  later = now else return true
+  earlier = was else return not later.is_locked
+  earlier.host == actor or later.is_locked == earlier.is_locked
+}
+
+pub fn respects_lock(was: Town?, now: Town?) -> Bool {
+  (some(earlier), some(later)) = (was, now) else return true
+  not (earlier.is_locked or later.is_locked) or later.players.all(id => earlier.players.has(id))
+}
+
 pub fn unseats_only(actor: Str, was: Town?, now: Town?) -> Bool {
   town = was else return true
   town.players.all(id => id == actor or has_seat(now, id))

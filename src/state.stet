@@ -86,6 +86,16 @@ pub State is saved_state.Stored {
     kept_seats_self = tx.keeps_rule("nobody is given a seat by someone else", seats_self)
     proved require kept_seats_self
 
+    host_locks =
+      towns.all_changes(before.towns, (_, was, now) => rules.host_locks(tx.user_id, was, now))
+    kept_host_locks =
+      tx.keeps_rule("a town starts unlocked, and only its host changes that", host_locks)
+    proved require kept_host_locks
+
+    lock_holds = towns.all_changes(before.towns, (_, was, now) => rules.respects_lock(was, now))
+    kept_lock_holds = tx.keeps_rule("nobody gains a seat while the town is locked", lock_holds)
+    proved require kept_lock_holds
+
     unseats_fairly = towns.all_changes(before.towns, (_, was, now) => {
       was?.host == tx.user_id or rules.unseats_only(tx.user_id, was, now)
     })

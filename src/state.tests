@@ -102,6 +102,31 @@ test "nobody is given a seat by someone else" {
     == "nobody is given a seat by someone else"
 }
 
+test "a town starts unlocked, and only its host changes that" {
+  rule = "a town starts unlocked, and only its host changes that"
+  (was_locked, town) = (each(true, false), town_of(["ann", "bo", "cy"]))
+  var before = lobby()
+  before.towns.put("A", Town { ..town, is_locked: was_locked })
+  turned = Town { ..town, is_locked: not was_locked }
+  expect broken_by(before, "ann", db => db.towns.put("A", turned)) is none
+  expect broken_by(before, each("bo", "mal", ""), db => db.towns.put("A", turned)) == rule
+  expect broken_by(before, "ann", db => db.towns.put("B", Town {
+    ..town_of(["ann"]),
+    is_locked: true,
+  })) == rule
+}
+
+test "nobody gains a seat while the town is locked" {
+  var before = lobby()
+  locked = Town { ..town_of(["ann", "bo", "cy"]), is_locked: true }
+  before.towns.put("A", locked)
+  (with_di, without_cy) = (ids_in("ann bo cy di"), ids_in("ann bo"))
+  expect broken_by(before, "cy", db => db.towns.put("A", Town { ..locked, players: without_cy }))
+    is none
+  expect broken_by(before, "di", db => db.towns.put("A", Town { ..locked, players: with_di }))
+    == "nobody gains a seat while the town is locked"
+}
+
 test "only a player or their host gives up their seat" {
   without_cy = town_of(["ann", "bo"])
   expect broken_by(lobby(), each("ann", "cy"), db => db.towns.put("A", without_cy)) is none

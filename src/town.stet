@@ -10,8 +10,14 @@ pub type TownName = Text
 // The players' ids, in the order that they sat down.
 pub type Seats = List<Text> where it.size <= max_players and has_no_repeats(it)
 
-pub data Town { name: TownName, grid: Grid, pace: Pace, host: Text, players: Seats }
-  where players.has(host)
+pub data Town {
+  name: TownName,
+  grid: Grid,
+  pace: Pace,
+  host: Text,
+  players: Seats,
+  is_locked: Bool = false,
+} where players.has(host)
 
 fn has_no_repeats(ids: [Text]) -> Bool {
   every i in 0..ids.size {
