@@ -9,7 +9,6 @@ The brief is silent on these, so each has an answer for now.
 - **What is an errand worth?** One point. Players who tie share the win, and nobody wins without a point.
 - **What if the current player has wandered off?** Once their time is up, another player may skip their turn. Nobody ever moves for them.
 - **May someone who is only watching skip a turn?** No. Anyone with the link can become a watcher, even after the host has removed them.
-- **Can the host keep someone out?** No. Someone who is removed can sit down again, and if the host starts a parade just then, they're in it to the end. A ban wouldn't stop a new guest, so it would take a way to lock the town or change its code.
 - **May a host who is losing close the town?** Yes, and then no errand is revealed and all its scores go. Otherwise a parade that its players have abandoned would have to be skipped to its end.
 - **What if the host never comes back?** The others can finish the parade and leave, but nobody can start another or close the town. The next seat could become host instead.
 - **Must players' names differ?** No, so someone can take another's name, or one that's invisible. A town could refuse those, or number them.
@@ -18,9 +17,9 @@ The brief is silent on these, so each has an answer for now.
 
 ### Who may see and do what
 - A **visitor** can only sign in, create an account or become a guest.
-- **Anyone who is signed in** can open a town, and is its host. With a town's link or code, they can see its name, its settings, who is in it and whether its last parade has started, and take a free seat. They see nothing else of it.
+- **Anyone who is signed in** can open a town, and is its host. With a town's link or code, they can see its name, its settings, who is in it and whether its last parade has started, and take a free seat unless the seats are locked. They see nothing else of it.
 - A **player** has a seat. They see the town's parades, their own errands and the scores. They can leave, and in a parade they can take their turn and skip someone whose time is up.
-- The **host** is a player who can also start a parade, remove a player and close the town. They see no more than any other player.
+- The **host** is a player who can also start a parade, remove a player, lock the seats and close the town. They see no more than any other player.
 - Nobody is in charge of the site as a whole.
 
 ### The route
@@ -46,6 +45,7 @@ The brief is silent on these, so each has an answer for now.
 ### Seats
 - Nobody is given a seat by someone else, and nobody has two.
 - Seats stay in the order that people sat down.
+- Nobody gains a seat while the town is locked. It starts unlocked, and its host, and nobody else, can lock or unlock it at any time.
 - Only a player or their host can give up that player's seat.
 - Nobody who is in a parade can leave or be removed until it ends.
 - Only the host can change a town's name, grid or pace, though the page has no way to yet.
@@ -58,7 +58,8 @@ The brief is silent on these, so each has an answer for now.
 - A short parade can end before everyone has had a turn. In a city it can't.
 - A town seats up to six, and one person can be in up to 50 towns.
 - The host can't leave. Closing a town deletes it for everyone.
-- Removing a player frees their seat, and isn't a ban: the link still works for them.
+- Removing a player frees their seat, and isn't a ban: the link still works for them, unless the seats are locked.
+- While the seats are locked, the invitation says so in place of its button. Players see that they're locked, and play and leave as before.
 - A parade needs two players, and a town holds up to 20 parades.
 - Someone who joins during a parade watches it, and is dealt into the next. Once the twentieth has started, the invitation and a watcher's page say that it's the town's last, and people may still sit down to watch it and read the scores.
 - A turn's time is a minute or a day, as the host chose. After that, the player can still move until someone skips them.

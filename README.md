@@ -38,6 +38,7 @@ NOTES.md has the rules in full, and the choices made where the brief is silent.
 
 **Towns and seats**
 - Nobody is seated by someone else. Only you or your host can give up your seat, and not while you're marching. At any other time, anyone but the host can leave or be removed.
+- Nobody gains a seat while the town is locked. A town starts unlocked, and its host, and nobody else, can lock or unlock it at any time.
 - Seats stay in the order that people sat down, and a town is sent with its players in that order.
 - Only the host can change a town's name, grid or pace, or close it. Closing it deletes its parades and hands.
 

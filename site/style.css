@@ -41,6 +41,7 @@ h1, h2, h3 { overflow-wrap: anywhere }
 }
 
 .town-heading { justify-content: space-between; align-items: end }
+.town-heading .lock { margin-inline-end: auto; align-self: center }
 .standings { max-width: 42rem }
 .standings td:last-child { font-weight: 700 }
 

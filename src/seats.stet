@@ -1,4 +1,4 @@
-// Taking a seat in a town, and giving one up.
+// Taking a seat in a town, giving one up, and locking the seats.
 import calls
 import server/backend { User }
 import ../share/limits { max_players }
@@ -20,9 +20,18 @@ export mutation join(user: User, edit db: State, code: Text) {
 
   town = access.invited_town(db, code)
   if access.role_in(town, user) is not :outsider { return }
+  if town.is_locked { fail calls.forbidden("The host has locked the seats.") }
   if town.players.size >= max_players { fail calls.invalid("Every seat in this town is taken.") }
   check_room_for_town(db, user)
   db.towns.put(code, Town { ..town, players: town.players + [user.id] })
+}
+
+export mutation set_locked(user: User, edit db: State, code: Text, is_locked: Bool) {
+  claim succeeds == ((old db).towns.row(code)?.host == user.id)
+  claim if succeeds { db.towns.row(code)?.is_locked == is_locked }
+
+  town = access.hosted_town(db, user, code)
+  db.towns.put(code, Town { ..town, is_locked })
 }
 
 export mutation leave(user: User, edit db: State, code: Text) {

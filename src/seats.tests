@@ -1,7 +1,7 @@
 import tasks
 import server/scenarios
-import ./account { joined }
-import ./friends { Friends, gather, latest, open_village, refusal, seen_by }
+import ./account { guest, joined }
+import ./friends { Friends, gather, latest, open_village, refusal, seen_by, set_off }
 import ./main { play }
 import ./parades
 import ./town_list
@@ -51,6 +51,37 @@ test "a player can leave, but only the host can remove someone" {
     expect seen_by(ann, code).players.map(player => player.name) == ["Ann"]
     expect refusal(cy, Server.seats.leave(code)) == "You aren't playing in this town."
     expect refusal(ann, Server.seats.leave(code)) == "The host can't leave, but can close the town."
+  })
+}
+
+test "only the host locks the seats, and those who have one still play and leave" {
+  play(() => {
+    friends = set_off()
+    Friends { ann, bo, cy, code } = friends
+    expect refusal(bo, Server.seats.set_locked(code, true)) == "Only the host can do that."
+    ann.send(Server.seats.set_locked(code, true))
+    expect refusal(bo, Server.seats.set_locked(code, false)) == "Only the host can do that."
+    bo.send(Server.seats.join(code))
+    friends.steer("eeee")
+    cy.send(Server.seats.leave(code))
+    expect refusal(cy, Server.seats.join(code)) == "The host has locked the seats."
+  })
+}
+
+test "of those who race the lock, just the ones who were told so have a seat" {
+  play(() => {
+    Friends { ann, code, .. } = gather()
+    late = ["Di", "Ed"].map(name => guest(name))
+    answers = simulate(only: [], () => {
+      tasks.map_index(3, i => {
+        if i < 2 { return refusal(late[i], Server.seats.join(code)) }
+        ann.send(Server.seats.set_locked(code, true))
+        "{seen_by(ann, code).players.size} were seated"
+      })
+    })
+
+    seated = 3 + answers.count(answer => answer == "")
+    expect answers[2] == "{seated} were seated" and seen_by(ann, code).players.size == seated
   })
 }
 

@@ -88,6 +88,13 @@ pub fn join_ignores_hands(edit trial: Trial, user: User, code: Text) -> ProofOnl
   trial.ends_alike((edit db, edit _tx) => seats.join(user, edit db, code))
 }
 
+pub fn set_locked_ignores_hands(edit trial: Trial, user: User, code: Text, is_locked: Bool) -> ProofOnly<Bool>
+    fails nothing {
+  claim result
+
+  trial.ends_alike((edit db, edit _tx) => seats.set_locked(user, edit db, code, is_locked))
+}
+
 pub fn leave_ignores_hands(edit trial: Trial, user: User, code: Text) -> ProofOnly<Bool>
     fails nothing {
   claim result

@@ -19,6 +19,7 @@ pub data TownView {
   role: Role,
   host: Player,
   players: List<Player>,
+  is_locked: Bool,
   has_parades_left: Bool,  // An outsider is told this, though they're shown no parades.
   parades: List<ParadeView>,  // oldest first
   standings: List<Standing>,
@@ -35,6 +36,7 @@ pub fn TownView.new(db: State, user: User, code: Text) -> TownView {
     role: access.role_in(town, user),
     host: Player(db.names, user, town.host),
     players: town.players.map(id => Player(db.names, user, id)),
+    is_locked: town.is_locked,
     has_parades_left: db.parades.count_under(code) < max_parades,
     standings: standings_after(parades),
     parades,

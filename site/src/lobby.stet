@@ -15,7 +15,9 @@ pub view JoinCard(town: TownView) {
   <section class="card stack">
     <h2>"You're invited"</h2>
     if not town.has_parades_left { <p>"Parade {max_parades} is this town's last."</p> }
-    if town.players.size < max_players {
+    if town.is_locked {
+      <p>"The host has locked the seats."</p>
+    } else if town.players.size < max_players {
       if town.has_parades_left {
         <p>"Take a seat, and you'll be dealt into {town.host.name}'s next parade."</p>
       } else {
@@ -28,7 +30,7 @@ pub view JoinCard(town: TownView) {
   </section>
 }
 
-pub view Invitation(code: Text) {
+pub view Invitation(code: Text, is_locked: Bool) {
   action copy_link() {
     skip if running
 
@@ -45,6 +47,7 @@ pub view Invitation(code: Text) {
       <span class="town-code">"{code[..4]} {code[4..]}"</span>
       <button class="end" on.click={copy_link()}><Icon name={icons.link}/>"Copy link"</button>
     </div>
+    if is_locked { <p class="muted">"Nobody can take a seat until the host unlocks them."</p> }
   </section>
 }
 
@@ -71,7 +74,7 @@ pub view SeatList(town: TownView) {
     <ul class="people seats" tabindex="-1">
       for player in town.players { <Seat town={town} player={player}/> }
     </ul>
-    if town.role is :host { <CloseButton town={town}/> }
+    if town.role is :host { <div class="row"><LockButton town={town}/><CloseButton town={town}/></div> }
   </section>
 }
 
@@ -106,6 +109,12 @@ pub view PlayerName(player: Player) {
   <span class="player-name">
     {player.name} if player.is_you { <span class="muted">" (you)"</span> }
   </span>
+}
+
+view LockButton(town: TownView) {
+  <button class="small" on.click={await Server.seats.set_locked(town.code, not town.is_locked)}>
+    if town.is_locked { "Unlock the seats" } else { "Lock the seats" }
+  </button>
 }
 
 view CloseButton(town: TownView) {

@@ -1,4 +1,5 @@
 // One town. Its address is also its invitation.
+import icons { Icon }
 import tab
 import widgets/tabs
 import ../../share/route { Route }
@@ -40,6 +41,7 @@ view TownScreen(code: Text, edit section: Section = :parade) at "/towns/{code}" 
     </title>
     <header class="row town-heading">
       <Heading town={@town}/>
+      if @town.is_locked { <span class="badge lock"><Icon name={icons.lock}/>"Seats locked"</span> }
       if @parade is not none {
         <tabs.Tabs
           id="sections"
@@ -82,7 +84,7 @@ view SectionBody(section: Section, town: TownView, parade: ParadeView) {
     :parade => <Marching code={town.code} parade={parade} has_parades_left={town.has_parades_left}/>
     :scores => <Scores town={town}/>
     :players => <div class="with-sidebar">
-      <SeatList town={town}/><Invitation code={town.code}/>
+      <SeatList town={town}/><Invitation code={town.code} is_locked={town.is_locked}/>
     </div>
   }
 }
@@ -94,7 +96,7 @@ view Gathering(town: TownView) {
       if town.role is :outsider {
         <JoinCard town={town}/>
       } else {
-        <Invitation code={town.code}/>
+        <Invitation code={town.code} is_locked={town.is_locked}/>
         <StartButton town={town}/>
       }
       <SeatList town={town}/>
