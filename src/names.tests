@@ -1,0 +1,45 @@
+// Players have to be told apart by their names.
+import calls { Edit }
+import test_tabs
+import server/scenarios { TestClient }
+import ./account { guest }
+import ./friends { gather, open_village, refusal, seen_by }
+import ./main { play }
+import ./seats
+
+with scenarios, test_tabs
+
+const taken = "Someone in that town already has this name."
+
+// Returns what the person is told, or "" if they now have that name.
+fn renaming(client: TestClient, name: Str) -> Text {
+  was = client.send(Server.account.my_name())
+  saved = client.send(Server.account.rename(Edit.of(was, name))) catch error {
+    return error.message
+  }
+
+  expect saved == name and client.send(Server.account.my_name()) == name
+  ""
+}
+
+test "someone with a player's name is refused a seat, and changes it on the invitation" {
+  play(() => {
+    friends = gather()
+    tab = guest("bo ").open_tab(friends.address())
+    tab.click("Take a seat")
+    expect tab.is_visible(taken) and tab.value("Your name") == "bo "
+    tab.type("Your name", "Bo B")
+    tab.click("Take a seat")
+    expect seen_by(friends.ann, friends.code).players.map(it => it.name)
+      == ["Ann", "Bo", "Cy", "Bo B"]
+  })
+}
+
+test "nobody takes the name of a player in any of their towns" {
+  play(() => {
+    (bo, _) = (gather().bo, guest("Ed"))
+    bo.send(Server.seats.join(open_village(guest("Di"))))
+    expect renaming(bo, "ANN") == taken and renaming(bo, " di") == taken
+    expect renaming(bo, "BO") == "" and renaming(bo, "Ed") == ""
+  })
+}
