@@ -2,8 +2,9 @@
 // none for a row that's being added, and `now` is none for one that's being removed.
 import server/private_rows { Private }
 import ../share/errand { Hand }
+import ../share/player_name { names_match }
 import ./parade { Parade, Turn }
-import ./state { HandKey, ParadeKey, State }
+import ./state { HandKey, Names, ParadeKey, State, UserName }
 import ./town { Town }
 
 // ## Towns
@@ -68,6 +69,26 @@ pub fn leaves_nothing(after: State, code: Str, now: Town?) -> Bool {
 }
 
 fn has_seat(town: Town?, id: Text) -> Bool { town is some(found) and found.players.has(id) }
+
+// ## Names
+
+// Two who were already seated with matching names may stay.
+pub fn seats_no_namesake(names: Names, was: Town?, now: Town?) -> Bool {
+  town = now else return true
+  town.players.all(id => has_seat(was, id) or not has_namesake(names, town, id))
+}
+
+// A name that matches the old one makes no match that wasn't there.
+pub fn renames_to_no_namesake(after: State, id: Text, was: UserName?, now: UserName?) -> Bool {
+  (some(earlier), some(later)) = (was, now) else return true
+  towns = after.towns.all_with_key(it => it.player, id).values()
+  names_match(earlier, later) or towns.all(town => not has_namesake(after.names, town, id))
+}
+
+fn has_namesake(names: Names, town: Town, id: Text) -> Bool {
+  own = names.get(id) else return false
+  town.players.any(other => other != id and names.get(other) is some(name) and names_match(name, own))
+}
 
 // ## Parades
 

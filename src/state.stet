@@ -108,6 +108,18 @@ pub State is saved_state.Stored {
     kept_in_order = tx.keeps_rule("seats stay in the order that people sat down", in_order)
     proved require kept_in_order
 
+    seated_apart =
+      towns.all_changes(before.towns, (_, was, now) => rules.seats_no_namesake(names, was, now))
+    kept_seated_apart = tx.keeps_rule("no new seat makes two players' names match", seated_apart)
+    proved require kept_seated_apart
+
+    renamed_apart = names.all_changes(before.names, (id, was, now) => {
+      rules.renames_to_no_namesake(after, id, was, now)
+    })
+
+    kept_renamed_apart = tx.keeps_rule("no rename makes two players' names match", renamed_apart)
+    proved require kept_renamed_apart
+
     marchers_stay = towns.all_changes(before.towns, (code, was, now) => {
       rules.keeps_marchers(after, code, was, now)
     })

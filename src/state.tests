@@ -147,6 +147,30 @@ fn reseated_by(actor: Str, seats: Str) -> Text? {
   broken_by(watched("eeee"), actor, db => db.towns.put("A", town_of(ids_in(seats))))
 }
 
+// The lobby, as an earlier release may have saved it, with two names that match.
+pub fn with_namesakes() -> State {
+  var db = lobby()
+  for (id, name) in [("ann", "Ann"), ("bo", "Bo"), ("cy", "bo "), ("di", "ANN"), ("ed", "Ed")] {
+    db.names.put(id, name)
+  }
+
+  db
+}
+
+test "no new seat makes two players' names match" {
+  (with_di, with_ed) = (town_of(ids_in("ann bo cy di")), town_of(ids_in("ann bo cy ed")))
+  expect broken_by(with_namesakes(), "ed", db => db.towns.put("A", with_ed)) is none
+  expect broken_by(with_namesakes(), "di", db => db.towns.put("A", with_di))
+    == "no new seat makes two players' names match"
+}
+
+test "no rename makes two players' names match" {
+  expect broken_by(with_namesakes(), "cy", db => db.names.put("cy", each("BO", "Ed"))) is none
+  expect broken_by(with_namesakes(), "ed", db => db.names.put("ed", "Ann")) is none
+  expect broken_by(with_namesakes(), "cy", db => db.names.put("cy", " ann"))
+    == "no rename makes two players' names match"
+}
+
 test "nobody loses their seat while marching" {
   (actor, without_cy) = (each("ann", "cy"), town_of(["ann", "bo"]))
   expect broken_by(marching("eee"), actor, db => db.towns.put("A", without_cy))
