@@ -11,7 +11,6 @@ The brief is silent on these, so each has an answer for now.
 - **May someone who is only watching skip a turn?** No. Anyone with the link can become a watcher, even after the host has removed them.
 - **May a host who is losing close the town?** Yes, and then no errand is revealed and all its scores go. Otherwise a parade that its players have abandoned would have to be skipped to its end.
 - **What if the host never comes back?** The others can finish the parade and leave, but nobody can start another or close the town. The next seat could become host instead.
-- **Must players' names differ?** No, so someone can take another's name, or one that's invisible. A town could refuse those, or number them.
 
 ## Rules that always hold
 
@@ -51,7 +50,12 @@ The brief is silent on these, so each has an answer for now.
 - Only the host can change a town's name, grid or pace, though the page has no way to yet.
 - Only the host can close a town, even mid-parade, and its parades and hands go with it.
 
+### Names
+- No new seat or rename makes two seated players' names match. Two names match if they're equal once spaces at either end and the case of A to Z are ignored.
+
 ## Other rules
+- Someone whose name matches a player's is refused a seat, and can change it on the invitation. That changes it in all their towns.
+- Players whose names already matched keep their seats and their names, and can still change a name's case or spaces.
 - A hand names six different houses, and has at least one errand of each kind. An errand's houses are at most three steps apart.
 - No errand is decided before the first turn, and some route makes all three of a hand come true. Different players' errands may agree or clash.
 - A hand's errands are decided in three different columns, at least one of them among the last two.

@@ -8,6 +8,8 @@ A route-drawing game for two to six friends, written in Stet. Each player is dea
 
 It needs no settings. Open a town and send its link to your friends, who can play as guests with just a name. To try it alone, open the link in a private window too. An account needs a mailed code, which is printed instead if mail isn't set up.
 
+Two players in a town can't have names that differ only by spaces at either end or the case of A to Z. Other look-alikes are allowed, such as "Bo" with a Cyrillic о, or "Zoë" and "ZOË".
+
 NOTES.md has the rules in full, and the choices made where the brief is silent.
 
 ## What's proved
@@ -41,6 +43,9 @@ NOTES.md has the rules in full, and the choices made where the brief is silent.
 - Nobody gains a seat while the town is locked. A town starts unlocked, and its host, and nobody else, can lock or unlock it at any time.
 - Seats stay in the order that people sat down, and a town is sent with its players in that order.
 - Only the host can change a town's name, grid or pace, or close it. Closing it deletes its parades and hands.
+
+**Names**
+- No new seat or rename makes two seated players' names match. Which names count as matching is only tested.
 
 ### Where the proofs stop
 - They end at the server's replies, and say nothing of the page, or of how long a reply takes. They trust Stet's store and its sign-in.

@@ -37,6 +37,16 @@ pub fn own_codes(db: State, user: User) -> List<Text> {
   db.towns.all_with_key(it => it.player, user.id).keys()
 }
 
+pub fn own_towns(db: State, user: User) -> List<Town> {
+  claim every code: Text {
+    if db.towns.row(code) is some(town) and town.players.has(user.id) {
+      any own in result { identical(own, town) }
+    }
+  }
+
+  db.towns.all_with_key(it => it.player, user.id).values()
+}
+
 // An outsider is shown no parades.
 pub fn parades(db: State, user: User, code: Str) -> List<(ParadeKey, Parade)> {
   claim every (key, saved) in result { identical(db.parades.row((code, key.1)), some(saved)) }

@@ -2,8 +2,11 @@
 import calls { Edit }
 import server/backend { Password, Session, User }
 import server/members
+import ../share/player_name { name_taken, names_match }
+import ./access
 import ./account_mail
 import ./state { database, Names, State }
+import ./town { Town }
 
 pub type UserName = state.UserName
 
@@ -18,9 +21,34 @@ export query is_guest(user: User?) -> Bool by anyone {
 }
 
 export mutation rename(user: User, edit db: State, name: Edit<UserName>) -> UserName {
-  new_name = name.over(name_of(db.names, user.id))
+  // Nobody in any of their towns gains a namesake.
+  claim if succeeds and (old db).names.row(user.id) is some(was) {
+    every code: Text, other: Text {
+      if db.is_seated(code, user.id)
+          and db.is_seated(code, other)
+          and other != user.id
+          and db.names.row(other) is some(theirs) {
+        not names_match(theirs, result) or names_match(theirs, was)
+      }
+    }
+  }
+
+  old_name = name_of(db.names, user.id)
+  new_name = name.over(old_name)
+  if not names_match(old_name, new_name) {
+    check_name_is_free(db.names, access.own_towns(db, user), user, new_name)
+  }
+
   db.names.put(user.id, new_name)
   new_name
+}
+
+pub fn check_name_is_free(names: Names, towns: [Town], user: User, name: Str) {
+  if towns.any(town => is_taken(names, town, user, name)) { fail calls.invalid(name_taken) }
+}
+
+fn is_taken(names: Names, town: Town, user: User, name: Str) -> Bool {
+  town.players.any(id => id != user.id and names_match(name_of(names, id), name))
 }
 
 // A guest needs only a name, so a friend who is sent a link can play at once.

@@ -5,6 +5,7 @@ import server/scenarios {
 }
 import ./friends { gather, refusal, seen_by }
 import ./main { play }
+import ./seats
 
 // `Server.FILE.NAME(…)` makes the call that the page would. A client's `send` sends it and returns
 // the result, or fails as it would on the page. `post_call` returns the whole reply.
@@ -105,4 +106,11 @@ test "a new account starts with no towns, and signs out of every tab" with scena
     open_tab("/account").click("Sign out")
     expect tab.is_visible("Sign in")
   })
+}
+
+test "players whose saved names match can keep them, or change them" {
+  var db = state.with_namesakes()
+  (cy, name) = (backend.fake_user("cy"), each("bo ", "BO", "Cy"))
+  expect rename(cy, edit db, Edit.of("bo ", name)) == name
+  seats.join(cy, edit db, "A")
 }

@@ -1,7 +1,8 @@
 // Players have to be told apart by their names.
 import calls { Edit }
+import tasks
 import test_tabs
-import server/scenarios { TestClient }
+import server/scenarios { TestClient, wait }
 import ./account { guest }
 import ./friends { gather, open_village, refusal, seen_by }
 import ./main { play }
@@ -28,6 +29,10 @@ test "someone with a player's name is refused a seat, and changes it on the invi
     tab = guest("bo ").open_tab(friends.address())
     tab.click("Take a seat")
     expect tab.is_visible(taken) and tab.value("Your name") == "bo "
+    tab.type("Your name", "CY")
+    tab.click("Take a seat")
+    expect tab.is_visible(taken) and seen_by(friends.ann, friends.code).players.size == 3
+    wait(1s)
     tab.type("Your name", "Bo B")
     tab.click("Take a seat")
     expect seen_by(friends.ann, friends.code).players.map(it => it.name)
@@ -41,5 +46,23 @@ test "nobody takes the name of a player in any of their towns" {
     bo.send(Server.seats.join(open_village(guest("Di"))))
     expect renaming(bo, "ANN") == taken and renaming(bo, " di") == taken
     expect renaming(bo, "BO") == "" and renaming(bo, "Ed") == ""
+  })
+}
+
+test "when two seats and a rename race for one name, just one gets it" {
+  play(() => {
+    friends = gather()
+    late = ["Di", "DI"].map(name => guest(name))
+    answers = simulate(only: [], () => {
+      tasks.map_index(3, i => {
+        if i < 2 {
+          refusal(late[i], Server.seats.join(friends.code))
+        } else {
+          renaming(friends.bo, "di ")
+        }
+      })
+    })
+
+    expect answers.sorted() == ["", taken, taken]
   })
 }

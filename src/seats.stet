@@ -3,6 +3,7 @@ import calls
 import server/backend { User }
 import ../share/limits { max_players }
 import ./access
+import ./account
 import ./state { State }
 import ./town { Town }
 
@@ -23,6 +24,7 @@ export mutation join(user: User, edit db: State, code: Text) {
   if town.is_locked { fail calls.forbidden("The host has locked the seats.") }
   if town.players.size >= max_players { fail calls.invalid("Every seat in this town is taken.") }
   check_room_for_town(db, user)
+  account.check_name_is_free(db.names, [town], user, account.name_of(db.names, user.id))
   db.towns.put(code, Town { ..town, players: town.players + [user.id] })
 }
 

@@ -20,6 +20,8 @@ pub data TownIndexes { player: store.Index<Text> }
 
 pub TownIndexes is store.Indexes<Text, Town> {
   fn add_keys(edit self, _code: Text, town: Town) {
+    claim every id: Text { @player.has(id) == ((old @player).has(id) or town.players.has(id)) }
+
     for id in town.players { @player.add(id) }
   }
 }

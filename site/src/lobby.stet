@@ -1,15 +1,19 @@
 // Gathering players: inviting them, seating them and setting off.
 import avatar { Avatar }
 import browser { window }
+import editing { Draft }
 import icons { Icon }
 import router
 import widgets/dialog
 import widgets/toasts
 import ../../share/limits { max_parades, max_players, min_players }
+import ../../share/player_name { name_taken }
+import ../../src/account { UserName }
 import ../../src/parades
 import ../../src/seats
 import ../../src/town_view { Player, TownView }
 import ../../src/towns
+import ./layout { Field }
 
 pub view JoinCard(town: TownView) {
   <section class="card stack">
@@ -23,11 +27,48 @@ pub view JoinCard(town: TownView) {
       } else {
         <p>"You can still take a seat, to watch it and read the scores."</p>
       }
-      <button class="primary" on.click={await Server.seats.join(town.code)}>"Take a seat"</button>
+      <TakeSeat code={town.code}/>
     } else {
       <p>"All {max_players} seats are taken. You can join here if one comes free."</p>
     }
   </section>
+}
+
+// Someone who is refused because of their name can change it here.
+view TakeSeat(code: Text) {
+  live name = Server.account.my_name()
+  var refused_name: Text? = none
+
+  fn sit_down() {
+    await Server.seats.join(code) catch error {
+      if error.message != name_taken { fail error }
+      @refused_name = @name
+    }
+  }
+
+  if @refused_name is some(refused) and @name is some(name) {
+    <SeatNameForm name={name} is_taken={name == refused} on.save={await sit_down()}/>
+  } else {
+    <button class="primary" on.click={await sit_down()}>"Take a seat"</button>
+  }
+}
+
+view SeatNameForm(name: UserName, is_taken: Bool, on.save) {
+  var draft = Draft.of(name)
+
+  <form
+    edits={edit @draft}
+    key={1}
+    on.submit={
+      await Server.account.rename(form)
+      await on.save()
+    }
+  >
+    if is_taken { <p class="alert warning" role="alert">{name_taken}</p> }
+    <Field label="Your name" value={edit @draft} required autocomplete="nickname" autofocus/>
+    <small class="muted">"This changes it in all your towns."</small>
+    <button class="primary">"Take a seat"</button>
+  </form>
 }
 
 pub view Invitation(code: Text, is_locked: Bool) {
