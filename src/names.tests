@@ -1,8 +1,9 @@
 // Players have to be told apart by their names.
 import calls { Edit }
+import json
 import tasks
 import test_tabs
-import server/scenarios { TestClient, wait }
+import server/scenarios { TestClient, anonymous, wait }
 import ./account { guest }
 import ./friends { gather, open_village, refusal, seen_by }
 import ./main { play }
@@ -64,5 +65,18 @@ test "when two seats and a rename race for one name, just one gets it" {
     })
 
     expect answers.sorted() == ["", taken, taken]
+  })
+}
+
+fn is_let_in_as_guest(name: Str) -> Bool {
+  reply = anonymous().post("/_calls/account/become_guest", json.fill(`{"name": ?}`, name))
+  expect reply.status() < 500
+  reply.status() == 200
+}
+
+test "a guest's name has to be one line that can be seen" {
+  play(() => {
+    for name in ["李雷", "🎺"] { expect is_let_in_as_guest(name) }
+    for name in ["a\nb", "\u{3164}", "\u{202e}oB"] { expect not is_let_in_as_guest(name) }
   })
 }
