@@ -5,6 +5,7 @@ import server/private_rows { Private }
 import server/saved_state
 import server/store
 import ../share/errand { Hand }
+import ../share/player_name { is_legible }
 import ./parade { Parade }
 import ./rules
 import ./town { Town }
@@ -20,7 +21,9 @@ pub data TownIndexes { player: store.Index<Text> }
 
 pub TownIndexes is store.Indexes<Text, Town> {
   fn add_keys(edit self, _code: Text, town: Town) {
-    claim every id: Text { @player.has(id) == ((old @player).has(id) or town.players.has(id)) }
+    claim every id: Text {
+      @player.has(id) == ((old @player).has(id) or town.players.has(id))
+    }
 
     for id in town.players { @player.add(id) }
   }
@@ -70,6 +73,11 @@ pub State is saved_state.Stored {
     only_own_name = names.all_changes(before.names, (member_id, _, _) => member_id == tx.user_id)
     kept_only_own_name = tx.keeps_rule("nobody sets someone else's name", only_own_name)
     proved require kept_only_own_name
+
+    legible =
+      names.all_changes(before.names, (_, _, now) => now.map(name => is_legible(name)) != false)
+    kept_legible = tx.keeps_rule("a new name is legible", legible)
+    proved require kept_legible
 
     host_decides =
       towns.all_changes(before.towns, (_, was, now) => rules.host_decides(tx.user_id, was, now))

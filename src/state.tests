@@ -73,6 +73,11 @@ test "nobody sets someone else's name" {
     == "nobody sets someone else's name"
 }
 
+test "a new name is legible" {
+  (id, name) = (each("ann", "flo"), each("a\nb", "\u{3164}"))
+  expect broken_by(with_namesakes(), id, db => db.names.put(id, name)) == "a new name is legible"
+}
+
 test "only its host opens, hands over or closes a town" {
   rule = "only its host opens, hands over or closes a town"
   expect broken_by(lobby(), "bo", db => db.towns.put("B", town_of(["bo"]))) is none
