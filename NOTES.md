@@ -52,6 +52,7 @@ The brief is silent on these, so each has an answer for now.
 
 ### Names
 - No new seat or rename makes two seated players' names match. Two names match if they're equal once spaces at either end and the case of A to Z are ignored.
+- A new name holds no control character, and none of U+2028 to U+202E or U+2066 to U+2069. Nor is it only blanks, counting U+115F, U+1160, U+2800, U+3164, U+FE0F and U+FFA0. A name that's already saved stays usable.
 
 ## Other rules
 - Someone whose name matches a player's is refused a seat, and can change it on the invitation. That changes it in all their towns.

@@ -45,7 +45,9 @@ NOTES.md has the rules in full, and the choices made where the brief is silent.
 - Only the host can change a town's name, grid or pace, or close it. Closing it deletes its parades and hands.
 
 **Names**
-- No new seat or rename makes two seated players' names match. Which names count as matching is only tested.
+- No new seat or rename makes two seated players' names match.
+- No sign-up or rename saves a name that has a control character or is only blanks.
+- Which names match, and which characters those are, is only tested.
 
 ### Where the proofs stop
 - They end at the server's replies, and say nothing of the page, or of how long a reply takes. They trust Stet's store and its sign-in.

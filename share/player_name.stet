@@ -8,8 +8,6 @@ pub fn names_match(first: Str, second: Str) -> Bool { plain(first) == plain(seco
 
 fn plain(name: Str) -> Text { unicode.trim(name).lower_ascii() }
 
-pub const name_illegible = "Enter a name that can be seen, with no control characters."
-
 pub fn is_legible(name: Str) -> Bool {
   not name.chars.any(is_control) and not name.chars.all(is_blank)
 }

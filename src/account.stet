@@ -2,13 +2,17 @@
 import calls { Edit }
 import server/backend { Password, Session, User }
 import server/members
-import ../share/player_name { name_taken, names_match }
+import ../share/player_name { is_legible, name_taken, names_match }
 import ./access
 import ./account_mail
 import ./state { database, Names, State }
 import ./town { Town }
 
 pub type UserName = state.UserName
+
+// A name that's already saved may not be one of these.
+pub type NewName = UserName
+  where is_legible(it), "Enter a name that can be seen, with no control characters."
 
 pub fn name_of(names: Names, user_id: Str) -> UserName {
   names.get(user_id) else panic("every way of joining saves a name")
@@ -35,6 +39,11 @@ export mutation rename(user: User, edit db: State, name: Edit<UserName>) -> User
 
   old_name = name_of(db.names, user.id)
   new_name = name.over(old_name)
+  if new_name == old_name { return old_name }
+  if not is_legible(new_name) {
+    fail calls.invalid("Enter a name that can be seen, with no control characters.")
+  }
+
   if not names_match(old_name, new_name) {
     check_name_is_free(db.names, access.own_towns(db, user), user, new_name)
   }
@@ -52,7 +61,7 @@ fn is_taken(names: Names, town: Town, user: User, name: Str) -> Bool {
 }
 
 // A guest needs only a name, so a friend who is sent a link can play at once.
-export mutation become_guest(edit session: Session, name: UserName) by anyone {
+export mutation become_guest(edit session: Session, name: NewName) by anyone {
   safe to repeat
 
   session.response = members.sign_up_as_guest(
@@ -71,7 +80,7 @@ export mutation become_guest(edit session: Session, name: UserName) by anyone {
 // that adds the user.
 export mutation join(
   edit session: Session,
-  name: UserName,
+  name: NewName,
   email: Text,
   password: Password,
   code: Text?,

@@ -114,3 +114,11 @@ test "players whose saved names match can keep them, or change them" {
   expect rename(cy, edit db, Edit.of("bo ", name)) == name
   seats.join(cy, edit db, "A")
 }
+
+test "someone whose saved name would now be refused can still sit down, keep it or change it" {
+  var db = state.with_namesakes()
+  (ed, name) = (backend.fake_user("ed"), each("\u{3164}", "Ed"))
+  db.names.put("ed", "\u{3164}")
+  seats.join(ed, edit db, "A")
+  expect rename(ed, edit db, Edit.of("\u{3164}", name)) == name
+}

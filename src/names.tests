@@ -2,7 +2,7 @@
 import calls { Edit }
 import json
 import tasks
-import test_tabs
+import test_tabs { open_tab }
 import server/scenarios { TestClient, anonymous, wait }
 import ./account { guest }
 import ./friends { gather, open_village, refusal, seen_by }
@@ -78,5 +78,31 @@ test "a guest's name has to be one line that can be seen" {
   play(() => {
     for name in ["李雷", "🎺"] { expect is_let_in_as_guest(name) }
     for name in ["a\nb", "\u{3164}", "\u{202e}oB"] { expect not is_let_in_as_guest(name) }
+  })
+}
+
+test "each form says why it refuses a name" {
+  play(() => {
+    (unseen, why) = ("\u{3164}", "Enter a name that can be seen, with no control characters.")
+    var tab = open_tab("/")
+    tab.type("Your name", "x".repeat(31))
+    tab.click("Play as a guest")
+    expect tab.is_visible("Enter a name of up to 30 characters.")
+    tab.type("Your name", unseen)
+    tab.click("Play as a guest")
+    expect tab.is_visible(why)
+
+    tab = open_tab("/", browser: "phone")
+    tab.click("Create an account")
+    tab.type("Email", "di@example.com")
+    tab.type("Name", unseen)
+    tab.type("Password", "a-password")
+    tab.click("Join")
+    expect tab.is_visible(why)
+
+    tab = guest("Ed").open_tab("/account")
+    tab.type("Your name", unseen)
+    tab.click("Save name")
+    expect tab.is_visible(why)
   })
 }
