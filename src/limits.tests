@@ -1,0 +1,48 @@
+// One stranger can only store so much.
+import server/scenarios { anonymous, wait }
+import ./account { joined }
+import ./friends { open_village }
+import ./main { play }
+import ./seats
+import ./towns
+
+with scenarios
+
+test "nobody opens a town while hosting ten" {
+  play(() => {
+    (ann, bos_town) = (joined("Ann"), open_village(joined("Bo")))
+    codes = List.filled_by(10, _ => open_village(ann))
+    too_many = "You can't open a town while you host 10 or more. Close one first."
+    expect open_village(ann) fails e and e.message == too_many
+    ann.send(Server.seats.join(bos_town))
+    ann.send(Server.towns.close(codes[0]))
+    _ = open_village(ann)
+    expect open_village(ann) fails e and e.message == too_many
+  })
+}
+
+// Makes guests until one is refused, or there are a hundred.
+fn guests_let_in() -> Int {
+  for count in 0..100 {
+    status = anonymous().post_call(Server.account.become_guest("Mal")).status()
+    if status == 429 { return count }
+    expect status == 200
+  }
+
+  100
+}
+
+test "one address gets 60 sign-ups at once, of either kind, and 60 more each hour" {
+  set_time_limit(120s)
+  play(() => {
+    _ = joined("Ann")
+    expect guests_let_in() == 59
+    expect anonymous()
+        .send(Server.account.join("Bo", "bo@example.com", "a-password", "123456")) fails e
+      and e.status == 429
+    wait(30m)
+    expect guests_let_in() == 30
+    wait(5h)
+    expect guests_let_in() == 60
+  })
+}
