@@ -17,7 +17,7 @@ pub type UserName = Text
 // By user id. Players are shown these, and never each other's email addresses.
 pub type Names = store.Table<Text, UserName>
 
-pub data TownIndexes { player: store.Index<Text> }
+pub data TownIndexes { player: store.Index<Text>, host: store.Index<Text> }
 
 pub TownIndexes is store.Indexes<Text, Town> {
   fn add_keys(edit self, _code: Text, town: Town) {
@@ -25,7 +25,10 @@ pub TownIndexes is store.Indexes<Text, Town> {
       @player.has(id) == ((old @player).has(id) or town.players.has(id))
     }
 
+    claim every id: Text { @host.has(id) == ((old @host).has(id) or town.host == id) }
+
     for id in town.players { @player.add(id) }
+    @host.add(town.host)
   }
 }
 
@@ -84,6 +87,15 @@ pub State is saved_state.Stored {
     kept_host_decides =
       tx.keeps_rule("only its host opens, hands over or closes a town", host_decides)
     proved require kept_host_decides
+
+    hosts_few = towns.all_new_values(
+      before.towns,
+      town => town.host,
+      host => towns.count_by(it => it.host, host) <= 10,
+    )
+
+    kept_hosts_few = tx.keeps_rule("nobody opens a town while hosting ten", hosts_few)
+    proved require kept_hosts_few
 
     host_sets_up =
       towns.all_changes(before.towns, (_, was, now) => rules.host_sets_up(tx.user_id, was, now))

@@ -87,6 +87,17 @@ test "only its host opens, hands over or closes a town" {
   expect broken_by(lobby(), "bo", db => db.towns.remove("A")) == rule
 }
 
+test "nobody opens a town while hosting ten" {
+  (hosted, town) = (each(9, 10, 50), town_of(["bo"]))
+  var before = lobby()
+  for i in 0..hosted { before.towns.put("B{i}", town) }
+  expect broken_by(before, "bo", db => db.towns.put("C", town))
+    == if hosted < 10 { none } else { "nobody opens a town while hosting ten" }
+
+  // Those who already host more keep them, and can play in them.
+  expect broken_by(before, "cy", db => db.towns.put("B0", town_of(["bo", "cy"]))) is none
+}
+
 test "only its host changes a town's name, grid or pace" {
   town = town_of(["ann", "bo", "cy"])
   changed = each(
