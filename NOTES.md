@@ -47,6 +47,7 @@ The brief is silent on these, so each has an answer for now.
 - Nobody gains a seat while the town is locked. It starts unlocked, and its host, and nobody else, can lock or unlock it at any time.
 - Only a player or their host can give up that player's seat.
 - Nobody who is in a parade can leave or be removed until it ends.
+- Nobody can open a town while hosting ten. Those who already host more keep them.
 - Only the host can change a town's name, grid or pace, though the page has no way to yet.
 - Only the host can close a town, even mid-parade, and its parades and hands go with it.
 
@@ -62,6 +63,7 @@ The brief is silent on these, so each has an answer for now.
 - A hand's errands are decided in three different columns, at least one of them among the last two.
 - A short parade can end before everyone has had a turn. In a city it can't.
 - A town seats up to six, and one person can be in up to 50 towns.
+- Guests and accounts count together toward an address's 60 sign-ups, and so does a try with a wrong code. Asking for a code doesn't. A whole IPv6 /48 is one address.
 - The host can't leave. Closing a town deletes it for everyone.
 - Removing a player frees their seat, and isn't a ban: the link still works for them, unless the seats are locked.
 - While the seats are locked, the invitation says so in place of its button. Players see that they're locked, and play and leave as before.

@@ -12,6 +12,10 @@ Two players in a town can't have names that differ only by spaces at either end 
 
 NOTES.md has the rules in full, and the choices made where the brief is silent.
 
+## Limits
+- Nobody can open a town while hosting ten, or be in more than 50.
+- One address gets 60 sign-ups at once, and 60 more each hour. A restart begins that count afresh.
+
 ## What's proved
 **The route**
 - It only goes a block east, north or south, and never reuses a corner or runs along the boundary. It can always go east until it has ended.
@@ -42,6 +46,7 @@ NOTES.md has the rules in full, and the choices made where the brief is silent.
 - Nobody is seated by someone else. Only you or your host can give up your seat, and not while you're marching. At any other time, anyone but the host can leave or be removed.
 - Nobody gains a seat while the town is locked. A town starts unlocked, and its host, and nobody else, can lock or unlock it at any time.
 - Seats stay in the order that people sat down, and a town is sent with its players in that order.
+- Nobody opens a town while hosting ten.
 - Only the host can change a town's name, grid or pace, or close it. Closing it deletes its parades and hands.
 
 **Names**
@@ -65,7 +70,7 @@ NOTES.md has the rules in full, and the choices made where the brief is silent.
 - That no reply, even from an export that's added later, tells a watcher, a stranger or a visitor what was dealt.
 - That no generated request panics. Those can't repeat a mailed code, so they never set a forgotten password.
 - Standings, the order in which parades are listed, and the list of your towns.
-- That a town can be opened, joined and closed, the limit of 50 towns, and the words of each refusal.
+- That a town can be opened, joined and closed, the limits of 50 towns and 60 sign-ups, and the words of each refusal.
 - Calls that race, lost replies, crashes and restarts.
 - Accounts, guests and everything on the page, including how it draws the end. The compiler checks that it has just one way to sign out, and that this warns a guest is tested.
 

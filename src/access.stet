@@ -37,6 +37,8 @@ pub fn own_codes(db: State, user: User) -> List<Text> {
   db.towns.all_with_key(it => it.player, user.id).keys()
 }
 
+pub fn hosted_count(db: State, user: User) -> Int { db.towns.count_by(it => it.host, user.id) }
+
 pub fn own_towns(db: State, user: User) -> List<Town> {
   claim every code: Text {
     if db.towns.row(code) is some(town) and town.players.has(user.id) {

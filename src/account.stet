@@ -2,6 +2,7 @@
 import calls { Edit }
 import server/backend { Password, Session, User }
 import server/members
+import server/rate
 import ../share/player_name { is_legible, name_taken, names_match }
 import ./access
 import ./account_mail
@@ -60,10 +61,16 @@ fn is_taken(names: Names, town: Town, user: User, name: Str) -> Bool {
   town.players.any(id => id != user.id and names_match(name_of(names, id), name))
 }
 
+// Stet's own limit counts guests and accounts separately, and this one counts them together.
+const sign_ups = rate.Rate { name: "sign_ups", n: 60, per: 1h, burst: 60 }
+
+fn count_sign_up(session: Session) { rate.enforce(sign_ups, "{session.request.source()}") }
+
 // A guest needs only a name, so a friend who is sent a link can play at once.
 export mutation become_guest(edit session: Session, name: NewName) by anyone {
   safe to repeat
 
+  count_sign_up(session)
   session.response = members.sign_up_as_guest(
     session.request,
     members.allow_guests(),
@@ -88,6 +95,7 @@ export mutation join(
   safe to repeat
 
   account_mail.check_can_send()
+  if code is not none { count_sign_up(session) }
   backend.sign_up_with_code(edit session, email, password, code, database, (draft, user) => {
     draft.state.names.insert(user.id, name)
   })

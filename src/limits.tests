@@ -1,6 +1,7 @@
 // One stranger can only store so much.
+import tasks
 import server/scenarios { anonymous, wait }
-import ./account { joined }
+import ./account { guest, joined }
 import ./friends { open_village }
 import ./main { play }
 import ./seats
@@ -18,6 +19,21 @@ test "nobody opens a town while hosting ten" {
     ann.send(Server.towns.close(codes[0]))
     _ = open_village(ann)
     expect open_village(ann) fails e and e.message == too_many
+  })
+}
+
+test "of several towns that are opened at once, just one is the tenth" {
+  play(() => {
+    ann = guest("Ann")
+    for _ in 0..9 { _ = open_village(ann) }
+    statuses = simulate(only: [], () => {
+      tasks.map_index(
+        3,
+        _ => ann.post_call(Server.towns.open("Ambridge", :village, :brisk)).status(),
+      )
+    })
+
+    expect statuses.count(status => status == 200) == 1 and statuses.all(status => status < 500)
   })
 }
 

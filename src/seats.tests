@@ -98,7 +98,11 @@ test "only the host can close a town" {
 test "nobody is in more than 50 towns" {
   play(() => {
     (ann, code) = (joined("Ann"), open_village(joined("Bo")))
-    for _ in 0..50 { _ = open_village(ann) }
+    for _ in 0..5 {
+      host = guest("Cy")
+      for _ in 0..10 { ann.send(Server.seats.join(open_village(host))) }
+    }
+
     too_many = "You're already in 50 towns. Leave or close one first."
     expect open_village(ann) fails e and e.message == too_many
     expect refusal(ann, Server.seats.join(code)) == too_many

@@ -1,4 +1,5 @@
 // Opening a town, looking at it and closing it.
+import calls
 import clock
 import server/backend { User }
 import ../share/grid { Grid }
@@ -29,9 +30,15 @@ export query find(_user: User, db: State, code: Text) -> Text {
   tidied
 }
 
+const max_hosted_towns = 10
+
 // Returns the new town's code.
 export mutation open(user: User, edit db: State, name: TownName, grid: Grid, pace: Pace) -> Text {
   claim never uses access.hand
+
+  if access.hosted_count(db, user) >= max_hosted_towns {
+    fail calls.invalid("You can't open a town while you host {max_hosted_towns} or more. Close one first.")
+  }
 
   seats.check_room_for_town(db, user)
   var code = random_code()
