@@ -1,0 +1,52 @@
+// The players here are guests, since an account's session would end before their towns do.
+import test_tabs
+import server/scenarios { day, kill, stored_rows, wait }
+import ./account { guest }
+import ./friends { next_turn, open_village, refusal, seen_by }
+import ./main { play }
+import ./parades
+import ./seats
+import ./town_list
+import ./towns
+
+with scenarios, test_tabs
+
+test "a town that never has a parade goes after 14 days, even across a restart" {
+  play(() => {
+    (ann, bo) = (guest("Ann"), guest("Bo"))
+    code = open_village(ann)
+    wait(day * 10)
+    bo.send(Server.seats.join(code))
+    wait(day * 3)
+    expect seen_by(ann, code).players.size == 2
+
+    kill()
+    downtime = each(0s, day * 2 - 1s)
+    wait(downtime)
+    scenarios.start([])
+    wait(day * 2 - downtime)
+    expect bo.open_tab("/towns/{code}")
+      .is_visible("No town has that code. It may have been closed.")
+    for player in [ann, bo] { expect player.send(Server.town_list.mine()).is_empty() }
+  })
+}
+
+test "a town goes 90 days after its latest block, even mid-parade, and a skip doesn't keep it" {
+  play(() => {
+    (ann, bo) = (guest("Ann"), guest("Bo"))
+    code = open_village(ann)
+    bo.send(Server.seats.join(code))
+    ann.send(Server.parades.start(code, 1))
+    wait(day * 80)
+    ann.send(Server.parades.march(next_turn(ann, code), :east))
+    wait(day * 20)
+    ann.send(Server.parades.skip_turn(next_turn(ann, code)))
+    wait(day * 69)
+    expect stored_rows("parades").size == 1 and stored_rows("hands").size == 2
+    expect seen_by(ann, code).parades.size == 1
+
+    wait(day * 2)
+    expect refusal(ann, Server.seats.join(code)).starts_with("No town has that code.")
+    for table in ["towns", "parades", "hands"] { expect stored_rows(table).is_empty() }
+  })
+}
