@@ -49,7 +49,11 @@ The brief is silent on these, so each has an answer for now.
 - Nobody who is in a parade can leave or be removed until it ends.
 - Nobody can open a town while hosting ten. Those who already host more keep them.
 - Only the host can change a town's name, grid or pace, though the page has no way to yet.
-- Only the host can close a town, even mid-parade, and its parades and hands go with it.
+- Only the host can close a town, even mid-parade, and its parades and hands go with it. An idle town is the one exception.
+
+### Idle towns and guests
+- A town is deleted, as if closed, 90 days after its latest parade start or marched block, even mid-parade. One that never had a parade goes 14 days after it was opened. Looking, sitting down and skipping don't postpone that.
+- No town is removed before its time, except by its host closing it, and deleting an idle town reveals no errand.
 
 ### Names
 - No new seat or rename makes two seated players' names match. Two names match if they're equal once spaces at either end and the case of A to Z are ignored.

@@ -1,8 +1,9 @@
 // The players here are guests, since an account's session would end before their towns do.
+import json
 import test_tabs
 import server/scenarios { day, kill, stored_rows, wait }
 import ./account { guest }
-import ./friends { next_turn, open_village, refusal, seen_by }
+import ./friends { latest, next_turn, open_village, refusal, seen_by }
 import ./main { play }
 import ./parades
 import ./seats
@@ -48,5 +49,42 @@ test "a town goes 90 days after its latest block, even mid-parade, and a skip do
     wait(day * 2)
     expect refusal(ann, Server.seats.join(code)).starts_with("No town has that code.")
     for table in ["towns", "parades", "hands"] { expect stored_rows(table).is_empty() }
+  })
+}
+
+test "a player who is looking on as a town is deleted is sent nobody else's errands" {
+  play(() => {
+    (ann, bo) = (guest("Ann"), guest("Bo"))
+    code = open_village(ann)
+    bo.send(Server.seats.join(code))
+    ann.send(Server.parades.start(code, 1))
+    hands = [
+      json.encode(latest(ann, code).marchers[0].hand),
+      json.encode(latest(bo, code).marchers[1].hand),
+    ]
+    wait(day * 90 - 10s)
+    tab = bo.open_tab("/towns/{code}")
+    expect tab.is_visible("Ann's turn")
+    wait(20s)
+    expect tab.is_visible("No town has that code. It may have been closed.")
+    expect hands.map(hand => tab.received_text().contains(hand)) == [false, true]
+  })
+}
+
+test "a block that's marched as the time runs out is either refused or keeps the town" {
+  play(() => {
+    (ann, bo) = (guest("Ann"), guest("Bo"))
+    code = open_village(ann)
+    bo.send(Server.seats.join(code))
+    ann.send(Server.parades.start(code, 1))
+    (east, began) =
+      (Server.parades.march(next_turn(ann, code), :east), latest(ann, code).turn_began)
+    wait(
+      Duration.from_ms((began + day * 90).ms() - scenarios.checkpoint().at + each(-1, 0, 1, 2_000))
+    )
+    answer = simulate(only: [], () => refusal(ann, east))
+    wait(1m)
+    expect answer == "" or answer.starts_with("No town has that code.")
+    expect stored_rows("towns").size == if answer == "" { 1 } else { 0 }
   })
 }

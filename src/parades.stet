@@ -8,6 +8,7 @@ import ../share/route { Direction, one_block_from, Route }
 import ../share/limits { max_parades, min_players }
 import ./access
 import ./dealer
+import ./idle_towns
 import ./parade { Parade }
 import ./state { HandKey, ParadeKey, State }
 
@@ -33,6 +34,7 @@ export mutation start(user: User, edit db: State, edit tx: Tx, code: Text, numbe
   parade = Parade { players, pace: town.pace, route: Route(town.grid), turn_began: tx.now }
   db.parades.insert((code, number), parade)
   deal_hands(edit db.hands, code, number, parade)
+  idle_towns.postpone(edit db, code, tx.now)
 }
 
 // Seats may have changed since the previous parade, so this goes by its players and not its number.
@@ -99,6 +101,7 @@ export mutation march(user: User, edit db: State, edit tx: Tx, seen: TurnId, dir
   if parade.route.obstacle(direction) is some(obstacle) { fail calls.invalid(obstacle.message) }
   parade.march(direction, tx.now)
   db.parades.put(seen.parade_key(), parade)
+  idle_towns.postpone(edit db, seen.code, tx.now)
 }
 
 // The page asks this, since its own clock may be wrong.

@@ -3,6 +3,7 @@ import server/backend
 import server/http
 import ./account
 import ./account_mail
+import ./idle_towns
 import ./parades
 import ./reset
 import ./seats
@@ -21,6 +22,7 @@ pub fn add(edit router: backend.Router) {
   parades.add_routes(edit router)
   reset.add_routes(edit router)
   backend.add_sign_out(edit router, database)
+  idle_towns.add_job(edit router)
   router.background(() => account_mail.send_codes(database))
   router.background(() => account_mail.send_links(database))
 }

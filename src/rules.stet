@@ -14,6 +14,10 @@ pub fn host_decides(actor: Str, was: Town?, now: Town?) -> Bool {
   town.host == actor or now?.host == town.host
 }
 
+pub fn deletes_idle(time: Moment, was: Town?, now: Town?) -> Bool {
+  now is none and was?.expires is some(expires) and expires <= time
+}
+
 pub fn host_sets_up(actor: Str, was: Town?, now: Town?) -> Bool {
   (some(earlier), some(later)) = (was, now) else return true
   earlier.host == actor
@@ -51,6 +55,17 @@ pub fn keeps_seat_order(was: Town?, now: Town?) -> Bool {
 // Anyone who isn't in `seats` is a newcomer, and comes after all who are.
 fn sat_before(seats: [Text], first: Text, second: Text) -> Bool {
   (seats.find(first) else seats.size) < (seats.find(second) else seats.size)
+}
+
+// Every town has a time, which only play postpones.
+pub fn times_town(time: Moment, before: State, after: State, code: Text, was: Town?, now: Town?) -> Bool {
+  later = now else return true
+  earlier = was else return later.expires == time + 24h * 14
+  is_played = not after.parades.all_changes(before.parades, (key, old_parade, new_parade) => {
+    key.0 != code or old_parade?.route == new_parade?.route
+  })
+
+  later.expires == earlier.expires or (is_played and later.expires == time + 24h * 90)
 }
 
 // Closing a town is allowed at any time, since its parades go with it.
@@ -131,6 +146,11 @@ pub fn passes_the_lead(before: State, key: ParadeKey, was: Parade?, now: Parade?
   if order.has(leader) { return order.last() == leader }
   successor = previous.players.first_where(id => order.has(id)) else return true
   order[0] == successor
+}
+
+pub fn keeps_town(time: Moment, after: State, key: ParadeKey, was: Parade?, now: Parade?) -> Bool {
+  later = now else return true
+  was?.route == later.route or after.towns.get(key.0)?.expires == time + 24h * 90
 }
 
 pub fn extends_in_turn(actor: Str, was: Parade?, now: Parade?) -> Bool {

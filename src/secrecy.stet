@@ -7,6 +7,7 @@ import ../share/errand { Hand }
 import ../share/route { Direction }
 import ./access
 import ./account
+import ./idle_towns
 import ./parades { TurnId }
 import ./seats
 import ./state { HandKey, State, UserName }
@@ -79,6 +80,12 @@ pub fn close_ignores_hands(edit trial: Trial, user: User, code: Text) -> ProofOn
   claim result
 
   trial.ends_alike((edit db, edit _tx) => towns.close(user, edit db, code))
+}
+
+pub fn expiry_ignores_hands(edit trial: Trial, code: Text) -> ProofOnly<Bool> fails nothing {
+  claim result
+
+  trial.ends_alike((edit db, edit tx) => idle_towns.expire(edit db, edit tx, code))
 }
 
 pub fn join_ignores_hands(edit trial: Trial, user: User, code: Text) -> ProofOnly<Bool>

@@ -17,7 +17,7 @@ pub type UserName = Text
 // By user id. Players are shown these, and never each other's email addresses.
 pub type Names = store.Table<Text, UserName>
 
-pub data TownIndexes { player: store.Index<Text>, host: store.Index<Text> }
+pub data TownIndexes { player: store.Index<Text>, host: store.Index<Text>, expires: store.Due }
 
 pub TownIndexes is store.Indexes<Text, Town> {
   fn add_keys(edit self, _code: Text, town: Town) {
@@ -29,6 +29,7 @@ pub TownIndexes is store.Indexes<Text, Town> {
 
     for id in town.players { @player.add(id) }
     @host.add(town.host)
+    @expires.add(town.expires)
   }
 }
 
@@ -82,10 +83,14 @@ pub State is saved_state.Stored {
     kept_legible = tx.keeps_rule("a new name is legible", legible)
     proved require kept_legible
 
-    host_decides =
-      towns.all_changes(before.towns, (_, was, now) => rules.host_decides(tx.user_id, was, now))
-    kept_host_decides =
-      tx.keeps_rule("only its host opens, hands over or closes a town", host_decides)
+    host_decides = towns.all_changes(before.towns, (_, was, now) => {
+      rules.host_decides(tx.user_id, was, now) or rules.deletes_idle(tx.now, was, now)
+    })
+
+    kept_host_decides = tx.keeps_rule(
+      "only its host opens, hands over or closes a town before its time",
+      host_decides,
+    )
     proved require kept_host_decides
 
     hosts_few = towns.all_new_values(
@@ -119,7 +124,9 @@ pub State is saved_state.Stored {
     proved require kept_lock_holds
 
     unseats_fairly = towns.all_changes(before.towns, (_, was, now) => {
-      was?.host == tx.user_id or rules.unseats_only(tx.user_id, was, now)
+      was?.host == tx.user_id
+        or rules.unseats_only(tx.user_id, was, now)
+        or rules.deletes_idle(tx.now, was, now)
     })
 
     kept_unseats_fairly =
@@ -237,6 +244,20 @@ pub State is saved_state.Stored {
       hands.all_changes(before.hands, (key, was, now) => rules.keeps_hand(after, key, was, now))
     kept_fixed_hands = tx.keeps_rule("errands never change once they're dealt", fixed_hands)
     proved require kept_fixed_hands
+
+    timed = towns.all_changes(before.towns, (code, was, now) => {
+      rules.times_town(tx.now, before, after, code, was, now)
+    })
+
+    kept_timed = tx.keeps_rule("a new town has 14 days, and only play changes its time", timed)
+    proved require kept_timed
+
+    play_keeps = parades.all_changes(before.parades, (key, was, now) => {
+      rules.keeps_town(tx.now, after, key, was, now)
+    })
+
+    kept_play_keeps = tx.keeps_rule("a start or a block gives its town 90 days", play_keeps)
+    proved require kept_play_keeps
 
     // The rules above are each about one change. This says what they add up to.
     if not tx.skips_proof {

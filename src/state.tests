@@ -4,8 +4,18 @@ import ../share/errand { errand_of }
 import ../share/route { directions, route_of }
 import ./parade { Turn }
 
+// Time starts at the epoch here, and this town was last played in then.
 fn town_of(players: List<Text>) -> Town {
-  Town { name: "Ambridge", grid: :village, pace: :brisk, host: players[0], players }
+  expires = Moment.epoch() + 24h * 90
+  Town { name: "Ambridge", grid: :village, pace: :brisk, host: players[0], players, expires }
+}
+
+fn opened_by(host: Text) -> Town {
+  Town { ..town_of([host]), expires: Moment.epoch() + 24h * 14 }
+}
+
+fn set_expiry(edit db: State, after: Duration) {
+  _ = db.towns.update("A", town => { town.expires = Moment.epoch() + after })
 }
 
 // Ann is the host of town A, where Bo and Cy have seats.
@@ -78,24 +88,28 @@ test "a new name is legible" {
   expect broken_by(with_namesakes(), id, db => db.names.put(id, name)) == "a new name is legible"
 }
 
-test "only its host opens, hands over or closes a town" {
-  rule = "only its host opens, hands over or closes a town"
-  expect broken_by(lobby(), "bo", db => db.towns.put("B", town_of(["bo"]))) is none
-  expect broken_by(lobby(), "bo", db => db.towns.put("B", town_of(["ann"]))) == rule
+test "only its host opens, hands over or closes a town before its time" {
+  rule = "only its host opens, hands over or closes a town before its time"
+  expect broken_by(lobby(), "bo", db => db.towns.put("B", opened_by("bo"))) is none
+  expect broken_by(lobby(), "bo", db => db.towns.put("B", opened_by("ann"))) == rule
   expect broken_by(lobby(), "bo", db => db.towns.put("A", town_of(["bo", "ann", "cy"]))) == rule
   expect broken_by(lobby(), "ann", db => db.towns.remove("A")) is none
   expect broken_by(lobby(), "bo", db => db.towns.remove("A")) == rule
+  expect broken_by(lobby(), "", 24h * 90 - 1ms, db => db.towns.remove("A")) == rule
+  expect broken_by(lobby(), "", 24h * 90, db => db.towns.remove("A")) is none
+  expect broken_by(lobby(), "bo", 24h * 90, db => db.towns.put("A", town_of(["bo"]))) == rule
 }
 
 test "nobody opens a town while hosting ten" {
-  (hosted, town) = (each(9, 10, 50), town_of(["bo"]))
+  (hosted, town) = (each(9, 10, 50), opened_by("bo"))
   var before = lobby()
   for i in 0..hosted { before.towns.put("B{i}", town) }
   expect broken_by(before, "bo", db => db.towns.put("C", town))
     == if hosted < 10 { none } else { "nobody opens a town while hosting ten" }
 
   // Those who already host more keep them, and can play in them.
-  expect broken_by(before, "cy", db => db.towns.put("B0", town_of(["bo", "cy"]))) is none
+  expect broken_by(before, "cy", db => db.towns.put("B0", Town { ..town, players: ["bo", "cy"] }))
+    is none
 }
 
 test "only its host changes a town's name, grid or pace" {
@@ -127,7 +141,7 @@ test "a town starts unlocked, and only its host changes that" {
   expect broken_by(before, "ann", db => db.towns.put("A", turned)) is none
   expect broken_by(before, each("bo", "mal", ""), db => db.towns.put("A", turned)) == rule
   expect broken_by(before, "ann", db => db.towns.put("B", Town {
-    ..town_of(["ann"]),
+    ..opened_by("ann"),
     is_locked: true,
   })) == rule
 }
@@ -308,12 +322,11 @@ test "a turn records the way that the parade went" {
     turn_began: Moment.epoch() + 1m,
   }
 
-  broken = broken_by(
-    marching(""),
-    if went == 3 { "bo" } else { "ann" },
-    1m,
-    db => db.parades.put(("A", 1), moved),
-  )
+  broken = broken_by(marching(""), if went == 3 { "bo" } else { "ann" }, 1m, db => {
+    db.parades.put(("A", 1), moved)
+    if went != 3 { set_expiry(edit db, 1m + 24h * 90) }
+  })
+
   if went == recorded {
     expect broken is none
   } else {
@@ -376,4 +389,34 @@ test "errands never change once they're dealt" {
   key: HandKey = ("A", 1, "ann")
   expect broken_by(marching("n"), "ann", db => db.hands.put(key, hand_for("ann", row: 2))) == rule
   expect broken_by(marching("n"), "ann", db => db.hands.remove(key)) == rule
+}
+
+test "a new town has 14 days, and only play changes its time" {
+  rule = "a new town has 14 days, and only play changes its time"
+  for expires in [none, some(Moment.epoch() + 24h * 13), some(Moment.epoch() + 24h * 90)] {
+    expect broken_by(lobby(), "bo", db => db.towns.put("B", Town { ..opened_by("bo"), expires }))
+      == rule
+  }
+
+  expect broken_by(lobby(), "ann", db => set_expiry(edit db, 0s)) == rule
+  var skipped = parade_after("n")
+  skipped.skip_turn(Moment.epoch() + 1m)
+  postponed_by_skip = broken_by(marching("n"), "ann", 1m, db => {
+    db.parades.put(("A", 1), skipped)
+    set_expiry(edit db, 1m + 24h * 90)
+  })
+
+  expect postponed_by_skip == rule
+}
+
+test "a start or a block gives its town 90 days" {
+  (steps, is_kept) = (each("", "n"), each(true, false))
+  var before = if steps == "" { lobby() } else { marching("") }
+  set_expiry(edit before, 1h)
+  broken = broken_by(before, "ann", db => {
+    put_parade(edit db, 1, steps)
+    if is_kept { set_expiry(edit db, 24h * 90) }
+  })
+
+  expect broken == if is_kept { none } else { "a start or a block gives its town 90 days" }
 }

@@ -17,6 +17,9 @@ pub data Town {
   host: Text,
   players: Seats,
   is_locked: Bool = false,
+
+  // When it's deleted, unless it's played in first. An earlier release saved none.
+  expires: Moment? = none,
 } where players.has(host)
 
 fn has_no_repeats(ids: [Text]) -> Bool {

@@ -1,11 +1,12 @@
 // Opening a town, looking at it and closing it.
 import calls
 import clock
-import server/backend { User }
+import server/backend { Now, User }
 import ../share/grid { Grid }
 import ../share/pace { Pace }
 import ./access
 import ./account
+import ./idle_towns
 import ./parade_view { are_parades_to_show, names_its_players }
 import ./seats
 import ./state { State }
@@ -14,7 +15,10 @@ import ./town_view { TownView }
 
 export query show(user: User, db: State, code: Text) -> TownView {
   claim succeeds == (db.towns.row(code) is not none)
-  claim if succeeds { db.towns.row(code)?.players == result.players.map(player => player.id) }
+  claim if succeeds {
+    db.towns.row(code)?.players == result.players.map(player => player.id)
+  }
+
   claim if succeeds { are_parades_to_show(db, user, code, result.parades) }
   claim if succeeds {
     every shown in result.parades { names_its_players(shown, db.names, user) }
@@ -33,22 +37,36 @@ export query find(_user: User, db: State, code: Text) -> Text {
 const max_hosted_towns = 10
 
 // Returns the new town's code.
-export mutation open(user: User, edit db: State, name: TownName, grid: Grid, pace: Pace) -> Text {
+export mutation open(
+  user: User,
+  edit db: State,
+  now: Now,
+  name: TownName,
+  grid: Grid,
+  pace: Pace,
+) -> Text {
   claim never uses access.hand
 
   if access.hosted_count(db, user) >= max_hosted_towns {
-    fail calls.invalid("You can't open a town while you host {max_hosted_towns} or more. Close one first.")
+    fail calls.invalid(
+      "You can't open a town while you host {max_hosted_towns} or more. Close one first."
+    )
   }
 
   seats.check_room_for_town(db, user)
   var code = random_code()
   while db.towns.has(code) { code = random_code() }
-  db.towns.insert(code, Town { name, grid, pace, host: user.id, players: [user.id] })
+  expires = now + idle_towns.life_unplayed
+  db.towns.insert(code, Town { name, grid, pace, host: user.id, players: [user.id], expires })
   code
 }
 
 export mutation close(user: User, edit db: State, code: Text) {
   _ = access.hosted_town(db, user, code)
+  delete(edit db, code)
+}
+
+pub fn delete(edit db: State, code: Text) {
   db.towns.remove(code)
   _ = db.parades.remove_range(:under(code))
   _ = db.hands.remove_range(:under(code))

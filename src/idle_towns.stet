@@ -1,0 +1,26 @@
+// A town that nobody plays in is deleted, so that a stranger can't fill the server for good.
+import server/backend { Tx }
+import server/jobs
+import ./state { database, State }
+import ./towns
+
+// How long a town lasts from when it's opened, and from its latest start or block.
+pub const life_unplayed = 24h * 14
+const life_after_play = 24h * 90
+
+pub fn postpone(edit db: State, code: Text, now: Moment) {
+  _ = db.towns.update(code, town => { town.expires = now + life_after_play })
+}
+
+pub fn add_job(edit router: backend.Router) {
+  router.background(() => jobs.when_due(database, db => db.towns.times(it => it.expires), expire))
+}
+
+pub fn expire(edit db: State, edit tx: Tx, code: Text) {
+  claim if (old db).towns.row(code)?.expires is some(time) and time <= tx.now {
+    db.towns.row(code) is none
+  }
+
+  town = db.towns.get(code) else return
+  if town.expires is some(time) and time <= tx.now { towns.delete(edit db, code) }
+}
