@@ -68,6 +68,7 @@ The brief is silent on these, so each has an answer for now.
 - A short parade can end before everyone has had a turn. In a city it can't.
 - A town seats up to six, and one person can be in up to 50 towns.
 - Guests and accounts count together toward an address's 60 sign-ups, and so does a try with a wrong code. Asking for a code doesn't. A whole IPv6 /48 is one address.
+- In its last seven days, a town's page warns its players how long is left, and that playing keeps it. Once its twentieth parade has ended nothing can, so it tells them to open a new town.
 - The host can't leave. Closing a town deletes it for everyone.
 - Removing a player frees their seat, and isn't a ban: the link still works for them, unless the seats are locked.
 - While the seats are locked, the invitation says so in place of its button. Players see that they're locked, and play and leave as before.

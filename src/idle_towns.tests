@@ -1,9 +1,9 @@
 // The players here are guests, since an account's session would end before their towns do.
 import json
-import test_tabs
-import server/scenarios { day, kill, stored_rows, wait }
+import test_tabs { css }
+import server/scenarios { TestClient, day, kill, stored_rows, wait }
 import ./account { guest }
-import ./friends { latest, next_turn, open_village, refusal, seen_by }
+import ./friends { Friends, latest, next_turn, open_village, refusal, seen_by }
 import ./main { play }
 import ./parades
 import ./seats
@@ -12,11 +12,26 @@ import ./towns
 
 with scenarios, test_tabs
 
+// What the town's page warns this person of, if anything.
+fn warning_to(client: TestClient, code: Str) -> Text {
+  tab = client.open_tab("/towns/{code}")
+  expect tab.is_visible("Ambridge")
+  warnings = tab.texts(css(".alert"))
+  tab.close()
+  warnings.join(" ")
+}
+
+fn warning_of(time: Str) -> Text {
+  "This town will be deleted in {time}. Playing keeps it, so start a parade or march a block."
+}
+
 test "a town that never has a parade goes after 14 days, even across a restart" {
   play(() => {
     (ann, bo) = (guest("Ann"), guest("Bo"))
     code = open_village(ann)
-    wait(day * 10)
+    wait(day * 8)
+    expect warning_to(ann, code) == warning_of("about 6 days") and warning_to(bo, code) == ""
+    wait(day * 2)
     bo.send(Server.seats.join(code))
     wait(day * 3)
     expect seen_by(ann, code).players.size == 2
@@ -42,7 +57,12 @@ test "a town goes 90 days after its latest block, even mid-parade, and a skip do
     ann.send(Server.parades.march(next_turn(ann, code), :east))
     wait(day * 20)
     ann.send(Server.parades.skip_turn(next_turn(ann, code)))
-    wait(day * 69)
+    wait(day * 60)
+    expect warning_to(bo, code) == ""
+    wait(day * 5)
+    expect warning_to(bo, code) == warning_of("about 5 days")
+    wait(day * 4)
+    expect warning_to(ann, code) == warning_of("about 23 hours")
     expect stored_rows("parades").size == 1 and stored_rows("hands").size == 2
     expect seen_by(ann, code).parades.size == 1
 
@@ -86,5 +106,40 @@ test "a block that's marched as the time runs out is either refused or keeps the
     wait(1m)
     expect answer == "" or answer.starts_with("No town has that code.")
     expect stored_rows("towns").size == if answer == "" { 1 } else { 0 }
+  })
+}
+
+fn gather_guests() -> Friends {
+  (ann, bo, cy) = (guest("Ann"), guest("Bo"), guest("Cy"))
+  code = open_village(ann)
+  for player in [bo, cy] { player.send(Server.seats.join(code)) }
+  Friends { ann, bo, cy, code }
+}
+
+test "the warning comes to a page that's open, seven days ahead, and goes with a start" {
+  play(() => {
+    friends = gather_guests()
+    wait(day * 7 - 10s)
+    (ann, bo, _) = friends.open_tabs()
+    expect bo.count(css(".alert")) == 0
+    wait(20s)
+    expect bo.is_visible(warning_of("about 7 days"))
+    ann.click("Start the parade")
+    wait(3s)
+    expect bo.count(css(".alert")) == 0
+  })
+}
+
+test "players are only told that playing keeps a town while they can still play in it" {
+  set_time_limit(120s)
+  play(() => {
+    friends = gather_guests()
+    friends.play_until(20)
+    wait(day * 87)
+    expect warning_to(friends.bo, friends.code) == warning_of("about 3 days")
+    friends.steer("eeee")
+    wait(day * 87)
+    expect warning_to(friends.bo, friends.code)
+      == "This town will be deleted in about 3 days. It has had its last parade, so open a new town to play on."
   })
 }

@@ -19,6 +19,7 @@ pub fn add(edit router: backend.Router) {
   seats.add_routes(edit router)
   town_list.add_routes(edit router)
   towns.add_routes(edit router)
+  idle_towns.add_routes(edit router)
   parades.add_routes(edit router)
   reset.add_routes(edit router)
   backend.add_sign_out(edit router, database)

@@ -44,7 +44,7 @@ pub fn show_keeps_secret(db: State, swap: Swap, user: User, code: Text) -> Proof
 }
 
 // Every other query that's given the State. Add a case for each new one.
-pub type Query = find(Text) | mine | is_overdue(code: Text, number: Int) | my_name
+pub type Query = find(Text) | mine | is_overdue(code: Text, number: Int) | hours_left(Text) | my_name
 
 // No hand makes any difference to these, not even the user's own.
 pub fn queries_ignore_hands(
@@ -62,6 +62,7 @@ pub fn queries_ignore_hands(
     :mine => agree(db, other, world => town_list.mine(user, world))
     :is_overdue(code, number) =>
       agree(db, other, world => parades.is_overdue(user, world, now, code, number))
+    :hours_left(code) => agree(db, other, world => idle_towns.hours_left(user, world, now, code))
     :my_name => agree(db, other, world => account.my_name(user, world))
   }
 }

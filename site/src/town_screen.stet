@@ -6,6 +6,7 @@ import ../../share/route { Route }
 import ../../src/parade_view { ParadeView }
 import ../../src/town_view { TownView }
 import ../../src/towns
+import ./idle_warning { IdleWarning }
 import ./layout { Shell }
 import ./lobby { Invitation, JoinCard, SeatList, StartButton }
 import ./marching { Marching }
@@ -59,6 +60,7 @@ view TownScreen(code: Text, edit section: Section = :parade) at "/towns/{code}" 
         </tabs.Tabs>
       }
     </header>
+    if @town.role is not :outsider { <IdleWarning town={@town}/> }
     if @parade is some(parade) {
       <tabs.Panel id="sections">
         <SectionBody section={@section} town={@town} parade={parade}/>
