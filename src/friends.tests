@@ -4,7 +4,7 @@ import test_tabs { BrowserTab }
 import server/scenarios { TestClient }
 import ../share/pace { Pace }
 import ../share/route { directions }
-import ./account { joined }
+import ./account { guest, joined }
 import ./parade_view { ParadeView }
 import ./parades { TurnId }
 import ./seats
@@ -14,8 +14,12 @@ import ./towns
 pub data Friends { ann: TestClient, bo: TestClient, cy: TestClient, code: Text }
 
 // Ann opens a village, and then Bo and Cy take seats in it.
-pub fn gather(pace: Pace = :brisk) -> Friends {
-  (ann, bo, cy) = (joined("Ann"), joined("Bo"), joined("Cy"))
+pub fn gather(pace: Pace = :brisk) -> Friends { seat(joined("Ann"), joined("Bo"), joined("Cy"), pace) }
+
+// The same as guests, whose sessions outlast a wait of months.
+pub fn gather_guests() -> Friends { seat(guest("Ann"), guest("Bo"), guest("Cy"), :brisk) }
+
+fn seat(ann: TestClient, bo: TestClient, cy: TestClient, pace: Pace) -> Friends {
   code = open_village(ann, pace: pace)
   bo.send(Server.seats.join(code))
   cy.send(Server.seats.join(code))

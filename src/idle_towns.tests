@@ -3,7 +3,7 @@ import json
 import test_tabs { css }
 import server/scenarios { TestClient, day, kill, stored_rows, wait }
 import ./account { guest }
-import ./friends { Friends, latest, next_turn, open_village, refusal, seen_by }
+import ./friends { gather_guests, latest, next_turn, open_village, refusal, seen_by }
 import ./main { play }
 import ./parades
 import ./seats
@@ -107,13 +107,6 @@ test "a block that's marched as the time runs out is either refused or keeps the
     expect answer == "" or answer.starts_with("No town has that code.")
     expect stored_rows("towns").size == if answer == "" { 1 } else { 0 }
   })
-}
-
-fn gather_guests() -> Friends {
-  (ann, bo, cy) = (guest("Ann"), guest("Bo"), guest("Cy"))
-  code = open_village(ann)
-  for player in [bo, cy] { player.send(Server.seats.join(code)) }
-  Friends { ann, bo, cy, code }
 }
 
 test "the warning comes to a page that's open, seven days ahead, and goes with a start" {
