@@ -4,7 +4,7 @@ import server/private_rows { Private }
 import ../share/errand { Hand }
 import ../share/player_name { names_match }
 import ./parade { Parade, Turn }
-import ./state { HandKey, Names, ParadeKey, State, UserName }
+import ./state { GuestChecks, HandKey, Names, ParadeKey, State, UserName }
 import ./town { Town }
 
 // ## Towns
@@ -229,4 +229,15 @@ pub fn deals_at_start(
 
 pub fn keeps_hand(after: State, key: HandKey, was: Private<Hand>?, now: Private<Hand>?) -> Bool {
   was is none or now == was or (now is none and not after.towns.has(key.0))
+}
+
+// ## Guests
+
+pub fn times_unseated(time: Moment, checks: GuestChecks, was: Town?, now: Town?) -> Bool {
+  town = was else return true
+  town.players.all(id => has_seat(now, id) or checks.get(id) == time + 24h * 30)
+}
+
+pub fn gives_full_time(time: Moment, was: Moment?, now: Moment?) -> Bool {
+  if now is some(due) { due == time + 24h * 30 } else { was is some(due) and due <= time }
 }

@@ -39,8 +39,12 @@ pub type ParadeKey = (Text, Int)
 // The parade's key, and then the player's id.
 pub type HandKey = (Text, Int, Text)
 
+// By user id, when to see whether someone is a guest who has no seat, and remove them if so.
+pub type GuestChecks = store.Table<Text, Moment>
+
 pub type State {
   pub names: Names = store.Table(),
+  pub guest_checks: GuestChecks = store.Table(),
   pub towns: store.Table<Text, Town, store.InMemory, TownIndexes> = store.Table(),  // by code
   pub parades: store.Table<ParadeKey, Parade> = store.Table(),
 
@@ -72,7 +76,7 @@ pub State is saved_state.Stored {
   // This runs after every change, whichever mutation, job or sign-up made it. If a rule is broken,
   // nothing is saved. `stet prove` also shows that no mutation breaks one.
   fn rules(before: State, after: State, edit tx: saved_state.Tx) {
-    State { names, towns, parades, hands } = after
+    State { names, guest_checks, towns, parades, hands } = after
 
     only_own_name = names.all_changes(before.names, (member_id, _, _) => member_id == tx.user_id)
     kept_only_own_name = tx.keeps_rule("nobody sets someone else's name", only_own_name)
@@ -258,6 +262,21 @@ pub State is saved_state.Stored {
 
     kept_play_keeps = tx.keeps_rule("a start or a block gives its town 90 days", play_keeps)
     proved require kept_play_keeps
+
+    unseated_timed = towns.all_changes(before.towns, (_, was, now) => {
+      rules.times_unseated(tx.now, guest_checks, was, now)
+    })
+
+    kept_unseated_timed =
+      tx.keeps_rule("whoever loses a seat has 30 days from then", unseated_timed)
+    proved require kept_unseated_timed
+
+    full_time = guest_checks.all_changes(before.guest_checks, (_, was, now) => {
+      rules.gives_full_time(tx.now, was, now)
+    })
+
+    kept_full_time = tx.keeps_rule("a guest's 30 days are never cut short or called off", full_time)
+    proved require kept_full_time
 
     // The rules above are each about one change. This says what they add up to.
     if not tx.skips_proof {

@@ -64,15 +64,25 @@ fn watched(steps: Str) -> State {
   db
 }
 
-// Returns the name of the rule that stops `user_id` from making this edit, if one does.
+// Returns the name of the rule that stops `user_id` from making this edit, if one does. Anyone whom
+// it unseats is given their 30 days, unless `times_unseated` is false.
 fn broken_by(
   before: State,
   user_id: Str,
   delay: Duration = 0s,
+  times_unseated: Bool = true,
   make_edit: fn(edit State),
 ) -> Text? {
   var after = copy before, tx = saved_state.fake_tx(user_id, Moment.epoch() + delay)
   make_edit(edit after)
+  if times_unseated {
+    for id in before.towns.get("A")?.players else [] {
+      if after.towns.get("A")?.players.has(id) != true {
+        after.guest_checks.put(id, tx.now + 24h * 30)
+      }
+    }
+  }
+
   saved_state.run_rules(before, after, edit tx)
   tx.broken_rule.map(rule => "{rule}")
 }
@@ -419,4 +429,24 @@ test "a start or a block gives its town 90 days" {
   })
 
   expect broken == if is_kept { none } else { "a start or a block gives its town 90 days" }
+}
+
+test "whoever loses a seat has 30 days from then" {
+  var before = lobby()
+  if each(true, false) { before.guest_checks.put("cy", Moment.epoch() + 1h) }
+  broken = broken_by(before, "ann", times_unseated: false, db => {
+    if each(true, false) { db.towns.remove("A") } else { db.towns.put("A", town_of(["ann", "bo"])) }
+  })
+
+  expect broken == "whoever loses a seat has 30 days from then"
+}
+
+test "a guest's 30 days are never cut short or called off" {
+  rule = "a guest's 30 days are never cut short or called off"
+  var before = lobby()
+  before.guest_checks.put("di", Moment.epoch() + 1h)
+  expect broken_by(before, "", db => db.guest_checks.put("di", Moment.epoch() + 24h * 30)) is none
+  expect broken_by(before, "", db => db.guest_checks.put("ed", Moment.epoch() + 24h * 29)) == rule
+  expect broken_by(before, "", 1h - 1ms, db => db.guest_checks.remove("di")) == rule
+  expect broken_by(before, "", 1h, db => db.guest_checks.remove("di")) is none
 }
