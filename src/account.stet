@@ -6,6 +6,7 @@ import server/rate
 import ../share/player_name { is_legible, name_taken, names_match }
 import ./access
 import ./account_mail
+import ./idle_guests
 import ./state { database, Names, State }
 import ./town { Town }
 
@@ -77,6 +78,7 @@ export mutation become_guest(edit session: Session, name: NewName) by anyone {
     database,
     (draft, guest) => {
       draft.state.names.insert(guest.id, name)
+      idle_guests.check_later(edit draft.state.guest_checks, [guest.id], draft.tx.now)
       backend.signed_in(guest.id)
     },
   )

@@ -10,10 +10,12 @@ import server/compression
 import server/config
 import server/earlier_pages
 import server/http
+import server/members
 import server/private_rows
 import server/saved_state
 import ./access
 import ./dealer
+import ./idle_guests
 import ./routes
 import ./secrecy  // so that a release has to prove it
 import ./state { database }
@@ -29,6 +31,9 @@ claim never uses access.hand except [towns.show]
 // A new hand is sealed at once. Nothing else can seal one, to compare a guess with a saved hand.
 claim never uses dealer.deal except [dealer.deal_to]
 claim never uses private_rows.Private.new except [dealer.deal_to]
+
+// Only one function can remove a member, and its own claim says whom and when.
+claim never uses members.remove_account except [idle_guests.check_guest]
 
 fn main() {
   system.private_file_modes()  // so that this machine's other users can't read what it saves

@@ -3,6 +3,7 @@ import server/backend
 import server/http
 import ./account
 import ./account_mail
+import ./idle_guests
 import ./idle_towns
 import ./parades
 import ./reset
@@ -23,6 +24,7 @@ pub fn add(edit router: backend.Router) {
   parades.add_routes(edit router)
   reset.add_routes(edit router)
   backend.add_sign_out(edit router, database)
+  idle_guests.add_jobs(edit router)
   idle_towns.add_job(edit router)
   router.background(() => account_mail.send_codes(database))
   router.background(() => account_mail.send_links(database))

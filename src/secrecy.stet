@@ -80,7 +80,7 @@ pub fn close_ignores_hands(edit trial: Trial, user: User, code: Text) -> ProofOn
     fails nothing {
   claim result
 
-  trial.ends_alike((edit db, edit _tx) => towns.close(user, edit db, code))
+  trial.ends_alike((edit db, edit tx) => towns.close(user, edit db, tx.now, code))
 }
 
 pub fn expiry_ignores_hands(edit trial: Trial, code: Text) -> ProofOnly<Bool> fails nothing {
@@ -107,14 +107,14 @@ pub fn leave_ignores_hands(edit trial: Trial, user: User, code: Text) -> ProofOn
     fails nothing {
   claim result
 
-  trial.ends_alike((edit db, edit _tx) => seats.leave(user, edit db, code))
+  trial.ends_alike((edit db, edit tx) => seats.leave(user, edit db, tx.now, code))
 }
 
 pub fn remove_ignores_hands(edit trial: Trial, user: User, code: Text, id: Text) -> ProofOnly<Bool>
     fails nothing {
   claim result
 
-  trial.ends_alike((edit db, edit _tx) => seats.remove(user, edit db, code, id))
+  trial.ends_alike((edit db, edit tx) => seats.remove(user, edit db, tx.now, code, id))
 }
 
 pub fn start_ignores_hands(
@@ -175,6 +175,7 @@ fn outcome<T, E>(
 
 spec fn differ_only_in_hands(db: State, other: State) -> Bool {
   identical(db.names, other.names)
+    and identical(db.guest_checks, other.guest_checks)
     and identical(db.towns, other.towns)
     and identical(db.parades, other.parades)
 }

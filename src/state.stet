@@ -36,17 +36,35 @@ pub TownIndexes is store.Indexes<Text, Town> {
 // The town's code, and the parade's number, which starts at 1.
 pub type ParadeKey = (Text, Int)
 
+pub data ParadeIndexes { player: store.Index<Text> }
+
+pub ParadeIndexes is store.Indexes<ParadeKey, Parade> {
+  fn add_keys(edit self, _key: ParadeKey, parade: Parade) {
+    claim every id: Text {
+      @player.has(id) == ((old @player).has(id) or parade.players.has(id))
+    }
+
+    for id in parade.players { @player.add(id) }
+  }
+}
+
 // The parade's key, and then the player's id.
 pub type HandKey = (Text, Int, Text)
 
 // By user id, when to see whether someone is a guest who has no seat, and remove them if so.
-pub type GuestChecks = store.Table<Text, Moment>
+pub type GuestChecks = store.Table<Text, Moment, store.InMemory, GuestCheckIndexes>
+
+pub data GuestCheckIndexes { due: store.Due }
+
+pub GuestCheckIndexes is store.Indexes<Text, Moment> {
+  fn add_keys(edit self, _id: Text, time: Moment) { @due.add(time) }
+}
 
 pub type State {
   pub names: Names = store.Table(),
   pub guest_checks: GuestChecks = store.Table(),
   pub towns: store.Table<Text, Town, store.InMemory, TownIndexes> = store.Table(),  // by code
-  pub parades: store.Table<ParadeKey, Parade> = store.Table(),
+  pub parades: store.Table<ParadeKey, Parade, store.InMemory, ParadeIndexes> = store.Table(),
 
   // Only `access.hand` can look inside one of these.
   pub hands: store.Table<HandKey, Private<Hand>> = store.Table(),
@@ -56,6 +74,22 @@ pub State is store.Tables
 
 pub spec fn State.is_seated(self, code: Text, player_id: Text) -> Bool {
   @towns.row(code) is some(town) and town.players.has(player_id)
+}
+
+pub fn State.has_a_seat(self, user_id: Text) -> Bool {
+  claim if not result {
+    every code: Text { not @is_seated(code, user_id) }
+  }
+
+  @towns.count_by(it => it.player, user_id) > 0
+}
+
+pub fn State.is_in_a_parade(self, user_id: Text) -> Bool {
+  claim if not result {
+    every key: ParadeKey { @parades.row(key)?.players.has(user_id) != true }
+  }
+
+  @parades.count_by(it => it.player, user_id) > 0
 }
 
 pub const database = saved_state.Database<State>.new()
@@ -78,9 +112,20 @@ pub State is saved_state.Stored {
   fn rules(before: State, after: State, edit tx: saved_state.Tx) {
     State { names, guest_checks, towns, parades, hands } = after
 
-    only_own_name = names.all_changes(before.names, (member_id, _, _) => member_id == tx.user_id)
+    only_own_name = names.all_changes(before.names, (member_id, _, now) => {
+      member_id == tx.user_id or (now is none and tx.members.get(member_id) is none)
+    })
+
     kept_only_own_name = tx.keeps_rule("nobody sets someone else's name", only_own_name)
     proved require kept_only_own_name
+
+    names_last = names.all_changes(before.names, (id, _, now) => {
+      now is not none or not (after.has_a_seat(id) or after.is_in_a_parade(id))
+    })
+
+    kept_names_last =
+      tx.keeps_rule("a name lasts as long as any seat or parade that shows it", names_last)
+    proved require kept_names_last
 
     legible =
       names.all_changes(before.names, (_, _, now) => now.map(name => is_legible(name)) != false)

@@ -450,3 +450,11 @@ test "a guest's 30 days are never cut short or called off" {
   expect broken_by(before, "", 1h - 1ms, db => db.guest_checks.remove("di")) == rule
   expect broken_by(before, "", 1h, db => db.guest_checks.remove("di")) is none
 }
+
+test "a name lasts as long as any seat or parade that shows it" {
+  rule = "a name lasts as long as any seat or parade that shows it"
+  var before = with_namesakes()
+  put_dealt(edit before, 1, Parade { ..parade_after("eeee"), players: ["ann", "di"] })
+  expect broken_by(before, "", db => db.names.remove("ed")) is none
+  expect broken_by(before, "", db => db.names.remove(each("bo", "di"))) == rule
+}

@@ -6,6 +6,7 @@ import ../share/grid { Grid }
 import ../share/pace { Pace }
 import ./access
 import ./account
+import ./idle_guests
 import ./idle_towns
 import ./parade_view { are_parades_to_show, names_its_players }
 import ./seats
@@ -61,12 +62,13 @@ export mutation open(
   code
 }
 
-export mutation close(user: User, edit db: State, code: Text) {
-  _ = access.hosted_town(db, user, code)
-  delete(edit db, code)
+export mutation close(user: User, edit db: State, now: Now, code: Text) {
+  town = access.hosted_town(db, user, code)
+  delete(edit db, code, town, now)
 }
 
-pub fn delete(edit db: State, code: Text) {
+pub fn delete(edit db: State, code: Text, town: Town, now: Moment) {
+  idle_guests.check_later(edit db.guest_checks, town.players, now)
   db.towns.remove(code)
   _ = db.parades.remove_range(:under(code))
   _ = db.hands.remove_range(:under(code))

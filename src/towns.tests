@@ -29,6 +29,6 @@ test "a town needs a name" with scenarios, test_tabs {
 test "closing a town deletes its parades and hands, and no other town's" {
   var db = state.marching("ne")
   db.parades.put(("AB", 1), db.parades.get(("A", 1)) else never)
-  close(backend.fake_user("ann"), edit db, "A")
+  close(backend.fake_user("ann"), edit db, Moment.epoch(), "A")
   expect db.parades.all().keys() == [("AB", 1)] and db.hands.size() == 0
 }
