@@ -54,6 +54,7 @@ The brief is silent on these, so each has an answer for now.
 ### Idle towns and guests
 - A town is deleted, as if closed, 90 days after its latest parade start or marched block, even mid-parade. One that never had a parade goes 14 days after it was opened. Looking, sitting down and skipping don't postpone that.
 - A guest who has had no seat anywhere for 30 days is removed. Their name stays in any remaining parades and standings. Accounts are never removed.
+- For towns and guests that an earlier release saved, these times count from when this one first runs.
 - No town or guest is removed before its time, except by the town's host closing it, and deleting an idle town reveals no errand.
 
 ### Names

@@ -8,7 +8,7 @@ import ./account { guest, joined }
 
 with scenarios, test_tabs
 
-fn is_signed_in(client: TestClient) -> Bool {
+pub fn is_signed_in(client: TestClient) -> Bool {
   _ = client.send(Server.account.my_name()) catch error {
     expect error.kind is :signed_out
     return false

@@ -7,7 +7,7 @@ import ./towns
 
 // How long a town lasts from when it's opened, and from its latest start or block.
 pub const life_unplayed = 24h * 14
-const life_after_play = 24h * 90
+pub const life_after_play = 24h * 90
 const warning_time = 24h * 7
 
 // In a town's last seven days, returns its whole hours left, and otherwise none. The page asks

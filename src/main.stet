@@ -15,6 +15,7 @@ import server/private_rows
 import server/saved_state
 import ./access
 import ./dealer
+import ./earlier_rows
 import ./idle_guests
 import ./routes
 import ./secrecy  // so that a release has to prove it
@@ -42,6 +43,8 @@ fn main() {
   routes.config().validate(host)  // so that a bad setting stops it before it upgrades the data
   var page = built_page.load()
   with saved_state.Store = database.open(state.store_options) {
+    earlier_rows.give_times()
+
     // After a deploy, a returning visitor then downloads only what has changed in the scripts.
     earlier_pages.remember(edit page, database.upload_folder().path)
 

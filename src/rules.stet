@@ -57,7 +57,8 @@ fn sat_before(seats: [Text], first: Text, second: Text) -> Bool {
   (seats.find(first) else seats.size) < (seats.find(second) else seats.size)
 }
 
-// Every town has a time, which only play postpones.
+// Every town has a time, which only play postpones. One that an earlier release saved is given its
+// time in full.
 pub fn times_town(time: Moment, before: State, after: State, code: Text, was: Town?, now: Town?) -> Bool {
   later = now else return true
   earlier = was else return later.expires == time + 24h * 14
@@ -65,7 +66,10 @@ pub fn times_town(time: Moment, before: State, after: State, code: Text, was: To
     key.0 != code or old_parade?.route == new_parade?.route
   })
 
-  later.expires == earlier.expires or (is_played and later.expires == time + 24h * 90)
+  if later.expires == earlier.expires { return true }
+  if is_played { return later.expires == time + 24h * 90 }
+  days = if after.parades.has((code, 1)) { 90 } else { 14 }
+  earlier.expires is none and later.expires == time + 24h * days
 }
 
 // Closing a town is allowed at any time, since its parades go with it.

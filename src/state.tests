@@ -419,6 +419,15 @@ test "a new town has 14 days, and only play changes its time" {
   expect postponed_by_skip == rule
 }
 
+test "a town that was saved with no time can only be given its time in full" {
+  (has_paraded, days) = (each(false, true), each(0, 14, 90))
+  var before = if has_paraded { marching("eeee") } else { lobby() }
+  _ = before.towns.update("A", town => { town.expires = none })
+  expect (broken_by(before, "", db => set_expiry(edit db, 24h * days)) is none)
+    == (days == if has_paraded { 90 } else { 14 })
+  expect broken_by(before, "", 24h * 999, db => db.towns.remove("A")) is not none
+}
+
 test "a start or a block gives its town 90 days" {
   (steps, is_kept) = (each("", "n"), each(true, false))
   var before = if steps == "" { lobby() } else { marching("") }
