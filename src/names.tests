@@ -29,7 +29,7 @@ test "someone with a player's name is refused a seat, and changes it on the invi
     friends = gather()
     tab = guest("bo ").open_tab(friends.address())
     tab.click("Take a seat")
-    expect tab.is_visible(taken) and tab.value("Your name") == "bo "
+    expect tab.screen().split_text(taken).list().size == 2 and tab.value("Your name") == "bo "
     tab.type("Your name", "CY")
     tab.click("Take a seat")
     expect tab.is_visible(taken) and seen_by(friends.ann, friends.code).players.size == 3

@@ -15,7 +15,7 @@ import ../../src/town_view { Player, TownView }
 import ../../src/towns
 import ./layout { Field }
 
-pub view JoinCard(town: TownView) {
+pub view JoinCard(town: TownView, my_name: UserName) {
   <section class="card stack">
     <h2>"You're invited"</h2>
     if not town.has_parades_left { <p>"Parade {max_parades} is this town's last."</p> }
@@ -27,7 +27,7 @@ pub view JoinCard(town: TownView) {
       } else {
         <p>"You can still take a seat, to watch it and read the scores."</p>
       }
-      <TakeSeat code={town.code}/>
+      <SeatForm code={town.code} name={my_name}/>
     } else {
       <p>"All {max_players} seats are taken. You can join here if one comes free."</p>
     }
@@ -35,38 +35,26 @@ pub view JoinCard(town: TownView) {
 }
 
 // Someone who is refused because of their name can change it here.
-view TakeSeat(code: Text) {
-  live name = Server.account.my_name()
-  var refused_name: Text? = none
-
-  fn sit_down() {
-    await Server.seats.join(code) catch error {
-      if error.message != name_taken { fail error }
-      @refused_name = @name
-    }
-  }
-
-  if @refused_name is some(refused) and @name is some(name) {
-    <SeatNameForm name={name} is_taken={name == refused} on.save={await sit_down()}/>
-  } else {
-    <button class="primary" on.click={await sit_down()}>"Take a seat"</button>
-  }
-}
-
-view SeatNameForm(name: UserName, is_taken: Bool, on.save) {
+view SeatForm(code: Text, name: UserName) {
   var draft = Draft.of(name)
+  var needs_new_name = false
 
   <form
+    class="seat-form"
     edits={edit @draft}
     key={1}
     on.submit={
-      await Server.account.rename(form)
-      await on.save()
+      if @needs_new_name { await Server.account.rename(form) }
+      await Server.seats.join(code) catch error {
+        if error.message == name_taken { @needs_new_name = true }
+        fail error
+      }
     }
   >
-    if is_taken { <p class="alert warning" role="alert">{name_taken}</p> }
-    <Field label="Your name" value={edit @draft} required autocomplete="nickname" autofocus/>
-    <small class="muted">"This changes it in all your towns."</small>
+    if @needs_new_name {
+      <p>"Choose another name. It will be yours in all your towns."</p>
+      <Field label="Your name" value={edit @draft} required autocomplete="nickname" autofocus/>
+    }
     <button class="primary">"Take a seat"</button>
   </form>
 }
@@ -88,7 +76,7 @@ pub view Invitation(code: Text, is_locked: Bool) {
       <span class="town-code">"{code[..4]} {code[4..]}"</span>
       <button class="end" on.click={copy_link()}><Icon name={icons.link}/>"Copy link"</button>
     </div>
-    if is_locked { <p class="muted">"Nobody can take a seat until the host unlocks them."</p> }
+    if is_locked { <p class="muted">"The seats are locked, so nobody new can sit down."</p> }
   </section>
 }
 

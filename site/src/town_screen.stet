@@ -3,6 +3,7 @@ import icons { Icon }
 import tab
 import widgets/tabs
 import ../../share/route { Route }
+import ../../src/account { UserName }
 import ../../src/parade_view { ParadeView }
 import ../../src/town_view { TownView }
 import ../../src/towns
@@ -23,6 +24,7 @@ table Section | label: Str {
 
 view TownScreen(code: Text, edit section: Section = :parade) at "/towns/{code}" in Shell {
   live town = await Server.towns.show(code)
+  live my_name = await Server.account.my_name()
   live parade = @town.parades.last()
   live has_turn = @parade is some(parade) and is_your_turn(parade)
 
@@ -66,7 +68,7 @@ view TownScreen(code: Text, edit section: Section = :parade) at "/towns/{code}" 
         <SectionBody section={@section} town={@town} parade={parade}/>
       </tabs.Panel>
     } else {
-      <Gathering town={@town}/>
+      <Gathering town={@town} my_name={@my_name}/>
     }
   </div>
 }
@@ -91,12 +93,12 @@ view SectionBody(section: Section, town: TownView, parade: ParadeView) {
   }
 }
 
-view Gathering(town: TownView) {
+view Gathering(town: TownView, my_name: UserName) {
   <div class="with-sidebar">
     <TownMap route={Route(town.grid)}/>
     <aside class="stack first-on-phone">
       if town.role is :outsider {
-        <JoinCard town={town}/>
+        <JoinCard town={town} my_name={my_name}/>
       } else {
         <Invitation code={town.code} is_locked={town.is_locked}/>
         <StartButton town={town}/>
