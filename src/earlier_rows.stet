@@ -1,6 +1,5 @@
 // Earlier releases saved no times for towns or guests, so theirs count from when this one first
 // runs. A later start finds nothing left to do.
-import server/backend { Tx }
 import server/rules
 import ./idle_guests
 import ./idle_towns
@@ -17,7 +16,7 @@ pub fn give_times() {
   }
 
   for batch in codes.chunks(rows_per_change) {
-    database.change(rules.no_caller(), (db, tx) => time_towns(edit db, edit tx, batch))
+    database.change(rules.no_caller(), (db, tx) => time_towns(edit db, batch, tx.now))
   }
 
   var cursor: Text? = ""
@@ -27,7 +26,10 @@ pub fn give_times() {
       .filter(member => member.guest and is_untimed(saved, member.id))
       .map(it => it.id)
     if not ids.is_empty() {
-      database.change(rules.no_caller(), (db, tx) => time_guests(edit db, edit tx, ids))
+      database.change(
+        rules.no_caller(),
+        (db, tx) => idle_guests.check_later(edit db.guest_checks, ids, tx.now),
+      )
     }
 
     cursor = page.next
@@ -38,10 +40,11 @@ fn is_untimed(db: State, guest_id: Text) -> Bool {
   not db.guest_checks.has(guest_id) and not db.has_a_seat(guest_id)
 }
 
-fn time_towns(edit db: State, edit tx: Tx, codes: [Text]) {
-  tx.allow_when_full()  // A server that a stranger has filled needs this most.
+fn time_towns(edit db: State, codes: [Text], now: Moment) {
   for code in codes {
-    invariant every key: Text { is_same_but_for_time((old db).towns.row(key), db.towns.row(key)) }
+    invariant every key: Text {
+      is_same_but_for_time((old db).towns.row(key), db.towns.row(key))
+    }
 
     town = db.towns.get(code) else continue
     if town.expires is not none { continue }
@@ -51,13 +54,8 @@ fn time_towns(edit db: State, edit tx: Tx, codes: [Text]) {
       idle_towns.life_unplayed
     }
 
-    db.towns.put(code, Town { ..town, expires: tx.now + life })
+    db.towns.put(code, Town { ..town, expires: now + life })
   }
-}
-
-fn time_guests(edit db: State, edit tx: Tx, ids: [Text]) {
-  tx.allow_when_full()
-  idle_guests.check_later(edit db.guest_checks, ids, tx.now)
 }
 
 spec fn is_same_but_for_time(was: Town?, now: Town?) -> Bool {

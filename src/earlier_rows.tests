@@ -1,3 +1,4 @@
+import server/backend
 import server/http
 import server/members
 import server/saved_state

@@ -14,7 +14,9 @@ import ./towns
 pub data Friends { ann: TestClient, bo: TestClient, cy: TestClient, code: Text }
 
 // Ann opens a village, and then Bo and Cy take seats in it.
-pub fn gather(pace: Pace = :brisk) -> Friends { seat(joined("Ann"), joined("Bo"), joined("Cy"), pace) }
+pub fn gather(pace: Pace = :brisk) -> Friends {
+  seat(joined("Ann"), joined("Bo"), joined("Cy"), pace)
+}
 
 // The same as guests, whose sessions outlast a wait of months.
 pub fn gather_guests() -> Friends { seat(guest("Ann"), guest("Bo"), guest("Cy"), :brisk) }

@@ -8,7 +8,6 @@ import ./main { play }
 import ./parades
 import ./seats
 import ./town_list
-import ./towns
 
 with scenarios, test_tabs
 

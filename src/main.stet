@@ -43,7 +43,10 @@ fn main() {
   routes.config().validate(host)  // so that a bad setting stops it before it upgrades the data
   var page = built_page.load()
   with saved_state.Store = database.open(state.store_options) {
-    earlier_rows.give_times()
+    // A server that's full should still serve. Rows that have no time yet are just kept longer.
+    earlier_rows.give_times() catch problem {
+      Log.line("some older towns or guests won't be timed until the next start: {problem}")
+    }
 
     // After a deploy, a returning visitor then downloads only what has changed in the scripts.
     earlier_pages.remember(edit page, database.upload_folder().path)

@@ -59,7 +59,14 @@ fn sat_before(seats: [Text], first: Text, second: Text) -> Bool {
 
 // Every town has a time, which only play postpones. One that an earlier release saved is given its
 // time in full.
-pub fn times_town(time: Moment, before: State, after: State, code: Text, was: Town?, now: Town?) -> Bool {
+pub fn times_town(
+  time: Moment,
+  before: State,
+  after: State,
+  code: Text,
+  was: Town?,
+  now: Town?,
+) -> Bool {
   later = now else return true
   earlier = was else return later.expires == time + 24h * 14
   is_played = not after.parades.all_changes(before.parades, (key, old_parade, new_parade) => {
@@ -106,7 +113,9 @@ pub fn renames_to_no_namesake(after: State, id: Text, was: UserName?, now: UserN
 
 fn has_namesake(names: Names, town: Town, id: Text) -> Bool {
   own = names.get(id) else return false
-  town.players.any(other => other != id and names.get(other) is some(name) and names_match(name, own))
+  town.players.any(
+    other => other != id and names.get(other) is some(name) and names_match(name, own)
+  )
 }
 
 // ## Parades

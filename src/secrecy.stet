@@ -44,7 +44,12 @@ pub fn show_keeps_secret(db: State, swap: Swap, user: User, code: Text) -> Proof
 }
 
 // Every other query that's given the State. Add a case for each new one.
-pub type Query = find(Text) | mine | is_overdue(code: Text, number: Int) | hours_left(Text) | my_name
+pub type Query =
+  | find(Text)
+  | mine
+  | is_overdue(code: Text, number: Int)
+  | hours_left(Text)
+  | my_name
 
 // No hand makes any difference to these, not even the user's own.
 pub fn queries_ignore_hands(
@@ -96,8 +101,12 @@ pub fn join_ignores_hands(edit trial: Trial, user: User, code: Text) -> ProofOnl
   trial.ends_alike((edit db, edit _tx) => seats.join(user, edit db, code))
 }
 
-pub fn set_locked_ignores_hands(edit trial: Trial, user: User, code: Text, is_locked: Bool) -> ProofOnly<Bool>
-    fails nothing {
+pub fn set_locked_ignores_hands(
+  edit trial: Trial,
+  user: User,
+  code: Text,
+  is_locked: Bool,
+) -> ProofOnly<Bool> fails nothing {
   claim result
 
   trial.ends_alike((edit db, edit _tx) => seats.set_locked(user, edit db, code, is_locked))

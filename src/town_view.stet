@@ -20,7 +20,7 @@ pub data TownView {
   host: Player,
   players: List<Player>,
   is_locked: Bool,
-  has_parades_left: Bool,  // An outsider is told this, though they're shown no parades.
+  has_parades_left: Bool,     // An outsider is told this, though they're shown no parades.
   parades: List<ParadeView>,  // oldest first
   standings: List<Standing>,
 }

@@ -76,7 +76,9 @@ pub view Invitation(code: Text, is_locked: Bool) {
       <span class="town-code">"{code[..4]} {code[4..]}"</span>
       <button class="end" on.click={copy_link()}><Icon name={icons.link}/>"Copy link"</button>
     </div>
-    if is_locked { <p class="muted">"The seats are locked, so nobody new can sit down."</p> }
+    if is_locked {
+      <p class="muted">"The seats are locked, so nobody new can sit down."</p>
+    }
   </section>
 }
 
@@ -103,7 +105,9 @@ pub view SeatList(town: TownView) {
     <ul class="people seats" tabindex="-1">
       for player in town.players { <Seat town={town} player={player}/> }
     </ul>
-    if town.role is :host { <div class="row"><LockButton town={town}/><CloseButton town={town}/></div> }
+    if town.role is :host {
+      <div class="row"><LockButton town={town}/><CloseButton town={town}/></div>
+    }
   </section>
 }
 

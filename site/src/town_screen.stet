@@ -44,7 +44,9 @@ view TownScreen(code: Text, edit section: Section = :parade) at "/towns/{code}" 
     </title>
     <header class="row town-heading">
       <Heading town={@town}/>
-      if @town.is_locked { <span class="badge lock"><Icon name={icons.lock}/>"Seats locked"</span> }
+      if @town.is_locked {
+        <span class="badge lock"><Icon name={icons.lock}/>"Seats locked"</span>
+      }
       if @parade is not none {
         <tabs.Tabs
           id="sections"
