@@ -35,6 +35,7 @@ pub fn check_guest(edit db: State, edit tx: Tx, id: Text) {
 
   due = db.guest_checks.get(id) else return
   if tx.now < due { return }
+  tx.allow_when_full()
   db.guest_checks.remove(id)
   member = tx.members.get(id) else return forget_name(edit db, edit tx, id)
   if member.guest and not db.has_a_seat(id) {

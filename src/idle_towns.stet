@@ -31,5 +31,5 @@ pub fn expire(edit db: State, edit tx: Tx, code: Text) {
   }
 
   town = db.towns.get(code) else return
-  if town.expires is some(time) and time <= tx.now { towns.delete(edit db, code, town, tx.now) }
+  if town.expires is some(time) and time <= tx.now { towns.delete(edit db, edit tx, code, town) }
 }

@@ -1,6 +1,6 @@
 // Taking a seat in a town, giving one up, and locking the seats.
 import calls
-import server/backend { Now, User }
+import server/backend { Tx, User }
 import ../share/limits { max_players }
 import ./access
 import ./account
@@ -37,15 +37,15 @@ export mutation set_locked(user: User, edit db: State, code: Text, is_locked: Bo
   db.towns.put(code, Town { ..town, is_locked })
 }
 
-export mutation leave(user: User, edit db: State, now: Now, code: Text) {
+export mutation leave(user: User, edit db: State, edit tx: Tx, code: Text) {
   claim succeeds == ((old db).is_seated(code, user.id) and is_free_to_go(old db, code, user.id))
   claim if succeeds { not db.is_seated(code, user.id) }
 
   town = access.own_town(db, user, code)
-  unseat(edit db, user, code, town, user.id, now)
+  unseat(edit db, edit tx, user, code, town, user.id)
 }
 
-export mutation remove(user: User, edit db: State, now: Now, code: Text, player_id: Text) {
+export mutation remove(user: User, edit db: State, edit tx: Tx, code: Text, player_id: Text) {
   claim succeeds
     == ((old db).towns.row(code)?.host == user.id and is_free_to_go(old db, code, player_id))
   claim if succeeds {
@@ -55,10 +55,10 @@ export mutation remove(user: User, edit db: State, now: Now, code: Text, player_
   }
 
   town = access.hosted_town(db, user, code)
-  unseat(edit db, user, code, town, player_id, now)
+  unseat(edit db, edit tx, user, code, town, player_id)
 }
 
-fn unseat(edit db: State, user: User, code: Str, town: Town, player_id: Text, now: Moment) {
+fn unseat(edit db: State, edit tx: Tx, user: User, code: Str, town: Town, player_id: Text) {
   if player_id == town.host {
     fail calls.invalid("The host can't leave, but can close the town.")
   }
@@ -70,7 +70,8 @@ fn unseat(edit db: State, user: User, code: Str, town: Town, player_id: Text, no
   var players = copy town.players
   _ = players.remove(players.find(player_id) else return)
   db.towns.put(code, Town { ..town, players })
-  idle_guests.check_later(edit db.guest_checks, [player_id], now)
+  idle_guests.check_later(edit db.guest_checks, [player_id], tx.now)
+  tx.allow_when_full()  // That row mustn't stop anyone from leaving.
 }
 
 spec fn is_free_to_go(db: State, code: Text, player_id: Text) -> Bool {

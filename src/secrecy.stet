@@ -85,7 +85,7 @@ pub fn close_ignores_hands(edit trial: Trial, user: User, code: Text) -> ProofOn
     fails nothing {
   claim result
 
-  trial.ends_alike((edit db, edit tx) => towns.close(user, edit db, tx.now, code))
+  trial.ends_alike((edit db, edit tx) => towns.close(user, edit db, edit tx, code))
 }
 
 pub fn expiry_ignores_hands(edit trial: Trial, code: Text) -> ProofOnly<Bool> fails nothing {
@@ -116,14 +116,14 @@ pub fn leave_ignores_hands(edit trial: Trial, user: User, code: Text) -> ProofOn
     fails nothing {
   claim result
 
-  trial.ends_alike((edit db, edit tx) => seats.leave(user, edit db, tx.now, code))
+  trial.ends_alike((edit db, edit tx) => seats.leave(user, edit db, edit tx, code))
 }
 
 pub fn remove_ignores_hands(edit trial: Trial, user: User, code: Text, id: Text) -> ProofOnly<Bool>
     fails nothing {
   claim result
 
-  trial.ends_alike((edit db, edit tx) => seats.remove(user, edit db, tx.now, code, id))
+  trial.ends_alike((edit db, edit tx) => seats.remove(user, edit db, edit tx, code, id))
 }
 
 pub fn start_ignores_hands(

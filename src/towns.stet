@@ -1,7 +1,7 @@
 // Opening a town, looking at it and closing it.
 import calls
 import clock
-import server/backend { Now, User }
+import server/backend { Now, Tx, User }
 import ../share/grid { Grid }
 import ../share/pace { Pace }
 import ./access
@@ -62,13 +62,14 @@ export mutation open(
   code
 }
 
-export mutation close(user: User, edit db: State, now: Now, code: Text) {
+export mutation close(user: User, edit db: State, edit tx: Tx, code: Text) {
   town = access.hosted_town(db, user, code)
-  delete(edit db, code, town, now)
+  delete(edit db, edit tx, code, town)
 }
 
-pub fn delete(edit db: State, code: Text, town: Town, now: Moment) {
-  idle_guests.check_later(edit db.guest_checks, town.players, now)
+pub fn delete(edit db: State, edit tx: Tx, code: Text, town: Town) {
+  idle_guests.check_later(edit db.guest_checks, town.players, tx.now)
+  tx.allow_when_full()  // Those rows mustn't stop a town from going.
   db.towns.remove(code)
   _ = db.parades.remove_range(:under(code))
   _ = db.hands.remove_range(:under(code))

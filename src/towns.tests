@@ -1,4 +1,5 @@
 import test_tabs { css }
+import server/saved_state
 import server/scenarios { anonymous }
 import ./account { joined }
 import ./friends { open_village }
@@ -29,6 +30,7 @@ test "a town needs a name" with scenarios, test_tabs {
 test "closing a town deletes its parades and hands, and no other town's" {
   var db = state.marching("ne")
   db.parades.put(("AB", 1), db.parades.get(("A", 1)) else never)
-  close(backend.fake_user("ann"), edit db, Moment.epoch(), "A")
+  var tx = saved_state.fake_tx("ann", Moment.epoch())
+  close(backend.fake_user("ann"), edit db, edit tx, "A")
   expect db.parades.all().keys() == [("AB", 1)] and db.hands.size() == 0
 }
