@@ -1,16 +1,11 @@
 # Notes
 
 ## Open questions
-The brief is silent on these, so each has an answer for now.
+Each has an answer for now.
 
-- **How much may one stranger store?** Settle this before the site is public. Nothing removes an old town or guest, and anyone can make more guests, so one script can grow the server's memory by about 1 MB a second. Deleting idle towns would lose their scores, and a cap on the whole site would turn real players away.
-- **May the route touch the northern or southern boundary?** No. From there it could only turn back or run along the boundary, so it would be stuck.
-- **Who takes the first block?** Nobody. From the western edge the only way is east, so the parade marches that block by itself, and the first player has a real choice.
-- **What is an errand worth?** One point. Players who tie share the win, and nobody wins without a point.
-- **What if the current player has wandered off?** Once their time is up, another player may skip their turn. Nobody ever moves for them.
-- **May someone who is only watching skip a turn?** No. Anyone with the link can become a watcher, even after the host has removed them.
-- **May a host who is losing close the town?** Yes, and then no errand is revealed and all its scores go. Otherwise a parade that its players have abandoned would have to be skipped to its end.
-- **What if the host never comes back?** The others can finish the parade and leave, but nobody can start another or close the town. The next seat could become host instead.
+- **Which spaces are ignored at the ends of a name?** All of Unicode's, so "Bo" matches "Bo" with a no-break space after it.
+- **May a newcomer take the name of someone who has left?** Yes, since only seated players' names are compared. The standings then have two lines with that name.
+- **Do guests and accounts share an address's 60 sign-ups?** Yes, and a try with a wrong code counts too. Asking for a code doesn't.
 
 ## Rules that always hold
 
@@ -22,15 +17,15 @@ The brief is silent on these, so each has an answer for now.
 - Nobody is in charge of the site as a whole.
 
 ### The route
-- It starts at the western edge, and grows by one block east, north or south at a time.
-- It never reuses a corner, and never runs along the town's boundary.
+- It starts at the western edge, marches its first block east by itself, and grows by one block east, north or south at a time.
+- It never reuses a corner, and never runs along the town's boundary, nor touches its northern or southern side.
 - It can always go on until it reaches the eastern edge, and it ends there.
 - When it has ended, every house is on exactly one side.
 
 ### Turns
 - Only the current player can extend the parade, and then the turn passes to the next.
 - A legal move by the current player is accepted. The block goes the way that they asked, and the turn is recorded as that.
-- Nobody loses their turn before their time is up, and then only someone else in that parade can skip it.
+- Nobody loses their turn before their time is up, and then only someone else in that parade can skip it. A watcher can't, and nobody ever moves for them.
 - A block is never taken back, and a parade that has ended never changes.
 - Only the host can start a parade, and a town has one under way at a time.
 - A parade starts with its town's grid and pace, and with just those who have seats. Turns follow the seats, and the first turn moves one seat on with each parade, so nobody has it twice running. If whoever had it has left, it goes to the next of that parade's players who hasn't.
@@ -39,7 +34,7 @@ The brief is silent on these, so each has an answer for now.
 - Everyone in a parade is dealt three errands, each naming two different houses. Hands are dealt as it starts, and to nobody else.
 - Nobody can learn another player's errands until the parade ends. Then every player sees them all.
 - Errands never change once they're dealt.
-- A player scores a point for each errand that came true, and for nothing else.
+- A player scores a point for each errand that came true, and for nothing else. Players who tie share the win, and nobody wins without a point.
 
 ### Seats
 - Nobody is given a seat by someone else, and nobody has two.
@@ -49,7 +44,7 @@ The brief is silent on these, so each has an answer for now.
 - Nobody who is in a parade can leave or be removed until it ends.
 - Nobody can open a town while hosting ten. Those who already host more keep them.
 - Only the host can change a town's name, grid or pace, though the page has no way to yet.
-- Only the host can close a town, even mid-parade, and its parades and hands go with it. An idle town is the one exception.
+- Only the host can close a town, even mid-parade, and its parades, hands and scores go with it, with no errand revealed. An idle town is the one exception.
 
 ### Idle towns and guests
 - A town is deleted, as if closed, 90 days after its latest parade start or marched block, even mid-parade. One that never had a parade goes 14 days after it was opened. Looking, sitting down and skipping don't postpone that.
@@ -69,9 +64,9 @@ The brief is silent on these, so each has an answer for now.
 - A hand's errands are decided in three different columns, at least one of them among the last two.
 - A short parade can end before everyone has had a turn. In a city it can't.
 - A town seats up to six, and one person can be in up to 50 towns.
-- Guests and accounts count together toward an address's 60 sign-ups, and so does a try with a wrong code. Asking for a code doesn't. A whole IPv6 /48 is one address.
 - In its last seven days, a town's page warns its players how long is left, and that playing keeps it. Once its twentieth parade has ended nothing can, so it tells them to open a new town.
-- The host can't leave. Closing a town deletes it for everyone.
+- The host can't leave, and nobody takes their place. If they never return, the others can finish the parade, and then open a new town.
+- Closing a town deletes it for everyone.
 - Removing a player frees their seat, and isn't a ban: the link still works for them, unless the seats are locked.
 - While the seats are locked, the invitation says so in place of its button. Players see that they're locked, and play and leave as before.
 - A parade needs two players, and a town holds up to 20 parades.
@@ -79,6 +74,7 @@ The brief is silent on these, so each has an answer for now.
 - A turn's time is a minute or a day, as the host chose. After that, the player can still move until someone skips them.
 - Turns can be skipped any number of times, but the order of play shows only the latest 200.
 - Standings go by points, and then by wins. Someone who has left keeps their line.
+- A removed guest's name is deleted within 30 days of the last parade that shows it.
 - A guest can do all that an account can, but only from one browser. They can't sign in again or become an account, so they're asked before they're signed out.
 - Errands that a player has hidden are shown again if the page is reloaded.
 - The keys N, E and S steer while the parade is on the screen, even with the focus in the top bar, but never while a dialog is open. A key that's held counts once.

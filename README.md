@@ -14,7 +14,9 @@ NOTES.md has the rules in full, and the choices made where the brief is silent.
 
 ## Limits
 - Nobody can open a town while hosting ten, or be in more than 50.
-- One address gets 60 sign-ups at once, and 60 more each hour. A restart begins that count afresh.
+- One address gets 60 sign-ups at once, and 60 more each hour. A whole IPv6 /48 is one address, and a restart begins the count afresh.
+- A town is deleted 90 days after its latest parade start or marched block, or 14 days after it was opened if it never had a parade. Its page warns its players for the last seven.
+- A guest who has had no seat anywhere for 30 days is removed. Accounts never are.
 
 ## What's proved
 **The route**
@@ -43,11 +45,18 @@ NOTES.md has the rules in full, and the choices made where the brief is silent.
 - A score is the number of that hand's errands that came true. The winners are just those who have a point, and whom nobody beat. Before the end there are no scores or winners.
 
 **Towns and seats**
-- Nobody is seated by someone else. Only you or your host can give up your seat, and not while you're marching. At any other time, anyone but the host can leave or be removed.
+- Nobody is seated by someone else. While a town lasts, only you or your host can give up your seat, and not while you're marching. At any other time, anyone but the host can leave or be removed.
 - Nobody gains a seat while the town is locked. A town starts unlocked, and its host, and nobody else, can lock or unlock it at any time.
 - Seats stay in the order that people sat down, and a town is sent with its players in that order.
 - Nobody opens a town while hosting ten.
-- Only the host can change a town's name, grid or pace, or close it. Closing it deletes its parades and hands.
+- Only the host can change a town's name, grid or pace, or close it before its time. Its parades and hands are deleted with it.
+
+**Idle towns and guests**
+- A town is given 14 days when it's opened, and 90 from each start or block. Nothing else changes its time, and until then only its host can delete it. One that was saved with no time can only be given it in full.
+- The hands make no difference to what's saved when an idle town is deleted, and that code can't open one.
+- Whoever loses a seat is given 30 days from then, and nobody's 30 days can be cut short. The only code that removes a member does so just for a guest who has no seat, and whose time has come.
+- Nobody's name is deleted while they have a seat, or are in a parade that's still saved.
+- That the towns and guests really go once their time has come is only tested.
 
 **Names**
 - No new seat or rename makes two seated players' names match.
@@ -71,18 +80,21 @@ NOTES.md has the rules in full, and the choices made where the brief is silent.
 - That no generated request panics. Those can't repeat a mailed code, so they never set a forgotten password.
 - Standings, the order in which parades are listed, and the list of your towns.
 - That a town can be opened, joined and closed, the limits of 50 towns and 60 sign-ups, and the words of each refusal.
+- The warning in a town's last seven days, what a newcomer is told about its last parade, and that an earlier release's towns and guests are given their times.
 - Calls that race, lost replies, crashes and restarts.
 - Accounts, guests and everything on the page, including how it draws the end. The compiler checks that it has just one way to sign out, and that this warns a guest is tested.
 
 ## Where things are
-- share/ has the game itself: the grid, the route and the errands. Start at share/route.stet.
-- src/ is the server. state.stet and rules.stet have the saved data and its rules, access.stet says who may see and do what, and secrecy.stet proves that errands stay private.
+- share/ has the game itself: the grid, the route, the errands and the rules for names. Start at share/route.stet.
+- src/ is the server. state.stet and rules.stet have the saved data and its rules, access.stet says who may see and do what, and secrecy.stet proves that errands stay private. idle_towns.stet and idle_guests.stet remove what nobody uses.
 - site/ is the page, which starts in site/src/app.stet.
 
 The page uses Stet's look, data table, tabs, dialogs, toasts, shortcuts, avatars and icons. The map is plain SVG and leaves out extra/zoomable, since a player needs to see the whole town at once.
 
 ## Putting it online
 Stet's pages are experimental, and `stet doc KNOWN.pages` lists their known bugs.
+
+If a release from before towns had times has saved data, back that up first, since it can't read what this one adds. The first start gives each town and guest their time, which takes more memory. If there isn't enough, the log says so, and the rest wait for a start that has more.
 
 For a hosting service, run `stet release --verify --target x86_64-linux-gnu` and then `stet deploy docker`, which adds a Dockerfile and out/backup. Ship everything in out/, and give it these settings. `stet doc DEPLOY BACKUPS` has the rest.
 - HOST=0.0.0.0 serves other machines, and PORT is 8080 by default. HOSTS lists the names that people call it by, separated by commas, such as notes.example.com or a router's nas.lan or nas.fritz.box. The server refuses any other, apart from an address or a local name such as localhost.
