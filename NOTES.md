@@ -3,17 +3,17 @@
 ## Open questions
 Each has an answer for now.
 
-- **Which spaces are ignored at the ends of a name?** All of Unicode's, so "Bo" matches "Bo" with a no-break space after it.
-- **May a newcomer take the name of someone who has left?** Yes, since only seated players' names are compared. The standings then have two lines with that name.
-- **Do guests and accounts share an address's 60 sign-ups?** Yes, and a try with a wrong code counts too. Asking for a code doesn't.
+- **Does a parade that a withdrawn player won count as anyone else's win?** No. A parade's winners never change, so the table's wins are the same as the standings'.
+- **Which tie-break is named, if several players are level on points?** The one that puts the champions ahead of the player who is next in the table.
+- **If a festival takes the town's twentieth parade, may an outsider be told when that starts?** Yes, as for any twentieth parade, though they can then work out that the festival is in its last.
 
 ## Rules that always hold
 
 ### Who may see and do what
 - A **visitor** can only sign in, create an account or become a guest.
-- **Anyone who is signed in** can open a town, and is its host. With a town's link or code, they can see its name, its settings, who is in it and whether its last parade has started, and take a free seat unless the seats are locked. They see nothing else of it.
-- A **player** has a seat. They see the town's parades, their own errands and the scores. They can leave, and in a parade they can take their turn and skip someone whose time is up.
-- The **host** is a player who can also start a parade, remove a player, lock the seats and close the town. They see no more than any other player.
+- **Anyone who is signed in** can open a town, and is its host. With a town's link or code, they can see its name, its settings, who is in it, whether its last parade has started, and whether a festival is under way and would leave them a parade, and take a free seat unless the seats are locked. They see nothing else of it.
+- A **player** has a seat. They see the town's parades and festivals, their own errands and the scores. They can leave, and in a parade they can take their turn and skip someone whose time is up.
+- The **host** is a player who can also start a parade, start or call off a festival, remove a player, lock the seats and close the town. They see no more than any other player.
 - Nobody is in charge of the site as a whole.
 
 ### The route
@@ -28,7 +28,20 @@ Each has an answer for now.
 - Nobody loses their turn before their time is up, and then only someone else in that parade can skip it. A watcher can't, and nobody ever moves for them.
 - A block is never taken back, and a parade that has ended never changes.
 - Only the host can start a parade, and a town has one under way at a time.
-- A parade starts with its town's grid and pace, and with just those who have seats. Turns follow the seats, and the first turn moves one seat on with each parade, so nobody has it twice running. If whoever had it has left, it goes to the next of that parade's players who hasn't.
+- A parade starts with its town's grid and pace, and with just those who have seats. Turns follow the seats, and the first turn moves one seat on with each parade, so nobody has it twice running. If whoever had it has left, it goes to the next of that parade's players who hasn't. A festival's later parades have their own players and order, below.
+
+### Festivals
+- Only the host starts one, when no parade or festival is under way. It has one, two or three rounds, each with a parade for every player, and has to fit in the town's 20 parades.
+- Its players are those seated when it starts, at least two, and its first parade begins at once. The host starts each later one, and no other parade comes in between.
+- Nobody who sat down after it started is dealt in. They watch until it's over.
+- Its first parade has the usual order of play. The first turn then moves one place along that order with each parade, passing over anyone who has withdrawn. A skipped first turn counts.
+- It finishes once no parade is under way and every remaining player has gone first once per round. They were then in all its parades, and went first no more often than that.
+- A player who leaves or is removed between its parades has withdrawn, even if they sit down again, and the parades that they had yet to lead are dropped.
+- It's called off if fewer than two players remain, even if it would have finished, or by the host between parades. It then has no champion.
+- Its table counts only its finished parades. It goes by points, then parades won or shared, then points in the latest parade, the one before, and so on. Players still level share their place.
+- Whoever is top at the finish is champion, if they have a point. A champion never withdrew, and no remaining player outranks them.
+- Once it's over, its result never changes. It lasts as long as its town, and goes with it.
+- It gives away nothing about anyone's errands before their parade ends.
 
 ### Errands
 - Everyone in a parade is dealt three errands, each naming two different houses. Hands are dealt as it starts, and to nobody else.
@@ -44,7 +57,7 @@ Each has an answer for now.
 - Nobody who is in a parade can leave or be removed until it ends.
 - Nobody can open a town while hosting ten. Those who already host more keep them.
 - Only the host can change a town's name, grid or pace, though the page has no way to yet.
-- Only the host can close a town, even mid-parade, and its parades, hands and scores go with it, with no errand revealed. An idle town is the one exception.
+- Only the host can close a town, even mid-parade, and its parades, festivals, hands and scores go with it, with no errand revealed. An idle town is the one exception.
 
 ### Idle towns and guests
 - A town is deleted, as if closed, 90 days after its latest parade start or marched block, even mid-parade. One that never had a parade goes 14 days after it was opened. Looking, sitting down and skipping don't postpone that.
@@ -53,11 +66,13 @@ Each has an answer for now.
 - No town or guest is removed before its time, except by the town's host closing it, and deleting an idle town reveals no errand.
 
 ### Names
-- No new seat or rename makes two seated players' names match. Two names match if they're equal once spaces at either end and the case of A to Z are ignored.
+- No new seat or rename makes two seated players' names match. Two names match if they're equal once spaces at either end and the case of A to Z are ignored. That means all of Unicode's spaces, such as a no-break space.
 - A new name holds no control character, and none of U+2028 to U+202E or U+2066 to U+2069. Nor is it only blanks, counting U+115F, U+1160, U+2800, U+3164, U+FE0F and U+FFA0. A name that's already saved stays usable.
 
 ## Other rules
 - Someone whose name matches a player's is refused a seat, and can change it on the invitation. That changes it in all their towns.
+- A newcomer may take the name of someone who has left. The standings then have two lines with that name.
+- Guests and accounts share an address's 60 sign-ups, and a try with a wrong code counts too. Asking for a code doesn't.
 - Players whose names already matched keep their seats and their names, and can still change a name's case or spaces.
 - A hand names six different houses, and has at least one errand of each kind. An errand's houses are at most three steps apart.
 - No errand is decided before the first turn, and some route makes all three of a hand come true. Different players' errands may agree or clash.
@@ -70,10 +85,15 @@ Each has an answer for now.
 - Removing a player frees their seat, and isn't a ban: the link still works for them, unless the seats are locked.
 - While the seats are locked, the invitation says so in place of its button. Players see that they're locked, and play and leave as before.
 - A parade needs two players, and a town holds up to 20 parades.
-- Someone who joins during a parade watches it, and is dealt into the next. Once the twentieth has started, the invitation and a watcher's page say that it's the town's last, and people may still sit down to watch it and read the scores.
+- Someone who joins during a single parade watches it, and is dealt into the next. Once the twentieth has started, the invitation and a watcher's page say that it's the town's last, and people may still sit down to watch it and read the scores.
+- During a festival, the invitation and a watcher's page say that a newcomer watches until it's over. They promise a later parade only if the festival, as it now stands, leaves the town one.
+- A festival that wouldn't fit is refused with the number of parades that are left. The host is asked before one is called off.
+- Everyone seated sees which of a festival's parades it has reached, and between parades who goes first next. Its finish names the champions and any tie-break that decided it, and stays on the page until the next parade starts.
+- Each of a festival's parades ends with its table, and the scores keep every festival's. Looking back at one of its parades shows the table as it is now.
+- After a shared place the next is left out, as in 1, 1, 3. Those who withdrew are at the foot, marked "Withdrew", with their points and no place.
 - A turn's time is a minute or a day, as the host chose. After that, the player can still move until someone skips them.
 - Turns can be skipped any number of times, but the order of play shows only the latest 200.
-- Standings go by points, and then by wins. Someone who has left keeps their line.
+- Standings go by points, and then by wins, and count a festival's parades like any others. They also count titles, which don't affect their order. Someone who has left keeps their line.
 - A removed guest's name is deleted within 30 days of the last parade that shows it.
 - A guest can do all that an account can, but only from one browser. They can't sign in again or become an account, so they're asked before they're signed out.
 - Errands that a player has hidden are shown again if the page is reloaded.
