@@ -1,7 +1,8 @@
 import server/access_test { Customer }
 import server/request_search
-import server/scenarios
+import server/scenarios { TestClient }
 import ./account { joined }
+import ./festivals
 import ./friends { next_turn, open_village, seen_by }
 import ./main { play }
 import ./parades
@@ -42,5 +43,17 @@ fn set_up_users(name: Str) -> Customer {
   user.send(Server.parades.march(next_turn(user, code), :east))
   scenarios.wait(1m)
   user.send(Server.parades.skip_turn(next_turn(user, code)))
+  festive = open_village(user, name)
+  friend.send(Server.seats.join(festive))
+  user.send(Server.festivals.start(festive, 1, 2))
+  march_across(festive, user, friend)
+  user.send(Server.festivals.start_next(festive, 2))
+  march_across(festive, friend, user)
   Customer { people: [user, friend], refused: [(signed_out, "/_calls/account/my_name")] }
+}
+
+fn march_across(code: Str, first: TestClient, second: TestClient) {
+  for player in [first, second, first, second] {
+    player.send(Server.parades.march(next_turn(player, code), :east))
+  }
 }

@@ -5,6 +5,7 @@ import server/scenarios { TestClient }
 import ../share/pace { Pace }
 import ../share/route { directions }
 import ./account { guest, joined }
+import ./festivals
 import ./parade_view { ParadeView }
 import ./parades { TurnId }
 import ./seats
@@ -20,6 +21,13 @@ pub fn gather(pace: Pace = :brisk) -> Friends {
 
 // The same as guests, whose sessions outlast a wait of months.
 pub fn gather_guests() -> Friends { seat(guest("Ann"), guest("Bo"), guest("Cy"), :brisk) }
+
+// Just Ann and Bo. Cy has no seat.
+pub fn gather_two() -> Friends {
+  friends = gather()
+  friends.cy.send(Server.seats.leave(friends.code))
+  friends
+}
 
 fn seat(ann: TestClient, bo: TestClient, cy: TestClient, pace: Pace) -> Friends {
   code = open_village(ann, pace: pace)
@@ -58,6 +66,20 @@ pub fn Friends.play_until(self, number: Int) {
     if next > 1 { @steer("eeee") }
     @ann.send(Server.parades.start(@code, next))
   }
+}
+
+// Ann starts a festival, or its next parade.
+pub fn Friends.start_festival(self, rounds: Int) {
+  @ann.send(Server.festivals.start(@code, @next_number(), rounds))
+}
+
+pub fn Friends.start_next(self) { @ann.send(Server.festivals.start_next(@code, @next_number())) }
+
+pub fn Friends.next_number(self) -> Int { seen_by(@ann, @code).parades.size + 1 }
+
+// Each parade's order of play so far, such as "Bo Cy Ann".
+pub fn Friends.orders(self) -> List<Text> {
+  seen_by(@ann, @code).parades.map(parade => parade.marchers.map(it => it.player.name).join(" "))
 }
 
 // Lets each player's time run out in a brisk town, and has the next one skip them.

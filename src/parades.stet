@@ -11,10 +11,11 @@ import ./dealer
 import ./idle_towns
 import ./parade { Parade }
 import ./state { HandKey, ParadeKey, State }
+import ./town { Seats, Town }
 
 // `number` says which parade the host means, so that a stale screen can't start an extra one.
 export mutation start(user: User, edit db: State, edit tx: Tx, code: Text, number: Int) {
-  claim succeeds == may_start(old db, user, code, number)
+  claim succeeds == (may_start(old db, user, code, number) and (old db).open_festival(code) is none)
   claim if succeeds {
     db.parades.row((code, number)) is some(started)
       and every id in started.players { is_dealt(db.hands, (code, number, id), started) }
@@ -26,15 +27,27 @@ export mutation start(user: User, edit db: State, edit tx: Tx, code: Text, numbe
   }
 
   town = access.hosted_town(db, user, code)
+  begin(edit db, code, number, town, usual_order(db, code, number, town), tx.now)
+}
+
+// The order of play for a single parade or a festival's first. This fails if neither can start.
+pub fn usual_order(db: State, code: Text, number: Int, town: Town) -> Seats {
   check_is_next(db, code, number)
+  if db.open_festival(code) is not none {
+    fail calls.invalid("A festival is under way. Finish it or call it off first.")
+  }
+
   if town.players.size < min_players { fail calls.invalid("Invite at least one friend first.") }
 
   first = first_seat(town.players, db.parades.get((code, number - 1)))
-  players = town.players[first..] + town.players[..first]
-  parade = Parade { players, pace: town.pace, route: Route(town.grid), turn_began: tx.now }
+  town.players[first..] + town.players[..first]
+}
+
+pub fn begin(edit db: State, code: Text, number: Int, town: Town, players: Seats, now: Moment) {
+  parade = Parade { players, pace: town.pace, route: Route(town.grid), turn_began: now }
   db.parades.insert((code, number), parade)
   deal_hands(edit db.hands, code, number, parade)
-  idle_towns.postpone(edit db, code, tx.now)
+  idle_towns.postpone(edit db, code, now)
 }
 
 // Seats may have changed since the previous parade, so this goes by its players and not its number.
@@ -59,7 +72,7 @@ fn deal_hands(edit hands: Hands, code: Text, number: Int, parade: Parade) {
   }
 }
 
-fn check_is_next(db: State, code: Str, number: Int) {
+pub fn check_is_next(db: State, code: Str, number: Int) {
   if number != db.parades.count_under(code) + 1 {
     fail calls.invalid("That isn't the next parade. It may have started already.")
   }

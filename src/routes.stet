@@ -3,6 +3,7 @@ import server/backend
 import server/http
 import ./account
 import ./account_mail
+import ./festivals
 import ./idle_guests
 import ./idle_towns
 import ./parades
@@ -22,6 +23,7 @@ pub fn add(edit router: backend.Router) {
   towns.add_routes(edit router)
   idle_towns.add_routes(edit router)
   parades.add_routes(edit router)
+  festivals.add_routes(edit router)
   reset.add_routes(edit router)
   backend.add_sign_out(edit router, database)
   idle_guests.add_jobs(edit router)

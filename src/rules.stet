@@ -3,6 +3,8 @@
 import server/private_rows { Private }
 import ../share/errand { Hand }
 import ../share/player_name { names_match }
+import ../share/limits { max_parades }
+import ./festival { Festival }
 import ./parade { Parade, Turn }
 import ./state { GuestChecks, HandKey, Names, ParadeKey, State, UserName }
 import ./town { Town }
@@ -91,7 +93,9 @@ pub fn keeps_marchers(after: State, code: Str, was: Town?, now: Town?) -> Bool {
 
 pub fn leaves_nothing(after: State, code: Str, now: Town?) -> Bool {
   if now is not none { return true }
-  after.parades.keys_in(:under(code)).is_empty() and after.hands.keys_in(:under(code)).is_empty()
+  after.parades.keys_in(:under(code)).is_empty()
+    and after.festivals.keys_in(:under(code)).is_empty()
+    and after.hands.keys_in(:under(code)).is_empty()
 }
 
 fn has_seat(town: Town?, id: Text) -> Bool { town is some(found) and found.players.has(id) }
@@ -136,15 +140,16 @@ pub fn starts_fairly(
   town.host == actor and is_next and is_at_gate
 }
 
-// The order of play goes round the seats. `passes_the_lead` says where it begins.
-pub fn matches_town(after: State, key: ParadeKey, was: Parade?, now: Parade?) -> Bool {
+// The order of play goes round the seats. `passes_the_lead` says where it begins, and
+// `follows_festival` takes the place of both in a festival's later parades.
+pub fn matches_town(before: State, after: State, key: ParadeKey, was: Parade?, now: Parade?) -> Bool {
   (none, some(parade)) = (was, now) else return true
   town = after.towns.get(key.0) else return false
+  if parade.route.grid != town.grid or parade.pace != town.pace { return false }
+  if before.open_festival(key.0) is not none { return true }
   seats = town.players
   first = seats.find(parade.players[0]) else return false
-  parade.route.grid == town.grid
-    and parade.pace == town.pace
-    and parade.players == seats[first..] + seats[..first]
+  parade.players == seats[first..] + seats[..first]
 }
 
 // Whoever went first in the parade before now goes last. If they've left, the first turn goes to
@@ -152,6 +157,7 @@ pub fn matches_town(after: State, key: ParadeKey, was: Parade?, now: Parade?) ->
 pub fn passes_the_lead(before: State, key: ParadeKey, was: Parade?, now: Parade?) -> Bool {
   (none, some(parade)) = (was, now) else return true
   (code, number) = key
+  if before.open_festival(code) is not none { return true }
   order = parade.players
   previous =
     before.parades.get((code, number - 1)) else return before.towns.get(code)?.players == order
@@ -218,6 +224,66 @@ table blocks_moved(turn: Turn) -> (Int, Int) {
 
 fn adds_one<T: Equal>(earlier: [T], later: [T]) -> Bool {
   later.size == earlier.size + 1 and later[..earlier.size] == earlier
+}
+
+// ## Festivals
+
+// The rules on parades say who may start its first, and with whom.
+pub fn opens_fairly(
+  before: State,
+  after: State,
+  key: ParadeKey,
+  was: Festival?,
+  now: Festival?,
+) -> Bool {
+  (none, some(festival)) = (was, now) else return true
+  order = new_order(before, after, key) else return false
+  before.open_festival(key.0) is none
+    and festival.players == order
+    and festival.leaders == [order[0]]
+    and festival.remaining == order[1..] + order[..1]
+    and not festival.is_called_off
+    and key.1 <= max_parades + 1 - festival.rounds * order.size
+}
+
+pub fn follows_festival(
+  before: State,
+  after: State,
+  key: ParadeKey,
+  was: Parade?,
+  now: Parade?,
+) -> Bool {
+  (none, some(parade)) = (was, now) else return true
+  (first, festival) = before.open_festival(key.0) else return true
+  key.1 == first.1 + festival.leaders.size
+    and parade.players == festival.remaining
+    and after.festivals.get(first)?.leaders == festival.leaders + [parade.players[0]]
+}
+
+// Whoever goes first in a parade is then due last.
+pub fn counts_its_parades(
+  before: State,
+  after: State,
+  key: ParadeKey,
+  was: Festival?,
+  now: Festival?,
+) -> Bool {
+  (some(earlier), some(later)) = (was, now) else return true
+  if later.rounds != earlier.rounds or later.players != earlier.players { return false }
+  if later.leaders == earlier.leaders { return true }
+  order = new_order(before, after, (key.0, key.1 + earlier.leaders.size)) else return false
+  later.leaders == earlier.leaders + [order[0]] and later.remaining == order[1..] + order[..1]
+}
+
+// The order of play of the parade with this key, if the change starts it.
+fn new_order(before: State, after: State, key: ParadeKey) -> List<Text>? {
+  if before.parades.has(key) { none } else { after.parades.get(key)?.players }
+}
+
+pub fn keeps_result(after: State, key: ParadeKey, was: Festival?, now: Festival?) -> Bool {
+  earlier = was else return true
+  later = now else return not after.towns.has(key.0)
+  earlier.has_parades_to_start() or later == earlier
 }
 
 // ## Hands

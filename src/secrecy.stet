@@ -7,6 +7,7 @@ import ../share/errand { Hand }
 import ../share/route { Direction }
 import ./access
 import ./account
+import ./festivals
 import ./idle_towns
 import ./parades { TurnId }
 import ./seats
@@ -137,6 +138,29 @@ pub fn start_ignores_hands(
   trial.ends_alike((edit db, edit tx) => parades.start(user, edit db, edit tx, code, number))
 }
 
+pub fn start_festival_ignores_hands(
+  edit trial: Trial,
+  user: User,
+  code: Text,
+  number: Int,
+  rounds: Int,
+) -> ProofOnly<Bool> fails nothing {
+  claim result
+
+  trial.ends_alike((edit db, edit tx) => festivals.start(user, edit db, edit tx, code, number, rounds))
+}
+
+pub fn start_next_ignores_hands(
+  edit trial: Trial,
+  user: User,
+  code: Text,
+  number: Int,
+) -> ProofOnly<Bool> fails nothing {
+  claim result
+
+  trial.ends_alike((edit db, edit tx) => festivals.start_next(user, edit db, edit tx, code, number))
+}
+
 pub fn march_ignores_hands(
   edit trial: Trial,
   user: User,
@@ -187,6 +211,7 @@ spec fn differ_only_in_hands(db: State, other: State) -> Bool {
     and identical(db.guest_checks, other.guest_checks)
     and identical(db.towns, other.towns)
     and identical(db.parades, other.parades)
+    and identical(db.festivals, other.festivals)
 }
 
 // A refusal could give a secret away too, so it's compared like any other answer.

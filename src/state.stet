@@ -6,6 +6,7 @@ import server/saved_state
 import server/store
 import ../share/errand { Hand }
 import ../share/player_name { is_legible }
+import ./festival { Festival }
 import ./parade { Parade }
 import ./rules
 import ./town { Town }
@@ -48,6 +49,18 @@ pub ParadeIndexes is store.Indexes<ParadeKey, Parade> {
   }
 }
 
+// By the key of each one's first parade.
+pub type Festivals = store.Table<ParadeKey, Festival, store.InMemory, FestivalIndexes>
+
+// A festival is open while it has parades yet to start. A town can have just one that is.
+pub data FestivalIndexes { open_in: store.Index<Text> }
+
+pub FestivalIndexes is store.Indexes<ParadeKey, Festival> {
+  fn add_keys(edit self, key: ParadeKey, festival: Festival) {
+    if festival.has_parades_to_start() { @open_in.add_unique(key.0) }
+  }
+}
+
 // The parade's key, and then the player's id.
 pub type HandKey = (Text, Int, Text)
 
@@ -65,6 +78,7 @@ pub type State {
   pub guest_checks: GuestChecks = store.Table(),
   pub towns: store.Table<Text, Town, store.InMemory, TownIndexes> = store.Table(),  // by code
   pub parades: store.Table<ParadeKey, Parade, store.InMemory, ParadeIndexes> = store.Table(),
+  pub festivals: Festivals = store.Table(),
 
   // Only `access.hand` can look inside one of these.
   pub hands: store.Table<HandKey, Private<Hand>> = store.Table(),
@@ -92,6 +106,10 @@ pub fn State.is_in_a_parade(self, user_id: Text) -> Bool {
   @parades.count_by(it => it.player, user_id) > 0
 }
 
+pub fn State.open_festival(self, code: Text) -> (ParadeKey, Festival)? {
+  @festivals.find(it => it.open_in, code)
+}
+
 pub const database = saved_state.Database<State>.new()
 
 // A user is a guest, or signs in with an email address that they've shown is theirs.
@@ -110,7 +128,7 @@ pub State is saved_state.Stored {
   // This runs after every change, whichever mutation, job or sign-up made it. If a rule is broken,
   // nothing is saved. `stet prove` also shows that no mutation breaks one.
   fn rules(before: State, after: State, edit tx: saved_state.Tx) {
-    State { names, guest_checks, towns, parades, hands } = after
+    State { names, guest_checks, towns, parades, festivals, hands } = after
 
     only_own_name = names.all_changes(before.names, (member_id, _, now) => {
       member_id == tx.user_id or (now is none and tx.members.get(member_id) is none)
@@ -214,7 +232,7 @@ pub State is saved_state.Stored {
     proved require kept_fair_start
 
     matches_town = parades.all_changes(before.parades, (key, was, now) => {
-      rules.matches_town(after, key, was, now)
+      rules.matches_town(before, after, key, was, now)
     })
 
     kept_matches_town =
@@ -271,7 +289,7 @@ pub State is saved_state.Stored {
     leaves_nothing =
       towns.all_changes(before.towns, (code, _, now) => rules.leaves_nothing(after, code, now))
     kept_leaves_nothing =
-      tx.keeps_rule("closing a town deletes its parades and hands", leaves_nothing)
+      tx.keeps_rule("closing a town deletes its parades, festivals and hands", leaves_nothing)
     proved require kept_leaves_nothing
 
     all_dealt = parades.all_changes(before.parades, (key, was, now) => {
@@ -322,6 +340,38 @@ pub State is saved_state.Stored {
 
     kept_full_time = tx.keeps_rule("a guest's 30 days are never cut short or called off", full_time)
     proved require kept_full_time
+
+    fair_opening = festivals.all_changes(before.festivals, (key, was, now) => {
+      rules.opens_fairly(before, after, key, was, now)
+    })
+
+    kept_fair_opening =
+      tx.keeps_rule("a festival starts with its first parade, and fits in its town", fair_opening)
+    proved require kept_fair_opening
+
+    in_festival = parades.all_changes(before.parades, (key, was, now) => {
+      rules.follows_festival(before, after, key, was, now)
+    })
+
+    kept_in_festival =
+      tx.keeps_rule("a festival's parades follow one another, in its order", in_festival)
+    proved require kept_in_festival
+
+    true_count = festivals.all_changes(before.festivals, (key, was, now) => {
+      rules.counts_its_parades(before, after, key, was, now)
+    })
+
+    kept_true_count =
+      tx.keeps_rule("a festival keeps its rounds and players, and counts each parade", true_count)
+    proved require kept_true_count
+
+    settled = festivals.all_changes(before.festivals, (key, was, now) => {
+      rules.keeps_result(after, key, was, now)
+    })
+
+    kept_settled =
+      tx.keeps_rule("a festival lasts as long as its town, and its result never changes", settled)
+    proved require kept_settled
 
     // The rules above are each about one change. This says what they add up to.
     if not tx.skips_proof {

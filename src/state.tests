@@ -349,18 +349,20 @@ test "a parade lasts as long as its town" {
     == "a parade lasts as long as its town"
 }
 
-test "closing a town deletes its parades and hands" {
+test "closing a town deletes its parades, festivals and hands" {
   (deletes_parades, deletes_hands) = (each(true, false), each(true, false))
-  broken = broken_by(marching("n"), "ann", db => {
+  deletes_festivals = each(true, false)
+  broken = broken_by(festive("n"), "ann", db => {
     db.towns.remove("A")
+    if deletes_festivals { db.festivals.remove(("A", 1)) }
     if deletes_parades { db.parades.remove(("A", 1)) }
     if deletes_hands { _ = db.hands.remove_range(:under("A")) }
   })
 
-  if deletes_parades and deletes_hands {
+  if deletes_parades and deletes_hands and deletes_festivals {
     expect broken is none
   } else {
-    expect broken == "closing a town deletes its parades and hands"
+    expect broken == "closing a town deletes its parades, festivals and hands"
   }
 }
 
@@ -466,4 +468,85 @@ test "a name lasts as long as any seat or parade that shows it" {
   put_dealt(edit before, 1, Parade { ..parade_after("eeee"), players: ["ann", "di"] })
   expect broken_by(before, "", db => db.names.remove("ed")) is none
   expect broken_by(before, "", db => db.names.remove(each("bo", "di"))) == rule
+}
+
+fn festival_of(players: Str = "ann bo cy", rounds: Int = 1) -> Festival {
+  Festival(ids_in(players), rounds)
+}
+
+// The first parade is a festival's, and Di has taken a seat since it started.
+pub fn festive(steps: Str) -> State {
+  var db = watched(steps)
+  db.festivals.put(("A", 1), festival_of())
+  db
+}
+
+// Starts parade `number` with this order of play, and saves the festival that began with `first`.
+fn put_with_festival(edit db: State, number: Int, order: Str, first: Int, festival: Festival) {
+  put_dealt(edit db, number, parade_of(ids_in(order)))
+  db.festivals.put(("A", first), festival)
+}
+
+test "a festival starts with its first parade, and fits in its town" {
+  (rule, fair) = ("a festival starts with its first parade, and fits in its town", festival_of())
+  expect broken_by(lobby(), "ann", db => put_with_festival(edit db, 1, "ann bo cy", 1, fair))
+    is none
+  for before in [lobby(), marching("")] {
+    expect broken_by(before, "ann", db => db.festivals.put(("A", 1), fair)) == rule
+  }
+
+  for cheat in [
+    festival_of("ann bo"),
+    festival_of("bo cy ann"),
+    fair.advanced(),
+    fair.without("cy"),
+    Festival { ..fair, is_called_off: true },
+  ] {
+    expect broken_by(lobby(), "ann", db => put_with_festival(edit db, 1, "ann bo cy", 1, cheat))
+      == rule
+  }
+
+  number = each(18, 19)
+  var late = lobby()
+  put_dealt(edit late, number - 1, Parade { ..parade_after("eeee"), players: ids_in("cy ann bo") })
+  expect broken_by(late, "ann", db => put_with_festival(edit db, number, "ann bo cy", number, fair))
+    == if number == 18 { none } else { rule }
+}
+
+test "a festival's parades follow one another, in its order" {
+  rule = "a festival's parades follow one another, in its order"
+  (before, next) = (festive("eeee"), festival_of().advanced())
+  expect broken_by(before, "ann", db => put_with_festival(edit db, 2, "bo cy ann", 1, next)) is none
+  for order in ["bo cy di ann", "bo ann", "bo ann cy", "cy ann bo", "ann bo cy"] {
+    expect broken_by(before, "ann", db => put_with_festival(edit db, 2, order, 1, next)) == rule
+  }
+
+  expect broken_by(before, "ann", db => put_dealt(edit db, 2, parade_of(ids_in("bo cy ann"))))
+    == rule
+}
+
+test "a festival keeps its rounds and players, and counts each parade" {
+  cheat = each(
+    festival_of(rounds: 2),
+    Festival { ..festival_of(), players: ids_in("ann bo cy di") },
+    festival_of().advanced(),
+  )
+
+  expect broken_by(festive("eeee"), "ann", db => db.festivals.put(("A", 1), cheat))
+    == "a festival keeps its rounds and players, and counts each parade"
+}
+
+test "a festival lasts as long as its town, and its result never changes" {
+  rule = "a festival lasts as long as its town, and its result never changes"
+  expect broken_by(festive("eeee"), "ann", db => db.festivals.remove(("A", 1))) == rule
+  finished = festival_of().advanced().advanced()
+  (over, changed) = each(
+    (finished, finished.without("cy")),
+    (finished, Festival { ..finished, is_called_off: true }),
+    (Festival { ..festival_of(), is_called_off: true }, festival_of()),
+  )
+
+  var before = watched("eeee")
+  before.festivals.put(("A", 1), over)
+  expect broken_by(before, "ann", db => db.festivals.put(("A", 1), changed)) == rule
 }

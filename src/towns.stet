@@ -72,6 +72,7 @@ pub fn delete(edit db: State, edit tx: Tx, code: Text, town: Town) {
   tx.allow_when_full()  // Those rows mustn't stop a town from going.
   db.towns.remove(code)
   _ = db.parades.remove_range(:under(code))
+  _ = db.festivals.remove_range(:under(code))
   _ = db.hands.remove_range(:under(code))
 }
 

@@ -1,0 +1,41 @@
+// Starting a festival, and each of its later parades.
+import calls
+import server/backend { Tx, User }
+import ../share/limits { max_parades, max_rounds }
+import ./access
+import ./festival { Festival, Rounds }
+import ./parades
+import ./state { State }
+
+// `number` is that of its first parade, so that a request which arrives twice starts just one.
+export mutation start(
+  user: User,
+  edit db: State,
+  edit tx: Tx,
+  code: Text,
+  number: Int,
+  rounds: Int,
+) {
+  town = access.hosted_town(db, user, code)
+  round_count =
+    Rounds.of(rounds) else fail calls.invalid("A festival has from 1 to {max_rounds} rounds.")
+  players = parades.usual_order(db, code, number, town)
+  check_fits(round_count * players.size, max_parades - (number - 1))
+  parades.begin(edit db, code, number, town, players, tx.now)
+  db.festivals.insert((code, number), Festival(players, round_count))
+}
+
+fn check_fits(needed: Int, left: Int) {
+  if needed > left {
+    fail calls.invalid("That festival needs {needed} parades, and this town has only {left} left.")
+  }
+}
+
+export mutation start_next(user: User, edit db: State, edit tx: Tx, code: Text, number: Int) {
+  town = access.hosted_town(db, user, code)
+  parades.check_is_next(db, code, number)
+  (key, festival) = db.open_festival(code) else fail calls.invalid("No festival is under way.")
+  if number != key.1 + festival.leaders.size { panic("no parade comes between a festival's") }
+  parades.begin(edit db, code, number, town, festival.remaining, tx.now)
+  db.festivals.put(key, festival.advanced())
+}

@@ -1,0 +1,115 @@
+import tasks
+import server/scenarios { kill, stored_rows }
+import ./account { joined }
+import ./friends { Friends, gather, gather_two, latest, next_turn, open_village, refusal }
+import ./main { play }
+import ./seats
+import ./towns
+
+with scenarios
+
+const under_way = "A festival is under way. Finish it or call it off first."
+
+test "only the host starts a festival, with a friend, and of one to three rounds" {
+  play(() => {
+    Friends { ann, bo, code, .. } = gather()
+    expect refusal(bo, Server.festivals.start(code, 1, 1)) == "Only the host can do that."
+    expect refusal(ann, Server.festivals.start(open_village(ann), 1, 1))
+      == "Invite at least one friend first."
+    for rounds in [0, 4, -1, Int.max_value()] {
+      expect refusal(ann, Server.festivals.start(code, 1, rounds))
+        == "A festival has from 1 to 3 rounds."
+    }
+
+    expect refusal(ann, Server.festivals.start_next(code, 1)) == "No festival is under way."
+    ann.send(Server.parades.start(code, 1))
+    expect refusal(ann, Server.festivals.start(code, 2, 1)) == "Let this parade finish first."
+  })
+}
+
+test "a festival has to fit in the town's 20 parades" {
+  set_time_limit(120s)
+  play(() => {
+    (friends, had) = (gather(), each(14, 15))
+    friends.play_until(had)
+    friends.steer("eeee")
+    if had == 15 {
+      expect refusal(friends.ann, Server.festivals.start(friends.code, 16, 2))
+        == "That festival needs 6 parades, and this town has only 5 left."
+    }
+
+    friends.start_festival(if had == 15 { 1 } else { 2 })
+  })
+}
+
+test "nothing else starts until a festival is over, and only the host goes on with it" {
+  play(() => {
+    friends = gather_two()
+    Friends { ann, bo, code, .. } = friends
+    friends.start_festival(1)
+    for call in [Server.festivals.start(code, 2, 1), Server.festivals.start_next(code, 2)] {
+      expect refusal(ann, call) == "Let this parade finish first."
+    }
+
+    friends.steer("eeee")
+    expect refusal(ann, Server.parades.start(code, 2)) == under_way
+    expect refusal(ann, Server.festivals.start(code, 2, 1)) == under_way
+    expect refusal(bo, Server.festivals.start_next(code, 2)) == "Only the host can do that."
+    friends.start_next()
+    expect refusal(ann, Server.parades.start(code, 3)) == "Let this parade finish first."
+    friends.steer("eeee")
+    expect refusal(ann, Server.festivals.start_next(code, 3)) == "No festival is under way."
+    friends.start_festival(1)
+  })
+}
+
+test "someone who sits down during a festival watches until it's over" {
+  play(() => {
+    (friends, di) = (gather_two(), joined("Di"))
+    code = friends.code
+    friends.start_festival(1)
+    di.send(Server.seats.join(code))
+    friends.steer("eeee")
+    friends.start_next()
+    expect latest(di, code).marchers.all(marcher => marcher.hand is none)
+    scenarios.wait(1m)
+    expect refusal(di, Server.parades.skip_turn(next_turn(di, code)))
+      == "Only those in this parade can skip a turn."
+    friends.steer("eeee")
+    friends.ann.send(Server.parades.start(code, 3))
+    expect friends.orders() == ["Ann Bo", "Bo Ann", "Di Ann Bo"]
+  })
+}
+
+test "a festival starts once, counts a skipped first turn, outlasts a restart and goes with its town" {
+  play(() => {
+    friends = gather_two()
+    Friends { ann, bo, code, .. } = friends
+    answers = simulate(only: [], () => {
+      tasks.map_index(2, _ => refusal(ann, Server.festivals.start(code, 1, 1)))
+    })
+
+    expect answers.sorted() == ["", "That isn't the next parade. It may have started already."]
+    expect stored_rows("festivals").size == 1 and stored_rows("parades").size == 1
+    scenarios.wait(1m)
+    bo.send(Server.parades.skip_turn(next_turn(bo, code)))
+    friends.steer("eeee")
+    kill()
+    scenarios.start([])
+    friends.start_next()
+    expect friends.orders() == ["Ann Bo", "Bo Ann"]
+    ann.send(Server.towns.close(code))
+    for table in ["festivals", "parades", "hands"] { expect stored_rows(table).is_empty() }
+  })
+}
+
+test "a festival and its first parade start together, even if the server crashes" {
+  play(() => {
+    Friends { ann, code, .. } = gather()
+    same_call = ann.with_header("idempotency-key", "festival")
+    _ = simulate(() => same_call.post_call(Server.festivals.start(code, 1, 2)))
+    expect stored_rows("festivals").size == stored_rows("parades").size
+    same_call.send(Server.festivals.start(code, 1, 2))
+    expect stored_rows("festivals").size == 1 and stored_rows("parades").size == 1
+  })
+}
