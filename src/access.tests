@@ -49,6 +49,7 @@ fn set_up_users(name: Str) -> Customer {
   march_across(festive, user, friend)
   user.send(Server.festivals.start_next(festive, 2))
   march_across(festive, friend, user)
+  user.send(Server.festivals.call_off(festive, 1))
   Customer { people: [user, friend], refused: [(signed_out, "/_calls/account/my_name")] }
 }
 

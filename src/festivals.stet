@@ -1,4 +1,4 @@
-// Starting a festival, and each of its later parades.
+// Starting a festival and each of its later parades, withdrawing from it and calling it off.
 import calls
 import server/backend { Tx, User }
 import ../share/limits { max_parades, max_rounds }
@@ -38,4 +38,22 @@ export mutation start_next(user: User, edit db: State, edit tx: Tx, code: Text, 
   if number != key.1 + festival.leaders.size { panic("no parade comes between a festival's") }
   parades.begin(edit db, code, number, town, festival.remaining, tx.now)
   db.festivals.put(key, festival.advanced())
+}
+
+// `first` is the number of its first parade, so that a late request can't end a later festival.
+export mutation call_off(user: User, edit db: State, code: Text, first: Int) {
+  _ = access.hosted_town(db, user, code)
+  festival = db.festivals.get((code, first)) else fail calls.not_found("There's no such festival.")
+  if db.parades.get((code, first + festival.leaders.size - 1))?.route.has_ended() != true {
+    fail calls.invalid("Let this parade finish first.")
+  }
+
+  if not festival.has_parades_to_start() { fail calls.invalid("That festival is already over.") }
+  db.festivals.put((code, first), Festival { ..festival, is_called_off: true })
+}
+
+// Someone who loses their seat is out of the town's open festival, even if they sit down again.
+pub fn withdraw(edit db: State, code: Text, player_id: Text) {
+  (key, festival) = db.open_festival(code) else return
+  if festival.remaining.has(player_id) { db.festivals.put(key, festival.without(player_id)) }
 }

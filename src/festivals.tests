@@ -113,3 +113,72 @@ test "a festival and its first parade start together, even if the server crashes
     expect stored_rows("festivals").size == 1 and stored_rows("parades").size == 1
   })
 }
+
+test "someone who leaves between parades has withdrawn, even if they sit down again" {
+  play(() => {
+    friends = gather()
+    Friends { ann, bo, code, .. } = friends
+    friends.start_festival(2)
+    friends.steer("eeee")
+    friends.start_next()
+    expect refusal(bo, Server.seats.leave(code))
+      == "Nobody in a parade can leave until it has ended."
+    friends.steer("eeee")
+    bo.send(Server.seats.leave(code))
+    bo.send(Server.seats.join(code))
+    for _ in 0..3 {
+      friends.start_next()
+      friends.steer("eeee")
+    }
+
+    ann.send(Server.parades.start(code, 6))
+    expect friends.orders() == ["Ann Bo Cy", "Bo Cy Ann", "Cy Ann", "Ann Cy", "Cy Ann", "Bo Ann Cy"]
+  })
+}
+
+test "only the host calls a festival off, between its parades" {
+  play(() => {
+    friends = gather_two()
+    Friends { ann, bo, code, .. } = friends
+    calling_off = Server.festivals.call_off(code, 1)
+    expect refusal(ann, calling_off) == "There's no such festival."
+    friends.start_festival(1)
+    expect refusal(ann, calling_off) == "Let this parade finish first."
+    friends.steer("eeee")
+    expect refusal(bo, calling_off) == "Only the host can do that."
+    ann.send(calling_off)
+    expect refusal(ann, Server.festivals.start_next(code, 2)) == "No festival is under way."
+
+    // A late request doesn't end the next festival, and one that has finished stays so.
+    friends.start_festival(1)
+    friends.steer("eeee")
+    expect refusal(ann, calling_off) == "That festival is already over."
+    friends.start_next()
+    expect refusal(ann, Server.festivals.call_off(code, 2)) == "Let this parade finish first."
+    friends.steer("eeee")
+    expect refusal(ann, Server.festivals.call_off(code, 2)) == "That festival is already over."
+    ann.send(Server.parades.start(code, 4))
+  })
+}
+
+test "when the next parade, a withdrawal and a call-off are sent at once, they take turns" {
+  play(() => {
+    friends = gather()
+    Friends { ann, bo, code, .. } = friends
+    friends.start_festival(1)
+    friends.steer("eeee")
+    attempts = [
+      (copy ann, Server.festivals.start_next(code, 2)),
+      (ann, Server.festivals.call_off(code, 1)),
+      (bo, Server.seats.leave(code)),
+    ]
+
+    [is_started, is_called_off, has_left] = simulate(only: [], () => {
+      tasks.map_index(3, i => refusal(attempts[i].0, attempts[i].1) == "")
+    }) else never
+
+    expect is_started != is_called_off and (has_left or is_started)
+    expect friends.orders().get(1)
+      == if is_called_off { none } else if has_left { "Cy Ann" } else { "Bo Cy Ann" }
+  })
+}

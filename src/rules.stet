@@ -280,6 +280,41 @@ fn new_order(before: State, after: State, key: ParadeKey) -> List<Text>? {
   if before.parades.has(key) { none } else { after.parades.get(key)?.players }
 }
 
+pub fn withdraws_leavers(before: State, after: State, code: Text, was: Town?, now: Town?) -> Bool {
+  (some(earlier), some(later)) = (was, now) else return true
+  (key, _) = before.open_festival(code) else return true
+  festival = after.festivals.get(key) else return false
+  earlier.players.all(id => later.players.has(id) or not festival.remaining.has(id))
+}
+
+// `counts_its_parades` says who remains once a parade starts.
+pub fn keeps_the_rest(
+  before: State,
+  after: State,
+  key: ParadeKey,
+  was: Festival?,
+  now: Festival?,
+) -> Bool {
+  (some(earlier), some(later)) = (was, now) else return true
+  if later.leaders != earlier.leaders { return true }
+  (old_town, new_town) = (before.towns.get(key.0), after.towns.get(key.0))
+  later.remaining
+    == earlier.remaining.filter(id => has_seat(new_town, id) or not has_seat(old_town, id))
+}
+
+pub fn host_calls_off(
+  actor: Str,
+  before: State,
+  key: ParadeKey,
+  was: Festival?,
+  now: Festival?,
+) -> Bool {
+  (some(earlier), some(later)) = (was, now) else return true
+  if earlier.is_called_off or not later.is_called_off or later.remaining.size < 2 { return true }
+  latest = before.parades.get((key.0, key.1 + later.leaders.size - 1))
+  before.towns.get(key.0)?.host == actor and latest?.route.has_ended() == true
+}
+
 pub fn keeps_result(after: State, key: ParadeKey, was: Festival?, now: Festival?) -> Bool {
   earlier = was else return true
   later = now else return not after.towns.has(key.0)

@@ -4,6 +4,7 @@ import server/backend { Tx, User }
 import ../share/limits { max_players }
 import ./access
 import ./account
+import ./festivals
 import ./idle_guests
 import ./state { State }
 import ./town { Town }
@@ -70,6 +71,7 @@ fn unseat(edit db: State, edit tx: Tx, user: User, code: Str, town: Town, player
   var players = copy town.players
   _ = players.remove(players.find(player_id) else return)
   db.towns.put(code, Town { ..town, players })
+  festivals.withdraw(edit db, code, player_id)
   idle_guests.check_later(edit db.guest_checks, [player_id], tx.now)
   tx.allow_when_full()  // That row mustn't stop anyone from leaving.
 }

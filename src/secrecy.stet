@@ -161,6 +161,13 @@ pub fn start_next_ignores_hands(
   trial.ends_alike((edit db, edit tx) => festivals.start_next(user, edit db, edit tx, code, number))
 }
 
+pub fn call_off_ignores_hands(edit trial: Trial, user: User, code: Text, first: Int) -> ProofOnly<Bool>
+    fails nothing {
+  claim result
+
+  trial.ends_alike((edit db, edit _tx) => festivals.call_off(user, edit db, code, first))
+}
+
 pub fn march_ignores_hands(
   edit trial: Trial,
   user: User,

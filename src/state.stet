@@ -373,6 +373,32 @@ pub State is saved_state.Stored {
       tx.keeps_rule("a festival lasts as long as its town, and its result never changes", settled)
     proved require kept_settled
 
+    leavers_withdraw = towns.all_changes(before.towns, (code, was, now) => {
+      rules.withdraws_leavers(before, after, code, was, now)
+    })
+
+    kept_leavers_withdraw =
+      tx.keeps_rule("whoever loses a seat withdraws from an open festival", leavers_withdraw)
+    proved require kept_leavers_withdraw
+
+    others_remain = festivals.all_changes(before.festivals, (key, was, now) => {
+      rules.keeps_the_rest(before, after, key, was, now)
+    })
+
+    kept_others_remain =
+      tx.keeps_rule("nobody else withdraws from a festival, and nobody comes back", others_remain)
+    proved require kept_others_remain
+
+    host_calls_off = festivals.all_changes(before.festivals, (key, was, now) => {
+      rules.host_calls_off(tx.user_id, before, key, was, now)
+    })
+
+    kept_host_calls_off = tx.keeps_rule(
+      "only the host calls off a festival that has two players, between parades",
+      host_calls_off,
+    )
+    proved require kept_host_calls_off
+
     // The rules above are each about one change. This says what they add up to.
     if not tx.skips_proof {
       proved require if before.is_sound() { after.is_sound() }

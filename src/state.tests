@@ -550,3 +550,34 @@ test "a festival lasts as long as its town, and its result never changes" {
   before.festivals.put(("A", 1), over)
   expect broken_by(before, "ann", db => db.festivals.put(("A", 1), changed)) == rule
 }
+
+// Cy leaves between parades, and the festival is saved as this.
+fn left_as(festival: Festival) -> Text? {
+  broken_by(festive("eeee"), "cy", db => {
+    db.towns.put("A", town_of(ids_in("ann bo di")))
+    db.festivals.put(("A", 1), festival)
+  })
+}
+
+test "whoever loses a seat withdraws from an open festival" {
+  expect left_as(festival_of().without("cy")) is none
+  expect left_as(festival_of()) == "whoever loses a seat withdraws from an open festival"
+}
+
+test "nobody else withdraws from a festival, and nobody comes back" {
+  rule = "nobody else withdraws from a festival, and nobody comes back"
+  expect left_as(festival_of().without("cy").without("bo")) == rule
+  var before = festive("eeee")
+  expect broken_by(before, "ann", db => db.festivals.put(("A", 1), festival_of().without("bo")))
+    == rule
+  before.festivals.put(("A", 1), festival_of().without("bo"))
+  expect broken_by(before, "bo", db => db.festivals.put(("A", 1), festival_of())) == rule
+}
+
+test "only the host calls off a festival that has two players, between parades" {
+  rule = "only the host calls off a festival that has two players, between parades"
+  (actor, steps) = (each("ann", "bo", "di", ""), each("eee", "eeee"))
+  called_off = Festival { ..festival_of(), is_called_off: true }
+  expect broken_by(festive(steps), actor, db => db.festivals.put(("A", 1), called_off))
+    == if actor == "ann" and steps == "eeee" { none } else { rule }
+}
