@@ -43,7 +43,7 @@ h1, h2, h3 { overflow-wrap: anywhere }
 .town-heading { justify-content: space-between; align-items: end }
 .town-heading .lock { margin-inline-end: auto; align-self: center }
 .standings { max-width: 42rem }
-.standings td:last-child { font-weight: 700 }
+.standings td:nth-child(4) { font-weight: 700 }
 
 .tiles { display: grid; gap: 1rem; grid-template-columns: repeat(auto-fill, minmax(min(13rem, 45%), 1fr)); margin: 0; padding: 0; list-style: none }
 .tile { display: grid; gap: 0.3rem; grid-template-columns: minmax(0, 1fr); align-content: start; height: 100%; padding: 0.75rem; color: inherit; text-decoration: none; overflow-wrap: anywhere }

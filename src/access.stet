@@ -4,6 +4,7 @@ import calls
 import server/backend { User }
 import server/private_rows { Private }
 import ../share/errand { Hand }
+import ./festival { Festival }
 import ./parade { Parade }
 import ./state { HandKey, ParadeKey, State }
 import ./town { Town }
@@ -61,6 +62,11 @@ pub fn parades(db: State, user: User, code: Str) -> List<(ParadeKey, Parade)> {
   }
 
   if has_seat(db, user, code) { db.parades.all().under(code).to_list() } else { [] }
+}
+
+// Nor are they shown any festivals.
+pub fn festivals(db: State, user: User, code: Str) -> List<(ParadeKey, Festival)> {
+  if has_seat(db, user, code) { db.festivals.all().under(code).to_list() } else { [] }
 }
 
 pub fn parade(db: State, user: User, code: Str, number: Int) -> Parade {

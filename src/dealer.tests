@@ -84,3 +84,10 @@ test "any two houses in the deck can end up together, and can end up apart" {
 fn straight_deck(grid: Grid) -> List<Errand> {
   errands_granted_by(route_of(grid, "e".repeat(grid.columns - 1)))
 }
+
+// A seed whose hand scores this many points, if the parade goes straight across the village.
+pub fn seed_that_scores(points: Int) -> u64 {
+  var seed: u64 = 0
+  while errand.score(deal(:village, seed), route.route_of(:village, "eeee")) != points { seed += 1 }
+  seed
+}

@@ -75,6 +75,15 @@ pub fn Friends.start_festival(self, rounds: Int) {
 
 pub fn Friends.start_next(self) { @ann.send(Server.festivals.start_next(@code, @next_number())) }
 
+// Plays a whole festival, with each parade going straight across the village.
+pub fn Friends.play_festival(self, rounds: Int) {
+  @start_festival(rounds)
+  for number in 0..rounds * seen_by(@ann, @code).players.size {
+    if number > 0 { @start_next() }
+    @steer("eeee")
+  }
+}
+
 pub fn Friends.next_number(self) -> Int { seen_by(@ann, @code).parades.size + 1 }
 
 // Each parade's order of play so far, such as "Bo Cy Ann".

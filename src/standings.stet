@@ -2,10 +2,17 @@
 import ./parade_view { ParadeView }
 import ./town_view { Player }
 
-pub data Standing { player: Player, parades: Int = 0, wins: Int = 0, points: Int = 0 }
+pub data Standing {
+  player: Player,
+  parades: Int = 0,
+  wins: Int = 0,
+  points: Int = 0,
+  titles: Int = 0,
+}
 
-// Lists everyone who has finished a parade, best first, even if they've since left.
-pub fn standings_after(parades: [ParadeView]) -> List<Standing> {
+// Lists everyone who has finished a parade, best first, even if they've since left. `champions` has
+// a player once for each of their titles.
+pub fn standings_after(parades: [ParadeView], champions: [Player]) -> List<Standing> {
   var by_player = Map<Text, Standing>()
   for parade in parades {
     for marcher in parade.marchers {
@@ -18,6 +25,7 @@ pub fn standings_after(parades: [ParadeView]) -> List<Standing> {
     }
   }
 
+  for id, edit standing in by_player { standing.titles = champions.count(it => it.id == id) }
   best_first(by_player.values())
 }
 

@@ -122,8 +122,12 @@ fn Played.shown(self) -> ParadeView {
   }
 }
 
-test "the standings agree with adding up each friend's results" (history: List<Played>) {
-  standings = standings_after(history.map(played => played.shown()))
+test "the standings agree with adding up each friend's results" (
+  history: List<Played>,
+  champions: List<Friend>,
+) {
+  standings =
+    standings_after(history.map(played => played.shown()), champions.map(friend => friend.player()))
   for friend in Friend.all {
     finished = history.filter(played => played.has_ended and played.points.has(friend))
     lines = standings.filter(standing => standing.player == friend.player())
@@ -132,6 +136,7 @@ test "the standings agree with adding up each friend's results" (history: List<P
       expect line.parades == finished.size
       expect line.points == finished.sum(played => played.points.get(friend) else 0)
       expect line.wins == finished.count(played => played.is_won_by(friend))
+      expect line.titles == champions.count(champion => champion == friend)
     }
   }
 

@@ -5,6 +5,7 @@ import ../share/limits { max_parades }
 import ../share/pace { Pace }
 import ./access { Role }
 import ./account
+import ./festival_view { festival_notice, FestivalNotice, festivals_in, FestivalView }
 import ./parade_view { ParadeView, parades_in }
 import ./standings { Standing, standings_after }
 import ./state { Names, State }
@@ -21,13 +22,16 @@ pub data TownView {
   players: List<Player>,
   is_locked: Bool,
   has_parades_left: Bool,     // An outsider is told this, though they're shown no parades.
+  festival_notice: FestivalNotice?,  // And this, though they're shown no festivals.
   parades: List<ParadeView>,  // oldest first
+  festivals: List<FestivalView>,  // oldest first
   standings: List<Standing>,
 }
 
 pub fn TownView.new(db: State, user: User, code: Text) -> TownView {
   town = access.invited_town(db, code)
   parades = parades_in(db, user, code)
+  festivals = festivals_in(db, user, code, parades)
   TownView {
     code,
     name: town.name,
@@ -38,8 +42,10 @@ pub fn TownView.new(db: State, user: User, code: Text) -> TownView {
     players: town.players.map(id => Player(db.names, user, id)),
     is_locked: town.is_locked,
     has_parades_left: db.parades.count_under(code) < max_parades,
-    standings: standings_after(parades),
+    festival_notice: festival_notice(db, code),
+    standings: standings_after(parades, festivals.flat_map(festival => festival.champions)),
     parades,
+    festivals,
   }
 }
 

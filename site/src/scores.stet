@@ -23,13 +23,13 @@ pub view Scores(town: TownView) {
   }
 }
 
-pub data StandingRow { id: Text, name: Text, parades: Int, wins: Int, points: Int }
+pub data StandingRow { id: Text, name: Text, parades: Int, wins: Int, points: Int, titles: Int }
 
 pub StandingRow is fields.Fields
 
 fn StandingRow.new(standing: Standing) -> StandingRow {
-  Standing { player, parades, wins, points } = standing
-  StandingRow { id: player.id, name: player.name, parades, wins, points }
+  Standing { player, parades, wins, points, titles } = standing
+  StandingRow { id: player.id, name: player.name, parades, wins, points, titles }
 }
 
 view StandingsTable(standings: List<Standing>) {
@@ -38,6 +38,7 @@ view StandingsTable(standings: List<Standing>) {
     data_table.column("parades", "Parades", numeric: true),
     data_table.column("wins", "Wins", numeric: true),
     data_table.column("points", "Points", numeric: true),
+    data_table.column("titles", "Titles", numeric: true),
   ]
   live rows = standings.map(standing => StandingRow(standing))
   live table = data_table.table(@rows, row => row.id, @columns)
