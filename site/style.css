@@ -6,6 +6,7 @@
   --radius: 0.75rem;
   --font-heading: "Iowan Old Style", "Palatino Linotype", Georgia, "DejaVu Serif", serif;
   --parade: light-dark(#cf2e4e, #e8476a);
+  --gold: light-dark(#f0b419, #d9a21b);
   --on-errand: light-dark(#fff, #1b1512);
 }
 
@@ -68,7 +69,7 @@ h1, h2, h3 { overflow-wrap: anywhere }
 }
 
 aside > .primary { width: 100%; min-height: 2.75rem; font-weight: 700 }
-.seat-form > button { width: 100% }
+.seat-form > button, .festival-form > button { width: 100% }
 aside .card { padding: 1rem; --gap: 0.75rem }
 aside h2 { font-size: 1.1rem }
 aside h2 small { font: 400 0.85rem var(--font-sans) }

@@ -13,16 +13,22 @@ import ../../src/parades
 import ../../src/seats
 import ../../src/town_view { Player, TownView }
 import ../../src/towns
+import ./festival_controls { afterwards, FestivalForm, NextInFestival }
 import ./layout { Field }
 
 pub view JoinCard(town: TownView, my_name: UserName) {
   <section class="card stack">
     <h2>"You're invited"</h2>
+    if town.festival_notice is not none {
+      <p>"A festival is under way, and anyone who sits down now watches until it's over."</p>
+    }
     if not town.has_parades_left { <p>"Parade {max_parades} is this town's last."</p> }
     if town.is_locked {
       <p>"The host has locked the seats."</p>
     } else if town.players.size < max_players {
-      if town.has_parades_left {
+      if town.festival_notice is some(notice) {
+        <p>"You can take a seat to watch it. {afterwards(notice)}"</p>
+      } else if town.has_parades_left {
         <p>"Take a seat, and you'll be dealt into {town.host.name}'s next parade."</p>
       } else {
         <p>"You can still take a seat, to watch it and read the scores."</p>
@@ -86,7 +92,9 @@ pub view StartButton(town: TownView) {
   number = town.parades.size + 1
   what = if number == 1 { "the parade" } else { "the next parade" }
 
-  if not town.has_parades_left {
+  if town.festivals.last() is some(festival) and festival.stage is :resting(_) {
+    <NextInFestival town={town} festival={festival}/>
+  } else if not town.has_parades_left {
     <p class="waiting">"That was this town's last parade. Open a new town to play on."</p>
   } else if town.role is not :host {
     <p class="waiting">"Waiting for {town.host.name} to start {what}."</p>
@@ -96,6 +104,7 @@ pub view StartButton(town: TownView) {
     <button class="primary" on.click={await Server.parades.start(town.code, number)}>
       <Icon name={icons.drum}/>"Start {what}"
     </button>
+    <FestivalForm town={town}/>
   }
 }
 

@@ -3,7 +3,9 @@ import icons { Icon }
 import ../../share/errand { Errand }
 import ../../share/route { Route }
 import ../../src/parade_view { ParadeView, TurnTaken }
+import ../../src/town_view { TownView }
 import ./errand_list { ErrandList }
+import ./festival_controls { Watching }
 import ./lobby { PlayerName }
 import ./town_map { TownMap }
 import ./turn_bar { TurnBar, arrow_of, is_your_turn }
@@ -11,24 +13,26 @@ import ./turn_bar { TurnBar, arrow_of, is_your_turn }
 // Friends often play in one room, so errands can be covered up. They stay so from screen to screen.
 var is_covered = false
 
-pub view Marching(code: Text, parade: ParadeView, has_parades_left: Bool) {
+pub view Marching(town: TownView, parade: ParadeView) {
   live hand = parade.marchers.first_where(marcher => marcher.player.is_you)?.hand
   live shown: List<Errand> = if @is_covered { [] } else { @hand else [] }
 
   <div class="with-sidebar">
     <div class="stack board">
-      <TurnBar code={code} parade={parade} errands={@shown}/>
+      <TurnBar code={town.code} parade={parade} errands={@shown}/>
       <TownMap
         route={parade.route}
         errands={@shown}
         may_steer={is_your_turn(parade)}
-        on.steer={turn_bar.march(code, parade, value)}
+        on.steer={turn_bar.march(town.code, parade, value)}
       />
     </div>
     <aside class="stack">
       if @hand is some(errands) {
         <SecretErrands errands={errands} route={parade.route}/>
-      } else if has_parades_left {
+      } else if town.festival_notice is some(notice) and town.has_parades_left {
+        <Watching notice={notice}/>
+      } else if town.has_parades_left {
         <p class="waiting">"You're watching this parade, and will be dealt into the next."</p>
       } else {
         <p class="waiting">"You're watching this parade, which is the town's last."</p>

@@ -7,6 +7,8 @@ import ../../src/account { UserName }
 import ../../src/parade_view { ParadeView }
 import ../../src/town_view { TownView }
 import ../../src/towns
+import ./festival_banner { FestivalBanner }
+import ./festival_controls { festival_of }
 import ./idle_warning { IdleWarning }
 import ./layout { Shell }
 import ./lobby { Invitation, JoinCard, SeatList, StartButton }
@@ -66,6 +68,7 @@ view TownScreen(code: Text, edit section: Section = :parade) at "/towns/{code}" 
     </header>
     if @town.role is not :outsider { <IdleWarning town={@town}/> }
     if @parade is some(parade) {
+      if festival_of(@town, parade.number) is some(festival) { <FestivalBanner festival={festival}/> }
       <tabs.Panel id="sections">
         <SectionBody section={@section} town={@town} parade={parade}/>
       </tabs.Panel>
@@ -87,7 +90,7 @@ view SectionBody(section: Section, town: TownView, parade: ParadeView) {
     :parade if parade.route.has_ended() => <Finale parade={parade} key={parade.number}>
       <StartButton town={town}/>
     </Finale>
-    :parade => <Marching code={town.code} parade={parade} has_parades_left={town.has_parades_left}/>
+    :parade => <Marching town={town} parade={parade}/>
     :scores => <Scores town={town}/>
     :players => <div class="with-sidebar">
       <SeatList town={town}/><Invitation code={town.code} is_locked={town.is_locked}/>

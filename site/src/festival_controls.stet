@@ -1,0 +1,76 @@
+// Starting a festival, going on with it and calling it off, and what a newcomer is told of it.
+import icons { Icon }
+import widgets/dialog
+import ../../share/limits { max_rounds }
+import ../../src/festival_view { FestivalNotice, FestivalView }
+import ../../src/festivals
+import ../../src/town_view { TownView }
+
+// The festival that the parade with this number is part of, if any.
+pub fn festival_of(town: TownView, number: Int) -> read FestivalView? {
+  town.festivals.first_where(it => it.first_parade <= number < it.first_parade + it.started)
+}
+
+pub view FestivalForm(town: TownView) {
+  <form
+    class="card festival-form"
+    on.submit={await Server.festivals.start(town.code, town.parades.size + 1, form)}
+  >
+    <h2>"Or play a festival"</h2>
+    <label>
+      "Rounds"
+      <select name="rounds" value="1">
+        for rounds in 1..=max_rounds {
+          <option value="{rounds}">
+            "{rounds.with_noun("round", "rounds")}, with {rounds * town.players.size} parades"
+          </option>
+        }
+      </select>
+      <small>"Everyone goes first once per round, and the top player is champion."</small>
+    </label>
+    <button><Icon name={icons.trophy}/>"Start a festival"</button>
+  </form>
+}
+
+// What happens next, between a festival's parades.
+pub view NextInFestival(town: TownView, festival: FestivalView) {
+  next = "parade {festival.started + 1} of {festival.length}"
+  is_playing = festival.lines.any(line => line.tally.player.is_you and line.place is not none)
+
+  if town.role is :host {
+    <button
+      class="primary"
+      on.click={await Server.festivals.start_next(town.code, town.parades.size + 1)}
+    >
+      <Icon name={icons.drum}/>"Start {next}"
+    </button>
+    <button class="ghost" on.click={call_off(town.code, festival.first_parade)}>
+      "Call off the festival"
+    </button>
+  } else {
+    <p class="waiting">"Waiting for {town.host.name} to start {next}."</p>
+  }
+  if not is_playing and town.festival_notice is some(notice) { <Watching notice={notice}/> }
+}
+
+// This is outside the view, which goes as soon as the festival is over.
+action call_off(code: Text, first_parade: Int) {
+  skip if running
+
+  detail = "It will have no champion. The points so far stay in the standings."
+  if await dialog.confirm("Call off the festival?", detail, accept: "Call it off", decline: "Play on", is_destructive: true) {
+    await Server.festivals.call_off(code, first_parade)
+  }
+}
+
+pub view Watching(notice: FestivalNotice) {
+  <p class="waiting">"You're watching until this festival is over. {afterwards(notice)}"</p>
+}
+
+pub fn afterwards(notice: FestivalNotice) -> Str {
+  if notice.leaves_a_parade {
+    "You'll be dealt into the parade after that."
+  } else {
+    "It's set to take the rest of this town's parades."
+  }
+}
