@@ -44,7 +44,17 @@ h1, h2, h3 { overflow-wrap: anywhere }
 .town-heading { justify-content: space-between; align-items: end }
 .town-heading .lock { margin-inline-end: auto; align-self: center }
 .standings { max-width: 42rem }
-.standings td:nth-child(4) { font-weight: 700 }
+.standings td:nth-child(4), .festival-table td:nth-child(2) { font-weight: 700 }
+.festival-table td:nth-child(n + 4) { color: var(--muted-foreground) }
+
+@media (min-width: 40rem) {
+  .festival-table { width: fit-content; min-width: 28rem; max-width: 100% }
+}
+
+@media (width < 40rem) {
+  :is(.standings, .festival-table) :is(th, td):not(:first-child) { padding-inline-start: 0.2rem }
+  .standings td:first-child { white-space: normal; overflow-wrap: anywhere }
+}
 
 .tiles { display: grid; gap: 1rem; grid-template-columns: repeat(auto-fill, minmax(min(13rem, 45%), 1fr)); margin: 0; padding: 0; list-style: none }
 .tile { display: grid; gap: 0.3rem; grid-template-columns: minmax(0, 1fr); align-content: start; height: 100%; padding: 0.75rem; color: inherit; text-decoration: none; overflow-wrap: anywhere }
@@ -69,7 +79,7 @@ h1, h2, h3 { overflow-wrap: anywhere }
 }
 
 aside > .primary { width: 100%; min-height: 2.75rem; font-weight: 700 }
-.seat-form > button, .festival-form > button { width: 100% }
+.seat-form > button, .festival-form > button, .call-off { width: 100% }
 aside .card { padding: 1rem; --gap: 0.75rem }
 aside h2 { font-size: 1.1rem }
 aside h2 small { font: 400 0.85rem var(--font-sans) }

@@ -2,15 +2,26 @@
 import test_tabs { BrowserTab, css }
 import server/scenarios { kill, wait }
 import ./account { joined }
-import ./friends { gather, refusal }
+import ./festivals
+import ./friends { gather, gather_two, refusal }
 import ./main { play }
 import ./parades
+import ./rigged { play_rigged }
 
 with scenarios, test_tabs
 
 fn banner(tab: BrowserTab) -> Text {
   wait(2s)
   tab.texts(css(".festival-banner")).join(" ")
+}
+
+// Each row of the tables that match `selector`, with a space between its cells.
+fn rows(tab: BrowserTab, selector: Str = ".festival-table") -> List<Text> {
+  wait(2s)
+  List.filled_by(tab.count(css("{selector} tbody tr")), i => {
+    row = "{selector} tbody tr:nth-child({i + 1})"
+    tab.texts(css("{row} .entrant > *, {row} > :not(:has(.entrant))")).join(" ").trim()
+  })
 }
 
 test "the host chooses a festival's rounds, and everyone seated sees where it stands" {
@@ -111,5 +122,122 @@ test "a newcomer to a festival is promised a parade just when the town will have
       expect screen.contains("watch") and not screen.contains("next parade")
       expect screen.contains("dealt") == has_next
     }
+  })
+}
+
+test "each parade's end shows the table, and the scores keep it with the title" {
+  play_rigged("300 213 102 223 111", () => {
+    friends = gather()
+    friends.play_until(1)
+    friends.steer("eeee")
+    friends.start_festival(1)
+    bo = friends.bo.open_tab(friends.address())
+    friends.steer("eeee")
+    expect rows(bo) == ["1 Ann 3 1 3", "2 Bo 2 0 2", "3 Cy 1 0 1"]
+    friends.start_next()
+    expect rows(bo).is_empty()
+    friends.steer("eeee")
+    expect rows(bo) == ["1 Bo 4 1 2 2", "2 Ann 3 1 3 0", "3 Cy 2 0 1 1"]
+    friends.start_next()
+    friends.steer("eeee")
+    final: List<Text> = ["1 Bo 6 1 2 2 2", "2 Cy 5 1 1 1 3", "3 Ann 5 1 3 0 2"]
+    expect rows(bo) == final
+    expect bo.texts(css(".festival-table th")) == ["Player", "Points", "Wins", "#1", "#2", "#3"]
+    expect bo.texts(css(".celebration hgroup > *"))
+      == ["Bo is the festival's champion!", "Won outright, with 6 points."]
+
+    friends.start_festival(1)
+    friends.steer("eeee")
+    expect rows(bo) == ["1 Bo 1 1 1", "1 Cy 1 1 1", "1 Ann 1 1 1"]
+    friends.ann.send(Server.festivals.call_off(friends.code, 5))
+    bo.click("Scores")
+    expect rows(bo, ".standings") == ["Ann 5 3 9 0", "Bo 5 2 7 1", "Cy 5 2 6 0"]
+    expect rows(bo, ".listed-festival:first-of-type") == final
+    expect bo.texts(css(".listed-festival hgroup > *")) == [
+      "Festival 1 Parades 2 to 4",
+      "Bo is the festival's champion! Won outright, with 6 points.",
+      "Festival 2 Parade 5",
+      "Called off, with no champion.",
+    ]
+
+    bo.visit("{friends.address()}/parades/3")
+    expect rows(bo) == final and bo.is_visible("This was a festival's parade #2")
+    bo.visit("{friends.address()}/parades/1")
+    expect rows(bo).is_empty()
+  })
+}
+
+test "the finish names the champions, and the tie-break that decided it" {
+  (rounds, deals, champions, reason) = each(
+    (
+      2,
+      "21 12 02 11",
+      "Ann is the festival's champion!",
+      "A tie on 5 points was broken by parades won.",
+    ),
+    (
+      1,
+      "21 21",
+      "Bo is the festival's champion!",
+      "A tie on 3 points and on parades won was broken by points in the latest parade.",
+    ),
+    (
+      2,
+      "11 30 30 22",
+      "Ann is the festival's champion!",
+      "A tie on 6 points and on parades won was broken by points in parade 3 of 4.",
+    ),
+    (
+      1,
+      "22 11",
+      "Ann and Bo are the festival's champions!",
+      "Level on 3 points, and in every parade.",
+    ),
+    (
+      1,
+      "00 00",
+      "The festival has finished, with no champion",
+      "Nobody who stayed to the end scored a point.",
+    ),
+  )
+
+  play_rigged(deals, () => {
+    friends = gather_two()
+    friends.play_festival(rounds)
+    bo = friends.bo.open_tab(friends.address())
+    expect bo.texts(css(".celebration hgroup > *")) == [champions, reason]
+  })
+}
+
+test "someone who withdrew is marked so at the foot, with the points of their parades" {
+  play_rigged("123 131 20", () => {
+    friends = gather()
+    ann = friends.ann.open_tab(friends.address())
+    friends.start_festival(1)
+    friends.steer("eeee")
+    friends.start_next()
+    friends.steer("eeee")
+    ann.click("Players")
+    if each(true, false) {
+      ann.click("Remove Cy")
+      expect ann.is_visible("Bo is the festival's champion!")
+      ann.click("Parade")
+      expect rows(ann) == ["1 Bo 3 0 2 1", "2 Ann 2 0 1 1", "Cy Withdrew 6 2 3 3"]
+    } else {
+      ann.click("Remove Bo")
+      friends.start_next()
+      friends.steer("eeee")
+      ann.click("Parade")
+      expect rows(ann) == ["1 Cy 8 3 3 3 2", "2 Ann 2 0 1 1 0", "Bo Withdrew 3 0 2 1 –"]
+    }
+  })
+}
+
+test "How to play explains festivals" {
+  play(() => {
+    tab = joined("Ann").open_tab("/")
+    tab.click("How to play")
+    expect tab.texts(css(".festival-rules b"))
+      == ["Play a match.", "Top the table.", "Stay to the end."]
   })
 }

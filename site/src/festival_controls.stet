@@ -44,7 +44,7 @@ pub view NextInFestival(town: TownView, festival: FestivalView) {
     >
       <Icon name={icons.drum}/>"Start {next}"
     </button>
-    <button class="ghost" on.click={call_off(town.code, festival.first_parade)}>
+    <button class="call-off" on.click={call_off(town.code, festival.first_parade)}>
       "Call off the festival"
     </button>
   } else {

@@ -42,9 +42,13 @@ pub view Finale(parade: ParadeView, children: view()) {
 }
 
 pub fn verdict(winners: [Text]) -> Text {
-  last = winners.last() else return "Nobody's errands came true"
-  others = winners[..winners.size - 1]
-  if others.is_empty() { "{last} wins!" } else { "{others.join(", ")} and {last} share the win!" }
+  if winners.is_empty() { return "Nobody's errands came true" }
+  if winners.size == 1 { "{listed(winners)} wins!" } else { "{listed(winners)} share the win!" }
+}
+
+pub fn listed(names: [Text]) -> Text {
+  (others, last) = (names[..names.size - 1], names[names.size - 1])
+  if others.is_empty() { last } else { "{others.join(", ")} and {last}" }
 }
 
 expect verdict([]) == "Nobody's errands came true"

@@ -21,6 +21,24 @@ pub view Rules() {
   </ol>
 }
 
+view FestivalRules() {
+  <h3>"Festivals"</h3>
+  <ul class="how-to-play festival-rules">
+    <li>
+      <b>"Play a match."</b>
+      " The host can start a festival of one to three rounds. A round has a parade for each player, so everyone goes first once."
+    </li>
+    <li>
+      <b>"Top the table."</b>
+      " Most points makes the champion, who needs at least one. A tie goes to parades won or shared, and then to points in the latest parade, the one before, and so on. Players still level share the title."
+    </li>
+    <li>
+      <b>"Stay to the end."</b>
+      " If you leave between parades, you've withdrawn and can't be champion. Newcomers watch until it's over. It has no champion if the host calls it off, or only one player remains."
+    </li>
+  </ul>
+}
+
 pub view HowToPlay() {
   var is_open = false
 
@@ -33,6 +51,7 @@ pub view HowToPlay() {
       <div class="stack">
         <h2>"How to play"</h2>
         <Rules/>
+        <FestivalRules/>
         <shortcuts.Sheet commands={steering_keys} class="wide-only"/>
         <button class="primary" on.click={@is_open = false}>"Got it"</button>
       </div>

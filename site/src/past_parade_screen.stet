@@ -1,6 +1,8 @@
 // A look back at a parade that has ended.
 import icons { Icon }
 import ../../src/towns
+import ./festival_controls { festival_of }
+import ./festival_scores { FestivalTable }
 import ./finale { Finale }
 import ./layout { Shell }
 
@@ -15,6 +17,10 @@ view PastParadeScreen(code: Text, number: Int) at "/towns/{code}/parades/{number
   </header>
   if @parade is some(parade) {
     <Finale parade={parade} key={number}></Finale>
+    if festival_of(@town, number) is some(festival) {
+      <h2>"This was a festival's parade #{number - festival.first_parade + 1}"</h2>
+      <FestivalTable festival={festival}/>
+    }
   } else {
     <p class="empty">"Only this town's players can look back at a parade, once it has ended."</p>
   }

@@ -1,9 +1,12 @@
 // A town's standings, and the parades that led to them.
 import fields
 import extra/data_table
+import ../../src/festival_view { FestivalView }
 import ../../src/parade_view { ParadeView }
 import ../../src/standings { Standing }
 import ../../src/town_view { TownView }
+import ./festival_banner { crowning, how_decided }
+import ./festival_scores { FestivalTable }
 import ./finale { verdict }
 import ./thumbnail { Thumbnail }
 
@@ -15,6 +18,10 @@ pub view Scores(town: TownView) {
   } else {
     <div class="stack">
       <StandingsTable standings={town.standings}/>
+      if not town.festivals.is_empty() { <h2>"Festivals"</h2> }
+      for i, festival in town.festivals key festival.first_parade {
+        <ListedFestival festival={festival} title="Festival {i + 1}"/>
+      }
       <h2>"Parades so far"</h2>
       <ul class="tiles">
         for parade in @ended { <PastParade code={town.code} parade={parade}/> }
@@ -45,6 +52,28 @@ view StandingsTable(standings: List<Standing>) {
 
   <data_table.Table table={@table} label="Standings" cards={false} class="standings"/>
   if @table.page_count > 1 { <data_table.Footer table={@table} class="standings"/> }
+}
+
+view ListedFestival(festival: FestivalView, title: Str) {
+  (first, last) = (festival.first_parade, festival.first_parade + festival.started - 1)
+
+  <section class="stack listed-festival">
+    <hgroup>
+      <h3>
+        "{title} "
+        <small class="muted">if first == last { "Parade {first}" } else { "Parades {first} to {last}" }</small>
+      </h3>
+      <p>
+        match festival.stage {
+          :marching | :resting(_) => "Under way."
+          :called_off => "Called off, with no champion."
+          :finished if festival.champions.is_empty() => "Finished, with no champion."
+          :finished => "{crowning(festival)} {how_decided(festival)}"
+        }
+      </p>
+    </hgroup>
+    <FestivalTable festival={festival} label={title}/>
+  </section>
 }
 
 view PastParade(code: Text, parade: ParadeView) {

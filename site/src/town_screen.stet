@@ -9,6 +9,7 @@ import ../../src/town_view { TownView }
 import ../../src/towns
 import ./festival_banner { FestivalBanner }
 import ./festival_controls { festival_of }
+import ./festival_scores { FestivalTable }
 import ./idle_warning { IdleWarning }
 import ./layout { Shell }
 import ./lobby { Invitation, JoinCard, SeatList, StartButton }
@@ -87,9 +88,10 @@ view Heading(town: TownView) {
 
 view SectionBody(section: Section, town: TownView, parade: ParadeView) {
   match section {
-    :parade if parade.route.has_ended() => <Finale parade={parade} key={parade.number}>
-      <StartButton town={town}/>
-    </Finale>
+    :parade if parade.route.has_ended() => <div class="stack">
+      if festival_of(town, parade.number) is some(festival) { <FestivalTable festival={festival}/> }
+      <Finale parade={parade} key={parade.number}><StartButton town={town}/></Finale>
+    </div>
     :parade => <Marching town={town} parade={parade}/>
     :scores => <Scores town={town}/>
     :players => <div class="with-sidebar">
