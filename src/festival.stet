@@ -42,9 +42,9 @@ fn passed_on(order: Seats) -> Seats { order[1..] + [order[0]] }
 // under way.
 pub fn Festival.next_leader(self) -> Text? {
   // Unless it's called off, it ends just when all who remain have gone first once per round.
-  claim (result is none) == (@is_called_off or every id in @remaining {
-    @leaders.count(leader => leader == id) == @rounds
-  })
+  claim (result is none)
+    == (@is_called_off
+      or every id in @remaining { @leaders.count(leader => leader == id) == @rounds })
 
   if @is_called_off { return none }
   leader = @remaining[0]

@@ -73,7 +73,9 @@ pub fn Friends.start_festival(self, rounds: Int) {
   @ann.send(Server.festivals.start(@code, @next_number(), rounds))
 }
 
-pub fn Friends.start_next(self) { @ann.send(Server.festivals.start_next(@code, @next_number())) }
+pub fn Friends.start_next(self) {
+  @ann.send(Server.festivals.start_next(@code, @next_number()))
+}
 
 // Plays a whole festival, with each parade going straight across the village.
 pub fn Friends.play_festival(self, rounds: Int) {

@@ -4,9 +4,7 @@ import ./dealer { seed_that_scores }
 import ./main { play_with }
 
 // `deals` has a word for each parade, with a digit for each hand's points, in the order of play.
-pub fn play_rigged(deals: Str, scene: fn()) {
-  play_with(rigged_main, ["DEALS={deals}"], scene)
-}
+pub fn play_rigged(deals: Str, scene: fn()) { play_with(rigged_main, ["DEALS={deals}"], scene) }
 
 fn rigged_main() -> u8 {
   town_code: List<Text> = ["00000000"]

@@ -142,7 +142,13 @@ pub fn starts_fairly(
 
 // The order of play goes round the seats. `passes_the_lead` says where it begins, and
 // `follows_festival` takes the place of both in a festival's later parades.
-pub fn matches_town(before: State, after: State, key: ParadeKey, was: Parade?, now: Parade?) -> Bool {
+pub fn matches_town(
+  before: State,
+  after: State,
+  key: ParadeKey,
+  was: Parade?,
+  now: Parade?,
+) -> Bool {
   (none, some(parade)) = (was, now) else return true
   town = after.towns.get(key.0) else return false
   if parade.route.grid != town.grid or parade.pace != town.pace { return false }

@@ -147,7 +147,9 @@ pub fn start_festival_ignores_hands(
 ) -> ProofOnly<Bool> fails nothing {
   claim result
 
-  trial.ends_alike((edit db, edit tx) => festivals.start(user, edit db, edit tx, code, number, rounds))
+  trial.ends_alike(
+    (edit db, edit tx) => festivals.start(user, edit db, edit tx, code, number, rounds)
+  )
 }
 
 pub fn start_next_ignores_hands(
@@ -161,8 +163,12 @@ pub fn start_next_ignores_hands(
   trial.ends_alike((edit db, edit tx) => festivals.start_next(user, edit db, edit tx, code, number))
 }
 
-pub fn call_off_ignores_hands(edit trial: Trial, user: User, code: Text, first: Int) -> ProofOnly<Bool>
-    fails nothing {
+pub fn call_off_ignores_hands(
+  edit trial: Trial,
+  user: User,
+  code: Text,
+  first: Int,
+) -> ProofOnly<Bool> fails nothing {
   claim result
 
   trial.ends_alike((edit db, edit _tx) => festivals.call_off(user, edit db, code, first))

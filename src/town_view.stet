@@ -21,10 +21,10 @@ pub data TownView {
   host: Player,
   players: List<Player>,
   is_locked: Bool,
-  has_parades_left: Bool,     // An outsider is told this, though they're shown no parades.
+  has_parades_left: Bool,            // An outsider is told this, though they're shown no parades.
   festival_notice: FestivalNotice?,  // And this, though they're shown no festivals.
-  parades: List<ParadeView>,  // oldest first
-  festivals: List<FestivalView>,  // oldest first
+  parades: List<ParadeView>,         // oldest first
+  festivals: List<FestivalView>,     // oldest first
   standings: List<Standing>,
 }
 

@@ -37,7 +37,12 @@ pub fn how_decided(festival: FestivalView) -> Text {
   match festival.tie_break {
     some(:wins) => "A tie on {points} was broken by parades won."
     some(:parade(number)) => {
-      which = if number == festival.started { "the latest parade" } else { "parade {number} of {festival.started}" }
+      which = if number == festival.started {
+        "the latest parade"
+      } else {
+        "parade {number} of {festival.started}"
+      }
+
       "A tie on {points} and on parades won was broken by points in {which}."
     }
     none if festival.champions.is_empty() => "Nobody who stayed to the end scored a point."

@@ -58,7 +58,13 @@ action call_off(code: Text, first_parade: Int) {
   skip if running
 
   detail = "It will have no champion. The points so far stay in the standings."
-  if await dialog.confirm("Call off the festival?", detail, accept: "Call it off", decline: "Play on", is_destructive: true) {
+  if await dialog.confirm(
+    "Call off the festival?",
+    detail,
+    accept: "Call it off",
+    decline: "Play on",
+    is_destructive: true,
+  ) {
     await Server.festivals.call_off(code, first_parade)
   }
 }

@@ -26,7 +26,9 @@ pub view FestivalTable(festival: FestivalView, label: Str = "The festival's tabl
       }
     }
   </data_table.Table>
-  if @scored > 4 { <small class="muted narrow-only">"Scroll sideways for all {@scored} parades."</small> }
+  if @scored > 4 {
+    <small class="muted narrow-only">"Scroll sideways for all {@scored} parades."</small>
+  }
 }
 
 fn FestivalRow.new(line: Line) -> FestivalRow {
@@ -50,7 +52,9 @@ fn columns_for(parades: Size) -> List<Column> {
 
 view Entrant(line: Line) {
   <span class="entrant">
-    <span class="place">if line.place is some(place) { "{place}" }</span>
+    <span class="place">
+      if line.place is some(place) { "{place}" }
+    </span>
     <span class="entrant-name">{line.tally.player.name}</span>
     if line.place is none { <span class="badge">"Withdrew"</span> }
   </span>

@@ -61,7 +61,9 @@ view ListedFestival(festival: FestivalView, title: Str) {
     <hgroup>
       <h3>
         "{title} "
-        <small class="muted">if first == last { "Parade {first}" } else { "Parades {first} to {last}" }</small>
+        <small class="muted">
+          if first == last { "Parade {first}" } else { "Parades {first} to {last}" }
+        </small>
       </h3>
       <p>
         match festival.stage {

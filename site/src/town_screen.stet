@@ -69,7 +69,9 @@ view TownScreen(code: Text, edit section: Section = :parade) at "/towns/{code}" 
     </header>
     if @town.role is not :outsider { <IdleWarning town={@town}/> }
     if @parade is some(parade) {
-      if festival_of(@town, parade.number) is some(festival) { <FestivalBanner festival={festival}/> }
+      if festival_of(@town, parade.number) is some(festival) {
+        <FestivalBanner festival={festival}/>
+      }
       <tabs.Panel id="sections">
         <SectionBody section={@section} town={@town} parade={parade}/>
       </tabs.Panel>
