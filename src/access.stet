@@ -66,6 +66,15 @@ pub fn parades(db: State, user: User, code: Str) -> List<(ParadeKey, Parade)> {
 
 // Nor are they shown any festivals.
 pub fn festivals(db: State, user: User, code: Str) -> List<(ParadeKey, Festival)> {
+  claim every (key, saved) in result { identical(db.festivals.row((code, key.1)), some(saved)) }
+  claim if db.is_seated(code, user.id) {
+    every first: Int {
+      db.festivals.row((code, first)) is none or any (key, _) in result { key.1 == first }
+    }
+  } else {
+    result.is_empty()
+  }
+
   if has_seat(db, user, code) { db.festivals.all().under(code).to_list() } else { [] }
 }
 

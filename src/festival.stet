@@ -41,10 +41,7 @@ fn passed_on(order: Seats) -> Seats { order[1..] + [order[0]] }
 // Who goes first in its next parade. It has no more if this is none, though its last may still be
 // under way.
 pub fn Festival.next_leader(self) -> Text? {
-  // Unless it's called off, it ends just when all who remain have gone first once per round.
-  claim (result is none)
-    == (@is_called_off
-      or every id in @remaining { @leaders.count(leader => leader == id) == @rounds })
+  claim (result is none) == (@is_called_off or @is_played_out())
 
   if @is_called_off { return none }
   leader = @remaining[0]
@@ -75,4 +72,10 @@ pub fn Festival.without(self, player_id: Text) -> Festival {
   var remaining = copy @remaining
   _ = remaining.remove(remaining.find(player_id) else return self)
   Festival { ..self, remaining, is_called_off: @is_called_off or remaining.size < min_players }
+}
+
+// It wasn't called off, and everyone who remains has gone first exactly once per round.
+pub spec fn Festival.is_played_out(self) -> Bool {
+  not @is_called_off
+    and every id in @remaining { @leaders.count(leader => leader == id) == @rounds }
 }

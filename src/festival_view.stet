@@ -3,9 +3,11 @@ import server/backend { User }
 import ../share/limits { max_parades }
 import ./access
 import ./festival { Festival }
-import ./festival_table { champions_of, Line, lines_of, Tally, tie_break_in, TieBreak }
+import ./festival_table {
+  adds_up, are_champions, champions_of, Line, lines_of, Tally, tie_break_in, TieBreak,
+}
 import ./parade_view { ParadeView }
-import ./state { Names, State }
+import ./state { Names, ParadeKey, State }
 import ./town_view { Player }
 
 pub type FestivalStage = marching | resting(next_leader: Player) | finished | called_off
@@ -28,8 +30,27 @@ pub fn festivals_in(
   code: Text,
   parades: [ParadeView],
 ) -> List<FestivalView> {
-  access.festivals(db, user, code)
-    .map(((key, festival)) => { FestivalView(db.names, user, key.1, festival, parades) })
+  claim are_festivals_to_show(db, user, code, parades, result)
+
+  describe_all(db.names, user, access.festivals(db, user, code), parades)
+}
+
+// This isn't given the State, so the proof in secrecy.stet needn't look inside it.
+fn describe_all(
+  names: Names,
+  user: User,
+  festivals: [(ParadeKey, Festival)],
+  parades: [ParadeView],
+) -> List<FestivalView> {
+  claim result.size == festivals.size
+  claim every i in 0..result.size {
+    result[i].first_parade == festivals[i].0.1 and describes(result[i], festivals[i].1, parades)
+  }
+
+  List.filled_by(
+    festivals.size,
+    i => FestivalView(names, user, festivals[i].0.1, festivals[i].1, parades),
+  )
 }
 
 fn FestivalView.new(
@@ -39,6 +60,8 @@ fn FestivalView.new(
   festival: Festival,
   parades: [ParadeView],
 ) -> FestivalView {
+  claim result.first_parade == first and describes(result, festival, parades)
+
   started = festival.leaders.size
   own = parades.filter(parade => first <= parade.number < first + started)
   tallies = festival.players.map(id => Tally(Player(names, user, id), own))
@@ -74,4 +97,43 @@ pub fn festival_notice(db: State, code: Text) -> FestivalNotice? {
   last = key.1 + festival.length() - 1
   is_over = festival.is_called_off or db.parades.get((code, last))?.route.has_ended() == true
   if is_over { none } else { FestivalNotice { leaves_a_parade: last < max_parades } }
+}
+
+// ## What the claims mean
+
+// Someone with a seat is shown each of the town's festivals, truly, and anyone else is shown none.
+pub spec fn are_festivals_to_show(
+  db: State,
+  user: User,
+  code: Text,
+  parades: [ParadeView],
+  views: [FestivalView],
+) -> Bool {
+  if not db.is_seated(code, user.id) { return views.is_empty() }
+  every shown in views {
+    db.festivals.row((code, shown.first_parade)) is some(saved) and describes(shown, saved, parades)
+  }
+    and every first: Int {
+      db.festivals.row((code, first)) is none or any shown in views { shown.first_parade == first }
+    }
+}
+
+spec fn describes(shown: FestivalView, festival: Festival, parades: [ParadeView]) -> Bool {
+  first = shown.first_parade
+  own = parades.filter(parade => first <= parade.number < first + festival.leaders.size)
+  is_finished = festival.is_played_out() and every parade in own { parade.route.has_ended() }
+  (shown.stage is :finished) == is_finished
+    and every id in festival.players {
+      any line in shown.lines { line.tally.player.id == id }
+    }
+    and every line in shown.lines {
+      adds_up(line.tally, own)
+        and festival.players.has(line.tally.player.id)
+        and (line.place is none) != festival.remaining.has(line.tally.player.id)
+    }
+    and if is_finished {
+      are_champions(shown.champions, shown.lines)
+    } else {
+      shown.champions.is_empty()
+    }
 }

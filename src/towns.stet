@@ -6,6 +6,7 @@ import ../share/grid { Grid }
 import ../share/pace { Pace }
 import ./access
 import ./account
+import ./festival_view { are_festivals_to_show }
 import ./idle_guests
 import ./idle_towns
 import ./parade_view { are_parades_to_show, names_its_players }
@@ -23,6 +24,10 @@ export query show(user: User, db: State, code: Text) -> TownView {
   claim if succeeds { are_parades_to_show(db, user, code, result.parades) }
   claim if succeeds {
     every shown in result.parades { names_its_players(shown, db.names, user) }
+  }
+
+  claim if succeeds {
+    are_festivals_to_show(db, user, code, result.parades, result.festivals)
   }
 
   TownView(db, user, code)
