@@ -67,7 +67,12 @@ pub fn Festival.advanced(self) -> Festival {
 
 pub fn Festival.without(self, player_id: Text) -> Festival {
   claim never panics
-  claim result.remaining == @remaining.filter(id => id != player_id)
+  claim every id: Text {
+    result.remaining.has(id) == (@remaining.has(id) and id != player_id)
+  }
+
+  claim result.remaining == @remaining.filter(id => result.remaining.has(id))
+  claim result.is_called_off == (@is_called_off or result.remaining.size < 2)
 
   var remaining = copy @remaining
   _ = remaining.remove(remaining.find(player_id) else return self)

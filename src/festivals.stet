@@ -5,7 +5,7 @@ import ../share/limits { max_parades, max_rounds }
 import ./access
 import ./festival { Festival, Rounds }
 import ./parades
-import ./state { State }
+import ./state { ParadeKey, State }
 
 // `number` is that of its first parade, so that a request which arrives twice starts just one.
 export mutation start(
@@ -16,6 +16,15 @@ export mutation start(
   number: Int,
   rounds: Int,
 ) {
+  claim succeeds
+    == (parades.may_start(old db, user, code, number)
+      and (old db).open_festival(code) is none
+      and 1 <= rounds <= 3
+      and (old db).towns.row(code) is some(town)
+      and number - 1 + rounds * town.players.size <= 20)
+  claim if succeeds { db.festivals.row((code, number))?.rounds == rounds }
+  claim if succeeds { parades.is_well_begun(db, code, number) }
+
   town = access.hosted_town(db, user, code)
   round_count =
     Rounds.of(rounds) else fail calls.invalid("A festival has from 1 to {max_rounds} rounds.")
@@ -32,6 +41,14 @@ fn check_fits(needed: Int, left: Int) {
 }
 
 export mutation start_next(user: User, edit db: State, edit tx: Tx, code: Text, number: Int) {
+  claim if (old db).is_sound() {
+    succeeds
+      == (parades.may_start(old db, user, code, number)
+        and (old db).open_festival(code) is not none)
+  }
+
+  claim if succeeds and (old db).is_sound() { parades.is_well_begun(db, code, number) }
+
   town = access.hosted_town(db, user, code)
   parades.check_is_next(db, code, number)
   (key, festival) = db.open_festival(code) else fail calls.invalid("No festival is under way.")
@@ -42,6 +59,13 @@ export mutation start_next(user: User, edit db: State, edit tx: Tx, code: Text, 
 
 // `first` is the number of its first parade, so that a late request can't end a later festival.
 export mutation call_off(user: User, edit db: State, code: Text, first: Int) {
+  claim succeeds
+    == ((old db).towns.row(code)?.host == user.id
+      and (old db).festivals.row((code, first)) is some(was)
+      and was.has_parades_to_start()
+      and (old db).parades.row((code, first + was.leaders.size - 1))?.route.has_ended() == true)
+  claim if succeeds { db.festivals.row((code, first))?.is_called_off == true }
+
   _ = access.hosted_town(db, user, code)
   festival = db.festivals.get((code, first)) else fail calls.not_found("There's no such festival.")
   if db.parades.get((code, first + festival.leaders.size - 1))?.route.has_ended() != true {
@@ -54,6 +78,19 @@ export mutation call_off(user: User, edit db: State, code: Text, first: Int) {
 
 // Someone who loses their seat is out of the town's open festival, even if they sit down again.
 pub fn withdraw(edit db: State, code: Text, player_id: Text) {
+  claim identical(db, State { ..old db, festivals: db.festivals })
+  claim every key: ParadeKey {
+    if db.festivals.row(key) is some(now) {
+      (old db).festivals.row(key) is some(was)
+        and now.players == was.players
+        and now.leaders == was.leaders
+        and every id in now.remaining { was.remaining.has(id) }
+        and if now.has_parades_to_start() {
+          was.has_parades_to_start() and (key.0 != code or not now.remaining.has(player_id))
+        }
+    }
+  }
+
   (key, festival) = db.open_festival(code) else return
   if festival.remaining.has(player_id) { db.festivals.put(key, festival.without(player_id)) }
 }

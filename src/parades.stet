@@ -16,15 +16,7 @@ import ./town { Seats, Town }
 // `number` says which parade the host means, so that a stale screen can't start an extra one.
 export mutation start(user: User, edit db: State, edit tx: Tx, code: Text, number: Int) {
   claim succeeds == (may_start(old db, user, code, number) and (old db).open_festival(code) is none)
-  claim if succeeds {
-    db.parades.row((code, number)) is some(started)
-      and every id in started.players { is_dealt(db.hands, (code, number, id), started) }
-  }
-
-  // Nobody goes first twice running.
-  claim if succeeds and db.parades.row((code, number - 1)) is some(previous) {
-    db.parades.row((code, number)) is some(started) and started.players[0] != previous.players[0]
-  }
+  claim if succeeds { is_well_begun(db, code, number) }
 
   town = access.hosted_town(db, user, code)
   begin(edit db, code, number, town, usual_order(db, code, number, town), tx.now)
@@ -158,13 +150,22 @@ fn parade_at(db: State, user: User, seen: TurnId) -> Parade {
 
 // ## What the claims mean
 
-spec fn may_start(db: State, user: User, code: Str, number: Int) -> Bool {
+pub spec fn may_start(db: State, user: User, code: Str, number: Int) -> Bool {
   town = db.towns.row(code) else return false
   town.host == user.id
     and town.players.size >= 2
     and number == db.parades.count_in(:under(code)) + 1
     and number <= 20
     and (number == 1 or db.parades.row((code, number - 1))?.route.has_ended() == true)
+}
+
+// Everyone in it has been dealt a hand, and nobody goes first twice running.
+pub spec fn is_well_begun(db: State, code: Text, number: Int) -> Bool {
+  started = db.parades.row((code, number)) else return false
+  every id in started.players { is_dealt(db.hands, (code, number, id), started) }
+    and if db.parades.row((code, number - 1)) is some(previous) {
+      started.players[0] != previous.players[0]
+    }
 }
 
 spec fn is_dealt(hands: Hands, key: HandKey, parade: Parade) -> Bool {

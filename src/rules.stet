@@ -293,7 +293,8 @@ pub fn withdraws_leavers(before: State, after: State, code: Text, was: Town?, no
   earlier.players.all(id => later.players.has(id) or not festival.remaining.has(id))
 }
 
-// `counts_its_parades` says who remains once a parade starts.
+// Those who keep their seats remain, in the same order. `counts_its_parades` says who remains once
+// a parade starts.
 pub fn keeps_the_rest(
   before: State,
   after: State,
@@ -304,8 +305,10 @@ pub fn keeps_the_rest(
   (some(earlier), some(later)) = (was, now) else return true
   if later.leaders != earlier.leaders { return true }
   (old_town, new_town) = (before.towns.get(key.0), after.towns.get(key.0))
-  later.remaining
-    == earlier.remaining.filter(id => has_seat(new_town, id) or not has_seat(old_town, id))
+  later.remaining == earlier.remaining.filter(id => later.remaining.has(id))
+    and earlier.remaining.all(id => {
+      later.remaining.has(id) or (has_seat(old_town, id) and not has_seat(new_town, id))
+    })
 }
 
 pub fn host_calls_off(

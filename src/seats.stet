@@ -70,6 +70,10 @@ fn unseat(edit db: State, edit tx: Tx, user: User, code: Str, town: Town, player
 
   var players = copy town.players
   _ = players.remove(players.find(player_id) else return)
+  prove every id: Text {
+    players.has(id) == (town.players.has(id) and id != player_id)
+  }
+
   db.towns.put(code, Town { ..town, players })
   festivals.withdraw(edit db, code, player_id)
   idle_guests.check_later(edit db.guest_checks, [player_id], tx.now)

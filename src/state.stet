@@ -107,6 +107,18 @@ pub fn State.is_in_a_parade(self, user_id: Text) -> Bool {
 }
 
 pub fn State.open_festival(self, code: Text) -> (ParadeKey, Festival)? {
+  claim if result is some((key, festival)) {
+    key.0 == code
+      and identical(@festivals.row(key), some(festival))
+      and festival.has_parades_to_start()
+  }
+
+  claim every first: Int {
+    if @festivals.row((code, first))?.has_parades_to_start() == true {
+      result is some((key, _)) and key.1 == first
+    }
+  }
+
   @festivals.find(it => it.open_in, code)
 }
 
@@ -406,9 +418,11 @@ pub State is saved_state.Stored {
   }
 }
 
+pub spec fn State.is_sound(self) -> Bool { @has_sound_parades() and @has_sound_festivals() }
+
 // A town has one parade under way at most, and everyone in it has a seat to play from. Everyone in
 // any parade still has their hand.
-spec fn State.is_sound(self) -> Bool {
+spec fn State.has_sound_parades(self) -> Bool {
   every code: Text, number: Int {
     if @parades.row((code, number)) is some(parade) {
       number >= 1
@@ -419,4 +433,36 @@ spec fn State.is_sound(self) -> Bool {
   }
 }
 
+// A festival's record is true of its parades. They've had all who remain in it, and nobody who
+// wasn't in its first. While it's open, those who remain have seats.
+spec fn State.has_sound_festivals(self) -> Bool {
+  every code: Text, first: Int {
+    if @festivals.row((code, first)) is some(festival) {
+      1 <= first <= 21 - festival.leaders.size
+        and every number in first..first + festival.leaders.size {
+          @parades.row((code, number)) is some(parade)
+            and parade.players[0] == festival.leaders[number - first]
+            and every id in festival.remaining { parade.players.has(id) }
+            and every id in parade.players { festival.players.has(id) }
+        }
+        and if festival.has_parades_to_start() {
+          every id in festival.remaining { @is_seated(code, id) }
+        }
+    }
+  }
+}
+
 pub proof fn new_state_is_sound() { claim State {}.is_sound() }
+
+// In a finished festival, everyone who didn't withdraw was in all of its parades, and went first
+// in just one per round.
+pub proof fn finished_festival_was_fair(db: State, code: Text, first: Int, festival: Festival) {
+  require db.is_sound() and db.festivals.row((code, first)) == festival and festival.is_played_out()
+
+  spec orders =
+    range_list(0, festival.leaders.size).map(i => db.parades.row((code, first + i))?.players)
+  claim every id in festival.remaining {
+    every order in orders { order?.has(id) == true }
+      and orders.count(order => order is some(players) and players[0] == id) == festival.rounds
+  }
+}
