@@ -8,9 +8,13 @@ import server/verbs { Verbs }
 import ../share/grid { Grid }
 import ../share/pace { Pace }
 import ../share/route { Route }
+import ./account
+import ./festivals
+import ./friends { seen_by }
 import ./idle_guests { is_signed_in }
 import ./main
 import ./parade { Parade }
+import ./seats
 import ./state { Names, ParadeKey }
 
 // This stands in for the release before, and saves what it would have.
@@ -105,5 +109,21 @@ test "saved towns and guests have their time from the first start of this releas
     expect stored_rows("towns").size == 1 and is_signed_in(ann)
     wait(day * 2)
     expect stored_rows("towns").is_empty()
+  })
+}
+
+test "a saved town can hold a festival, which goes with the town when that's idle" with scenarios {
+  set_time_limit(120s)
+  scenarios.run(either_release, settings: ["RELEASE=earlier"], () => {
+    ann = as_user("Ann").with_login(anonymous().post("/guests", ""))
+    kill()
+    scenarios.start(["RELEASE=this"])
+    account.guest("Bo").send(Server.seats.join("T1"))
+    ann.send(Server.festivals.start("T1", 1, 2))
+    expect seen_by(ann, "T1").festivals.map(festival => festival.length) == [4]
+    wait(day * 89)
+    expect stored_rows("festivals").size == 1
+    wait(day * 2)
+    expect stored_rows("festivals").is_empty()
   })
 }

@@ -7,6 +7,7 @@ import ./friends { gather, gather_two, refusal }
 import ./main { play }
 import ./parades
 import ./rigged { play_rigged }
+import ./seats
 
 with scenarios, test_tabs
 
@@ -239,5 +240,44 @@ test "How to play explains festivals" {
     tab.click("How to play")
     expect tab.texts(css(".festival-rules b"))
       == ["Play a match.", "Top the table.", "Stay to the end."]
+  })
+}
+
+test "an errand that has come true adds nothing to the table until its parade ends" {
+  play_rigged("33", () => {
+    friends = gather_two()
+    friends.start_festival(1)
+    friends.steer("eee")
+    ann = friends.ann.open_tab(friends.address())
+    expect ann.texts(css(".outcome")).has("Came true") and rows(ann).is_empty()
+    friends.steer("e")
+    friends.start_next()
+    friends.steer("eee")
+    ann.click("Scores")
+    expect rows(ann) == ["1 Ann 3 1 3", "1 Bo 3 1 3"]
+  })
+}
+
+test "a watcher sees the table, and isn't in it" {
+  play_rigged("12", () => {
+    friends = gather_two()
+    friends.start_festival(1)
+    friends.cy.send(Server.seats.join(friends.code))
+    friends.steer("eeee")
+    cy = friends.cy.open_tab(friends.address())
+    expect rows(cy) == ["1 Bo 2 1 2", "2 Ann 1 0 1"]
+    expect cy.is_visible(
+      "You're watching until this festival is over. You'll be dealt into the parade after that."
+    )
+  })
+}
+
+test "clicking and typing at random doesn't break a festival's page" {
+  set_time_limit(120s)
+  play(() => {
+    friends = gather()
+    friends.start_festival(1)
+    friends.steer("eeee")
+    friends.ann.open_tab(friends.address()).run_random_steps(40)
   })
 }
