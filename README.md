@@ -1,6 +1,6 @@
 # Where the Parade Goes
 
-A route-drawing game for two to six friends, written in Stet. Each player is dealt three secret errands, to keep two houses together or cut them apart, and they take turns steering one parade across town. When it reaches the eastern edge, the two halves are colored, and each errand that came true scores a point. A town keeps standings over its parades.
+A route-drawing game for two to six friends, written in Stet. Each player is dealt three secret errands, to keep two houses together or cut them apart, and they take turns steering one parade across town. When it reaches the eastern edge, the two halves are colored, and each errand that came true scores a point. A town keeps standings over its parades, and can play a festival: a match of one to three rounds, in which everyone goes first once per round and the top player is champion.
 
     stet run --watch    # serves it at http://127.0.0.1:8081, and needs Node 22.15 or later
     stet test
@@ -25,7 +25,8 @@ NOTES.md has the rules in full, and the choices made where the brief is silent.
 
 **Starting a parade**
 - Only the host starts one, and only once the one before has ended. A town never has two under way.
-- It has the town's grid and pace, and just the town's players. They play in seat order, beginning after whoever went first last time. Nobody goes first twice running, whoever has joined or left.
+- It has the town's grid and pace. A single parade, or a festival's first, has just the town's players. They play in seat order, beginning after whoever went first last time.
+- Nobody goes first twice running, whoever has joined or left, in a festival or out of one.
 - Everyone in it is dealt three errands, which never change. No hand is dealt at any other time, or to anyone else.
 - A hand names six of the town's houses and has both kinds of errand, and some route makes all three come true. An errand's houses are at most three steps apart.
 
@@ -35,21 +36,31 @@ NOTES.md has the rules in full, and the choices made where the brief is silent.
 - A turn can be skipped just when its time is up, by anyone else in that parade and nobody outside it. A skip adds no block.
 
 **Secrets**
-- Until a parade ends, another player's errands make no difference to what the server shows you of a town. Showing a town is the only way that any of its code can open a hand. A new hand is sealed before the code that starts a parade gets it.
+- Until a parade ends, another player's errands make no difference to what the server shows you of a town, including its festivals. Showing a town is the only way that any of its code can open a hand. A new hand is sealed before the code that starts a parade gets it.
 - Each hand is dealt from a seed of its own, which is eight of the system's random bytes.
-- Nobody's errands make a difference to any other query that reads the game's data. Nor do they to the reply or refusal of a mutation that edits it, or to the names, towns and parades that it saves. That leaves out opening a town, whose reply is random, and the calls for signing up, signing in and passwords.
-- Someone with no seat in a town is shown none of its parades when they look at it.
+- Nobody's errands make a difference to any other query that reads the game's data. Nor do they to the reply or refusal of a mutation that edits it, or to the names, towns, parades and festivals that it saves. That leaves out opening a town, whose reply is random, and the calls for signing up, signing in and passwords.
+- Someone with no seat in a town is shown none of its parades or festivals when they look at it. That they're told just whether a festival is under way, and would leave them a parade, is only tested.
 
 **The end**
 - Everyone with a seat is then sent every hand, each with the name of the player who held it and its score.
 - A score is the number of that hand's errands that came true. The winners are just those who have a point, and whom nobody beat. Before the end there are no scores or winners.
+
+**Festivals**
+- The host, and nobody else, can start one just when no parade or festival is under way, it has two players and one to three rounds, and it fits in the town's 20 parades. Only the host starts each later parade, and no other comes in between.
+- Each later parade has just its remaining players, with the first turn moved one place on. Nobody who sat down after it started is dealt in.
+- Whoever loses their seat while it has parades to start has withdrawn for good, and nobody else has. It's called off if fewer than two remain. Otherwise the host, and nobody else, can call it off, just between its parades.
+- It's shown as finished just when it wasn't called off, its parades have ended, and everyone who remains has gone first exactly once per round. They were then in all its parades.
+- Its table has a line for each of its players, which adds up their points and wins in its own parades that have ended.
+- Its champions are just those who didn't withdraw, have a point, and whom no remaining player outranks. There are none unless it has finished.
+- Once it's over, nothing that its result is worked out from can change: its record, its parades or their hands.
+- The places below first, the order of the lines, which tie-break is named, and the count of titles are only tested. So are the number of parades to come and who is said to go first next.
 
 **Towns and seats**
 - Nobody is seated by someone else. While a town lasts, only you or your host can give up your seat, and not while you're marching. At any other time, anyone but the host can leave or be removed.
 - Nobody gains a seat while the town is locked. A town starts unlocked, and its host, and nobody else, can lock or unlock it at any time.
 - Seats stay in the order that people sat down, and a town is sent with its players in that order.
 - Nobody opens a town while hosting ten.
-- Only the host can change a town's name, grid or pace, or close it before its time. Its parades and hands are deleted with it.
+- Only the host can change a town's name, grid or pace, or close it before its time. Its parades, festivals and hands are deleted with it.
 
 **Idle towns and guests**
 - A town is given 14 days when it's opened, and 90 from each start or block. Nothing else changes its time, and until then only its host can delete it. One that was saved with no time can only be given it in full.
@@ -65,12 +76,13 @@ NOTES.md has the rules in full, and the choices made where the brief is silent.
 
 ### Where the proofs stop
 - They end at the server's replies, and say nothing of the page, or of how long a reply takes. They trust Stet's store and its sign-in.
-- Apart from starting and extending a route, they don't rule out a panic, which would fail the call and save nothing.
+- Apart from starting and extending a route, and moving a festival's order on, they don't rule out a panic, which would fail the call and save nothing.
 - The rules on who may change what are proved for every mutation, even one that's added later. They say nothing of rows that another release saved. The proofs that a reply doesn't depend on a hand name each export, so a new one needs its own.
 
 ## What's checked as it runs
 - Each named rule in `State.rules`, on every change, as well as being proved.
 - That a town has at most six seats, that nobody has two, and that its host has one. A value that breaks those can't be made.
+- That a town has at most one festival with parades to start.
 
 ## What's only tested
 - That the dealer never runs out of errands, and that each errand could come true or be missed. These try every case in all three grids.
@@ -86,7 +98,7 @@ NOTES.md has the rules in full, and the choices made where the brief is silent.
 
 ## Where things are
 - share/ has the game itself: the grid, the route, the errands and the rules for names. Start at share/route.stet.
-- src/ is the server. state.stet and rules.stet have the saved data and its rules, access.stet says who may see and do what, and secrecy.stet proves that errands stay private. idle_towns.stet and idle_guests.stet remove what nobody uses.
+- src/ is the server. state.stet and rules.stet have the saved data and its rules, access.stet says who may see and do what, and secrecy.stet proves that errands stay private. festival.stet has a festival's order of play, and festival_table.stet its ranking. idle_towns.stet and idle_guests.stet remove what nobody uses.
 - site/ is the page, which starts in site/src/app.stet.
 
 The page uses Stet's look, data table, tabs, dialogs, toasts, shortcuts, avatars and icons. The map is plain SVG and leaves out extra/zoomable, since a player needs to see the whole town at once.
@@ -94,7 +106,7 @@ The page uses Stet's look, data table, tabs, dialogs, toasts, shortcuts, avatars
 ## Putting it online
 Stet's pages are experimental, and `stet doc KNOWN.pages` lists their known bugs.
 
-If a release from before towns had times has saved data, back that up first, since it can't read what this one adds. The first start gives each town and guest their time, which takes more memory. If there isn't enough, the log says so, and the rest wait for a start that has more.
+If a release from before festivals has saved data, back that up first, since it can't read what this one adds. If it's from before towns had times, the first start gives each town and guest their time, which takes more memory. If there isn't enough, the log says so, and the rest wait for a start that has more.
 
 For a hosting service, run `stet release --verify --target x86_64-linux-gnu` and then `stet deploy docker`, which adds a Dockerfile and out/backup. Ship everything in out/, and give it these settings. `stet doc DEPLOY BACKUPS` has the rest.
 - HOST=0.0.0.0 serves other machines, and PORT is 8080 by default. HOSTS lists the names that people call it by, separated by commas, such as notes.example.com or a router's nas.lan or nas.fritz.box. The server refuses any other, apart from an address or a local name such as localhost.
