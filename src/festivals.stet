@@ -53,6 +53,13 @@ export mutation start_next(user: User, edit db: State, edit tx: Tx, code: Text, 
   parades.check_is_next(db, code, number)
   (key, festival) = db.open_festival(code) else fail calls.invalid("No festival is under way.")
   if number != key.1 + festival.leaders.size { panic("no parade comes between a festival's") }
+
+  // The town has the two players that any parade needs.
+  prove if db.is_sound() {
+    town.players.has(festival.remaining[0]) and town.players.has(festival.remaining[1])
+  }
+
+  prove if db.is_sound() { town.players.size >= 2 }
   parades.begin(edit db, code, number, town, festival.remaining, tx.now)
   db.festivals.put(key, festival.advanced())
 }
