@@ -1,18 +1,16 @@
 # Notes
 
 ## Open questions
-Each has an answer for now.
+It has an answer for now.
 
-- **Does a parade that a withdrawn player won count as anyone else's win?** No. A parade's winners never change, so the table's wins are the same as the standings'.
-- **Which tie-break is named, if several players are level on points?** The one that puts the champions ahead of the player who is next in the table.
-- **If a festival takes the town's twentieth parade, may an outsider be told when that starts?** Yes, as for any twentieth parade, though they can then work out that the festival is in its last.
+- **Is a festival's player who sits out left out of its later parades?** No. They're dealt into the rest of that festival, their page says so, and they're left out once it's over. The ticket leaves a player out of every parade that starts meanwhile, but that would break a rule that it doesn't name: whoever remains in a festival is in all its parades, and goes first once per round. To keep that rule and still leave them out, sitting out would have to withdraw them for good, or hold up the festival until they're back.
 
 ## Rules that always hold
 
 ### Who may see and do what
 - A **visitor** can only sign in, create an account or become a guest.
-- **Anyone who is signed in** can open a town, and is its host. With a town's link or code, they can see its name, its settings, who is in it, whether its last parade has started, and whether a festival is under way and would leave them a parade, and take a free seat unless the seats are locked. They see nothing else of it.
-- A **player** has a seat. They see the town's parades and festivals, their own errands and the scores. They can leave, and in a parade they can take their turn and skip someone whose time is up.
+- **Anyone who is signed in** can open a town, and is its host. With a town's link or code, they can see its name, its settings, who is in it, whether its last parade has started, and whether a festival is under way and would leave them a parade, and take a free seat unless the seats are locked. They see nothing else of it, not even who is sitting out. They're told of the twentieth parade even if it's a festival's, though they can then work out that the festival is in its last.
+- A **player** has a seat. They see the town's parades and festivals, their own errands, the scores and who is sitting out. They can sit out or leave, and in a parade they can take their turn and skip someone whose time is up.
 - The **host** is a player who can also start a parade, start or call off a festival, remove a player, lock the seats and close the town. They see no more than any other player.
 - Nobody is in charge of the site as a whole.
 
@@ -28,17 +26,19 @@ Each has an answer for now.
 - Nobody loses their turn before their time is up, and then only someone else in that parade can skip it. A watcher can't, and nobody ever moves for them.
 - A block is never taken back, and a parade that has ended never changes.
 - Only the host can start a parade, and a town has one under way at a time.
-- A parade starts with its town's grid and pace, and with just those who have seats. Turns follow the seats, and the first turn moves one seat on with each parade, so nobody has it twice running. If whoever had it has left, it goes to the next of that parade's players who hasn't. A festival's later parades have their own players and order, below.
+- A parade starts with its town's grid and pace, and with just those who have seats and aren't sitting out. Turns follow the seats, and the first turn moves one seat on with each parade. If whoever had it has left, it goes to the next of that parade's players who hasn't, or to the first seat if they all have. It then passes along the seats, over anyone who is sitting out. A festival's later parades have their own players and order, below.
+- Nobody goes first twice running.
 
 ### Festivals
 - Only the host starts one, when no parade or festival is under way. It has one, two or three rounds, each with a parade for every player, and has to fit in the town's 20 parades.
-- Its players are those seated when it starts, at least two, and its first parade begins at once. The host starts each later one, and no other parade comes in between.
-- Nobody who sat down after it started is dealt in. They watch until it's over.
+- Its players are those who are seated and not sitting out when it starts, at least two, and its first parade begins at once. The host starts each later one, and no other parade comes in between.
+- Nobody who was sitting out when it started, or sat down after that, is dealt in. They watch until it's over.
 - Its first parade has the usual order of play. The first turn then moves one place along that order with each parade, passing over anyone who has withdrawn. A skipped first turn counts.
 - It finishes once no parade is under way and every remaining player has gone first once per round. They were then in all its parades, and went first no more often than that.
 - A player who leaves or is removed between its parades has withdrawn, even if they sit down again, and the parades that they had yet to lead are dropped.
 - It's called off if fewer than two players remain, even if it would have finished, or by the host between parades. It then has no champion.
 - Its table counts only its finished parades. It goes by points, then parades won or shared, then points in the latest parade, the one before, and so on. Players still level share their place.
+- A parade that a withdrawn player won isn't anyone else's win, so the table's wins are the same as the standings'.
 - Whoever is top at the finish is champion, if they have a point. A champion never withdrew, and no remaining player outranks them.
 - Once it's over, its result never changes. It lasts as long as its town, and goes with it.
 - It gives away nothing about anyone's errands before their parade ends.
@@ -59,8 +59,14 @@ Each has an answer for now.
 - Only the host can change a town's name, grid or pace, though the page has no way to yet.
 - Only the host can close a town, even mid-parade, and its parades, festivals, hands and scores go with it, with no errand revealed. An idle town is the one exception.
 
+### Sitting out
+- Only a player decides whether they sit out. Any player can, or can be dealt in again, at any time, even while the seats are locked.
+- They're left out of the parades that start meanwhile, except those of a festival that they're already in.
+- It never costs anyone their seat, its place in the order, their powers as host or the points they've scored. It never changes a parade that has started, or withdraws anyone from a festival.
+- The choice survives a restart, and is forgotten when the seat is given up. Nobody is sitting out in a town that an earlier release saved.
+
 ### Idle towns and guests
-- A town is deleted, as if closed, 90 days after its latest parade start or marched block, even mid-parade. One that never had a parade goes 14 days after it was opened. Looking, sitting down and skipping don't postpone that.
+- A town is deleted, as if closed, 90 days after its latest parade start or marched block, even mid-parade. One that never had a parade goes 14 days after it was opened. Looking, sitting down, sitting out and skipping don't postpone that.
 - A guest who has had no seat anywhere for 30 days is removed. Their name stays in any remaining parades and standings. Accounts are never removed.
 - For towns and guests that an earlier release saved, these times count from when this one first runs.
 - No town or guest is removed before its time, except by the town's host closing it, and deleting an idle town reveals no errand.
@@ -84,12 +90,14 @@ Each has an answer for now.
 - Closing a town deletes it for everyone.
 - Removing a player frees their seat, and isn't a ban: the link still works for them, unless the seats are locked.
 - While the seats are locked, the invitation says so in place of its button. Players see that they're locked, and play and leave as before.
-- A parade needs two players, and a town holds up to 20 parades.
+- A single parade or a festival needs two players who aren't sitting out, and a town holds up to 20 parades.
+- Everyone seated sees "Sitting out" by a name in the list of players. That player's own page says what it means for them, and promises them no later parade. Their seat still counts toward the six.
 - Someone who joins during a single parade watches it, and is dealt into the next. Once the twentieth has started, the invitation and a watcher's page say that it's the town's last, and people may still sit down to watch it and read the scores.
 - During a festival, the invitation and a watcher's page say that a newcomer watches until it's over. They promise a later parade only if the festival, as it now stands, leaves the town one.
 - A festival that wouldn't fit is refused with the number of parades that are left. The host is asked before one is called off.
-- Everyone seated sees which of a festival's parades it has reached, and between parades who goes first next. Its finish names the champions and any tie-break that decided it, and stays on the page until the next parade starts.
-- Each of a festival's parades ends with its table, and the scores keep every festival's. Looking back at one of its parades shows the table as it is now.
+- "Leave" and "Remove" ask first just when the player would withdraw from a festival. The question says that they couldn't be champion, and whether the festival would be called off.
+- Everyone seated sees which of a festival's parades it has reached, and between parades who goes first next. Its finish names the champions and any tie-break that decided it, and stays on the page until the next parade starts. If several are level on points, the tie-break named is the one that puts the champions ahead of the player who is next in the table.
+- Each of a festival's parades ends with its table, below the parade's result and map, and the scores keep every festival's. Looking back at one of its parades shows the table as it is now.
 - After a shared place the next is left out, as in 1, 1, 3. Those who withdrew are at the foot, marked "Withdrew", with their points and no place.
 - A turn's time is a minute or a day, as the host chose. After that, the player can still move until someone skips them.
 - Turns can be skipped any number of times, but the order of play shows only the latest 200.
