@@ -50,6 +50,11 @@ pub fn own_towns(db: State, user: User) -> List<Town> {
   db.towns.all_with_key(it => it.player, user.id).values()
 }
 
+// An outsider isn't told who is sitting out.
+pub fn sitting_out(town: Town, user: User) -> List<Text> {
+  if role_in(town, user) is :outsider { [] } else { town.sitting_out }
+}
+
 // An outsider is shown no parades.
 pub fn parades(db: State, user: User, code: Str) -> List<(ParadeKey, Parade)> {
   claim every (key, saved) in result { identical(db.parades.row((code, key.1)), some(saved)) }

@@ -118,6 +118,7 @@ test "a saved town can hold a festival, which goes with the town when that's idl
     ann = as_user("Ann").with_login(anonymous().post("/guests", ""))
     kill()
     scenarios.start(["RELEASE=this"])
+    expect seen_by(ann, "T1").sitting_out.is_empty()
     account.guest("Bo").send(Server.seats.join("T1"))
     ann.send(Server.festivals.start("T1", 1, 2))
     expect seen_by(ann, "T1").festivals.map(festival => festival.length) == [4]

@@ -93,6 +93,14 @@ pub fn Friends.orders(self) -> List<Text> {
   seen_by(@ann, @code).parades.map(parade => parade.marchers.map(it => it.player.name).join(" "))
 }
 
+pub fn Friends.sit_out(self, player: TestClient) {
+  player.send(Server.seats.set_sitting_out(@code, true))
+}
+
+pub fn Friends.deal_in(self, player: TestClient) {
+  player.send(Server.seats.set_sitting_out(@code, false))
+}
+
 // Lets each player's time run out in a brisk town, and has the next one skip them.
 pub fn Friends.skip_turns(self, count: Int) {
   var seen = next_turn(@ann, @code)

@@ -59,6 +59,16 @@ fn sat_before(seats: [Text], first: Text, second: Text) -> Bool {
   (seats.find(first) else seats.size) < (seats.find(second) else seats.size)
 }
 
+// A choice goes with its seat, so this is only about those who have one afterwards.
+pub fn sits_out_only(actor: Str, was: Town?, now: Town?) -> Bool {
+  town = now else return true
+  town.players.all(id => id == actor or town.sitting_out.has(id) == is_sitting_out(was, id))
+}
+
+fn is_sitting_out(town: Town?, id: Text) -> Bool {
+  town is some(found) and found.sitting_out.has(id)
+}
+
 // Every town has a time, which only play postpones. One that an earlier release saved is given its
 // time in full.
 pub fn times_town(

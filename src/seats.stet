@@ -1,4 +1,4 @@
-// Taking a seat in a town, giving one up, and locking the seats.
+// Taking a seat in a town, sitting out, giving a seat up, and locking the seats.
 import calls
 import server/backend { Tx, User }
 import ../share/limits { max_players }
@@ -20,6 +20,7 @@ pub fn check_room_for_town(db: State, user: User) {
 
 export mutation join(user: User, edit db: State, code: Text) {
   claim if succeeds { db.is_seated(code, user.id) }
+  claim db.is_sitting_out(code, user.id) == (old db).is_sitting_out(code, user.id)
 
   town = access.invited_town(db, code)
   if access.role_in(town, user) is not :outsider { return }
@@ -36,6 +37,23 @@ export mutation set_locked(user: User, edit db: State, code: Text, is_locked: Bo
 
   town = access.hosted_town(db, user, code)
   db.towns.put(code, Town { ..town, is_locked })
+}
+
+export mutation set_sitting_out(user: User, edit db: State, code: Text, is_sitting_out: Bool) {
+  claim succeeds == (old db).is_seated(code, user.id)
+  claim if succeeds { db.is_sitting_out(code, user.id) == is_sitting_out }
+
+  // It costs nobody anything, since no seat, parade, hand or festival changes.
+  claim identical(db, State { ..old db, towns: db.towns })
+  claim db.towns.differs_only_at(old db.towns, code)
+  claim if (old db).towns.row(code) is some(was) {
+    db.towns.row(code) is some(now) and identical(now, Town { ..was, sitting_out: now.sitting_out })
+  }
+
+  town = access.own_town(db, user, code)
+  others = town.sitting_out.filter(id => id != user.id)
+  sitting_out = if is_sitting_out { others + [user.id] } else { others }
+  db.towns.put(code, Town { ..town, sitting_out })
 }
 
 export mutation leave(user: User, edit db: State, edit tx: Tx, code: Text) {
@@ -74,7 +92,8 @@ fn unseat(edit db: State, edit tx: Tx, user: User, code: Str, town: Town, player
     players.has(id) == (town.players.has(id) and id != player_id)
   }
 
-  db.towns.put(code, Town { ..town, players })
+  sitting_out = town.sitting_out.filter(id => id != player_id)
+  db.towns.put(code, Town { ..town, players, sitting_out })
   festivals.withdraw(edit db, code, player_id)
   idle_guests.check_later(edit db.guest_checks, [player_id], tx.now)
   tx.allow_when_full()  // That row mustn't stop anyone from leaving.

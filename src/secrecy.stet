@@ -113,6 +113,17 @@ pub fn set_locked_ignores_hands(
   trial.ends_alike((edit db, edit _tx) => seats.set_locked(user, edit db, code, is_locked))
 }
 
+pub fn set_sitting_out_ignores_hands(
+  edit trial: Trial,
+  user: User,
+  code: Text,
+  is_out: Bool,
+) -> ProofOnly<Bool> fails nothing {
+  claim result
+
+  trial.ends_alike((edit db, edit _tx) => seats.set_sitting_out(user, edit db, code, is_out))
+}
+
 pub fn leave_ignores_hands(edit trial: Trial, user: User, code: Text) -> ProofOnly<Bool>
     fails nothing {
   claim result

@@ -90,6 +90,10 @@ pub spec fn State.is_seated(self, code: Text, player_id: Text) -> Bool {
   @towns.row(code) is some(town) and town.players.has(player_id)
 }
 
+pub spec fn State.is_sitting_out(self, code: Text, player_id: Text) -> Bool {
+  @towns.row(code) is some(town) and town.sitting_out.has(player_id)
+}
+
 pub fn State.has_a_seat(self, user_id: Text) -> Bool {
   claim if not result {
     every code: Text { not @is_seated(code, user_id) }
@@ -215,6 +219,11 @@ pub State is saved_state.Stored {
     in_order = towns.all_changes(before.towns, (_, was, now) => rules.keeps_seat_order(was, now))
     kept_in_order = tx.keeps_rule("seats stay in the order that people sat down", in_order)
     proved require kept_in_order
+
+    own_choice =
+      towns.all_changes(before.towns, (_, was, now) => rules.sits_out_only(tx.user_id, was, now))
+    kept_own_choice = tx.keeps_rule("only a player decides whether they sit out", own_choice)
+    proved require kept_own_choice
 
     seated_apart =
       towns.all_changes(before.towns, (_, was, now) => rules.seats_no_namesake(names, was, now))

@@ -187,6 +187,19 @@ fn reseated_by(actor: Str, seats: Str) -> Text? {
   broken_by(watched("eeee"), actor, db => db.towns.put("A", town_of(ids_in(seats))))
 }
 
+test "only a player decides whether they sit out" {
+  (actor, town) = (each("ann", "bo", "cy", "mal", ""), town_of(["ann", "bo", "cy"]))
+  without_bo = Town { ..town, sitting_out: ["bo"] }
+  (was, now) = each((copy town, copy without_bo), (copy without_bo, copy town))
+  var before = lobby()
+  before.towns.put("A", was)
+  expect broken_by(before, actor, db => db.towns.put("A", now))
+    == if actor == "bo" { none } else { "only a player decides whether they sit out" }
+
+  // Their host can still remove them.
+  expect broken_by(before, "ann", db => db.towns.put("A", town_of(["ann", "cy"]))) is none
+}
+
 // The lobby, as an earlier release may have saved it, with two names that match.
 pub fn with_namesakes() -> State {
   var db = lobby()

@@ -16,11 +16,12 @@ pub data Town {
   pace: Pace,
   host: Text,
   players: Seats,
+  sitting_out: List<Text> = [],
   is_locked: Bool = false,
 
   // When it's deleted, unless it's played in first. An earlier release saved none.
   expires: Moment? = none,
-} where players.has(host)
+} where players.has(host) and sitting_out.all(id => players.has(id))
 
 fn has_no_repeats(ids: [Text]) -> Bool {
   every i in 0..ids.size {

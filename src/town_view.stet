@@ -20,6 +20,7 @@ pub data TownView {
   role: Role,
   host: Player,
   players: List<Player>,
+  sitting_out: List<Text>,  // their ids
   is_locked: Bool,
   has_parades_left: Bool,            // An outsider is told this, though they're shown no parades.
   festival_notice: FestivalNotice?,  // And this, though they're shown no festivals.
@@ -40,6 +41,7 @@ pub fn TownView.new(db: State, user: User, code: Text) -> TownView {
     role: access.role_in(town, user),
     host: Player(db.names, user, town.host),
     players: town.players.map(id => Player(db.names, user, id)),
+    sitting_out: access.sitting_out(town, user),
     is_locked: town.is_locked,
     has_parades_left: db.parades.count_under(code) < max_parades,
     festival_notice: festival_notice(db, code),

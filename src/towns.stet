@@ -21,6 +21,12 @@ export query show(user: User, db: State, code: Text) -> TownView {
     db.towns.row(code)?.players == result.players.map(player => player.id)
   }
 
+  claim if succeeds {
+    every id: Text {
+      result.sitting_out.has(id) == (db.is_seated(code, user.id) and db.is_sitting_out(code, id))
+    }
+  }
+
   claim if succeeds { are_parades_to_show(db, user, code, result.parades) }
   claim if succeeds {
     every shown in result.parades { names_its_players(shown, db.names, user) }
