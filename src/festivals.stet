@@ -20,8 +20,8 @@ export mutation start(
     == (parades.may_start(old db, user, code, number)
       and (old db).open_festival(code) is none
       and 1 <= rounds <= 3
-      and (old db).towns.row(code) is some(town)
-      and number - 1 + rounds * town.players.size <= 20)
+      and parades.playing_count(old db, code) >= 2
+      and number - 1 + rounds * parades.playing_count(old db, code) <= 20)
   claim if succeeds { db.festivals.row((code, number))?.rounds == rounds }
   claim if succeeds { parades.is_well_begun(db, code, number) }
 
@@ -40,6 +40,7 @@ fn check_fits(needed: Int, left: Int) {
   }
 }
 
+// Whoever remains in a festival is in all its parades, even if they've since chosen to sit out.
 export mutation start_next(user: User, edit db: State, edit tx: Tx, code: Text, number: Int) {
   claim if (old db).is_sound() {
     succeeds

@@ -60,6 +60,9 @@ pub fn Friends.steer(self, steps: Str) {
   }
 }
 
+// Ann starts a single parade.
+pub fn Friends.start(self) { @ann.send(Server.parades.start(@code, @next_number())) }
+
 // Plays parades straight across the village, up to the start of the one with this number.
 pub fn Friends.play_until(self, number: Int) {
   for next in seen_by(@ann, @code).parades.size + 1..=number {

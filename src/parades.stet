@@ -15,7 +15,10 @@ import ./town { Seats, Town }
 
 // `number` says which parade the host means, so that a stale screen can't start an extra one.
 export mutation start(user: User, edit db: State, edit tx: Tx, code: Text, number: Int) {
-  claim succeeds == (may_start(old db, user, code, number) and (old db).open_festival(code) is none)
+  claim succeeds
+    == (may_start(old db, user, code, number)
+      and (old db).open_festival(code) is none
+      and playing_count(old db, code) >= 2)
   claim if succeeds { is_well_begun(db, code, number) }
 
   town = access.hosted_town(db, user, code)
@@ -32,7 +35,13 @@ pub fn usual_order(db: State, code: Text, number: Int, town: Town) -> Seats {
   if town.players.size < min_players { fail calls.invalid("Invite at least one friend first.") }
 
   first = first_seat(town.players, db.parades.get((code, number - 1)))
-  town.players[first..] + town.players[..first]
+  seats = town.players[first..] + town.players[..first]
+  order = seats.filter(id => not town.sitting_out.has(id))
+  if order.size < min_players {
+    fail calls.invalid("Two players who aren't sitting out are needed.")
+  }
+
+  order
 }
 
 pub fn begin(edit db: State, code: Text, number: Int, town: Town, players: Seats, now: Moment) {
@@ -46,7 +55,7 @@ pub fn begin(edit db: State, code: Text, number: Int, town: Town, players: Seats
 fn first_seat(seats: [Text], previous: Parade?) -> Int {
   order = previous?.players else return 0
   if seats.find(order[0]) is some(seat) { return (seat + 1) % seats.size }
-  successor = order.first_where(id => seats.has(id)) else panic("the host is in every parade")
+  successor = order.first_where(id => seats.has(id)) else return 0
   seats.find(successor) else never
 }
 
@@ -157,6 +166,12 @@ pub spec fn may_start(db: State, user: User, code: Str, number: Int) -> Bool {
     and number == db.parades.count_in(:under(code)) + 1
     and number <= 20
     and (number == 1 or db.parades.row((code, number - 1))?.route.has_ended() == true)
+}
+
+// How many have a seat, and aren't sitting out.
+pub spec fn playing_count(db: State, code: Str) -> Int {
+  town = db.towns.row(code) else return 0
+  town.players.count(id => not town.sitting_out.has(id))
 }
 
 // Everyone in it has been dealt a hand, and nobody goes first twice running.

@@ -150,8 +150,8 @@ pub fn starts_fairly(
   town.host == actor and is_next and is_at_gate
 }
 
-// The order of play goes round the seats. `passes_the_lead` says where it begins, and
-// `follows_festival` takes the place of both in a festival's later parades.
+// The order of play goes round the seats, over anyone who is sitting out. `passes_the_lead` says
+// where it begins, and `follows_festival` takes the place of both in a festival's later parades.
 pub fn matches_town(
   before: State,
   after: State,
@@ -163,24 +163,28 @@ pub fn matches_town(
   town = after.towns.get(key.0) else return false
   if parade.route.grid != town.grid or parade.pace != town.pace { return false }
   if before.open_festival(key.0) is not none { return true }
-  seats = town.players
-  first = seats.find(parade.players[0]) else return false
-  parade.players == seats[first..] + seats[..first]
+  parade.players == playing_from(town, parade.players[0])
 }
 
-// Whoever went first in the parade before now goes last. If they've left, the first turn goes to
-// the next of its players who hasn't.
+// Those who aren't sitting out, going round the seats from this player's.
+fn playing_from(town: Town, player_id: Text) -> List<Text> {
+  seats = town.players
+  first = seats.find(player_id) else return []
+  (seats[first..] + seats[..first]).filter(id => not town.sitting_out.has(id))
+}
+
+// Whoever went first in the parade before now goes last. If they aren't playing, the first turn is
+// passed along from the first of its players who still has a seat, or else from the first seat.
 pub fn passes_the_lead(before: State, key: ParadeKey, was: Parade?, now: Parade?) -> Bool {
   (none, some(parade)) = (was, now) else return true
   (code, number) = key
   if before.open_festival(code) is not none { return true }
+  town = before.towns.get(code) else return false
   order = parade.players
-  previous =
-    before.parades.get((code, number - 1)) else return before.towns.get(code)?.players == order
-  leader = previous.players[0]
-  if order.has(leader) { return order.last() == leader }
-  successor = previous.players.first_where(id => order.has(id)) else return true
-  order[0] == successor
+  previous = before.parades.get((code, number - 1))?.players else []
+  if previous.first() is some(leader) and order.has(leader) { return order.last() == leader }
+  due = previous.first_where(id => town.players.has(id)) else town.players[0]
+  playing_from(town, due).first() == order[0]
 }
 
 pub fn keeps_town(time: Moment, after: State, key: ParadeKey, was: Parade?, now: Parade?) -> Bool {

@@ -2,8 +2,11 @@
 import tasks
 import server/scenarios { TestClient, kill }
 import ./account { joined }
-import ./friends { Friends, gather, refusal, seen_by }
+import ./festivals
+import ./friends { Friends, gather, gather_two, latest, next_turn, refusal, seen_by, set_off }
 import ./main { play }
+import ./parades
+import ./rigged { play_rigged }
 import ./seats
 
 with scenarios
@@ -78,5 +81,164 @@ test "those who sit out still fill their seats" {
     for player in [friends.bo, friends.cy] { friends.sit_out(player) }
     expect refusal(joined("Gus"), Server.seats.join(friends.code))
       == "Every seat in this town is taken."
+  })
+}
+
+test "someone who sits out watches, and comes back to their place in the order" {
+  play(() => {
+    friends = gather()
+    Friends { ann, bo, code, .. } = friends
+    friends.sit_out(bo)
+    for _ in 0..2 {
+      friends.start()
+      friends.steer("eee")
+      expect latest(bo, code).marchers.all(marcher => marcher.hand is none)
+      scenarios.wait(1m)
+      turn = next_turn(bo, code)
+      expect refusal(bo, Server.parades.march(turn, :east)) == "It isn't your turn."
+      expect refusal(bo, Server.parades.skip_turn(turn))
+        == "Only those in this parade can skip a turn."
+      friends.steer("e")
+      expect latest(bo, code).marchers.all(marcher => marcher.hand is not none)
+    }
+
+    friends.deal_in(bo)
+    for _ in 0..2 {
+      friends.start()
+      friends.steer("eeee")
+    }
+
+    expect friends.orders() == ["Ann Cy", "Cy Ann", "Ann Bo Cy", "Bo Cy Ann"]
+    expect seen_by(ann, code).standings.map(it => "{it.player.name} {it.parades}").sorted()
+      == ["Ann 4", "Bo 2", "Cy 4"]
+  })
+}
+
+test "neither choice changes a parade that has started" {
+  play_rigged("132 00 000", () => {
+    friends = set_off()
+    Friends { bo, code, .. } = friends
+    before = latest(bo, code)
+    friends.sit_out(bo)
+    expect latest(bo, code) == before
+    expect refusal(bo, Server.seats.leave(code))
+      == "Nobody in a parade can leave until it has ended."
+    friends.steer("eeee")
+    expect latest(bo, code).turns.map(turn => turn.player.name) == ["Ann", "Bo", "Cy", "Ann"]
+
+    friends.start()
+    watched = latest(bo, code)
+    friends.deal_in(bo)
+    expect latest(bo, code) == watched
+    friends.steer("eeee")
+    friends.start()
+    expect friends.orders() == ["Ann Bo Cy", "Cy Ann", "Ann Bo Cy"]
+    expect seen_by(bo, code).standings.map(it => "{it.player.name} {it.points}")
+      == ["Bo 3", "Cy 2", "Ann 1"]
+  })
+}
+
+test "a host who sits out is still the host, even once the last parade's players have all left" {
+  play(() => {
+    friends = gather()
+    Friends { ann, bo, cy, code } = friends
+    friends.sit_out(ann)
+    friends.start()
+    friends.steer("eee")
+    expect latest(ann, code).marchers.all(marcher => marcher.hand is none)
+    for is_locked in [true, false] { ann.send(Server.seats.set_locked(code, is_locked)) }
+    friends.steer("e")
+    expect latest(ann, code).marchers.all(marcher => marcher.hand is not none)
+    for player in [bo, cy] { player.send(Server.seats.leave(code)) }
+    for name in ["Di", "Ed"] { joined(name).send(Server.seats.join(code)) }
+    is_back = each(false, true)
+    if is_back { friends.deal_in(ann) }
+    friends.start()
+    expect friends.orders() == ["Bo Cy", if is_back { "Ann Di Ed" } else { "Di Ed" }]
+  })
+}
+
+test "the first turn passes over a leaver's successor who is sitting out" {
+  play(() => {
+    (friends, di) = (gather(), joined("Di"))
+    Friends { ann, bo, cy, code } = friends
+    di.send(Server.seats.join(code))
+    for order in [[ann, bo, cy, di], [bo, cy, di, ann]] {
+      friends.start()
+      for player in order {
+        player.send(Server.parades.march(next_turn(player, code), :east))
+      }
+    }
+
+    bo.send(Server.seats.leave(code))
+    friends.sit_out(cy)
+    friends.start()
+    expect friends.orders() == ["Ann Bo Cy Di", "Bo Cy Di Ann", "Di Ann"]
+  })
+}
+
+test "a parade or a festival needs two players who aren't sitting out" {
+  play(() => {
+    friends = gather_two()
+    Friends { ann, bo, code, .. } = friends
+    for player in [bo, copy ann] {
+      friends.sit_out(player)
+      for call in [Server.parades.start(code, 1), Server.festivals.start(code, 1, 1)] {
+        expect refusal(ann, call) == "Two players who aren't sitting out are needed."
+      }
+    }
+  })
+}
+
+test "a choice that races the start is either in time for that parade, or leaves it alone" {
+  play(() => {
+    friends = gather()
+    Friends { ann, bo, code, .. } = friends
+    seen = simulate(only: [], () => {
+      tasks.map_index(2, i => {
+        if i == 0 { friends.start() } else { friends.sit_out(bo) }
+        seen_by(ann, code)
+      })
+    })
+
+    expect sitters(ann, code) == ["Bo"]
+    order = friends.orders()[0]
+    expect order == "Ann Cy" or order == "Ann Bo Cy"
+    if seen[0].sitting_out.is_empty() { expect order == "Ann Bo Cy" }
+    if seen[1].parades.is_empty() { expect order == "Ann Cy" }
+  })
+}
+
+test "a festival's player who sits out plays the rest of it, and is left out afterwards" {
+  play_rigged("131 311 113 00", () => {
+    friends = gather()
+    friends.start_festival(1)
+    friends.sit_out(friends.bo)
+    for _ in 0..2 {
+      friends.steer("eeee")
+      friends.start_next()
+    }
+
+    friends.steer("eeee")
+    friends.start()
+    expect friends.orders() == ["Ann Bo Cy", "Bo Cy Ann", "Cy Ann Bo", "Ann Cy"]
+    expect seen_by(friends.ann, friends.code).festivals[0].champions.map(it => it.name) == ["Bo"]
+  })
+}
+
+test "a host who sits out runs a festival, and isn't dealt into it by coming back" {
+  play(() => {
+    friends = gather()
+    friends.sit_out(friends.ann)
+    friends.start_festival(1)
+    friends.steer("eeee")
+    friends.deal_in(friends.ann)
+    friends.start_next()
+    friends.steer("eeee")
+    friends.start()
+    expect friends.orders() == ["Bo Cy", "Cy Bo", "Ann Bo Cy"]
+    festival = seen_by(friends.ann, friends.code).festivals[0]
+    expect festival.stage is :finished
+    expect festival.lines.map(line => line.tally.player.name).sorted() == ["Bo", "Cy"]
   })
 }

@@ -260,21 +260,40 @@ test "a parade starts with its town's players, grid and pace" {
   }
 }
 
+test "a parade starts with just those who aren't sitting out" {
+  var before = watched("eeee")
+  _ = before.towns.update("A", town => { town.sitting_out = ["cy"] })
+  order = each("bo di ann", "bo cy di ann", "bo cy ann", "bo ann", "cy di ann bo")
+  expect broken_by(before, "ann", db => put_dealt(edit db, 2, parade_of(ids_in(order))))
+    == if order == "bo di ann" {
+      none
+    } else {
+      "a parade starts with its town's players, grid and pace"
+    }
+}
+
 test "the first turn moves one seat on" {
-  // Each case has the order of the parade before, the seats now, and who should go first.
-  (last_order, seated, due) = each(
-    ("", "ann bo cy", "ann"),
-    ("ann bo cy", "ann bo cy di", "bo"),
-    ("cy ann bo", "ann bo cy", "ann"),
-    ("cy ann bo", "ann bo cy di", "di"),
-    ("ann bo cy", "ann cy", "cy"),
-    ("bo cy ann", "ann cy di", "cy"),
-    ("bo cy di ann", "ann di", "di"),
+  // Each case has the order of the parade before, the seats now, who is sitting out, and who should
+  // go first.
+  (last_order, seated, out, due) = each(
+    ("", "ann bo cy", "", "ann"),
+    ("ann bo cy", "ann bo cy di", "", "bo"),
+    ("cy ann bo", "ann bo cy", "", "ann"),
+    ("cy ann bo", "ann bo cy di", "", "di"),
+    ("ann bo cy", "ann cy", "", "cy"),
+    ("bo cy ann", "ann cy di", "", "cy"),
+    ("bo cy di ann", "ann di", "", "di"),
+    ("", "ann bo cy", "ann", "bo"),
+    ("ann bo cy", "ann bo cy", "bo", "cy"),
+    ("ann cy", "ann bo cy", "ann", "bo"),
+    ("bo cy ann", "ann cy di", "cy", "di"),
+    ("bo cy", "ann di ed", "", "ann"),
+    ("bo cy", "ann di ed", "ann", "di"),
   )
 
   var db = State {}
-  seats = ids_in(seated)
-  db.towns.put("A", town_of(seats))
+  db.towns.put("A", Town { ..town_of(ids_in(seated)), sitting_out: ids_in(out) })
+  seats = ids_in(seated).filter(id => not ids_in(out).has(id))
   if last_order != "" {
     put_dealt(edit db, 1, Parade { ..parade_after("eeee"), players: ids_in(last_order) })
   }
