@@ -79,7 +79,7 @@ h1, h2, h3 { overflow-wrap: anywhere }
 }
 
 aside > .primary { width: 100%; min-height: 2.75rem; font-weight: 700 }
-.seat-form > button, .festival-form > button, .call-off { width: 100% }
+.seat-form > button, .festival-form > button, .call-off, .sit-out { width: 100% }
 aside .card { padding: 1rem; --gap: 0.75rem }
 aside h2 { font-size: 1.1rem }
 aside h2 small { font: 400 0.85rem var(--font-sans) }

@@ -11,13 +11,13 @@ import ./seats
 
 with scenarios, test_tabs
 
-fn banner(tab: BrowserTab) -> Text {
+pub fn banner(tab: BrowserTab) -> Text {
   wait(2s)
   tab.texts(css(".festival-banner")).join(" ")
 }
 
 // Each row of the tables that match `selector`, with a space between its cells.
-fn rows(tab: BrowserTab, selector: Str = ".festival-table") -> List<Text> {
+pub fn rows(tab: BrowserTab, selector: Str = ".festival-table") -> List<Text> {
   wait(2s)
   List.filled_by(tab.count(css("{selector} tbody tr")), i => {
     row = "{selector} tbody tr:nth-child({i + 1})"

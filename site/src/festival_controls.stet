@@ -4,11 +4,21 @@ import widgets/dialog
 import ../../share/limits { max_rounds }
 import ../../src/festival_view { FestivalNotice, FestivalView }
 import ../../src/festivals
-import ../../src/town_view { TownView }
+import ../../src/town_view { Player, TownView }
+import ./sitting_out { are_you_sitting_out, playing_count }
 
 // The festival that the parade with this number is part of, if any.
 pub fn festival_of(town: TownView, number: Int) -> read FestivalView? {
   town.festivals.first_where(it => it.first_parade <= number < it.first_parade + it.started)
+}
+
+// The festival that has parades yet to start, if this player remains in it.
+pub fn open_festival_of(town: TownView, player: Player) -> read FestivalView? {
+  town.festivals.first_where(festival => {
+    festival.stage is not :called_off
+      and festival.started < festival.length
+      and festival.lines.any(line => line.tally.player.id == player.id and line.place is not none)
+  })
 }
 
 pub view FestivalForm(town: TownView) {
@@ -22,7 +32,7 @@ pub view FestivalForm(town: TownView) {
       <select name="rounds" value="1">
         for rounds in 1..=max_rounds {
           <option value="{rounds}">
-            "{rounds.with_noun("round", "rounds")}, with {rounds * town.players.size} parades"
+            "{rounds.with_noun("round", "rounds")}, with {rounds * playing_count(town)} parades"
           </option>
         }
       </select>
@@ -50,7 +60,7 @@ pub view NextInFestival(town: TownView, festival: FestivalView) {
   } else {
     <p class="waiting">"Waiting for {town.host.name} to start {next}."</p>
   }
-  if not is_playing and town.festival_notice is some(notice) { <Watching notice={notice}/> }
+  if not is_playing and town.festival_notice is some(notice) { <Watching town={town} notice={notice}/> }
 }
 
 // This is outside the view, which goes as soon as the festival is over.
@@ -69,8 +79,12 @@ action call_off(code: Text, first_parade: Int) {
   }
 }
 
-pub view Watching(notice: FestivalNotice) {
-  <p class="waiting">"You're watching until this festival is over. {afterwards(notice)}"</p>
+// Someone who is sitting out isn't promised the parade after it.
+pub view Watching(town: TownView, notice: FestivalNotice) {
+  <p class="waiting">
+    "You're watching until this festival is over."
+    if not (notice.leaves_a_parade and are_you_sitting_out(town)) { " {afterwards(notice)}" }
+  </p>
 }
 
 pub fn afterwards(notice: FestivalNotice) -> Str {

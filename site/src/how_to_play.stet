@@ -34,7 +34,7 @@ view FestivalRules() {
     </li>
     <li>
       <b>"Stay to the end."</b>
-      " If you leave between parades, you've withdrawn and can't be champion. Newcomers watch until it's over. It has no champion if the host calls it off, or only one player remains."
+      " If you leave between parades, you've withdrawn and can't be champion. Sitting out doesn't take you out of a festival that you're in. Newcomers watch until it's over. It has no champion if the host calls it off, or only one player remains."
     </li>
   </ul>
 }

@@ -15,6 +15,7 @@ import ../../src/town_view { Player, TownView }
 import ../../src/towns
 import ./festival_controls { afterwards, FestivalForm, NextInFestival }
 import ./layout { Field }
+import ./sitting_out { are_you_sitting_out, playing_count }
 
 pub view JoinCard(town: TownView, my_name: UserName) {
   <section class="card stack">
@@ -97,9 +98,13 @@ pub view StartButton(town: TownView) {
   } else if not town.has_parades_left {
     <p class="waiting">"That was this town's last parade. Open a new town to play on."</p>
   } else if town.role is not :host {
-    <p class="waiting">"Waiting for {town.host.name} to start {what}."</p>
-  } else if town.players.size < min_players {
+    if not are_you_sitting_out(town) {
+      <p class="waiting">"Waiting for {town.host.name} to start {what}."</p>
+    }
+  } else if town.players.size < min_players and not are_you_sitting_out(town) {
     <p class="waiting">"You can start once a friend has taken a seat."</p>
+  } else if playing_count(town) < min_players {
+    <p class="waiting">"Two players who aren't sitting out are needed."</p>
   } else {
     <button class="primary" on.click={await Server.parades.start(town.code, number)}>
       <Icon name={icons.drum}/>"Start {what}"
@@ -123,6 +128,7 @@ pub view SeatList(town: TownView) {
 view Seat(town: TownView, player: Player) {
   <li>
     <PlayerName player={player}/>
+    if town.sitting_out.has(player.id) { <span class="badge warning">"Sitting out"</span> }
     if player.id == town.host.id {
       <span class="badge">"Host"</span>
     } else if is_marching(town, player) {
@@ -141,7 +147,7 @@ view Seat(town: TownView, player: Player) {
   </li>
 }
 
-fn is_marching(town: TownView, player: Player) -> Bool {
+pub fn is_marching(town: TownView, player: Player) -> Bool {
   parade = town.parades.last() else return false
   not parade.route.has_ended() and parade.marchers.any(marcher => marcher.player.id == player.id)
 }

@@ -7,6 +7,7 @@ import ../../src/town_view { TownView }
 import ./errand_list { ErrandList }
 import ./festival_controls { Watching }
 import ./lobby { PlayerName }
+import ./sitting_out { are_you_sitting_out, SitOut }
 import ./town_map { TownMap }
 import ./turn_bar { TurnBar, arrow_of, is_your_turn }
 
@@ -31,12 +32,13 @@ pub view Marching(town: TownView, parade: ParadeView) {
       if @hand is some(errands) {
         <SecretErrands errands={errands} route={parade.route}/>
       } else if town.festival_notice is some(notice) and town.has_parades_left {
-        <Watching notice={notice}/>
-      } else if town.has_parades_left {
-        <p class="waiting">"You're watching this parade, and will be dealt into the next."</p>
-      } else {
+        <Watching town={town} notice={notice}/>
+      } else if not town.has_parades_left {
         <p class="waiting">"You're watching this parade, which is the town's last."</p>
+      } else if not are_you_sitting_out(town) {
+        <p class="waiting">"You're watching this parade, and will be dealt into the next."</p>
       }
+      <SitOut town={town}/>
       <OrderOfPlay parade={parade}/>
     </aside>
   </div>

@@ -15,6 +15,7 @@ import ./layout { Shell }
 import ./lobby { Invitation, JoinCard, SeatList, StartButton }
 import ./marching { Marching }
 import ./scores { Scores }
+import ./sitting_out { SitOut }
 import ./town_map { TownMap }
 import ./turn_bar { is_your_turn, steer_by_key }
 import ./finale { Finale }
@@ -92,12 +93,17 @@ view SectionBody(section: Section, town: TownView, parade: ParadeView) {
   match section {
     :parade if parade.route.has_ended() => <div class="stack">
       if festival_of(town, parade.number) is some(festival) { <FestivalTable festival={festival}/> }
-      <Finale parade={parade} key={parade.number}><StartButton town={town}/></Finale>
+      <Finale parade={parade} key={parade.number}>
+        <StartButton town={town}/><SitOut town={town}/>
+      </Finale>
     </div>
     :parade => <Marching town={town} parade={parade}/>
     :scores => <Scores town={town}/>
     :players => <div class="with-sidebar">
-      <SeatList town={town}/><Invitation code={town.code} is_locked={town.is_locked}/>
+      <SeatList town={town}/>
+      <aside class="stack">
+        <SitOut town={town}/><Invitation code={town.code} is_locked={town.is_locked}/>
+      </aside>
     </div>
   }
 }
@@ -111,6 +117,7 @@ view Gathering(town: TownView, my_name: UserName) {
       } else {
         <Invitation code={town.code} is_locked={town.is_locked}/>
         <StartButton town={town}/>
+        <SitOut town={town}/>
       }
       <SeatList town={town}/>
     </aside>
