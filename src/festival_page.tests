@@ -1,9 +1,9 @@
 // Playing a festival, through the page.
 import test_tabs { BrowserTab, css }
 import server/scenarios { kill, wait }
-import ./account { joined }
+import ./account { guest, joined }
 import ./festivals
-import ./friends { gather, gather_two, refusal }
+import ./friends { Friends, gather, gather_guests, gather_two, next_turn, refusal }
 import ./main { play }
 import ./parades
 import ./rigged { play_rigged }
@@ -165,6 +165,41 @@ test "each parade's end shows the table, and the scores keep it with the title" 
     expect rows(bo) == final and bo.is_visible("This was a festival's parade #2")
     bo.visit("{friends.address()}/parades/1")
     expect rows(bo).is_empty()
+  })
+}
+
+// Ann, Bo, Cy, Di, Ed and Flo have just ended their town's first parade.
+fn six_after_a_parade(is_festival: Bool) -> Friends {
+  friends = gather_guests()
+  [di, ed, flo] = ["Di", "Ed", "Flo"].map(name => guest(name)) else never
+  for player in [copy di, ed, flo] { player.send(Server.seats.join(friends.code)) }
+  if is_festival { friends.start_festival(1) } else { friends.start() }
+  friends.steer("eee")
+  di.send(Server.parades.march(next_turn(di, friends.code), :east))
+  friends
+}
+
+fn tab_after_a_parade(is_festival: Bool, width: Int) -> BrowserTab {
+  friends = six_after_a_parade(is_festival)
+  tab = friends.bo.open_tab(friends.address())
+  tab.resize(width, 800)
+  tab
+}
+
+test "only a festival's banner moves the map down, and its table comes after" {
+  set_time_limit(120s)
+  play(() => {
+    width = each(1280, 390)
+    usual = tab_after_a_parade(false, width).bounding_box(css(".town-map"))
+    tab = tab_after_a_parade(true, width)
+    [strip, headline, map] =
+      [".festival-banner", ".headline", ".town-map"].map(it => tab.bounding_box(css(it))) else never
+
+    // The banner takes its own height, and the gap below it.
+    expect headline.y - strip.y <= strip.height + 24.0
+    expect map.y <= usual.y + (headline.y - strip.y)
+    expect tab.bounding_box(css(".festival-table")).y >= map.y + map.height
+    expect rows(tab).size == 6 and not tab.overflows_horizontally(css("main"))
   })
 }
 

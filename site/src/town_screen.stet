@@ -92,10 +92,13 @@ view Heading(town: TownView) {
 view SectionBody(section: Section, town: TownView, parade: ParadeView) {
   match section {
     :parade if parade.route.has_ended() => <div class="stack">
-      if festival_of(town, parade.number) is some(festival) { <FestivalTable festival={festival}/> }
       <Finale parade={parade} key={parade.number}>
         <StartButton town={town}/><SitOut town={town}/>
       </Finale>
+      if festival_of(town, parade.number) is some(festival) {
+        <h2>"The festival's table"</h2>
+        <FestivalTable festival={festival}/>
+      }
     </div>
     :parade => <Marching town={town} parade={parade}/>
     :scores => <Scores town={town}/>
