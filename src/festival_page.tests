@@ -3,7 +3,7 @@ import test_tabs { BrowserTab, css }
 import server/scenarios { kill, wait }
 import ./account { guest, joined }
 import ./festivals
-import ./friends { Friends, gather, gather_guests, gather_two, next_turn, refusal }
+import ./friends { Friends, gather, gather_guests, gather_two, next_turn, refusal, seen_by }
 import ./main { play }
 import ./parades
 import ./rigged { play_rigged }
@@ -46,6 +46,7 @@ test "the host chooses a festival's rounds, and everyone seated sees where it st
     bo.click("Players")
     expect banner(bo) == "Festival: parade 2 of 6 has ended. Cy goes first next."
     bo.click("Leave")
+    bo.click("Leave and withdraw")
     bo.click("Take a seat")
     bo.click("Parade")
     expect bo.screen().contains("You're watching until this festival is over.")
@@ -256,16 +257,100 @@ test "someone who withdrew is marked so at the foot, with the points of their pa
     ann.click("Players")
     if each(true, false) {
       ann.click("Remove Cy")
+      ann.click("Remove them")
       expect ann.is_visible("Bo is the festival's champion!")
       ann.click("Parade")
       expect rows(ann) == ["1 Bo 3 0 2 1", "2 Ann 2 0 1 1", "Cy Withdrew 6 2 3 3"]
     } else {
       ann.click("Remove Bo")
+      ann.click("Remove them")
       friends.start_next()
       friends.steer("eeee")
       ann.click("Parade")
       expect rows(ann) == ["1 Cy 8 3 3 3 2", "2 Ann 2 0 1 1 0", "Bo Withdrew 3 0 2 1 –"]
     }
+  })
+}
+
+fn seated(tab: BrowserTab) -> Text {
+  wait(2s)
+  tab.texts(css(".seats .player-name")).join(", ")
+}
+
+test "leaving or removing asks first while it would withdraw someone from a festival" {
+  play(() => {
+    friends = six_after_a_parade(true)
+    (ann, bo, _) = friends.open_tabs()
+    cost = "withdraw from the festival for good, and couldn't be champion."
+    before = seen_by(friends.ann, friends.code)
+    for tab in [ann, bo] { tab.click("Players") }
+    bo.click("Leave")
+    expect bo.is_visible("You'd {cost}")
+    bo.click("Stay")
+    ann.click("Remove Cy")
+    expect ann.is_visible("Remove Cy?") and ann.is_visible("They'd {cost}")
+    ann.press("escape")
+    wait(2s)
+    expect seen_by(friends.ann, friends.code) == before
+
+    ann.click("Remove Cy")
+    ann.click("Remove them")
+    expect seated(bo) == "Ann, Bo (you), Di, Ed, Flo"
+    ann.click("Parade")
+    expect rows(ann)[5].starts_with("Cy Withdrew")
+
+    friends.ann.send(Server.festivals.call_off(friends.code, 1))
+    wait(2s)
+    bo.click("Leave")
+    expect seated(bo) == "Ann, Di, Ed, Flo"
+  })
+}
+
+test "nobody is asked about a watcher, someone who has withdrawn or a festival that has finished" {
+  play(() => {
+    friends = gather()
+    friends.start_festival(1)
+    friends.steer("eeee")
+    friends.cy.send(Server.seats.leave(friends.code))
+    for player in [friends.cy, joined("Di")] { player.send(Server.seats.join(friends.code)) }
+    ann = friends.ann.open_tab("{friends.address()}?section=players")
+    for name in ["Cy", "Di"] { ann.click("Remove {name}") }
+    expect seated(ann) == "Ann (you), Bo"
+
+    friends.start_next()
+    friends.steer("eeee")
+    expect banner(ann).contains("champion")
+    ann.click("Remove Bo")
+    expect seated(ann) == "Ann (you)"
+  })
+}
+
+test "one of a festival's last two is told that leaving calls it off, even if they're sitting out" {
+  play(() => {
+    friends = gather_two()
+    friends.start_festival(1)
+    friends.steer("eeee")
+    friends.sit_out(friends.bo)
+    bo = friends.bo.open_tab("{friends.address()}?section=players")
+    bo.click("Leave")
+    expect bo.screen().contains("With only one player left, it would be called off.")
+    bo.click("Leave and withdraw")
+    expect seen_by(friends.ann, friends.code).festivals[0].stage is :called_off
+  })
+}
+
+test "the question goes if the next parade starts before it's answered" {
+  play(() => {
+    friends = gather()
+    friends.start_festival(1)
+    friends.steer("eeee")
+    bo = friends.bo.open_tab("{friends.address()}?section=players")
+    bo.click("Leave")
+    friends.sit_out(friends.cy)
+    wait(2s)
+    expect bo.is_visible("Leave and withdraw")
+    friends.start_next()
+    expect seated(bo) == "Ann, Bo (you), Cy" and not bo.is_visible("Leave and withdraw")
   })
 }
 

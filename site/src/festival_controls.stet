@@ -1,7 +1,7 @@
-// Starting a festival, going on with it and calling it off, and what a newcomer is told of it.
+// Starting a festival, going on with it, leaving it or calling it off, and what a watcher is told.
 import icons { Icon }
 import widgets/dialog
-import ../../share/limits { max_rounds }
+import ../../share/limits { max_rounds, min_players }
 import ../../src/festival_view { FestivalNotice, FestivalView }
 import ../../src/festivals
 import ../../src/town_view { Player, TownView }
@@ -60,7 +60,9 @@ pub view NextInFestival(town: TownView, festival: FestivalView) {
   } else {
     <p class="waiting">"Waiting for {town.host.name} to start {next}."</p>
   }
-  if not is_playing and town.festival_notice is some(notice) { <Watching town={town} notice={notice}/> }
+  if not is_playing and town.festival_notice is some(notice) {
+    <Watching town={town} notice={notice}/>
+  }
 }
 
 // This is outside the view, which goes as soon as the festival is over.
@@ -77,6 +79,22 @@ action call_off(code: Text, first_parade: Int) {
   ) {
     await Server.festivals.call_off(code, first_parade)
   }
+}
+
+// Asks the player who is leaving, or the host who is removing them.
+pub fn agrees_to_withdraw(festival: FestivalView, player: Player) -> Bool {
+  (question, who, accept, decline) = if player.is_you {
+    ("Leave this town?", "You", "Leave and withdraw", "Stay")
+  } else {
+    ("Remove {player.name}?", "They", "Remove them", "Keep them")
+  }
+
+  var detail = "{who}'d withdraw from the festival for good, and couldn't be champion."
+  if festival.lines.count(line => line.place is not none) <= min_players {
+    detail += " With only one player left, it would be called off."
+  }
+
+  await dialog.confirm(question, detail, accept: accept, decline: decline, is_destructive: true)
 }
 
 // Someone who is sitting out isn't promised the parade after it.

@@ -13,7 +13,9 @@ import ../../src/parades
 import ../../src/seats
 import ../../src/town_view { Player, TownView }
 import ../../src/towns
-import ./festival_controls { afterwards, FestivalForm, NextInFestival }
+import ./festival_controls {
+  afterwards, agrees_to_withdraw, FestivalForm, NextInFestival, open_festival_of,
+}
 import ./layout { Field }
 import ./sitting_out { are_you_sitting_out, playing_count }
 
@@ -134,17 +136,29 @@ view Seat(town: TownView, player: Player) {
     } else if is_marching(town, player) {
       <span class="badge">"Marching"</span>
     } else if player.is_you {
-      <button class="ghost small" on.click={await Server.seats.leave(town.code)}>"Leave"</button>
+      <button class="ghost small" on.click={await give_up_seat(town, player)}>"Leave"</button>
     } else if town.role is :host {
       <button
         class="ghost small"
         aria-label="Remove {player.name}"
-        on.click={await Server.seats.remove(town.code, player.id)}
+        on.click={await give_up_seat(town, player)}
       >
         "Remove"
       </button>
     }
   </li>
+}
+
+fn give_up_seat(town: TownView, player: Player) {
+  if open_festival_of(town, player) is some(festival) {
+    if not await agrees_to_withdraw(festival, player) { return }
+  }
+
+  if player.is_you {
+    await Server.seats.leave(town.code)
+  } else {
+    await Server.seats.remove(town.code, player.id)
+  }
 }
 
 pub fn is_marching(town: TownView, player: Player) -> Bool {

@@ -18,7 +18,9 @@ pub view SitOut(town: TownView) {
   you = town.players.first_where(player => player.is_you) else return
   is_out = town.sitting_out.has(you.id)
 
-  if is_out { <p class="waiting" role="status">{what_it_means(town, you)}</p> }
+  if is_out {
+    <p class="waiting" role="status">{what_it_means(town, you)}</p>
+  }
   <button class="sit-out" on.click={await Server.seats.set_sitting_out(town.code, not is_out)}>
     <Icon name={if is_out { icons.hand } else { icons.armchair }}/>
     if is_out { "Deal me in" } else { "Sit out" }
