@@ -2,6 +2,7 @@
 import server/backend { Now, Tx, User }
 import server/jobs
 import ./access
+import ./rules
 import ./state { database, State }
 import ./towns
 
@@ -18,6 +19,10 @@ export query hours_left(user: User, db: State, now: Now, code: Text) -> Int? {
 }
 
 pub fn postpone(edit db: State, code: Text, now: Moment) {
+  claim every key: Text {
+    rules.keeps_seat_order((old db).towns.row(key), db.towns.row(key))
+  }
+
   _ = db.towns.update(code, town => { town.expires = now + life_after_play })
 }
 

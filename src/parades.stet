@@ -9,6 +9,7 @@ import ../share/limits { max_parades, min_players }
 import ./access
 import ./dealer
 import ./idle_towns
+import ./order_of_play { order_after }
 import ./parade { Parade }
 import ./state { HandKey, ParadeKey, State }
 import ./town { Seats, Town }
@@ -34,9 +35,7 @@ pub fn usual_order(db: State, code: Text, number: Int, town: Town) -> Seats {
 
   if town.players.size < min_players { fail calls.invalid("Invite at least one friend first.") }
 
-  first = first_seat(town.players, db.parades.get((code, number - 1)))
-  seats = town.players[first..] + town.players[..first]
-  order = seats.filter(id => not town.sitting_out.has(id))
+  order = order_after(db.parades.get((code, number - 1))?.players else [], town)
   if order.size < min_players {
     fail calls.invalid("Two players who aren't sitting out are needed.")
   }
@@ -49,14 +48,6 @@ pub fn begin(edit db: State, code: Text, number: Int, town: Town, players: Seats
   db.parades.insert((code, number), parade)
   deal_hands(edit db.hands, code, number, parade)
   idle_towns.postpone(edit db, code, now)
-}
-
-// Seats may have changed since the previous parade, so this goes by its players and not its number.
-fn first_seat(seats: [Text], previous: Parade?) -> Int {
-  order = previous?.players else return 0
-  if seats.find(order[0]) is some(seat) { return (seat + 1) % seats.size }
-  successor = order.first_where(id => seats.has(id)) else return 0
-  seats.find(successor) else never
 }
 
 type Hands = store.Table<HandKey, Private<Hand>>

@@ -163,28 +163,33 @@ pub fn matches_town(
   town = after.towns.get(key.0) else return false
   if parade.route.grid != town.grid or parade.pace != town.pace { return false }
   if before.open_festival(key.0) is not none { return true }
-  parade.players == playing_from(town, parade.players[0])
+  goes_round(town, parade.players)
 }
 
-// Those who aren't sitting out, going round the seats from this player's.
-fn playing_from(town: Town, player_id: Text) -> List<Text> {
+pub fn goes_round(town: Town, order: [Text]) -> Bool {
+  town.players.find(order[0]) is some(first) and order == playing_from(town, first)
+}
+
+// Those who aren't sitting out, going round from this seat.
+pub fn playing_from(town: Town, first: Int) -> List<Text> {
   seats = town.players
-  first = seats.find(player_id) else return []
   (seats[first..] + seats[..first]).filter(id => not town.sitting_out.has(id))
 }
 
-// Whoever went first in the parade before now goes last. If they aren't playing, the first turn is
-// passed along from the first of its players who still has a seat, or else from the first seat.
 pub fn passes_the_lead(before: State, key: ParadeKey, was: Parade?, now: Parade?) -> Bool {
   (none, some(parade)) = (was, now) else return true
   (code, number) = key
   if before.open_festival(code) is not none { return true }
   town = before.towns.get(code) else return false
-  order = parade.players
-  previous = before.parades.get((code, number - 1))?.players else []
+  is_led_in_turn(town, before.parades.get((code, number - 1))?.players else [], parade.players)
+}
+
+// Whoever went first in the parade before now goes last. If they aren't playing, the first turn is
+// passed along from the first of its players who still has a seat, or else from the first seat.
+pub fn is_led_in_turn(town: Town, previous: [Text], order: [Text]) -> Bool {
   if previous.first() is some(leader) and order.has(leader) { return order.last() == leader }
   due = previous.first_where(id => town.players.has(id)) else town.players[0]
-  playing_from(town, due).first() == order[0]
+  town.players.find(due) is some(seat) and playing_from(town, seat).first() == order[0]
 }
 
 pub fn keeps_town(time: Moment, after: State, key: ParadeKey, was: Parade?, now: Parade?) -> Bool {

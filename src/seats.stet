@@ -6,6 +6,7 @@ import ./access
 import ./account
 import ./festivals
 import ./idle_guests
+import ./rules
 import ./state { State }
 import ./town { Town }
 
@@ -78,6 +79,12 @@ export mutation remove(user: User, edit db: State, edit tx: Tx, code: Text, play
 }
 
 fn unseat(edit db: State, edit tx: Tx, user: User, code: Str, town: Town, player_id: Text) {
+  claim if succeeds
+      and identical((old db).towns.row(code), some(town))
+      and town.players.has(user.id) {
+    rules.keeps_marchers(db, code, town, db.towns.row(code))
+  }
+
   if player_id == town.host {
     fail calls.invalid("The host can't leave, but can close the town.")
   }
@@ -86,17 +93,31 @@ fn unseat(edit db: State, edit tx: Tx, user: User, code: Str, town: Town, player
     fail calls.invalid("Nobody in a parade can leave until it has ended.")
   }
 
-  var players = copy town.players
-  _ = players.remove(players.find(player_id) else return)
-  prove every id: Text {
-    players.has(id) == (town.players.has(id) and id != player_id)
-  }
-
-  sitting_out = town.sitting_out.filter(id => id != player_id)
-  db.towns.put(code, Town { ..town, players, sitting_out })
+  if not town.players.has(player_id) { return }
+  db.towns.put(code, without(town, player_id))
   festivals.withdraw(edit db, code, player_id)
   idle_guests.check_later(edit db.guest_checks, [player_id], tx.now)
   tx.allow_when_full()  // That row mustn't stop anyone from leaving.
+}
+
+// Whether they were sitting out is forgotten with their seat.
+fn without(town: Town, player_id: Text) -> Town {
+  require player_id != town.host and town.players.has(player_id)
+
+  claim identical(result, Town { ..town, players: result.players, sitting_out: result.sitting_out })
+  claim every id: Text {
+    result.players.has(id) == (town.players.has(id) and id != player_id)
+  }
+
+  claim every id: Text {
+    result.sitting_out.has(id) == (town.sitting_out.has(id) and id != player_id)
+  }
+
+  claim rules.keeps_seat_order(town, result)
+
+  var players = copy town.players
+  _ = players.remove(players.find(player_id) else never)
+  Town { ..town, players, sitting_out: town.sitting_out.filter(id => id != player_id) }
 }
 
 spec fn is_free_to_go(db: State, code: Text, player_id: Text) -> Bool {

@@ -146,6 +146,8 @@ pub fn start_ignores_hands(
 ) -> ProofOnly<Bool> fails nothing {
   claim result
 
+  proof unfold parades.start
+  proof unfold idle_towns.postpone
   trial.ends_alike((edit db, edit tx) => parades.start(user, edit db, edit tx, code, number))
 }
 
@@ -158,6 +160,8 @@ pub fn start_festival_ignores_hands(
 ) -> ProofOnly<Bool> fails nothing {
   claim result
 
+  proof unfold festivals.start
+  proof unfold idle_towns.postpone
   trial.ends_alike(
     (edit db, edit tx) => festivals.start(user, edit db, edit tx, code, number, rounds)
   )
@@ -171,6 +175,7 @@ pub fn start_next_ignores_hands(
 ) -> ProofOnly<Bool> fails nothing {
   claim result
 
+  proof unfold idle_towns.postpone
   trial.ends_alike((edit db, edit tx) => festivals.start_next(user, edit db, edit tx, code, number))
 }
 
