@@ -1,6 +1,6 @@
 # Where the Parade Goes
 
-A route-drawing game for two to six friends, written in Stet. Each player is dealt three secret errands, to keep two houses together or cut them apart, and they take turns steering one parade across town. When it reaches the eastern edge, the two halves are colored, and each errand that came true scores a point. A town keeps standings over its parades, and can play a festival: a match of one to three rounds, in which everyone goes first once per round and the top player is champion.
+A route-drawing game for two to six friends, written in Stet. Each player is dealt three secret errands, to keep two houses together or cut them apart, and they take turns steering one parade across town. When it reaches the eastern edge, the two halves are colored, and each errand that came true scores a point. A town keeps standings over its parades, and can play a festival: a match of one to three rounds, in which everyone goes first once per round and the top player is champion. Anyone who needs a break can sit out and watch, without giving up their seat.
 
     stet run --watch    # serves it at http://127.0.0.1:8081, and needs Node 22.15 or later
     stet test
@@ -25,7 +25,7 @@ NOTES.md has the rules in full, and the choices made where the brief is silent.
 
 **Starting a parade**
 - Only the host starts one, and only once the one before has ended. A town never has two under way.
-- It has the town's grid and pace. A single parade, or a festival's first, has just the town's players. They play in seat order, beginning after whoever went first last time.
+- It has the town's grid and pace. A single parade, or a festival's first, has just the town's players who aren't sitting out, and needs two. They play in seat order, beginning after whoever went first last time.
 - Nobody goes first twice running, whoever has joined or left, in a festival or out of one.
 - Everyone in it is dealt three errands, which never change. No hand is dealt at any other time, or to anyone else.
 - A hand names six of the town's houses and has both kinds of errand, and some route makes all three come true. An errand's houses are at most three steps apart.
@@ -46,8 +46,8 @@ NOTES.md has the rules in full, and the choices made where the brief is silent.
 - A score is the number of that hand's errands that came true. The winners are just those who have a point, and whom nobody beat. Before the end there are no scores or winners.
 
 **Festivals**
-- The host, and nobody else, can start one just when no parade or festival is under way, it has two players and one to three rounds, and it fits in the town's 20 parades. Only the host starts each later parade, and no other comes in between.
-- Each later parade has just its remaining players, with the first turn moved one place on. Nobody who sat down after it started is dealt in.
+- The host, and nobody else, can start one just when no parade or festival is under way, it has two players who aren't sitting out and one to three rounds, and it fits in the town's 20 parades. Only the host starts each later parade, and no other comes in between.
+- Each later parade has just its remaining players, even any who have since chosen to sit out, with the first turn moved one place on. Nobody who was sitting out when it started, or sat down after that, is dealt in.
 - Whoever loses their seat while it has parades to start has withdrawn for good, and nobody else has. It's called off if fewer than two remain. Otherwise the host, and nobody else, can call it off, just between its parades.
 - It's shown as finished just when it wasn't called off, its parades have ended, and everyone who remains has gone first exactly once per round. They were then in all its parades.
 - Its table has a line for each of its players, which adds up their points and wins in its own parades that have ended.
@@ -61,6 +61,12 @@ NOTES.md has the rules in full, and the choices made where the brief is silent.
 - Seats stay in the order that people sat down, and a town is sent with its players in that order.
 - Nobody opens a town while hosting ten.
 - Only the host can change a town's name, grid or pace, or close it before its time. Its parades, festivals and hands are deleted with it.
+
+**Sitting out**
+- Anyone with a seat can sit out or be dealt in again, at any time. While they keep that seat, nobody else can change their choice.
+- Choosing changes nothing else that's saved of the game: no seat, host, parade, hand or festival, and so no score.
+- Someone who takes a seat isn't sitting out, even if they were when they last had one.
+- The list of who is sitting out is sent to everyone with a seat, and is empty for anyone else. That the rest of an outsider's view of the town stays the same is only tested.
 
 **Idle towns and guests**
 - A town is given 14 days when it's opened, and 90 from each start or block. Nothing else changes its time, and until then only its host can delete it. One that was saved with no time can only be given it in full.
@@ -81,7 +87,7 @@ NOTES.md has the rules in full, and the choices made where the brief is silent.
 
 ## What's checked as it runs
 - Each named rule in `State.rules`, on every change, as well as being proved.
-- That a town has at most six seats, that nobody has two, and that its host has one. A value that breaks those can't be made.
+- That a town has at most six seats, that nobody has two, and that its host and anyone who is sitting out have one. A value that breaks those can't be made.
 - That a town has at most one festival with parades to start.
 
 ## What's only tested
@@ -92,13 +98,13 @@ NOTES.md has the rules in full, and the choices made where the brief is silent.
 - That no generated request panics. Those can't repeat a mailed code, so they never set a forgotten password.
 - Standings, the order in which parades are listed, and the list of your towns.
 - That a town can be opened, joined and closed, the limits of 50 towns and 60 sign-ups, and the words of each refusal.
-- The warning in a town's last seven days, what a newcomer is told about its last parade, and that an earlier release's towns and guests are given their times.
+- The warning in a town's last seven days, what a newcomer is told about its last parade, and that an earlier release's towns and guests are given their times, with nobody sitting out.
 - Calls that race, lost replies, crashes and restarts.
-- Accounts, guests and everything on the page, including how it draws the end. The compiler checks that it has just one way to sign out, and that this warns a guest is tested.
+- Accounts, guests and everything on the page, including how it draws the end, and that it asks before anyone withdraws from a festival. The compiler checks that it has just one way to sign out, and that this warns a guest is tested.
 
 ## Where things are
 - share/ has the game itself: the grid, the route, the errands and the rules for names. Start at share/route.stet.
-- src/ is the server. state.stet and rules.stet have the saved data and its rules, access.stet says who may see and do what, and secrecy.stet proves that errands stay private. festival.stet has a festival's order of play, and festival_table.stet its ranking. idle_towns.stet and idle_guests.stet remove what nobody uses.
+- src/ is the server. state.stet and rules.stet have the saved data and its rules, access.stet says who may see and do what, and secrecy.stet proves that errands stay private. order_of_play.stet says who is in a new parade, festival.stet has a festival's later orders, and festival_table.stet its ranking. idle_towns.stet and idle_guests.stet remove what nobody uses.
 - site/ is the page, which starts in site/src/app.stet.
 
 The page uses Stet's look, data table, tabs, dialogs, toasts, shortcuts, avatars and icons. The map is plain SVG and leaves out extra/zoomable, since a player needs to see the whole town at once.
@@ -106,7 +112,7 @@ The page uses Stet's look, data table, tabs, dialogs, toasts, shortcuts, avatars
 ## Putting it online
 Stet's pages are experimental, and `stet doc KNOWN.pages` lists their known bugs.
 
-If a release from before festivals has saved data, back that up first, since it can't read what this one adds. If it's from before towns had times, the first start gives each town and guest their time, which takes more memory. If there isn't enough, the log says so, and the rest wait for a start that has more.
+If a release from before sitting out has saved data, back that up first, since it can't read what this one adds. If it's from before towns had times, the first start gives each town and guest their time, which takes more memory. If there isn't enough, the log says so, and the rest wait for a start that has more.
 
 For a hosting service, run `stet release --verify --target x86_64-linux-gnu` and then `stet deploy docker`, which adds a Dockerfile and out/backup. Ship everything in out/, and give it these settings. `stet doc DEPLOY BACKUPS` has the rest.
 - HOST=0.0.0.0 serves other machines, and PORT is 8080 by default. HOSTS lists the names that people call it by, separated by commas, such as notes.example.com or a router's nas.lan or nas.fritz.box. The server refuses any other, apart from an address or a local name such as localhost.
