@@ -65,7 +65,7 @@ NOTES.md has the rules in full, and the choices made where the brief is silent.
 **Sitting out**
 - Anyone with a seat can sit out or be dealt in again, at any time. While they keep that seat, nobody else can change their choice.
 - Choosing changes nothing else that's saved of the game: no seat, host, parade, hand or festival, and so no score.
-- Someone who takes a seat isn't sitting out, even if they were when they last had one.
+- Someone who joins a town isn't sitting out, even if they were when they last had a seat there.
 - The list of who is sitting out is sent to everyone with a seat, and is empty for anyone else. That the rest of an outsider's view of the town stays the same is only tested.
 
 **Idle towns and guests**
