@@ -196,7 +196,7 @@ test "a choice that races the start is either in time for that parade, or leaves
     Friends { ann, bo, code, .. } = friends
     seen = simulate(only: [], () => {
       tasks.map_index(2, i => {
-        if i == 0 { friends.start() } else { friends.sit_out(bo) }
+        if i == 0 { ann.send(Server.parades.start(code, 1)) } else { friends.sit_out(bo) }
         seen_by(ann, code)
       })
     })
