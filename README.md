@@ -8,7 +8,7 @@ A route-drawing game for two to six friends, written in Stet. Each player is dea
 
 It needs no settings. Open a town and send its link to your friends, who can play as guests with just a name. To try it alone, open the link in a private window too. An account needs a mailed code, which is printed instead if mail isn't set up.
 
-Two players in a town can't have names that differ only by spaces at either end or the case of A to Z. Other look-alikes are allowed, such as "Bo" with a Cyrillic о, or "Zoë" and "ZOË".
+Two players in a town can't have names that differ only by spaces at either end or the case of A to Z. Other look-alikes are allowed, such as "Bo" with a Cyrillic о, or "Zoë" and "ZOË", and so are some invisible characters, such as a soft hyphen.
 
 NOTES.md has the rules in full, and the choices made where the brief is silent.
 
@@ -25,7 +25,8 @@ NOTES.md has the rules in full, and the choices made where the brief is silent.
 
 **Starting a parade**
 - Only the host starts one, and only once the one before has ended. A town never has two under way.
-- It has the town's grid and pace. A single parade, or a festival's first, has just the town's players who aren't sitting out, and needs two. They play in seat order, beginning after whoever went first last time.
+- It has the town's grid and pace.
+- A single parade, or a festival's first, has just the players who aren't sitting out, and needs two. They play in seat order, and whoever went first last time goes last, if they're playing.
 - Nobody goes first twice running, whoever has joined or left, in a festival or out of one.
 - Everyone in it is dealt three errands, which never change. No hand is dealt at any other time, or to anyone else.
 - A hand names six of the town's houses and has both kinds of errand, and some route makes all three come true. An errand's houses are at most three steps apart.
@@ -36,24 +37,27 @@ NOTES.md has the rules in full, and the choices made where the brief is silent.
 - A turn can be skipped just when its time is up, by anyone else in that parade and nobody outside it. A skip adds no block.
 
 **Secrets**
-- Until a parade ends, another player's errands make no difference to what the server shows you of a town, including its festivals. Showing a town is the only way that any of its code can open a hand. A new hand is sealed before the code that starts a parade gets it.
-- Each hand is dealt from a seed of its own, which is eight of the system's random bytes.
-- Nobody's errands make a difference to any other query that reads the game's data. Nor do they to the reply or refusal of a mutation that edits it, or to the names, towns, parades and festivals that it saves. That leaves out opening a town, whose reply is random, and the calls for signing up, signing in and passwords.
-- Someone with no seat in a town is shown none of its parades or festivals when they look at it. That they're told just whether a festival is under way, and would leave them a parade, is only tested.
+- Until a parade ends, another player's errands make no difference to what the server shows you of a town, including its festivals.
+- Once a hand is dealt, only the code that shows a town can read it.
+- Nobody's errands make a difference to the server's other replies and refusals, or to the names, towns, parades and festivals that it saves. This leaves out opening a town, and the calls about accounts, such as signing in.
+- The dealer is given eight fresh random bytes for each hand. That it uses them well, so that hands are hard to guess, is only tested.
+- Someone with no seat in a town is sent none of its parades or festivals, and an empty list of who is sitting out. That the rest of what they're sent gives nothing more away is only tested.
 
 **The end**
 - Everyone with a seat is then sent every hand, each with the name of the player who held it and its score.
 - A score is the number of that hand's errands that came true. The winners are just those who have a point, and whom nobody beat. Before the end there are no scores or winners.
 
 **Festivals**
-- The host, and nobody else, can start one just when no parade or festival is under way, it has two players who aren't sitting out and one to three rounds, and it fits in the town's 20 parades. Only the host starts each later parade, and no other comes in between.
+- A festival has one to three rounds. The host can start one whenever no parade or festival is under way, two players aren't sitting out, and it fits in the town's 20 parades. It can't be started at any other time, or by anyone else.
+- Only the host starts each later parade, and no other comes in between.
 - Each later parade has just its remaining players, even any who have since chosen to sit out, with the first turn moved one place on. Nobody who was sitting out when it started, or sat down after that, is dealt in.
-- Whoever loses their seat while it has parades to start has withdrawn for good, and nobody else has. It's called off if fewer than two remain. Otherwise the host, and nobody else, can call it off, just between its parades.
+- A player who loses their seat while it has parades yet to start has withdrawn for good, and nobody else has.
+- It's called off if fewer than two remain. Otherwise only the host can call it off, and only between its parades.
 - It's shown as finished just when it wasn't called off, its parades have ended, and everyone who remains has gone first exactly once per round. They were then in all its parades.
 - Its table has a line for each of its players, which adds up their points and wins in its own parades that have ended.
-- Its champions are just those who didn't withdraw, have a point, and whom no remaining player outranks. There are none unless it has finished.
-- Once it's over, nothing that its result is worked out from can change: its record, its parades or their hands.
-- The places below first, the order of the lines, which tie-break is named, and the count of titles are only tested. So are the number of parades to come and who is said to go first next.
+- Its champions are the best of those who didn't withdraw, if they have a point. That goes by points, then wins, then points in the latest parade, the one before, and so on. There are none until it has finished.
+- Once it's over, its players, parades and hands never change, so nor does its result.
+- The rest of what's shown of a festival is only tested: the names in its table and of its champions, the places below first, the order of the lines, the tie-break that's named and the count of titles. So is whether it's shown as under way or called off, how many parades it has to come, and who goes first next.
 
 **Towns and seats**
 - Nobody is seated by someone else. While a town lasts, only you or your host can give up your seat, and not while you're marching. At any other time, anyone but the host can leave or be removed.
@@ -66,24 +70,25 @@ NOTES.md has the rules in full, and the choices made where the brief is silent.
 - Anyone with a seat can sit out or be dealt in again, at any time. While they keep that seat, nobody else can change their choice.
 - Choosing changes nothing else that's saved of the game: no seat, host, parade, hand or festival, and so no score.
 - Someone who joins a town isn't sitting out, even if they were when they last had a seat there.
-- The list of who is sitting out is sent to everyone with a seat, and is empty for anyone else. That the rest of an outsider's view of the town stays the same is only tested.
+- Everyone with a seat is sent the list of who is sitting out.
 
 **Idle towns and guests**
-- A town is given 14 days when it's opened, and 90 from each start or block. Nothing else changes its time, and until then only its host can delete it. One that was saved with no time can only be given it in full.
-- The hands make no difference to what's saved when an idle town is deleted, and that code can't open one.
-- Whoever loses a seat is given 30 days from then, and nobody's 30 days can be cut short. The only code that removes a member does so just for a guest who has no seat, and whose time has come.
+- Unless its host closes it, a town is kept for 14 days after it's opened, and for 90 after its latest parade start or marched block. Nothing else changes that date. A town that an earlier release saved without a date gets its full 14 or 90 days.
+- Deleting an idle town reveals no errand.
+- A guest is only removed if they have no seat, and never within 30 days of losing one. The app never removes an account.
 - Nobody's name is deleted while they have a seat, or are in a parade that's still saved.
 - That the towns and guests really go once their time has come is only tested.
 
-**Names**
+**Players' names**
 - No new seat or rename makes two seated players' names match.
 - No sign-up or rename saves a name that has a control character or is only blanks.
-- Which names match, and which characters those are, is only tested.
+- Which names match, and which characters count as control characters or blanks, is only tested.
 
 ### Where the proofs stop
 - They end at the server's replies, and say nothing of the page, or of how long a reply takes. They trust Stet's store and its sign-in.
 - Apart from starting and extending a route, and moving a festival's order on, they don't rule out a panic, which would fail the call and save nothing.
-- The rules on who may change what are proved for every mutation, even one that's added later. They say nothing of rows that another release saved. The proofs that a reply doesn't depend on a hand name each export, so a new one needs its own.
+- The rules on who may change what are proved for every call, even one that's added later. They say nothing of what an earlier release saved.
+- That a reply doesn't depend on a hand is proved call by call, so a new call needs a proof of its own.
 
 ## What's checked as it runs
 - Each named rule in `State.rules`, on every change, as well as being proved.
@@ -100,7 +105,8 @@ NOTES.md has the rules in full, and the choices made where the brief is silent.
 - That a town can be opened, joined and closed, the limits of 50 towns and 60 sign-ups, and the words of each refusal.
 - The warning in a town's last seven days, what a newcomer is told about its last parade, and that an earlier release's towns and guests are given their times, with nobody sitting out.
 - Calls that race, lost replies, crashes and restarts.
-- Accounts, guests and everything on the page, including how it draws the end, and that it asks before anyone withdraws from a festival. The compiler checks that it has just one way to sign out, and that this warns a guest is tested.
+- Accounts, guests and everything on the page, including how it draws the end, and the question before someone withdraws from a festival. REVIEWS.md has two cases in which that question is missing or out of date.
+- That a guest is warned before signing out. The compiler only checks that the page has just one way to sign out.
 
 ## Where things are
 - share/ has the game itself: the grid, the route, the errands and the rules for names. Start at share/route.stet.
