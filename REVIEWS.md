@@ -31,3 +31,38 @@ I tried each of these. They look deliberate, or the rules allow them, but they c
 - The data of a release from before festivals (f78abfa), saved mid-parade with matching names. It opened unchanged and played on. With its log cut in half, the server starts without the later changes, and the store logs that it found a torn line.
 - In Chromium: double clicks, the keys after a reload and behind a dialog, hidden errands, and an 18-parade festival of six on a phone. A name of 30 Ws makes that page scroll sideways a little.
 - In scenes: lost, late and repeated requests to sit out, remove a player and open a town, and a session that ends mid-parade.
+
+## 2027-01-08, second review, of 6b3e06a
+
+The code is as it was for the review above, so its two bugs are still open. I looked where it didn't: accounts and mail, deploys and outages, idle towns, and small screens. I found two small bugs in what the page shows, and no lost data, wrong score or leaked errand.
+
+### Bugs
+**1. On a short screen, "How to play" opens at its end, with the basic rules out of sight.**
+- Input: sign in with a window of 375 by 553, as on a small phone, and press "How to play".
+- Right answer: it opens at its heading and first rule. It's the only place on a town's page where a newcomer can read them.
+- What it did: it opened scrolled down to "Got it". The heading and the first two rules were hidden, and it began partway through the third, followed by the festivals. The rest is there if they think to scroll up. At 844 by 390 all three rules were hidden, at 360 by 640 the first was, and at 1366 by 650 the first was cut. It's right at 390 by 800 and 1280 by 800. Seen in Chromium.
+
+**2. An invitation says that a name is taken in its town, when nobody there has it.**
+- Input: Bo plays with Cy in one town. He follows a link to another, which seats only Xi and a different Bo. He presses "Take a seat", is asked for another name, enters "Cy" and presses it again.
+- Right answer: he's refused, as NOTES.md requires, and told that the name is taken in another of his towns.
+- What it did: it said "Someone in that town already has this name.", just above a list of players that had only Xi and Bo. Those are the words that it had just used about this town, and nothing says which other one is meant. Seen in Chromium.
+
+### For the owner to decide
+I tried each of these. The rules allow them, but they could hurt someone.
+- **A name that's refused on an invitation can still be saved everywhere.** In bug 2, Bo next enters "xi". He gets the same refusal and no seat, but is now "xi" in his first town and its scores.
+- **A tab that was left at the welcome screen doesn't notice a sign-in to an account in another tab,** though it does notice a new guest. "Play as a guest" there says only "The server refused that." Nothing is lost.
+- **Only a town's own page warns that it will be deleted.** With three days left, its host's "Your towns" said just "Parade over". Meanwhile Bo was told to "start a parade or march a block", and between parades he could do neither.
+- **A visitor can have the server mail hundreds of strangers.** Asking for a code doesn't count toward the 60 sign-ups. From one IP address, 300 requests in a few seconds sent 300 mails, each to a different email address. Any one of those gets only five. It could harm the relay's reputation.
+- **"Town code" refuses a pasted invitation link,** or a code with a hyphen or a no-break space, and says that the town "may have been closed".
+
+### What I tried, and found right
+- Accounts, in Chromium against the built server and a mail relay of my own: joining from an invitation, a wrong code, a weak password, a reload while waiting for the code, an address that has an account, and a forgotten password. Also refused and stalled mail among good mail, and a kill with mail waiting.
+- Two people on one browser: signing out and going Back, and a session that ends behind an open dialog, followed by the same person or another. Neither saw the other's errands. A guest survived Back, a second tab and a frozen tab.
+- Open tabs through a turn's real minute, a restart, a 100-second outage with a move pending, and the closing of their town.
+- An upgrade from the release before sitting out (792b739), in mid-festival and with its tab left open. A second server on the same data, and DATA_THERE with no data, both refuse to start.
+- The 60 sign-ups behind a proxy, with forged forwarding headers and within one IPv6 /48, and a game over plain HTTP on a local name.
+- Six people in 50 cities of 20 longest parades each. A town or the list of towns came in under 10 ms, the server held 60 MB, and it restarted in 0.2 s.
+- Names that are markup, emoji or right-to-left, odd addresses, standings of 41 lines, tables left open as a festival goes on, a screen 320 wide, and the dark theme. An outsider's page isn't woken when someone sits out.
+- In a scene: a town that goes idle in mid-festival, with a withdrawn guest who comes due while the server is down. In the end no town, parade, hand, festival or name was left.
+
+I couldn't try README.md's Docker image or out/backup, or the verifying step of `stet release --verify`, since this toolchain lacks the extra tools for them. The release itself passed.
