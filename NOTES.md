@@ -1,9 +1,7 @@
 # Notes
 
 ## Open questions
-It has an answer for now.
-
-- **Is a festival's player who sits out left out of its later parades?** No. They're dealt into the rest of that festival, their page says so, and they're left out once it's over. The ticket leaves a player out of every parade that starts meanwhile, but that would break a rule that it doesn't name: whoever remains in a festival is in all its parades, and goes first once per round. To keep that rule and still leave them out, sitting out would have to withdraw them for good, or hold up the festival until they're back.
+There are none.
 
 ## Rules that always hold
 
@@ -61,7 +59,7 @@ It has an answer for now.
 
 ### Sitting out
 - Only a player decides whether they sit out. Any player can, or can be dealt in again, at any time, even while the seats are locked.
-- They're left out of the parades that start meanwhile, except those of a festival that they're already in.
+- They're left out of the parades that start meanwhile, except those of a festival that they're already in. They play the rest of that festival, their page says so, and they're left out once it's over.
 - It never costs anyone their seat, its place in the order, their powers as host or the points they've scored. It never changes a parade that has started, or withdraws anyone from a festival.
 - The choice survives a restart, and is forgotten when the seat is given up. Nobody is sitting out in a town that an earlier release saved.
 
