@@ -84,6 +84,12 @@ export mutation call_off(user: User, edit db: State, code: Text, first: Int) {
   db.festivals.put((code, first), Festival { ..festival, is_called_off: true })
 }
 
+// What someone was told that giving up a seat would cost, and agreed to.
+pub data Withdrawal {
+  first_parade: Int,  // that of the festival which they were asked about
+  calls_it_off: Bool,
+}
+
 // Someone who loses their seat is out of the town's open festival, even if they sit down again.
 pub fn withdraw(edit db: State, code: Text, player_id: Text) {
   claim identical(db, State { ..old db, festivals: db.festivals })

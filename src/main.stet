@@ -16,8 +16,10 @@ import server/saved_state
 import ./access
 import ./dealer
 import ./earlier_rows
+import ./festival
 import ./idle_guests
 import ./routes
+import ./seats
 import ./secrecy  // so that a release has to prove it
 import ./state { database }
 import ./towns
@@ -35,6 +37,9 @@ claim never uses private_rows.Private.new except [dealer.deal_to]
 
 // Only one function can remove a member, and its own claim says whom and when.
 claim never uses members.remove_account except [idle_guests.check_guest]
+
+// Only these two withdraw a player, and their own claims say that it was agreed to.
+claim never uses festival.Festival.without except [seats.leave, seats.remove]
 
 fn main() {
   system.private_file_modes()  // so that this machine's other users can't read what it saves

@@ -4,10 +4,10 @@ import server/backend { Tx, User }
 import ../share/limits { max_players }
 import ./access
 import ./account
-import ./festivals
+import ./festivals { Withdrawal }
 import ./idle_guests
 import ./rules
-import ./state { State }
+import ./state { ParadeKey, State }
 import ./town { Town }
 
 // This bounds the work of listing someone's towns, which is done again after every move.
@@ -57,22 +57,44 @@ export mutation set_sitting_out(user: User, edit db: State, code: Text, is_sitti
   db.towns.put(code, Town { ..town, sitting_out })
 }
 
-export mutation leave(user: User, edit db: State, edit tx: Tx, code: Text) {
-  claim succeeds == ((old db).is_seated(code, user.id) and is_free_to_go(old db, code, user.id))
+// `agreed` is none if they weren't asked, because their page showed nothing to withdraw from.
+export mutation leave(
+  user: User,
+  edit db: State,
+  edit tx: Tx,
+  code: Text,
+  agreed: Withdrawal? = none,
+) {
+  claim succeeds
+    == ((old db).is_seated(code, user.id)
+      and is_free_to_go(old db, code, user.id)
+      and covers_the_cost(agreed, old db, code, user.id))
   claim if succeeds { not db.is_seated(code, user.id) }
+  claim if succeeds { harms_only_as_agreed(old db, db, code, agreed) }
 
   town = access.own_town(db, user, code)
   unseat(edit db, edit tx, user, code, town, user.id)
 }
 
-export mutation remove(user: User, edit db: State, edit tx: Tx, code: Text, player_id: Text) {
+export mutation remove(
+  user: User,
+  edit db: State,
+  edit tx: Tx,
+  code: Text,
+  player_id: Text,
+  agreed: Withdrawal? = none,
+) {
   claim succeeds
-    == ((old db).towns.row(code)?.host == user.id and is_free_to_go(old db, code, player_id))
+    == ((old db).towns.row(code)?.host == user.id
+      and is_free_to_go(old db, code, player_id)
+      and covers_the_cost(agreed, old db, code, player_id))
   claim if succeeds {
     every id: Text {
       db.is_seated(code, id) == (id != player_id and (old db).is_seated(code, id))
     }
   }
+
+  claim if succeeds { harms_only_as_agreed(old db, db, code, agreed) }
 
   town = access.hosted_town(db, user, code)
   unseat(edit db, edit tx, user, code, town, player_id)
@@ -125,5 +147,24 @@ spec fn is_free_to_go(db: State, code: Text, player_id: Text) -> Bool {
     if db.parades.row((code, number)) is some(parade) {
       parade.route.has_ended() or not parade.players.has(player_id)
     }
+  }
+}
+
+spec fn covers_the_cost(agreed: Withdrawal?, db: State, code: Text, player_id: Text) -> Bool {
+  (key, festival) = db.open_festival(code) else return true
+  if not (db.is_seated(code, player_id) and festival.remaining.has(player_id)) { return true }
+  agreed is some(told)
+    and told.first_parade == key.1
+    and (told.calls_it_off or festival.remaining.size > 2)
+}
+
+// No festival changes but the one that was asked about, and that's only called off if they were
+// told so.
+spec fn harms_only_as_agreed(before: State, after: State, code: Text, agreed: Withdrawal?) -> Bool {
+  every key: ParadeKey {
+    identical(after.festivals.row(key), before.festivals.row(key))
+      or (agreed is some(told)
+        and key == (code, told.first_parade)
+        and (told.calls_it_off or after.festivals.row(key)?.is_called_off == false))
   }
 }

@@ -7,7 +7,7 @@ import ../share/errand { Hand }
 import ../share/route { Direction }
 import ./access
 import ./account
-import ./festivals
+import ./festivals { Withdrawal }
 import ./idle_towns
 import ./parades { TurnId }
 import ./seats
@@ -124,18 +124,29 @@ pub fn set_sitting_out_ignores_hands(
   trial.ends_alike((edit db, edit _tx) => seats.set_sitting_out(user, edit db, code, is_out))
 }
 
-pub fn leave_ignores_hands(edit trial: Trial, user: User, code: Text) -> ProofOnly<Bool>
-    fails nothing {
+pub fn leave_ignores_hands(
+  edit trial: Trial,
+  user: User,
+  code: Text,
+  agreed: Withdrawal?,
+) -> ProofOnly<Bool> fails nothing {
   claim result
 
-  trial.ends_alike((edit db, edit tx) => seats.leave(user, edit db, edit tx, code))
+  trial.ends_alike((edit db, edit tx) => seats.leave(user, edit db, edit tx, code, agreed: agreed))
 }
 
-pub fn remove_ignores_hands(edit trial: Trial, user: User, code: Text, id: Text) -> ProofOnly<Bool>
-    fails nothing {
+pub fn remove_ignores_hands(
+  edit trial: Trial,
+  user: User,
+  code: Text,
+  id: Text,
+  agreed: Withdrawal?,
+) -> ProofOnly<Bool> fails nothing {
   claim result
 
-  trial.ends_alike((edit db, edit tx) => seats.remove(user, edit db, edit tx, code, id))
+  trial.ends_alike(
+    (edit db, edit tx) => seats.remove(user, edit db, edit tx, code, id, agreed: agreed)
+  )
 }
 
 pub fn start_ignores_hands(

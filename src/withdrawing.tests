@@ -1,9 +1,10 @@
 // Giving up a seat never costs more than was agreed to, however old the page or late the request.
 import test_server
-import test_tabs { BrowserTab }
+import test_tabs { BrowserTab, css }
 import server/scenarios { TestClient, wait }
 import ./account { guest }
 import ./festival_page { banner, rows }
+import ./festival_view { FestivalView }
 import ./festivals
 import ./friends { latest, next_turn, open_village, seen_by }
 import ./main { play }
@@ -149,5 +150,78 @@ test "a late answer holds only for the festival that it was about" {
     expect village.seated() == if has_another_begun { "Ann Bo Cy Di" } else { "Ann Cy Di" }
     expect village.withdrawn().is_empty()
     expect village.news().contains("parade 1 of 4 has ended") == has_another_begun
+  })
+}
+
+type Event = festival_starts | next_parade | host_calls_off | cy_moves | di_moves
+type Events = List<Event> where it.size <= 3
+
+// An event that can't happen now is passed over. To move is to leave, or else to sit down again.
+fn Village.undergo(self, event: Event) {
+  (ann, town) = (@person("Ann"), @shown())
+  open = town.festivals.first_where(festival => festival.stage is :resting(_))
+  match event {
+    :festival_starts => if open is none { @open_festival() }
+    :next_parade => if open is not none {
+      ann.send(Server.festivals.start_next(@code, town.parades.size + 1))
+      @march_across()
+    }
+    :host_calls_off => if open is some(festival) {
+      ann.send(Server.festivals.call_off(@code, festival.first_parade))
+    }
+    :cy_moves | :di_moves => {
+      name: Text = if event is :cy_moves { "Cy" } else { "Di" }
+      if not @seated().contains(name) { return @person(name).send(Server.seats.join(@code)) }
+      Buttons { tab, give_up, accept, .. } = @buttons_for(name, is_removed: false)
+      tab.click(give_up)
+      if tab.is_visible(accept) { tab.click(accept) }
+      tab.close()
+    }
+  }
+}
+
+// The players who haven't withdrawn.
+fn remaining_in(festival: FestivalView) -> List<Text> {
+  festival.lines.filter(line => line.place is not none).map(line => line.tally.player.name)
+}
+
+test "whatever a page has missed, a seat goes just when that costs no more than it said" (
+  starts_with_three: Bool,
+  starts_in_festival: Bool,
+  seen: Events,
+  missed: Events,
+  is_removed: Bool,
+) {
+  set_time_limit(120s)
+  play(() => {
+    village = Village(4)
+    if starts_with_three { village.undergo(:di_moves) }
+    if starts_in_festival { village.open_festival() }
+    for event in seen { village.undergo(event) }
+    Buttons { tab, give_up, accept, .. } = village.buttons_for("Bo", is_removed)
+    festivals_seen = village.shown().festivals.size
+    tab.set_network(:offline)
+    for event in missed { village.undergo(event) }
+    before = village.shown().festivals
+    tab.click(give_up)
+    told = tab.texts(css("dialog")).join(" ")
+    if tab.is_visible(accept) { tab.click(accept) }
+    tab.set_network(:ok)
+    wait(10s)
+
+    is_agreed = match before.last() {
+      some(latest) if latest.stage is :resting(_) and remaining_in(latest).has("Bo") =>
+        told.contains("withdraw")
+          and festivals_seen == before.size
+          and (remaining_in(latest).size > 2 or told.contains("called off"))
+      else => true
+    }
+
+    expect village.seated().contains("Bo") != is_agreed
+    for i, now in village.shown().festivals {
+      if now == before[i] { continue }
+      expect told.contains("withdraw") and i == festivals_seen - 1
+      expect now.stage is not :called_off or told.contains("called off")
+    }
   })
 }
