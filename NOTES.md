@@ -35,6 +35,7 @@ There are none.
 - It finishes once no parade is under way and every remaining player has gone first once per round. They were then in all its parades, and went first no more often than that.
 - A player who leaves or is removed between its parades has withdrawn, even if they sit down again, and the parades that they had yet to lead are dropped.
 - It's called off if fewer than two players remain, even if it would have finished, or by the host between parades. It then has no champion.
+- Nobody withdraws from it, and no withdrawal calls it off, unless whoever pressed "Leave" or "Remove" was told so and agreed, however out of date their page or late their request. An answer holds only for the festival that it was about.
 - Its table counts only its finished parades. It goes by points, then parades won or shared, then points in the latest parade, the one before, and so on. Players still level share their place.
 - A parade that a withdrawn player won isn't anyone else's win, so the table's wins are the same as the standings'.
 - Whoever is top at the finish is champion, if they have a point. A champion never withdrew, and no remaining player outranks them.
@@ -93,7 +94,7 @@ There are none.
 - Someone who joins during a single parade watches it, and is dealt into the next. Once the twentieth has started, the invitation and a watcher's page say that it's the town's last, and people may still sit down to watch it and read the scores.
 - During a festival, the invitation and a watcher's page say that a newcomer watches until it's over. They promise a later parade only if the festival, as it now stands, leaves the town one.
 - A festival that wouldn't fit is refused with the number of parades that are left. The host is asked before one is called off.
-- "Leave" and "Remove" ask first just when the player would withdraw from a festival. The question says that they couldn't be champion, and whether the festival would be called off.
+- "Leave" and "Remove" ask first just when the player would withdraw from a festival. The question says that they couldn't be champion, and whether the festival would be called off. If the seat would cost more than that by the time the request arrives, nothing changes and they're told why, and their next press asks afresh. If it would cost the same or less, it goes ahead.
 - Everyone seated sees which of a festival's parades it has reached, and between parades who goes first next. Its finish names the champions and any tie-break that decided it, and stays on the page until the next parade starts. If several are level on points, the tie-break named is the one that puts the champions ahead of the player who is next in the table.
 - Each of a festival's parades ends with its table, below the parade's result and map, and the scores keep every festival's. Looking back at one of its parades shows the table as it is now.
 - After a shared place the next is left out, as in 1, 1, 3. Those who withdrew are at the foot, marked "Withdrew", with their points and no place.

@@ -3,7 +3,9 @@ import test_tabs { BrowserTab, css }
 import server/scenarios { kill, wait }
 import ./account { guest, joined }
 import ./festivals
-import ./friends { Friends, gather, gather_guests, gather_two, next_turn, refusal, seen_by }
+import ./friends {
+  Friends, gather, gather_guests, gather_two, next_turn, refusal, seen_by, withdrawal,
+}
 import ./main { play }
 import ./parades
 import ./rigged { play_rigged }
@@ -311,7 +313,7 @@ test "nobody is asked about a watcher, someone who has withdrawn or a festival t
     friends = gather()
     friends.start_festival(1)
     friends.steer("eeee")
-    friends.cy.send(Server.seats.leave(friends.code))
+    friends.cy.send(Server.seats.leave(friends.code, agreed: withdrawal))
     for player in [friends.cy, joined("Di")] { player.send(Server.seats.join(friends.code)) }
     ann = friends.ann.open_tab("{friends.address()}?section=players")
     for name in ["Cy", "Di"] { ann.click("Remove {name}") }

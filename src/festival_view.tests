@@ -1,8 +1,8 @@
 import server/scenarios { kill }
 import ./account { joined }
-import ./friends { Friends, gather, gather_two, seen_by }
+import ./friends { Friends, gather, gather_two, seen_by, withdrawal }
 import ./main { play }
-import ./festivals
+import ./festivals { Withdrawal }
 import ./rigged { play_rigged }
 import ./seats
 import ./town_view { TownView }
@@ -79,7 +79,7 @@ test "a withdrawal can finish a festival at once, and its leader isn't then cham
     friends.steer("eeee")
     expect shown(friends).stage is :resting(next) and next.name == "Cy"
     expect shown(friends).champions.is_empty()
-    friends.cy.send(Server.seats.leave(friends.code))
+    friends.cy.send(Server.seats.leave(friends.code, agreed: withdrawal))
     result = shown(friends)
     expect table_of(result) == ["1 Bo 2+1", "2 Ann 1+1", "Withdrew Cy 3+3"]
     expect result.stage is :finished and champion_names(result) == ["Bo"]
@@ -95,7 +95,8 @@ test "a festival that's called off has no champion, and its points stay in the s
     expect table_of(shown(friends)) == ["1 Ann", "1 Bo"] and shown(friends).stage is :marching
     friends.steer("e")
     if is_bo_removed {
-      ann.send(Server.seats.remove(code, seen_by(ann, code).players[1].id))
+      agreed = Withdrawal { ..withdrawal, calls_it_off: true }
+      ann.send(Server.seats.remove(code, seen_by(ann, code).players[1].id, agreed: agreed))
       friends.bo.send(Server.seats.join(code))
     } else {
       ann.send(Server.festivals.call_off(code, 1))

@@ -91,20 +91,41 @@ pub data Withdrawal {
 }
 
 // Someone who loses their seat is out of the town's open festival, even if they sit down again.
-pub fn withdraw(edit db: State, code: Text, player_id: Text) {
+pub fn withdraw(edit db: State, code: Text, player_id: Text, agreed: Withdrawal?) {
   claim identical(db, State { ..old db, festivals: db.festivals })
-  claim every key: ParadeKey {
-    if db.festivals.row(key) is some(now) {
-      (old db).festivals.row(key) is some(was)
-        and now.players == was.players
-        and now.leaders == was.leaders
-        and every id in now.remaining { was.remaining.has(id) }
-        and if now.has_parades_to_start() {
-          was.has_parades_to_start() and (key.0 != code or not now.remaining.has(player_id))
-        }
+  claim if succeeds {
+    every key: ParadeKey {
+      if db.festivals.row(key) is some(now) {
+        (old db).festivals.row(key) is some(was)
+          and now.players == was.players
+          and now.leaders == was.leaders
+          and every id in now.remaining { was.remaining.has(id) }
+          and if now.has_parades_to_start() {
+            was.has_parades_to_start() and (key.0 != code or not now.remaining.has(player_id))
+          }
+      }
     }
   }
 
   (key, festival) = db.open_festival(code) else return
-  if festival.remaining.has(player_id) { db.festivals.put(key, festival.without(player_id)) }
+  if not festival.remaining.has(player_id) { return }
+  rest = festival.without(player_id)
+  check_agreed(agreed, Withdrawal { first_parade: key.1, calls_it_off: rest.is_called_off })
+  db.festivals.put(key, rest)
+}
+
+// A refusal brings the page up to date, so its next press asks about the real cost. A page from a
+// release that sent no answers has to be reloaded first.
+fn check_agreed(agreed: Withdrawal?, cost: Withdrawal) {
+  reason = if agreed?.first_parade != cost.first_parade {
+    "giving up that seat would now mean withdrawing from the festival that's under way"
+  } else if cost.calls_it_off and agreed?.calls_it_off != true {
+    "the festival would now be called off, with only one player left"
+  } else {
+    return
+  }
+
+  fail calls.invalid(
+    "Nothing was changed, since {reason}. To go ahead, try again. If that fails, reload the page."
+  )
 }

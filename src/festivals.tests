@@ -1,7 +1,9 @@
 import tasks
 import server/scenarios { kill, stored_rows }
 import ./account { joined }
-import ./friends { Friends, gather, gather_two, latest, next_turn, open_village, refusal }
+import ./friends {
+  Friends, gather, gather_two, latest, next_turn, open_village, refusal, seen_by, withdrawal,
+}
 import ./main { play }
 import ./seats
 import ./towns
@@ -124,7 +126,7 @@ test "someone who leaves between parades has withdrawn, even if they sit down ag
     expect refusal(bo, Server.seats.leave(code))
       == "Nobody in a parade can leave until it has ended."
     friends.steer("eeee")
-    bo.send(Server.seats.leave(code))
+    bo.send(Server.seats.leave(code, agreed: withdrawal))
     bo.send(Server.seats.join(code))
     for _ in 0..3 {
       friends.start_next()
@@ -170,7 +172,7 @@ test "when the next parade, a withdrawal and a call-off are sent at once, they t
     attempts = [
       (copy ann, Server.festivals.start_next(code, 2)),
       (ann, Server.festivals.call_off(code, 1)),
-      (bo, Server.seats.leave(code)),
+      (bo, Server.seats.leave(code, agreed: withdrawal)),
     ]
 
     [is_started, is_called_off, has_left] = simulate(only: [], () => {
@@ -180,5 +182,26 @@ test "when the next parade, a withdrawal and a call-off are sent at once, they t
     expect is_started != is_called_off and (has_left or is_started)
     expect friends.orders().get(1)
       == if is_called_off { none } else if has_left { "Cy Ann" } else { "Bo Cy Ann" }
+  })
+}
+
+test "when a withdrawal and a removal race in a festival of three, the second is refused" {
+  play(() => {
+    friends = gather()
+    Friends { ann, bo, code, .. } = friends
+    friends.start_festival(1)
+    friends.steer("eeee")
+    cy_id = seen_by(ann, code).players[2].id
+    attempts = [
+      (bo, Server.seats.leave(code, agreed: withdrawal)),
+      (copy ann, Server.seats.remove(code, cy_id, agreed: withdrawal)),
+    ]
+
+    answers =
+      simulate(only: [], () => tasks.map_index(2, i => refusal(attempts[i].0, attempts[i].1)))
+    expect answers.count(answer => answer == "") == 1
+    expect answers.any(answer => answer.contains("would now be called off"))
+    friends.start_next()
+    expect friends.orders()[1] == if answers[0] == "" { "Cy Ann" } else { "Bo Ann" }
   })
 }

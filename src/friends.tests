@@ -5,7 +5,7 @@ import server/scenarios { TestClient }
 import ../share/pace { Pace }
 import ../share/route { directions }
 import ./account { guest, joined }
-import ./festivals
+import ./festivals { Withdrawal }
 import ./parade_view { ParadeView }
 import ./parades { TurnId }
 import ./seats
@@ -88,6 +88,9 @@ pub fn Friends.play_festival(self, rounds: Int) {
     @steer("eeee")
   }
 }
+
+// The answer of someone who agrees to withdraw from a festival that began with the first parade.
+pub const withdrawal = Withdrawal { first_parade: 1, calls_it_off: false }
 
 pub fn Friends.next_number(self) -> Int { seen_by(@ann, @code).parades.size + 1 }
 

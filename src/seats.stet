@@ -73,7 +73,7 @@ export mutation leave(
   claim if succeeds { harms_only_as_agreed(old db, db, code, agreed) }
 
   town = access.own_town(db, user, code)
-  unseat(edit db, edit tx, user, code, town, user.id)
+  unseat(edit db, edit tx, user, code, town, user.id, agreed)
 }
 
 export mutation remove(
@@ -97,10 +97,18 @@ export mutation remove(
   claim if succeeds { harms_only_as_agreed(old db, db, code, agreed) }
 
   town = access.hosted_town(db, user, code)
-  unseat(edit db, edit tx, user, code, town, player_id)
+  unseat(edit db, edit tx, user, code, town, player_id, agreed)
 }
 
-fn unseat(edit db: State, edit tx: Tx, user: User, code: Str, town: Town, player_id: Text) {
+fn unseat(
+  edit db: State,
+  edit tx: Tx,
+  user: User,
+  code: Str,
+  town: Town,
+  player_id: Text,
+  agreed: Withdrawal?,
+) {
   claim if succeeds
       and identical((old db).towns.row(code), some(town))
       and town.players.has(user.id) {
@@ -116,8 +124,8 @@ fn unseat(edit db: State, edit tx: Tx, user: User, code: Str, town: Town, player
   }
 
   if not town.players.has(player_id) { return }
+  festivals.withdraw(edit db, code, player_id, agreed)
   db.towns.put(code, without(town, player_id))
-  festivals.withdraw(edit db, code, player_id)
   idle_guests.check_later(edit db.guest_checks, [player_id], tx.now)
   tx.allow_when_full()  // That row mustn't stop anyone from leaving.
 }

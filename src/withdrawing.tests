@@ -5,7 +5,7 @@ import server/scenarios { TestClient, wait }
 import ./account { guest }
 import ./festival_page { banner, rows }
 import ./festival_view { FestivalView }
-import ./festivals
+import ./festivals { Withdrawal }
 import ./friends { latest, next_turn, open_village, seen_by }
 import ./main { play }
 import ./parades
@@ -172,10 +172,8 @@ fn Village.undergo(self, event: Event) {
     :cy_moves | :di_moves => {
       name: Text = if event is :cy_moves { "Cy" } else { "Di" }
       if not @seated().contains(name) { return @person(name).send(Server.seats.join(@code)) }
-      Buttons { tab, give_up, accept, .. } = @buttons_for(name, is_removed: false)
-      tab.click(give_up)
-      if tab.is_visible(accept) { tab.click(accept) }
-      tab.close()
+      agreed = open.map(it => Withdrawal { first_parade: it.first_parade, calls_it_off: true })
+      @person(name).send(Server.seats.leave(@code, agreed: agreed))
     }
   }
 }

@@ -3,7 +3,7 @@ import icons { Icon }
 import widgets/dialog
 import ../../share/limits { max_rounds, min_players }
 import ../../src/festival_view { FestivalNotice, FestivalView }
-import ../../src/festivals
+import ../../src/festivals { Withdrawal }
 import ../../src/town_view { Player, TownView }
 import ./sitting_out { are_you_sitting_out, playing_count }
 
@@ -81,8 +81,15 @@ action call_off(code: Text, first_parade: Int) {
   }
 }
 
+// What giving up this player's seat would cost, as far as the page knows.
+pub fn withdrawal_of(town: TownView, player: Player) -> Withdrawal? {
+  festival = try open_festival_of(town, player)
+  remaining = festival.lines.count(line => line.place is not none)
+  Withdrawal { first_parade: festival.first_parade, calls_it_off: remaining <= min_players }
+}
+
 // Asks the player who is leaving, or the host who is removing them.
-pub fn agrees_to_withdraw(festival: FestivalView, player: Player) -> Bool {
+pub fn agrees_to_withdraw(withdrawal: Withdrawal, player: Player) -> Bool {
   (question, who, accept, decline) = if player.is_you {
     ("Leave this town?", "You", "Leave and withdraw", "Stay")
   } else {
@@ -90,7 +97,7 @@ pub fn agrees_to_withdraw(festival: FestivalView, player: Player) -> Bool {
   }
 
   var detail = "{who}'d withdraw from the festival for good, and couldn't be champion."
-  if festival.lines.count(line => line.place is not none) <= min_players {
+  if withdrawal.calls_it_off {
     detail += " With only one player left, it would be called off."
   }
 

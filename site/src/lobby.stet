@@ -14,7 +14,7 @@ import ../../src/seats
 import ../../src/town_view { Player, TownView }
 import ../../src/towns
 import ./festival_controls {
-  afterwards, agrees_to_withdraw, FestivalForm, NextInFestival, open_festival_of,
+  afterwards, agrees_to_withdraw, FestivalForm, NextInFestival, withdrawal_of,
 }
 import ./layout { Field }
 import ./sitting_out { are_you_sitting_out, playing_count }
@@ -149,15 +149,17 @@ view Seat(town: TownView, player: Player) {
   </li>
 }
 
+// The server is sent just what the question said, and refuses if the cost has since grown.
 fn give_up_seat(town: TownView, player: Player) {
-  if open_festival_of(town, player) is some(festival) {
-    if not await agrees_to_withdraw(festival, player) { return }
+  cost = withdrawal_of(town, player)
+  if cost is some(withdrawal) {
+    if not await agrees_to_withdraw(withdrawal, player) { return }
   }
 
   if player.is_you {
-    await Server.seats.leave(town.code)
+    await Server.seats.leave(town.code, agreed: cost)
   } else {
-    await Server.seats.remove(town.code, player.id)
+    await Server.seats.remove(town.code, player.id, agreed: cost)
   }
 }
 
