@@ -67,6 +67,9 @@ const sign_ups = rate.Rate { name: "sign_ups", n: 60, per: 1h, burst: 60 }
 
 fn count_sign_up(session: Session) { rate.enforce(sign_ups, "{session.request.source()}") }
 
+// Mail to strangers could get the site's mail blocked. This is apart from the sign-ups.
+const code_requests = rate.Rate { name: "code_requests", n: 60, per: 1h, burst: 60 }
+
 // A guest needs only a name, so a friend who is sent a link can play at once.
 export mutation become_guest(edit session: Session, name: NewName) by anyone {
   safe to repeat
@@ -95,6 +98,14 @@ export mutation join(
   code: Text?,
 ) by anyone {
   safe to repeat
+
+  // It asks for one mail at most, and only once the caller's address has paid for that.
+  claim backend.sign_up_with_code.calls.size <= 1
+  claim before backend.sign_up_with_code(code: given) {
+    given is not none or any rate.enforce(limit, key, n) returned _ {
+      limit == code_requests and key == "{(old session).request.source()}" and n == 1
+    }
+  }
 
   account_mail.check_can_send()
   if code is not none { count_sign_up(session) }

@@ -9,11 +9,13 @@ import server/built_page
 import server/compression
 import server/config
 import server/earlier_pages
+import server/email_codes
 import server/http
 import server/members
 import server/private_rows
 import server/saved_state
 import ./access
+import ./account
 import ./dealer
 import ./earlier_rows
 import ./festival
@@ -40,6 +42,9 @@ claim never uses members.remove_account except [idle_guests.check_guest]
 
 // Only these two withdraw a player, and their own claims say that it was agreed to.
 claim never uses festival.Festival.without except [seats.leave, seats.remove]
+
+// Only one call can have a code to join mailed, and its own claims say that each is counted.
+claim never uses email_codes.request except [account.join]
 
 fn main() {
   system.private_file_modes()  // so that this machine's other users can't read what it saves
