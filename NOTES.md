@@ -74,10 +74,15 @@ There are none.
 - No new seat or rename makes two seated players' names match. Two names match if they're equal once spaces at either end and the case of A to Z are ignored. That means all of Unicode's spaces, such as a no-break space.
 - A new name holds no control character, and none of U+2028 to U+202E or U+2066 to U+2069. Nor is it only blanks, counting U+115F, U+1160, U+2800, U+3164, U+FE0F and U+FFA0. A name that's already saved stays usable.
 
+### Mail
+- No address can have more codes to join mailed than its allowance, which README.md gives. A request counts the same whether or not its email address has an account.
+- Running out doesn't stop anyone from entering a code that they already have, signing in, recovering a password or playing as a guest.
+
 ## Other rules
 - Someone whose name matches a player's is refused a seat, and can change it on the invitation. That changes it in all their towns.
 - A newcomer may take the name of someone who has left. The standings then have two lines with that name.
 - Guests and accounts share an address's 60 sign-ups, and a try with a wrong code counts too. Asking for a code doesn't.
+- A request for a code counts toward its own allowance even if nothing is mailed, as for a mistyped email address. A visitor who is refused one is told to try later, and is offered the field for a code that they already have.
 - Players whose names already matched keep their seats and their names, and can still change a name's case or spaces.
 - A hand names six different houses, and has at least one errand of each kind. An errand's houses are at most three steps apart.
 - No errand is decided before the first turn, and some route makes all three of a hand come true. Different players' errands may agree or clash.

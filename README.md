@@ -15,6 +15,7 @@ NOTES.md has the rules in full, and the choices made where the brief is silent.
 ## Limits
 - Nobody can open a town while hosting ten, or be in more than 50.
 - One address gets 60 sign-ups at once, and 60 more each hour. A whole IPv6 /48 is one address, and a restart begins the count afresh.
+- One address, counted in the same way, also gets 60 requests for a code to join at once, and 60 more each hour. Beyond that, no mail is sent.
 - A town is deleted 90 days after its latest parade start or marched block, or 14 days after it was opened if it never had a parade. Its page warns its players for the last seven.
 - A guest who has had no seat anywhere for 30 days is removed. Accounts never are.
 

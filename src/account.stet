@@ -65,16 +65,18 @@ fn is_taken(names: Names, town: Town, user: User, name: Str) -> Bool {
 // Stet's own limit counts guests and accounts separately, and this one counts them together.
 const sign_ups = rate.Rate { name: "sign_ups", n: 60, per: 1h, burst: 60 }
 
-fn count_sign_up(session: Session) { rate.enforce(sign_ups, "{session.request.source()}") }
-
 // Mail to strangers could get the site's mail blocked. This is apart from the sign-ups.
 const code_requests = rate.Rate { name: "code_requests", n: 60, per: 1h, burst: 60 }
+
+fn count_against(limit: rate.Rate, session: Session) {
+  rate.enforce(limit, "{session.request.source()}")
+}
 
 // A guest needs only a name, so a friend who is sent a link can play at once.
 export mutation become_guest(edit session: Session, name: NewName) by anyone {
   safe to repeat
 
-  count_sign_up(session)
+  count_against(sign_ups, session)
   session.response = members.sign_up_as_guest(
     session.request,
     members.allow_guests(),
@@ -108,7 +110,7 @@ export mutation join(
   }
 
   account_mail.check_can_send()
-  if code is not none { count_sign_up(session) }
+  count_against(if code is none { code_requests } else { sign_ups }, session)
   backend.sign_up_with_code(edit session, email, password, code, database, (draft, user) => {
     draft.state.names.insert(user.id, name)
   })

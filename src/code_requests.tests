@@ -1,9 +1,12 @@
 // One address can only have so many codes to join mailed.
+import tasks
+import test_tabs { BrowserTab, open_tab }
 import server/scenarios { TestClient, anonymous, checkpoint, wait }
-import ./account { mailed_code }
-import ./main { play_with }
+import ./account { guest, joined, mailed_code }
+import ./main { play, play_with }
+import ./reset { link_code }
 
-with scenarios
+with scenarios, test_tabs
 
 // The server then takes a client's address from its headers.
 fn play_behind_proxy(scene: fn()) {
@@ -42,5 +45,72 @@ test "one address gets 60 codes at once, and 60 more each hour" {
     expect mailed_of(visitor_at("203.0.113.2"), "b", 1) == 1
     wait(30m - 20s)
     expect mailed_of(mal, "c", 40) == 30
+  })
+}
+
+test "a whole IPv6 /48 shares one allowance, however many ask at once" {
+  set_time_limit(120s)
+  play_behind_proxy(() => {
+    since = checkpoint()
+    statuses = tasks.map_index(70, i => joining(visitor_at("2001:db8:1:{i}::1"), "a{i}"))
+    wait(20s)
+    expect statuses.count(it => it == 200) == 60 and statuses.count(it => it == 429) == 10
+    expect since.outgoing_calls("MAIL").size == 60
+  })
+}
+
+test "an email address that has an account counts the same, and its owner can still get in" {
+  set_time_limit(120s)
+  play(() => {
+    _ = joined("ann")
+    expect joining(anonymous(), "ann") == 200 and mailed_of(anonymous(), "a", 59) == 58
+    expect joining(anonymous(), "ann") == 429
+    anonymous().send(Server.reset.set_password(link_code("ann"), "another-password"))
+    anonymous().send(Server.account.sign_in("ann@example.com", "another-password"))
+  })
+}
+
+test "codes and sign-ups each have their own 60" {
+  set_time_limit(120s)
+  play(() => {
+    is_mail_first = each(true, false)
+    if is_mail_first { expect mailed_of(anonymous(), "a", 61) == 60 }
+    for _ in 0..60 { _ = guest("Mal") }
+    if not is_mail_first { expect mailed_of(anonymous(), "a", 61) == 60 }
+  })
+}
+
+fn ask_by_form(tab: BrowserTab, name: Str) {
+  tab.click("Create an account")
+  tab.type("Email", "{name}@example.com")
+  tab.type("Name", name)
+  tab.type("Password", "a-password")
+  tab.click("Join")
+}
+
+test "a visitor who is refused a code is told to wait, and can enter one that they have" {
+  set_time_limit(120s)
+  play(() => {
+    (tab, since) = (open_tab("/"), checkpoint())
+    ask_by_form(tab, "ann")
+    var code = mailed_code("ann", since)
+    expect mailed_of(anonymous(), "a", 60) == 59
+    tab.reload()
+    ask_by_form(tab, "ann")
+    expect tab.is_visible("There have been too many tries. Please wait a while, and try again.")
+    expect not tab.is_visible("We've emailed you a code.")
+
+    if each(false, true) {
+      wait(1m)
+      later = checkpoint()
+      tab.click("Join")
+      expect tab.is_visible("We've emailed you a code.")
+      code = mailed_code("ann", later)
+    }
+
+    wait(1s)
+    tab.type("Code", code)
+    tab.click("Join")
+    expect tab.is_visible("Your towns")
   })
 }

@@ -53,6 +53,9 @@ pub view SignInForm() {
 view JoinForm() {
   var needs_code = false
 
+  // Someone who is refused another code may have one from before, as after a reload.
+  var is_out_of_codes = false
+
   action join(name: account.NewName, email: Text, password: Text, code: Text?) {
     skip if running
 
@@ -61,6 +64,7 @@ view JoinForm() {
         fail calls.invalid("Your account may have been created. If you can't sign in, try again.")
       }
 
+      if error.status == 429 and code is none { @is_out_of_codes = true }
       fail error
     }
 
@@ -83,6 +87,9 @@ view JoinForm() {
       if @needs_code {
         <p role="status">"We've emailed you a code."</p>
         <Field label="Code" name="code" required autocomplete="one-time-code" autofocus/>
+      } else if @is_out_of_codes {
+        <p role="status">"We can't email you a code just now. If you already have one, enter it here."</p>
+        <Field label="Code" name="code" autocomplete="one-time-code"/>
       }
     </fieldset>
     <button class="primary">"Join"</button>
