@@ -1,0 +1,34 @@
+// A dialog that's too tall for the screen still opens at its beginning.
+import test_tabs { BrowserTab, css }
+import server/scenarios
+import ../share/route { route_of }
+import ./friends { latest, set_off }
+import ./main { play }
+
+with scenarios, test_tabs
+
+// Whether the open dialog shows the first line of this part of it.
+fn begins_in_sight(tab: BrowserTab, part: Str) -> Bool {
+  (frame, box) = (tab.bounding_box(css("dialog")), tab.bounding_box(css("dialog {part}")))
+  0.0 <= frame.y <= box.y and box.y + min(box.height, 20.0) <= frame.y + frame.height
+}
+
+test "How to play opens at its heading and first rule each time, and closes by a key or a click" {
+  set_time_limit(120s)
+  play(() => {
+    (width, height) = each((375, 553), (844, 390), (1366, 650))
+    friends = set_off()
+    ann = friends.ann.open_tab(friends.address())
+    ann.resize(width, height)
+    for way_out in ["escape", "Got it", "enter"] {
+      ann.click("How to play")
+      expect begins_in_sight(ann, "h2") and begins_in_sight(ann, "ol > :first-child")
+      ann.scroll_by(css("dialog"), 0.0, 2000.0)
+      if way_out == "Got it" { ann.click(way_out) } else { ann.press(way_out) }
+      expect not ann.is_visible(css("dialog"))
+    }
+
+    ann.press("e")
+    expect latest(friends.ann, friends.code).route == route_of(:village, "e")
+  })
+}
