@@ -2,7 +2,7 @@
 import test_tabs { BrowserTab, css }
 import server/scenarios
 import ../share/route { route_of }
-import ./friends { latest, set_off }
+import ./friends { gather_guests, latest, set_off }
 import ./main { play }
 
 with scenarios, test_tabs
@@ -30,5 +30,29 @@ test "How to play opens at its heading and first rule each time, and closes by a
 
     ann.press("e")
     expect latest(friends.ann, friends.code).route == route_of(:village, "e")
+  })
+}
+
+test "every dialog opens at its heading, with the focus in sight, whatever the screen's size" {
+  set_time_limit(180s)
+  play(() => {
+    friends = gather_guests()
+    friends.start_festival(1)
+    friends.steer("eeee")
+    (address, opener) = each(
+      (friends.address(), "How to play"),
+      (friends.address(), "Call off the festival"),
+      ("{friends.address()}?section=players", "Remove Bo"),
+      ("{friends.address()}?section=players", "Close this town"),
+      ("/account", "Sign out"),
+    )
+
+    ann = friends.ann.open_tab(address)
+    for (width, height) in [(320, 480), (360, 640), (568, 260), (768, 1024), (1920, 1080)] {
+      ann.resize(width, height)
+      ann.click(opener)
+      expect begins_in_sight(ann, "h2") and begins_in_sight(ann, ":focus")
+      ann.press("escape")
+    }
   })
 }
