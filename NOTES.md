@@ -109,4 +109,5 @@ There are none.
 - A removed guest's name is deleted within 30 days of the last parade that shows it.
 - A guest can do all that an account can, but only from one browser. They can't sign in again or become an account, so they're asked before they're signed out.
 - Errands that a player has hidden are shown again if the page is reloaded.
+- "How to play" opens at its heading on any screen, with "Got it" always in sight.
 - The keys N, E and S steer while the parade is on the screen, even with the focus in the top bar, but never while a dialog is open. A key that's held counts once.

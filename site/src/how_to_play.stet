@@ -47,14 +47,14 @@ pub view HowToPlay() {
     <span class="wide-only">"How to play"</span>
   </button>
   if @is_open {
-    <dialog.Dialog aria-label="The rules" on.close={@is_open = false}>
+    <dialog.Dialog aria-label="The rules" class="rules" on.close={@is_open = false}>
       <div class="stack">
         <h2>"How to play"</h2>
         <Rules/>
         <FestivalRules/>
         <shortcuts.Sheet commands={steering_keys} class="wide-only"/>
-        <button class="primary" on.click={@is_open = false}>"Got it"</button>
       </div>
+      <footer><button class="primary" on.click={@is_open = false}>"Got it"</button></footer>
     </dialog.Dialog>
   }
 }
