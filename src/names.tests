@@ -50,6 +50,31 @@ test "nobody takes the name of a player in any of their towns" {
   })
 }
 
+test "a refused name is said to be taken in the town where it is, whichever is on the screen" {
+  play(() => {
+    (bo, xi) = (gather().bo, guest("Xi"))
+    borchester = open_village(xi, "Borchester")
+    guest("Bo").send(Server.seats.join(borchester))
+    tab = bo.open_tab("/towns/{borchester}")
+    tab.click("Take a seat")
+    wait(1s)
+    tab.type("Your name", "Cy")
+    tab.click("Take a seat")
+    expect tab.is_visible("Someone in Ambridge already has this name.")
+    expect bo.send(Server.account.my_name()) == "Bo" and seen_by(bo, borchester).role is :outsider
+    wait(1s)
+    tab.type("Your name", "Bob")
+    tab.click("Take a seat")
+    expect seen_by(xi, borchester).players.map(it => it.name) == ["Xi", "Bo", "Bob"]
+
+    tab.click("Your account")
+    tab.type("Your name", "xi")
+    tab.click("Save name")
+    expect tab.is_visible("Someone in Borchester already has this name.")
+    expect bo.send(Server.account.my_name()) == "Bob"
+  })
+}
+
 test "when two seats and a rename race for one name, just one gets it" {
   play(() => {
     friends = gather()
