@@ -55,6 +55,15 @@ export mutation rename(user: User, edit db: State, name: Edit<UserName>) -> User
 }
 
 pub fn check_name_is_free(names: Names, towns: [Town], user: User, name: Str) {
+  // A refusal names one of these towns, in which someone else really has the name.
+  claim if fails refusal {
+    any town in towns {
+      refusal.message == "Someone in {town.name} already has this name." and any id in town.players {
+        id != user.id and names.row(id) is some(theirs) and names_match(theirs, name)
+      }
+    }
+  }
+
   if towns.any(town => is_taken(names, town, user, name)) { fail calls.invalid(name_taken) }
 }
 

@@ -75,6 +75,31 @@ test "a refused name is said to be taken in the town where it is, whichever is o
   })
 }
 
+type Rival = cy | di | xi
+
+// Bo sits in the first three of these, and then takes a seat in the last.
+const town_names: List<Text> = ["Ambridge", "Borchester", "Darrington", "Edgeley"]
+
+test "whoever sits where, a refusal names a town that has the name" (
+  rivals: [Rival; 4],
+  wanted: Rival,
+) {
+  play(() => {
+    bo = guest("Bo")
+    codes = List.filled_by(4, i => open_village(guest(rivals[i].name), town_names[i]))
+    for code in codes[..3] { bo.send(Server.seats.join(code)) }
+    said = List.filled_by(4, i => "Someone in {town_names[i]} already has this name.")
+    answer = renaming(bo, wanted.name.upper_ascii())
+    if rivals[..3].has(wanted) {
+      expect said[..3].find(answer) is some(i) and rivals[i] == wanted
+    } else {
+      expect answer == ""
+      expect refusal(bo, Server.seats.join(codes[3]))
+        == if rivals[3] == wanted { said[3] } else { "" }
+    }
+  })
+}
+
 test "when two seats and a rename race for one name, just one gets it" {
   play(() => {
     friends = gather()
