@@ -72,6 +72,7 @@ There are none.
 
 ### Names
 - No new seat or rename makes two seated players' names match. Two names match if they're equal once spaces at either end and the case of A to Z are ignored. That means all of Unicode's spaces, such as a no-break space.
+- A refused name is never said to be taken in a town where it's free.
 - A new name holds no control character, and none of U+2028 to U+202E or U+2066 to U+2069. Nor is it only blanks, counting U+115F, U+1160, U+2800, U+3164, U+FE0F and U+FFA0. A name that's already saved stays usable.
 
 ### Mail
@@ -80,6 +81,7 @@ There are none.
 
 ## Other rules
 - Someone whose name matches a player's is refused a seat, and can change it on the invitation. That changes it in all their towns.
+- A name that's taken is refused with the town where it is, as in "Someone in Ambridge already has this name.", for a seat and a rename alike. If it's taken in several of their towns, just one is named.
 - A newcomer may take the name of someone who has left. The standings then have two lines with that name.
 - Guests and accounts share an address's 60 sign-ups, and a try with a wrong code counts too. Asking for a code doesn't.
 - A request for a code counts toward its own allowance even if nothing is mailed, as for a mistyped email address. A visitor who is refused one is told to try later, and is offered the field for a code that they already have.

@@ -1,7 +1,8 @@
 // How players are told apart.
 import unicode
 
-pub const name_taken = "Someone in that town already has this name."
+// The code of the refusal for a name that another player has.
+pub const name_taken = "name_taken"
 
 // Spaces at either end and the case of A to Z are ignored. Other look-alikes don't match.
 pub fn names_match(first: Str, second: Str) -> Bool { plain(first) == plain(second) }

@@ -64,7 +64,8 @@ pub fn check_name_is_free(names: Names, towns: [Town], user: User, name: Str) {
     }
   }
 
-  if towns.any(town => is_taken(names, town, user, name)) { fail calls.invalid(name_taken) }
+  clash = towns.first_where(town => is_taken(names, town, user, name)) else return
+  fail calls.invalid("Someone in {clash.name} already has this name.").with_code(name_taken)
 }
 
 fn is_taken(names: Names, town: Town, user: User, name: Str) -> Bool {

@@ -11,7 +11,7 @@ import ./seats
 
 with scenarios, test_tabs
 
-const taken = "Someone in that town already has this name."
+const taken = "Someone in Ambridge already has this name."
 
 // Returns what the person is told, or "" if they now have that name.
 fn renaming(client: TestClient, name: Str) -> Text {
@@ -44,8 +44,9 @@ test "someone with a player's name is refused a seat, and changes it on the invi
 test "nobody takes the name of a player in any of their towns" {
   play(() => {
     (bo, _) = (gather().bo, guest("Ed"))
-    bo.send(Server.seats.join(open_village(guest("Di"))))
-    expect renaming(bo, "ANN") == taken and renaming(bo, " di") == taken
+    bo.send(Server.seats.join(open_village(guest("Di"), "Darrington")))
+    expect renaming(bo, "ANN") == taken
+    expect renaming(bo, " di") == "Someone in Darrington already has this name."
     expect renaming(bo, "BO") == "" and renaming(bo, "Ed") == ""
   })
 }

@@ -55,7 +55,7 @@ view SeatForm(code: Text, name: UserName) {
     on.submit={
       if @needs_new_name { await Server.account.rename(form) }
       await Server.seats.join(code) catch error {
-        if error.message == name_taken { @needs_new_name = true }
+        if error.code == name_taken { @needs_new_name = true }
         fail error
       }
     }
