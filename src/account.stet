@@ -1,6 +1,7 @@
 // Joining, signing in, and a user's own account.
 import calls { Edit }
 import server/backend { Password, Session, User }
+import server/email_codes
 import server/members
 import server/rate
 import ../share/player_name { is_legible, name_taken, names_match }
@@ -58,9 +59,10 @@ pub fn check_name_is_free(names: Names, towns: [Town], user: User, name: Str) {
   // A refusal names one of these towns, in which someone else really has the name.
   claim if fails refusal {
     any town in towns {
-      refusal.message == "Someone in {town.name} already has this name." and any id in town.players {
-        id != user.id and names.row(id) is some(theirs) and names_match(theirs, name)
-      }
+      refusal.message == "Someone in {town.name} already has this name."
+        and any id in town.players {
+          id != user.id and names.row(id) is some(theirs) and names_match(theirs, name)
+        }
     }
   }
 
@@ -112,9 +114,9 @@ export mutation join(
   safe to repeat
 
   // It asks for one mail at most, and only once the caller's address has paid for that.
-  claim backend.sign_up_with_code.calls.size <= 1
-  claim before backend.sign_up_with_code(code: given) {
-    given is not none or any rate.enforce(limit, key, n) returned _ {
+  claim email_codes.request.calls.size <= 1
+  claim before email_codes.request() {
+    any rate.enforce(limit, key, n) returned _ {
       limit == code_requests and key == "{(old session).request.source()}" and n == 1
     }
   }

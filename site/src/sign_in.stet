@@ -88,7 +88,9 @@ view JoinForm() {
         <p role="status">"We've emailed you a code."</p>
         <Field label="Code" name="code" required autocomplete="one-time-code" autofocus/>
       } else if @is_out_of_codes {
-        <p role="status">"We can't email you a code just now. If you already have one, enter it here."</p>
+        <p role="status">
+          "We can't email you a code just now. If you already have one, enter it here."
+        </p>
         <Field label="Code" name="code" autocomplete="one-time-code"/>
       }
     </fieldset>
