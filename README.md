@@ -53,6 +53,7 @@ NOTES.md has the rules in full, and the choices made where the brief is silent.
 - Only the host starts each later parade, and no other comes in between.
 - Each later parade has just its remaining players, even any who have since chosen to sit out, with the first turn moved one place on. Nobody who was sitting out when it started, or sat down after that, is dealt in.
 - A player who loses their seat while it has parades yet to start has withdrawn for good, and nobody else has.
+- Leaving or being removed changes no festival but the one that the request agreed to withdraw from, and only calls that off if the request agreed to that too. That the page sends just what it asked about is only tested.
 - It's called off if fewer than two remain. Otherwise only the host can call it off, and only between its parades.
 - It's shown as finished just when it wasn't called off, its parades have ended, and everyone who remains has gone first exactly once per round. They were then in all its parades.
 - Its table has a line for each of its players, which adds up their points and wins in its own parades that have ended.
@@ -61,7 +62,7 @@ NOTES.md has the rules in full, and the choices made where the brief is silent.
 - The rest of what's shown of a festival is only tested: the names in its table and of its champions, the places below first, the order of the lines, the tie-break that's named and the count of titles. So is whether it's shown as under way or called off, how many parades it has to come, and who goes first next.
 
 **Towns and seats**
-- Nobody is seated by someone else. While a town lasts, only you or your host can give up your seat, and not while you're marching. At any other time, anyone but the host can leave or be removed.
+- Nobody is seated by someone else. While a town lasts, only you or your host can give up your seat, and not while you're marching. At any other time, anyone but the host can leave or be removed, if the request agrees to what that would cost them in a festival.
 - Nobody gains a seat while the town is locked. A town starts unlocked, and its host, and nobody else, can lock or unlock it at any time.
 - Seats stay in the order that people sat down, and a town is sent with its players in that order.
 - Nobody opens a town while hosting ten.
@@ -83,10 +84,14 @@ NOTES.md has the rules in full, and the choices made where the brief is silent.
 **Players' names**
 - No new seat or rename makes two seated players' names match.
 - No sign-up or rename saves a name that has a control character or is only blanks.
+- A name that's refused as taken is said to be so in a town where someone else has a matching one. That it's the town they're joining, or one of their own, is only tested.
 - Which names match, and which characters count as control characters or blanks, is only tested.
 
+**Codes to join**
+- A call has at most one queued for mailing, and only after the caller's address has been charged for it. The size of the allowance, and that it refills, are only tested.
+
 ### Where the proofs stop
-- They end at the server's replies, and say nothing of the page, or of how long a reply takes. They trust Stet's store and its sign-in.
+- They end at the server's replies, and say nothing of the page, or of how long a reply takes. They trust Stet's store, its sign-in and its rate limits.
 - Apart from starting and extending a route, and moving a festival's order on, they don't rule out a panic, which would fail the call and save nothing.
 - The rules on who may change what are proved for every call, even one that's added later. They say nothing of what an earlier release saved.
 - That a reply doesn't depend on a hand is proved call by call, so a new call needs a proof of its own.
@@ -103,10 +108,10 @@ NOTES.md has the rules in full, and the choices made where the brief is silent.
 - That no reply, even from an export that's added later, tells a watcher, a stranger or a visitor what was dealt.
 - That no generated request panics. Those can't repeat a mailed code, so they never set a forgotten password.
 - Standings, the order in which parades are listed, and the list of your towns.
-- That a town can be opened, joined and closed, the limits of 50 towns and 60 sign-ups, and the words of each refusal.
+- That a town can be opened, joined and closed, the limits of 50 towns and 60 sign-ups, and the words of the other refusals.
 - The warning in a town's last seven days, what a newcomer is told about its last parade, and that an earlier release's towns and guests are given their times, with nobody sitting out.
 - Calls that race, lost replies, crashes and restarts.
-- Accounts, guests and everything on the page, including how it draws the end, and the question before someone withdraws from a festival. REVIEWS.md has two cases in which that question is missing or out of date.
+- Accounts, guests and everything on the page, including how it draws the end, where its dialogs open on a small screen, and the question before someone withdraws from a festival.
 - That a guest is warned before signing out. The compiler only checks that the page has just one way to sign out.
 
 ## Where things are
