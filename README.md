@@ -13,6 +13,7 @@ Two players in a town can't have names that differ only by spaces at either end 
 NOTES.md has the rules in full, and the choices made where the brief is silent.
 
 ## Limits
+- A town seats up to six, and holds up to 20 parades.
 - Nobody can open a town while hosting ten, or be in more than 50.
 - One address gets 60 sign-ups at once, and 60 more each hour. A whole IPv6 /48 is one address, and a restart begins the count afresh.
 - One address, counted in the same way, also gets 60 requests for a code to join at once, and 60 more each hour. Beyond that, no mail is sent.
