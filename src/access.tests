@@ -1,13 +1,13 @@
 import server/access_test { Customer }
 import server/request_search
 import server/scenarios { TestClient }
-import ./account { joined }
 import ./festivals
 import ./friends { next_turn, open_village, seen_by }
 import ./main { play }
 import ./parades
-import ./reset { link_code }
+import ./reset
 import ./seats
+import ./users { joined, link_code }
 
 // This fails if a user can see or change what's another's. It finds each export by itself.
 test "each route keeps users apart" with scenarios {

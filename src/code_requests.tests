@@ -1,10 +1,11 @@
 // One address can only have so many codes to join mailed.
 import tasks
-import test_tabs { BrowserTab, open_tab }
+import test_tabs { open_tab }
 import server/scenarios { TestClient, anonymous, checkpoint, wait }
-import ./account { guest, joined, mailed_code }
+import ./account
 import ./main { play, play_with }
-import ./reset { link_code }
+import ./reset
+import ./users { ask_for_code_by_form, guest, joined, link_code, mailed_code, post_join }
 
 with scenarios, test_tabs
 
@@ -15,16 +16,11 @@ fn play_behind_proxy(scene: fn()) {
 
 fn visitor_at(address: Str) -> TestClient { anonymous().with_header("x-forwarded-for", address) }
 
-// Without a code, this asks for one. Returns the reply's status.
-fn joining(visitor: TestClient, name: Str, code: Text? = none) -> Int {
-  visitor.post_call(Server.account.join(name, "{name}@example.com", "a-password", code)).status()
-}
-
 // Asks for codes for this many email addresses, and returns how many were mailed. Those have to be
 // the first, and the rest have to be refused.
 fn mailed_of(visitor: TestClient, prefix: Str, asked: Int) -> Int {
   since = checkpoint()
-  statuses = List.filled_by(asked, i => joining(visitor, "{prefix}{i}"))
+  statuses = List.filled_by(asked, i => post_join(visitor, "{prefix}{i}").status())
   wait(20s)
   mailed = since.outgoing_calls("MAIL").size
   for i, status in statuses {
@@ -40,7 +36,7 @@ test "one address gets 60 codes at once, and 60 more each hour" {
   play_behind_proxy(() => {
     (mal, since) = (visitor_at("203.0.113.1"), checkpoint())
     expect mailed_of(mal, "a", 300) == 60
-    expect joining(mal, "a0", code: mailed_code("a0", since)) == 200
+    expect post_join(mal, "a0", code: mailed_code("a0", since)).status() == 200
     expect mal.post_call(Server.account.become_guest("Di")).status() == 200
     expect mailed_of(visitor_at("203.0.113.2"), "b", 1) == 1
     wait(30m - 20s)
@@ -52,7 +48,7 @@ test "a whole IPv6 /48 shares one allowance, however many ask at once" {
   set_time_limit(120s)
   play_behind_proxy(() => {
     since = checkpoint()
-    statuses = tasks.map_index(70, i => joining(visitor_at("2001:db8:1:{i}::1"), "a{i}"))
+    statuses = tasks.map_index(70, i => post_join(visitor_at("2001:db8:1:{i}::1"), "a{i}").status())
     wait(20s)
     expect statuses.count(it => it == 200) == 60 and statuses.count(it => it == 429) == 10
     expect since.outgoing_calls("MAIL").size == 60
@@ -63,8 +59,8 @@ test "an email address that has an account counts the same, and its owner can st
   set_time_limit(120s)
   play(() => {
     _ = joined("ann")
-    expect joining(anonymous(), "ann") == 200 and mailed_of(anonymous(), "a", 59) == 58
-    expect joining(anonymous(), "ann") == 429
+    expect post_join(anonymous(), "ann").status() == 200 and mailed_of(anonymous(), "a", 59) == 58
+    expect post_join(anonymous(), "ann").status() == 429
     anonymous().send(Server.reset.set_password(link_code("ann"), "another-password"))
     anonymous().send(Server.account.sign_in("ann@example.com", "another-password"))
   })
@@ -80,23 +76,15 @@ test "codes and sign-ups each have their own 60" {
   })
 }
 
-fn ask_by_form(tab: BrowserTab, name: Str) {
-  tab.click("Create an account")
-  tab.type("Email", "{name}@example.com")
-  tab.type("Name", name)
-  tab.type("Password", "a-password")
-  tab.click("Join")
-}
-
 test "a visitor who is refused a code is told to wait, and can enter one that they have" {
   set_time_limit(120s)
   play(() => {
     (tab, since) = (open_tab("/"), checkpoint())
-    ask_by_form(tab, "ann")
+    ask_for_code_by_form(tab, "ann")
     var code = mailed_code("ann", since)
     expect mailed_of(anonymous(), "a", 60) == 59
     tab.reload()
-    ask_by_form(tab, "ann")
+    ask_for_code_by_form(tab, "ann")
     expect tab.is_visible("There have been too many tries. Please wait a while, and try again.")
     expect not tab.is_visible("We've emailed you a code.")
 

@@ -8,14 +8,13 @@ import server/verbs { Verbs }
 import ../share/grid { Grid }
 import ../share/pace { Pace }
 import ../share/route { Route }
-import ./account
 import ./festivals
 import ./friends { seen_by }
-import ./idle_guests { is_signed_in }
 import ./main
 import ./parade { Parade }
 import ./seats
 import ./state { Names, ParadeKey }
+import ./users { guest, is_signed_in }
 
 // This stands in for the release before, and saves what it would have.
 data EarlierTown { name: Text, grid: Grid, pace: Pace, host: Text, players: List<Text> }
@@ -119,7 +118,7 @@ test "a saved town can hold a festival, which goes with the town when that's idl
     kill()
     scenarios.start(["RELEASE=this"])
     expect seen_by(ann, "T1").sitting_out.is_empty()
-    account.guest("Bo").send(Server.seats.join("T1"))
+    guest("Bo").send(Server.seats.join("T1"))
     ann.send(Server.festivals.start("T1", 1, 2))
     expect seen_by(ann, "T1").festivals.map(festival => festival.length) == [4]
     wait(day * 89)

@@ -1,7 +1,6 @@
 // Playing a festival, through the page.
 import test_tabs { BrowserTab, css }
 import server/scenarios { kill, wait }
-import ./account { guest, joined }
 import ./festivals
 import ./friends {
   Friends, gather, gather_guests, gather_two, next_turn, refusal, seen_by, withdrawal,
@@ -9,23 +8,11 @@ import ./friends {
 import ./main { play }
 import ./parades
 import ./rigged { play_rigged }
+import ./screens { banner, rows, seated }
 import ./seats
+import ./users { guest, joined }
 
 with scenarios, test_tabs
-
-pub fn banner(tab: BrowserTab) -> Text {
-  wait(2s)
-  tab.texts(css(".festival-banner")).join(" ")
-}
-
-// Each row of the tables that match `selector`, with a space between its cells.
-pub fn rows(tab: BrowserTab, selector: Str = ".festival-table") -> List<Text> {
-  wait(2s)
-  List.filled_by(tab.count(css("{selector} tbody tr")), i => {
-    row = "{selector} tbody tr:nth-child({i + 1})"
-    tab.texts(css("{row} .entrant > *, {row} > :not(:has(.entrant))")).join(" ").trim()
-  })
-}
 
 test "the host chooses a festival's rounds, and everyone seated sees where it stands" {
   play(() => {
@@ -272,11 +259,6 @@ test "someone who withdrew is marked so at the foot, with the points of their pa
       expect rows(ann) == ["1 Cy 8 3 3 3 2", "2 Ann 2 0 1 1 0", "Bo Withdrew 3 0 2 1 –"]
     }
   })
-}
-
-fn seated(tab: BrowserTab) -> Text {
-  wait(2s)
-  tab.texts(css(".seats .player-name")).join(", ")
 }
 
 test "leaving or removing asks first while it would withdraw someone from a festival" {

@@ -1,11 +1,11 @@
 import server/scenarios { kill }
-import ./account { joined }
 import ./friends { Friends, gather, gather_two, seen_by, withdrawal }
 import ./main { play }
 import ./festivals { Withdrawal }
 import ./rigged { play_rigged }
 import ./seats
 import ./town_view { TownView }
+import ./users { joined }
 
 with scenarios
 

@@ -1,12 +1,12 @@
 import tasks
 import server/scenarios { kill, stored_rows }
-import ./account { joined }
 import ./friends {
   Friends, gather, gather_two, latest, next_turn, open_village, refusal, seen_by, withdrawal,
 }
 import ./main { play }
 import ./seats
 import ./towns
+import ./users { joined }
 
 with scenarios
 

@@ -1,9 +1,9 @@
-// Hands are dealt at random. So these tests read each errand's words from the page, and score it
-// against a map that was worked out by hand.
+// The end of a parade, through the page.
 import test_tabs { BrowserTab, css }
 import server/scenarios { wait }
 import ./friends { Friends, set_off }
 import ./main { play }
+import ./screens { comes_true, north_of_it, points_due, winding_route }
 
 with scenarios, test_tabs
 
@@ -13,22 +13,6 @@ const village = """
   Chapel Mill    Garage  Tailor   Grocer
   Vet    Museum  Post    Pizzeria Jeweler
   """
-
-pub const winding_route = "nesseene"
-const north_of_it = "Bakery Library Florist Barber School Bank Forge Gallery Theater Garage Tailor"
-
-fn comes_true(errand: Str) -> Bool {
-  match errand.words().list() {
-    ["Keep", a, "and", b, "together"] => north_of_it.contains(a) == north_of_it.contains(b)
-    ["Cut", a, "and", b, "apart"] => north_of_it.contains(a) != north_of_it.contains(b)
-    else => panic("that isn't an errand")
-  }
-}
-
-// What the errands on a player's screen will score, if the parade takes the winding route.
-pub fn points_due(tab: BrowserTab) -> Int {
-  tab.texts(css(".errands p")).count(it => comes_true(it))
-}
 
 fn expect_marked(tab: BrowserTab, errands: [Text]) {
   for i, errand in errands {

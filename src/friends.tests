@@ -4,13 +4,13 @@ import test_tabs { BrowserTab }
 import server/scenarios { TestClient }
 import ../share/pace { Pace }
 import ../share/route { directions }
-import ./account { guest, joined }
 import ./festivals { Withdrawal }
 import ./parade_view { ParadeView }
 import ./parades { TurnId }
 import ./seats
 import ./town_view { TownView }
 import ./towns
+import ./users { guest, joined }
 
 pub data Friends { ann: TestClient, bo: TestClient, cy: TestClient, code: Text }
 

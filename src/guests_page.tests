@@ -1,9 +1,8 @@
 // A guest's session is their only way in, so nothing may end it without asking them.
 import test_tabs { BrowserTab, open_tab }
 import server/scenarios { becomes_true, wait }
-import ./account { joined, sign_in_by_form }
 import ./main { play }
-import ./reset { link_code }
+import ./users { joined, link_code, sign_in_by_form }
 
 with scenarios, test_tabs
 

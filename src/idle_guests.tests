@@ -1,21 +1,13 @@
 import test_tabs { css }
-import server/scenarios { TestClient, day, kill, stored_rows, wait }
+import server/scenarios { day, kill, stored_rows, wait }
 import ./friends { Friends, gather_guests, open_village, seen_by }
 import ./main { play }
 import ./seats
 import ./towns
-import ./account { guest, joined }
+import ./account
+import ./users { guest, is_signed_in, joined }
 
 with scenarios, test_tabs
-
-pub fn is_signed_in(client: TestClient) -> Bool {
-  _ = client.send(Server.account.my_name()) catch error {
-    expect error.kind is :signed_out
-    return false
-  }
-
-  true
-}
 
 test "a guest goes 30 days after leaving their last seat, but their name stays in its scores" {
   play(() => {

@@ -2,12 +2,12 @@
 import json
 import test_tabs { css }
 import server/scenarios { TestClient, day, kill, stored_rows, wait }
-import ./account { guest }
 import ./friends { gather_guests, latest, next_turn, open_village, refusal, seen_by }
 import ./main { play }
 import ./parades
 import ./seats
 import ./town_list
+import ./users { guest }
 
 with scenarios, test_tabs
 

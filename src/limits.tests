@@ -1,11 +1,12 @@
 // One stranger can only store so much.
 import tasks
 import server/scenarios { anonymous, wait }
-import ./account { guest, joined }
+import ./account
 import ./friends { open_village }
 import ./main { play }
 import ./seats
 import ./towns
+import ./users { guest, joined }
 
 with scenarios
 

@@ -1,11 +1,11 @@
 // Gathering players, through the page.
 import test_tabs { css }
 import server/scenarios { becomes_true, wait }
-import ./account { guest, joined }
 import ./friends { Friends, gather, refusal }
 import ./main { play }
 import ./parades
 import ./seats
+import ./users { guest, joined }
 
 with scenarios, test_tabs
 

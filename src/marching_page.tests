@@ -3,9 +3,10 @@ import calls
 import test_tabs { css }
 import server/scenarios { becomes_true, wait }
 import ../share/route { directions, route_of }
-import ./account { joined }
+import ./account
 import ./friends { gather, latest, set_off }
 import ./main { play }
+import ./users { joined }
 
 with scenarios, test_tabs
 

@@ -4,10 +4,11 @@ import json
 import tasks
 import test_tabs { open_tab }
 import server/scenarios { TestClient, anonymous, wait }
-import ./account { guest }
+import ./account
 import ./friends { gather, open_village, refusal, seen_by }
 import ./main { play }
 import ./seats
+import ./users { guest }
 
 with scenarios, test_tabs
 

@@ -3,11 +3,11 @@ import server/scenarios { anonymous, kill }
 import ../share/errand { Hand }
 import ../share/pace { Pace }
 import ../share/route { route_of }
-import ./account { joined }
 import ./friends { Friends, gather, latest, next_turn, open_village, refusal, seen_by, set_off }
 import ./main { play }
 import ./seats
 import ./towns
+import ./users { joined }
 
 with scenarios
 

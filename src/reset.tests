@@ -1,14 +1,8 @@
 import test_tabs { open_tab }
 import server/scenarios { anonymous, checkpoint }
-import ./account { joined, mailed_code, sign_in_by_form }
+import ./account
 import ./main { play }
-
-// Asks for a link, and returns the code in it.
-pub fn link_code(name: Str) -> Text {
-  since = checkpoint()
-  anonymous().send(Server.reset.send_link("{name}@example.com"))
-  mailed_code(name, since)
-}
+import ./users { joined, link_code, mailed_code, sign_in_by_form }
 
 test "a mailed link replaces a forgotten password, and works once" with scenarios, test_tabs {
   play(() => {

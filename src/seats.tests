@@ -1,11 +1,11 @@
 import tasks
 import server/scenarios
-import ./account { guest, joined }
 import ./friends { Friends, gather, latest, open_village, refusal, seen_by, set_off }
 import ./main { play }
 import ./parades
 import ./town_list
 import ./towns
+import ./users { guest, joined }
 
 with scenarios
 

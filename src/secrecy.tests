@@ -1,10 +1,10 @@
 // The proofs name each export, but this finds them by itself, so it covers one that's added later.
 import server/scenarios { anonymous }
 import server/two_worlds
-import ./account { joined }
 import ./friends { Friends, gather, open_village, refusal }
 import ./main { play }
-import ./reset { link_code }
+import ./reset
+import ./users { joined, link_code }
 
 test "a watcher, a stranger and a visitor can't tell which errands were dealt" with scenarios {
   set_time_limit(10m)

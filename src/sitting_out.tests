@@ -1,13 +1,13 @@
 // Sitting out, through the server's calls.
 import tasks
 import server/scenarios { TestClient, kill }
-import ./account { joined }
 import ./festivals
 import ./friends { Friends, gather, gather_two, latest, next_turn, refusal, seen_by, set_off }
 import ./main { play }
 import ./parades
 import ./rigged { play_rigged }
 import ./seats
+import ./users { joined }
 
 with scenarios
 

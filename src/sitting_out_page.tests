@@ -1,21 +1,15 @@
 // Sitting out, through the page.
 import test_tabs { BrowserTab, css }
 import server/scenarios { kill, wait }
-import ./account { joined }
-import ./festival_page { banner, rows }
 import ./friends { gather, gather_two, set_off }
 import ./main { play }
+import ./screens { banner, notices, rows }
 import ./seats
+import ./users { joined }
 
 with scenarios, test_tabs
 
 const watching = "You're sitting out, so you watch the parades and get no errands."
-
-// What a player is told beside the map.
-fn notices(tab: BrowserTab) -> List<Text> {
-  wait(2s)
-  tab.texts(css(".waiting"))
-}
 
 fn marked(tab: BrowserTab) -> List<Text> {
   wait(2s)

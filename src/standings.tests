@@ -1,13 +1,13 @@
 import test_tabs { css }
-import server/scenarios { anonymous, as_user, wait }
+import server/scenarios { wait }
 import ../share/route { route_of }
-import ./account { joined }
-import ./finale_page { points_due, winding_route }
 import ./friends { next_turn, open_village, refusal, set_off }
 import ./main { play }
 import ./parade_view { Marcher }
 import ./parades
+import ./screens { points_due, winding_route }
 import ./seats
+import ./users { guest, joined }
 
 with scenarios, test_tabs
 
@@ -46,19 +46,15 @@ test "everyone's standing can be read, in a town that many have passed through" 
     ann = joined("Ann")
     code = open_village(ann)
     for number in 1..=5 {
-      guests = List.filled_by(5, i => {
-        name: Text = "Guest{number}{i}"
-        as_user(name).with_login(anonymous().post_call(Server.account.become_guest(name)))
-      })
-
-      for guest in guests { guest.send(Server.seats.join(code)) }
+      guests = List.filled_by(5, i => guest("Guest{number}{i}"))
+      for visitor in guests { visitor.send(Server.seats.join(code)) }
       ann.send(Server.parades.start(code, number))
       for _ in 0..4 {
         east = Server.parades.march(next_turn(ann, code), :east)
         expect (guests + [ann]).any(player => refusal(player, east) == "")
       }
 
-      for guest in guests { guest.send(Server.seats.leave(code)) }
+      for visitor in guests { visitor.send(Server.seats.leave(code)) }
     }
 
     tab = ann.open_tab("/towns/{code}?section=scores")

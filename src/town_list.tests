@@ -1,8 +1,8 @@
 import test_tabs { css }
 import server/scenarios { anonymous }
-import ./account { joined }
 import ./friends { open_village, set_off }
 import ./main { play }
+import ./users { joined }
 
 test "a player's towns say what's going on, with their turn first" with scenarios, test_tabs {
   play(() => {

@@ -1,9 +1,9 @@
 import test_tabs { css }
 import server/saved_state
 import server/scenarios { anonymous }
-import ./account { joined }
 import ./friends { open_village }
 import ./main { play }
+import ./users { joined }
 
 test "a friend finds a town by typing its code, in any case" with scenarios, test_tabs {
   play(() => {

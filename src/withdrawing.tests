@@ -2,15 +2,15 @@
 import test_server
 import test_tabs { BrowserTab, css }
 import server/scenarios { TestClient, wait }
-import ./account { guest }
-import ./festival_page { banner, rows }
 import ./festival_view { FestivalView }
 import ./festivals { Withdrawal }
 import ./friends { latest, next_turn, open_village, seen_by }
 import ./main { play }
 import ./parades
+import ./screens { banner, rows, seated }
 import ./seats
 import ./town_view { TownView }
+import ./users { guest }
 
 with scenarios, test_tabs
 
