@@ -1,10 +1,9 @@
 import server/access_test { Customer }
 import server/request_search
-import server/scenarios { TestClient }
+import server/scenarios
 import ./festivals
-import ./friends { next_turn, open_village, seen_by }
+import ./friends { Friends }
 import ./main { play }
-import ./parades
 import ./reset
 import ./seats
 import ./users { joined, link_code }
@@ -33,28 +32,22 @@ fn set_up_users(name: Str) -> Customer {
   (user, signed_out) = (joined(name), joined("old-{name}"))
   expect signed_out.post("/_calls/sign_out", "").status() == 204
   user.send(Server.reset.set_password(link_code("old-{name}"), "another-password"))
-  (friend, code) = (joined("friend-{name}"), open_village(user, name))
-  friend.send(Server.seats.join(code))
+  friend = joined("friend-{name}")
+  single = Friends([user, friend], name)
+  code = single.code
   friend.send(Server.seats.leave(code))
   friend.send(Server.seats.join(code))
-  user.send(Server.seats.remove(code, seen_by(user, code).players[1].id))
+  user.send(Server.seats.remove(code, single.shown().players[1].id))
   friend.send(Server.seats.join(code))
-  user.send(Server.parades.start(code, 1))
-  user.send(Server.parades.march(next_turn(user, code), :east))
-  scenarios.wait(1m)
-  user.send(Server.parades.skip_turn(next_turn(user, code)))
-  festive = open_village(user, name)
-  friend.send(Server.seats.join(festive))
-  user.send(Server.festivals.start(festive, 1, 2))
-  march_across(festive, user, friend)
-  user.send(Server.festivals.start_next(festive, 2))
-  march_across(festive, friend, user)
-  user.send(Server.festivals.call_off(festive, 1))
-  Customer { people: [user, friend], refused: [(signed_out, "/_calls/account/my_name")] }
-}
+  single.start()
+  single.steer("e")
+  single.skip_turns(1)
 
-fn march_across(code: Str, first: TestClient, second: TestClient) {
-  for player in [first, second, first, second] {
-    player.send(Server.parades.march(next_turn(player, code), :east))
-  }
+  festive = Friends([user, friend], name)
+  festive.start_festival(2)
+  festive.steer("eeee")
+  festive.start_next()
+  festive.steer("eeee")
+  user.send(Server.festivals.call_off(festive.code, 1))
+  Customer { people: [user, friend], refused: [(signed_out, "/_calls/account/my_name")] }
 }

@@ -1,6 +1,6 @@
 import test_tabs { open_tab }
 import server/scenarios { anonymous, checkpoint }
-import ./friends { gather, refusal, seen_by }
+import ./friends { gather, refusal }
 import ./main { play }
 import ./seats
 import ./users { guest, join_by_form, joined, mailed_code, post_join, sign_in_by_form }
@@ -39,7 +39,7 @@ test "a visitor follows an invitation, and plays as a guest" with scenarios, tes
     tab.click("Your account")
     tab.type("Your name", "Diana")
     tab.click("Save name")
-    expect seen_by(friends.ann, friends.code).players[3].name == "Diana"
+    expect friends.shown().players[3].name == "Diana"
 
     expect not tab.is_visible("Change password")
     tab.click("Sign out")

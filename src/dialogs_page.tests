@@ -2,7 +2,7 @@
 import test_tabs { BrowserTab, css }
 import server/scenarios
 import ../share/route { route_of }
-import ./friends { gather_guests, latest, set_off }
+import ./friends { gather_guests, set_off }
 import ./main { play }
 
 with scenarios, test_tabs
@@ -18,7 +18,7 @@ test "How to play opens at its heading and first rule each time, and closes by a
   play(() => {
     (width, height) = each((375, 553), (844, 390), (1366, 650))
     friends = set_off()
-    ann = friends.ann.open_tab(friends.address())
+    ann = friends.tab_of("Ann")
     ann.resize(width, height)
     for way_out in ["escape", "Got it", "enter"] {
       ann.click("How to play")
@@ -29,7 +29,7 @@ test "How to play opens at its heading and first rule each time, and closes by a
     }
 
     ann.press("e")
-    expect latest(friends.ann, friends.code).route == route_of(:village, "e")
+    expect friends.latest().route == route_of(:village, "e")
   })
 }
 
@@ -47,7 +47,7 @@ test "every dialog opens at its heading, with the focus in sight, whatever the s
       ("/account", "Sign out"),
     )
 
-    ann = friends.ann.open_tab(address)
+    ann = friends.person("Ann").open_tab(address)
     for (width, height) in [(320, 480), (360, 640), (568, 260), (768, 1024), (1920, 1080)] {
       ann.resize(width, height)
       ann.click(opener)

@@ -2,22 +2,20 @@
 import test_tabs { BrowserTab, css }
 import server/scenarios { kill, wait }
 import ./festivals
-import ./friends {
-  Friends, gather, gather_guests, gather_two, next_turn, refusal, seen_by, withdrawal,
-}
+import ./friends { Friends, gather, gather_guests, refusal, six_names, withdrawal }
 import ./main { play }
 import ./parades
 import ./rigged { play_rigged }
 import ./screens { banner, rows, seated }
 import ./seats
-import ./users { guest, joined }
+import ./users { joined }
 
 with scenarios, test_tabs
 
 test "the host chooses a festival's rounds, and everyone seated sees where it stands" {
   play(() => {
     friends = gather()
-    (ann, bo, cy) = friends.open_tabs()
+    [ann, bo, cy] = friends.open_tabs() else never
     expect not bo.is_visible("Start a festival")
     expect ann.texts(css("[name=rounds] option"))
       == ["1 round, with 3 parades", "2 rounds, with 6 parades", "3 rounds, with 9 parades"]
@@ -55,7 +53,7 @@ test "the host is asked before a festival is called off" {
     friends = gather()
     friends.start_festival(1)
     friends.steer("eeee")
-    (ann, bo, _) = friends.open_tabs()
+    [ann, bo, _] = friends.open_tabs() else never
     ann.click("Call off the festival")
     ann.click("Play on")
     expect banner(bo).ends_with("Bo goes first next.")
@@ -74,7 +72,7 @@ test "the host is told how many parades are left, if a festival won't fit" {
     friends = gather()
     friends.play_until(15)
     friends.steer("eeee")
-    ann = friends.ann.open_tab(friends.address())
+    ann = friends.tab_of("Ann")
     ann.type(css("[name=rounds]"), "2 rounds, with 6 parades")
     ann.click("Start a festival")
     expect ann.is_visible("That festival needs 6 parades, and this town has only 5 left.")
@@ -107,7 +105,7 @@ test "a newcomer to a festival is promised a parade just when the town will have
       if number < 6 { screens.push(di.screen()) }
     }
 
-    has_next = refusal(friends.ann, Server.parades.start(friends.code, had + 7)) == ""
+    has_next = refusal(friends.person("Ann"), Server.parades.start(friends.code, had + 7)) == ""
     expect has_next == (had == 13)
     for screen in screens {
       expect screen.contains("watch") and not screen.contains("next parade")
@@ -122,7 +120,7 @@ test "each parade's end shows the table, and the scores keep it with the title" 
     friends.play_until(1)
     friends.steer("eeee")
     friends.start_festival(1)
-    bo = friends.bo.open_tab(friends.address())
+    bo = friends.tab_of("Bo")
     friends.steer("eeee")
     expect rows(bo) == ["1 Ann 3 1 3", "2 Bo 2 0 2", "3 Cy 1 0 1"]
     friends.start_next()
@@ -140,7 +138,7 @@ test "each parade's end shows the table, and the scores keep it with the title" 
     friends.start_festival(1)
     friends.steer("eeee")
     expect rows(bo) == ["1 Bo 1 1 1", "1 Cy 1 1 1", "1 Ann 1 1 1"]
-    friends.ann.send(Server.festivals.call_off(friends.code, 5))
+    friends.person("Ann").send(Server.festivals.call_off(friends.code, 5))
     bo.click("Scores")
     expect rows(bo, ".standings") == ["Ann 5 3 9 0", "Bo 5 2 7 1", "Cy 5 2 6 0"]
     expect rows(bo, ".listed-festival:first-of-type") == final
@@ -160,18 +158,15 @@ test "each parade's end shows the table, and the scores keep it with the title" 
 
 // Ann, Bo, Cy, Di, Ed and Flo have just ended their town's first parade.
 fn six_after_a_parade(is_festival: Bool) -> Friends {
-  friends = gather_guests()
-  [di, ed, flo] = ["Di", "Ed", "Flo"].map(name => guest(name)) else never
-  for player in [copy di, ed, flo] { player.send(Server.seats.join(friends.code)) }
+  friends = gather_guests(six_names)
   if is_festival { friends.start_festival(1) } else { friends.start() }
-  friends.steer("eee")
-  di.send(Server.parades.march(next_turn(di, friends.code), :east))
+  friends.steer("eeee")
   friends
 }
 
 fn tab_after_a_parade(is_festival: Bool, width: Int) -> BrowserTab {
   friends = six_after_a_parade(is_festival)
-  tab = friends.bo.open_tab(friends.address())
+  tab = friends.tab_of("Bo")
   tab.resize(width, 800)
   tab
 }
@@ -228,9 +223,9 @@ test "the finish names the champions, and the tie-break that decided it" {
   )
 
   play_rigged(deals, () => {
-    friends = gather_two()
+    friends = gather("Ann Bo")
     friends.play_festival(rounds)
-    bo = friends.bo.open_tab(friends.address())
+    bo = friends.tab_of("Bo")
     expect bo.texts(css(".celebration hgroup > *")) == [champions, reason]
   })
 }
@@ -238,7 +233,7 @@ test "the finish names the champions, and the tie-break that decided it" {
 test "someone who withdrew is marked so at the foot, with the points of their parades" {
   play_rigged("123 131 20", () => {
     friends = gather()
-    ann = friends.ann.open_tab(friends.address())
+    ann = friends.tab_of("Ann")
     friends.start_festival(1)
     friends.steer("eeee")
     friends.start_next()
@@ -264,9 +259,9 @@ test "someone who withdrew is marked so at the foot, with the points of their pa
 test "leaving or removing asks first while it would withdraw someone from a festival" {
   play(() => {
     friends = six_after_a_parade(true)
-    (ann, bo, _) = friends.open_tabs()
+    (ann, bo) = (friends.tab_of("Ann"), friends.tab_of("Bo"))
     cost = "withdraw from the festival for good, and couldn't be champion."
-    before = seen_by(friends.ann, friends.code)
+    before = friends.shown()
     for tab in [ann, bo] { tab.click("Players") }
     bo.click("Leave")
     expect bo.is_visible("You'd {cost}")
@@ -275,7 +270,7 @@ test "leaving or removing asks first while it would withdraw someone from a fest
     expect ann.is_visible("Remove Cy?") and ann.is_visible("They'd {cost}")
     ann.press("escape")
     wait(2s)
-    expect seen_by(friends.ann, friends.code) == before
+    expect friends.shown() == before
 
     ann.click("Remove Cy")
     ann.click("Remove them")
@@ -283,7 +278,7 @@ test "leaving or removing asks first while it would withdraw someone from a fest
     ann.click("Parade")
     expect rows(ann)[5].starts_with("Cy Withdrew")
 
-    friends.ann.send(Server.festivals.call_off(friends.code, 1))
+    friends.person("Ann").send(Server.festivals.call_off(friends.code, 1))
     wait(2s)
     bo.click("Leave")
     expect seated(bo) == "Ann, Di, Ed, Flo"
@@ -295,9 +290,12 @@ test "nobody is asked about a watcher, someone who has withdrawn or a festival t
     friends = gather()
     friends.start_festival(1)
     friends.steer("eeee")
-    friends.cy.send(Server.seats.leave(friends.code, agreed: withdrawal))
-    for player in [friends.cy, joined("Di")] { player.send(Server.seats.join(friends.code)) }
-    ann = friends.ann.open_tab("{friends.address()}?section=players")
+    friends.person("Cy").send(Server.seats.leave(friends.code, agreed: withdrawal))
+    for player in [friends.person("Cy"), joined("Di")] {
+      player.send(Server.seats.join(friends.code))
+    }
+
+    ann = friends.person("Ann").open_tab("{friends.address()}?section=players")
     for name in ["Cy", "Di"] { ann.click("Remove {name}") }
     expect seated(ann) == "Ann (you), Bo"
 
@@ -311,15 +309,15 @@ test "nobody is asked about a watcher, someone who has withdrawn or a festival t
 
 test "one of a festival's last two is told that leaving calls it off, even if they're sitting out" {
   play(() => {
-    friends = gather_two()
+    friends = gather("Ann Bo")
     friends.start_festival(1)
     friends.steer("eeee")
-    friends.sit_out(friends.bo)
-    bo = friends.bo.open_tab("{friends.address()}?section=players")
+    friends.sit_out("Bo")
+    bo = friends.person("Bo").open_tab("{friends.address()}?section=players")
     bo.click("Leave")
     expect bo.screen().contains("With only one player left, it would be called off.")
     bo.click("Leave and withdraw")
-    expect seen_by(friends.ann, friends.code).festivals[0].stage is :called_off
+    expect friends.shown().festivals[0].stage is :called_off
   })
 }
 
@@ -328,9 +326,9 @@ test "the question goes if the next parade starts before it's answered" {
     friends = gather()
     friends.start_festival(1)
     friends.steer("eeee")
-    bo = friends.bo.open_tab("{friends.address()}?section=players")
+    bo = friends.person("Bo").open_tab("{friends.address()}?section=players")
     bo.click("Leave")
-    friends.sit_out(friends.cy)
+    friends.sit_out("Cy")
     wait(2s)
     expect bo.is_visible("Leave and withdraw")
     friends.start_next()
@@ -349,10 +347,10 @@ test "How to play explains festivals" {
 
 test "an errand that has come true adds nothing to the table until its parade ends" {
   play_rigged("33", () => {
-    friends = gather_two()
+    friends = gather("Ann Bo")
     friends.start_festival(1)
     friends.steer("eee")
-    ann = friends.ann.open_tab(friends.address())
+    ann = friends.tab_of("Ann")
     expect ann.texts(css(".outcome")).has("Came true") and rows(ann).is_empty()
     friends.steer("e")
     friends.start_next()
@@ -364,11 +362,11 @@ test "an errand that has come true adds nothing to the table until its parade en
 
 test "a watcher sees the table, and isn't in it" {
   play_rigged("12", () => {
-    friends = gather_two()
+    var friends = gather("Ann Bo")
     friends.start_festival(1)
-    friends.cy.send(Server.seats.join(friends.code))
+    friends.seat(joined("Cy"))
     friends.steer("eeee")
-    cy = friends.cy.open_tab(friends.address())
+    cy = friends.tab_of("Cy")
     expect rows(cy) == ["1 Bo 2 1 2", "2 Ann 1 0 1"]
     expect cy.is_visible(
       "You're watching until this festival is over. You'll be dealt into the parade after that."
@@ -382,6 +380,6 @@ test "clicking and typing at random doesn't break a festival's page" {
     friends = gather()
     friends.start_festival(1)
     friends.steer("eeee")
-    friends.ann.open_tab(friends.address()).run_random_steps(40)
+    friends.tab_of("Ann").run_random_steps(40)
   })
 }

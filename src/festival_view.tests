@@ -1,5 +1,5 @@
 import server/scenarios { kill }
-import ./friends { Friends, gather, gather_two, seen_by, withdrawal }
+import ./friends { Friends, gather, seen_by, withdrawal }
 import ./main { play }
 import ./festivals { Withdrawal }
 import ./rigged { play_rigged }
@@ -10,7 +10,7 @@ import ./users { joined }
 with scenarios
 
 fn shown(friends: Friends) -> FestivalView {
-  seen_by(friends.ann, friends.code).festivals.last() else panic("no festival has started")
+  friends.shown().festivals.last() else panic("no festival has started")
 }
 
 // Each line's place, name and points, such as "1 Bo 2+2+2".
@@ -25,8 +25,7 @@ fn champion_names(festival: FestivalView) -> List<Text> { festival.champions.map
 
 // Each player's name, parades, points and titles.
 fn standings_of(friends: Friends) -> List<Text> {
-  seen_by(friends.ann, friends.code).standings
-    .map(it => "{it.player.name} {it.parades} {it.points} {it.titles}")
+  friends.shown().standings.map(it => "{it.player.name} {it.parades} {it.points} {it.titles}")
 }
 
 test "a festival counts just its own parades, and its result outlasts a leaver and a restart" {
@@ -42,12 +41,12 @@ test "a festival counts just its own parades, and its result outlasts a leaver a
     expect result.stage is :finished and champion_names(result) == ["Bo"]
     expect standings_of(friends) == ["Ann 4 8 0", "Bo 4 6 1", "Cy 4 5 0"]
 
-    friends.cy.send(Server.seats.leave(friends.code))
+    friends.person("Cy").send(Server.seats.leave(friends.code))
     kill()
     scenarios.start([])
     expect shown(friends) == result
     friends.play_festival(1)
-    expect seen_by(friends.ann, friends.code).festivals[0] == result
+    expect friends.shown().festivals[0] == result
   })
 }
 
@@ -60,11 +59,11 @@ test "each champion gains a title, however close it was" {
   )
 
   play_rigged(deals, () => {
-    friends = gather_two()
+    friends = gather("Ann Bo")
     friends.play_festival(rounds)
     result = shown(friends)
     expect champion_names(result).join(" ") == champions and result.tie_break == tie_break
-    for standing in seen_by(friends.bo, friends.code).standings {
+    for standing in seen_by(friends.person("Bo"), friends.code).standings {
       expect standing.titles == if champions.contains(standing.player.name) { 1 } else { 0 }
     }
   })
@@ -79,7 +78,7 @@ test "a withdrawal can finish a festival at once, and its leader isn't then cham
     friends.steer("eeee")
     expect shown(friends).stage is :resting(next) and next.name == "Cy"
     expect shown(friends).champions.is_empty()
-    friends.cy.send(Server.seats.leave(friends.code, agreed: withdrawal))
+    friends.person("Cy").send(Server.seats.leave(friends.code, agreed: withdrawal))
     result = shown(friends)
     expect table_of(result) == ["1 Bo 2+1", "2 Ann 1+1", "Withdrew Cy 3+3"]
     expect result.stage is :finished and champion_names(result) == ["Bo"]
@@ -88,8 +87,8 @@ test "a withdrawal can finish a festival at once, and its leader isn't then cham
 
 test "a festival that's called off has no champion, and its points stay in the standings" {
   play_rigged("31", () => {
-    (friends, is_bo_removed) = (gather_two(), each(true, false))
-    Friends { ann, code, .. } = friends
+    (friends, is_bo_removed) = (gather("Ann Bo"), each(true, false))
+    Friends { people: [ann, ..], code } = friends else never
     friends.start_festival(1)
     friends.steer("eee")
     expect table_of(shown(friends)) == ["1 Ann", "1 Bo"] and shown(friends).stage is :marching
@@ -97,7 +96,7 @@ test "a festival that's called off has no champion, and its points stay in the s
     if is_bo_removed {
       agreed = Withdrawal { ..withdrawal, calls_it_off: true }
       ann.send(Server.seats.remove(code, seen_by(ann, code).players[1].id, agreed: agreed))
-      friends.bo.send(Server.seats.join(code))
+      friends.person("Bo").send(Server.seats.join(code))
     } else {
       ann.send(Server.festivals.call_off(code, 1))
     }
@@ -113,7 +112,7 @@ test "a festival that's called off has no champion, and its points stay in the s
 
 test "someone with no seat is sent the same from a festival's start until it's over" {
   play(() => {
-    (friends, di) = (gather_two(), joined("Di"))
+    (friends, di) = (gather("Ann Bo"), joined("Di"))
     before = seen_by(di, friends.code)
     during = TownView { ..before, festival_notice: FestivalNotice { leaves_a_parade: true } }
     expect before.festival_notice is none
@@ -124,7 +123,7 @@ test "someone with no seat is sent the same from a festival's start until it's o
       if shown(friends).stage is :finished { break }
       expect seen_by(di, friends.code) == during
       if shown(friends).started == 3 {
-        friends.ann.send(Server.festivals.call_off(friends.code, 1))
+        friends.person("Ann").send(Server.festivals.call_off(friends.code, 1))
         break
       }
 

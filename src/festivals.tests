@@ -1,8 +1,6 @@
 import tasks
 import server/scenarios { kill, stored_rows }
-import ./friends {
-  Friends, gather, gather_two, latest, next_turn, open_village, refusal, seen_by, withdrawal,
-}
+import ./friends { Friends, gather, latest, next_turn, open_village, refusal, seen_by, withdrawal }
 import ./main { play }
 import ./seats
 import ./towns
@@ -14,7 +12,7 @@ const under_way = "A festival is under way. Finish it or call it off first."
 
 test "only the host starts a festival, with a friend, and of one to three rounds" {
   play(() => {
-    Friends { ann, bo, code, .. } = gather()
+    Friends { people: [ann, bo, ..], code } = gather() else never
     expect refusal(bo, Server.festivals.start(code, 1, 1)) == "Only the host can do that."
     expect refusal(ann, Server.festivals.start(open_village(ann), 1, 1))
       == "Invite at least one friend first."
@@ -36,7 +34,7 @@ test "a festival has to fit in the town's 20 parades" {
     friends.play_until(had)
     friends.steer("eeee")
     if had == 15 {
-      expect refusal(friends.ann, Server.festivals.start(friends.code, 16, 2))
+      expect refusal(friends.person("Ann"), Server.festivals.start(friends.code, 16, 2))
         == "That festival needs 6 parades, and this town has only 5 left."
     }
 
@@ -46,8 +44,8 @@ test "a festival has to fit in the town's 20 parades" {
 
 test "nothing else starts until a festival is over, and only the host goes on with it" {
   play(() => {
-    friends = gather_two()
-    Friends { ann, bo, code, .. } = friends
+    friends = gather("Ann Bo")
+    Friends { people: [ann, bo, ..], code } = friends else never
     friends.start_festival(1)
     for call in [Server.festivals.start(code, 2, 1), Server.festivals.start_next(code, 2)] {
       expect refusal(ann, call) == "Let this parade finish first."
@@ -67,7 +65,7 @@ test "nothing else starts until a festival is over, and only the host goes on wi
 
 test "someone who sits down during a festival watches until it's over" {
   play(() => {
-    (friends, di) = (gather_two(), joined("Di"))
+    (friends, di) = (gather("Ann Bo"), joined("Di"))
     code = friends.code
     friends.start_festival(1)
     di.send(Server.seats.join(code))
@@ -78,15 +76,15 @@ test "someone who sits down during a festival watches until it's over" {
     expect refusal(di, Server.parades.skip_turn(next_turn(di, code)))
       == "Only those in this parade can skip a turn."
     friends.steer("eeee")
-    friends.ann.send(Server.parades.start(code, 3))
+    friends.person("Ann").send(Server.parades.start(code, 3))
     expect friends.orders() == ["Ann Bo", "Bo Ann", "Di Ann Bo"]
   })
 }
 
 test "a festival starts once, counts a skipped first turn, outlasts a restart and goes with its town" {
   play(() => {
-    friends = gather_two()
-    Friends { ann, bo, code, .. } = friends
+    friends = gather("Ann Bo")
+    Friends { people: [ann, bo, ..], code } = friends else never
     answers = simulate(only: [], () => {
       tasks.map_index(2, _ => refusal(ann, Server.festivals.start(code, 1, 1)))
     })
@@ -107,7 +105,7 @@ test "a festival starts once, counts a skipped first turn, outlasts a restart an
 
 test "a festival and its first parade start together, even if the server crashes" {
   play(() => {
-    Friends { ann, code, .. } = gather()
+    Friends { people: [ann, ..], code } = gather() else never
     same_call = ann.with_header("idempotency-key", "festival")
     _ = simulate(() => same_call.post_call(Server.festivals.start(code, 1, 2)))
     expect stored_rows("festivals").size == stored_rows("parades").size
@@ -119,7 +117,7 @@ test "a festival and its first parade start together, even if the server crashes
 test "someone who leaves between parades has withdrawn, even if they sit down again" {
   play(() => {
     friends = gather()
-    Friends { ann, bo, code, .. } = friends
+    Friends { people: [ann, bo, ..], code } = friends else never
     friends.start_festival(2)
     friends.steer("eeee")
     friends.start_next()
@@ -140,8 +138,8 @@ test "someone who leaves between parades has withdrawn, even if they sit down ag
 
 test "only the host calls a festival off, between its parades" {
   play(() => {
-    friends = gather_two()
-    Friends { ann, bo, code, .. } = friends
+    friends = gather("Ann Bo")
+    Friends { people: [ann, bo, ..], code } = friends else never
     calling_off = Server.festivals.call_off(code, 1)
     expect refusal(ann, calling_off) == "There's no such festival."
     friends.start_festival(1)
@@ -166,7 +164,7 @@ test "only the host calls a festival off, between its parades" {
 test "when the next parade, a withdrawal and a call-off are sent at once, they take turns" {
   play(() => {
     friends = gather()
-    Friends { ann, bo, code, .. } = friends
+    Friends { people: [ann, bo, ..], code } = friends else never
     friends.start_festival(1)
     friends.steer("eeee")
     attempts = [
@@ -188,7 +186,7 @@ test "when the next parade, a withdrawal and a call-off are sent at once, they t
 test "when a withdrawal and a removal race in a festival of three, the second is refused" {
   play(() => {
     friends = gather()
-    Friends { ann, bo, code, .. } = friends
+    Friends { people: [ann, bo, ..], code } = friends else never
     friends.start_festival(1)
     friends.steer("eeee")
     cy_id = seen_by(ann, code).players[2].id

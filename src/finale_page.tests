@@ -28,7 +28,7 @@ fn expect_marked(tab: BrowserTab, errands: [Text]) {
 test "the two halves are colored when the parade ends, and not before" {
   play(() => {
     friends = set_off()
-    (ann, _, _) = friends.open_tabs()
+    [ann, _, _] = friends.open_tabs() else never
     friends.steer("nesseen")
     wait(1s)
     expect ann.count(css(".lot.north, .lot.south, .result")) == 0
@@ -44,7 +44,7 @@ test "the two halves are colored when the parade ends, and not before" {
 test "the end reveals the errands that each player held, and scores them" {
   play(() => {
     friends = set_off()
-    (ann, bo, cy) = friends.open_tabs()
+    [ann, bo, cy] = friends.open_tabs() else never
     for _ in 0..4 {
       expect_fair_ending(friends, ann, bo, cy)
       ann.click("Start the next parade")

@@ -1,7 +1,9 @@
-// Sets up the scenes in which several people play.
+// Sets up a town for a scene, and plays in it. users.tests signs people up, and screens.tests reads
+// back what they're shown.
 import calls { ExportCall }
 import test_tabs { BrowserTab }
 import server/scenarios { TestClient }
+import ../share/grid { Grid }
 import ../share/pace { Pace }
 import ../share/route { directions }
 import ./festivals { Withdrawal }
@@ -12,113 +14,144 @@ import ./town_view { TownView }
 import ./towns
 import ./users { guest, joined }
 
-pub data Friends { ann: TestClient, bo: TestClient, cy: TestClient, code: Text }
+// `people` has the host and then everyone else who has been seated, even if they've since left.
+pub data Friends { people: List<TestClient>, code: Text }
 
-// Ann opens a village, and then Bo and Cy take seats in it.
-pub fn gather(pace: Pace = :brisk) -> Friends {
-  seat(joined("Ann"), joined("Bo"), joined("Cy"), pace)
+// ## Setting up
+
+// The first of these people opens a town, and the rest take seats in order.
+pub fn Friends.new(
+  people: [TestClient],
+  name: Str = "Ambridge",
+  grid: Grid = :village,
+  pace: Pace = :brisk,
+) -> Friends {
+  host = people[0]
+  var friends = Friends { people: [host], code: host.send(Server.towns.open(name, grid, pace)) }
+  for person in people[1..] { friends.seat(person) }
+  friends
+}
+
+pub const six_names = "Ann Bo Cy Di Ed Flo"
+
+// A village of people who have new accounts.
+pub fn gather(names: Str = "Ann Bo Cy", pace: Pace = :brisk) -> Friends {
+  Friends(names.words().list().map(name => joined(name)), pace: pace)
 }
 
 // The same as guests, whose sessions outlast a wait of months.
-pub fn gather_guests() -> Friends { seat(guest("Ann"), guest("Bo"), guest("Cy"), :brisk) }
-
-// Just Ann and Bo. Cy has no seat.
-pub fn gather_two() -> Friends {
-  friends = gather()
-  friends.cy.send(Server.seats.leave(friends.code))
-  friends
+pub fn gather_guests(names: Str = "Ann Bo Cy") -> Friends {
+  Friends(names.words().list().map(name => guest(name)))
 }
 
-fn seat(ann: TestClient, bo: TestClient, cy: TestClient, pace: Pace) -> Friends {
-  code = open_village(ann, pace: pace)
-  bo.send(Server.seats.join(code))
-  cy.send(Server.seats.join(code))
-  Friends { ann, bo, cy, code }
-}
-
-// The same friends, at the start of their first parade.
+// Ann, Bo and Cy, at the start of their first parade.
 pub fn set_off(pace: Pace = :brisk) -> Friends {
-  friends = gather(pace)
-  friends.ann.send(Server.parades.start(friends.code, 1))
+  friends = gather(pace: pace)
+  friends.start()
   friends
 }
 
-pub fn Friends.all(self) -> List<TestClient> { [@ann, @bo, @cy] }
+// Returns the code of a village that has only its host.
+pub fn open_village(host: TestClient, name: Str = "Ambridge") -> Text { Friends([host], name).code }
 
-pub fn Friends.address(self) -> Text { "/towns/{@code}" }
-
-pub fn Friends.open_tabs(self) -> (BrowserTab, BrowserTab, BrowserTab) {
-  (@ann.open_tab(@address()), @bo.open_tab(@address()), @cy.open_tab(@address()))
+// Seats a newcomer, who can then be steered for and found by name.
+pub fn Friends.seat(edit self, person: TestClient) {
+  person.send(Server.seats.join(@code))
+  @people.push(person)
 }
+
+// Goes by the name that they signed up with.
+pub fn Friends.person(self, name: Str) -> TestClient {
+  @people.first_where(person => person.name == name) else panic("no friend has that name")
+}
+
+fn Friends.host(self) -> TestClient { @people[0] }
+
+// ## Playing
+
+// The host starts a single parade, a festival, or a festival's next parade.
+pub fn Friends.start(self) { @host().send(Server.parades.start(@code, @next_number())) }
+
+pub fn Friends.start_festival(self, rounds: Int) {
+  @host().send(Server.festivals.start(@code, @next_number(), rounds))
+}
+
+pub fn Friends.start_next(self) {
+  @host().send(Server.festivals.start_next(@code, @next_number()))
+}
+
+fn Friends.next_number(self) -> Int { @shown().parades.size + 1 }
 
 // Follows a string such as "nnee", with each step sent by whoever has the turn.
 pub fn Friends.steer(self, steps: Str) {
   for direction in directions(steps) {
-    name = latest(@ann, @code).current_player?.name
-    player = if name == "Ann" { @ann } else if name == "Bo" { @bo } else { @cy }
+    player = @person(@latest().current_player?.name else panic("the parade has ended"))
     player.send(Server.parades.march(next_turn(player, @code), direction))
   }
 }
 
-// Ann starts a single parade.
-pub fn Friends.start(self) { @ann.send(Server.parades.start(@code, @next_number())) }
-
-// Plays parades straight across the village, up to the start of the one with this number.
-pub fn Friends.play_until(self, number: Int) {
-  for next in seen_by(@ann, @code).parades.size + 1..=number {
-    if next > 1 { @steer("eeee") }
-    @ann.send(Server.parades.start(@code, next))
+// Lets each player's time run out in a brisk town, and has the next one skip them.
+pub fn Friends.skip_turns(self, count: Int) {
+  order = @latest().marchers.map(marcher => @person(marcher.player.name))
+  var seen = next_turn(@host(), @code)
+  for _ in 0..count {
+    scenarios.wait(1m)
+    order[(seen.turn + 1) % order.size].send(Server.parades.skip_turn(seen))
+    seen.turn += 1
   }
 }
 
-// Ann starts a festival, or its next parade.
-pub fn Friends.start_festival(self, rounds: Int) {
-  @ann.send(Server.festivals.start(@code, @next_number(), rounds))
-}
-
-pub fn Friends.start_next(self) {
-  @ann.send(Server.festivals.start_next(@code, @next_number()))
+// Plays parades straight across the village, up to the start of the one with this number.
+pub fn Friends.play_until(self, number: Int) {
+  for next in @next_number()..=number {
+    if next > 1 { @steer("eeee") }
+    @host().send(Server.parades.start(@code, next))
+  }
 }
 
 // Plays a whole festival, with each parade going straight across the village.
 pub fn Friends.play_festival(self, rounds: Int) {
   @start_festival(rounds)
-  for number in 0..rounds * seen_by(@ann, @code).players.size {
+  for number in 0..rounds * @shown().players.size {
     if number > 0 { @start_next() }
     @steer("eeee")
   }
 }
 
+pub fn Friends.sit_out(self, name: Str) {
+  @person(name).send(Server.seats.set_sitting_out(@code, true))
+}
+
+pub fn Friends.deal_in(self, name: Str) {
+  @person(name).send(Server.seats.set_sitting_out(@code, false))
+}
+
 // The answer of someone who agrees to withdraw from a festival that began with the first parade.
 pub const withdrawal = Withdrawal { first_parade: 1, calls_it_off: false }
 
-pub fn Friends.next_number(self) -> Int { seen_by(@ann, @code).parades.size + 1 }
+// ## Opening the page
+
+pub fn Friends.address(self) -> Text { "/towns/{@code}" }
+
+pub fn Friends.tab_of(self, name: Str) -> BrowserTab { @person(name).open_tab(@address()) }
+
+pub fn Friends.open_tabs(self) -> List<BrowserTab> {
+  @people.map(person => person.open_tab(@address()))
+}
+
+// ## What the server says
+
+// The town, and its latest parade, as the host is sent them.
+pub fn Friends.shown(self) -> TownView { seen_by(@host(), @code) }
+
+pub fn Friends.latest(self) -> ParadeView { latest(@host(), @code) }
+
+// Who has a seat, such as "Ann Bo Cy".
+pub fn Friends.seated(self) -> Text { @shown().players.map(player => player.name).join(" ") }
 
 // Each parade's order of play so far, such as "Bo Cy Ann".
 pub fn Friends.orders(self) -> List<Text> {
-  seen_by(@ann, @code).parades.map(parade => parade.marchers.map(it => it.player.name).join(" "))
-}
-
-pub fn Friends.sit_out(self, player: TestClient) {
-  player.send(Server.seats.set_sitting_out(@code, true))
-}
-
-pub fn Friends.deal_in(self, player: TestClient) {
-  player.send(Server.seats.set_sitting_out(@code, false))
-}
-
-// Lets each player's time run out in a brisk town, and has the next one skip them.
-pub fn Friends.skip_turns(self, count: Int) {
-  var seen = next_turn(@ann, @code)
-  for _ in 0..count {
-    scenarios.wait(1m)
-    @all()[(seen.turn + seen.parade) % 3].send(Server.parades.skip_turn(seen))
-    seen.turn += 1
-  }
-}
-
-pub fn open_village(host: TestClient, name: Str = "Ambridge", pace: Pace = :brisk) -> Text {
-  host.send(Server.towns.open(name, :village, pace))
+  @shown().parades.map(parade => parade.marchers.map(it => it.player.name).join(" "))
 }
 
 pub fn seen_by(client: TestClient, code: Str) -> TownView { client.send(Server.towns.show(code)) }

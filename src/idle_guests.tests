@@ -12,7 +12,7 @@ with scenarios, test_tabs
 test "a guest goes 30 days after leaving their last seat, but their name stays in its scores" {
   play(() => {
     friends = gather_guests()
-    Friends { ann, bo, cy, code } = friends
+    Friends { people: [ann, bo, cy], code } = friends else never
     friends.play_until(1)
     friends.steer("eeee")
     cy.send(Server.seats.leave(code))
@@ -62,7 +62,7 @@ test "however a guest came to have no seat, they go 30 days later and leave noth
 test "a seat anywhere keeps a guest, and their 30 days run from the last that they had" {
   play(() => {
     friends = gather_guests()
-    Friends { bo, cy, code, .. } = friends
+    Friends { people: [_, bo, cy], code } = friends else never
     friends.play_until(1)
     di = guest("Di")
     for town in [copy code, open_village(cy)] { di.send(Server.seats.join(town)) }
@@ -83,9 +83,9 @@ test "a removed guest's name goes after the last parade that shows it" {
     friends = gather_guests()
     friends.play_until(1)
     friends.steer("eeee")
-    friends.cy.send(Server.seats.leave(friends.code))
+    friends.person("Cy").send(Server.seats.leave(friends.code))
     wait(day * 89)
-    expect seen_by(friends.ann, friends.code).standings.any(it => it.player.name == "Cy")
+    expect friends.shown().standings.any(it => it.player.name == "Cy")
     wait(day * 32)
     expect stored_rows("names").is_empty() and stored_rows("guest_checks").is_empty()
   })

@@ -2,7 +2,7 @@
 import json
 import test_tabs { css }
 import server/scenarios { TestClient, day, kill, stored_rows, wait }
-import ./friends { gather_guests, latest, next_turn, open_village, refusal, seen_by }
+import ./friends { Friends, gather_guests, latest, next_turn, open_village, refusal, seen_by }
 import ./main { play }
 import ./parades
 import ./seats
@@ -48,12 +48,11 @@ test "a town that never has a parade goes after 14 days, even across a restart" 
 
 test "a town goes 90 days after its latest block, even mid-parade, and a skip doesn't keep it" {
   play(() => {
-    (ann, bo) = (guest("Ann"), guest("Bo"))
-    code = open_village(ann)
-    bo.send(Server.seats.join(code))
-    ann.send(Server.parades.start(code, 1))
+    friends = gather_guests("Ann Bo")
+    Friends { people: [ann, bo, ..], code } = friends else never
+    friends.start()
     wait(day * 80)
-    ann.send(Server.parades.march(next_turn(ann, code), :east))
+    friends.steer("e")
     wait(day * 20)
     ann.send(Server.parades.skip_turn(next_turn(ann, code)))
     wait(day * 60)
@@ -73,10 +72,9 @@ test "a town goes 90 days after its latest block, even mid-parade, and a skip do
 
 test "a player who is looking on as a town is deleted is sent nobody else's errands" {
   play(() => {
-    (ann, bo) = (guest("Ann"), guest("Bo"))
-    code = open_village(ann)
-    bo.send(Server.seats.join(code))
-    ann.send(Server.parades.start(code, 1))
+    friends = gather_guests("Ann Bo")
+    Friends { people: [ann, bo, ..], code } = friends else never
+    friends.start()
     hands = [
       json.encode(latest(ann, code).marchers[0].hand),
       json.encode(latest(bo, code).marchers[1].hand),
@@ -92,10 +90,9 @@ test "a player who is looking on as a town is deleted is sent nobody else's erra
 
 test "a block that's marched as the time runs out is either refused or keeps the town" {
   play(() => {
-    (ann, bo) = (guest("Ann"), guest("Bo"))
-    code = open_village(ann)
-    bo.send(Server.seats.join(code))
-    ann.send(Server.parades.start(code, 1))
+    friends = gather_guests("Ann Bo")
+    Friends { people: [ann, ..], code } = friends else never
+    friends.start()
     (east, began) =
       (Server.parades.march(next_turn(ann, code), :east), latest(ann, code).turn_began)
     wait(
@@ -112,7 +109,7 @@ test "the warning comes to a page that's open, seven days ahead, and goes with a
   play(() => {
     friends = gather_guests()
     wait(day * 7 - 10s)
-    (ann, bo, _) = friends.open_tabs()
+    [ann, bo, _] = friends.open_tabs() else never
     expect bo.count(css(".alert")) == 0
     wait(20s)
     expect bo.is_visible(warning_of("about 7 days"))
@@ -128,10 +125,10 @@ test "players are only told that playing keeps a town while they can still play 
     friends = gather_guests()
     friends.play_until(20)
     wait(day * 87)
-    expect warning_to(friends.bo, friends.code) == warning_of("about 3 days")
+    expect warning_to(friends.person("Bo"), friends.code) == warning_of("about 3 days")
     friends.steer("eeee")
     wait(day * 87)
-    expect warning_to(friends.bo, friends.code)
+    expect warning_to(friends.person("Bo"), friends.code)
       == "This town will be deleted in about 3 days. It has had its last parade, so open a new town to play on."
   })
 }

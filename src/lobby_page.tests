@@ -1,7 +1,7 @@
 // Gathering players, through the page.
 import test_tabs { css }
 import server/scenarios { becomes_true, wait }
-import ./friends { Friends, gather, refusal }
+import ./friends { gather, refusal, six_names }
 import ./main { play }
 import ./parades
 import ./seats
@@ -33,18 +33,17 @@ test "a host opens a town, and a friend joins by its link" {
 
 test "a full town says so, until a seat comes free" {
   play(() => {
-    friends = gather()
-    for name in ["Di", "Ed", "Flo"] { joined(name).send(Server.seats.join(friends.code)) }
+    friends = gather(six_names)
     gus = joined("Gus").open_tab(friends.address())
     expect gus.is_visible("All 6 seats are taken. You can join here if one comes free.")
-    friends.bo.open_tab(friends.address()).click("Leave")
+    friends.tab_of("Bo").click("Leave")
     expect becomes_true(2s, () => gus.is_visible("Take a seat"))
   })
 }
 
 test "the host removes a player, and then closes the town" {
   play(() => {
-    (ann, bo, _) = gather().open_tabs()
+    [ann, bo, _] = gather().open_tabs() else never
     expect not bo.is_visible("Remove Cy") and not bo.is_visible("Close this town")
     ann.click("Remove Cy")
     wait(1s)
@@ -86,7 +85,7 @@ test "a newcomer is promised a parade just when the host will be able to start o
     screens = [invitation, tab.screen()]
 
     if not has_ended { friends.steer("eeee") }
-    has_next = refusal(friends.ann, Server.parades.start(friends.code, number + 1)) == ""
+    has_next = refusal(friends.person("Ann"), Server.parades.start(friends.code, number + 1)) == ""
     for screen in screens {
       expect (screen.contains("dealt") or screen.contains("next parade")) == has_next
       expect screen.contains("town's last") == not has_next
@@ -97,14 +96,14 @@ test "a newcomer is promised a parade just when the host will be able to start o
 test "the host locks the seats, and someone who was removed stays out until they're unlocked" {
   play(() => {
     friends = gather()
-    (ann, bo, cy) = friends.open_tabs()
+    [ann, bo, cy] = friends.open_tabs() else never
     joining = Server.seats.join(friends.code)
     expect not bo.is_visible("Lock the seats") and not bo.is_visible("Seats locked")
     ann.click("Remove Cy")
     ann.click("Lock the seats")
     wait(1s)
     expect cy.is_visible("The host has locked the seats.") and not cy.is_visible("Take a seat")
-    for outsider in [friends.cy, guest("Di")] {
+    for outsider in [friends.person("Cy"), guest("Di")] {
       expect refusal(outsider, joining) == "The host has locked the seats."
     }
 

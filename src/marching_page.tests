@@ -12,7 +12,7 @@ with scenarios, test_tabs
 
 test "players steer by button, map and key, and everyone sees the route grow" {
   play(() => {
-    (ann, bo, cy) = gather().open_tabs()
+    [ann, bo, cy] = gather().open_tabs() else never
     ann.click("Start the parade")
     wait(1s)
     expect ann.title() == "Your turn · Ambridge" and bo.title() == "Ambridge"
@@ -42,12 +42,12 @@ test "players steer by button, map and key, and everyone sees the route grow" {
 test "a key that's still held when the turn comes round doesn't take it" {
   play(() => {
     friends = set_off()
-    ann = friends.ann.open_tab(friends.address())
+    ann = friends.tab_of("Ann")
     ann.key_down("e")
     friends.steer("ee")
     expect becomes_true(2s, () => ann.is_visible("Your turn"))
     ann.key_repeat("e")
-    expect latest(friends.ann, friends.code).turn_count == 3
+    expect friends.latest().turn_count == 3
   })
 }
 
@@ -55,29 +55,29 @@ test "only a fresh, plain press of a key steers, and it goes that key's way" {
   set_time_limit(120s)
   play(() => {
     (friends, key) = (set_off(), each("n", "e", "s"))
-    ann = friends.ann.open_tab(friends.address())
+    ann = friends.tab_of("Ann")
     for modifier in ["ctrl", "alt", "meta"] { ann.press("{modifier}+{key}") }
     ann.click("Scores")
     ann.key_down(key)
     ann.click(css("[role=tab]:first-child"))
     ann.key_repeat(key)
     ann.key_up(key)
-    expect latest(friends.ann, friends.code).turn_count == 0
+    expect friends.latest().turn_count == 0
     ann.press(key)
-    expect latest(friends.ann, friends.code).route == route_of(:village, key)
+    expect friends.latest().route == route_of(:village, key)
   })
 }
 
 test "the keys wait while the rules are open, and steer again once they're closed" {
   play(() => {
     friends = set_off()
-    ann = friends.ann.open_tab(friends.address())
+    ann = friends.tab_of("Ann")
     ann.click("How to play")
     ann.press("e")
-    expect latest(friends.ann, friends.code).turn_count == 0
+    expect friends.latest().turn_count == 0
     ann.click("Got it")
     ann.press("e")
-    expect latest(friends.ann, friends.code).route == route_of(:village, "e")
+    expect friends.latest().route == route_of(:village, "e")
   })
 }
 
@@ -85,7 +85,7 @@ test "the keys steer from every control on the screen, and from nowhere behind a
   set_time_limit(120s)
   play(() => {
     friends = set_off()
-    ann = friends.ann.open_tab(friends.address())
+    ann = friends.tab_of("Ann")
     (control, key) = each(
       ("Hide", "n"),
       ("Parade", "s"),
@@ -99,36 +99,36 @@ test "the keys steer from every control on the screen, and from nowhere behind a
     ann.click(css("dialog h2"))
     ann.press(key)
     ann.press("escape")
-    expect latest(friends.ann, friends.code).turn_count == 0
+    expect friends.latest().turn_count == 0
     ann.press_in(control, key)
-    expect latest(friends.ann, friends.code).route == route_of(:village, key)
+    expect friends.latest().route == route_of(:village, key)
   })
 }
 
 test "the keys still steer after the screen has changed in mid-turn" {
   play(() => {
     friends = set_off()
-    ann = friends.ann.open_tab(friends.address())
-    _ = friends.bo.send(Server.account.rename(calls.Edit.of("Bo", "Bob")))
+    ann = friends.tab_of("Ann")
+    _ = friends.person("Bo").send(Server.account.rename(calls.Edit.of("Bo", "Bob")))
     expect becomes_true(2s, () => ann.is_visible("Bob"))
     ann.press("e")
-    expect latest(friends.ann, friends.code).turn_count == 1
+    expect friends.latest().turn_count == 1
   })
 }
 
 test "a key in the top bar doesn't steer a parade that's out of sight" {
   play(() => {
     friends = set_off()
-    ann = friends.ann.open_tab(friends.address())
+    ann = friends.tab_of("Ann")
     ann.click(each("Scores", "Your account", "Where the Parade Goes"))
     ann.press_in("How to play", "e")
-    expect latest(friends.ann, friends.code).turn_count == 0
+    expect friends.latest().turn_count == 0
   })
 }
 
 test "a move decides just the errands that its button said it would" {
   play(() => {
-    (ann, bo, cy) = set_off().open_tabs()
+    [ann, bo, cy] = set_off().open_tabs() else never
     for turn, direction in directions(each("nessennesse", "sennessenne")) {
       tab = [ann, bo, cy][turn % 3]
       (promised, before) = (tab.texts(css("#stakes-{direction.name}")), tab.texts(css(".outcome")))
@@ -147,18 +147,18 @@ test "a move decides just the errands that its button said it would" {
 test "a move is made once, whatever the network does" {
   play(() => {
     friends = set_off()
-    ann = friends.ann.open_tab(friends.address())
+    ann = friends.tab_of("Ann")
     ann.set_network(each(:lost_request(1), :lost_reply(1), :repeat(5s)))
     ann.click("March east")
     wait(45s)
-    expect latest(friends.ann, friends.code).turns.size == 1 and ann.is_visible("Bo's turn")
+    expect friends.latest().turns.size == 1 and ann.is_visible("Bo's turn")
   })
 }
 
 test "a player whose move is overtaken by their other device is told so" {
   play(() => {
     friends = set_off()
-    ann = friends.ann.open_tab(friends.address())
+    ann = friends.tab_of("Ann")
     ann.set_network(:late_request(2s))
     ann.click("March south")
     friends.steer("n")
@@ -168,7 +168,7 @@ test "a player whose move is overtaken by their other device is told so" {
 
 test "after a minute, a slow player is warned and can be skipped" {
   play(() => {
-    (ann, bo, cy) = set_off().open_tabs()
+    [ann, bo, cy] = set_off().open_tabs() else never
     wait(50s)
     expect not cy.is_visible("Skip their turn")
     wait(15s)
@@ -184,7 +184,7 @@ test "a player can still move after more turns than the screen is sent" {
   play(() => {
     friends = set_off()
     friends.skip_turns(201)
-    ann = friends.ann.open_tab(friends.address())
+    ann = friends.tab_of("Ann")
     ann.click("March east")
     expect ann.is_visible("Bo's turn") and ann.count(css(".moves > span")) == 200
     expect ann.attribute(css(".order li:first-child .moves > :last-child"), "aria-label") == "east"
@@ -193,7 +193,7 @@ test "a player can still move after more turns than the screen is sent" {
 
 test "a player can cover their errands, on the map too" {
   play(() => {
-    (ann, _, _) = set_off().open_tabs()
+    [ann, _, _] = set_off().open_tabs() else never
     ann.click("Hide")
     expect ann.count(css(".errands li")) == 0 and ann.count(css(".mark")) == 0
     ann.click("Show")
@@ -215,20 +215,20 @@ test "a latecomer watches without any errands, and can't skip anyone" {
 test "a player who is reading the scores is told of their turn, and can't move blind" {
   play(() => {
     friends = set_off()
-    (_, bo, _) = friends.open_tabs()
+    [_, bo, _] = friends.open_tabs() else never
     bo.click("Scores")
     expect not bo.is_visible("Your turn")
     friends.steer("e")
     expect becomes_true(2s, () => bo.is_visible("Your turn"))
     bo.press("e")
-    expect latest(friends.bo, friends.code).turns.size == 1
+    expect latest(friends.person("Bo"), friends.code).turns.size == 1
   })
 }
 
 test "a hidden tab's title says when the turn has come" {
   play(() => {
     friends = set_off()
-    (_, bo, _) = friends.open_tabs()
+    [_, bo, _] = friends.open_tabs() else never
     bo.hide()
     wait(5m)
     friends.steer("e")
@@ -241,6 +241,6 @@ test "clicking and typing at random doesn't break the page" {
   play(() => {
     friends = set_off()
     friends.steer(each("", "eeee"))
-    friends.ann.open_tab(friends.address()).run_random_steps(40)
+    friends.tab_of("Ann").run_random_steps(40)
   })
 }

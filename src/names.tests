@@ -33,18 +33,17 @@ test "someone with a player's name is refused a seat, and changes it on the invi
     expect tab.screen().split_text(taken).list().size == 2 and tab.value("Your name") == "bo "
     tab.type("Your name", "CY")
     tab.click("Take a seat")
-    expect tab.is_visible(taken) and seen_by(friends.ann, friends.code).players.size == 3
+    expect tab.is_visible(taken) and friends.shown().players.size == 3
     wait(1s)
     tab.type("Your name", "Bo B")
     tab.click("Take a seat")
-    expect seen_by(friends.ann, friends.code).players.map(it => it.name)
-      == ["Ann", "Bo", "Cy", "Bo B"]
+    expect friends.shown().players.map(it => it.name) == ["Ann", "Bo", "Cy", "Bo B"]
   })
 }
 
 test "nobody takes the name of a player in any of their towns" {
   play(() => {
-    (bo, _) = (gather().bo, guest("Ed"))
+    (bo, _) = (gather().person("Bo"), guest("Ed"))
     bo.send(Server.seats.join(open_village(guest("Di"), "Darrington")))
     expect renaming(bo, "ANN") == taken
     expect renaming(bo, " di") == "Someone in Darrington already has this name."
@@ -54,7 +53,7 @@ test "nobody takes the name of a player in any of their towns" {
 
 test "a refused name is said to be taken in the town where it is, whichever is on the screen" {
   play(() => {
-    (bo, xi) = (gather().bo, guest("Xi"))
+    (bo, xi) = (gather().person("Bo"), guest("Xi"))
     borchester = open_village(xi, "Borchester")
     guest("Bo").send(Server.seats.join(borchester))
     tab = bo.open_tab("/towns/{borchester}")
@@ -111,7 +110,7 @@ test "when two seats and a rename race for one name, just one gets it" {
         if i < 2 {
           refusal(late[i], Server.seats.join(friends.code))
         } else {
-          renaming(friends.bo, "di ")
+          renaming(friends.person("Bo"), "di ")
         }
       })
     })

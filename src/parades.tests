@@ -13,7 +13,7 @@ with scenarios
 
 test "only the host starts a parade, with a friend, and one at a time" {
   play(() => {
-    Friends { ann, bo, code, .. } = gather()
+    Friends { people: [ann, bo, ..], code } = gather() else never
     expect refusal(ann, Server.parades.start(open_village(ann), 1))
       == "Invite at least one friend first."
     expect refusal(bo, Server.parades.start(code, 1)) == "Only the host can do that."
@@ -27,8 +27,8 @@ test "only the host starts a parade, with a friend, and one at a time" {
 
 test "only the current player can extend the parade" {
   play(() => {
-    Friends { ann, bo, cy, code } = set_off()
-    (players, stranger) = ([ann, bo, cy], joined("Mal"))
+    Friends { people: players, code } = set_off()
+    (ann, bo, stranger) = (players[0], players[1], joined("Mal"))
     for current in [0, 1, 2, 0] {
       east = Server.parades.march(next_turn(ann, code), :east)
       expect refusal(players[(current + 1) % 3], east) == "It isn't your turn."
@@ -46,15 +46,10 @@ test "only the current player can extend the parade" {
 test "in a city, even the shortest parade gives each of six players a turn" {
   play(() => {
     names: List<Text> = ["Ann", "Bo", "Cy", "Di", "Ed", "Flo"]
-    players = names.map(name => joined(name))
-    code = players[0].send(Server.towns.open("Borchester", :city, :brisk))
-    for player in players[1..] { player.send(Server.seats.join(code)) }
-    players[0].send(Server.parades.start(code, 1))
-    for player in players {
-      player.send(Server.parades.march(next_turn(player, code), :east))
-    }
-
-    parade = latest(players[5], code)
+    friends = Friends(names.map(name => joined(name)), "Borchester", :city)
+    friends.start()
+    friends.steer("eeeeee")
+    parade = latest(friends.person("Flo"), friends.code)
     expect parade.route == route_of(:city, "eeeeee") and parade.current_player is none
     expect parade.turns.map(turn => turn.player.name) == names
   })
@@ -64,7 +59,7 @@ test "a move onto the boundary or a used corner is refused, and doesn't cost the
   play(() => {
     friends = set_off()
     friends.steer("n")
-    (bo, turn) = (friends.bo, next_turn(friends.bo, friends.code))
+    (bo, turn) = (friends.person("Bo"), next_turn(friends.person("Bo"), friends.code))
     expect refusal(bo, Server.parades.march(turn, :north))
       == "The parade has to stay off the town's boundary."
     expect refusal(bo, Server.parades.march(turn, :south))
@@ -76,15 +71,16 @@ test "a move onto the boundary or a used corner is refused, and doesn't cost the
 test "a move from a stale screen is refused, even when the turn has come round again" {
   play(() => {
     friends = set_off()
-    stale = Server.parades.march(next_turn(friends.ann, friends.code), :east)
+    stale = Server.parades.march(next_turn(friends.person("Ann"), friends.code), :east)
     friends.steer("nes")
-    expect refusal(friends.ann, stale) == "The parade has moved on since then. Take another look."
+    expect refusal(friends.person("Ann"), stale)
+      == "The parade has moved on since then. Take another look."
   })
 }
 
 test "of several moves that are sent at once, just one of the current player's is made" {
   play(() => {
-    Friends { ann, bo, code, .. } = set_off()
+    Friends { people: [ann, bo, ..], code } = set_off() else never
     (turn, senders) = (next_turn(ann, code), [ann, bo])
     answers = simulate(only: [], () => {
       tasks.map_index(
@@ -100,7 +96,7 @@ test "of several moves that are sent at once, just one of the current player's i
 
 test "a move is made once, even if the server crashes or its disk fails" {
   play(() => {
-    Friends { ann, code, .. } = set_off()
+    Friends { people: [ann, ..], code } = set_off() else never
     (same_call, north) = (
       ann.with_header("idempotency-key", "first-move"),
       Server.parades.march(next_turn(ann, code), :north),
@@ -115,10 +111,10 @@ test "a parade and its errands outlast a restart" {
   play(() => {
     friends = set_off()
     friends.steer("ne")
-    before = latest(friends.cy, friends.code)
+    before = latest(friends.person("Cy"), friends.code)
     kill()
     scenarios.start([])
-    expect latest(friends.cy, friends.code) == before
+    expect latest(friends.person("Cy"), friends.code) == before
   })
 }
 
@@ -127,7 +123,7 @@ test "each player sees only their own errands, until the end shows everyone's" {
     friends = set_off()
     friends.steer("eee")
     var dealt = List<Hand?>()
-    for i, player in friends.all() {
+    for i, player in friends.people {
       marchers = latest(player, friends.code).marchers
       for j, marcher in marchers {
         expect (marcher.hand is not none) == (i == j) and marcher.points is none
@@ -138,7 +134,7 @@ test "each player sees only their own errands, until the end shows everyone's" {
 
     expect Set.of(dealt).size == 3
     friends.steer("e")
-    for player in friends.all() {
+    for player in friends.people {
       expect latest(player, friends.code).marchers.map(marcher => marcher.hand) == dealt
     }
 
@@ -154,7 +150,7 @@ test "someone who joins partway watches, and is in the next parade" {
     expect latest(di, code).marchers.all(marcher => marcher.hand is none)
     expect refusal(di, Server.parades.march(next_turn(di, code), :east)) == "It isn't your turn."
     friends.steer("eeee")
-    friends.ann.send(Server.parades.start(code, 2))
+    friends.person("Ann").send(Server.parades.start(code, 2))
     expect latest(di, code).marchers.map(marcher => marcher.player.name)
       == ["Bo", "Cy", "Di", "Ann"]
   })
@@ -162,15 +158,13 @@ test "someone who joins partway watches, and is in the next parade" {
 
 test "the first turn still moves one seat on after someone has joined or left" {
   play(() => {
-    friends = gather()
-    Friends { ann, cy, code, .. } = friends
-    cy.send(Server.seats.leave(code))
+    var friends = gather("Ann Bo")
     var leaders = List<Text>()
     for number in 1..=6 {
-      if number == 4 { cy.send(Server.seats.join(code)) }
-      if number == 6 { cy.send(Server.seats.leave(code)) }
-      ann.send(Server.parades.start(code, number))
-      leaders.push(latest(ann, code).marchers[0].player.name)
+      if number == 4 { friends.seat(joined("Cy")) }
+      if number == 6 { friends.person("Cy").send(Server.seats.leave(friends.code)) }
+      friends.start()
+      leaders.push(friends.latest().marchers[0].player.name)
       friends.steer("eeee")
     }
 
@@ -181,7 +175,7 @@ test "the first turn still moves one seat on after someone has joined or left" {
 test "nobody leaves or is removed while they're marching" {
   play(() => {
     friends = set_off()
-    Friends { ann, bo, code, .. } = friends
+    Friends { people: [ann, bo, ..], code } = friends else never
     bo_id = seen_by(ann, code).players[1].id
     too_soon = "Nobody in a parade can leave until it has ended."
     expect refusal(bo, Server.seats.leave(code)) == too_soon
@@ -194,7 +188,7 @@ test "nobody leaves or is removed while they're marching" {
 test "a turn can be skipped by another player, once its time is up" {
   (pace, time) = each((Pace.brisk, 1m), (Pace.leisurely, 24h))
   play(() => {
-    Friends { ann, cy, code, .. } = set_off(pace)
+    Friends { people: [ann, _, cy], code } = set_off(pace) else never
     skipping = Server.parades.skip_turn(next_turn(ann, code))
     scenarios.wait(time - 2s)
     expect refusal(cy, skipping) == "Their time isn't up yet."
@@ -211,7 +205,7 @@ test "a turn can be skipped by another player, once its time is up" {
 
 test "someone whom the host has removed can't come back and skip a turn" {
   play(() => {
-    Friends { ann, code, .. } = set_off()
+    Friends { people: [ann, ..], code } = set_off() else never
     mal = joined("Mal")
     mal.send(Server.seats.join(code))
     ann.send(Server.seats.remove(code, seen_by(ann, code).players[3].id))
@@ -225,7 +219,7 @@ test "someone whom the host has removed can't come back and skip a turn" {
 
 test "when a late move and a skip are sent at once, only one of them counts" {
   play(() => {
-    Friends { ann, cy, code, .. } = set_off()
+    Friends { people: [ann, _, cy], code } = set_off() else never
     turn = next_turn(ann, code)
     scenarios.wait(5m)
     attempts = [(copy ann, Server.parades.march(turn, :east)), (cy, Server.parades.skip_turn(turn))]
@@ -243,12 +237,12 @@ test "skipping turn after turn doesn't make a town's screen ever larger" {
     var sizes = List<Int>()
     for _ in 0..2 {
       friends.skip_turns(300)
-      sizes.push(friends.ann.post_call(Server.towns.show(friends.code)).body.size)
+      sizes.push(friends.person("Ann").post_call(Server.towns.show(friends.code)).body.size)
     }
 
     expect sizes[1] == sizes[0]
     friends.steer("eeee")
-    expect latest(friends.ann, friends.code).route.has_ended()
+    expect friends.latest().route.has_ended()
   })
 }
 
@@ -256,11 +250,11 @@ test "a town has no more than 20 parades" {
   play(() => {
     friends = gather()
     for number in 1..=20 {
-      friends.ann.send(Server.parades.start(friends.code, number))
+      friends.person("Ann").send(Server.parades.start(friends.code, number))
       friends.steer("eeee")
     }
 
-    expect refusal(friends.ann, Server.parades.start(friends.code, 21))
+    expect refusal(friends.person("Ann"), Server.parades.start(friends.code, 21))
       == "This town has had all 20 of its parades. Open a new one."
   })
 }

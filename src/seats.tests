@@ -11,7 +11,7 @@ with scenarios
 
 test "friends sit in the order that they joined, and only once" {
   play(() => {
-    Friends { bo, code, .. } = gather()
+    Friends { people: [_, bo, ..], code } = gather() else never
     bo.send(Server.seats.join(code))
     expect seen_by(bo, code).players.map(player => player.name) == ["Ann", "Bo", "Cy"]
   })
@@ -19,8 +19,7 @@ test "friends sit in the order that they joined, and only once" {
 
 test "the seats keep their order when someone leaves, and the parade follows it" {
   play(() => {
-    Friends { ann, bo, code, .. } = gather()
-    joined("Di").send(Server.seats.join(code))
+    Friends { people: [ann, bo, ..], code } = gather("Ann Bo Cy Di") else never
     bo.send(Server.seats.leave(code))
     expect seen_by(ann, code).players.map(player => player.name) == ["Ann", "Cy", "Di"]
     ann.send(Server.parades.start(code, 1))
@@ -30,7 +29,7 @@ test "the seats keep their order when someone leaves, and the parade follows it"
 
 test "five people race for the last three seats, and three get one" {
   play(() => {
-    Friends { ann, code, .. } = gather()
+    Friends { people: [ann, ..], code } = gather() else never
     late = ["Di", "Ed", "Flo", "Gus", "Hal"].map(name => joined(name))
     answers = simulate(only: [], () => {
       tasks.map_index(late.size, i => refusal(late[i], Server.seats.join(code)))
@@ -43,7 +42,7 @@ test "five people race for the last three seats, and three get one" {
 
 test "a player can leave, but only the host can remove someone" {
   play(() => {
-    Friends { ann, bo, cy, code } = gather()
+    Friends { people: [ann, bo, cy], code } = gather() else never
     remove_cy = Server.seats.remove(code, seen_by(ann, code).players[2].id)
     expect refusal(bo, remove_cy) == "Only the host can do that."
     ann.send(remove_cy)
@@ -57,7 +56,7 @@ test "a player can leave, but only the host can remove someone" {
 test "only the host locks the seats, and those who have one still play and leave" {
   play(() => {
     friends = set_off()
-    Friends { ann, bo, cy, code } = friends
+    Friends { people: [ann, bo, cy], code } = friends else never
     expect refusal(bo, Server.seats.set_locked(code, true)) == "Only the host can do that."
     ann.send(Server.seats.set_locked(code, true))
     expect refusal(bo, Server.seats.set_locked(code, false)) == "Only the host can do that."
@@ -70,7 +69,7 @@ test "only the host locks the seats, and those who have one still play and leave
 
 test "of those who race the lock, just the ones who were told so have a seat" {
   play(() => {
-    Friends { ann, code, .. } = gather()
+    Friends { people: [ann, ..], code } = gather() else never
     late = ["Di", "Ed"].map(name => guest(name))
     answers = simulate(only: [], () => {
       tasks.map_index(3, i => {
@@ -87,7 +86,7 @@ test "of those who race the lock, just the ones who were told so have a seat" {
 
 test "only the host can close a town" {
   play(() => {
-    Friends { ann, bo, code, .. } = gather()
+    Friends { people: [ann, bo, ..], code } = gather() else never
     expect refusal(bo, Server.towns.close(code)) == "Only the host can do that."
     ann.send(Server.towns.close(code))
     expect bo.send(Server.town_list.mine()).is_empty()

@@ -9,7 +9,7 @@ import ./users { joined, link_code }
 test "a watcher, a stranger and a visitor can't tell which errands were dealt" with scenarios {
   set_time_limit(10m)
   two_worlds.run(play, worlds => {
-    Friends { ann, bo, code, .. } = gather()
+    Friends { people: [ann, bo, ..], code } = gather() else never
     (di, mal, _) = (joined("Di"), joined("Mal"), joined("flo"))
 
     // Opening a town uses up some random numbers, so the hands depend on which comes first.

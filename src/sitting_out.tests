@@ -2,7 +2,7 @@
 import tasks
 import server/scenarios { TestClient, kill }
 import ./festivals
-import ./friends { Friends, gather, gather_two, latest, next_turn, refusal, seen_by, set_off }
+import ./friends { Friends, gather, latest, next_turn, refusal, seen_by, set_off, six_names }
 import ./main { play }
 import ./parades
 import ./rigged { play_rigged }
@@ -20,18 +20,18 @@ fn sitters(viewer: TestClient, code: Str) -> List<Text> {
 test "sitting out is a player's own choice, which outlasts a restart and goes with their seat" {
   play(() => {
     (friends, di) = (gather(), joined("Di"))
-    Friends { ann, bo, cy, code } = friends
+    Friends { people: [ann, bo, cy], code } = friends else never
     ann.send(Server.seats.set_locked(code, true))
     invitation = seen_by(di, code)
-    for _ in 0..2 { friends.sit_out(bo) }
-    for player in friends.all() { expect sitters(player, code) == ["Bo"] }
+    for _ in 0..2 { friends.sit_out("Bo") }
+    for player in friends.people { expect sitters(player, code) == ["Bo"] }
 
     // The call names nobody, so the host's is only about the host.
-    friends.deal_in(ann)
+    friends.deal_in("Ann")
     expect sitters(cy, code) == ["Bo"]
-    friends.sit_out(ann)
+    friends.sit_out("Ann")
     expect sitters(cy, code) == ["Ann", "Bo"]
-    friends.deal_in(ann)
+    friends.deal_in("Ann")
 
     expect refusal(di, Server.seats.set_sitting_out(code, true))
       == "You aren't playing in this town."
@@ -55,30 +55,29 @@ test "sitting out is a player's own choice, which outlasts a restart and goes wi
 test "one request deals a player in, however often they asked to sit out" {
   play(() => {
     friends = gather()
-    for _ in 0..7 { friends.sit_out(friends.bo) }
-    friends.deal_in(friends.bo)
-    expect sitters(friends.ann, friends.code).is_empty()
+    for _ in 0..7 { friends.sit_out("Bo") }
+    friends.deal_in("Bo")
+    expect sitters(friends.person("Ann"), friends.code).is_empty()
   })
 }
 
 test "players who choose at the same time each get their own way" {
   play(() => {
     friends = gather()
-    (players, code) = (friends.all(), friends.code)
-    friends.sit_out(friends.ann)
+    (players, code) = (friends.people, friends.code)
+    friends.sit_out("Ann")
     answers = simulate(only: [], () => {
       tasks.map_index(3, i => refusal(players[i], Server.seats.set_sitting_out(code, i > 0)))
     })
 
-    expect answers == ["", "", ""] and sitters(friends.ann, code) == ["Bo", "Cy"]
+    expect answers == ["", "", ""] and sitters(friends.person("Ann"), code) == ["Bo", "Cy"]
   })
 }
 
 test "those who sit out still fill their seats" {
   play(() => {
-    friends = gather()
-    for name in ["Di", "Ed", "Flo"] { joined(name).send(Server.seats.join(friends.code)) }
-    for player in [friends.bo, friends.cy] { friends.sit_out(player) }
+    friends = gather(six_names)
+    for name in ["Bo", "Cy"] { friends.sit_out(name) }
     expect refusal(joined("Gus"), Server.seats.join(friends.code))
       == "Every seat in this town is taken."
   })
@@ -87,8 +86,8 @@ test "those who sit out still fill their seats" {
 test "someone who sits out watches, and comes back to their place in the order" {
   play(() => {
     friends = gather()
-    Friends { ann, bo, code, .. } = friends
-    friends.sit_out(bo)
+    Friends { people: [ann, bo, ..], code } = friends else never
+    friends.sit_out("Bo")
     for _ in 0..2 {
       friends.start()
       friends.steer("eee")
@@ -102,7 +101,7 @@ test "someone who sits out watches, and comes back to their place in the order" 
       expect latest(bo, code).marchers.all(marcher => marcher.hand is not none)
     }
 
-    friends.deal_in(bo)
+    friends.deal_in("Bo")
     for _ in 0..2 {
       friends.start()
       friends.steer("eeee")
@@ -117,9 +116,9 @@ test "someone who sits out watches, and comes back to their place in the order" 
 test "neither choice changes a parade that has started" {
   play_rigged("132 00 000", () => {
     friends = set_off()
-    Friends { bo, code, .. } = friends
+    Friends { people: [_, bo, ..], code } = friends else never
     before = latest(bo, code)
-    friends.sit_out(bo)
+    friends.sit_out("Bo")
     expect latest(bo, code) == before
     expect refusal(bo, Server.seats.leave(code))
       == "Nobody in a parade can leave until it has ended."
@@ -128,7 +127,7 @@ test "neither choice changes a parade that has started" {
 
     friends.start()
     watched = latest(bo, code)
-    friends.deal_in(bo)
+    friends.deal_in("Bo")
     expect latest(bo, code) == watched
     friends.steer("eeee")
     friends.start()
@@ -141,8 +140,8 @@ test "neither choice changes a parade that has started" {
 test "a host who sits out is still the host, even once the last parade's players have all left" {
   play(() => {
     friends = gather()
-    Friends { ann, bo, cy, code } = friends
-    friends.sit_out(ann)
+    Friends { people: [ann, bo, cy], code } = friends else never
+    friends.sit_out("Ann")
     friends.start()
     friends.steer("eee")
     expect latest(ann, code).marchers.all(marcher => marcher.hand is none)
@@ -152,7 +151,7 @@ test "a host who sits out is still the host, even once the last parade's players
     for player in [bo, cy] { player.send(Server.seats.leave(code)) }
     for name in ["Di", "Ed"] { joined(name).send(Server.seats.join(code)) }
     is_back = each(false, true)
-    if is_back { friends.deal_in(ann) }
+    if is_back { friends.deal_in("Ann") }
     friends.start()
     expect friends.orders() == ["Bo Cy", if is_back { "Ann Di Ed" } else { "Di Ed" }]
   })
@@ -160,18 +159,11 @@ test "a host who sits out is still the host, even once the last parade's players
 
 test "the first turn passes over a leaver's successor who is sitting out" {
   play(() => {
-    (friends, di) = (gather(), joined("Di"))
-    Friends { ann, bo, cy, code } = friends
-    di.send(Server.seats.join(code))
-    for order in [[ann, bo, cy, di], [bo, cy, di, ann]] {
-      friends.start()
-      for player in order {
-        player.send(Server.parades.march(next_turn(player, code), :east))
-      }
-    }
-
-    bo.send(Server.seats.leave(code))
-    friends.sit_out(cy)
+    friends = gather("Ann Bo Cy Di")
+    friends.play_until(2)
+    friends.steer("eeee")
+    friends.person("Bo").send(Server.seats.leave(friends.code))
+    friends.sit_out("Cy")
     friends.start()
     expect friends.orders() == ["Ann Bo Cy Di", "Bo Cy Di Ann", "Di Ann"]
   })
@@ -179,10 +171,10 @@ test "the first turn passes over a leaver's successor who is sitting out" {
 
 test "a parade or a festival needs two players who aren't sitting out" {
   play(() => {
-    friends = gather_two()
-    Friends { ann, bo, code, .. } = friends
-    for player in [bo, copy ann] {
-      friends.sit_out(player)
+    friends = gather("Ann Bo")
+    Friends { people: [ann, ..], code } = friends else never
+    for name in ["Bo", "Ann"] {
+      friends.sit_out(name)
       for call in [Server.parades.start(code, 1), Server.festivals.start(code, 1, 1)] {
         expect refusal(ann, call) == "Two players who aren't sitting out are needed."
       }
@@ -193,10 +185,10 @@ test "a parade or a festival needs two players who aren't sitting out" {
 test "a choice that races the start is either in time for that parade, or leaves it alone" {
   play(() => {
     friends = gather()
-    Friends { ann, bo, code, .. } = friends
+    Friends { people: [ann, ..], code } = friends else never
     seen = simulate(only: [], () => {
       tasks.map_index(2, i => {
-        if i == 0 { ann.send(Server.parades.start(code, 1)) } else { friends.sit_out(bo) }
+        if i == 0 { ann.send(Server.parades.start(code, 1)) } else { friends.sit_out("Bo") }
         seen_by(ann, code)
       })
     })
@@ -213,7 +205,7 @@ test "a festival's player who sits out plays the rest of it, and is left out aft
   play_rigged("131 311 113 00", () => {
     friends = gather()
     friends.start_festival(1)
-    friends.sit_out(friends.bo)
+    friends.sit_out("Bo")
     for _ in 0..2 {
       friends.steer("eeee")
       friends.start_next()
@@ -222,22 +214,22 @@ test "a festival's player who sits out plays the rest of it, and is left out aft
     friends.steer("eeee")
     friends.start()
     expect friends.orders() == ["Ann Bo Cy", "Bo Cy Ann", "Cy Ann Bo", "Ann Cy"]
-    expect seen_by(friends.ann, friends.code).festivals[0].champions.map(it => it.name) == ["Bo"]
+    expect friends.shown().festivals[0].champions.map(it => it.name) == ["Bo"]
   })
 }
 
 test "a host who sits out runs a festival, and isn't dealt into it by coming back" {
   play(() => {
     friends = gather()
-    friends.sit_out(friends.ann)
+    friends.sit_out("Ann")
     friends.start_festival(1)
     friends.steer("eeee")
-    friends.deal_in(friends.ann)
+    friends.deal_in("Ann")
     friends.start_next()
     friends.steer("eeee")
     friends.start()
     expect friends.orders() == ["Bo Cy", "Cy Bo", "Ann Bo Cy"]
-    festival = seen_by(friends.ann, friends.code).festivals[0]
+    festival = friends.shown().festivals[0]
     expect festival.stage is :finished
     expect festival.lines.map(line => line.tally.player.name).sorted() == ["Bo", "Cy"]
   })

@@ -1,7 +1,7 @@
 // Sitting out, through the page.
 import test_tabs { BrowserTab, css }
 import server/scenarios { kill, wait }
-import ./friends { gather, gather_two, set_off }
+import ./friends { gather, set_off, six_names }
 import ./main { play }
 import ./screens { banner, notices, rows }
 import ./seats
@@ -23,7 +23,7 @@ fn marked(tab: BrowserTab) -> List<Text> {
 test "someone who sits out reads why they're watching, and is promised no parade" {
   play(() => {
     friends = gather()
-    (ann, bo, _) = friends.open_tabs()
+    [ann, bo, _] = friends.open_tabs() else never
     bo.click("Sit out")
     expect notices(bo) == [watching] and not bo.is_visible("Sit out")
     expect marked(ann) == ["Bo"] and marked(bo) == ["Bo (you)"]
@@ -44,7 +44,7 @@ test "someone who sits out reads why they're watching, and is promised no parade
 test "a marcher who sits out plays on, and one who comes back partway still watches" {
   play(() => {
     friends = set_off()
-    bo = friends.bo.open_tab(friends.address())
+    bo = friends.tab_of("Bo")
     bo.click("Sit out")
     expect notices(bo)
       == ["You're sitting out once this parade ends. Until then, you still take your turns."]
@@ -67,7 +67,7 @@ test "a marcher who sits out plays on, and one who comes back partway still watc
 test "a host who sits out behind locked seats is marked for players, and not for an outsider" {
   play(() => {
     friends = gather()
-    (ann, bo, _) = friends.open_tabs()
+    [ann, bo, _] = friends.open_tabs() else never
     di = joined("Di").open_tab(friends.address())
     ann.click("Lock the seats")
     ann.click("Sit out")
@@ -87,16 +87,16 @@ test "a host who sits out behind locked seats is marked for players, and not for
 
 test "the host is told that two players who aren't sitting out are needed" {
   play(() => {
-    friends = gather_two()
-    ann = friends.ann.open_tab(friends.address())
-    friends.sit_out(friends.bo)
+    friends = gather("Ann Bo")
+    ann = friends.tab_of("Ann")
+    friends.sit_out("Bo")
     expect notices(ann) == ["Two players who aren't sitting out are needed."]
     expect not ann.is_visible("Start the parade") and not ann.is_visible("Start a festival")
-    friends.deal_in(friends.bo)
+    friends.deal_in("Bo")
     expect notices(ann).is_empty() and ann.is_visible("Start the parade")
 
     // One friend wouldn't be enough for a host who is sitting out.
-    friends.bo.send(Server.seats.leave(friends.code))
+    friends.person("Bo").send(Server.seats.leave(friends.code))
     ann.click("Sit out")
     expect notices(ann) == ["Two players who aren't sitting out are needed.", watching]
   })
@@ -104,9 +104,8 @@ test "the host is told that two players who aren't sitting out are needed" {
 
 test "a town is full even if two of its six are sitting out" {
   play(() => {
-    friends = gather()
-    for name in ["Di", "Ed", "Flo"] { joined(name).send(Server.seats.join(friends.code)) }
-    for player in [friends.bo, friends.cy] { friends.sit_out(player) }
+    friends = gather(six_names)
+    for name in ["Bo", "Cy"] { friends.sit_out(name) }
     gus = joined("Gus").open_tab(friends.address())
     expect gus.is_visible("All 6 seats are taken. You can join here if one comes free.")
   })
@@ -118,8 +117,8 @@ test "a festival's length and its table leave out whoever is sitting out" {
     friends = gather()
     friends.play_until(16)
     friends.steer("eeee")
-    friends.sit_out(friends.cy)
-    (ann, _, cy) = friends.open_tabs()
+    friends.sit_out("Cy")
+    [ann, _, cy] = friends.open_tabs() else never
     ann.type(css("[name=rounds]"), "2 rounds, with 4 parades")
     ann.click("Start a festival")
     expect banner(cy) == "Festival: parade 1 of 4" and friends.orders()[16] == "Bo Ann"
@@ -137,9 +136,9 @@ test "a festival's length and its table leave out whoever is sitting out" {
 test "during a festival, those who sit out are told whether they're still in it" {
   play(() => {
     friends = gather()
-    friends.sit_out(friends.cy)
+    friends.sit_out("Cy")
     friends.start_festival(1)
-    (_, bo, cy) = friends.open_tabs()
+    [_, bo, cy] = friends.open_tabs() else never
     bo.click("Sit out")
     still_in =
       "You're sitting out once this festival is over. Until then, you're still in all its parades."

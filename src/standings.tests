@@ -1,10 +1,9 @@
 import test_tabs { css }
 import server/scenarios { wait }
 import ../share/route { route_of }
-import ./friends { next_turn, open_village, refusal, set_off }
+import ./friends { gather, set_off }
 import ./main { play }
 import ./parade_view { Marcher }
-import ./parades
 import ./screens { points_due, winding_route }
 import ./seats
 import ./users { guest, joined }
@@ -14,12 +13,12 @@ with scenarios, test_tabs
 test "the standings add up the parades that have ended, even for someone who has left" {
   play(() => {
     friends = set_off()
-    (ann, bo, cy) = friends.open_tabs()
+    [ann, bo, cy] = friends.open_tabs() else never
     var rounds = List<List<Int>>()
     for number in 1..=3 {
       rounds.push([ann, bo, cy].map(points_due))
       friends.steer(winding_route)
-      if number == 3 { friends.cy.send(Server.seats.leave(friends.code)) }
+      if number == 3 { friends.person("Cy").send(Server.seats.leave(friends.code)) }
       wait(2s)
       ann.click("Start the next parade")
       wait(2s)
@@ -43,21 +42,16 @@ test "the standings add up the parades that have ended, even for someone who has
 test "everyone's standing can be read, in a town that many have passed through" {
   set_time_limit(120s)
   play(() => {
-    ann = joined("Ann")
-    code = open_village(ann)
+    var friends = gather("Ann")
     for number in 1..=5 {
       guests = List.filled_by(5, i => guest("Guest{number}{i}"))
-      for visitor in guests { visitor.send(Server.seats.join(code)) }
-      ann.send(Server.parades.start(code, number))
-      for _ in 0..4 {
-        east = Server.parades.march(next_turn(ann, code), :east)
-        expect (guests + [ann]).any(player => refusal(player, east) == "")
-      }
-
-      for visitor in guests { visitor.send(Server.seats.leave(code)) }
+      for visitor in guests { friends.seat(visitor) }
+      friends.start()
+      friends.steer("eeee")
+      for visitor in guests { visitor.send(Server.seats.leave(friends.code)) }
     }
 
-    tab = ann.open_tab("/towns/{code}?section=scores")
+    tab = friends.person("Ann").open_tab("{friends.address()}?section=scores")
     name_cells = css(".standings tbody tr > :first-child")
     var names = tab.texts(name_cells)
     tab.click("Next page")
@@ -69,7 +63,7 @@ test "everyone's standing can be read, in a town that many have passed through" 
 test "a player can look back at a parade once it has ended, and a stranger can't" {
   play(() => {
     friends = set_off()
-    (ann, _, _) = friends.open_tabs()
+    [ann, _, _] = friends.open_tabs() else never
     ann.click("Scores")
     expect ann.is_visible("Scores will be here once a parade has reached the eastern edge.")
     friends.steer("neeee")

@@ -7,8 +7,8 @@ import ./users { joined }
 test "a player's towns say what's going on, with their turn first" with scenarios, test_tabs {
   play(() => {
     friends = set_off()
-    _ = open_village(friends.ann, "Abbey End")
-    tab = friends.ann.open_tab("/")
+    _ = open_village(friends.person("Ann"), "Abbey End")
+    tab = friends.person("Ann").open_tab("/")
     expect tab.texts(css(".tile h3")) == ["Ambridge", "Abbey End"]
     expect tab.texts(css(".tile p")) == ["Ann, Bo, Cy", "Ann"]
     expect tab.texts(css(".tile .badge")) == ["Your turn", "Gathering"]
