@@ -156,6 +156,39 @@ test "each parade's end shows the table, and the scores keep it with the title" 
   })
 }
 
+test "the scores list a festival that's under way, and its unfinished parade can't be looked back at" {
+  play_rigged("321 333", () => {
+    friends = gather()
+    friends.start_festival(1)
+    friends.steer("eeee")
+    friends.start_next()
+    bo = friends.tab_of("Bo")
+    bo.click("Scores")
+    expect bo.texts(css(".listed-festival hgroup > *"))
+      == ["Festival 1 Parades 1 to 2", "Under way."]
+    expect bo.texts(css(".festival-table th")) == ["Player", "Points", "Wins", "#1"]
+    expect rows(bo) == ["1 Ann 3 1 3", "2 Bo 2 0 2", "3 Cy 1 0 1"]
+    for number in [2, 3] {
+      bo.visit("{friends.address()}/parades/{number}")
+      expect bo.is_visible("Only this town's players can look back at a parade, once it has ended.")
+      expect bo.count(css(".errands li")) == 0
+    }
+  })
+}
+
+test "the scores list a festival in which nobody scored as finished, with no champion" {
+  play_rigged("00 00", () => {
+    friends = gather("Ann Bo")
+    friends.play_festival(1)
+    bo = friends.tab_of("Bo")
+    bo.click("Scores")
+    expect bo.texts(css(".listed-festival hgroup > p")) == ["Finished, with no champion."]
+    expect rows(bo) == ["1 Ann 0 0 0 0", "1 Bo 0 0 0 0"]
+    expect rows(bo, ".standings") == ["Ann 2 0 0 0", "Bo 2 0 0 0"]
+    expect bo.texts(css(".tile p")) == ["Nobody's errands came true", "Nobody's errands came true"]
+  })
+}
+
 // Ann, Bo, Cy, Di, Ed and Flo have just ended their town's first parade.
 fn six_after_a_parade(is_festival: Bool) -> Friends {
   friends = gather_guests(six_names)

@@ -5,10 +5,11 @@ import tasks
 import test_tabs { open_tab }
 import server/scenarios { TestClient, anonymous, wait }
 import ./account
-import ./friends { gather, open_village, refusal, seen_by }
+import ./friends { Friends, gather, gather_guests, open_village, refusal, seen_by }
 import ./main { play }
+import ./screens { seated }
 import ./seats
-import ./users { guest }
+import ./users { guest, is_signed_in }
 
 with scenarios, test_tabs
 
@@ -73,6 +74,35 @@ test "a refused name is said to be taken in the town where it is, whichever is o
     tab.click("Save name")
     expect tab.is_visible("Someone in Borchester already has this name.")
     expect bo.send(Server.account.my_name()) == "Bob"
+  })
+}
+
+test "a name that's entered on an invitation is saved, even if the seat is refused" {
+  play(() => {
+    (ambridge, borchester) = (gather("Ann Bo"), Friends([guest("Xi"), guest("Bo")], "Borchester"))
+    tab = ambridge.person("Bo").open_tab(borchester.address())
+    tab.click("Take a seat")
+    wait(1s)
+    tab.type("Your name", "xi")
+    tab.click("Take a seat")
+    expect tab.is_visible("Someone in Borchester already has this name.")
+    expect borchester.seated() == "Xi Bo" and ambridge.seated() == "Ann xi"
+  })
+}
+
+test "a guest who signs out keeps their seat and their name" {
+  play(() => {
+    friends = gather_guests()
+    bo = friends.person("Bo").open_tab("/account")
+    bo.click("Sign out")
+    bo.click("Leave for good")
+    expect not is_signed_in(friends.person("Bo"))
+    ann = friends.tab_of("Ann")
+    expect seated(ann) == "Ann (you), Bo, Cy" and ann.is_visible("Remove Bo")
+
+    newcomer = guest("bo").open_tab(friends.address())
+    newcomer.click("Take a seat")
+    expect newcomer.is_visible(taken) and friends.seated() == "Ann Bo Cy"
   })
 }
 

@@ -172,6 +172,18 @@ test "the first turn still moves one seat on after someone has joined or left" {
   })
 }
 
+test "leaving and sitting down again can pass over the next player's first turn" {
+  play(() => {
+    friends = gather()
+    friends.play_until(2)
+    friends.steer("eeee")
+    friends.person("Bo").send(Server.seats.leave(friends.code))
+    friends.person("Bo").send(Server.seats.join(friends.code))
+    friends.start()
+    expect friends.orders() == ["Ann Bo Cy", "Bo Cy Ann", "Ann Cy Bo"]
+  })
+}
+
 test "nobody leaves or is removed while they're marching" {
   play(() => {
     friends = set_off()

@@ -4,9 +4,9 @@ import test_tabs { BrowserTab, css }
 import server/scenarios { wait }
 import ./festival_view { FestivalView }
 import ./festivals { Withdrawal }
-import ./friends { Friends, gather_guests }
+import ./friends { Friends, gather_guests, withdrawal }
 import ./main { play }
-import ./screens { banner, rows }
+import ./screens { banner, rows, seated }
 import ./seats
 
 with scenarios, test_tabs
@@ -121,6 +121,27 @@ test "a late answer holds only for the festival that it was about" {
     expect friends.seated() == if has_another_begun { "Ann Bo Cy Di" } else { "Ann Cy Di" }
     expect withdrawn(friends).is_empty()
     expect news(friends).contains("parade 1 of 4 has ended") == has_another_begun
+  })
+}
+
+test "removing someone who has withdrawn meanwhile is no error, and costs nothing more" {
+  play(() => {
+    friends = gather_guests()
+    begin_festival(friends)
+    Buttons { tab, give_up, accept, .. } = buttons_for(friends, "Bo", is_removed: true)
+    tab.set_network(:offline)
+    friends.person("Bo").send(Server.seats.leave(friends.code, agreed: withdrawal))
+    tab.click(give_up)
+    tab.click(accept)
+    tab.set_network(:ok)
+    wait(10s)
+    expect seated(tab) == "Ann (you), Cy"
+    expect banner(tab) == "Festival: parade 1 of 2 has ended. Cy goes first next."
+
+    // With no refusal, the page reads just as a fresh one does.
+    shown = tab.screen()
+    tab.reload()
+    expect tab.screen() == shown
   })
 }
 
