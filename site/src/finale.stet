@@ -3,7 +3,7 @@ import icons { Icon }
 import ../../share/route { Route, Side }
 import ../../src/parade_view { Marcher, ParadeView }
 import ./errand_list { ErrandList }
-import ./lobby { PlayerName }
+import ./player_name { PlayerName }
 import ./town_map { TownMap }
 
 // `children` say what happens next.

@@ -5,9 +5,10 @@ import ../../share/route { Route }
 import ../../src/parade_view { ParadeView, TurnTaken }
 import ../../src/town_view { TownView }
 import ./errand_list { ErrandList }
-import ./festival_controls { Watching }
-import ./lobby { PlayerName }
-import ./sitting_out { are_you_sitting_out, SitOut }
+import ./player_name { PlayerName }
+import ./promises { Watching }
+import ./sitting_out { SitOut }
+import ./town_facts { are_you_sitting_out }
 import ./town_map { TownMap }
 import ./turn_bar { TurnBar, arrow_of, is_your_turn }
 

@@ -1,10 +1,10 @@
 // A look back at a parade that has ended.
 import icons { Icon }
 import ../../src/towns
-import ./festival_controls { festival_of }
 import ./festival_scores { FestivalTable }
 import ./finale { Finale }
 import ./layout { Shell }
+import ./town_facts { festival_of }
 
 view PastParadeScreen(code: Text, number: Int) at "/towns/{code}/parades/{number}" in Shell {
   live town = await Server.towns.show(code)

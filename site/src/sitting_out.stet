@@ -2,17 +2,7 @@
 import icons { Icon }
 import ../../src/seats
 import ../../src/town_view { Player, TownView }
-import ./festival_controls { open_festival_of }
-import ./lobby { is_marching }
-
-pub fn are_you_sitting_out(town: TownView) -> Bool {
-  town.players.any(player => player.is_you and town.sitting_out.has(player.id))
-}
-
-// How many players a single parade or a festival would take, if it started now.
-pub fn playing_count(town: TownView) -> Int {
-  town.players.count(player => not town.sitting_out.has(player.id))
-}
+import ./town_facts { is_marching, open_festival_of }
 
 pub view SitOut(town: TownView) {
   you = town.players.first_where(player => player.is_you) else return

@@ -8,17 +8,20 @@ import ../../src/parade_view { ParadeView }
 import ../../src/town_view { TownView }
 import ../../src/towns
 import ./festival_banner { FestivalBanner }
-import ./festival_controls { festival_of }
 import ./festival_scores { FestivalTable }
+import ./finale { Finale }
 import ./idle_warning { IdleWarning }
+import ./invitation { Invitation }
 import ./layout { Shell }
-import ./lobby { Invitation, JoinCard, SeatList, StartButton }
+import ./link_card { LinkCard }
 import ./marching { Marching }
 import ./scores { Scores }
+import ./seat_list { SeatList }
 import ./sitting_out { SitOut }
+import ./start_controls { StartControls }
+import ./town_facts { festival_of }
 import ./town_map { TownMap }
 import ./turn_bar { is_your_turn, steer_by_key }
-import ./finale { Finale }
 
 table Section | label: Str {
   parade      | "Parade"
@@ -93,7 +96,7 @@ view SectionBody(section: Section, town: TownView, parade: ParadeView) {
   match section {
     :parade if parade.route.has_ended() => <div class="stack">
       <Finale parade={parade} key={parade.number}>
-        <StartButton town={town}/><SitOut town={town}/>
+        <StartControls town={town}/><SitOut town={town}/>
       </Finale>
       if festival_of(town, parade.number) is some(festival) {
         <h2>"The festival's table"</h2>
@@ -105,7 +108,7 @@ view SectionBody(section: Section, town: TownView, parade: ParadeView) {
     :players => <div class="with-sidebar">
       <SeatList town={town}/>
       <aside class="stack">
-        <SitOut town={town}/><Invitation code={town.code} is_locked={town.is_locked}/>
+        <SitOut town={town}/><LinkCard code={town.code} is_locked={town.is_locked}/>
       </aside>
     </div>
   }
@@ -116,10 +119,10 @@ view Gathering(town: TownView, my_name: UserName) {
     <TownMap route={Route(town.grid)}/>
     <aside class="stack first-on-phone">
       if town.role is :outsider {
-        <JoinCard town={town} my_name={my_name}/>
+        <Invitation town={town} my_name={my_name}/>
       } else {
-        <Invitation code={town.code} is_locked={town.is_locked}/>
-        <StartButton town={town}/>
+        <LinkCard code={town.code} is_locked={town.is_locked}/>
+        <StartControls town={town}/>
         <SitOut town={town}/>
       }
       <SeatList town={town}/>

@@ -1,0 +1,45 @@
+// Leaving a town or removing a player, and asking first if that would withdraw them from a
+// festival.
+import widgets/dialog
+import ../../share/limits { min_players }
+import ../../src/festivals { Withdrawal }
+import ../../src/seats
+import ../../src/town_view { Player, TownView }
+import ./town_facts { open_festival_of }
+
+// The server is sent just what the question said, and refuses if the cost has since grown.
+pub fn give_up_seat(town: TownView, player: Player) {
+  cost = withdrawal_of(town, player)
+  if cost is some(withdrawal) {
+    if not await agrees_to_withdraw(withdrawal, player) { return }
+  }
+
+  if player.is_you {
+    await Server.seats.leave(town.code, agreed: cost)
+  } else {
+    await Server.seats.remove(town.code, player.id, agreed: cost)
+  }
+}
+
+// What giving up this player's seat would cost, as far as the page knows.
+fn withdrawal_of(town: TownView, player: Player) -> Withdrawal? {
+  festival = try open_festival_of(town, player)
+  remaining = festival.lines.count(line => line.place is not none)
+  Withdrawal { first_parade: festival.first_parade, calls_it_off: remaining <= min_players }
+}
+
+// Asks the player who is leaving, or the host who is removing them.
+fn agrees_to_withdraw(withdrawal: Withdrawal, player: Player) -> Bool {
+  (question, who, accept, decline) = if player.is_you {
+    ("Leave this town?", "You", "Leave and withdraw", "Stay")
+  } else {
+    ("Remove {player.name}?", "They", "Remove them", "Keep them")
+  }
+
+  var detail = "{who}'d withdraw from the festival for good, and couldn't be champion."
+  if withdrawal.calls_it_off {
+    detail += " With only one player left, it would be called off."
+  }
+
+  await dialog.confirm(question, detail, accept: accept, decline: decline, is_destructive: true)
+}

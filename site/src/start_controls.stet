@@ -1,0 +1,94 @@
+// What comes next between parades: the host starts a parade or a festival, or goes on with one.
+import icons { Icon }
+import widgets/dialog
+import ../../share/limits { max_rounds, min_players }
+import ../../src/festival_view { FestivalView }
+import ../../src/festivals
+import ../../src/parades
+import ../../src/town_view { TownView }
+import ./promises { Watching }
+import ./town_facts { are_you_sitting_out, playing_count }
+
+pub view StartControls(town: TownView) {
+  number = town.parades.size + 1
+  what = if number == 1 { "the parade" } else { "the next parade" }
+
+  if town.festivals.last() is some(festival) and festival.stage is :resting(_) {
+    <NextInFestival town={town} festival={festival}/>
+  } else if not town.has_parades_left {
+    <p class="waiting">"That was this town's last parade. Open a new town to play on."</p>
+  } else if town.role is not :host {
+    if not are_you_sitting_out(town) {
+      <p class="waiting">"Waiting for {town.host.name} to start {what}."</p>
+    }
+  } else if town.players.size < min_players and not are_you_sitting_out(town) {
+    <p class="waiting">"You can start once a friend has taken a seat."</p>
+  } else if playing_count(town) < min_players {
+    <p class="waiting">"Two players who aren't sitting out are needed."</p>
+  } else {
+    <button class="primary" on.click={await Server.parades.start(town.code, number)}>
+      <Icon name={icons.drum}/>"Start {what}"
+    </button>
+    <FestivalForm town={town}/>
+  }
+}
+
+view FestivalForm(town: TownView) {
+  <form
+    class="card festival-form"
+    on.submit={await Server.festivals.start(town.code, town.parades.size + 1, form)}
+  >
+    <h2>"Or play a festival"</h2>
+    <label>
+      "Rounds"
+      <select name="rounds" value="1">
+        for rounds in 1..=max_rounds {
+          <option value="{rounds}">
+            "{rounds.with_noun("round", "rounds")}, with {rounds * playing_count(town)} parades"
+          </option>
+        }
+      </select>
+      <small>"Everyone goes first once per round, and the top player is champion."</small>
+    </label>
+    <button><Icon name={icons.trophy}/>"Start a festival"</button>
+  </form>
+}
+
+// What happens next, between a festival's parades.
+view NextInFestival(town: TownView, festival: FestivalView) {
+  next = "parade {festival.started + 1} of {festival.length}"
+  is_playing = festival.lines.any(line => line.tally.player.is_you and line.place is not none)
+
+  if town.role is :host {
+    <button
+      class="primary"
+      on.click={await Server.festivals.start_next(town.code, town.parades.size + 1)}
+    >
+      <Icon name={icons.drum}/>"Start {next}"
+    </button>
+    <button class="call-off" on.click={call_off(town.code, festival.first_parade)}>
+      "Call off the festival"
+    </button>
+  } else {
+    <p class="waiting">"Waiting for {town.host.name} to start {next}."</p>
+  }
+  if not is_playing and town.festival_notice is some(notice) {
+    <Watching town={town} notice={notice}/>
+  }
+}
+
+// This is outside the view, which goes as soon as the festival is over.
+action call_off(code: Text, first_parade: Int) {
+  skip if running
+
+  detail = "It will have no champion. The points so far stay in the standings."
+  if await dialog.confirm(
+    "Call off the festival?",
+    detail,
+    accept: "Call it off",
+    decline: "Play on",
+    is_destructive: true,
+  ) {
+    await Server.festivals.call_off(code, first_parade)
+  }
+}

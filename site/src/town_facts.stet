@@ -1,0 +1,35 @@
+// What the page works out from a town as the server sends it.
+import ../../src/festival_view { FestivalView }
+import ../../src/town_view { Player, TownView }
+
+// ## Players
+
+pub fn is_marching(town: TownView, player: Player) -> Bool {
+  parade = town.parades.last() else return false
+  not parade.route.has_ended() and parade.marchers.any(marcher => marcher.player.id == player.id)
+}
+
+pub fn are_you_sitting_out(town: TownView) -> Bool {
+  town.players.any(player => player.is_you and town.sitting_out.has(player.id))
+}
+
+// How many players a single parade or a festival would take, if it started now.
+pub fn playing_count(town: TownView) -> Int {
+  town.players.count(player => not town.sitting_out.has(player.id))
+}
+
+// ## Festivals
+
+// The festival that the parade with this number is part of, if any.
+pub fn festival_of(town: TownView, number: Int) -> read FestivalView? {
+  town.festivals.first_where(it => it.first_parade <= number < it.first_parade + it.started)
+}
+
+// The festival that has parades yet to start, if this player remains in it.
+pub fn open_festival_of(town: TownView, player: Player) -> read FestivalView? {
+  town.festivals.first_where(festival => {
+    festival.stage is not :called_off
+      and festival.started < festival.length
+      and festival.lines.any(line => line.tally.player.id == player.id and line.place is not none)
+  })
+}
