@@ -1,7 +1,7 @@
 // What a newcomer or a watcher is promised, word for word.
 import test_tabs { BrowserTab, css }
 import server/scenarios { wait }
-import ./friends { gather }
+import ./friends { gather, set_off }
 import ./main { play }
 import ./screens { notices }
 import ./seats
@@ -15,6 +15,16 @@ const under_way = "A festival is under way, and anyone who sits down now watches
 fn invitation(tab: BrowserTab) -> List<Text> {
   wait(2s)
   tab.texts(css("aside > .card:first-child :is(p, button)"))
+}
+
+test "a newcomer to a single parade is promised the next" {
+  play(() => {
+    di = joined("Di").open_tab(set_off().address())
+    expect invitation(di)
+      == ["Take a seat, and you'll be dealt into Ann's next parade.", "Take a seat"]
+    di.click("Take a seat")
+    expect notices(di) == ["You're watching this parade, and will be dealt into the next."]
+  })
 }
 
 test "during a festival, a locked or full town offers a newcomer no seat and no parade" {

@@ -6,9 +6,8 @@ import ../../src/parade_view { ParadeView, TurnTaken }
 import ../../src/town_view { TownView }
 import ./errand_list { ErrandList }
 import ./player_name { PlayerName }
-import ./promises { Watching }
+import ./promises
 import ./sitting_out { SitOut }
-import ./town_facts { are_you_sitting_out }
 import ./town_map { TownMap }
 import ./turn_bar { TurnBar, arrow_of, is_your_turn }
 
@@ -32,12 +31,8 @@ pub view Marching(town: TownView, parade: ParadeView) {
     <aside class="stack">
       if @hand is some(errands) {
         <SecretErrands errands={errands} route={parade.route}/>
-      } else if town.festival_notice is some(notice) and town.has_parades_left {
-        <Watching town={town} notice={notice}/>
-      } else if not town.has_parades_left {
-        <p class="waiting">"You're watching this parade, which is the town's last."</p>
-      } else if not are_you_sitting_out(town) {
-        <p class="waiting">"You're watching this parade, and will be dealt into the next."</p>
+      } else if promises.to_watcher(town) is some(sentence) {
+        <p class="waiting">{sentence}</p>
       }
       <SitOut town={town}/>
       <OrderOfPlay parade={parade}/>

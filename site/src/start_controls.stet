@@ -6,28 +6,29 @@ import ../../src/festival_view { FestivalView }
 import ../../src/festivals
 import ../../src/parades
 import ../../src/town_view { TownView }
-import ./promises { Watching }
-import ./town_facts { are_you_sitting_out, playing_count }
+import ./promises
+import ./town_facts { are_you_sitting_out, next_parade_in, playing_count, resting_festival }
 
 pub view StartControls(town: TownView) {
-  number = town.parades.size + 1
-  what = if number == 1 { "the parade" } else { "the next parade" }
-
-  if town.festivals.last() is some(festival) and festival.stage is :resting(_) {
-    <NextInFestival town={town} festival={festival}/>
-  } else if not town.has_parades_left {
-    <p class="waiting">"That was this town's last parade. Open a new town to play on."</p>
-  } else if town.role is not :host {
-    if not are_you_sitting_out(town) {
-      <p class="waiting">"Waiting for {town.host.name} to start {what}."</p>
+  if town.role is :host {
+    if resting_festival(town) is some(festival) {
+      <NextInFestival town={town} festival={festival}/>
+    } else if town.has_parades_left {
+      <ParadeOrFestival town={town}/>
     }
-  } else if town.players.size < min_players and not are_you_sitting_out(town) {
+  }
+  for sentence in promises.between_parades(town) { <p class="waiting">{sentence}</p> }
+}
+
+view ParadeOrFestival(town: TownView) {
+  // One friend wouldn't be enough for a host who is sitting out.
+  if town.players.size < min_players and not are_you_sitting_out(town) {
     <p class="waiting">"You can start once a friend has taken a seat."</p>
   } else if playing_count(town) < min_players {
     <p class="waiting">"Two players who aren't sitting out are needed."</p>
   } else {
-    <button class="primary" on.click={await Server.parades.start(town.code, number)}>
-      <Icon name={icons.drum}/>"Start {what}"
+    <button class="primary" on.click={await Server.parades.start(town.code, town.parades.size + 1)}>
+      <Icon name={icons.drum}/>"Start {next_parade_in(town)}"
     </button>
     <FestivalForm town={town}/>
   }
@@ -54,27 +55,16 @@ view FestivalForm(town: TownView) {
   </form>
 }
 
-// What happens next, between a festival's parades.
 view NextInFestival(town: TownView, festival: FestivalView) {
-  next = "parade {festival.started + 1} of {festival.length}"
-  is_playing = festival.lines.any(line => line.tally.player.is_you and line.place is not none)
-
-  if town.role is :host {
-    <button
-      class="primary"
-      on.click={await Server.festivals.start_next(town.code, town.parades.size + 1)}
-    >
-      <Icon name={icons.drum}/>"Start {next}"
-    </button>
-    <button class="call-off" on.click={call_off(town.code, festival.first_parade)}>
-      "Call off the festival"
-    </button>
-  } else {
-    <p class="waiting">"Waiting for {town.host.name} to start {next}."</p>
-  }
-  if not is_playing and town.festival_notice is some(notice) {
-    <Watching town={town} notice={notice}/>
-  }
+  <button
+    class="primary"
+    on.click={await Server.festivals.start_next(town.code, town.parades.size + 1)}
+  >
+    <Icon name={icons.drum}/>"Start {next_parade_in(town)}"
+  </button>
+  <button class="call-off" on.click={call_off(town.code, festival.first_parade)}>
+    "Call off the festival"
+  </button>
 }
 
 // This is outside the view, which goes as soon as the festival is over.

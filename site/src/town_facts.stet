@@ -1,8 +1,14 @@
 // What the page works out from a town as the server sends it.
+import ../../share/limits { max_players }
 import ../../src/festival_view { FestivalView }
 import ../../src/town_view { Player, TownView }
 
 // ## Players
+
+// Whether a newcomer could sit down now.
+pub fn has_free_seat(town: TownView) -> Bool {
+  not town.is_locked and town.players.size < max_players
+}
 
 pub fn is_marching(town: TownView, player: Player) -> Bool {
   parade = town.parades.last() else return false
@@ -18,7 +24,22 @@ pub fn playing_count(town: TownView) -> Int {
   town.players.count(player => not town.sitting_out.has(player.id))
 }
 
-// ## Festivals
+// ## Parades and festivals
+
+// What the next parade is called, after "Start" or "Waiting for Ann to start".
+pub fn next_parade_in(town: TownView) -> Text {
+  if resting_festival(town) is some(festival) {
+    return "parade {festival.started + 1} of {festival.length}"
+  }
+
+  if town.parades.is_empty() { "the parade" } else { "the next parade" }
+}
+
+// The festival that's between two of its parades, if one is.
+pub fn resting_festival(town: TownView) -> read FestivalView? {
+  latest = try town.festivals.last()
+  if latest.stage is :resting(_) { latest } else { none }
+}
 
 // The festival that the parade with this number is part of, if any.
 pub fn festival_of(town: TownView, number: Int) -> read FestivalView? {
