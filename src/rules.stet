@@ -1,116 +1,30 @@
-// The tests that `State.rules` applies to each row that changes. `actor` made the change. `was` is
-// none for a row that's being added, and `now` is none for one that's being removed.
+// The check for each rule in `State.rules`, under the same name and heading and in the same order.
+// They keep their own numbers and arithmetic, so that a slip in a mutation isn't repeated here.
+//
+// Each is asked about one row that `actor` changed at `time`. `was` is none for a row that's being
+// added, and `now` is none for one that's being removed.
 import server/private_rows { Private }
+import server/saved_state
 import ../share/errand { Hand }
-import ../share/player_name { names_match }
+import ../share/player_name { is_legible, names_match }
 import ../share/limits { max_parades }
 import ./festival { Festival }
 import ./parade { Parade, Turn }
 import ./state { GuestChecks, HandKey, Names, ParadeKey, State, UserName }
 import ./town { Town }
 
-// ## Towns
-
-pub fn host_decides(actor: Str, was: Town?, now: Town?) -> Bool {
-  town = was else return now?.host == actor
-  town.host == actor or now?.host == town.host
-}
-
-pub fn deletes_idle(time: Moment, was: Town?, now: Town?) -> Bool {
-  now is none and was?.expires is some(expires) and expires <= time
-}
-
-pub fn host_sets_up(actor: Str, was: Town?, now: Town?) -> Bool {
-  (some(earlier), some(later)) = (was, now) else return true
-  earlier.host == actor
-    or (later.name == earlier.name and later.grid == earlier.grid and later.pace == earlier.pace)
-}
-
-pub fn seats_only(actor: Str, was: Town?, now: Town?) -> Bool {
-  town = now else return true
-  town.players.all(id => id == actor or has_seat(was, id))
-}
-
-pub fn host_locks(actor: Str, was: Town?, now: Town?) -> Bool {
-  later = now else return true
-  earlier = was else return not later.is_locked
-  earlier.host == actor or later.is_locked == earlier.is_locked
-}
-
-pub fn respects_lock(was: Town?, now: Town?) -> Bool {
-  (some(earlier), some(later)) = (was, now) else return true
-  not (earlier.is_locked or later.is_locked) or later.players.all(id => earlier.players.has(id))
-}
-
-pub fn unseats_only(actor: Str, was: Town?, now: Town?) -> Bool {
-  town = was else return true
-  town.players.all(id => id == actor or has_seat(now, id))
-}
-
-pub fn keeps_seat_order(was: Town?, now: Town?) -> Bool {
-  (some(earlier), some(later)) = (was, now) else return true
-  every seat, id in later.players {
-    every ahead in 0..seat { not sat_before(earlier.players, id, later.players[ahead]) }
-  }
-}
-
-// Anyone who isn't in `seats` is a newcomer, and comes after all who are.
-fn sat_before(seats: [Text], first: Text, second: Text) -> Bool {
-  (seats.find(first) else seats.size) < (seats.find(second) else seats.size)
-}
-
-// A choice goes with its seat, so this is only about those who have one afterwards.
-pub fn sits_out_only(actor: Str, was: Town?, now: Town?) -> Bool {
-  town = now else return true
-  town.players.all(id => id == actor or town.sitting_out.has(id) == is_sitting_out(was, id))
-}
-
-fn is_sitting_out(town: Town?, id: Text) -> Bool {
-  town is some(found) and found.sitting_out.has(id)
-}
-
-// Every town has a time, which only play postpones. One that an earlier release saved is given its
-// time in full.
-pub fn times_town(
-  time: Moment,
-  before: State,
-  after: State,
-  code: Text,
-  was: Town?,
-  now: Town?,
-) -> Bool {
-  later = now else return true
-  earlier = was else return later.expires == time + 24h * 14
-  is_played = not after.parades.all_changes(before.parades, (key, old_parade, new_parade) => {
-    key.0 != code or old_parade?.route == new_parade?.route
-  })
-
-  if later.expires == earlier.expires { return true }
-  if is_played { return later.expires == time + 24h * 90 }
-  days = if after.parades.has((code, 1)) { 90 } else { 14 }
-  earlier.expires is none and later.expires == time + 24h * days
-}
-
-// Closing a town is allowed at any time, since its parades go with it.
-pub fn keeps_marchers(after: State, code: Str, was: Town?, now: Town?) -> Bool {
-  (some(earlier), some(later)) = (was, now) else return true
-  parades = after.parades.all().under(code).to_list()
-  earlier.players.all(id => {
-    later.players.has(id)
-      or parades.all(((_, parade)) => parade.route.has_ended() or not parade.players.has(id))
-  })
-}
-
-pub fn leaves_nothing(after: State, code: Str, now: Town?) -> Bool {
-  if now is not none { return true }
-  after.parades.keys_in(:under(code)).is_empty()
-    and after.festivals.keys_in(:under(code)).is_empty()
-    and after.hands.keys_in(:under(code)).is_empty()
-}
-
-fn has_seat(town: Town?, id: Text) -> Bool { town is some(found) and found.players.has(id) }
-
 // ## Names
+
+// A name can also be removed once its member has been.
+pub fn sets_own_name(tx: saved_state.Tx, id: Text, now: UserName?) -> Bool {
+  id == tx.user_id or (now is none and tx.members.get(id) is none)
+}
+
+pub fn keeps_shown_name(after: State, id: Text, now: UserName?) -> Bool {
+  now is not none or not (after.has_a_seat(id) or after.is_in_a_parade(id))
+}
+
+pub fn saves_legible_name(now: UserName?) -> Bool { now.map(name => is_legible(name)) != false }
 
 // Two who were already seated with matching names may stay.
 pub fn seats_no_namesake(names: Names, was: Town?, now: Town?) -> Bool {
@@ -130,6 +44,94 @@ fn has_namesake(names: Names, town: Town, id: Text) -> Bool {
   town.players.any(
     other => other != id and names.get(other) is some(name) and names_match(name, own)
   )
+}
+
+// ## Towns
+
+pub fn host_opens_and_closes(actor: Str, time: Moment, was: Town?, now: Town?) -> Bool {
+  town = was else return now?.host == actor
+  town.host == actor or now?.host == town.host or deletes_idle(time, was, now)
+}
+
+fn deletes_idle(time: Moment, was: Town?, now: Town?) -> Bool {
+  now is none and was?.expires is some(expires) and expires <= time
+}
+
+// This is only asked of a new town's host, or a town's new host.
+pub fn hosts_at_most_ten(after: State, host: Text) -> Bool {
+  after.towns.count_by(it => it.host, host) <= 10
+}
+
+pub fn host_sets_up(actor: Str, was: Town?, now: Town?) -> Bool {
+  (some(earlier), some(later)) = (was, now) else return true
+  earlier.host == actor
+    or (later.name == earlier.name and later.grid == earlier.grid and later.pace == earlier.pace)
+}
+
+pub fn leaves_nothing(after: State, code: Str, now: Town?) -> Bool {
+  if now is not none { return true }
+  after.parades.keys_in(:under(code)).is_empty()
+    and after.festivals.keys_in(:under(code)).is_empty()
+    and after.hands.keys_in(:under(code)).is_empty()
+}
+
+// ## Seats
+
+pub fn seats_only_self(actor: Str, was: Town?, now: Town?) -> Bool {
+  town = now else return true
+  town.players.all(id => id == actor or has_seat(was, id))
+}
+
+fn has_seat(town: Town?, id: Text) -> Bool { town is some(found) and found.players.has(id) }
+
+pub fn host_locks(actor: Str, was: Town?, now: Town?) -> Bool {
+  later = now else return true
+  earlier = was else return not later.is_locked
+  earlier.host == actor or later.is_locked == earlier.is_locked
+}
+
+pub fn respects_lock(was: Town?, now: Town?) -> Bool {
+  (some(earlier), some(later)) = (was, now) else return true
+  not (earlier.is_locked or later.is_locked) or later.players.all(id => earlier.players.has(id))
+}
+
+pub fn unseats_fairly(actor: Str, time: Moment, was: Town?, now: Town?) -> Bool {
+  town = was else return true
+  town.host == actor
+    or town.players.all(id => id == actor or has_seat(now, id))
+    or deletes_idle(time, was, now)
+}
+
+pub fn keeps_seat_order(was: Town?, now: Town?) -> Bool {
+  (some(earlier), some(later)) = (was, now) else return true
+  every seat, id in later.players {
+    every ahead in 0..seat { not sat_before(earlier.players, id, later.players[ahead]) }
+  }
+}
+
+// Anyone who isn't in `seats` is a newcomer, and comes after all who are.
+fn sat_before(seats: [Text], first: Text, second: Text) -> Bool {
+  (seats.find(first) else seats.size) < (seats.find(second) else seats.size)
+}
+
+// A choice goes with its seat, so this is only about those who have one afterwards.
+pub fn sits_out_only_self(actor: Str, was: Town?, now: Town?) -> Bool {
+  town = now else return true
+  town.players.all(id => id == actor or town.sitting_out.has(id) == is_sitting_out(was, id))
+}
+
+fn is_sitting_out(town: Town?, id: Text) -> Bool {
+  town is some(found) and found.sitting_out.has(id)
+}
+
+// Closing a town is allowed at any time, since its parades go with it.
+pub fn keeps_marchers_seated(after: State, code: Str, was: Town?, now: Town?) -> Bool {
+  (some(earlier), some(later)) = (was, now) else return true
+  parades = after.parades.all().under(code).to_list()
+  earlier.players.all(id => {
+    later.players.has(id)
+      or parades.all(((_, parade)) => parade.route.has_ended() or not parade.players.has(id))
+  })
 }
 
 // ## Parades
@@ -192,9 +194,15 @@ pub fn is_led_in_turn(town: Town, previous: [Text], order: [Text]) -> Bool {
   town.players.find(due) is some(seat) and playing_from(town, seat).first() == order[0]
 }
 
-pub fn keeps_town(time: Moment, after: State, key: ParadeKey, was: Parade?, now: Parade?) -> Bool {
-  later = now else return true
-  was?.route == later.route or after.towns.get(key.0)?.expires == time + 24h * 90
+pub fn keeps_parade(after: State, key: ParadeKey, now: Parade?) -> Bool {
+  now is not none or not after.towns.has(key.0)
+}
+
+// ## Turns
+
+pub fn is_left_to_its_players(actor: Text, was: Parade?, now: Parade?) -> Bool {
+  (some(earlier), some(later)) = (was, now) else return true
+  later == earlier or earlier.players.has(actor)
 }
 
 pub fn extends_in_turn(actor: Str, was: Parade?, now: Parade?) -> Bool {
@@ -202,15 +210,18 @@ pub fn extends_in_turn(actor: Str, was: Parade?, now: Parade?) -> Bool {
   later.route == earlier.route or earlier.current_player() == actor
 }
 
-pub fn is_left_to_its_players(actor: Text, was: Parade?, now: Parade?) -> Bool {
+pub fn takes_one_turn(was: Parade?, now: Parade?) -> Bool {
   (some(earlier), some(later)) = (was, now) else return true
-  later == earlier or earlier.players.has(actor)
+  if later == earlier { return true }
+  not earlier.route.has_ended()
+    and later.players == earlier.players
+    and later.route.grid == earlier.route.grid
+    and adds_one(earlier.turns, later.turns)
+    and (later.route == earlier.route or adds_one(earlier.route.corners, later.route.corners))
 }
 
-pub fn skips_another(actor: Str, was: Parade?, now: Parade?) -> Bool {
-  (some(earlier), some(later)) = (was, now) else return true
-  is_skipped = later != earlier and later.route == earlier.route
-  not is_skipped or earlier.current_player() != actor
+fn adds_one<T: Equal>(earlier: [T], later: [T]) -> Bool {
+  later.size == earlier.size + 1 and later[..earlier.size] == earlier
 }
 
 pub fn waits_for_player(time: Moment, was: Parade?, now: Parade?) -> Bool {
@@ -222,14 +233,10 @@ pub fn waits_for_player(time: Moment, was: Parade?, now: Parade?) -> Bool {
   later.pace == earlier.pace and later.turn_began == time and (is_time_up or not is_skipped)
 }
 
-pub fn takes_one_turn(was: Parade?, now: Parade?) -> Bool {
+pub fn skips_another(actor: Str, was: Parade?, now: Parade?) -> Bool {
   (some(earlier), some(later)) = (was, now) else return true
-  if later == earlier { return true }
-  not earlier.route.has_ended()
-    and later.players == earlier.players
-    and later.route.grid == earlier.route.grid
-    and adds_one(earlier.turns, later.turns)
-    and (later.route == earlier.route or adds_one(earlier.route.corners, later.route.corners))
+  is_skipped = later != earlier and later.route == earlier.route
+  not is_skipped or earlier.current_player() != actor
 }
 
 pub fn records_turn(was: Parade?, now: Parade?) -> Bool {
@@ -247,8 +254,72 @@ table blocks_moved(turn: Turn) -> (Int, Int) {
   :skipped         => (0, 0)
 }
 
-fn adds_one<T: Equal>(earlier: [T], later: [T]) -> Bool {
-  later.size == earlier.size + 1 and later[..earlier.size] == earlier
+// ## Hands
+
+pub fn deals_to_all(after: State, key: ParadeKey, was: Parade?, now: Parade?) -> Bool {
+  (none, some(parade)) = (was, now) else return true
+  parade.players.all(id => after.hands.get((key.0, key.1, id))?.owner == id)
+}
+
+pub fn deals_at_start(
+  before: State,
+  after: State,
+  key: HandKey,
+  was: Private<Hand>?,
+  now: Private<Hand>?,
+) -> Bool {
+  (none, some(_)) = (was, now) else return true
+  (code, number, player_id) = key
+  parade = after.parades.get((code, number)) else return false
+  not before.parades.has((code, number)) and parade.players.has(player_id)
+}
+
+pub fn keeps_hand(after: State, key: HandKey, was: Private<Hand>?, now: Private<Hand>?) -> Bool {
+  was is none or now == was or (now is none and not after.towns.has(key.0))
+}
+
+// ## Idle towns and guests
+
+// Every town has a time, which only play postpones. One that an earlier release saved is given its
+// time in full.
+pub fn times_town(
+  time: Moment,
+  before: State,
+  after: State,
+  code: Text,
+  was: Town?,
+  now: Town?,
+) -> Bool {
+  later = now else return true
+  earlier = was else return later.expires == time + 24h * 14
+  is_played = not after.parades.all_changes(before.parades, (key, old_parade, new_parade) => {
+    key.0 != code or old_parade?.route == new_parade?.route
+  })
+
+  if later.expires == earlier.expires { return true }
+  if is_played { return later.expires == time + 24h * 90 }
+  days = if after.parades.has((code, 1)) { 90 } else { 14 }
+  earlier.expires is none and later.expires == time + 24h * days
+}
+
+pub fn play_postpones_deletion(
+  time: Moment,
+  after: State,
+  key: ParadeKey,
+  was: Parade?,
+  now: Parade?,
+) -> Bool {
+  later = now else return true
+  was?.route == later.route or after.towns.get(key.0)?.expires == time + 24h * 90
+}
+
+pub fn times_unseated(time: Moment, checks: GuestChecks, was: Town?, now: Town?) -> Bool {
+  town = was else return true
+  town.players.all(id => has_seat(now, id) or checks.get(id) == time + 24h * 30)
+}
+
+pub fn gives_full_time(time: Moment, was: Moment?, now: Moment?) -> Bool {
+  if now is some(due) { due == time + 24h * 30 } else { was is some(due) and due <= time }
 }
 
 // ## Festivals
@@ -305,6 +376,13 @@ fn new_order(before: State, after: State, key: ParadeKey) -> List<Text>? {
   if before.parades.has(key) { none } else { after.parades.get(key)?.players }
 }
 
+pub fn keeps_result(after: State, key: ParadeKey, was: Festival?, now: Festival?) -> Bool {
+  earlier = was else return true
+  later = now else return not after.towns.has(key.0)
+  earlier.has_parades_to_start() or later == earlier
+}
+
+// Its sentence says "open" for a festival that has parades yet to start.
 pub fn withdraws_leavers(before: State, after: State, code: Text, was: Town?, now: Town?) -> Bool {
   (some(earlier), some(later)) = (was, now) else return true
   (key, _) = before.open_festival(code) else return true
@@ -314,7 +392,7 @@ pub fn withdraws_leavers(before: State, after: State, code: Text, was: Town?, no
 
 // Those who keep their seats remain, in the same order. `counts_its_parades` says who remains once
 // a parade starts.
-pub fn keeps_the_rest(
+pub fn withdraws_only_leavers(
   before: State,
   after: State,
   key: ParadeKey,
@@ -341,45 +419,4 @@ pub fn host_calls_off(
   if earlier.is_called_off or not later.is_called_off or later.remaining.size < 2 { return true }
   latest = before.parades.get((key.0, key.1 + later.leaders.size - 1))
   before.towns.get(key.0)?.host == actor and latest?.route.has_ended() == true
-}
-
-pub fn keeps_result(after: State, key: ParadeKey, was: Festival?, now: Festival?) -> Bool {
-  earlier = was else return true
-  later = now else return not after.towns.has(key.0)
-  earlier.has_parades_to_start() or later == earlier
-}
-
-// ## Hands
-
-pub fn deals_to_all(after: State, key: ParadeKey, was: Parade?, now: Parade?) -> Bool {
-  (none, some(parade)) = (was, now) else return true
-  parade.players.all(id => after.hands.get((key.0, key.1, id))?.owner == id)
-}
-
-pub fn deals_at_start(
-  before: State,
-  after: State,
-  key: HandKey,
-  was: Private<Hand>?,
-  now: Private<Hand>?,
-) -> Bool {
-  (none, some(_)) = (was, now) else return true
-  (code, number, player_id) = key
-  parade = after.parades.get((code, number)) else return false
-  not before.parades.has((code, number)) and parade.players.has(player_id)
-}
-
-pub fn keeps_hand(after: State, key: HandKey, was: Private<Hand>?, now: Private<Hand>?) -> Bool {
-  was is none or now == was or (now is none and not after.towns.has(key.0))
-}
-
-// ## Guests
-
-pub fn times_unseated(time: Moment, checks: GuestChecks, was: Town?, now: Town?) -> Bool {
-  town = was else return true
-  town.players.all(id => has_seat(now, id) or checks.get(id) == time + 24h * 30)
-}
-
-pub fn gives_full_time(time: Moment, was: Moment?, now: Moment?) -> Bool {
-  if now is some(due) { due == time + 24h * 30 } else { was is some(due) and due <= time }
 }

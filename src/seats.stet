@@ -112,7 +112,7 @@ fn unseat(
   claim if succeeds
       and identical((old db).towns.row(code), some(town))
       and town.players.has(user.id) {
-    rules.keeps_marchers(db, code, town, db.towns.row(code))
+    rules.keeps_marchers_seated(db, code, town, db.towns.row(code))
   }
 
   if player_id == town.host {

@@ -5,7 +5,6 @@ import server/private_rows { Private }
 import server/saved_state
 import server/store
 import ../share/errand { Hand }
-import ../share/player_name { is_legible }
 import ./festival { Festival }
 import ./parade { Parade }
 import ./rules
@@ -143,282 +142,21 @@ pub State is saved_state.Stored {
 
   // This runs after every change, whichever mutation, job or sign-up made it. If a rule is broken,
   // nothing is saved. `stet prove` also shows that no mutation breaks one.
+  //
+  // Each rule has one name, which is also that of its check in rules.stet and begins the title of
+  // its test in state.tests. The three files have the same headings, in the same order.
   fn rules(before: State, after: State, edit tx: saved_state.Tx) {
-    State { names, guest_checks, towns, parades, festivals, hands } = after
-
-    only_own_name = names.all_changes(before.names, (member_id, _, now) => {
-      member_id == tx.user_id or (now is none and tx.members.get(member_id) is none)
-    })
-
-    kept_only_own_name = tx.keeps_rule("nobody sets someone else's name", only_own_name)
-    proved require kept_only_own_name
-
-    names_last = names.all_changes(before.names, (id, _, now) => {
-      now is not none or not (after.has_a_seat(id) or after.is_in_a_parade(id))
-    })
-
-    kept_names_last =
-      tx.keeps_rule("a name lasts as long as any seat or parade that shows it", names_last)
-    proved require kept_names_last
-
-    legible =
-      names.all_changes(before.names, (_, _, now) => now.map(name => is_legible(name)) != false)
-    kept_legible = tx.keeps_rule("a new name is legible", legible)
-    proved require kept_legible
-
-    host_decides = towns.all_changes(before.towns, (_, was, now) => {
-      rules.host_decides(tx.user_id, was, now) or rules.deletes_idle(tx.now, was, now)
-    })
-
-    kept_host_decides = tx.keeps_rule(
-      "only its host opens, hands over or closes a town before its time",
-      host_decides,
-    )
-    proved require kept_host_decides
-
-    hosts_few = towns.all_new_values(
-      before.towns,
-      town => town.host,
-      host => towns.count_by(it => it.host, host) <= 10,
-    )
-
-    kept_hosts_few = tx.keeps_rule("nobody opens a town while hosting ten", hosts_few)
-    proved require kept_hosts_few
-
-    host_sets_up =
-      towns.all_changes(before.towns, (_, was, now) => rules.host_sets_up(tx.user_id, was, now))
-    kept_host_sets_up =
-      tx.keeps_rule("only its host changes a town's name, grid or pace", host_sets_up)
-    proved require kept_host_sets_up
-
-    seats_self =
-      towns.all_changes(before.towns, (_, was, now) => rules.seats_only(tx.user_id, was, now))
-    kept_seats_self = tx.keeps_rule("nobody is given a seat by someone else", seats_self)
-    proved require kept_seats_self
-
-    host_locks =
-      towns.all_changes(before.towns, (_, was, now) => rules.host_locks(tx.user_id, was, now))
-    kept_host_locks =
-      tx.keeps_rule("a town starts unlocked, and only its host changes that", host_locks)
-    proved require kept_host_locks
-
-    lock_holds = towns.all_changes(before.towns, (_, was, now) => rules.respects_lock(was, now))
-    kept_lock_holds = tx.keeps_rule("nobody gains a seat while the town is locked", lock_holds)
-    proved require kept_lock_holds
-
-    unseats_fairly = towns.all_changes(before.towns, (_, was, now) => {
-      was?.host == tx.user_id
-        or rules.unseats_only(tx.user_id, was, now)
-        or rules.deletes_idle(tx.now, was, now)
-    })
-
-    kept_unseats_fairly =
-      tx.keeps_rule("only a player or their host gives up their seat", unseats_fairly)
-    proved require kept_unseats_fairly
-
-    in_order = towns.all_changes(before.towns, (_, was, now) => rules.keeps_seat_order(was, now))
-    kept_in_order = tx.keeps_rule("seats stay in the order that people sat down", in_order)
-    proved require kept_in_order
-
-    own_choice =
-      towns.all_changes(before.towns, (_, was, now) => rules.sits_out_only(tx.user_id, was, now))
-    kept_own_choice = tx.keeps_rule("only a player decides whether they sit out", own_choice)
-    proved require kept_own_choice
-
-    seated_apart =
-      towns.all_changes(before.towns, (_, was, now) => rules.seats_no_namesake(names, was, now))
-    kept_seated_apart = tx.keeps_rule("no new seat makes two players' names match", seated_apart)
-    proved require kept_seated_apart
-
-    renamed_apart = names.all_changes(before.names, (id, was, now) => {
-      rules.renames_to_no_namesake(after, id, was, now)
-    })
-
-    kept_renamed_apart = tx.keeps_rule("no rename makes two players' names match", renamed_apart)
-    proved require kept_renamed_apart
-
-    marchers_stay = towns.all_changes(before.towns, (code, was, now) => {
-      rules.keeps_marchers(after, code, was, now)
-    })
-
-    kept_marchers_stay = tx.keeps_rule("nobody loses their seat while marching", marchers_stay)
-    proved require kept_marchers_stay
-
-    fair_start = parades.all_changes(before.parades, (key, was, now) => {
-      rules.starts_fairly(tx.user_id, before, key, was, now)
-    })
-
-    kept_fair_start =
-      tx.keeps_rule("only the host starts a parade, once the last has ended", fair_start)
-    proved require kept_fair_start
-
-    matches_town = parades.all_changes(before.parades, (key, was, now) => {
-      rules.matches_town(before, after, key, was, now)
-    })
-
-    kept_matches_town =
-      tx.keeps_rule("a parade starts with its town's players, grid and pace", matches_town)
-    proved require kept_matches_town
-
-    lead_passes = parades.all_changes(before.parades, (key, was, now) => {
-      rules.passes_the_lead(before, key, was, now)
-    })
-
-    kept_lead_passes = tx.keeps_rule("the first turn moves one seat on", lead_passes)
-    proved require kept_lead_passes
-
-    own_parade = parades.all_changes(before.parades, (_, was, now) => {
-      rules.is_left_to_its_players(tx.user_id, was, now)
-    })
-
-    kept_own_parade = tx.keeps_rule("only its own players change a parade", own_parade)
-    proved require kept_own_parade
-
-    in_turn = parades.all_changes(before.parades, (_, was, now) => {
-      rules.extends_in_turn(tx.user_id, was, now)
-    })
-
-    kept_in_turn = tx.keeps_rule("only the current player extends the parade", in_turn)
-    proved require kept_in_turn
-
-    one_turn = parades.all_changes(before.parades, (_, was, now) => rules.takes_one_turn(was, now))
-    kept_one_turn =
-      tx.keeps_rule("a parade only goes forward, a turn at a time, until it ends", one_turn)
-    proved require kept_one_turn
-
-    patient =
-      parades.all_changes(before.parades, (_, was, now) => rules.waits_for_player(tx.now, was, now))
-    kept_patient = tx.keeps_rule("nobody loses their turn before their time is up", patient)
-    proved require kept_patient
-
-    fair_skip = parades.all_changes(
-      before.parades,
-      (_, was, now) => rules.skips_another(tx.user_id, was, now),
-    )
-    kept_fair_skip = tx.keeps_rule("nobody skips their own turn", fair_skip)
-    proved require kept_fair_skip
-
-    true_record = parades.all_changes(before.parades, (_, was, now) => rules.records_turn(was, now))
-    kept_true_record = tx.keeps_rule("a turn records the way that the parade went", true_record)
-    proved require kept_true_record
-
-    lasting =
-      parades.all_changes(before.parades, (key, _, now) => now is not none or not towns.has(key.0))
-    kept_lasting = tx.keeps_rule("a parade lasts as long as its town", lasting)
-    proved require kept_lasting
-
-    leaves_nothing =
-      towns.all_changes(before.towns, (code, _, now) => rules.leaves_nothing(after, code, now))
-    kept_leaves_nothing =
-      tx.keeps_rule("closing a town deletes its parades, festivals and hands", leaves_nothing)
-    proved require kept_leaves_nothing
-
-    all_dealt = parades.all_changes(before.parades, (key, was, now) => {
-      rules.deals_to_all(after, key, was, now)
-    })
-
-    kept_all_dealt = tx.keeps_rule("everyone in a parade is dealt a hand of their own", all_dealt)
-    proved require kept_all_dealt
-
-    dealt_at_start = hands.all_changes(before.hands, (key, was, now) => {
-      rules.deals_at_start(before, after, key, was, now)
-    })
-
-    kept_dealt_at_start =
-      tx.keeps_rule("hands are only dealt as a parade starts, to those in it", dealt_at_start)
-    proved require kept_dealt_at_start
-
-    fixed_hands =
-      hands.all_changes(before.hands, (key, was, now) => rules.keeps_hand(after, key, was, now))
-    kept_fixed_hands = tx.keeps_rule("errands never change once they're dealt", fixed_hands)
-    proved require kept_fixed_hands
-
-    timed = towns.all_changes(before.towns, (code, was, now) => {
-      rules.times_town(tx.now, before, after, code, was, now)
-    })
-
-    kept_timed = tx.keeps_rule("a new town has 14 days, and only play changes its time", timed)
-    proved require kept_timed
-
-    play_keeps = parades.all_changes(before.parades, (key, was, now) => {
-      rules.keeps_town(tx.now, after, key, was, now)
-    })
-
-    kept_play_keeps = tx.keeps_rule("a start or a block gives its town 90 days", play_keeps)
-    proved require kept_play_keeps
-
-    unseated_timed = towns.all_changes(before.towns, (_, was, now) => {
-      rules.times_unseated(tx.now, guest_checks, was, now)
-    })
-
-    kept_unseated_timed =
-      tx.keeps_rule("whoever loses a seat has 30 days from then", unseated_timed)
-    proved require kept_unseated_timed
-
-    full_time = guest_checks.all_changes(before.guest_checks, (_, was, now) => {
-      rules.gives_full_time(tx.now, was, now)
-    })
-
-    kept_full_time = tx.keeps_rule("a guest's 30 days are never cut short or called off", full_time)
-    proved require kept_full_time
-
-    fair_opening = festivals.all_changes(before.festivals, (key, was, now) => {
-      rules.opens_fairly(before, after, key, was, now)
-    })
-
-    kept_fair_opening =
-      tx.keeps_rule("a festival starts with its first parade, and fits in its town", fair_opening)
-    proved require kept_fair_opening
-
-    in_festival = parades.all_changes(before.parades, (key, was, now) => {
-      rules.follows_festival(before, after, key, was, now)
-    })
-
-    kept_in_festival =
-      tx.keeps_rule("a festival's parades follow one another, in its order", in_festival)
-    proved require kept_in_festival
-
-    true_count = festivals.all_changes(before.festivals, (key, was, now) => {
-      rules.counts_its_parades(before, after, key, was, now)
-    })
-
-    kept_true_count =
-      tx.keeps_rule("a festival keeps its rounds and players, and counts each parade", true_count)
-    proved require kept_true_count
-
-    settled = festivals.all_changes(before.festivals, (key, was, now) => {
-      rules.keeps_result(after, key, was, now)
-    })
-
-    kept_settled =
-      tx.keeps_rule("a festival lasts as long as its town, and its result never changes", settled)
-    proved require kept_settled
-
-    leavers_withdraw = towns.all_changes(before.towns, (code, was, now) => {
-      rules.withdraws_leavers(before, after, code, was, now)
-    })
-
-    kept_leavers_withdraw =
-      tx.keeps_rule("whoever loses a seat withdraws from an open festival", leavers_withdraw)
-    proved require kept_leavers_withdraw
-
-    others_remain = festivals.all_changes(before.festivals, (key, was, now) => {
-      rules.keeps_the_rest(before, after, key, was, now)
-    })
-
-    kept_others_remain =
-      tx.keeps_rule("nobody else withdraws from a festival, and nobody comes back", others_remain)
-    proved require kept_others_remain
-
-    host_calls_off = festivals.all_changes(before.festivals, (key, was, now) => {
-      rules.host_calls_off(tx.user_id, before, key, was, now)
-    })
-
-    kept_host_calls_off = tx.keeps_rule(
-      "only the host calls off a festival that has two players, between parades",
-      host_calls_off,
-    )
-    proved require kept_host_calls_off
+    // A new table won't compile until it's listed here, as a reminder to give it rules.
+    State { names: _, guest_checks: _, towns: _, parades: _, festivals: _, hands: _ } = after
+
+    keep_rules_on_names(before, after, edit tx)
+    keep_rules_on_towns(before, after, edit tx)
+    keep_rules_on_seats(before, after, edit tx)
+    keep_rules_on_parades(before, after, edit tx)
+    keep_rules_on_turns(before, after, edit tx)
+    keep_rules_on_hands(before, after, edit tx)
+    keep_rules_on_idle_towns_and_guests(before, after, edit tx)
+    keep_rules_on_festivals(before, after, edit tx)
 
     // The rules above are each about one change. This says what they add up to.
     if not tx.skips_proof {
@@ -426,6 +164,346 @@ pub State is saved_state.Stored {
     }
   }
 }
+
+// ## Names
+
+fn keep_rules_on_names(before: State, after: State, edit tx: saved_state.Tx) {
+  State { names, towns, .. } = after
+
+  sets_own_name = tx.keeps_rule(
+    "nobody sets someone else's name",
+    names.all_changes(before.names, (id, _, now) => rules.sets_own_name(tx, id, now)),
+  )
+  proved require sets_own_name
+
+  keeps_shown_name = tx.keeps_rule(
+    "a name lasts as long as any seat or parade that shows it",
+    names.all_changes(before.names, (id, _, now) => rules.keeps_shown_name(after, id, now)),
+  )
+  proved require keeps_shown_name
+
+  saves_legible_name = tx.keeps_rule(
+    "a new name is legible",
+    names.all_changes(before.names, (_, _, now) => rules.saves_legible_name(now)),
+  )
+  proved require saves_legible_name
+
+  seats_no_namesake = tx.keeps_rule(
+    "no new seat makes two players' names match",
+    towns.all_changes(before.towns, (_, was, now) => rules.seats_no_namesake(names, was, now)),
+  )
+  proved require seats_no_namesake
+
+  renames_to_no_namesake = tx.keeps_rule(
+    "no rename makes two players' names match",
+    names.all_changes(before.names, (id, was, now) => {
+      rules.renames_to_no_namesake(after, id, was, now)
+    }),
+  )
+  proved require renames_to_no_namesake
+}
+
+// ## Towns
+
+fn keep_rules_on_towns(before: State, after: State, edit tx: saved_state.Tx) {
+  State { towns, .. } = after
+
+  host_opens_and_closes = tx.keeps_rule(
+    "only its host opens, hands over or closes a town before its time",
+    towns.all_changes(before.towns, (_, was, now) => {
+      rules.host_opens_and_closes(tx.user_id, tx.now, was, now)
+    }),
+  )
+  proved require host_opens_and_closes
+
+  hosts_at_most_ten = tx.keeps_rule(
+    "nobody opens a town while hosting ten",
+    towns.all_new_values(
+      before.towns,
+      town => town.host,
+      host => rules.hosts_at_most_ten(after, host),
+    ),
+  )
+  proved require hosts_at_most_ten
+
+  host_sets_up = tx.keeps_rule(
+    "only its host changes a town's name, grid or pace",
+    towns.all_changes(before.towns, (_, was, now) => rules.host_sets_up(tx.user_id, was, now)),
+  )
+  proved require host_sets_up
+
+  leaves_nothing = tx.keeps_rule(
+    "closing a town deletes its parades, festivals and hands",
+    towns.all_changes(before.towns, (code, _, now) => rules.leaves_nothing(after, code, now)),
+  )
+  proved require leaves_nothing
+}
+
+// ## Seats
+
+fn keep_rules_on_seats(before: State, after: State, edit tx: saved_state.Tx) {
+  State { towns, .. } = after
+
+  seats_only_self = tx.keeps_rule(
+    "nobody is given a seat by someone else",
+    towns.all_changes(before.towns, (_, was, now) => rules.seats_only_self(tx.user_id, was, now)),
+  )
+  proved require seats_only_self
+
+  host_locks = tx.keeps_rule(
+    "a town starts unlocked, and only its host changes that",
+    towns.all_changes(before.towns, (_, was, now) => rules.host_locks(tx.user_id, was, now)),
+  )
+  proved require host_locks
+
+  respects_lock = tx.keeps_rule(
+    "nobody gains a seat while the town is locked",
+    towns.all_changes(before.towns, (_, was, now) => rules.respects_lock(was, now)),
+  )
+  proved require respects_lock
+
+  unseats_fairly = tx.keeps_rule(
+    "only a player or their host gives up their seat",
+    towns.all_changes(before.towns, (_, was, now) => {
+      rules.unseats_fairly(tx.user_id, tx.now, was, now)
+    }),
+  )
+  proved require unseats_fairly
+
+  keeps_seat_order = tx.keeps_rule(
+    "seats stay in the order that people sat down",
+    towns.all_changes(before.towns, (_, was, now) => rules.keeps_seat_order(was, now)),
+  )
+  proved require keeps_seat_order
+
+  sits_out_only_self = tx.keeps_rule(
+    "only a player decides whether they sit out",
+    towns.all_changes(before.towns, (_, was, now) => {
+      rules.sits_out_only_self(tx.user_id, was, now)
+    }),
+  )
+  proved require sits_out_only_self
+
+  keeps_marchers_seated = tx.keeps_rule(
+    "nobody loses their seat while marching",
+    towns.all_changes(before.towns, (code, was, now) => {
+      rules.keeps_marchers_seated(after, code, was, now)
+    }),
+  )
+  proved require keeps_marchers_seated
+}
+
+// ## Parades
+
+fn keep_rules_on_parades(before: State, after: State, edit tx: saved_state.Tx) {
+  State { parades, .. } = after
+
+  starts_fairly = tx.keeps_rule(
+    "only the host starts a parade, once the last has ended",
+    parades.all_changes(before.parades, (key, was, now) => {
+      rules.starts_fairly(tx.user_id, before, key, was, now)
+    }),
+  )
+  proved require starts_fairly
+
+  matches_town = tx.keeps_rule(
+    "a parade starts with its town's players, grid and pace",
+    parades.all_changes(before.parades, (key, was, now) => {
+      rules.matches_town(before, after, key, was, now)
+    }),
+  )
+  proved require matches_town
+
+  passes_the_lead = tx.keeps_rule(
+    "the first turn moves one seat on",
+    parades.all_changes(before.parades, (key, was, now) => {
+      rules.passes_the_lead(before, key, was, now)
+    }),
+  )
+  proved require passes_the_lead
+
+  keeps_parade = tx.keeps_rule(
+    "a parade lasts as long as its town",
+    parades.all_changes(before.parades, (key, _, now) => rules.keeps_parade(after, key, now)),
+  )
+  proved require keeps_parade
+}
+
+// ## Turns
+
+fn keep_rules_on_turns(before: State, after: State, edit tx: saved_state.Tx) {
+  State { parades, .. } = after
+
+  is_left_to_its_players = tx.keeps_rule(
+    "only its own players change a parade",
+    parades.all_changes(before.parades, (_, was, now) => {
+      rules.is_left_to_its_players(tx.user_id, was, now)
+    }),
+  )
+  proved require is_left_to_its_players
+
+  extends_in_turn = tx.keeps_rule(
+    "only the current player extends the parade",
+    parades.all_changes(before.parades, (_, was, now) => {
+      rules.extends_in_turn(tx.user_id, was, now)
+    }),
+  )
+  proved require extends_in_turn
+
+  takes_one_turn = tx.keeps_rule(
+    "a parade only goes forward, a turn at a time, until it ends",
+    parades.all_changes(before.parades, (_, was, now) => rules.takes_one_turn(was, now)),
+  )
+  proved require takes_one_turn
+
+  waits_for_player = tx.keeps_rule(
+    "nobody loses their turn before their time is up",
+    parades.all_changes(before.parades, (_, was, now) => rules.waits_for_player(tx.now, was, now)),
+  )
+  proved require waits_for_player
+
+  skips_another = tx.keeps_rule(
+    "nobody skips their own turn",
+    parades.all_changes(before.parades, (_, was, now) => rules.skips_another(tx.user_id, was, now)),
+  )
+  proved require skips_another
+
+  records_turn = tx.keeps_rule(
+    "a turn records the way that the parade went",
+    parades.all_changes(before.parades, (_, was, now) => rules.records_turn(was, now)),
+  )
+  proved require records_turn
+}
+
+// ## Hands
+
+fn keep_rules_on_hands(before: State, after: State, edit tx: saved_state.Tx) {
+  State { parades, hands, .. } = after
+
+  deals_to_all = tx.keeps_rule(
+    "everyone in a parade is dealt a hand of their own",
+    parades.all_changes(before.parades, (key, was, now) => {
+      rules.deals_to_all(after, key, was, now)
+    }),
+  )
+  proved require deals_to_all
+
+  deals_at_start = tx.keeps_rule(
+    "hands are only dealt as a parade starts, to those in it",
+    hands.all_changes(before.hands, (key, was, now) => {
+      rules.deals_at_start(before, after, key, was, now)
+    }),
+  )
+  proved require deals_at_start
+
+  keeps_hand = tx.keeps_rule(
+    "errands never change once they're dealt",
+    hands.all_changes(before.hands, (key, was, now) => rules.keeps_hand(after, key, was, now)),
+  )
+  proved require keeps_hand
+}
+
+// ## Idle towns and guests
+
+fn keep_rules_on_idle_towns_and_guests(before: State, after: State, edit tx: saved_state.Tx) {
+  State { guest_checks, towns, parades, .. } = after
+
+  times_town = tx.keeps_rule(
+    "a new town has 14 days, and only play changes its time",
+    towns.all_changes(before.towns, (code, was, now) => {
+      rules.times_town(tx.now, before, after, code, was, now)
+    }),
+  )
+  proved require times_town
+
+  play_postpones_deletion = tx.keeps_rule(
+    "a start or a block gives its town 90 days",
+    parades.all_changes(before.parades, (key, was, now) => {
+      rules.play_postpones_deletion(tx.now, after, key, was, now)
+    }),
+  )
+  proved require play_postpones_deletion
+
+  times_unseated = tx.keeps_rule(
+    "whoever loses a seat has 30 days from then",
+    towns.all_changes(before.towns, (_, was, now) => {
+      rules.times_unseated(tx.now, guest_checks, was, now)
+    }),
+  )
+  proved require times_unseated
+
+  gives_full_time = tx.keeps_rule(
+    "a guest's 30 days are never cut short or called off",
+    guest_checks.all_changes(before.guest_checks, (_, was, now) => {
+      rules.gives_full_time(tx.now, was, now)
+    }),
+  )
+  proved require gives_full_time
+}
+
+// ## Festivals
+
+fn keep_rules_on_festivals(before: State, after: State, edit tx: saved_state.Tx) {
+  State { towns, parades, festivals, .. } = after
+
+  opens_fairly = tx.keeps_rule(
+    "a festival starts with its first parade, and fits in its town",
+    festivals.all_changes(before.festivals, (key, was, now) => {
+      rules.opens_fairly(before, after, key, was, now)
+    }),
+  )
+  proved require opens_fairly
+
+  follows_festival = tx.keeps_rule(
+    "a festival's parades follow one another, in its order",
+    parades.all_changes(before.parades, (key, was, now) => {
+      rules.follows_festival(before, after, key, was, now)
+    }),
+  )
+  proved require follows_festival
+
+  counts_its_parades = tx.keeps_rule(
+    "a festival keeps its rounds and players, and counts each parade",
+    festivals.all_changes(before.festivals, (key, was, now) => {
+      rules.counts_its_parades(before, after, key, was, now)
+    }),
+  )
+  proved require counts_its_parades
+
+  keeps_result = tx.keeps_rule(
+    "a festival lasts as long as its town, and its result never changes",
+    festivals.all_changes(before.festivals, (key, was, now) => {
+      rules.keeps_result(after, key, was, now)
+    }),
+  )
+  proved require keeps_result
+
+  withdraws_leavers = tx.keeps_rule(
+    "whoever loses a seat withdraws from an open festival",
+    towns.all_changes(before.towns, (code, was, now) => {
+      rules.withdraws_leavers(before, after, code, was, now)
+    }),
+  )
+  proved require withdraws_leavers
+
+  withdraws_only_leavers = tx.keeps_rule(
+    "nobody else withdraws from a festival, and nobody comes back",
+    festivals.all_changes(before.festivals, (key, was, now) => {
+      rules.withdraws_only_leavers(before, after, key, was, now)
+    }),
+  )
+  proved require withdraws_only_leavers
+
+  host_calls_off = tx.keeps_rule(
+    "only the host calls off a festival that has two players, between parades",
+    festivals.all_changes(before.festivals, (key, was, now) => {
+      rules.host_calls_off(tx.user_id, before, key, was, now)
+    }),
+  )
+  proved require host_calls_off
+}
+
+// ## What the rules add up to
 
 pub spec fn State.is_sound(self) -> Bool { @has_sound_parades() and @has_sound_festivals() }
 

@@ -1,8 +1,11 @@
 // These tests break each rule in `State.rules` on purpose. The mutations never do, so nothing else
-// would notice if a rule were weakened or removed.
+// would notice if a rule were weakened or removed. A title begins with the name that its rule has
+// there and in rules.stet.
 import ../share/errand { errand_of }
 import ../share/route { directions, route_of }
 import ./parade { Turn }
+
+// ## States to start from, and edits to try
 
 // Time starts at the epoch here, and this town was last played in then.
 fn town_of(players: List<Text>) -> Town {
@@ -64,6 +67,35 @@ fn watched(steps: Str) -> State {
   db
 }
 
+// The lobby, as an earlier release may have saved it, with two names that match.
+pub fn with_namesakes() -> State {
+  var db = lobby()
+  for (id, name) in [("ann", "Ann"), ("bo", "Bo"), ("cy", "bo "), ("di", "ANN"), ("ed", "Ed")] {
+    db.names.put(id, name)
+  }
+
+  db
+}
+
+fn ids_in(text: Str) -> List<Text> { text.words().list().map(id => Text(id)) }
+
+fn festival_of(players: Str = "ann bo cy", rounds: Int = 1) -> Festival {
+  Festival(ids_in(players), rounds)
+}
+
+// The first parade is a festival's, and Di has taken a seat since it started.
+pub fn festive(steps: Str) -> State {
+  var db = watched(steps)
+  db.festivals.put(("A", 1), festival_of())
+  db
+}
+
+// Starts parade `number` with this order of play, and saves the festival that began with `first`.
+fn put_with_festival(edit db: State, number: Int, order: Str, first: Int, festival: Festival) {
+  put_dealt(edit db, number, parade_of(ids_in(order)))
+  db.festivals.put(("A", first), festival)
+}
+
 // Returns the name of the rule that stops `user_id` from making this edit, if one does. Anyone whom
 // it unseats is given their 30 days, unless `times_unseated` is false.
 fn broken_by(
@@ -87,18 +119,44 @@ fn broken_by(
   tx.broken_rule.map(rule => "{rule}")
 }
 
-test "nobody sets someone else's name" {
+// ## Names
+
+test "sets_own_name: nobody sets someone else's name" {
   expect broken_by(lobby(), "ann", db => db.names.put("ann", "Ann")) is none
   expect broken_by(lobby(), "bo", db => db.names.put("ann", "Ann"))
     == "nobody sets someone else's name"
 }
 
-test "a new name is legible" {
+test "keeps_shown_name: a name lasts as long as any seat or parade that shows it" {
+  rule = "a name lasts as long as any seat or parade that shows it"
+  var before = with_namesakes()
+  put_dealt(edit before, 1, Parade { ..parade_after("eeee"), players: ["ann", "di"] })
+  expect broken_by(before, "", db => db.names.remove("ed")) is none
+  expect broken_by(before, "", db => db.names.remove(each("bo", "di"))) == rule
+}
+
+test "saves_legible_name: a new name is legible" {
   (id, name) = (each("ann", "flo"), each("a\nb", "\u{3164}"))
   expect broken_by(with_namesakes(), id, db => db.names.put(id, name)) == "a new name is legible"
 }
 
-test "only its host opens, hands over or closes a town before its time" {
+test "seats_no_namesake: no new seat makes two players' names match" {
+  (with_di, with_ed) = (town_of(ids_in("ann bo cy di")), town_of(ids_in("ann bo cy ed")))
+  expect broken_by(with_namesakes(), "ed", db => db.towns.put("A", with_ed)) is none
+  expect broken_by(with_namesakes(), "di", db => db.towns.put("A", with_di))
+    == "no new seat makes two players' names match"
+}
+
+test "renames_to_no_namesake: no rename makes two players' names match" {
+  expect broken_by(with_namesakes(), "cy", db => db.names.put("cy", each("BO", "Ed"))) is none
+  expect broken_by(with_namesakes(), "ed", db => db.names.put("ed", "Ann")) is none
+  expect broken_by(with_namesakes(), "cy", db => db.names.put("cy", " ann"))
+    == "no rename makes two players' names match"
+}
+
+// ## Towns
+
+test "host_opens_and_closes: only its host opens, hands over or closes a town before its time" {
   rule = "only its host opens, hands over or closes a town before its time"
   expect broken_by(lobby(), "bo", db => db.towns.put("B", opened_by("bo"))) is none
   expect broken_by(lobby(), "bo", db => db.towns.put("B", opened_by("ann"))) == rule
@@ -110,7 +168,7 @@ test "only its host opens, hands over or closes a town before its time" {
   expect broken_by(lobby(), "bo", 24h * 90, db => db.towns.put("A", town_of(["bo"]))) == rule
 }
 
-test "nobody opens a town while hosting ten" {
+test "hosts_at_most_ten: nobody opens a town while hosting ten" {
   (hosted, town) = (each(9, 10, 50), opened_by("bo"))
   var before = lobby()
   for i in 0..hosted { before.towns.put("B{i}", town) }
@@ -122,7 +180,7 @@ test "nobody opens a town while hosting ten" {
     is none
 }
 
-test "only its host changes a town's name, grid or pace" {
+test "host_sets_up: only its host changes a town's name, grid or pace" {
   town = town_of(["ann", "bo", "cy"])
   changed = each(
     Town { ..town, name: "Botown" },
@@ -135,14 +193,33 @@ test "only its host changes a town's name, grid or pace" {
     == "only its host changes a town's name, grid or pace"
 }
 
-test "nobody is given a seat by someone else" {
+test "leaves_nothing: closing a town deletes its parades, festivals and hands" {
+  (deletes_parades, deletes_hands) = (each(true, false), each(true, false))
+  deletes_festivals = each(true, false)
+  broken = broken_by(festive("n"), "ann", db => {
+    db.towns.remove("A")
+    if deletes_festivals { db.festivals.remove(("A", 1)) }
+    if deletes_parades { db.parades.remove(("A", 1)) }
+    if deletes_hands { _ = db.hands.remove_range(:under("A")) }
+  })
+
+  if deletes_parades and deletes_hands and deletes_festivals {
+    expect broken is none
+  } else {
+    expect broken == "closing a town deletes its parades, festivals and hands"
+  }
+}
+
+// ## Seats
+
+test "seats_only_self: nobody is given a seat by someone else" {
   with_di = town_of(["ann", "bo", "cy", "di"])
   expect broken_by(lobby(), "di", db => db.towns.put("A", with_di)) is none
   expect broken_by(lobby(), each("ann", "bo"), db => db.towns.put("A", with_di))
     == "nobody is given a seat by someone else"
 }
 
-test "a town starts unlocked, and only its host changes that" {
+test "host_locks: a town starts unlocked, and only its host changes that" {
   rule = "a town starts unlocked, and only its host changes that"
   (was_locked, town) = (each(true, false), town_of(["ann", "bo", "cy"]))
   var before = lobby()
@@ -156,7 +233,7 @@ test "a town starts unlocked, and only its host changes that" {
   })) == rule
 }
 
-test "nobody gains a seat while the town is locked" {
+test "respects_lock: nobody gains a seat while the town is locked" {
   var before = lobby()
   locked = Town { ..town_of(["ann", "bo", "cy"]), is_locked: true }
   before.towns.put("A", locked)
@@ -167,14 +244,14 @@ test "nobody gains a seat while the town is locked" {
     == "nobody gains a seat while the town is locked"
 }
 
-test "only a player or their host gives up their seat" {
+test "unseats_fairly: only a player or their host gives up their seat" {
   without_cy = town_of(["ann", "bo"])
   expect broken_by(lobby(), each("ann", "cy"), db => db.towns.put("A", without_cy)) is none
   expect broken_by(lobby(), "bo", db => db.towns.put("A", without_cy))
     == "only a player or their host gives up their seat"
 }
 
-test "seats stay in the order that people sat down" {
+test "keeps_seat_order: seats stay in the order that people sat down" {
   rule = "seats stay in the order that people sat down"
   expect reseated_by("bo", "ann cy di") is none
   expect reseated_by("ed", "ann bo cy di ed") is none
@@ -187,7 +264,7 @@ fn reseated_by(actor: Str, seats: Str) -> Text? {
   broken_by(watched("eeee"), actor, db => db.towns.put("A", town_of(ids_in(seats))))
 }
 
-test "only a player decides whether they sit out" {
+test "sits_out_only_self: only a player decides whether they sit out" {
   (actor, town) = (each("ann", "bo", "cy", "mal", ""), town_of(["ann", "bo", "cy"]))
   without_bo = Town { ..town, sitting_out: ["bo"] }
   (was, now) = each((copy town, copy without_bo), (copy without_bo, copy town))
@@ -200,31 +277,7 @@ test "only a player decides whether they sit out" {
   expect broken_by(before, "ann", db => db.towns.put("A", town_of(["ann", "cy"]))) is none
 }
 
-// The lobby, as an earlier release may have saved it, with two names that match.
-pub fn with_namesakes() -> State {
-  var db = lobby()
-  for (id, name) in [("ann", "Ann"), ("bo", "Bo"), ("cy", "bo "), ("di", "ANN"), ("ed", "Ed")] {
-    db.names.put(id, name)
-  }
-
-  db
-}
-
-test "no new seat makes two players' names match" {
-  (with_di, with_ed) = (town_of(ids_in("ann bo cy di")), town_of(ids_in("ann bo cy ed")))
-  expect broken_by(with_namesakes(), "ed", db => db.towns.put("A", with_ed)) is none
-  expect broken_by(with_namesakes(), "di", db => db.towns.put("A", with_di))
-    == "no new seat makes two players' names match"
-}
-
-test "no rename makes two players' names match" {
-  expect broken_by(with_namesakes(), "cy", db => db.names.put("cy", each("BO", "Ed"))) is none
-  expect broken_by(with_namesakes(), "ed", db => db.names.put("ed", "Ann")) is none
-  expect broken_by(with_namesakes(), "cy", db => db.names.put("cy", " ann"))
-    == "no rename makes two players' names match"
-}
-
-test "nobody loses their seat while marching" {
+test "keeps_marchers_seated: nobody loses their seat while marching" {
   (actor, without_cy) = (each("ann", "cy"), town_of(["ann", "bo"]))
   expect broken_by(marching("eee"), actor, db => db.towns.put("A", without_cy))
     == "nobody loses their seat while marching"
@@ -233,7 +286,9 @@ test "nobody loses their seat while marching" {
     is none
 }
 
-test "only the host starts a parade, once the last has ended" {
+// ## Parades
+
+test "starts_fairly: only the host starts a parade, once the last has ended" {
   rule = "only the host starts a parade, once the last has ended"
   expect broken_by(lobby(), "ann", db => put_parade(edit db, 1, "")) is none
   expect broken_by(lobby(), "bo", db => put_parade(edit db, 1, "")) == rule
@@ -244,7 +299,7 @@ test "only the host starts a parade, once the last has ended" {
   ]))) is none
 }
 
-test "a parade starts with its town's players, grid and pace" {
+test "matches_town: a parade starts with its town's players, grid and pace" {
   fair = parade_of(["bo", "cy", "di", "ann"])
   expect broken_by(watched("eeee"), "ann", db => put_dealt(edit db, 2, fair)) is none
   for cheat in [
@@ -260,7 +315,7 @@ test "a parade starts with its town's players, grid and pace" {
   }
 }
 
-test "a parade starts with just those who aren't sitting out" {
+test "matches_town: a parade starts with just those who aren't sitting out" {
   var before = watched("eeee")
   _ = before.towns.update("A", town => { town.sitting_out = ["cy"] })
   order = each("bo di ann", "bo cy di ann", "bo cy ann", "bo ann", "cy di ann bo")
@@ -272,7 +327,7 @@ test "a parade starts with just those who aren't sitting out" {
     }
 }
 
-test "the first turn moves one seat on" {
+test "passes_the_lead: the first turn moves one seat on" {
   // Each case has the order of the parade before, the seats now, who is sitting out, and who should
   // go first.
   (last_order, seated, out, due) = each(
@@ -306,15 +361,32 @@ test "the first turn moves one seat on" {
   }
 }
 
-fn ids_in(text: Str) -> List<Text> { text.words().list().map(id => Text(id)) }
+test "keeps_parade: a parade lasts as long as its town" {
+  expect broken_by(marching("n"), "ann", db => db.parades.remove(("A", 1)))
+    == "a parade lasts as long as its town"
+}
 
-test "only the current player extends the parade" {
+// ## Turns
+
+fn skip_after(delay: Duration, actor: Str = "ann") -> Text? {
+  var skipped = parade_after("n")
+  skipped.skip_turn(Moment.epoch() + delay)
+  broken_by(watched("n"), actor, delay, db => db.parades.put(("A", 1), skipped))
+}
+
+test "is_left_to_its_players: only its own players change a parade" {
+  (rule, outsider) = ("only its own players change a parade", each("di", "mal", ""))
+  expect skip_after(60s, outsider) == rule
+  expect broken_by(watched("n"), outsider, db => put_parade(edit db, 1, "ne")) == rule
+}
+
+test "extends_in_turn: only the current player extends the parade" {
   expect broken_by(marching("n"), "bo", db => put_parade(edit db, 1, "ne")) is none
   expect broken_by(marching("n"), each("ann", "cy"), db => put_parade(edit db, 1, "ne"))
     == "only the current player extends the parade"
 }
 
-test "a parade only goes forward, a turn at a time, until it ends" {
+test "takes_one_turn: a parade only goes forward, a turn at a time, until it ends" {
   rule = "a parade only goes forward, a turn at a time, until it ends"
   keeps_the_turn = Parade { ..parade_after("ne"), turns: parade_after("n").turns }
   reordered = Parade { ..parade_after("ne"), players: ["ann", "cy", "bo"] }
@@ -329,13 +401,7 @@ test "a parade only goes forward, a turn at a time, until it ends" {
   }
 }
 
-fn skip_after(delay: Duration, actor: Str = "ann") -> Text? {
-  var skipped = parade_after("n")
-  skipped.skip_turn(Moment.epoch() + delay)
-  broken_by(watched("n"), actor, delay, db => db.parades.put(("A", 1), skipped))
-}
-
-test "nobody loses their turn before their time is up" {
+test "waits_for_player: nobody loses their turn before their time is up" {
   rule = "nobody loses their turn before their time is up"
   expect skip_after(59s) == rule
   expect skip_after(60s) is none
@@ -344,18 +410,12 @@ test "nobody loses their turn before their time is up" {
   expect broken_by(marching("n"), "bo", 30s, db => put_parade(edit db, 1, "ne")) == rule
 }
 
-test "nobody skips their own turn" {
+test "skips_another: nobody skips their own turn" {
   expect skip_after(60s, each("ann", "cy")) is none
   expect skip_after(60s, "bo") == "nobody skips their own turn"
 }
 
-test "only its own players change a parade" {
-  (rule, outsider) = ("only its own players change a parade", each("di", "mal", ""))
-  expect skip_after(60s, outsider) == rule
-  expect broken_by(watched("n"), outsider, db => put_parade(edit db, 1, "ne")) == rule
-}
-
-test "a turn records the way that the parade went" {
+test "records_turn: a turn records the way that the parade went" {
   turns: List<Turn> = [:marched(:north), :marched(:east), :marched(:south), :skipped]
   (went, recorded) = (each(0..4), each(0..4))
   moved = Parade {
@@ -376,29 +436,9 @@ test "a turn records the way that the parade went" {
   }
 }
 
-test "a parade lasts as long as its town" {
-  expect broken_by(marching("n"), "ann", db => db.parades.remove(("A", 1)))
-    == "a parade lasts as long as its town"
-}
+// ## Hands
 
-test "closing a town deletes its parades, festivals and hands" {
-  (deletes_parades, deletes_hands) = (each(true, false), each(true, false))
-  deletes_festivals = each(true, false)
-  broken = broken_by(festive("n"), "ann", db => {
-    db.towns.remove("A")
-    if deletes_festivals { db.festivals.remove(("A", 1)) }
-    if deletes_parades { db.parades.remove(("A", 1)) }
-    if deletes_hands { _ = db.hands.remove_range(:under("A")) }
-  })
-
-  if deletes_parades and deletes_hands and deletes_festivals {
-    expect broken is none
-  } else {
-    expect broken == "closing a town deletes its parades, festivals and hands"
-  }
-}
-
-test "everyone in a parade is dealt a hand of their own" {
+test "deals_to_all: everyone in a parade is dealt a hand of their own" {
   broken = broken_by(lobby(), "ann", db => {
     put_parade(edit db, 1, "")
     if each(true, false) {
@@ -411,7 +451,7 @@ test "everyone in a parade is dealt a hand of their own" {
   expect broken == "everyone in a parade is dealt a hand of their own"
 }
 
-test "hands are only dealt as a parade starts, to those in it" {
+test "deals_at_start: hands are only dealt as a parade starts, to those in it" {
   rule = "hands are only dealt as a parade starts, to those in it"
   var undealt = watched("n")
   undealt.hands.remove(("A", 1, "bo"))
@@ -428,14 +468,16 @@ test "hands are only dealt as a parade starts, to those in it" {
   expect one_too_many == rule
 }
 
-test "errands never change once they're dealt" {
+test "keeps_hand: errands never change once they're dealt" {
   rule = "errands never change once they're dealt"
   key: HandKey = ("A", 1, "ann")
   expect broken_by(marching("n"), "ann", db => db.hands.put(key, hand_for("ann", row: 2))) == rule
   expect broken_by(marching("n"), "ann", db => db.hands.remove(key)) == rule
 }
 
-test "a new town has 14 days, and only play changes its time" {
+// ## Idle towns and guests
+
+test "times_town: a new town has 14 days, and only play changes its time" {
   rule = "a new town has 14 days, and only play changes its time"
   for expires in [none, some(Moment.epoch() + 24h * 13), some(Moment.epoch() + 24h * 90)] {
     expect broken_by(lobby(), "bo", db => db.towns.put("B", Town { ..opened_by("bo"), expires }))
@@ -453,7 +495,7 @@ test "a new town has 14 days, and only play changes its time" {
   expect postponed_by_skip == rule
 }
 
-test "a town that was saved with no time can only be given its time in full" {
+test "times_town: a town that was saved with no time can only be given its time in full" {
   (has_paraded, days) = (each(false, true), each(0, 14, 90))
   var before = if has_paraded { marching("eeee") } else { lobby() }
   _ = before.towns.update("A", town => { town.expires = none })
@@ -462,7 +504,7 @@ test "a town that was saved with no time can only be given its time in full" {
   expect broken_by(before, "", 24h * 999, db => db.towns.remove("A")) is not none
 }
 
-test "a start or a block gives its town 90 days" {
+test "play_postpones_deletion: a start or a block gives its town 90 days" {
   (steps, is_kept) = (each("", "n"), each(true, false))
   var before = if steps == "" { lobby() } else { marching("") }
   set_expiry(edit before, 1h)
@@ -474,7 +516,7 @@ test "a start or a block gives its town 90 days" {
   expect broken == if is_kept { none } else { "a start or a block gives its town 90 days" }
 }
 
-test "whoever loses a seat has 30 days from then" {
+test "times_unseated: whoever loses a seat has 30 days from then" {
   var before = lobby()
   if each(true, false) { before.guest_checks.put("cy", Moment.epoch() + 1h) }
   broken = broken_by(before, "ann", times_unseated: false, db => {
@@ -484,7 +526,7 @@ test "whoever loses a seat has 30 days from then" {
   expect broken == "whoever loses a seat has 30 days from then"
 }
 
-test "a guest's 30 days are never cut short or called off" {
+test "gives_full_time: a guest's 30 days are never cut short or called off" {
   rule = "a guest's 30 days are never cut short or called off"
   var before = lobby()
   before.guest_checks.put("di", Moment.epoch() + 1h)
@@ -494,32 +536,9 @@ test "a guest's 30 days are never cut short or called off" {
   expect broken_by(before, "", 1h, db => db.guest_checks.remove("di")) is none
 }
 
-test "a name lasts as long as any seat or parade that shows it" {
-  rule = "a name lasts as long as any seat or parade that shows it"
-  var before = with_namesakes()
-  put_dealt(edit before, 1, Parade { ..parade_after("eeee"), players: ["ann", "di"] })
-  expect broken_by(before, "", db => db.names.remove("ed")) is none
-  expect broken_by(before, "", db => db.names.remove(each("bo", "di"))) == rule
-}
+// ## Festivals
 
-fn festival_of(players: Str = "ann bo cy", rounds: Int = 1) -> Festival {
-  Festival(ids_in(players), rounds)
-}
-
-// The first parade is a festival's, and Di has taken a seat since it started.
-pub fn festive(steps: Str) -> State {
-  var db = watched(steps)
-  db.festivals.put(("A", 1), festival_of())
-  db
-}
-
-// Starts parade `number` with this order of play, and saves the festival that began with `first`.
-fn put_with_festival(edit db: State, number: Int, order: Str, first: Int, festival: Festival) {
-  put_dealt(edit db, number, parade_of(ids_in(order)))
-  db.festivals.put(("A", first), festival)
-}
-
-test "a festival starts with its first parade, and fits in its town" {
+test "opens_fairly: a festival starts with its first parade, and fits in its town" {
   (rule, fair) = ("a festival starts with its first parade, and fits in its town", festival_of())
   expect broken_by(lobby(), "ann", db => put_with_festival(edit db, 1, "ann bo cy", 1, fair))
     is none
@@ -545,7 +564,7 @@ test "a festival starts with its first parade, and fits in its town" {
     == if number == 18 { none } else { rule }
 }
 
-test "a festival's parades follow one another, in its order" {
+test "follows_festival: a festival's parades follow one another, in its order" {
   rule = "a festival's parades follow one another, in its order"
   (before, next) = (festive("eeee"), festival_of().advanced())
   expect broken_by(before, "ann", db => put_with_festival(edit db, 2, "bo cy ann", 1, next)) is none
@@ -557,7 +576,7 @@ test "a festival's parades follow one another, in its order" {
     == rule
 }
 
-test "a festival keeps its rounds and players, and counts each parade" {
+test "counts_its_parades: a festival keeps its rounds and players, and counts each parade" {
   cheat = each(
     festival_of(rounds: 2),
     Festival { ..festival_of(), players: ids_in("ann bo cy di") },
@@ -568,7 +587,7 @@ test "a festival keeps its rounds and players, and counts each parade" {
     == "a festival keeps its rounds and players, and counts each parade"
 }
 
-test "a festival lasts as long as its town, and its result never changes" {
+test "keeps_result: a festival lasts as long as its town, and its result never changes" {
   rule = "a festival lasts as long as its town, and its result never changes"
   expect broken_by(festive("eeee"), "ann", db => db.festivals.remove(("A", 1))) == rule
   finished = festival_of().advanced().advanced()
@@ -591,12 +610,12 @@ fn left_as(festival: Festival) -> Text? {
   })
 }
 
-test "whoever loses a seat withdraws from an open festival" {
+test "withdraws_leavers: whoever loses a seat withdraws from an open festival" {
   expect left_as(festival_of().without("cy")) is none
   expect left_as(festival_of()) == "whoever loses a seat withdraws from an open festival"
 }
 
-test "nobody else withdraws from a festival, and nobody comes back" {
+test "withdraws_only_leavers: nobody else withdraws from a festival, and nobody comes back" {
   rule = "nobody else withdraws from a festival, and nobody comes back"
   expect left_as(festival_of().without("cy").without("bo")) == rule
   var before = festive("eeee")
@@ -606,7 +625,7 @@ test "nobody else withdraws from a festival, and nobody comes back" {
   expect broken_by(before, "bo", db => db.festivals.put(("A", 1), festival_of())) == rule
 }
 
-test "only the host calls off a festival that has two players, between parades" {
+test "host_calls_off: only the host calls off a festival that has two players, between parades" {
   rule = "only the host calls off a festival that has two players, between parades"
   (actor, steps) = (each("ann", "bo", "di", ""), each("eee", "eeee"))
   called_off = Festival { ..festival_of(), is_called_off: true }
