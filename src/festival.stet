@@ -1,4 +1,7 @@
 // A festival: a run of parades in which each player goes first once per round.
+//
+// It has *parades to start* until its final one begins, and after that nobody can withdraw from it
+// or call it off. It's *under way* for longer, until that parade ends. Being called off ends both.
 import ../share/limits { max_rounds, min_players }
 import ./town { Seats }
 
@@ -50,10 +53,17 @@ pub fn Festival.next_leader(self) -> Text? {
 
 pub fn Festival.has_parades_to_start(self) -> Bool { @next_leader() is not none }
 
+pub fn Festival.parades_started(self) -> Int { @leaders.size }
+
 // How many parades it will have had, if nobody else withdraws and it isn't called off.
 pub fn Festival.length(self) -> Int {
-  @leaders.size + @remaining.sum(id => @rounds - times_led(@leaders, id))
+  @parades_started() + @remaining.sum(id => @rounds - times_led(@leaders, id))
 }
+
+// The town's numbers for its parades, given the number of its first, which it's saved under.
+pub fn Festival.latest_parade(self, first: Int) -> Int { first + @parades_started() - 1 }
+pub fn Festival.next_parade(self, first: Int) -> Int { first + @parades_started() }
+pub fn Festival.final_parade(self, first: Int) -> Int { first + @length() - 1 }
 
 // The festival once its next parade has started.
 pub fn Festival.advanced(self) -> Festival {

@@ -16,6 +16,13 @@ test "a withdrawal can finish it, unless that leaves just one player" {
   expect not of_two.has_parades_to_start() and of_two.is_called_off
 }
 
+test "its parades are numbered on from its first" {
+  festival = Festival(everyone[..3], 2).advanced()
+  expect (festival.latest_parade(5), festival.next_parade(5), festival.final_parade(5))
+    == (6, 7, 10)
+  expect festival.without("bo").final_parade(5) == 9
+}
+
 type Count = Int where 2 <= it <= 6
 type Position = Int where 0 <= it < 6
 

@@ -62,8 +62,7 @@ fn FestivalView.new(
 ) -> FestivalView {
   claim result.first_parade == first and describes(result, festival, parades)
 
-  started = festival.leaders.size
-  own = parades.filter(parade => first <= parade.number < first + started)
+  own = parades.filter(parade => first <= parade.number < festival.next_parade(first))
   tallies = festival.players.map(id => Tally(Player(names, user, id), own))
   lines = lines_of(
     tallies.filter(tally => festival.remaining.has(tally.player.id)),
@@ -73,7 +72,7 @@ fn FestivalView.new(
   stage = stage_of(names, user, festival, own)
   FestivalView {
     first_parade: first,
-    started,
+    started: festival.parades_started(),
     length: festival.length(),
     champions: if stage is :finished { champions_of(lines) } else { [] },
     tie_break: if stage is :finished { tie_break_in(lines) } else { none },
@@ -94,9 +93,15 @@ pub data FestivalNotice { leaves_a_parade: Bool }
 
 pub fn festival_notice(db: State, code: Text) -> FestivalNotice? {
   (key, festival) = copy (try db.festivals.all().under(code).to_list().last())
-  last = key.1 + festival.length() - 1
-  is_over = festival.is_called_off or db.parades.get((code, last))?.route.has_ended() == true
-  if is_over { none } else { FestivalNotice { leaves_a_parade: last < max_parades } }
+  if not is_under_way(db, key, festival) { return none }
+  FestivalNotice { leaves_a_parade: festival.final_parade(key.1) < max_parades }
+}
+
+// This lasts until its final parade ends, and so outlasts `Festival.has_parades_to_start`.
+fn is_under_way(db: State, key: ParadeKey, festival: Festival) -> Bool {
+  (code, first) = key
+  not festival.is_called_off
+    and db.parades.get((code, festival.final_parade(first)))?.route.has_ended() != true
 }
 
 // ## What the claims mean

@@ -18,7 +18,7 @@ export mutation start(
 ) {
   claim succeeds
     == (parades.may_start(old db, user, code, number)
-      and (old db).open_festival(code) is none
+      and (old db).festival_with_parades_to_start(code) is none
       and 1 <= rounds <= 3
       and parades.playing_count(old db, code) >= 2
       and number - 1 + rounds * parades.playing_count(old db, code) <= 20)
@@ -28,6 +28,7 @@ export mutation start(
   town = access.hosted_town(db, user, code)
   round_count =
     Rounds.of(rounds) else fail calls.invalid("A festival has from 1 to {max_rounds} rounds.")
+  parades.check_can_start(db, code, number, town)
   players = parades.usual_order(db, code, number, town)
   check_fits(round_count * players.size, max_parades - (number - 1))
   parades.begin(edit db, code, number, town, players, tx.now)
@@ -45,15 +46,16 @@ export mutation start_next(user: User, edit db: State, edit tx: Tx, code: Text, 
   claim if (old db).is_sound() {
     succeeds
       == (parades.may_start(old db, user, code, number)
-        and (old db).open_festival(code) is not none)
+        and (old db).festival_with_parades_to_start(code) is not none)
   }
 
   claim if succeeds and (old db).is_sound() { parades.is_well_begun(db, code, number) }
 
   town = access.hosted_town(db, user, code)
   parades.check_is_next(db, code, number)
-  (key, festival) = db.open_festival(code) else fail calls.invalid("No festival is under way.")
-  if number != key.1 + festival.leaders.size { panic("no parade comes between a festival's") }
+  (key, festival) =
+    db.festival_with_parades_to_start(code) else fail calls.invalid("No festival is under way.")
+  if number != festival.next_parade(key.1) { panic("no parade comes between a festival's") }
 
   // The town has the two players that any parade needs.
   prove if db.is_sound() {
@@ -76,7 +78,7 @@ export mutation call_off(user: User, edit db: State, code: Text, first: Int) {
 
   _ = access.hosted_town(db, user, code)
   festival = db.festivals.get((code, first)) else fail calls.not_found("There's no such festival.")
-  if db.parades.get((code, first + festival.leaders.size - 1))?.route.has_ended() != true {
+  if db.parades.get((code, festival.latest_parade(first)))?.route.has_ended() != true {
     fail calls.invalid("Let this parade finish first.")
   }
 
@@ -90,9 +92,14 @@ pub data Withdrawal {
   calls_it_off: Bool,
 }
 
-// Someone who loses their seat is out of the town's open festival, even if they sit down again.
+// Someone who loses their seat is out of any festival that has parades to start, even if they sit
+// down again.
 pub fn withdraw(edit db: State, code: Text, player_id: Text, agreed: Withdrawal?) {
   claim identical(db, State { ..old db, festivals: db.festivals })
+
+  // `leave` and `remove` need this to keep `State.has_sound_festivals`. No festival gains a player
+  // or a parade, so its record stays true. And none that still has parades to start is left with
+  // this player, who is about to have no seat.
   claim if succeeds {
     every key: ParadeKey {
       if db.festivals.row(key) is some(now) {
@@ -107,7 +114,7 @@ pub fn withdraw(edit db: State, code: Text, player_id: Text, agreed: Withdrawal?
     }
   }
 
-  (key, festival) = db.open_festival(code) else return
+  (key, festival) = db.festival_with_parades_to_start(code) else return
   if not festival.remaining.has(player_id) { return }
   rest = festival.without(player_id)
   check_agreed(agreed, Withdrawal { first_parade: key.1, calls_it_off: rest.is_called_off })

@@ -18,29 +18,33 @@ import ./town { Seats, Town }
 export mutation start(user: User, edit db: State, edit tx: Tx, code: Text, number: Int) {
   claim succeeds
     == (may_start(old db, user, code, number)
-      and (old db).open_festival(code) is none
+      and (old db).festival_with_parades_to_start(code) is none
       and playing_count(old db, code) >= 2)
   claim if succeeds { is_well_begun(db, code, number) }
 
   town = access.hosted_town(db, user, code)
+  check_can_start(db, code, number, town)
   begin(edit db, code, number, town, usual_order(db, code, number, town), tx.now)
 }
 
-// The order of play for a single parade or a festival's first. This fails if neither can start.
-pub fn usual_order(db: State, code: Text, number: Int, town: Town) -> Seats {
+// Refuses a single parade or a festival that can't start now.
+pub fn check_can_start(db: State, code: Text, number: Int, town: Town) {
   check_is_next(db, code, number)
-  if db.open_festival(code) is not none {
+
+  // No parade is under way, so a festival is only under way if it has more to start.
+  if db.festival_with_parades_to_start(code) is not none {
     fail calls.invalid("A festival is under way. Finish it or call it off first.")
   }
 
   if town.players.size < min_players { fail calls.invalid("Invite at least one friend first.") }
-
-  order = order_after(db.parades.get((code, number - 1))?.players else [], town)
-  if order.size < min_players {
+  if town.players.count(id => not town.sitting_out.has(id)) < min_players {
     fail calls.invalid("Two players who aren't sitting out are needed.")
   }
+}
 
-  order
+// The order of play for a single parade or a festival's first.
+pub fn usual_order(db: State, code: Text, number: Int, town: Town) -> Seats {
+  order_after(db.parades.get((code, number - 1))?.players else [], town)
 }
 
 pub fn begin(edit db: State, code: Text, number: Int, town: Town, players: Seats, now: Moment) {

@@ -164,7 +164,7 @@ pub fn matches_town(
   (none, some(parade)) = (was, now) else return true
   town = after.towns.get(key.0) else return false
   if parade.route.grid != town.grid or parade.pace != town.pace { return false }
-  if before.open_festival(key.0) is not none { return true }
+  if before.festival_with_parades_to_start(key.0) is not none { return true }
   goes_round(town, parade.players)
 }
 
@@ -181,7 +181,7 @@ pub fn playing_from(town: Town, first: Int) -> List<Text> {
 pub fn passes_the_lead(before: State, key: ParadeKey, was: Parade?, now: Parade?) -> Bool {
   (none, some(parade)) = (was, now) else return true
   (code, number) = key
-  if before.open_festival(code) is not none { return true }
+  if before.festival_with_parades_to_start(code) is not none { return true }
   town = before.towns.get(code) else return false
   is_led_in_turn(town, before.parades.get((code, number - 1))?.players else [], parade.players)
 }
@@ -334,7 +334,7 @@ pub fn opens_fairly(
 ) -> Bool {
   (none, some(festival)) = (was, now) else return true
   order = new_order(before, after, key) else return false
-  before.open_festival(key.0) is none
+  before.festival_with_parades_to_start(key.0) is none
     and festival.players == order
     and festival.leaders == [order[0]]
     and festival.remaining == order[1..] + order[..1]
@@ -350,7 +350,7 @@ pub fn follows_festival(
   now: Parade?,
 ) -> Bool {
   (none, some(parade)) = (was, now) else return true
-  (first, festival) = before.open_festival(key.0) else return true
+  (first, festival) = before.festival_with_parades_to_start(key.0) else return true
   key.1 == first.1 + festival.leaders.size
     and parade.players == festival.remaining
     and after.festivals.get(first)?.leaders == festival.leaders + [parade.players[0]]
@@ -382,10 +382,10 @@ pub fn keeps_result(after: State, key: ParadeKey, was: Festival?, now: Festival?
   earlier.has_parades_to_start() or later == earlier
 }
 
-// Its sentence says "open" for a festival that has parades yet to start.
+// The "open" festival in this rule's sentence is the one that has parades to start.
 pub fn withdraws_leavers(before: State, after: State, code: Text, was: Town?, now: Town?) -> Bool {
   (some(earlier), some(later)) = (was, now) else return true
-  (key, _) = before.open_festival(code) else return true
+  (key, _) = before.festival_with_parades_to_start(code) else return true
   festival = after.festivals.get(key) else return false
   earlier.players.all(id => later.players.has(id) or not festival.remaining.has(id))
 }

@@ -159,7 +159,7 @@ spec fn is_free_to_go(db: State, code: Text, player_id: Text) -> Bool {
 }
 
 spec fn covers_the_cost(agreed: Withdrawal?, db: State, code: Text, player_id: Text) -> Bool {
-  (key, festival) = db.open_festival(code) else return true
+  (key, festival) = db.festival_with_parades_to_start(code) else return true
   if not (db.is_seated(code, player_id) and festival.remaining.has(player_id)) { return true }
   agreed is some(told)
     and told.first_parade == key.1

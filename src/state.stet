@@ -51,7 +51,7 @@ pub ParadeIndexes is store.Indexes<ParadeKey, Parade> {
 // By the key of each one's first parade.
 pub type Festivals = store.Table<ParadeKey, Festival, store.InMemory, FestivalIndexes>
 
-// A festival is open while it has parades yet to start. A town can have just one that is.
+// A town can have just one festival with parades to start. The saved index calls that one open.
 pub data FestivalIndexes { open_in: store.Index<Text> }
 
 pub FestivalIndexes is store.Indexes<ParadeKey, Festival> {
@@ -109,7 +109,8 @@ pub fn State.is_in_a_parade(self, user_id: Text) -> Bool {
   @parades.count_by(it => it.player, user_id) > 0
 }
 
-pub fn State.open_festival(self, code: Text) -> (ParadeKey, Festival)? {
+// This is none during a festival's final parade, though the festival is still under way then.
+pub fn State.festival_with_parades_to_start(self, code: Text) -> (ParadeKey, Festival)? {
   claim if result is some((key, festival)) {
     key.0 == code
       and identical(@festivals.row(key), some(festival))
@@ -521,11 +522,13 @@ spec fn State.has_sound_parades(self) -> Bool {
 }
 
 // A festival's record is true of its parades. They've had all who remain in it, and nobody who
-// wasn't in its first. While it's open, those who remain have seats.
+// wasn't in its first. While it has parades to start, those who remain have seats.
 spec fn State.has_sound_festivals(self) -> Bool {
   every code: Text, first: Int {
     if @festivals.row((code, first)) is some(festival) {
-      1 <= first <= 21 - festival.leaders.size
+      // Its parades so far are among the town's 20.
+      first >= 1
+        and first + festival.leaders.size - 1 <= 20
         and every number in first..first + festival.leaders.size {
           @parades.row((code, number)) is some(parade)
             and parade.players[0] == festival.leaders[number - first]
