@@ -3,6 +3,7 @@ import fields
 import extra/data_table { Column }
 import ../../src/festival_table { Line }
 import ../../src/festival_view { FestivalView }
+import ./town_facts { has_withdrawn }
 
 pub data FestivalRow { id: Text, name: Text, total: Int, wins: Int }
 
@@ -56,6 +57,6 @@ view Entrant(line: Line) {
       if line.place is some(place) { "{place}" }
     </span>
     <span class="entrant-name">{line.tally.player.name}</span>
-    if line.place is none { <span class="badge">"Withdrew"</span> }
+    if has_withdrawn(line) { <span class="badge">"Withdrew"</span> }
   </span>
 }

@@ -1,11 +1,10 @@
-// Leaving a town or removing a player, and asking first if that would withdraw them from a
-// festival.
+// Leaving a town or removing a player, after asking if that would withdraw them from a festival.
 import widgets/dialog
 import ../../share/limits { min_players }
 import ../../src/festivals { Withdrawal }
 import ../../src/seats
 import ../../src/town_view { Player, TownView }
-import ./town_facts { open_festival_of }
+import ./town_facts { festival_still_to_play, remaining_in }
 
 // The server is sent just what the question said, and refuses if the cost has since grown.
 pub fn give_up_seat(town: TownView, player: Player) {
@@ -23,9 +22,9 @@ pub fn give_up_seat(town: TownView, player: Player) {
 
 // What giving up this player's seat would cost, as far as the page knows.
 fn withdrawal_of(town: TownView, player: Player) -> Withdrawal? {
-  festival = try open_festival_of(town, player)
-  remaining = festival.lines.count(line => line.place is not none)
-  Withdrawal { first_parade: festival.first_parade, calls_it_off: remaining <= min_players }
+  festival = try festival_still_to_play(town, player)
+  calls_it_off = remaining_in(festival).size <= min_players
+  Withdrawal { first_parade: festival.first_parade, calls_it_off }
 }
 
 // Asks the player who is leaving, or the host who is removing them.

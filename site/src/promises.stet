@@ -3,8 +3,8 @@
 import ../../share/limits { max_parades, max_players }
 import ../../src/town_view { Player, TownView }
 import ./town_facts {
-  are_you_sitting_out, has_free_seat, is_marching, next_parade_in, open_festival_of,
-  resting_festival,
+  are_you_sitting_out, festival_still_to_play, has_free_seat, is_marching, next_parade_in,
+  remaining_in, resting_festival,
 }
 
 // What a town has left for someone who isn't in the parade or the festival that's under way.
@@ -99,7 +99,7 @@ pub fn between_parades(town: TownView) -> List<Text> {
       lines.push("Waiting for {town.host.name} to start {next_parade_in(town)}.")
     }
 
-    is_playing = festival.lines.any(line => line.tally.player.is_you and line.place is not none)
+    is_playing = remaining_in(festival).any(player => player.is_you)
     if not is_playing and to_watcher(town) is some(promise) { lines.push(promise) }
     return lines
   }
@@ -114,7 +114,7 @@ pub fn between_parades(town: TownView) -> List<Text> {
 
 // This goes with the button that deals them in again, as well as anything above.
 pub fn to_player_sitting_out(town: TownView, you: Player) -> Str {
-  if open_festival_of(town, you) is not none {
+  if festival_still_to_play(town, you) is not none {
     "You're sitting out once this festival is over. Until then, you're still in all its parades."
   } else if is_marching(town, you) {
     "You're sitting out once this parade ends. Until then, you still take your turns."

@@ -9,6 +9,7 @@ import ./festival_banner { crowning, how_decided }
 import ./festival_scores { FestivalTable }
 import ./finale { verdict }
 import ./thumbnail { Thumbnail }
+import ./town_facts { latest_parade_of }
 
 pub view Scores(town: TownView) {
   live ended = town.parades.filter(parade => parade.route.has_ended())
@@ -55,7 +56,7 @@ view StandingsTable(standings: List<Standing>) {
 }
 
 view ListedFestival(festival: FestivalView, title: Str) {
-  (first, last) = (festival.first_parade, festival.first_parade + festival.started - 1)
+  (first, last) = (festival.first_parade, latest_parade_of(festival))
 
   <section class="stack listed-festival">
     <hgroup>

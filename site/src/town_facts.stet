@@ -1,5 +1,6 @@
 // What the page works out from a town as the server sends it.
 import ../../share/limits { max_players }
+import ../../src/festival_table { Line }
 import ../../src/festival_view { FestivalView }
 import ../../src/town_view { Player, TownView }
 
@@ -43,14 +44,27 @@ pub fn resting_festival(town: TownView) -> read FestivalView? {
 
 // The festival that the parade with this number is part of, if any.
 pub fn festival_of(town: TownView, number: Int) -> read FestivalView? {
-  town.festivals.first_where(it => it.first_parade <= number < it.first_parade + it.started)
+  town.festivals.first_where(it => it.first_parade <= number <= latest_parade_of(it))
 }
 
-// The festival that has parades yet to start, if this player remains in it.
-pub fn open_festival_of(town: TownView, player: Player) -> read FestivalView? {
+pub fn latest_parade_of(festival: FestivalView) -> Int {
+  festival.first_parade + festival.started - 1
+}
+
+// The festival that has parades to start, if this player remains in it.
+pub fn festival_still_to_play(town: TownView, player: Player) -> read FestivalView? {
   town.festivals.first_where(festival => {
-    festival.stage is not :called_off
-      and festival.started < festival.length
-      and festival.lines.any(line => line.tally.player.id == player.id and line.place is not none)
+    has_parades_to_start(festival) and remaining_in(festival).any(it => it.id == player.id)
   })
 }
+
+fn has_parades_to_start(festival: FestivalView) -> Bool {
+  festival.stage is not :called_off and festival.started < festival.length
+}
+
+pub fn remaining_in(festival: FestivalView) -> List<Player> {
+  festival.lines.filter(line => not has_withdrawn(line)).map(line => line.tally.player)
+}
+
+// Everyone else in a festival's table has a place.
+pub fn has_withdrawn(line: Line) -> Bool { line.place is none }
