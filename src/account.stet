@@ -4,22 +4,11 @@ import server/backend { Password, Session, User }
 import server/email_codes
 import server/members
 import server/rate
-import ../share/player_name { is_legible, name_taken, names_match }
-import ./access
+import ../share/player_name { names_match }
 import ./account_mail
 import ./idle_guests
-import ./state { database, Names, State }
-import ./town { Town }
-
-pub type UserName = state.UserName
-
-// A name that's already saved may not be one of these.
-pub type NewName = UserName
-  where is_legible(it), "Enter a name that can be seen, with no control characters."
-
-pub fn name_of(names: Names, user_id: Str) -> UserName {
-  names.get(user_id) else panic("every way of joining saves a name")
-}
+import ./names { check_rename, name_of, NewName }
+import ./state { database, State, UserName }
 
 export query my_name(user: User, db: State) -> UserName { name_of(db.names, user.id) }
 
@@ -43,35 +32,9 @@ export mutation rename(user: User, edit db: State, name: Edit<UserName>) -> User
   old_name = name_of(db.names, user.id)
   new_name = name.over(old_name)
   if new_name == old_name { return old_name }
-  if not is_legible(new_name) {
-    fail calls.invalid("Enter a name that can be seen, with no control characters.")
-  }
-
-  if not names_match(old_name, new_name) {
-    check_name_is_free(db.names, access.own_towns(db, user), user, new_name)
-  }
-
+  check_rename(db, user, old_name, new_name)
   db.names.put(user.id, new_name)
   new_name
-}
-
-pub fn check_name_is_free(names: Names, towns: [Town], user: User, name: Str) {
-  // A refusal names one of these towns, in which someone else really has the name.
-  claim if fails refusal {
-    any town in towns {
-      refusal.message == "Someone in {town.name} already has this name."
-        and any id in town.players {
-          id != user.id and names.row(id) is some(theirs) and names_match(theirs, name)
-        }
-    }
-  }
-
-  clash = towns.first_where(town => is_taken(names, town, user, name)) else return
-  fail calls.invalid("Someone in {clash.name} already has this name.").with_code(name_taken)
-}
-
-fn is_taken(names: Names, town: Town, user: User, name: Str) -> Bool {
-  town.players.any(id => id != user.id and names_match(name_of(names, id), name))
 }
 
 // Stet's own limit counts guests and accounts separately, and this one counts them together.

@@ -3,9 +3,9 @@ import calls
 import server/backend { Tx, User }
 import ../share/limits { max_players }
 import ./access
-import ./account
 import ./festivals { Withdrawal }
 import ./idle_guests
+import ./names { check_name_is_free, name_of }
 import ./rules
 import ./state { ParadeKey, State }
 import ./town { Town }
@@ -28,7 +28,7 @@ export mutation join(user: User, edit db: State, code: Text) {
   if town.is_locked { fail calls.forbidden("The host has locked the seats.") }
   if town.players.size >= max_players { fail calls.invalid("Every seat in this town is taken.") }
   check_room_for_town(db, user)
-  account.check_name_is_free(db.names, [town], user, account.name_of(db.names, user.id))
+  check_name_is_free(db.names, [town], user, name_of(db.names, user.id))
   db.towns.put(code, Town { ..town, players: town.players + [user.id] })
 }
 

@@ -2,7 +2,7 @@
 import server/backend { User }
 import ../share/route { Route }
 import ./access
-import ./account
+import ./names { name_of }
 import ./parade { Parade }
 import ./state { State }
 
@@ -22,7 +22,7 @@ fn ListedTown.new(db: State, user: User, code: Str) -> ListedTown {
   ListedTown {
     code,
     name: town.name,
-    players: town.players.map(id => account.name_of(db.names, id)),
+    players: town.players.map(id => name_of(db.names, id)),
     route: latest?.route else Route(town.grid),
     stage: stage_of(latest, user),
   }

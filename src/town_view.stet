@@ -4,8 +4,8 @@ import ../share/grid { Grid }
 import ../share/limits { max_parades }
 import ../share/pace { Pace }
 import ./access { Role }
-import ./account
 import ./festival_view { festival_notice, FestivalNotice, festivals_in, FestivalView }
+import ./names { name_of }
 import ./parade_view { ParadeView, parades_in }
 import ./standings { Standing, standings_after }
 import ./state { Names, State }
@@ -54,5 +54,5 @@ pub fn TownView.new(db: State, user: User, code: Text) -> TownView {
 pub fn Player.new(names: Names, user: User, id: Str) -> Player {
   claim result.id == id and names.row(id) == result.name and result.is_you == (id == user.id)
 
-  Player { id, name: account.name_of(names, id), is_you: id == user.id }
+  Player { id, name: name_of(names, id), is_you: id == user.id }
 }

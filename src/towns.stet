@@ -5,7 +5,6 @@ import server/backend { Now, Tx, User }
 import ../share/grid { Grid }
 import ../share/pace { Pace }
 import ./access
-import ./account
 import ./festival_view { are_festivals_to_show }
 import ./idle_guests
 import ./idle_towns

@@ -2,7 +2,8 @@
 import editing { Draft }
 import widgets/dialog
 import widgets/toasts
-import ../../src/account { UserName }
+import ../../src/account
+import ../../src/state { UserName }
 import ./layout { Field, Shell }
 
 view AccountScreen() at "/account" in Shell {

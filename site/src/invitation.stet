@@ -1,8 +1,9 @@
 // What someone who has followed a town's link is shown, until they take a seat.
 import editing { Draft }
 import ../../share/player_name { name_taken }
-import ../../src/account { UserName }
+import ../../src/account
 import ../../src/seats
+import ../../src/state { UserName }
 import ../../src/town_view { TownView }
 import ./layout { Field }
 import ./promises

@@ -2,6 +2,7 @@
 import calls
 import storage
 import ../../src/account
+import ../../src/names { NewName }
 import ./layout { Field }
 
 // Stet doesn't tell a visitor's other tabs when one of them becomes a guest, so this does.
@@ -56,7 +57,7 @@ view JoinForm() {
   // Someone who is refused another code may have one from before, as after a reload.
   var is_out_of_codes = false
 
-  action join(name: account.NewName, email: Text, password: Text, code: Text?) {
+  action join(name: NewName, email: Text, password: Text, code: Text?) {
     skip if running
 
     await Server.account.join(name, email, password, code) catch error {

@@ -3,8 +3,9 @@ import icons { Icon }
 import tab
 import widgets/tabs
 import ../../share/route { Route }
-import ../../src/account { UserName }
+import ../../src/account
 import ../../src/parade_view { ParadeView }
+import ../../src/state { UserName }
 import ../../src/town_view { TownView }
 import ../../src/towns
 import ./festival_banner { FestivalBanner }
