@@ -1,5 +1,9 @@
-// Who may see and do what. Queries and mutations get their rows from these functions, and don't
-// test the user themselves.
+// Who may see and do what. A call about a town asks here whether its user is allowed, and any
+// parade, festival or hand that it sends them comes from here.
+//
+// Other reads go straight to the tables. A mutation that has been let in reads the rows that it
+// needs, as `festivals.call_off` does. `TownView.new` and `festival_notice` also read them, for the
+// few facts about a town's parades that anyone with its code is told.
 import calls
 import server/backend { User }
 import server/private_rows { Private }

@@ -7,7 +7,7 @@ import ../share/pace { Pace }
 pub type TownName = Text
   where not it.is_blank() and it.char_count() <= 40, "Name your town, in up to 40 characters."
 
-// The players' ids, in the order that they sat down.
+// Some players' ids, in order. In a parade or a festival, that's an order of play.
 pub type Seats = List<Text> where it.size <= max_players and has_no_repeats(it)
 
 pub data Town {
@@ -15,7 +15,7 @@ pub data Town {
   grid: Grid,
   pace: Pace,
   host: Text,
-  players: Seats,
+  players: Seats,  // in the order that they sat down
   sitting_out: List<Text> = [],
   is_locked: Bool = false,
 
