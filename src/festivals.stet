@@ -25,6 +25,9 @@ export mutation start(
   claim if succeeds { db.festivals.row((code, number))?.rounds == rounds }
   claim if succeeds { parades.is_well_begun(db, code, number) }
 
+  // `State.rules` asks this of every change, but can't find the proof for this one by itself.
+  claim if succeeds and (old db).is_sound() { db.is_sound() }
+
   town = access.hosted_town(db, user, code)
   round_count =
     Rounds.of(rounds) else fail calls.invalid("A festival has from 1 to {max_rounds} rounds.")

@@ -23,6 +23,8 @@ pub fn postpone(edit db: State, code: Text, now: Moment) {
     rules.keeps_seat_order((old db).towns.row(key), db.towns.row(key))
   }
 
+  claim every key: Text, id: Text { db.is_seated(key, id) == (old db).is_seated(key, id) }
+
   _ = db.towns.update(code, town => { town.expires = now + life_after_play })
 }
 

@@ -43,6 +43,9 @@ export mutation set_locked(user: User, edit db: State, code: Text, is_locked: Bo
 export mutation set_sitting_out(user: User, edit db: State, code: Text, is_sitting_out: Bool) {
   claim succeeds == (old db).is_seated(code, user.id)
   claim if succeeds { db.is_sitting_out(code, user.id) == is_sitting_out }
+  claim every id: Text {
+    id == user.id or db.is_sitting_out(code, id) == (old db).is_sitting_out(code, id)
+  }
 
   // It costs nobody anything, since no seat, parade, hand or festival changes.
   claim identical(db, State { ..old db, towns: db.towns })
