@@ -25,7 +25,7 @@ There are none.
 - The host can close a town at any time, even mid-parade. It's deleted for everyone, with its parades, festivals, hands and scores, and no errand is revealed.
 
 ### Sitting out
-- Only a player decides whether they sit out, and they can choose either way at any time. The choice survives a restart, and is forgotten when the seat is given up.
+- Only a player decides whether they sit out, and they can choose either way at any time. The choice survives a restart, and is forgotten when the seat is given up. Nobody is sitting out in a town that was saved before there was that choice.
 - They're left out of the parades that start meanwhile, except the rest of a festival that they're already in.
 - It never costs anyone their seat, its place in the order, their powers as host or the points they've scored. It never changes a parade that has started, or withdraws anyone from a festival.
 

@@ -100,9 +100,9 @@ pub data Withdrawal {
 pub fn withdraw(edit db: State, code: Text, player_id: Text, agreed: Withdrawal?) {
   claim identical(db, State { ..old db, festivals: db.festivals })
 
-  // `leave` and `remove` need this to keep `State.has_sound_festivals`. No festival gains a player
-  // or a parade, so its record stays true. And none that still has parades to start is left with
-  // this player, who is about to have no seat.
+  // This is why giving up a seat keeps `State.has_sound_festivals`. No festival gains a player or a
+  // parade, so its record stays true. And none of this town's that still has parades to start is
+  // left with this player, who is about to have no seat.
   claim if succeeds {
     every key: ParadeKey {
       if db.festivals.row(key) is some(now) {

@@ -1,5 +1,5 @@
 // The check for each rule in `State.rules`, under the same name and heading and in the same order.
-// They keep their own numbers and arithmetic, so that a slip in a mutation isn't repeated here.
+// They do their own arithmetic, so that a slip in a mutation isn't repeated here.
 //
 // Each is asked about one row that `actor` changed at `time`. `was` is none for a row that's being
 // added, and `now` is none for one that's being removed.
