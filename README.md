@@ -63,6 +63,7 @@ The proofs end at the server's replies, and say nothing of the page, of how long
 - The standings and the list of your towns are only tested. So is the rest of what's shown of a festival, such as its players' names, the places below first, the tie-break that's named and who goes first next.
 - It's only tested that hands are hard to guess and spread along the route, and that the dealer never runs out of errands.
 - Someone with no seat is proved to be sent no parades or festivals. That the rest of their reply gives nothing more away is only tested.
+- That no request panics is only tested, on generated requests. Those can't repeat a mailed code, so they never set a forgotten password.
 - Which names match, and which count as legible, is only tested.
 - The limits of 50 towns and 60 sign-ups or codes are only tested, and so is that idle towns and guests really go once their time has come.
 

@@ -85,15 +85,17 @@ fn Friends.next_number(self) -> Int { @shown().parades.size + 1 }
 // Follows a string such as "nnee", with each step sent by whoever has the turn.
 pub fn Friends.steer(self, steps: Str) {
   for direction in directions(steps) {
-    player = @person(@latest().current_player?.name else panic("the parade has ended"))
-    player.send(Server.parades.march(next_turn(player, @code), direction))
+    parade = @latest()
+    player = @person(parade.current_player?.name else panic("the parade has ended"))
+    player.send(Server.parades.march(turn_in(parade, @code), direction))
   }
 }
 
 // Lets each player's time run out in a brisk town, and has the next one skip them.
 pub fn Friends.skip_turns(self, count: Int) {
-  order = @latest().marchers.map(marcher => @person(marcher.player.name))
-  var seen = next_turn(@host(), @code)
+  parade = @latest()
+  order = parade.marchers.map(marcher => @person(marcher.player.name))
+  var seen = turn_in(parade, @code)
   for _ in 0..count {
     scenarios.wait(1m)
     order[(seen.turn + 1) % order.size].send(Server.parades.skip_turn(seen))
@@ -160,8 +162,9 @@ pub fn latest(player: TestClient, code: Str) -> ParadeView {
   seen_by(player, code).parades.last() else panic("no parade has started")
 }
 
-pub fn next_turn(player: TestClient, code: Str) -> TurnId {
-  parade = latest(player, code)
+pub fn next_turn(player: TestClient, code: Str) -> TurnId { turn_in(latest(player, code), code) }
+
+fn turn_in(parade: ParadeView, code: Str) -> TurnId {
   TurnId { code, parade: parade.number, turn: parade.turn_count }
 }
 
